@@ -1,0 +1,53 @@
+// One vegetable in one week, and where all of it is.
+import server/store
+import ../share/produce { Offer }
+
+// `changes` says how many more each member has than the standard box, or how many fewer. A member
+// who has ever swapped this vegetable stays in it, even at 0.
+pub type Crop {
+  pub readonly offer: Offer,
+  pub readonly on_table: Int,
+  pub readonly changes: Map<Text, Int>,
+}
+  // Whatever the boxes have gained came from the table, and whatever they've lost is on it.
+  claim @on_table + @changes.values().sum() == @offer.extras
+  // Nothing is taken that isn't there.
+  claim @on_table >= 0
+  claim every _, change in @changes { @offer.per_box + change >= 0 }
+
+pub Crop is store.Row
+
+pub fn Crop.new(offer: Offer) -> Crop { Crop { offer, on_table: offer.extras, changes: Map() } }
+
+pub fn Crop.change_for(self, member: Str) -> Int { @changes.get(member) else 0 }
+
+pub fn Crop.in_box(self, member: Str) -> Int { @offer.per_box + @change_for(member) }
+
+// Moves `count` from the table to a box, or the other way if it's negative.
+pub fn Crop.move(edit self, member: Str, count: Int) {
+  require -@in_box(member) <= count <= @on_table
+  claim @is_after_move(old self, member, count)
+  claim @points_gained(member) == (old self).points_gained(member) + @offer.points * count
+
+  @changes[member] = @change_for(member) + count
+  @on_table -= count
+}
+
+// Whether `count` has gone from the table to this member's box, and nothing else has happened.
+pub spec fn Crop.is_after_move(self, was: Crop, member: Str, count: Int) -> Bool {
+  @offer == was.offer
+    and @on_table == was.on_table - count
+    and @change_for(member) == was.change_for(member) + count
+    and every other: Text {
+      other == member or @changes.get(other) == was.changes.get(other)
+    }
+}
+
+pub spec fn Crop.points_gained(self, member: Str) -> Int {
+  @offer.points * (@changes.get(member) else 0)
+}
+
+// How many there are in all the boxes and on the table.
+pub spec fn Crop.total(self, boxes: Int) -> Int {
+  boxes * @offer.per_box + @changes.values().sum() + @on_table
+}

@@ -1,0 +1,82 @@
+// The standard box has 2 kale and 3 onions, and the table starts with 1 onion and 2 tomatoes.
+pub const kale = Offer { name: "Kale", unit: "bunch", points: 3, per_box: 2, extras: 0 }
+pub const onions = Offer { name: "Onions", unit: "bulb", points: 1, per_box: 3, extras: 1 }
+pub const tomatoes = Offer { name: "Tomatoes", unit: "pint", points: 5, per_box: 0, extras: 2 }
+
+pub fn taking(count: Int, offer: Offer) -> Move {
+  Move { name: offer.name, unit: offer.unit, points: offer.points, count }
+}
+
+pub fn giving(count: Int, offer: Offer) -> Move { taking(-count, offer) }
+
+pub fn small_market() -> Market {
+  var market = Market()
+  for offer in [kale, onions, tomatoes] { market.stock(offer) }
+  for member in ["ann", "bo"] { market.add_box(member) }
+  market
+}
+
+fn on_table(market: Market) -> List<Int> { market.crops.values().map(crop => crop.on_table) }
+
+fn in_box(market: Market, member: Str) -> List<Int> {
+  market.crops.values().map(crop => crop.in_box(member))
+}
+
+test "what one member gives, another can take" {
+  var market = small_market()
+  market.swap("ann", [giving(2, kale), taking(1, tomatoes)])
+  market.swap("bo", [taking(1, kale), giving(3, onions)])
+  expect in_box(market, "ann") == [0, 3, 1] and market.spare_points("ann") == 1
+  expect in_box(market, "bo") == [3, 0, 0] and market.spare_points("bo") == 0
+  expect on_table(market) == [1, 4, 1]
+}
+
+test "points that are left over can be spent later, but only once" {
+  var market = small_market()
+  market.swap("ann", [giving(2, kale)])
+  market.swap("ann", [taking(1, tomatoes)])
+  expect market.swap("ann", [taking(1, tomatoes)]) fails :too_few_points(4)
+}
+
+test "a refusal says what's wrong" {
+  var market = small_market()
+  expect market.swap("cy", [giving(1, kale)]) fails :no_box
+  expect market.swap("ann", []) fails :nothing_to_swap
+  expect market.swap("ann", [giving(2, kale), giving(2, kale)]) fails :listed_twice
+  expect market.swap("ann", [giving(3, kale)]) fails :not_in_box("Kale", 2)
+  expect market.swap("ann", [giving(1, kale), taking(2, onions)]) fails :not_on_table("Onions", 1)
+  expect market.swap("ann", [giving(1, Offer { ..kale, points: 9 })]) fails :terms_changed("Kale")
+  expect market.swap("ann", [giving(1, Offer { ..kale, name: "Figs" })]) fails :terms_changed(
+    "Figs"
+  )
+  expect market == small_market()
+}
+
+type Step = Int where -3 <= it <= 3
+data Attempt { is_ann: Bool, counts: [Step; 3] }
+
+test "any run of swaps matches a plain count of each box and the table" (attempts: List<Attempt>) {
+  var market = small_market(), table = [0, 1, 2], boxes = [[2, 3, 0], [2, 3, 0]]
+  for attempt in attempts {
+    (member, at) = if attempt.is_ann { ("ann", 0) } else { ("bo", 1) }
+    var moves = List<Move>(), box = boxes[at], rest = table
+    for i, offer in [kale, onions, tomatoes] {
+      count = attempt.counts[i]
+      if count != 0 { moves.push(taking(count, offer)) }
+      box[i] += count
+      rest[i] -= count
+    }
+
+    is_fair = 3 * box[0] + box[1] + 5 * box[2] <= 9
+    if not moves.is_empty() and is_fair and box.all(n => n >= 0) and rest.all(n => n >= 0) {
+      market.swap(member, moves)
+      boxes[at] = box
+      table = rest
+    } else {
+      expect market.swap(member, moves) fails _
+    }
+
+    expect on_table(market) == table
+    expect in_box(market, "ann") == boxes[0] and in_box(market, "bo") == boxes[1]
+  }
+}
