@@ -1,6 +1,6 @@
 // One vegetable in one week, and where all of it is.
 import server/store
-import ../share/produce { Offer }
+import ../share/produce { Count, Offer }
 
 // `changes` says how many more each member has than the standard box, or how many fewer. A member
 // who has ever swapped this vegetable stays in it, even at 0.
@@ -22,6 +22,14 @@ pub fn Crop.new(offer: Offer) -> Crop { Crop { offer, on_table: offer.extras, ch
 pub fn Crop.change_for(self, member: Str) -> Int { @changes.get(member) else 0 }
 
 pub fn Crop.in_box(self, member: Str) -> Int { @offer.per_box + @change_for(member) }
+
+pub fn Crop.is_swapped(self) -> Bool { @changes.size > 0 }
+
+pub fn Crop.with_extras(self, extras: Count) -> Crop {
+  require extras >= @offer.extras - @on_table
+
+  Crop { offer: Offer { ..@offer, extras }, on_table: @on_table + extras - @offer.extras, changes: @changes }
+}
 
 // Moves `count` from the table to a box, or the other way if it's negative.
 pub fn Crop.move(edit self, member: Str, count: Int) {

@@ -1,4 +1,5 @@
 // One week's boxes and swap table, and the swaps between them.
+import unicode
 import server/store
 import ../share/produce { Move, Offer, cost }
 import ./crop { Crop }
@@ -11,6 +12,9 @@ pub type Refusal =
   | not_on_table(name: Text, left: Int)
   | not_in_box(name: Text, left: Int)
   | too_few_points(short: Int)
+
+// Why a farmer can't change a vegetable's terms.
+pub type OfferRefusal = already_swapped(name: Text) | extras_taken(name: Text, count: Int)
 
 pub type Market {
   pub readonly crops: Map<Text, Crop> = Map(),  // by name
@@ -139,12 +143,57 @@ pub fn Market.refusal(self, member: Str, moves: [Move]) -> Refusal? {
   if short > 0 { :too_few_points(short) } else { none }
 }
 
-// ## Setting up
+// ## The farmer's changes
 
 // Gives someone a standard box, unless they have a box already.
 pub fn Market.add_box(edit self, member: Str) { _ = @members.add(member) }
 
-// Adds a vegetable, unless it's there already.
-pub fn Market.stock(edit self, offer: Offer) {
-  if not @crops.has(offer.name) { @crops[offer.name] = Crop(offer) }
+// A box stays if its member has swapped, since others may have taken what they gave.
+pub fn Market.remove_unswapped_box(edit self, member: Str) {
+  if not @crops.any((_, crop) => crop.changes.has(member)) { _ = @members.swap_remove(member) }
+}
+
+pub fn Market.has_swaps(self) -> Bool { @crops.any((_, crop) => crop.is_swapped()) }
+
+pub fn Market.offers(self) -> List<Offer> { @sorted_crops().map(crop => crop.offer) }
+
+pub fn Market.sorted_crops(self) -> List<Crop> {
+  @crops.values().sorted_by(crop => unicode.name_key(crop.offer.name))
+}
+
+// Returns this market with just these vegetables, and with everyone's swaps as they were.
+pub fn Market.with_offers(self, offers: [Offer]) -> Market {
+  var revised = copy self
+  for name, _ in @crops {
+    if not offers.any(offer => offer.name == name) { revised.withdraw(name) }
+  }
+
+  for offer in offers { revised.stock(offer) }
+  revised
+}
+
+fn Market.stock(edit self, offer: Offer) {
+  @crops[offer.name] = match @crops.get(offer.name) {
+    some(crop) if crop.is_swapped() => restocked(crop, offer)
+    else => Crop(offer)
+  }
+}
+
+// People have relied on a swapped vegetable's terms, so only its extras can change.
+fn restocked(crop: Crop, offer: Offer) -> Crop {
+  if offer != (Offer { ..crop.offer, extras: offer.extras }) {
+    fail OfferRefusal.already_swapped(offer.name)
+  }
+
+  taken = crop.offer.extras - crop.on_table
+  if offer.extras < taken { fail OfferRefusal.extras_taken(offer.name, taken) }
+  crop.with_extras(offer.extras)
+}
+
+fn Market.withdraw(edit self, name: Str) {
+  if @crops.get(name) is some(crop) and crop.is_swapped() {
+    fail OfferRefusal.already_swapped(name)
+  }
+
+  _ = @crops.swap_remove(name)
 }

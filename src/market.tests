@@ -10,8 +10,7 @@ pub fn taking(count: Int, offer: Offer) -> Move {
 pub fn giving(count: Int, offer: Offer) -> Move { taking(-count, offer) }
 
 pub fn small_market() -> Market {
-  var market = Market()
-  for offer in [kale, onions, tomatoes] { market.stock(offer) }
+  var market = Market().with_offers([kale, onions, tomatoes])
   for member in ["ann", "bo"] { market.add_box(member) }
   market
 }
@@ -50,6 +49,39 @@ test "a refusal says what's wrong" {
     "Figs"
   )
   expect market == small_market()
+}
+
+test "only the extras of a swapped vegetable can change, even once the swap is reversed" {
+  var market = small_market()
+  market.swap("ann", [giving(2, kale)])
+  if each(false, true) { market.swap("ann", [taking(2, kale)]) }
+
+  changed =
+    each(Offer { ..kale, points: 1 }, Offer { ..kale, per_box: 3 }, Offer { ..kale, unit: "leaf" })
+  expect market.with_offers([changed, onions]) fails :already_swapped("Kale")
+  expect market.with_offers([onions]) fails :already_swapped("Kale")
+
+  allowed = [Offer { ..kale, extras: 4 }, Offer { ..onions, points: 7, per_box: 1 }]
+  expect market.with_offers(allowed).offers() == allowed
+}
+
+test "a farmer can take back extras, but not those that have been taken" {
+  var market = small_market()
+  market.swap("ann", [giving(2, kale), taking(1, tomatoes)])
+  expect market.with_offers([kale, Offer { ..tomatoes, extras: 0 }]) fails :extras_taken(
+    "Tomatoes",
+    1,
+  )
+
+  fewer = market.with_offers([kale, onions, Offer { ..tomatoes, extras: 1 }])
+  expect on_table(fewer) == [2, 1, 0] and in_box(fewer, "ann") == [0, 3, 1]
+}
+
+test "a box is only removed if its member hasn't swapped" {
+  var market = small_market()
+  market.swap("ann", [giving(1, kale)])
+  for member in ["ann", "bo"] { market.remove_unswapped_box(member) }
+  expect market.members.has("ann") and not market.members.has("bo")
 }
 
 type Step = Int where -3 <= it <= 3
