@@ -1,7 +1,25 @@
 // Who may see and do what. Queries and mutations get their rows from these functions, and don't
 // test the user themselves.
-import server/backend { User }
+import calls
+import server/backend { Staff, User }
 import ./roles { Role }
+import ./state { State }
+import ./week { Week }
 
 pub fn may_pack(user: User) -> Bool { user.role >= Role.packer.rank() }
 pub fn may_farm(user: User) -> Bool { user.role >= Role.farmer.rank() }
+
+// ## Farmers
+
+pub fn any_week(db: State, _farmer: Staff, id: Str) -> Week {
+  db.weeks.get(id) else fail calls.not_found("That week has been deleted.")
+}
+
+pub fn week_to_change(db: State, farmer: Staff, id: Str, now: Moment) -> Week {
+  week = any_week(db, farmer, id)
+  if week.stage(now) is :closed {
+    fail calls.invalid("Swaps have closed, so this week can't be changed.")
+  }
+
+  week
+}

@@ -28,7 +28,11 @@ pub fn Crop.is_swapped(self) -> Bool { @changes.size > 0 }
 pub fn Crop.with_extras(self, extras: Count) -> Crop {
   require extras >= @offer.extras - @on_table
 
-  Crop { offer: Offer { ..@offer, extras }, on_table: @on_table + extras - @offer.extras, changes: @changes }
+  Crop {
+    offer: Offer { ..@offer, extras },
+    on_table: @on_table + extras - @offer.extras,
+    changes: @changes,
+  }
 }
 
 // Moves `count` from the table to a box, or the other way if it's negative.

@@ -163,13 +163,38 @@ pub fn Market.sorted_crops(self) -> List<Crop> {
 
 // Returns this market with just these vegetables, and with everyone's swaps as they were.
 pub fn Market.with_offers(self, offers: [Offer]) -> Market {
+  claim if succeeds { result.has_same_swaps(self) }
+
   var revised = copy self
   for name, _ in @crops {
+    invariant revised.has_same_swaps(self)
+
     if not offers.any(offer => offer.name == name) { revised.withdraw(name) }
   }
 
-  for offer in offers { revised.stock(offer) }
+  for offer in offers {
+    invariant revised.has_same_swaps(self)
+
+    revised.stock(offer)
+  }
+
   revised
+}
+
+spec fn Market.has_same_swaps(self, other: Market) -> Bool {
+  @has_swaps_of(other) and other.has_swaps_of(self)
+}
+
+spec fn Market.has_swaps_of(self, other: Market) -> Bool {
+  every name, crop in other.crops {
+    if crop.changes.size > 0 {
+      @crops.get(name) is some(same)
+        and identical(same.changes, crop.changes)
+        and same.offer.unit == crop.offer.unit
+        and same.offer.points == crop.offer.points
+        and same.offer.per_box == crop.offer.per_box
+    }
+  }
 }
 
 fn Market.stock(edit self, offer: Offer) {

@@ -1,13 +1,22 @@
 // What the server saves, and the rules that it follows. Rows are held in memory, and each change is
 // synced to a log on disk before the reply is sent.
+import time
 import server/members
 import server/saved_state
 import server/store
 import ./roles { Role }
+import ./week { Week }
+import ./week_rules
 
 // A form shows the message that follows each `where`.
 pub type UserName = Text
   where not it.is_blank() and it.char_count() <= 100, "Enter a name of up to 100 characters."
+
+pub data WeekIndexes { pickup: store.Index<time.Date> }
+
+pub WeekIndexes is store.Indexes<Text, Week> {
+  fn add_keys(edit self, _id: Text, week: Week) { @pickup.add_unique(week.pickup) }
+}
 
 pub type State {
   // By user id. Show these to others, and not email addresses.
@@ -15,6 +24,7 @@ pub type State {
 
   // The people who get a box each week, by user id, and when each began.
   pub shares: store.Table<Text, Moment> = store.Table(),
+  pub weeks: store.Table<Text, Week, store.InMemory, WeekIndexes> = store.Table(),
 }
 
 pub State is store.Tables
@@ -37,7 +47,7 @@ pub State is saved_state.Stored {
 
   // This runs after every change. If a rule is broken, nothing is saved.
   fn rules(before: State, after: State, edit tx: saved_state.Tx) {
-    State { names, shares } = after
+    State { names, shares, weeks } = after
     is_farmer = tx.role >= Role.farmer.rank()
 
     only_own_name = names.all_changes(before.names, (id, _, _) => id == tx.user_id)
@@ -46,5 +56,21 @@ pub State is saved_state.Stored {
     by_farmer = shares.all_changes(before.shares, (_, _, _) => is_farmer)
     kept_shares = tx.keeps_rule("only a farmer starts or ends a share", by_farmer)
     proved require kept_shares
+
+    same_terms =
+      weeks.all_changes(before.weeks, (_, was, week) => week_rules.has_same_terms(was, week))
+    kept_terms = tx.keeps_rule("only a farmer sets a week's terms", is_farmer or same_terms)
+    proved require kept_terms
+
+    only_own_box = weeks.all_changes(
+      before.weeks,
+      (_, was, week) => week_rules.keeps_others_swaps(was, week, tx.user_id),
+    )
+    kept_boxes = tx.keeps_rule("nobody makes or undoes someone else's swaps", only_own_box)
+    proved require kept_boxes
+
+    in_time = weeks.all_old_rows(before.weeks, was => not was.is_posted or tx.now < was.cutoff)
+    kept_cutoff = tx.keeps_rule("a posted week doesn't change after its cutoff", in_time)
+    proved require kept_cutoff
   }
 }

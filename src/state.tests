@@ -1,10 +1,33 @@
 // These tests break each rule in `State.rules` on purpose. The mutations never do, so nothing else
 // would notice if a rule were weakened or removed.
+import ./market { giving, kale, onions, small_market }
+
+const cutoff = Moment.epoch() + 1h
+
+// There's one open week, in which Ann has given a bunch of kale.
+fn sample_state() -> State {
+  var sample = State {}, market = small_market()
+  market.swap("ann", [giving(1, kale)])
+  sample.weeks.insert("w", Week {
+    pickup: time.date(cutoff),
+    cutoff,
+    note: "",
+    is_posted: true,
+    market,
+  })
+
+  sample
+}
 
 // Returns whether the rules let this user make this edit.
-fn is_allowed(user_id: Str, role: Role, make_edit: fn(edit State)) -> Bool {
-  before = State {}
-  var after = copy before, tx = saved_state.fake_tx(user_id, Moment.epoch(), role.rank())
+fn is_allowed(
+  user_id: Str,
+  role: Role,
+  now: Moment = Moment.epoch(),
+  make_edit: fn(edit State),
+) -> Bool {
+  before = sample_state()
+  var after = copy before, tx = saved_state.fake_tx(user_id, now, role.rank())
   make_edit(edit after)
   saved_state.run_rules(before, after, edit tx)
   tx.broken_rule is none
@@ -19,4 +42,39 @@ test "only a farmer sets someone else's name" {
 test "only a farmer starts or ends a share" {
   expect is_allowed("bo", :farmer, db => db.shares.put("bo", Moment.epoch()))
   expect not is_allowed("bo", :packer, db => db.shares.put("bo", Moment.epoch()))
+}
+
+fn edit_week(edit db: State, change: fn(edit Week)) {
+  _ = db.weeks.update("w", week => change(edit week))
+}
+
+test "only a farmer sets a week's terms" {
+  (role, part) = (each(Role.member, Role.packer, Role.farmer), each(0..5))
+  fewer_vegetables = (sample_state().weeks.get("w") else never).market.with_offers([kale, onions])
+  allowed = is_allowed("ann", role, db => edit_week(edit db, week => {
+    match part {
+      0 => week.cutoff = cutoff + 1h
+      1 => week.note = "Hello"
+      2 => week.is_posted = false
+      3 => week.market.add_box("cy")
+      else => week.market = fewer_vegetables
+    }
+  }))
+
+  expect allowed == (role is :farmer)
+}
+
+fn give_kale(edit db: State, member: Str) {
+  edit_week(edit db, week => week.market.swap(member, [giving(1, kale)]) catch _ { never })
+}
+
+test "nobody makes or undoes someone else's swaps" {
+  expect is_allowed("bo", :member, db => give_kale(edit db, "bo"))
+  expect not is_allowed("cy", :farmer, db => give_kale(edit db, each("ann", "bo")))
+  expect not is_allowed("cy", :farmer, db => db.weeks.remove("w"))
+}
+
+test "a posted week doesn't change after its cutoff" {
+  expect is_allowed("bo", :farmer, now: cutoff - 1ms, db => give_kale(edit db, "bo"))
+  expect not is_allowed("bo", :farmer, now: cutoff, db => give_kale(edit db, "bo"))
 }

@@ -1,0 +1,21 @@
+// A week's box: when it's picked up, when swaps close, and its market.
+import time
+import ./market { Market }
+
+pub type Note = Text where it.char_count() <= 600, "Keep the note to 600 characters."
+
+pub data Week { pickup: time.Date, cutoff: Moment, note: Note, is_posted: Bool, market: Market }
+
+pub type Stage = draft | open | closed
+
+pub fn Week.stage(self, now: Moment) -> Stage {
+  if not @is_posted { return :draft }
+  if now < @cutoff { :open } else { :closed }
+}
+
+// What each screen says about the week that it shows.
+pub data Heading { key id: Text, pickup: time.Date, cutoff: Moment, stage: Stage }
+
+pub fn Week.heading(self, id: Str, now: Moment) -> Heading {
+  Heading { id, pickup: @pickup, cutoff: @cutoff, stage: @stage(now) }
+}

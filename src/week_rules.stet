@@ -1,0 +1,35 @@
+// What `State.rules` asks about a change to a week, which is none before it's added and after it's
+// removed. These read the fields themselves, so that they share no mistake with the mutations.
+import ./market { Market }
+import ./week { Week }
+
+// Whether all that a farmer decides is as it was.
+pub fn has_same_terms(before: Week?, after: Week?) -> Bool {
+  (some(was), some(week)) = (before, after) else return false
+  week.pickup == was.pickup
+    and week.cutoff == was.cutoff
+    and week.note == was.note
+    and week.is_posted == was.is_posted
+    and week.market.members == was.market.members
+    and has_offers_of(was.market, week.market)
+    and has_offers_of(week.market, was.market)
+}
+
+fn has_offers_of(one: Market, other: Market) -> Bool {
+  every name, crop in one.crops { other.crops.get(name)?.offer == crop.offer }
+}
+
+// Whether everyone but `user_id` has swapped just what they had.
+pub fn keeps_others_swaps(before: Week?, after: Week?, user_id: Str) -> Bool {
+  (was, market) = (before?.market else Market(), after?.market else Market())
+  has_swaps_of(was, market, user_id) and has_swaps_of(market, was, user_id)
+}
+
+fn has_swaps_of(one: Market, other: Market, user_id: Str) -> Bool {
+  every name, crop in one.crops {
+    every member, change in crop.changes {
+      member == user_id
+        or (other.crops.get(name) is some(same) and same.changes.get(member) == change)
+    }
+  }
+}
