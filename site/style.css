@@ -15,6 +15,9 @@ h2 { font-size: 1.35rem }
 .account-link { color: inherit; text-decoration: none }
 .short-form { max-width: 28rem }
 
+.picture { flex: none; width: var(--picture, 2rem); height: var(--picture, 2rem) }
+.garland { --picture: 3.2rem; display: flex; justify-content: center; gap: .3rem }
+
 .porch > hgroup { margin-top: 6vh; text-align: center }
 .porch .brand { font-size: 2.4rem; font-weight: 700; text-decoration: none }
 

@@ -5,6 +5,7 @@ import router
 import widgets/dialog
 import widgets/toasts
 import ../../src/account
+import ./almanac { Picture }
 import ./sign_in { SignInAgain }
 
 // Goes around every screen.
@@ -25,7 +26,12 @@ pub view Layout(children: view()) {
 pub view Porch(children: view()) in Layout {
   <main class="flow narrow porch">
     <hgroup>
-      <a class="brand" href="/"><Icon name={icons.carrot}/>"Swap Table"</a>
+      <div class="garland">
+        for name in ["beet", "kale", "carrot", "tomato", "leek", "eggplant"] {
+          <Picture name={name}/>
+        }
+      </div>
+      <a class="brand" href="/">"Swap Table"</a>
       <p>"Leave what you won't eat. Take what you will."</p>
     </hgroup>
     children()
@@ -41,7 +47,7 @@ pub view Shell(children: view()) in Layout {
 
   <div class="shell">
     <header>
-      <a class="brand" href="/"><Icon name={icons.carrot}/>"Swap Table"</a>
+      <a class="brand" href="/"><Picture name="radish"/>"Swap Table"</a>
       <nav>
         <NavLink section="" href="/"><Icon name={icons.shopping_basket}/>"My box"</NavLink>
         if @me.may_farm {
