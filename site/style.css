@@ -16,6 +16,7 @@ h2 { font-size: 1.35rem }
 .short-form { max-width: 28rem }
 
 .picture { flex: none; width: var(--picture, 2rem); height: var(--picture, 2rem) }
+.vegetable { display: inline-flex; align-items: center; gap: .5rem }
 .garland { --picture: 3.2rem; display: flex; justify-content: center; gap: .3rem }
 
 .porch > hgroup { margin-top: 6vh; text-align: center }
@@ -28,3 +29,12 @@ h2 { font-size: 1.35rem }
 .sign-in-again > .row { order: -1 }
 .sign-in-again::backdrop { background: var(--background) }
 fieldset[name=code] { display: contents }
+
+.farm-note {
+  margin-inline: 0;
+  padding: .1rem 0 .1rem 1rem;
+  border-inline-start: 3px solid var(--primary);
+  font: italic 1.05rem/1.5 var(--font-heading);
+  white-space: pre-line;
+  overflow-wrap: anywhere;
+}

@@ -11,6 +11,8 @@ pub fn may_farm(user: User) -> Bool { user.role >= Role.farmer.rank() }
 
 // ## Farmers
 
+pub fn all_weeks(db: State, _farmer: Staff) -> List<(Text, Week)> { db.weeks.all().to_list() }
+
 pub fn any_week(db: State, _farmer: Staff, id: Str) -> Week {
   db.weeks.get(id) else fail calls.not_found("That week has been deleted.")
 }

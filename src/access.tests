@@ -30,7 +30,7 @@ test "only a farmer can tell what a member's email address is" with scenarios {
   })
 }
 
-const only_for_farmers = "/_calls/people/* /_calls/planning/* /_calls/shares/*"
+const only_for_farmers = "/_calls/people/* /_calls/planning/* /_calls/overview/* /_calls/shares/*"
 
 // This is called for each of two users, on one server.
 fn set_up_users(name: Str) -> Customer {

@@ -45,6 +45,10 @@ pub fn Market.spare_points(self, member: Str) -> Int {
   -@crops.values().sum(crop => crop.offer.points * crop.change_for(member))
 }
 
+pub fn Market.is_standard(self, member: Str) -> Bool {
+  @crops.all((_, crop) => crop.change_for(member) == 0)
+}
+
 // ## Swapping
 
 pub fn Market.swap(edit self, member: Str, moves: [Move]) {

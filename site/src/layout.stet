@@ -51,6 +51,7 @@ pub view Shell(children: view()) in Layout {
       <nav>
         <NavLink section="" href="/"><Icon name={icons.shopping_basket}/>"My box"</NavLink>
         if @me.may_farm {
+          <NavLink section="weeks" href="/weeks"><Icon name={icons.sprout}/>"Weeks"</NavLink>
           <NavLink section="people" href="/people"><Icon name={icons.users}/>"People"</NavLink>
         }
       </nav>

@@ -1,0 +1,44 @@
+// The parts that every screen about a week has.
+import locale
+import time
+import ../../src/week { Heading, Stage }
+import ./almanac { Picture }
+
+pub fn day_name(day: time.Date) -> Text {
+  "{locale.date(day, :weekday)}, {locale.date(day, :month_and_day)}"
+}
+
+pub view StageBadge(stage: Stage) {
+  match stage {
+    :draft => <span class="badge warning">"Draft"</span>
+    :open => <span class="badge success">"Open for swaps"</span>
+    :closed => <span class="badge">"Closed"</span>
+  }
+}
+
+pub view Cutoff(week: Heading) {
+  live weekday = locale.moment_date(week.cutoff, :weekday)
+  live when = "{@weekday}, {locale.moment_date(week.cutoff, :month_and_day)} at {locale.moment_time(week.cutoff)}"
+
+  <p class="row cutoff">
+    <StageBadge stage={week.stage}/>
+    <span>
+      if week.stage is :closed { "Swaps closed on {@when}" } else { "Swaps close on {@when}" }
+    </span>
+  </p>
+}
+
+pub view FarmNote(note: Str) {
+  if not note.is_blank() { <p class="farm-note">{note}</p> }
+}
+
+pub view Vegetable(name: Str, unit: Str) {
+  <span class="vegetable">
+    <Picture name={name}/>
+    <span>"{name} " <small class="muted">{unit}</small></span>
+  </span>
+}
+
+pub view Stat(label: Str, value: Int) {
+  <div><dt>{label}</dt><dd>{value.with_commas()}</dd></div>
+}

@@ -1,0 +1,66 @@
+// What a farmer sees of their weeks.
+import fields
+import time
+import server/backend { Now, Staff }
+import ./access
+import ./planning { Plan, plan_of }
+import ./state { State }
+import ./tally { Tally, tallies }
+import ./week { Heading, Stage, Week }
+
+pub data ListedWeek {
+  key id: Text,
+  pickup: time.Date,
+  stage: Stage,
+  in_box: List<Text>,
+  boxes: Int,
+  changed_boxes: Int,
+}
+
+pub ListedWeek is fields.Fields
+
+export query weeks(farmer: Staff, db: State, now: Now) -> List<ListedWeek> {
+  access.all_weeks(db, farmer).map(((id, week)) => {
+    ListedWeek {
+      id,
+      pickup: week.pickup,
+      stage: week.stage(now),
+      in_box: week.market.offers()
+        .filter(offer => offer.per_box > 0)
+        .map(offer => Text(offer.name)),
+      boxes: box_count(db, week),
+      changed_boxes: changed_box_count(week),
+    }
+  })
+}
+
+pub data Overview {
+  heading: Heading,
+  plan: Plan,
+  boxes: Int,
+  changed_boxes: Int,
+  has_swaps: Bool,
+  tallies: List<Tally>,
+}
+
+export query one(farmer: Staff, db: State, now: Now, id: Text) -> Overview {
+  week = access.any_week(db, farmer, id)
+  boxes = box_count(db, week)
+  Overview {
+    heading: week.heading(id, now),
+    plan: plan_of(week),
+    boxes,
+    changed_boxes: changed_box_count(week),
+    has_swaps: week.market.has_swaps(),
+    tallies: tallies(week.market, boxes),
+  }
+}
+
+// A draft has no boxes yet, so it counts those that it would get.
+fn box_count(db: State, week: Week) -> Int {
+  if week.is_posted { week.market.members.size } else { db.shares.size() }
+}
+
+fn changed_box_count(week: Week) -> Int {
+  week.market.members.count(member => not week.market.is_standard(member))
+}

@@ -1,0 +1,53 @@
+import test_tabs { BrowserTab, css }
+import server/scenarios
+import ./account { signed_in }
+import ./main { play }
+import ./people { invited }
+import ./planning { march, post_week, small_plan }
+
+// Each of a table's rows, with bars between its cells.
+pub fn table_rows(tab: BrowserTab) -> List<Text> {
+  cells = tab.texts(css("tbody td"))
+  cells.chunks(tab.count(css("thead th"))).map(row => row.join(" | "))
+}
+
+test "a farmer reads a draft's harvest list, posts it and closes it" with scenarios, test_tabs {
+  play(() => {
+    (farmer, _, _) = (signed_in("farmer"), invited("ann"), invited("bo"))
+    id = farmer.send(Server.planning.create(small_plan()))
+    tab = farmer.open_tab("/weeks/{id}")
+    expect tab.is_visible("Draft")
+    expect tab.texts(css(".stats dd")) == ["2", "0", "9", "3"]
+    expect table_rows(tab) == [
+      "Kale bunch | 3 | 2 | 0 | 4 | 0 | 0 | 0",
+      "Onions bulb | 1 | 3 | 1 | 7 | 0 | 0 | 1",
+      "Tomatoes pint | 5 | 0 | 2 | 2 | 0 | 0 | 2",
+    ]
+
+    tab.click("Post to members")
+    expect tab.is_visible("Open for swaps")
+    expect tab.is_visible("Swaps close on Monday, Mar 1 at 10:00 AM")
+    tab.click("Close swaps now")
+    tab.click("Close them")
+    expect tab.is_visible("Closed") and not tab.is_visible("Delete")
+  })
+}
+
+test "the weeks are listed latest first, and one can be deleted" with scenarios, test_tabs {
+  play(() => {
+    (farmer, _) = (signed_in("farmer"), invited("ann"))
+    expect farmer.open_tab("/weeks").is_visible("No week has been planned yet.")
+    _ = post_week(farmer, small_plan())
+    _ = farmer.send(Server.planning.create(Plan { ..small_plan(), pickup: march(11) }))
+    tab = farmer.open_tab("/weeks")
+    expect table_rows(tab) == [
+      "Thursday, March 11, 2027 | Draft |  | 1 | 0",
+      "Thursday, March 4, 2027 | Open for swaps |  | 1 | 0",
+    ]
+
+    tab.click("Thursday, March 4, 2027")
+    tab.click("Delete")
+    tab.click("Delete it")
+    expect tab.address() == "/weeks" and table_rows(tab).size == 1
+  })
+}
