@@ -13,6 +13,10 @@ pub fn may_farm(user: User) -> Bool { user.role >= Role.farmer.rank() }
 
 pub fn all_weeks(db: State, _farmer: Staff) -> List<(Text, Week)> { db.weeks.all().to_list() }
 
+pub fn latest_week(db: State, _farmer: Staff) -> Week? {
+  db.weeks.all_by(it => it.pickup).reversed().limit(1).values().first()
+}
+
 pub fn any_week(db: State, _farmer: Staff, id: Str) -> Week {
   db.weeks.get(id) else fail calls.not_found("That week has been deleted.")
 }

@@ -15,13 +15,18 @@ pub fn plan_of(week: Week) -> Plan {
   Plan { pickup: week.pickup, cutoff: week.cutoff, note: week.note, offers: week.market.offers() }
 }
 
-// `swapped` names the vegetables whose terms are fixed.
-pub data EditablePlan { plan: Plan, swapped: List<Text> }
+// `swapped` has the vegetables whose terms are fixed.
+pub data EditablePlan { plan: Plan, swapped: List<Offer> }
 
 export query get(farmer: Staff, db: State, now: Now, id: Text) -> EditablePlan {
   week = access.week_to_change(db, farmer, id, now)
   swapped = week.market.sorted_crops().filter(crop => crop.is_swapped())
-  EditablePlan { plan: plan_of(week), swapped: swapped.map(crop => Text(crop.offer.name)) }
+  EditablePlan { plan: plan_of(week), swapped: swapped.map(crop => crop.offer) }
+}
+
+// The plan with the latest pickup day, which a new one starts from.
+export query latest(farmer: Staff, db: State) -> Plan? {
+  access.latest_week(db, farmer).map(week => plan_of(week))
 }
 
 export mutation create(_: Staff, edit db: State, edit tx: Tx, plan: Plan) -> Text {

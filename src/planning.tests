@@ -1,5 +1,6 @@
+import test_tabs { css, open_blank_tab }
 import server/scenarios { TestClient, wait }
-import ./account { signed_in }
+import ./account { sign_in_by_form, signed_in }
 import ./main { play }
 import ./market { kale, onions, tomatoes }
 
@@ -84,5 +85,66 @@ test "a week that has closed can't be reopened or deleted" with scenarios {
       and e.message.contains("have closed")
     expect farmer.send(Server.planning.delete(id, Seen.of(plan))) fails e
       and e.message.contains("have closed")
+  })
+}
+
+// ## Through the page
+
+test "a farmer plans their first week, and corrects a mistake" with scenarios, test_tabs {
+  play(() => {
+    farmer = signed_in("farmer")
+    tab = farmer.open_tab("/weeks/new")
+    for typed in ["kal", "Okra", "leeks"] {
+      tab.type("Add a vegetable", typed)
+      tab.press("enter")
+    }
+
+    tab.click("Remove Leeks")
+    tab.type("Kale per box", "2")
+    tab.type("Extras of Okra", "6")
+    tab.type("Points for Okra", "0")
+    tab.click("Save draft")
+    expect tab.is_visible("Choose from 1 to 99 points.")
+    tab.type("Points for Okra", "4")
+    expect tab.is_visible("A standard box is worth 10 points.")
+    tab.click("Save draft")
+
+    okra = Offer { name: "Okra", unit: "piece", points: 4, per_box: 1, extras: 6 }
+    cutoff = march(6).start_of_day() + 20h
+    expect farmer.send(Server.planning.latest())
+      == Plan { pickup: march(8), cutoff, note: "", offers: [kale, okra] }
+  })
+}
+
+test "a new week repeats the latest, at the same local time after the clocks change"
+    with scenarios, test_tabs {
+  play(() => {
+    farmer = signed_in("farmer")
+    cutoff = march(9).start_of_day() + 23h
+    _ = post_week(farmer, Plan { ..small_plan(), pickup: march(11), cutoff, note: "Old news" })
+    tab = open_blank_tab()
+    tab.set_time_zone("America/New_York")
+    tab.visit("/weeks")
+    sign_in_by_form(tab, "farmer", "a-password")
+    tab.click("Plan a week")
+    expect tab.value("Pickup day") == "2027-03-18"
+      and tab.value("Swaps close") == "2027-03-16T18:00"
+    expect tab.texts(css(".offer b")) == ["Kale", "Onions", "Tomatoes"]
+    expect tab.value("Note to members") == ""
+  })
+}
+
+test "a farmer edits a week that's open" with scenarios, test_tabs {
+  play(() => {
+    farmer = signed_in("farmer")
+    tab = farmer.open_tab("/weeks/{post_week(farmer, small_plan())}/edit")
+    tab.type("Note to members", "The tomatoes are early!")
+    tab.type("Swaps close", "2027-02-27T10:00")
+    tab.click("Save")
+    expect tab.is_visible("That time has already passed.")
+    tab.type("Swaps close", "2027-03-02T18:30")
+    tab.click("Save")
+    expect tab.is_visible("Swaps close on Tuesday, Mar 2 at 6:30 PM")
+    expect tab.is_visible("The tomatoes are early!")
   })
 }

@@ -5,6 +5,7 @@ import ./layout { Porch }
 import ./account_screen
 import ./box_screen
 import ./people_screen
+import ./plan_screens
 import ./reset_screens
 import ./sign_in { SignInForm }
 import ./week_screen

@@ -72,6 +72,7 @@ view WeekButtons(week: Overview) {
     if not week.has_swaps {
       <button class="ghost" on.click={await delete()}>"Delete"</button>
     }
+    <a class="button" href="/weeks/{@id}/edit">"Edit"</a>
     if week.heading.stage is :draft {
       <button class="primary" on.click={await Server.planning.post(@id, @decision.seen)}>
         "Post to members"

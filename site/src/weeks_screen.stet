@@ -20,6 +20,7 @@ view WeeksScreen() at "/weeks" in Shell {
   <title>"Weeks"</title>
   <header>
     <h1>"Weeks"</h1>
+    <a class="button primary" href="/weeks/new">"Plan a week"</a>
   </header>
   <data_table.Table table={@table} label="All weeks" empty="No week has been planned yet.">
     view cell(week, field) {
