@@ -4,10 +4,46 @@ import calls
 import server/backend { Staff, User }
 import ./roles { Role }
 import ./state { State }
-import ./week { Week }
+import ./week { Heading, Week }
 
 pub fn may_pack(user: User) -> Bool { user.role >= Role.packer.rank() }
 pub fn may_farm(user: User) -> Bool { user.role >= Role.farmer.rank() }
+
+// ## Members
+// A Week has everyone's boxes, so a member's query takes only their own part of it.
+
+pub fn weeks_with_box(db: State, user: User, now: Moment) -> List<Heading> {
+  headings(db, now, week => week.is_posted and week.market.members.has(user.id))
+}
+
+// These are in order of pickup.
+fn headings(db: State, now: Moment, is_wanted: fn(Week) -> Bool) -> List<Heading> {
+  var found = List<Heading>()
+  for row in db.weeks.all_by(it => it.pickup) {
+    if row.read(week => is_wanted(week)) {
+      found.push(row.read(week => week.heading(row.key(), now)))
+    }
+  }
+
+  found
+}
+
+pub fn week_with_box(db: State, member: Str, id: Str) -> Week {
+  if db.weeks.get(id) is some(week) and week.is_posted and week.market.members.has(member) {
+    return week
+  }
+
+  fail calls.not_found("You don't have a box that week.")
+}
+
+pub fn week_to_swap_in(db: State, member: Str, id: Str, now: Moment) -> Week {
+  week = week_with_box(db, member, id)
+  if week.stage(now) is not :open {
+    fail calls.invalid("Swaps have closed, so your box is final.")
+  }
+
+  week
+}
 
 // ## Farmers
 

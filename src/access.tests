@@ -3,7 +3,12 @@ import server/scenarios { anonymous }
 import server/two_worlds
 import ./account { joined, signed_in }
 import ./main { play }
+import ./market { giving, kale }
 import ./people { invited }
+import ./planning { Plan, march, post_week, small_plan }
+import ./swaps { small_farm }
+import ./overview
+import ./shares
 
 // This fails if a user can see or change what's another's, or use what's only for staff. It finds
 // each export by itself.
@@ -30,14 +35,38 @@ test "only a farmer can tell what a member's email address is" with scenarios {
   })
 }
 
+test "a member can't tell who put something on the table" with scenarios {
+  set_time_limit(5m)
+  two_worlds.run(play, worlds => {
+    (farm, (cy, _)) = (small_farm(), invited("cy"))
+    gift = Server.swaps.make(farm.week, [giving(1, kale)])
+    _ = worlds.secretly_either(
+      owner: farm.ann,
+      outsiders: [cy, joined("stranger"), anonymous()],
+      () => farm.ann.post_call(gift),
+      () => farm.bo.post_call(gift),
+    )
+  })
+}
+
 const only_for_farmers = "/_calls/people/* /_calls/planning/* /_calls/overview/* /_calls/shares/*"
 
 // This is called for each of two users, on one server.
 fn set_up_users(name: Str) -> Customer {
-  ((user, _), signed_out, farmer) = (invited(name), joined("old-{name}"), signed_in("farmer"))
+  ((user, user_id), signed_out, farmer) = (invited(name), joined("old-{name}"), signed_in("farmer"))
   expect signed_out.post("/_calls/sign_out", "").status() == 204
   (packer, _) = invited("packer-{name}", :packer)
-  (leaver, leaver_id) = invited("left-{name}", :packer)
+  (leaver, leaver_id) = invited("left-{name}")
+
+  // A share that has ended keeps only its swapped boxes, so each customer gets a week of their own.
+  pickup = march(4 + farmer.send(Server.overview.weeks()).size)
+  week = post_week(farmer, Plan { ..small_plan(), pickup, note: "For {name}" })
+  for member in [copy user, copy leaver] {
+    _ = member.send(Server.swaps.make(week, [giving(1, kale)]))
+  }
+
+  for id in [user_id, copy leaver_id] { farmer.send(Server.shares.set(id, false)) }
+
   Customer {
     people: [user],
     staff: [copy farmer, copy packer],

@@ -64,6 +64,12 @@ pub fn Market.swap(edit self, member: Str, moves: [Move]) {
     }
   }
 
+  claim every name, crop in @crops {
+    (old @crops).get(name) is some(was) and every other: Text {
+      other == member or crop.changes.get(other) == was.changes.get(other)
+    }
+  }
+
   // The farm has as much of each vegetable as it had.
   claim every name, was in old @crops {
     @crops.get(name) is some(crop) and crop.total(@members.size) == was.total(@members.size)

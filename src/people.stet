@@ -77,7 +77,7 @@ Invitation is backend.Change {
 // Removes someone who hasn't accepted, which ends their link and frees their address.
 export mutation withdraw(staff: Staff, edit db: State, edit tx: Tx, id: Text) {
   members.withdraw_invitation(edit tx, id, members.as_staff(staff), database)
-  shares.end(edit db, id)
+  shares.end(edit db, id, tx.now)
   db.names.remove(id)
 }
 
@@ -95,7 +95,7 @@ export mutation set_disabled(
 ) {
   if is_disabled {
     members.disable(edit tx, id, members.as_staff(staff), database)
-    shares.end(edit db, id)
+    shares.end(edit db, id, tx.now)
   } else {
     members.enable(edit tx, id, members.as_staff(staff), database)
   }

@@ -3,12 +3,14 @@ import server/backend
 import server/http
 import ./account
 import ./account_mail
+import ./boxes
 import ./overview
 import ./people
 import ./planning
 import ./reset
 import ./shares
 import ./state { database }
+import ./swaps
 
 pub fn config() -> http.Config {
   http.Config {
@@ -19,11 +21,13 @@ pub fn config() -> http.Config {
 // A file's add_routes serves its queries and mutations.
 pub fn add(edit router: backend.Router) {
   account.add_routes(edit router)
+  boxes.add_routes(edit router)
   overview.add_routes(edit router)
   people.add_routes(edit router)
   planning.add_routes(edit router)
   reset.add_routes(edit router)
   shares.add_routes(edit router)
+  swaps.add_routes(edit router)
   backend.add_sign_out(edit router, database)
   router.background(() => account_mail.send_codes(database))
   router.background(() => account_mail.send_links(database))

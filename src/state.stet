@@ -2,8 +2,10 @@
 // synced to a log on disk before the reply is sent.
 import time
 import server/members
+import server/private_rows { Private }
 import server/saved_state
 import server/store
+import ../share/produce { Move }
 import ./roles { Role }
 import ./week { Week }
 import ./week_rules
@@ -18,6 +20,8 @@ pub WeekIndexes is store.Indexes<Text, Week> {
   fn add_keys(edit self, _id: Text, week: Week) { @pickup.add_unique(week.pickup) }
 }
 
+pub data Swap { moves: List<Move>, made_at: Moment }
+
 pub type State {
   // By user id. Show these to others, and not email addresses.
   pub names: store.Table<Text, UserName> = store.Table(),
@@ -25,6 +29,9 @@ pub type State {
   // The people who get a box each week, by user id, and when each began.
   pub shares: store.Table<Text, Moment> = store.Table(),
   pub weeks: store.Table<Text, Week, store.InMemory, WeekIndexes> = store.Table(),
+
+  // By member, week and swap id.
+  pub swaps: store.Table<(Text, Text, Text), Private<Swap>> = store.Table(),
 }
 
 pub State is store.Tables
@@ -47,7 +54,7 @@ pub State is saved_state.Stored {
 
   // This runs after every change. If a rule is broken, nothing is saved.
   fn rules(before: State, after: State, edit tx: saved_state.Tx) {
-    State { names, shares, weeks } = after
+    State { names, shares, weeks, swaps } = after
     is_farmer = tx.role >= Role.farmer.rank()
 
     only_own_name = names.all_changes(before.names, (id, _, _) => id == tx.user_id)
@@ -72,5 +79,12 @@ pub State is saved_state.Stored {
     in_time = weeks.all_old_rows(before.weeks, was => not was.is_posted or tx.now < was.cutoff)
     kept_cutoff = tx.keeps_rule("a posted week doesn't change after its cutoff", in_time)
     proved require kept_cutoff
+
+    only_own_history = swaps.all_changes(
+      before.swaps,
+      (key, _, swap) => key.0 == tx.user_id and swap?.owner == tx.user_id,
+    )
+    kept_history = tx.keeps_rule("a swap stays in its own member's history", only_own_history)
+    proved require kept_history
   }
 }

@@ -8,6 +8,7 @@ const cutoff = Moment.epoch() + 1h
 fn sample_state() -> State {
   var sample = State {}, market = small_market()
   market.swap("ann", [giving(1, kale)])
+  record_swap(edit sample, "ann", "1")
   sample.weeks.insert("w", Week {
     pickup: time.date(cutoff),
     cutoff,
@@ -77,4 +78,17 @@ test "nobody makes or undoes someone else's swaps" {
 test "a posted week doesn't change after its cutoff" {
   expect is_allowed("bo", :farmer, now: cutoff - 1ms, db => give_kale(edit db, "bo"))
   expect not is_allowed("bo", :farmer, now: cutoff, db => give_kale(edit db, "bo"))
+}
+
+fn record_swap(edit db: State, member: Str, id: Str) {
+  db.swaps.put((member, "w", id), Private(member, Swap {
+    moves: [giving(1, kale)],
+    made_at: Moment.epoch(),
+  }))
+}
+
+test "a swap stays in its own member's history" {
+  expect is_allowed("bo", :member, db => record_swap(edit db, "bo", "2"))
+  expect not is_allowed("bo", :farmer, db => record_swap(edit db, "ann", "2"))
+  expect not is_allowed("ann", :farmer, db => db.swaps.remove(("ann", "w", "1")))
 }

@@ -1,0 +1,110 @@
+import calls { Seen }
+import tasks
+import server/scenarios { TestClient, anonymous, kill, start, wait }
+import ../share/produce { Offer }
+import ./account { joined, signed_in }
+import ./main { play }
+import ./market { giving, kale, onions, taking, tomatoes }
+import ./people { invited }
+import ./planning { Plan, march, post_week, set_offers, small_plan }
+import ./boxes
+
+// The small plan has been posted, and Ann and Bo each have a box.
+pub data Farm { farmer: TestClient, ann: TestClient, bo: TestClient, week: Text }
+
+pub fn small_farm() -> Farm {
+  (farmer, (ann, _), (bo, _)) = (signed_in("farmer"), invited("ann"), invited("bo"))
+  week = post_week(farmer, small_plan())
+  Farm { farmer, ann, bo, week }
+}
+
+pub fn Farm.swap(self, member: TestClient, moves: List<Move>) -> Text {
+  member.send(Server.swaps.make(@week, moves))
+}
+
+// These count the kale, the onions and the tomatoes.
+pub fn in_box(member: TestClient) -> List<Int> {
+  (member.send(Server.boxes.mine(none)) else panic("no box")).shelves.map(shelf => shelf.in_box)
+}
+
+pub fn on_table(member: TestClient) -> List<Int> {
+  (member.send(Server.boxes.mine(none)) else panic("no box")).shelves.map(shelf => shelf.on_table)
+}
+
+test "a swap that can't be made whole changes nothing, and says why" with scenarios {
+  play(() => {
+    farm = small_farm()
+    attempts: List<(List<Move>, Text)> = [
+      ([giving(1, kale), taking(1, tomatoes)], "You need to give up 2 more points."),
+      ([giving(2, kale), taking(2, onions)], "The table has only 1 × Onions left."),
+      ([giving(3, onions), taking(1, kale)], "The table has run out of Kale."),
+      ([taking(1, tomatoes), giving(3, kale)], "Your box has only 2 × Kale."),
+      ([giving(1, tomatoes)], "Your box has no Tomatoes."),
+      ([], "Choose something to give or take."),
+    ]
+
+    for (moves, reason) in attempts {
+      expect farm.swap(farm.ann, moves) fails e and e.message == "Nothing was swapped. {reason}"
+    }
+
+    expect in_box(farm.ann) == [2, 3, 0] and on_table(farm.ann) == [0, 1, 2]
+  })
+}
+
+test "a swap isn't made at points that the member didn't see" with scenarios {
+  play(() => {
+    farm = small_farm()
+    set_offers(farm.farmer, farm.week, [Offer { ..kale, points: 1 }])
+    expect farm.swap(farm.ann, [giving(1, kale)]) fails e
+      and e.message.contains("just changed Kale")
+  })
+}
+
+test "nobody swaps without a box, in a draft, or after the cutoff" with scenarios {
+  play(() => {
+    (farm, gift) = (small_farm(), giving(1, kale))
+    expect farm.swap(anonymous(), [gift]) fails e and e.kind is :signed_out
+    expect farm.swap(joined("stranger"), [gift]) fails e and e.kind is :not_found
+    expect farm.swap(farm.farmer, [gift]) fails e and e.kind is :not_found
+
+    draft = farm.farmer.send(Server.planning.create(Plan { ..small_plan(), pickup: march(11) }))
+    expect farm.ann.send(Server.swaps.make(draft, [gift])) fails e and e.kind is :not_found
+    expect farm.ann.send(Server.boxes.mine(draft)) fails e and e.kind is :not_found
+
+    wait(1h)
+    expect farm.swap(farm.ann, [gift]) fails e and e.message.contains("Swaps have closed")
+  })
+}
+
+test "a week can't be deleted once someone has swapped" with scenarios {
+  play(() => {
+    farm = small_farm()
+    _ = farm.swap(farm.ann, [giving(1, kale)])
+    deleting = Server.planning.delete(farm.week, Seen.of(small_plan()))
+    expect farm.farmer.send(deleting) fails e and e.message.contains("begun to swap")
+  })
+}
+
+test "four members race for two pints of tomatoes, and the losers keep their kale" with scenarios {
+  play(() => {
+    farm = small_farm()
+    members = [farm.ann, farm.bo, invited("cy").0, invited("di").0]
+    call = Server.swaps.make(farm.week, [giving(2, kale), taking(1, tomatoes)])
+    _ = simulate(only: [], () => tasks.map_index(members.size, i => members[i].post_call(call)))
+    expect members.map(it => in_box(it)).sorted() == [[0, 3, 1], [0, 3, 1], [2, 3, 0], [2, 3, 0]]
+    expect on_table(farm.ann) == [4, 1, 0]
+  })
+}
+
+test "a swap is made once, even if the server crashes or its disk fails" with scenarios {
+  play(() => {
+    farm = small_farm()
+    same_call = farm.ann.with_header("idempotency-key", "first-swap")
+    call = Server.swaps.make(farm.week, [giving(1, kale)])
+    _ = simulate(() => same_call.post_call(call))
+    _ = same_call.send(call)
+    kill()
+    start([])
+    expect in_box(farm.ann) == [1, 3, 0] and on_table(farm.bo) == [1, 1, 2]
+  })
+}
