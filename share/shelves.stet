@@ -1,5 +1,6 @@
 // A market as one member sees it.
-import ./produce { Move, MoveCount, Name, Points, Unit }
+import ./produce { Move, MoveCount, Name, Points, Unit, cost }
+import ./refusal { Refusal }
 
 // How many of a vegetable are in the standard box, in this member's box, and on the table.
 pub data Shelf {
@@ -13,4 +14,19 @@ pub data Shelf {
 
 pub fn Shelf.move(self, count: MoveCount) -> Move {
   Move { name: @name, unit: @unit, points: @points, count }
+}
+
+// What the server would say to these moves, so that the page can say it first. They have to be of
+// different vegetables.
+pub fn expected_refusal(shelves: [Shelf], spare_points: Int, moves: [Move]) -> Refusal? {
+  if moves.is_empty() { return :nothing_to_swap }
+  for move in moves {
+    shelf =
+      shelves.first_where(it => it.move(move.count) == move) else return :terms_changed(move.name)
+    if move.count > shelf.on_table { return :not_on_table(move.name, shelf.on_table) }
+    if -move.count > shelf.in_box { return :not_in_box(move.name, shelf.in_box) }
+  }
+
+  short = cost(moves) - spare_points
+  if short > 0 { :too_few_points(short) } else { none }
 }

@@ -38,3 +38,9 @@ fieldset[name=code] { display: contents }
   white-space: pre-line;
   overflow-wrap: anywhere;
 }
+
+.empty { --picture: 5rem }
+
+@media print {
+  .no-print { display: none }
+}

@@ -2,16 +2,8 @@
 import unicode
 import server/store
 import ../share/produce { Move, Offer, cost }
+import ../share/refusal { Refusal }
 import ./crop { Crop }
-
-pub type Refusal =
-  | no_box
-  | nothing_to_swap
-  | listed_twice
-  | terms_changed(name: Text)
-  | not_on_table(name: Text, left: Int)
-  | not_in_box(name: Text, left: Int)
-  | too_few_points(short: Int)
 
 // Why a farmer can't change a vegetable's terms.
 pub type OfferRefusal = already_swapped(name: Text) | extras_taken(name: Text, count: Int)

@@ -84,17 +84,40 @@ test "a box is only removed if its member hasn't swapped" {
   expect market.members.has("ann") and not market.members.has("bo")
 }
 
-type Step = Int where -3 <= it <= 3
-data Attempt { is_ann: Bool, counts: [Step; 3] }
+pub type Step = Int where -3 <= it <= 3
+
+// A swap of kale, onions and tomatoes that Ann or Bo tries, for generated tests.
+pub data Attempt { is_ann: Bool, counts: [Step; 3] }
+
+pub fn Attempt.member(self) -> Text {
+  if @is_ann { "ann" } else { "bo" }
+}
+
+pub fn Attempt.moves(self) -> List<Move> {
+  var moves = List<Move>()
+  for i, offer in [kale, onions, tomatoes] {
+    if @counts[i] != 0 { moves.push(taking(@counts[i], offer)) }
+  }
+
+  moves
+}
+
+pub fn market_after(attempts: [Attempt]) -> Market {
+  var market = small_market()
+  for attempt in attempts {
+    market.swap(attempt.member(), attempt.moves()) catch _ {}
+  }
+
+  market
+}
 
 test "any run of swaps matches a plain count of each box and the table" (attempts: List<Attempt>) {
   var market = small_market(), table = [0, 1, 2], boxes = [[2, 3, 0], [2, 3, 0]]
   for attempt in attempts {
-    (member, at) = if attempt.is_ann { ("ann", 0) } else { ("bo", 1) }
-    var moves = List<Move>(), box = boxes[at], rest = table
-    for i, offer in [kale, onions, tomatoes] {
-      count = attempt.counts[i]
-      if count != 0 { moves.push(taking(count, offer)) }
+    (member, moves) = (attempt.member(), attempt.moves())
+    at = if attempt.is_ann { 0 } else { 1 }
+    var box = boxes[at], rest = table
+    for i, count in attempt.counts {
       box[i] += count
       rest[i] -= count
     }

@@ -1,19 +1,46 @@
-// A member's box.
+// A member's box for one week, and the table that they can swap with.
 import ../../src/account
+import ../../src/boxes
+import ./almanac { Picture }
 import ./layout { Shell }
+import ./stall { FinalBox, Stall }
+import ./week_parts { Cutoff, FarmNote, WeekMenu, day_name }
 
-view BoxScreen() at "/" in Shell {
+view BoxScreen(edit week: Text? = none) at "/" in Shell {
   live me = await Server.account.me()
+  live weeks = await Server.boxes.my_weeks()
+  live mine = await Server.boxes.mine(@week)
 
   <title>"My box"</title>
-  <NoBox has_share={@me.has_share}/>
+  if @mine is some(box) {
+    <header>
+      <hgroup>
+        <h1>"Your box for {day_name(box.week.pickup)}"</h1>
+        <Cutoff week={box.week}/>
+      </hgroup>
+      <WeekMenu weeks={@weeks} shown={box.week} on.pick={@week = value}/>
+    </header>
+    <FarmNote note={box.note}/>
+    if box.week.stage is :open {
+      <Stall key={box.week.id} box={box}/>
+    } else {
+      <FinalBox box={box}/>
+    }
+  } else {
+    <NoBox me={@me}/>
+  }
 }
 
-view NoBox(has_share: Bool) {
+view NoBox(me: account.Profile) {
   <div class="empty">
-    if has_share {
+    <Picture name="sprout"/>
+    if me.has_share {
       <h1>"Nothing has been picked yet"</h1>
       <p>"Your box will be here as soon as the farm posts it."</p>
+    } else if me.may_farm {
+      <h1>"Welcome to your farm"</h1>
+      <p>"Post a box for your members. To get one too, give yourself a share under People."</p>
+      <a class="button primary" href="/weeks">"Go to your weeks"</a>
     } else {
       <h1>"You don't have a share yet"</h1>
       <p>"Once a farmer gives you one, you'll find your weekly box here."</p>

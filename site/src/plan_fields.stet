@@ -8,6 +8,7 @@ import ../../share/produce { Name, Offer }
 import ../../src/planning { Plan }
 import ./almanac { Kind, Picture, suggested_offer }
 import ./layout { Field }
+import ./week_parts { points }
 
 // `swapped` has the saved terms of the vegetables that members have swapped.
 pub view PlanFields(edit plan: Draft<Plan>, swapped: List<Offer>) {
@@ -25,7 +26,7 @@ pub view PlanFields(edit plan: Draft<Plan>, swapped: List<Offer>) {
   </label>
   <hgroup>
     <h2>"Vegetables"</h2>
-    <p>"A standard box is worth {@worth.with_noun("point", "points")}."</p>
+    <p>"A standard box is worth {points(@worth)}."</p>
   </hgroup>
   <div class="offers">
     for i, offer in @plan.offers {

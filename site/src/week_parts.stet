@@ -1,12 +1,17 @@
 // The parts that every screen about a week has.
+import icons { Icon }
 import locale
 import time
+import widgets/menus
+import widgets/relative_time { RelativeTime }
 import ../../src/week { Heading, Stage }
 import ./almanac { Picture }
 
 pub fn day_name(day: time.Date) -> Text {
   "{locale.date(day, :weekday)}, {locale.date(day, :month_and_day)}"
 }
+
+pub fn points(count: Int) -> Text { count.with_noun("point", "points") }
 
 pub view StageBadge(stage: Stage) {
   match stage {
@@ -25,7 +30,22 @@ pub view Cutoff(week: Heading) {
     <span>
       if week.stage is :closed { "Swaps closed on {@when}" } else { "Swaps close on {@when}" }
     </span>
+    if week.stage is :open { <b><RelativeTime at={week.cutoff}/></b> }
   </p>
+}
+
+// `weeks` is in order of pickup, and the menu has the latest first.
+pub view WeekMenu(weeks: List<Heading>, shown: Heading, on.pick: Text) {
+  if weeks.size > 1 {
+    <menus.Menu class="no-print">
+      view label() { <Icon name={icons.calendar}/>"Other weeks" }
+      for week in weeks.reversed() {
+        <menus.RadioItem checked={week.id == shown.id} on.click={on.pick(week.id)}>
+          {locale.date(week.pickup)}
+        </menus.RadioItem>
+      }
+    </menus.Menu>
+  }
 }
 
 pub view FarmNote(note: Str) {

@@ -1,0 +1,124 @@
+// A member's box beside the swap table. Pressing a vegetable puts one in the tray, and nothing is
+// sent until the member confirms the whole tray.
+import widgets/toasts
+import ../../share/produce { Move, MoveCount }
+import ../../share/shelves { Shelf }
+import ../../src/boxes { MyBox }
+import ../../src/swaps
+import ./almanac { Picture }
+import ./tray { Tray }
+import ./week_parts { points }
+
+pub view Stall(box: MyBox) {
+  var moves: List<Move> = []
+  live in_box = box.shelves.filter(shelf => shelf.in_box > 0)
+  live on_table = box.shelves.filter(shelf => shelf.on_table > 0)
+
+  fn swap() {
+    _ = await Server.swaps.make(box.week.id, @moves)
+    @moves = []
+    toasts.show("Swapped!", kind: :success)
+  }
+
+  <div class="stall">
+    <section class="crate" aria-label="In your box">
+      <header>
+        <h2>"In your box"</h2>
+        <p class="spare">"{points(box.spare_points)} to spend"</p>
+      </header>
+      if @in_box.is_empty() { <p class="empty">"You've given everything away."</p> }
+      <div class="tiles">
+        for shelf in @in_box {
+          <TileButton
+            verb="Give"
+            shelf={shelf}
+            count={shelf.in_box}
+            picked={-picked(@moves, shelf)}
+            on.click={add_move(edit @moves, shelf.move(-1))}
+          />
+        }
+      </div>
+    </section>
+    <section class="cloth" aria-label="On the swap table">
+      <header><h2>"On the swap table"</h2></header>
+      if @on_table.is_empty() {
+        <p class="empty">
+          "The table is bare. You can give something now, and spend the points later."
+        </p>
+      }
+      <div class="tiles">
+        for shelf in @on_table {
+          <TileButton
+            verb="Take"
+            shelf={shelf}
+            count={shelf.on_table}
+            picked={picked(@moves, shelf)}
+            on.click={add_move(edit @moves, shelf.move(1))}
+          />
+        }
+      </div>
+    </section>
+  </div>
+  if not @moves.is_empty() {
+    <Tray
+      box={box}
+      moves={@moves}
+      on.adjust={add_move(edit @moves, value)}
+      on.clear={@moves = []}
+      on.swap={await swap()}
+    />
+  }
+}
+
+fn picked(moves: [Move], shelf: Shelf) -> Int {
+  moves.first_where(move => move.name == shelf.name)?.count else 0
+}
+
+// Each vegetable has at most one move, so giving and taking the same one cancel out.
+fn add_move(edit moves: List<Move>, added: Move) {
+  at = moves.find_where(move => move.name == added.name) else return moves.push(added)
+  match MoveCount.of(moves[at].count + added.count) {
+    some(count) => moves[at] = Move { ..added, count }
+    none => _ = moves.remove(at)
+  }
+}
+
+view TileButton(verb: Str, shelf: Shelf, count: Int, picked: Int, ...button) {
+  <button
+    class="plain tile"
+    class.picked={picked > 0}
+    aria-label="{verb} {shelf.name}"
+    aria-description="{count} here, at {points(shelf.points)} each"
+    disabled={picked >= count}
+    ...
+  >
+    <TileFace shelf={shelf} count={count}/>
+    <span class="verb">
+      if picked > 0 { "{verb} {picked} of {count}" } else { {verb} }
+    </span>
+  </button>
+}
+
+view TileFace(shelf: Shelf, count: Int) {
+  <span class="count">"×{count}"</span>
+  <Picture name={shelf.name}/>
+  <b>{shelf.name}</b>
+  <small>"{shelf.unit} · {shelf.points.with_noun("pt", "pts")}"</small>
+}
+
+// The box as it will be packed, once swaps have closed.
+pub view FinalBox(box: MyBox) {
+  <section class="crate" aria-label="In your box">
+    <header><h2>"In your box"</h2></header>
+    <div class="tiles">
+      for shelf in box.shelves if shelf.in_box > 0 or shelf.standard > 0 {
+        change = shelf.in_box - shelf.standard
+        <div class="tile" class.gone={shelf.in_box == 0}>
+          <TileFace shelf={shelf} count={shelf.in_box}/>
+          if change > 0 { <span class="badge success">"You took {change}"</span> }
+          if change < 0 { <span class="badge">"You gave {-change}"</span> }
+        </div>
+      }
+    </div>
+  </section>
+}

@@ -1,0 +1,153 @@
+import test_tabs { BrowserTab, css }
+import server/scenarios { becomes_true, wait }
+import ../share/produce { Move, Offer }
+import ../share/shelves { expected_refusal }
+import ./main { play }
+import ./market { Attempt, giving, kale, market_after, taking, tomatoes }
+import ./overview { table_rows }
+import ./planning { Plan, march, post_week, set_offers, small_plan }
+import ./swaps { in_box, small_farm }
+
+test "the page expects just the refusal that the market gives" (
+  earlier: List<Attempt>,
+  next: Attempt,
+) {
+  (market, member) = (market_after(earlier), next.member())
+  expected =
+    expected_refusal(shelves_for(market, member), market.spare_points(member), next.moves())
+  expect expected == market.refusal(member, next.moves())
+}
+
+// The name and the count on each tile in ".crate" or ".cloth".
+pub fn tiles(tab: BrowserTab, side: Str) -> List<Text> {
+  (names, counts) = (tab.texts(css("{side} .tile b")), tab.texts(css("{side} .count")))
+  List.filled_by(names.size, i => "{names[i]} {counts[i]}")
+}
+
+test "a member builds a swap, and another sees what they gave" with scenarios, test_tabs {
+  play(() => {
+    farm = small_farm()
+    (ann, bo) = (farm.ann.open_tab("/"), farm.bo.open_tab("/"))
+    expect tiles(ann, ".crate") == ["Kale ×2", "Onions ×3"]
+    expect ann.texts(css(".cloth small")) == ["bulb · 1 pt", "pint · 5 pts"]
+    ann.click("Take Tomatoes")
+    ann.click("Give Kale")
+    expect ann.is_visible("You need to give up 2 more points.")
+      and ann.is_disabled("Make this swap")
+    ann.click("Give Kale")
+    expect ann.is_disabled("Give Kale")
+    expect ann.texts(css(".tray h3")) == ["You give 6 points", "You take 5 points"]
+    expect ann.texts(css(".picks button")) == ["2 × Kale", "1 × Tomatoes"]
+    expect ann.is_visible("You'll have 1 point to spend.")
+    ann.click("Make this swap")
+
+    expect tiles(ann, ".crate") == ["Onions ×3", "Tomatoes ×1"]
+    expect ann.is_visible("1 point to spend") and not ann.is_visible("Make this swap")
+    expect becomes_true(3s, () => tiles(bo, ".cloth") == ["Kale ×2", "Onions ×1", "Tomatoes ×1"])
+    expect tiles(bo, ".crate") == ["Kale ×2", "Onions ×3"] and bo.is_visible("0 points to spend")
+
+    ann.click("Take Onions")
+    expect ann.is_visible("You'll have 0 points to spend.")
+    ann.click("One fewer Onions")
+    expect not ann.is_visible("Make this swap")
+  })
+}
+
+test "of two who reach for the last onion, the slower is told and gives nothing"
+    with scenarios, test_tabs {
+  play(() => {
+    farm = small_farm()
+    (ann, bo) = (farm.ann.open_tab("/"), farm.bo.open_tab("/"))
+    for tab in [ann, bo] {
+      tab.click("Give Kale")
+      tab.click("Take Onions")
+    }
+
+    bo.set_network(:late_request(2s))
+    bo.click("Make this swap")
+    ann.click("Make this swap")
+    expect becomes_true(
+      9s,
+      () => bo.is_visible("Nothing was swapped. The table has run out of Onions."),
+    )
+    expect in_box(farm.bo) == [2, 3, 0] and in_box(farm.ann) == [1, 4, 0]
+  })
+}
+
+test "a tray is stopped if the farmer changes what it's worth" with scenarios, test_tabs {
+  play(() => {
+    farm = small_farm()
+    tab = farm.ann.open_tab("/")
+    tab.click("Give Kale")
+    set_offers(farm.farmer, farm.week, [Offer { ..kale, points: 1 }])
+    expect becomes_true(3s, () => tab.is_disabled("Make this swap"))
+    expect tab.is_visible("The farm has just changed Kale, so please take another look.")
+  })
+}
+
+test "a swap is made once, whatever the network does" with scenarios, test_tabs {
+  play(() => {
+    farm = small_farm()
+    tab = farm.ann.open_tab("/")
+    tab.click("Give Kale")
+    tab.set_network(each(:lost_request(1), :lost_reply(1), :repeat(5s)))
+    tab.click("Make this swap")
+    wait(45s)
+    expect in_box(farm.ann) == [1, 3, 0] and tab.is_visible("3 points to spend")
+  })
+}
+
+test "at the cutoff, a screen that's open shows the final box" with scenarios, test_tabs {
+  play(() => {
+    farm = small_farm()
+    _ = farm.swap(farm.ann, [giving(2, kale), taking(1, tomatoes)])
+    wait(58m)
+    tab = farm.ann.open_tab("/")
+    tab.click("Give Onions")
+    expect becomes_true(3m, () => tab.is_visible("Closed")) and not tab.is_visible("Make this swap")
+    expect tiles(tab, ".crate") == ["Kale ×0", "Onions ×3", "Tomatoes ×1"]
+    expect tab.texts(css(".tile .badge")) == ["You gave 2", "You took 1"]
+  })
+}
+
+test "the next open week is shown first, and points stay in their own week"
+    with scenarios, test_tabs {
+  play(() => {
+    farm = small_farm()
+    _ = post_week(farm.farmer, Plan { ..small_plan(), pickup: march(11) })
+    _ = farm.swap(farm.ann, [giving(2, kale)])
+    tab = farm.ann.open_tab("/")
+    expect tab.is_visible("Your box for Thursday, Mar 4") and tab.is_visible("6 points to spend")
+    tab.click("Take Tomatoes")
+    tab.click("Other weeks")
+    tab.click("Mar 11, 2027")
+    expect tab.is_visible("Your box for Thursday, Mar 11") and tab.is_visible("0 points to spend")
+    expect not tab.is_visible("Make this swap")
+  })
+}
+
+test "the farmer sees what has moved, with the same amounts to harvest" with scenarios, test_tabs {
+  play(() => {
+    farm = small_farm()
+    _ = farm.swap(farm.ann, [giving(2, kale), taking(1, tomatoes)])
+    tab = farm.farmer.open_tab("/weeks/{farm.week}")
+    expect tab.texts(css(".stats dd")) == ["2", "1", "9", "4"] and not tab.is_visible("Delete")
+    expect table_rows(tab) == [
+      "Kale bunch | 3 | 2 | 0 | 4 | 2 | 0 | 2",
+      "Onions bulb | 1 | 3 | 1 | 7 | 0 | 0 | 1",
+      "Tomatoes pint | 5 | 0 | 2 | 2 | 0 | 1 | 1",
+    ]
+  })
+}
+
+test "a vegetable that's swapped while the farmer edits it gets its terms back"
+    with scenarios, test_tabs {
+  play(() => {
+    farm = small_farm()
+    tab = farm.farmer.open_tab("/weeks/{farm.week}/edit")
+    tab.type("Points for Kale", "9")
+    _ = farm.swap(farm.ann, [giving(1, kale)])
+    expect becomes_true(3s, () => tab.is_disabled("Points for Kale"))
+    expect tab.value("Points for Kale") == "3" and tab.is_enabled("Extras of Kale")
+  })
+}
