@@ -10,9 +10,11 @@
 }
 
 h1 { font-size: clamp(1.6rem, 4vw, 2.2rem) }
-h2 { font-size: 1.35rem }
+h2 { font: 700 1.4rem/1.25 var(--font-heading) }
 .brand { font-family: var(--font-heading); font-size: 1.2rem }
 .account-link { color: inherit; text-decoration: none }
+.key-figure { color: var(--primary-text); font-weight: 700 }
+.long-form { max-width: 56rem }
 .short-form { max-width: 28rem }
 
 .picture { flex: none; width: var(--picture, 2rem); height: var(--picture, 2rem) }

@@ -9,14 +9,15 @@ import ./roles { Role }
 // Returns someone whom the farmer has invited, and their account's id.
 pub fn invited(name: Str, role: Role = :member) -> (TestClient, Text) {
   (farmer, since) = (signed_in("farmer"), checkpoint())
-  farmer.send(Server.people.invite(name, "{name}@example.com", role))
+  farmer.send(Server.people.invite(name, "{name.lower_ascii()}@example.com", role))
   anonymous().send(Server.reset.set_password(mailed_code(name, since), "a-password"))
   (signed_in(name), id_of(farmer, name))
 }
 
 pub fn id_of(farmer: TestClient, name: Str) -> Text {
   everyone = farmer.send(Server.people.list())
-  copy (everyone.first_where(it => it.email == "{name}@example.com") else panic("not listed")).id
+  copy (everyone.first_where(it => it.email == "{name.lower_ascii()}@example.com")
+    else panic("not listed")).id
 }
 
 test "a farmer invites another, demotes them, and disables them" with scenarios, test_tabs {

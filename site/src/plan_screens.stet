@@ -21,6 +21,7 @@ view NewWeekScreen() at "/weeks/new" in Shell {
     </p>
   </hgroup>
   <form
+    class="long-form"
     edits={edit @draft}
     key={1}
     on.submit={
@@ -43,6 +44,7 @@ view EditWeekScreen(id: Text) at "/weeks/{id}/edit" in Shell {
   <title>"Edit a week"</title>
   <h1>"Edit a week"</h1>
   <form
+    class="long-form"
     edits={edit @draft}
     key={id}
     on.submit={

@@ -4,7 +4,7 @@ import ../../src/tally { Tally }
 import ./week_parts { Vegetable }
 
 pub view TallyTable(label: Str, tallies: List<Tally>, totals: List<Column>) {
-  live columns = [data_table.column("name", "Vegetable")] + totals
+  live columns = [data_table.column("name", "Vegetable", cell_class: "wrap")] + totals
   live table = data_table.table(tallies, tally => tally.name, @columns, is_paged: false)
 
   <data_table.Table table={@table} label={label} cards={false} class="pin-first">

@@ -15,6 +15,7 @@
 
 h3 { margin-bottom: .45rem; font: 600 .9rem var(--font-sans) }
 .picks { --gap: .35rem; max-height: 18vh; overflow: auto }
+.picks button { max-width: 100%; height: auto; padding-block: .2rem; white-space: normal; text-align: start }
 .verdict { display: grid; justify-items: end; align-content: space-between; gap: .4rem }
 
 /* A phone has its navigation along the bottom. */

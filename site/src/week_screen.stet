@@ -15,7 +15,7 @@ view WeekScreen(id: Text) at "/weeks/{id}" in Shell {
     column("points", "Points"),
     column("per_box", "Per box"),
     column("extras", "Extras"),
-    column("harvest", "To harvest"),
+    column("harvest", "To harvest", cell_class: "key-figure"),
     column("given", "Given up"),
     column("taken", "Taken"),
     column("on_table", "On the table"),

@@ -1,0 +1,79 @@
+// A farm in the middle of a realistic week. It's also handy for taking screenshots with
+// `stet eval`.
+import test_tabs { css }
+import server/scenarios
+import ../share/produce { Offer }
+import ./account { signed_in }
+import ./main { play }
+import ./market { giving, taking }
+import ./people { invited }
+import ./planning { Plan, march, post_week }
+import ./swaps { Farm }
+
+const basil = Offer { name: "Basil", unit: "bunch", points: 2, per_box: 0, extras: 4 }
+const beets = Offer { name: "Chioggia beets", unit: "bunch", points: 3, per_box: 1, extras: 0 }
+const carrots = Offer { name: "Carrots", unit: "bunch", points: 3, per_box: 1, extras: 2 }
+const corn = Offer { name: "Sweet corn", unit: "ear", points: 1, per_box: 4, extras: 0 }
+const eggplant = Offer { name: "Eggplant", unit: "piece", points: 3, per_box: 1, extras: 0 }
+const garlic = Offer { name: "Garlic", unit: "bulb", points: 2, per_box: 0, extras: 6 }
+const kale = Offer { name: "Kale", unit: "bunch", points: 3, per_box: 2, extras: 0 }
+const lettuce = Offer { name: "Lettuce", unit: "head", points: 2, per_box: 1, extras: 0 }
+const peas = Offer { name: "Snap peas", unit: "pint", points: 4, per_box: 0, extras: 3 }
+const tomatoes = Offer { name: "Cherry tomatoes", unit: "pint", points: 5, per_box: 0, extras: 4 }
+const zucchini = Offer { name: "Zucchini", unit: "piece", points: 1, per_box: 3, extras: 0 }
+
+pub fn busy_farm() -> Farm {
+  farmer = signed_in("farmer")
+  names = ["Annika", "Boris", "Carmen", "Dev", "Esther", "Farid", "Grace", "Hiro", "Imani"]
+  members = names.map(name => invited(name).0)
+  week = post_week(farmer, Plan {
+    pickup: march(4),
+    cutoff: march(2).start_of_day() + 20h,
+    note: "The first cherry tomatoes are in! There aren't enough for every box, so they're on the table.",
+    offers: [
+      basil,
+      beets,
+      carrots,
+      corn,
+      eggplant,
+      garlic,
+      kale,
+      lettuce,
+      peas,
+      tomatoes,
+      zucchini,
+    ],
+  })
+
+  farm = Farm { farmer, ann: members[0], bo: members[1], week }
+  _ = farm.swap(members[0], [giving(1, eggplant), taking(1, garlic)])
+  _ = farm.swap(members[0], [giving(1, zucchini)])
+  _ = farm.swap(members[1], [giving(2, kale), taking(1, tomatoes)])
+  _ = farm.swap(members[2], [
+    giving(1, beets),
+    giving(2, corn),
+    taking(1, eggplant),
+    taking(1, basil),
+  ])
+  _ = farm.swap(members[5], [giving(3, zucchini), taking(1, carrots)])
+  farm
+}
+
+test "no screen is wider than a phone" with scenarios, test_tabs {
+  set_time_limit(2m)
+  play(() => {
+    farm = busy_farm()
+    tab = farm.ann.open_tab("/")
+    tab.resize(360, 740)
+    tab.click("Take Cherry tomatoes")
+    expect not tab.overflows_horizontally(css("html"))
+
+    office = farm.farmer.open_tab("/")
+    office.resize(360, 740)
+    addresses: List<Text> = ["/people", "/weeks", "/weeks/{farm.week}", "/weeks/{farm.week}/edit"]
+    for address in addresses {
+      office.visit(address)
+      expect not office.overflows_horizontally(css("html"))
+    }
+  })
+}
