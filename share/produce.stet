@@ -27,3 +27,8 @@ pub fn Move.cost(self) -> Int { @points * @count }
 
 // The points that are taken, less those that are given up.
 pub fn cost(moves: [Move]) -> Int { moves.sum(move => move.cost()) }
+
+// The moves that put everything back.
+pub fn opposite(moves: [Move]) -> List<Move> {
+  moves.map(move => Move { ..move, count: -move.count })
+}

@@ -2,8 +2,9 @@
 // test the user themselves.
 import calls
 import server/backend { Staff, User }
+import server/private_rows { Private }
 import ./roles { Role }
-import ./state { State }
+import ./state { State, Swap }
 import ./week { Heading, Week }
 
 pub fn may_pack(user: User) -> Bool { user.role >= Role.packer.rank() }
@@ -43,6 +44,31 @@ pub fn week_to_swap_in(db: State, member: Str, id: Str, now: Moment) -> Week {
   }
 
   week
+}
+
+// Returns none if the row is someone else's.
+pub fn own<T>(user: User, stored: Private<T>) -> read T? {
+  from stored
+
+  claim if result is not none { stored.owner == user.id }
+
+  stored.read(private_rows.read_as(user.id))
+}
+
+pub fn own_swap(db: State, user: User, key: (Text, Text, Text)) -> Swap {
+  if db.swaps.get(key) is some(stored) and own(user, stored) is some(swap) { return swap }
+  fail calls.not_found("That isn't one of your swaps.")
+}
+
+// The user's swaps in one week, by id, latest first.
+pub fn own_swaps(db: State, user: User, week_id: Str) -> Map<Text, Swap> {
+  var found = Map<Text, Swap>()
+  for row in db.swaps.all().under((user.id, week_id)).reversed() {
+    stored = row.value()
+    if own(user, stored) is some(swap) { found[row.key().2] = swap }
+  }
+
+  found
 }
 
 // ## Farmers

@@ -1,12 +1,23 @@
 // What a member sees of a week: their own box, and the table.
 import server/backend { Now, User }
+import ../share/produce { Move, opposite }
+import ../share/refusal { why_not_undo }
 import ../share/shelves { Shelf }
 import ./access
 import ./market { Market }
-import ./state { State }
-import ./week { Heading }
+import ./state { State, Swap }
+import ./week { Heading, Week }
 
-pub data MyBox { week: Heading, note: Text, shelves: List<Shelf>, spare_points: Int }
+pub type Standing = can_undo | stuck(reason: Text) | undone | final
+pub data PastSwap { key id: Text, moves: List<Move>, made_at: Moment, standing: Standing }
+
+pub data MyBox {
+  week: Heading,
+  note: Text,
+  shelves: List<Shelf>,
+  spare_points: Int,
+  swaps: List<PastSwap>,
+}
 
 export query my_weeks(user: User, db: State, now: Now) -> List<Heading> {
   access.weeks_with_box(db, user, now)
@@ -21,7 +32,20 @@ export query mine(user: User, db: State, now: Now, week_id: Text?) -> MyBox? {
     note: week.note,
     shelves: shelves_for(week.market, user.id),
     spare_points: week.market.spare_points(user.id),
+    swaps: access.own_swaps(db, user, id).map((swap_id, swap) => PastSwap {
+      id: swap_id,
+      moves: swap.moves,
+      made_at: swap.made_at,
+      standing: standing(swap, week, user.id, now),
+    }),
   }
+}
+
+fn standing(swap: Swap, week: Week, member: Str, now: Moment) -> Standing {
+  if swap.is_undone { return :undone }
+  if week.stage(now) is not :open { return :final }
+  refusal = week.market.refusal(member, opposite(swap.moves)) else return :can_undo
+  :stuck(why_not_undo(refusal))
 }
 
 fn usual_week(weeks: [Heading]) -> Text? {

@@ -1,7 +1,7 @@
 // One week's boxes and swap table, and the swaps between them.
 import unicode
 import server/store
-import ../share/produce { Move, Offer, cost }
+import ../share/produce { Move, Offer, cost, opposite }
 import ../share/refusal { Refusal }
 import ./crop { Crop }
 
@@ -143,6 +143,20 @@ pub fn Market.refusal(self, member: Str, moves: [Move]) -> Refusal? {
 
   short = cost(moves) - @spare_points(member)
   if short > 0 { :too_few_points(short) } else { none }
+}
+
+// Reverses a swap that had these moves.
+pub fn Market.undo(edit self, member: Str, moves: [Move]) {
+  // It's refused unless all that the member gave is on the table.
+  claim if succeeds {
+    every move in moves {
+      (old @crops).get(move.name) is some(was) and was.on_table >= -move.count
+    }
+  }
+
+  claim if fails { identical(self, old self) }
+
+  @swap(member, opposite(moves))
 }
 
 // ## The farmer's changes

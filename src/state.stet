@@ -20,7 +20,7 @@ pub WeekIndexes is store.Indexes<Text, Week> {
   fn add_keys(edit self, _id: Text, week: Week) { @pickup.add_unique(week.pickup) }
 }
 
-pub data Swap { moves: List<Move>, made_at: Moment }
+pub data Swap { moves: List<Move>, made_at: Moment, is_undone: Bool = false }
 
 pub type State {
   // By user id. Show these to others, and not email addresses.
@@ -86,5 +86,10 @@ pub State is saved_state.Stored {
     )
     kept_history = tx.keeps_rule("a swap stays in its own member's history", only_own_history)
     proved require kept_history
+
+    reader = private_rows.read_as(tx.user_id)
+    undone_once = swaps.all_old_rows(before.swaps, was => was.read(reader)?.is_undone == false)
+    kept_undone = tx.keeps_rule("a swap that has been undone stays undone", undone_once)
+    proved require kept_undone
   }
 }

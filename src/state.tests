@@ -8,6 +8,7 @@ const cutoff = Moment.epoch() + 1h
 fn sample_state() -> State {
   var sample = State {}, market = small_market()
   market.swap("ann", [giving(1, kale)])
+  record_swap(edit sample, "ann", "0", is_undone: true)
   record_swap(edit sample, "ann", "1")
   sample.weeks.insert("w", Week {
     pickup: time.date(cutoff),
@@ -80,10 +81,11 @@ test "a posted week doesn't change after its cutoff" {
   expect not is_allowed("bo", :farmer, now: cutoff, db => give_kale(edit db, "bo"))
 }
 
-fn record_swap(edit db: State, member: Str, id: Str) {
+fn record_swap(edit db: State, member: Str, id: Str, is_undone: Bool = false) {
   db.swaps.put((member, "w", id), Private(member, Swap {
     moves: [giving(1, kale)],
     made_at: Moment.epoch(),
+    is_undone,
   }))
 }
 
@@ -91,4 +93,9 @@ test "a swap stays in its own member's history" {
   expect is_allowed("bo", :member, db => record_swap(edit db, "bo", "2"))
   expect not is_allowed("bo", :farmer, db => record_swap(edit db, "ann", "2"))
   expect not is_allowed("ann", :farmer, db => db.swaps.remove(("ann", "w", "1")))
+}
+
+test "a swap that has been undone stays undone" {
+  expect is_allowed("ann", :member, db => record_swap(edit db, "ann", "1", is_undone: true))
+  expect not is_allowed("ann", :member, db => record_swap(edit db, "ann", "0"))
 }

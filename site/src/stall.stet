@@ -6,6 +6,7 @@ import ../../share/shelves { Shelf }
 import ../../src/boxes { MyBox }
 import ../../src/swaps
 import ./almanac { Picture }
+import ./history { History }
 import ./tray { Tray }
 import ./week_parts { points }
 
@@ -59,6 +60,7 @@ pub view Stall(box: MyBox) {
       </div>
     </section>
   </div>
+  <History box={box}/>
   if not @moves.is_empty() {
     <Tray
       box={box}
@@ -121,4 +123,5 @@ pub view FinalBox(box: MyBox) {
       }
     </div>
   </section>
+  <History box={box}/>
 }

@@ -1,0 +1,81 @@
+import calls
+import tasks
+import test_tabs { css }
+import server/scenarios { becomes_true, wait }
+import ./main { play }
+import ./market { giving, kale, onions, taking, tomatoes }
+import ./swaps { Farm, in_box, on_table, small_farm }
+
+fn undo(farm: Farm, id: Str) -> calls.ExportCall<()> { Server.swaps.undo(farm.week, id) }
+
+test "a swap is undone once, by its own member, before the cutoff" with scenarios {
+  play(() => {
+    farm = small_farm()
+    first = farm.swap(farm.ann, [giving(1, kale)])
+    second = farm.swap(farm.ann, [giving(1, kale)])
+    expect farm.bo.send(undo(farm, first)) fails e and e.kind is :not_found
+    farm.ann.send(undo(farm, first))
+    expect farm.ann.send(undo(farm, first)) fails e and e.message.contains("already been undone")
+    wait(1h)
+    expect farm.ann.send(undo(farm, second)) fails e and e.message.contains("Swaps have closed")
+    expect in_box(farm.ann) == [1, 3, 0] and on_table(farm.ann) == [1, 1, 2]
+  })
+}
+
+test "a swap can't be undone while any of what it gave is missing from the table" with scenarios {
+  play(() => {
+    farm = small_farm()
+    anns = farm.swap(farm.ann, [giving(2, kale), taking(1, tomatoes)])
+    bos = farm.swap(farm.bo, [giving(3, onions), taking(1, kale)])
+    expect farm.ann.send(undo(farm, anns)) fails e
+      and e.message.contains("Someone has taken the Kale")
+    expect in_box(farm.ann) == [0, 3, 1]
+
+    farm.bo.send(undo(farm, bos))
+    farm.ann.send(undo(farm, anns))
+    expect in_box(farm.ann) == [2, 3, 0] and on_table(farm.ann) == [0, 1, 2]
+  })
+}
+
+test "a swap can't be undone if a later one has used what it brought" with scenarios {
+  play(() => {
+    farm = small_farm()
+    gift = farm.swap(farm.ann, [giving(2, kale)])
+    purchase = farm.swap(farm.ann, [taking(1, tomatoes)])
+    expect farm.ann.send(undo(farm, gift)) fails e and e.message.contains("spent the points")
+    _ = farm.swap(farm.ann, [giving(1, tomatoes)])
+    expect farm.ann.send(undo(farm, purchase)) fails e
+      and e.message.contains("given away the Tomatoes")
+  })
+}
+
+test "when an undo races someone who wants the same kale, just one of them gets it" with scenarios {
+  play(() => {
+    farm = small_farm()
+    gift = farm.swap(farm.ann, [giving(1, kale)])
+    grab = Server.swaps.make(farm.week, [giving(3, onions), taking(1, kale)])
+    _ = simulate(only: [], () => tasks.map_index(2, i => {
+      if i == 0 { farm.ann.post_call(undo(farm, gift)) } else { farm.bo.post_call(grab) }
+    }))
+
+    expect (in_box(farm.ann)[0], in_box(farm.bo)[0]) is (2, 2) | (1, 3)
+  })
+}
+
+test "the history offers Undo only where it would work" with scenarios, test_tabs {
+  play(() => {
+    farm = small_farm()
+    _ = farm.swap(farm.ann, [giving(1, kale), giving(2, onions), taking(1, tomatoes)])
+    _ = farm.swap(farm.ann, [giving(1, onions)])
+    tab = farm.ann.open_tab("/")
+    first = "Gave 1 × Kale and 2 × Onions for 1 × Tomatoes"
+    expect tab.texts(css(".history p")) == ["Gave 1 × Onions", first]
+    tab.click("Undo: Gave 1 × Onions")
+    expect tab.is_visible("Undone") and in_box(farm.ann) == [1, 1, 1]
+
+    _ = farm.swap(farm.bo, [giving(3, onions), taking(1, kale)])
+    expect becomes_true(3s, () => tab.count(css(".history button")) == 0)
+    expect tab.is_visible("Can't be undone. Someone has taken the Kale that you gave.")
+    expect tab.count(css(".history li")) == 2
+  })
+}
