@@ -1,10 +1,10 @@
 // A member's swaps in one week, with a way to undo each or the reason that there isn't one.
 import icons { Icon }
-import locale
 import widgets/relative_time { RelativeTime }
 import ../../share/produce { Move }
 import ../../src/boxes { MyBox, PastSwap }
 import ../../src/swaps
+import ./week_parts { listed }
 
 pub view History(box: MyBox) {
   if not box.swaps.is_empty() {
@@ -44,8 +44,4 @@ fn describe(moves: [Move]) -> Text {
   taken = listed(moves.filter(move => move.count > 0))
   if given.is_empty() { return "Took {taken}" }
   if taken.is_empty() { "Gave {given}" } else { "Gave {given} for {taken}" }
-}
-
-fn listed(moves: [Move]) -> Text {
-  locale.list(moves.map(move => "{move.count.abs()} × {move.name}"))
 }

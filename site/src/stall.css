@@ -19,7 +19,7 @@
 }
 
 header { display: flex; flex-wrap: wrap; align-items: center; justify-content: space-between; min-height: 2rem; margin-bottom: .7rem }
-.spare { padding: .2rem .75rem; border-radius: 1rem; background: var(--card); font-weight: 600 }
+.pill { padding: .2rem .75rem; border-radius: 1rem; background: var(--card); font-weight: 600 }
 
 .tiles { display: grid; grid-template-columns: repeat(auto-fill, minmax(6.4rem, 1fr)); gap: .55rem }
 

@@ -1,12 +1,14 @@
 // A member's box beside the swap table. Pressing a vegetable puts one in the tray, and nothing is
 // sent until the member confirms the whole tray.
 import widgets/toasts
+import ../../share/ideas { affordable }
 import ../../share/produce { Move, MoveCount }
 import ../../share/shelves { Shelf }
 import ../../src/boxes { MyBox }
 import ../../src/swaps
 import ./almanac { Picture }
 import ./history { History }
+import ./ideas_section { IdeasSection }
 import ./tray { Tray }
 import ./week_parts { points }
 
@@ -14,6 +16,7 @@ pub view Stall(box: MyBox) {
   var moves: List<Move> = []
   live in_box = box.shelves.filter(shelf => shelf.in_box > 0)
   live on_table = box.shelves.filter(shelf => shelf.on_table > 0)
+  live ideas = affordable(box.shelves, box.spare_points)
 
   fn swap() {
     _ = await Server.swaps.make(box.week.id, @moves)
@@ -25,7 +28,7 @@ pub view Stall(box: MyBox) {
     <section class="crate" aria-label="In your box">
       <header>
         <h2>"In your box"</h2>
-        <p class="spare">"{points(box.spare_points)} to spend"</p>
+        <p class="pill">"{points(box.spare_points)} to spend"</p>
       </header>
       if @in_box.is_empty() { <p class="empty">"You've given everything away."</p> }
       <div class="tiles">
@@ -41,7 +44,10 @@ pub view Stall(box: MyBox) {
       </div>
     </section>
     <section class="cloth" aria-label="On the swap table">
-      <header><h2>"On the swap table"</h2></header>
+      <header>
+        <h2>"On the swap table"</h2>
+        <a class="pill" href="#ideas">"{@ideas.size.with_noun("swap", "swaps")} you can afford"</a>
+      </header>
       if @on_table.is_empty() {
         <p class="empty">
           "The table is bare. You can give something now, and spend the points later."
@@ -60,6 +66,7 @@ pub view Stall(box: MyBox) {
       </div>
     </section>
   </div>
+  <IdeasSection box={box} ideas={@ideas} on.pick={@moves = value}/>
   <History box={box}/>
   if not @moves.is_empty() {
     <Tray

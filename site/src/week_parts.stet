@@ -4,6 +4,7 @@ import locale
 import time
 import widgets/menus
 import widgets/relative_time { RelativeTime }
+import ../../share/produce { Move }
 import ../../src/week { Heading, Stage }
 import ./almanac { Picture }
 
@@ -12,6 +13,10 @@ pub fn day_name(day: time.Date) -> Text {
 }
 
 pub fn points(count: Int) -> Text { count.with_noun("point", "points") }
+
+pub fn listed(moves: [Move]) -> Text {
+  locale.list(moves.map(move => "{move.count.abs()} × {move.name}"))
+}
 
 pub view StageBadge(stage: Stage) {
   match stage {

@@ -1,0 +1,89 @@
+import test_tabs { css }
+import server/scenarios { becomes_true }
+import ../share/ideas { affordable }
+import ../share/produce { Offer, cost }
+import ./boxes { shelves_for }
+import ./main { play }
+import ./market { Market, giving, kale, onions, taking, tomatoes }
+import ./planning { set_offers }
+import ./swaps { in_box, small_farm }
+
+type Few = Int where 0 <= it <= 3
+type Price = Int where 1 <= it <= 9
+data Terms { points: Price, per_box: Few, extras: Few, is_given: Bool }
+
+// Ann has already given up one of some of the vegetables.
+fn market_with(terms: [Terms]) -> Market {
+  offers = List.filled_by(terms.size, i => Offer {
+    name: "{i}",
+    unit: "bag",
+    points: terms[i].points,
+    per_box: terms[i].per_box,
+    extras: terms[i].extras,
+  })
+
+  var market = Market().with_offers(offers)
+  market.add_box("ann")
+  for i, offer in offers {
+    if terms[i].is_given and offer.per_box > 0 { market.swap("ann", [giving(1, offer)]) }
+  }
+
+  market
+}
+
+test "the market accepts every idea, and none gives more than it has to" (terms: [Terms; 4]) {
+  market = market_with(terms)
+  spare = market.spare_points("ann")
+  for idea in affordable(shelves_for(market, "ann"), spare) {
+    expect market.refusal("ann", idea.moves()) is none
+    left = spare - cost(idea.moves())
+    expect idea.given.sum(move => move.count) == -1 or idea.given.all(move => left < move.points)
+  }
+}
+
+test "there's an idea for everything on the table that the member could get" (terms: [Terms; 4]) {
+  market = market_with(terms)
+  shelves = shelves_for(market, "ann")
+  ideas = affordable(shelves, market.spare_points("ann"))
+  for wanted in shelves {
+    others = shelves.filter(shelf => shelf != wanted and shelf.in_box > 0)
+    all_in = others.map(shelf => shelf.move(-shelf.in_box)) + [wanted.move(1)]
+    expect ideas.any(idea => idea.taken.name == wanted.name)
+      == (market.refusal("ann", all_in) is none)
+  }
+}
+
+test "a member picks an idea, and the rest follow the table and their points"
+    with scenarios, test_tabs {
+  play(() => {
+    farm = small_farm()
+    tab = farm.ann.open_tab("/")
+    expect tab.is_visible("2 swaps you can afford") and tab.texts(css("[role=tab]")) == ["Kale"]
+    expect tab.texts(css(".idea .given")) == ["for 1 × Kale", "for 2 × Kale"]
+    expect tab.texts(css(".idea b")) == ["1 × Onions", "1 × Tomatoes"]
+    expect tab.texts(css(".idea small")) == ["Leaves you 2 points", "Leaves you 1 point"]
+    tab.click("Tomatoes for 2 × Kale")
+    tab.click("Make this swap")
+    expect in_box(farm.ann) == [0, 3, 1]
+
+    expect tab.texts(css("[role=tab]")) == ["Spare points", "Onions", "Tomatoes"]
+    expect tab.is_visible("Onions for 1 spare point")
+    tab.click(css("[role=tab]", text: "Onions"))
+    expect tab.is_visible("Kale for 2 × Onions") and tab.is_visible("Leaves you 0 points")
+    _ = farm.swap(farm.bo, [giving(1, kale), taking(1, onions)])
+    expect becomes_true(3s, () => tab.texts(css("[role=tab]")) == ["Onions", "Tomatoes"])
+  })
+}
+
+test "a dear item is offered for a mix, unless the whole box isn't enough"
+    with scenarios, test_tabs {
+  play(() => {
+    farm = small_farm()
+    plain_onions = Offer { ..onions, extras: 0 }
+    set_offers(farm.farmer, farm.week, [kale, plain_onions, Offer { ..tomatoes, points: 8 }])
+    tab = farm.ann.open_tab("/")
+    expect tab.is_visible("Tomatoes for 2 × Kale and 2 × Onions")
+    set_offers(farm.farmer, farm.week, [kale, plain_onions, Offer { ..tomatoes, points: 10 }])
+    expect becomes_true(3s, () => tab.has_text(css("#ideas"), "There's nothing"))
+  })
+}
