@@ -71,6 +71,25 @@ pub fn own_swaps(db: State, user: User, week_id: Str) -> Map<Text, Swap> {
   found
 }
 
+// ## Packers
+
+fn check_packer(rank: Int) {
+  if rank < Role.packer.rank() {
+    fail calls.forbidden("Packing is only for packers and farmers.")
+  }
+}
+
+pub fn weeks_to_pack(db: State, user: User, now: Moment) -> List<Heading> {
+  check_packer(user.role)
+  headings(db, now, week => week.is_posted)
+}
+
+pub fn week_to_pack(db: State, rank: Int, id: Str) -> Week {
+  check_packer(rank)
+  if db.weeks.get(id) is some(week) and week.is_posted { return week }
+  fail calls.not_found("That week isn't posted.")
+}
+
 // ## Farmers
 
 pub fn all_weeks(db: State, _farmer: Staff) -> List<(Text, Week)> { db.weeks.all().to_list() }

@@ -70,7 +70,7 @@ fn set_up_users(name: Str) -> Customer {
   Customer {
     people: [user],
     staff: [copy farmer, copy packer],
-    staff_only: [only_for_farmers],
+    staff_only: [only_for_farmers, "/_calls/packing/*"],
     refused: [(signed_out, "/_calls/account/me"), (packer, only_for_farmers)],
     leavers: [(leaver, farmer.new_call(Server.people.set_disabled(leaver_id, true)))],
   }

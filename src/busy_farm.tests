@@ -70,7 +70,13 @@ test "no screen is wider than a phone" with scenarios, test_tabs {
 
     office = farm.farmer.open_tab("/")
     office.resize(360, 740)
-    addresses: List<Text> = ["/people", "/weeks", "/weeks/{farm.week}", "/weeks/{farm.week}/edit"]
+    addresses: List<Text> = [
+      "/packing",
+      "/people",
+      "/weeks",
+      "/weeks/{farm.week}",
+      "/weeks/{farm.week}/edit",
+    ]
     for address in addresses {
       office.visit(address)
       expect not office.overflows_horizontally(css("html"))

@@ -7,7 +7,7 @@ import ../share/produce { Offer }
 import ./access
 import ./market { Market, OfferRefusal }
 import ./state { State }
-import ./week { Note, Week }
+import ./week { Note, Week, end_of_day }
 
 pub data Plan { pickup: time.Date, cutoff: Moment, note: Note, offers: List<Offer> }
 
@@ -94,16 +94,12 @@ fn explain(refusal: OfferRefusal) -> Text {
   }
 }
 
-// The server doesn't know the farm's time zone, and a day is over everywhere by this long after it
-// begins in UTC.
-const latest_end_of_day = 36h
-
 fn check_plan(db: State, id: Str, plan: Plan, now: Moment) {
   if plan.cutoff <= now {
     fail calls.invalid("That time has already passed.", field: "cutoff")
   }
 
-  if plan.cutoff > plan.pickup.start_of_day() + latest_end_of_day {
+  if plan.cutoff > end_of_day(plan.pickup) {
     fail calls.invalid("Swaps have to close before the boxes are picked up.", field: "cutoff")
   }
 

@@ -5,6 +5,7 @@ import ./account
 import ./account_mail
 import ./boxes
 import ./overview
+import ./packing
 import ./people
 import ./planning
 import ./reset
@@ -23,6 +24,7 @@ pub fn add(edit router: backend.Router) {
   account.add_routes(edit router)
   boxes.add_routes(edit router)
   overview.add_routes(edit router)
+  packing.add_routes(edit router)
   people.add_routes(edit router)
   planning.add_routes(edit router)
   reset.add_routes(edit router)

@@ -32,6 +32,9 @@ pub type State {
 
   // By member, week and swap id.
   pub swaps: store.Table<(Text, Text, Text), Private<Swap>> = store.Table(),
+
+  // Who packed each box, by week and member.
+  pub packed: store.Table<(Text, Text), Text> = store.Table(),
 }
 
 pub State is store.Tables
@@ -54,7 +57,7 @@ pub State is saved_state.Stored {
 
   // This runs after every change. If a rule is broken, nothing is saved.
   fn rules(before: State, after: State, edit tx: saved_state.Tx) {
-    State { names, shares, weeks, swaps } = after
+    State { names, shares, weeks, swaps, packed } = after
     is_farmer = tx.role >= Role.farmer.rank()
 
     only_own_name = names.all_changes(before.names, (id, _, _) => id == tx.user_id)
@@ -91,5 +94,15 @@ pub State is saved_state.Stored {
     undone_once = swaps.all_old_rows(before.swaps, was => was.read(reader)?.is_undone == false)
     kept_undone = tx.keeps_rule("a swap that has been undone stays undone", undone_once)
     proved require kept_undone
+
+    may_tick = packed.all_changes(before.packed, (key, _, _) => {
+      tx.role >= Role.packer.rank()
+        and weeks.get(key.0) is some(week)
+        and week.is_posted
+        and week.cutoff <= tx.now
+    })
+
+    kept_ticks = tx.keeps_rule("only packers tick off boxes, and only after the cutoff", may_tick)
+    proved require kept_ticks
   }
 }

@@ -99,3 +99,9 @@ test "a swap that has been undone stays undone" {
   expect is_allowed("ann", :member, db => record_swap(edit db, "ann", "1", is_undone: true))
   expect not is_allowed("ann", :member, db => record_swap(edit db, "ann", "0"))
 }
+
+test "only packers tick off boxes, and only after the cutoff" {
+  expect is_allowed("pat", :packer, now: cutoff, db => db.packed.put(("w", "ann"), "pat"))
+  expect not is_allowed("pat", :packer, now: cutoff - 1ms, db => db.packed.put(("w", "ann"), "pat"))
+  expect not is_allowed("ann", :member, now: cutoff, db => db.packed.put(("w", "ann"), "ann"))
+}

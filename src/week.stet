@@ -19,3 +19,6 @@ pub data Heading { key id: Text, pickup: time.Date, cutoff: Moment, stage: Stage
 pub fn Week.heading(self, id: Str, now: Moment) -> Heading {
   Heading { id, pickup: @pickup, cutoff: @cutoff, stage: @stage(now) }
 }
+
+// The server doesn't know the farm's time zone, so this is when the day is over everywhere.
+pub fn end_of_day(day: time.Date) -> Moment { day.start_of_day() + 36h }

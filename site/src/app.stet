@@ -4,6 +4,7 @@ import site
 import ./layout { Layout, Welcome }
 import ./account_screen
 import ./box_screen
+import ./packing_screen
 import ./people_screen
 import ./plan_screens
 import ./reset_screens

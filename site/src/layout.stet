@@ -52,6 +52,9 @@ pub view Shell(children: view()) in Layout {
       <a class="brand" href="/"><Picture name="radish"/>"Swap Table"</a>
       <nav>
         <NavLink section="" href="/"><Icon name={icons.shopping_basket}/>"My box"</NavLink>
+        if @me.may_pack {
+          <NavLink section="packing" href="/packing"><Icon name={icons.package}/>"Packing"</NavLink>
+        }
         if @me.may_farm {
           <NavLink section="weeks" href="/weeks"><Icon name={icons.sprout}/>"Weeks"</NavLink>
           <NavLink section="people" href="/people"><Icon name={icons.users}/>"People"</NavLink>

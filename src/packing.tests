@@ -1,0 +1,83 @@
+import test_tabs { css }
+import server/scenarios { becomes_true, kill, start, wait }
+import ./main { play }
+import ./market { giving, kale, onions, taking, tomatoes }
+import ./overview { table_rows }
+import ./people { id_of, invited }
+import ./planning { Plan, march, post_week, small_plan }
+import ./swaps { small_farm }
+
+test "a packer sees how many boxes are standard, and what differs in the rest"
+    with scenarios, test_tabs {
+  play(() => {
+    (farm, (cy, _), _, _) = (small_farm(), invited("cy"), invited("Di"), invited("al"))
+    _ = farm.swap(farm.ann, [giving(2, kale), taking(1, tomatoes)])
+    _ = farm.swap(farm.bo, [giving(3, onions), taking(1, kale)])
+
+    // Cy ends up with the standard box again.
+    for move in [giving(1, kale), taking(1, kale)] { _ = farm.swap(cy, [move]) }
+
+    tab = invited("pat", :packer).0.open_tab("/packing")
+    expect tab.texts(css(".stats dd")) == ["3", "2", "5"]
+      and tab.is_visible("Fill 3 standard boxes")
+    expect tab.texts(css(".recipe b")) == ["2 × Kale", "3 × Onions"]
+    expect tab.texts(css(".names span")) == ["al", "cy", "Di"]
+    expect tab.texts(css(".slip h3")) == ["ann", "bo"]
+    expect tab.texts(css(".slip li > *")).chunks(3).map(line => line.join(", ")) == [
+      "Take out 2, Kale bunch, 0 in box",
+      "Add 1, Tomatoes pint, 1 in box",
+      "Take out 3, Onions bulb, 0 in box",
+      "Add 1, Kale bunch, 3 in box",
+    ]
+
+    expect table_rows(tab)
+      == ["Kale bunch | 9 | 1 | 10", "Onions bulb | 12 | 4 | 16", "Tomatoes pint | 1 | 1 | 2"]
+    expect tab.count(css("[type=checkbox]")) == 0
+  })
+}
+
+test "two packers share their ticks, which last through a restart" with scenarios, test_tabs {
+  play(() => {
+    (farm, (pat, _)) = (small_farm(), invited("pat", :packer))
+    _ = farm.swap(farm.ann, [giving(1, kale)])
+    wait(1h)
+    (shed, office) = (pat.open_tab("/packing"), farm.farmer.open_tab("/packing"))
+    for name in ["ann", "bo", "bo"] { shed.click(name) }
+    expect becomes_true(3s, () => office.is_checked("ann") and not office.is_checked("bo"))
+    kill()
+    start([])
+    office.reload()
+    expect office.is_visible("Packed by pat") and office.texts(css(".stats dd")) == ["1", "1", "1"]
+    office.click("bo")
+    expect office.texts(css(".stats dd")) == ["1", "1", "0"]
+  })
+}
+
+test "a tick is refused if it's early, by a member, for no box or a second time" with scenarios {
+  play(() => {
+    (farm, (pat, pat_id)) = (small_farm(), invited("pat", :packer))
+    tick = Server.packing.set_packed(id_of(farm.farmer, "ann"), farm.week, true)
+    expect pat.send(tick) fails e and e.message.contains("Swaps are still open")
+    wait(1h)
+    expect farm.ann.send(tick) fails e and e.kind is :forbidden
+    expect pat.send(Server.packing.set_packed(pat_id, farm.week, true)) fails e
+      and e.kind is :not_found
+    pat.send(tick)
+    expect farm.farmer.send(tick) fails e and e.message == "pat has already packed that box."
+  })
+}
+
+test "packers stay on a week until its pickup day is over, and never see a draft" with scenarios {
+  play(() => {
+    pat = invited("pat", :packer).0
+    expect pat.send(Server.packing.list(none)) is none
+    farm = small_farm()
+    today = post_week(farm.farmer, Plan { ..small_plan(), pickup: march(1) })
+    draft = farm.farmer.send(Server.planning.create(Plan { ..small_plan(), pickup: march(3) }))
+    expect pat.send(Server.packing.list(draft)) fails e and e.kind is :not_found
+    wait(12h)
+    expect pat.send(Server.packing.list(none))?.week.id == today
+    wait(16h)
+    expect pat.send(Server.packing.list(none))?.week.id == farm.week
+  })
+}
