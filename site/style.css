@@ -7,10 +7,12 @@
   --font-size: 15px;
   --font-heading: "Iowan Old Style", "Palatino Linotype", Palatino, Georgia, serif;
   --background: light-dark(#fcfaf4, #171612);
+  --card: light-dark(#fff, #26241f);
 }
 
 h1 { font-size: clamp(1.6rem, 4vw, 2.2rem) }
 h2 { font: 700 1.4rem/1.25 var(--font-heading) }
+.flow > section { border-color: var(--border) }
 .brand { font-family: var(--font-heading); font-size: 1.2rem }
 .account-link { color: inherit; text-decoration: none }
 .key-figure { color: var(--primary-text); font-weight: 700 }
@@ -22,6 +24,7 @@ h2 { font: 700 1.4rem/1.25 var(--font-heading) }
 .garland { --picture: 3.2rem; display: flex; justify-content: center; gap: .3rem }
 
 .porch > hgroup { margin-top: 6vh; text-align: center }
+.porch > hgroup p { margin-inline: auto }
 .porch .brand { font-size: 2.4rem; font-weight: 700; text-decoration: none }
 
 .sign-in { width: 100%; max-width: 24rem; margin-inline: auto }

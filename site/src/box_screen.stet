@@ -44,6 +44,9 @@ view NoBox(me: account.Profile) {
     } else {
       <h1>"You don't have a share yet"</h1>
       <p>"Once a farmer gives you one, you'll find your weekly box here."</p>
+      if me.may_pack {
+        <a class="button primary" href="/packing">"Go to the packing list"</a>
+      }
     }
   </div>
 }

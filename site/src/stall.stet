@@ -24,6 +24,12 @@ pub view Stall(box: MyBox) {
     toasts.show("Swapped!", kind: :success)
   }
 
+  if box.swaps.is_empty() {
+    <p class="muted">
+      "Give what you won't eat, and spend its points on the table before the cutoff. "
+      "If you like your box as it is, there's nothing to do."
+    </p>
+  }
   <div class="stall">
     <section class="crate" aria-label="In your box">
       <header>
