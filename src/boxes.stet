@@ -6,7 +6,7 @@ import ../share/shelves { Shelf }
 import ./access
 import ./market { Market }
 import ./state { State, Swap }
-import ./week { Heading, Week }
+import ./week { Heading, Week, next_pickup }
 
 pub type Standing = can_undo | stuck(reason: Text) | undone | final
 pub data PastSwap { key id: Text, moves: List<Move>, made_at: Moment, standing: Standing }
@@ -23,9 +23,9 @@ export query my_weeks(user: User, db: State, now: Now) -> List<Heading> {
   access.weeks_with_box(db, user, now)
 }
 
-// With no id, this is the next week that's open, or else the latest, if the member has any.
+// With no id, this is the next week that's open, or else the next to be picked up.
 export query mine(user: User, db: State, now: Now, week_id: Text?) -> MyBox? {
-  id = week_id else try usual_week(access.weeks_with_box(db, user, now))
+  id = week_id else try usual_week(access.weeks_with_box(db, user, now), now)
   week = access.week_with_box(db, user.id, id)
   MyBox {
     week: week.heading(id, now),
@@ -48,9 +48,9 @@ fn standing(swap: Swap, week: Week, member: Str, now: Moment) -> Standing {
   :stuck(why_not_undo(refusal))
 }
 
-fn usual_week(weeks: [Heading]) -> Text? {
+fn usual_week(weeks: [Heading], now: Moment) -> Text? {
   if weeks.first_where(week => week.stage is :open) is some(open) { return open.id }
-  weeks.last()?.id
+  next_pickup(weeks, now)
 }
 
 pub fn shelves_for(market: Market, member: Str) -> List<Shelf> {

@@ -126,6 +126,15 @@ test "the next open week is shown first, and points stay in their own week"
   })
 }
 
+test "when every week has closed, a member is shown the next to be picked up" with scenarios {
+  play(() => {
+    farm = small_farm()
+    _ = post_week(farm.farmer, Plan { ..small_plan(), pickup: march(11) })
+    wait(1h)
+    expect farm.ann.send(Server.boxes.mine(none))?.week.id == farm.week
+  })
+}
+
 test "the farmer sees what has moved, with the same amounts to harvest" with scenarios, test_tabs {
   play(() => {
     farm = small_farm()

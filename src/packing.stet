@@ -7,7 +7,7 @@ import ./account
 import ./crop { Crop }
 import ./state { State }
 import ./tally { Tally, tallies }
-import ./week { Heading, end_of_day }
+import ./week { Heading, next_pickup }
 
 // `change` is how many more this box has than the standard one, or how many fewer.
 pub data Difference { key name: Text, unit: Text, change: Int, in_box: Int }
@@ -27,7 +27,7 @@ export query weeks(user: User, db: State, now: Now) -> List<Heading> {
 
 // With no id, this is for the next pickup, or else the latest, if any week has been posted.
 export query list(user: User, db: State, now: Now, week_id: Text?) -> PackingList? {
-  id = week_id else try usual_week(access.weeks_to_pack(db, user, now), now)
+  id = week_id else try next_pickup(access.weeks_to_pack(db, user, now), now)
   week = access.week_to_pack(db, user.role, id)
   crops = week.market.sorted_crops()
   var boxes = List<PackingBox>()
@@ -46,11 +46,6 @@ export query list(user: User, db: State, now: Now, week_id: Text?) -> PackingLis
     boxes,
     tallies: tallies(week.market, week.market.members.size),
   }
-}
-
-fn usual_week(posted: [Heading], now: Moment) -> Text? {
-  if posted.first_where(week => now < end_of_day(week.pickup)) is some(next) { return next.id }
-  posted.last()?.id
 }
 
 fn differences(crops: [Crop], member: Str) -> List<Difference> {

@@ -81,3 +81,14 @@ test "packers stay on a week until its pickup day is over, and never see a draft
     expect pat.send(Server.packing.list(none))?.week.id == farm.week
   })
 }
+
+test "a final box keeps its name if the invitation is withdrawn" with scenarios {
+  play(() => {
+    farmer = small_farm().farmer
+    farmer.send(Server.people.invite("cy", "cy@example.com", :member))
+    wait(1h)
+    farmer.send(Server.people.withdraw(id_of(farmer, "cy")))
+    list = farmer.send(Server.packing.list(none)) else never
+    expect list.boxes.map(box => box.name) == ["ann", "bo", "cy"]
+  })
+}

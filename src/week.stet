@@ -22,3 +22,9 @@ pub fn Week.heading(self, id: Str, now: Moment) -> Heading {
 
 // The server doesn't know the farm's time zone, so this is when the day is over everywhere.
 pub fn end_of_day(day: time.Date) -> Moment { day.start_of_day() + 36h }
+
+// The id of the next week to be picked up, or else of the last. `weeks` is in order of pickup.
+pub fn next_pickup(weeks: [Heading], now: Moment) -> Text? {
+  if weeks.first_where(week => now < end_of_day(week.pickup)) is some(next) { return next.id }
+  weeks.last()?.id
+}
