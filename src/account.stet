@@ -1,5 +1,5 @@
 // Joining, signing in, and a user's own account.
-import calls
+import calls { Edit }
 import server/backend { Password, Session, User }
 import ../share/joining { anyone_may_join }
 import ./access
@@ -10,15 +10,25 @@ pub type UserName = state.UserName
 
 pub fn name_of(db: State, user_id: Str) -> Text { db.names.get(user_id) else "" }
 
-pub data Profile { name: Text, has_share: Bool, may_pack: Bool, may_farm: Bool }
+pub data Profile { name: UserName, has_share: Bool, may_pack: Bool, may_farm: Bool }
 
 export query me(user: User, db: State) -> Profile {
   Profile {
-    name: name_of(db, user.id),
+    name: own_name(db, user),
     has_share: db.shares.has(user.id),
     may_pack: access.may_pack(user),
     may_farm: access.may_farm(user),
   }
+}
+
+export mutation rename(user: User, edit db: State, name: Edit<UserName>) -> UserName {
+  new_name = name.over(own_name(db, user))
+  db.names.put(user.id, new_name)
+  new_name
+}
+
+fn own_name(db: State, user: User) -> UserName {
+  db.names.get(user.id) else panic("every account is saved with a name")
 }
 
 // The page calls this twice: the first call mails a code, and the second brings it. Without that, a

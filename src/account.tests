@@ -80,3 +80,18 @@ test "nobody joins without the code that was mailed to their address" with scena
     expect anonymous().send(Server.account.sign_in("bo@example.com", "a-password")) fails _
   })
 }
+
+test "someone changes their name, but not to a blank" with scenarios, test_tabs {
+  play(() => {
+    ann = joined("ann")
+    tab = ann.open_tab("/account")
+    tab.type("Name", " ")
+    tab.click("Save name")
+    expect tab.is_visible("Enter a name of up to 100 characters.")
+    tab.type("Name", "Ann Okafor")
+    tab.click("Save name")
+    expect ann.send(Server.account.me()).name == "Ann Okafor"
+    tab.click("Sign out")
+    expect tab.is_visible("Sign in")
+  })
+}
