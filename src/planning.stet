@@ -5,6 +5,7 @@ import unicode
 import server/backend { Now, Staff, Tx }
 import ../share/produce { Offer }
 import ./access
+import ./announcements
 import ./market { Market, OfferRefusal }
 import ./state { State }
 import ./week { Note, Week, end_of_day }
@@ -51,15 +52,20 @@ export mutation revise(
   plan_of(revised)
 }
 
-// Gives a box to everyone who has a share, and opens the table.
+// Gives a box to everyone who has a share, tells them, and opens the table.
 export mutation post(farmer: Staff, edit db: State, edit tx: Tx, id: Text, seen: Seen<Plan>) {
   var week = access.week_to_change(db, farmer, id, tx.now)
   seen.check_unchanged(plan_of(week))
+  if week.is_posted { return }
   if week.cutoff <= tx.now {
     fail calls.invalid("Its cutoff has passed. Choose a later one first.")
   }
 
-  for member in db.shares.all().keys() { week.market.add_box(member) }
+  for member in db.shares.all().keys() {
+    week.market.add_box(member)
+    announcements.announce(edit tx, id, member)
+  }
+
   week.is_posted = true
   db.weeks.put(id, week)
 }

@@ -3,6 +3,7 @@ import server/backend
 import server/http
 import ./account
 import ./account_mail
+import ./announcements
 import ./boxes
 import ./overview
 import ./packing
@@ -22,6 +23,7 @@ pub fn config() -> http.Config {
 // A file's add_routes serves its queries and mutations.
 pub fn add(edit router: backend.Router) {
   account.add_routes(edit router)
+  announcements.add_routes(edit router)
   boxes.add_routes(edit router)
   overview.add_routes(edit router)
   packing.add_routes(edit router)
@@ -33,6 +35,7 @@ pub fn add(edit router: backend.Router) {
   backend.add_sign_out(edit router, database)
   router.background(() => account_mail.send_codes(database))
   router.background(() => account_mail.send_links(database))
+  router.background(() => announcements.send_all())
 }
 
 // Says who sent each request.

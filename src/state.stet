@@ -35,6 +35,9 @@ pub type State {
 
   // Who packed each box, by week and member.
   pub packed: store.Table<(Text, Text), Text> = store.Table(),
+
+  // Those who don't want a mail when their box is posted, by user id, and when each said so.
+  pub unsubscribed: store.Table<Text, Moment> = store.Table(),
 }
 
 pub State is store.Tables
@@ -57,7 +60,7 @@ pub State is saved_state.Stored {
 
   // This runs after every change. If a rule is broken, nothing is saved.
   fn rules(before: State, after: State, edit tx: saved_state.Tx) {
-    State { names, shares, weeks, swaps, packed } = after
+    State { names, shares, weeks, swaps, packed, unsubscribed } = after
     is_farmer = tx.role >= Role.farmer.rank()
 
     only_own_name = names.all_changes(before.names, (id, _, _) => id == tx.user_id)
@@ -104,5 +107,9 @@ pub State is saved_state.Stored {
 
     kept_ticks = tx.keeps_rule("only packers tick off boxes, and only after the cutoff", may_tick)
     proved require kept_ticks
+
+    own_choice = unsubscribed.all_changes(before.unsubscribed, (id, _, _) => id == tx.user_id)
+    kept_choice = tx.keeps_rule("everyone decides about their own mail", own_choice)
+    proved require kept_choice
   }
 }

@@ -105,3 +105,8 @@ test "only packers tick off boxes, and only after the cutoff" {
   expect not is_allowed("pat", :packer, now: cutoff - 1ms, db => db.packed.put(("w", "ann"), "pat"))
   expect not is_allowed("ann", :member, now: cutoff, db => db.packed.put(("w", "ann"), "ann"))
 }
+
+test "everyone decides about their own mail" {
+  expect is_allowed("ann", :member, db => db.unsubscribed.put("ann", cutoff))
+  expect not is_allowed("bo", :farmer, db => db.unsubscribed.put("ann", cutoff))
+}

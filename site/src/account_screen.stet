@@ -2,16 +2,27 @@
 import editing { Draft }
 import widgets/toasts
 import ../../src/account
+import ../../src/announcements
 import ./layout { Field, Shell }
 
 view AccountScreen() at "/account" in Shell {
   live me = await Server.account.me()
+  live wants_mail = await Server.announcements.is_wanted()
 
   <title>"Your account"</title>
   <header>
     <h1>"Your account"</h1>
     <button on.click={Server.sign_out("/")}>"Sign out"</button>
   </header>
+  <label class="card short-form">
+    <input
+      type="checkbox"
+      role="switch"
+      checked={@wants_mail}
+      on.change={await Server.announcements.set_wanted(checked)}
+    />
+    "Email me when my box is posted"
+  </label>
   <NameForm name={@me.name}/>
   <PasswordForm/>
 }
