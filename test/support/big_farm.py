@@ -1,0 +1,138 @@
+"""Has a large farm swap at random, and checks the packing list against the accepted swaps."""
+import json
+import random
+import re
+import socket
+import subprocess
+import sys
+import tempfile
+import time
+import urllib.error
+import urllib.request
+from collections import Counter
+from concurrent.futures import ThreadPoolExecutor
+from contextlib import contextmanager
+from pathlib import Path
+
+MEMBERS = 200
+SWAPS_EACH = 8
+OFFERS = [
+    {"name": f"Crop {n}", "unit": "bag", "points": n % 5 + 1, "per_box": n % 3, "extras": n % 7}
+    for n in range(30)
+]
+
+with socket.socket() as probe:
+    probe.bind(("127.0.0.1", 0))
+    PORT = probe.getsockname()[1]
+SITE = f"http://127.0.0.1:{PORT}"
+
+
+class Client:
+    """One person's browser."""
+
+    def __init__(self):
+        self.headers = {"content-type": "application/json", "sec-fetch-site": "same-origin"}
+
+    def call(self, export, **arguments):
+        body = json.dumps(arguments).encode()
+        request = urllib.request.Request(f"{SITE}/_calls/{export}", body, self.headers)
+        with urllib.request.urlopen(request, timeout=60) as reply:
+            if cookies := reply.headers.get_all("set-cookie"):
+                self.headers["cookie"] = "; ".join(cookie.split(";")[0] for cookie in cookies)
+            return json.loads(reply.read() or "null")
+
+
+def wait_for(find):
+    for _ in range(1200):
+        if found := find():
+            return found
+        time.sleep(0.05)
+    sys.exit("The server took too long.")
+
+
+def is_listening():
+    with socket.socket() as connection:
+        return connection.connect_ex(("127.0.0.1", PORT)) == 0
+
+
+@contextmanager
+def serving(folder):
+    settings = {
+        "PORT": str(PORT),
+        "DATA": str(folder / "data"),
+        "SMTP": "log",
+        "ADMIN_EMAIL": "farmer@example.com",
+        "ADMIN_PASSWORD": "a-password",
+    }
+    with open(folder / "log", "a") as log:
+        server = subprocess.Popen([sys.argv[1]], env=settings, stdout=log, stderr=log)
+        try:
+            wait_for(is_listening)
+            yield
+        finally:
+            server.kill()
+            server.wait()
+
+
+def invite(farmer, number, log):
+    member, email = Client(), f"member{number}@example.com"
+    farmer.call("people/invite", name=str(number), email=email, role="member")
+    link = wait_for(lambda: re.search(rf"{email}.*?/reset#([\w-]+)", log.read_text(), re.DOTALL))
+    member.call("reset/set_password", code=link[1], password="a-password")
+    member.call("account/sign_in", email=email, password="a-password")
+    return member
+
+
+def post_week(farmer):
+    plan = {"pickup": "2999-01-02", "cutoff": "2999-01-01T00:00:00Z", "note": "", "offers": OFFERS}
+    week = farmer.call("planning/create", plan=plan)
+    farmer.call("planning/post", id=week, seen=farmer.call("planning/latest"))
+    return week
+
+
+def move(offer, count):
+    return {"name": offer["name"], "unit": "bag", "points": offer["points"], "count": count}
+
+
+def swap_at_random(member, week, seed):
+    """Returns how the accepted swaps have changed the member's box."""
+    dice, changes = random.Random(seed), Counter()
+    for _ in range(SWAPS_EACH):
+        given, taken = dice.sample(OFFERS, 2)
+        try:
+            member.call("swaps/make", week_id=week, moves=[move(given, -1), move(taken, 1)])
+            changes.update({given["name"]: -1, taken["name"]: 1})
+        except urllib.error.HTTPError as refusal:
+            assert b"Nothing was swapped." in refusal.read(), refusal
+    return changes
+
+
+def check(packing, changes):
+    assert len(packing["boxes"]) == MEMBERS
+    assert sum(any(box.values()) for box in changes) > MEMBERS / 2
+    for box in packing["boxes"]:
+        listed = Counter({line["name"]: line["change"] for line in box["differences"]})
+        assert listed == changes[int(box["name"])], box
+        assert sum(offer["points"] * listed[offer["name"]] for offer in OFFERS) <= 0, box
+
+    on_table = {tally["name"]: tally["on_table"] for tally in packing["tallies"]}
+    for offer in OFFERS:
+        taken = sum(box[offer["name"]] for box in changes)
+        assert on_table[offer["name"]] == offer["extras"] - taken >= 0, offer
+
+
+def main():
+    with tempfile.TemporaryDirectory() as name, ThreadPoolExecutor(8) as pool:
+        folder, farmer = Path(name), Client()
+        with serving(folder):
+            farmer.call("account/sign_in", email="farmer@example.com", password="a-password")
+            members = list(pool.map(lambda n: invite(farmer, n, folder / "log"), range(MEMBERS)))
+            week = post_week(farmer)
+            changes = list(pool.map(lambda n: swap_at_random(members[n], week, n), range(MEMBERS)))
+
+        # The server has been killed, so this list comes from what was on the disk.
+        with serving(folder):
+            check(farmer.call("packing/list", week_id=week), changes)
+
+
+main()
