@@ -1,0 +1,125 @@
+// How a member changes a market.
+part of market
+
+pub fn Market.swap(edit self, member: Str, moves: [Move]) {
+  // A swap is accepted exactly when it's possible and the member can pay for it.
+  claim succeeds == (old self).allows(member, moves)
+
+  // It fails whole, or else every move is made and nothing else changes.
+  claim if fails { identical(self, old self) }
+  claim identical(@members, old @members) and @crops.keys() == (old @crops).keys()
+  claim if succeeds {
+    every name, was in old @crops {
+      @crops.get(name) is some(crop) and crop.is_after_move(was, member, count_of(moves, name))
+    }
+  }
+
+  // Nobody else's box is touched.
+  claim every name, crop in @crops {
+    (old @crops).get(name) is some(was) and every other: Text {
+      other == member or crop.changes.get(other) == was.changes.get(other)
+    }
+  }
+
+  // The farm has as much of each vegetable as it had.
+  claim every name, was in old @crops {
+    @crops.get(name) is some(crop) and crop.total(@members.size) == was.total(@members.size)
+  }
+
+  if @refusal(member, moves) is some(refusal) { fail refusal }
+
+  // A member may be short of points partway through, so the moves are made on a copy.
+  var crops = copy @crops
+  for done, move in moves {
+    invariant crops.keys() == @crops.keys()
+    invariant every name, was in @crops {
+      crops.get(name) is some(crop)
+        and crop.is_after_move(was, member, count_of(moves[..done], name))
+    }
+
+    invariant every who in @members {
+      points_gained(crops, who)
+        == points_gained(@crops, who)
+          + if who == member { moves[..done].sum(made => made.cost()) } else { 0 }
+    }
+
+    make_move(edit crops, member, move)
+  }
+
+  @crops = crops
+}
+
+fn make_move(edit crops: Map<Text, Crop>, member: Str, move: Move) {
+  proved require crops.get(move.name)?.offer.points == move.points
+  claim every who: Text {
+    points_gained(crops, who) - points_gained(old crops, who)
+      == if who == member { move.cost() } else { 0 }
+  }
+
+  edit crop = crops.get(move.name) else panic("a swap's vegetables have been checked")
+  crop.move(member, move.count)
+}
+
+spec fn count_of(moves: [Move], name: Str) -> Int {
+  moves.sum(move => if move.name == name { move.count } else { 0 })
+}
+
+spec fn Market.allows(self, member: Str, moves: [Move]) -> Bool {
+  are_possible = every move in moves {
+    @crops.get(move.name) is some(crop)
+      and move.unit == crop.offer.unit
+      and move.points == crop.offer.points
+      and crop.on_table - move.count >= 0
+      and crop.offer.per_box + (crop.changes.get(member) else 0) + move.count >= 0
+  }
+
+  are_distinct = every i in 0..moves.size {
+    every j in 0..i { moves[j].name != moves[i].name }
+  }
+
+  is_paid_for = points_gained(@crops, member) + moves.sum(move => move.points * move.count) <= 0
+
+  @members.has(member) and moves.size > 0 and are_possible and are_distinct and is_paid_for
+}
+
+// Returns why a swap would be refused, or none if it would be made.
+pub fn Market.refusal(self, member: Str, moves: [Move]) -> Refusal? {
+  claim (result is none) == @allows(member, moves)
+
+  if not @members.has(member) { return :no_box }
+  if moves.is_empty() { return :nothing_to_swap }
+  for i, move in moves {
+    name = move.name
+    if moves[..i].any(earlier => earlier.name == name) { return :listed_twice }
+    crop = @crops.get(name) else return :terms_changed(name)
+    if move.unit != crop.offer.unit or move.points != crop.offer.points {
+      return :terms_changed(name)
+    }
+
+    if move.count > crop.on_table { return :not_on_table(name, crop.on_table) }
+    if -move.count > crop.in_box(member) { return :not_in_box(name, crop.in_box(member)) }
+  }
+
+  short = cost(moves) - @spare_points(member)
+  if short > 0 { :too_few_points(short) } else { none }
+}
+
+// Reverses a swap that had these moves.
+pub fn Market.undo(edit self, member: Str, moves: [Move]) {
+  // It's refused unless all that the member gave is on the table.
+  claim if succeeds {
+    every move in moves {
+      (old @crops).get(move.name) is some(was) and was.on_table >= -move.count
+    }
+  }
+
+  // It fails whole, or else puts back all that the swap moved.
+  claim if fails { identical(self, old self) }
+  claim if succeeds {
+    every name, was in old @crops {
+      @crops.get(name) is some(crop) and crop.is_after_move(was, member, -count_of(moves, name))
+    }
+  }
+
+  @swap(member, opposite(moves))
+}
