@@ -14,12 +14,7 @@ pub fn Market.swap(edit self, member: Str, moves: [Move]) {
     }
   }
 
-  // Nobody else's box is touched.
-  claim every name, crop in @crops {
-    (old @crops).get(name) is some(was) and every other: Text {
-      other == member or crop.changes.get(other) == was.changes.get(other)
-    }
-  }
+  claim keeps_others_swaps(old self, self, member)
 
   // The farm has as much of each vegetable as it had.
   claim every name, was in old @crops {
@@ -120,6 +115,8 @@ pub fn Market.undo(edit self, member: Str, moves: [Move]) {
       @crops.get(name) is some(crop) and crop.is_after_move(was, member, -count_of(moves, name))
     }
   }
+
+  claim keeps_others_swaps(old self, self, member)
 
   @swap(member, opposite(moves))
 }

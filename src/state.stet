@@ -77,7 +77,7 @@ pub State is saved_state.Stored {
 
     only_own_box = weeks.all_changes(
       before.weeks,
-      (_, was, week) => week_rules.keeps_others_swaps(was, week, tx.user_id),
+      (_, was, week) => week_rules.keeps_others_boxes(was, week, tx.user_id),
     )
     kept_boxes = tx.keeps_rule("nobody makes or undoes someone else's swaps", only_own_box)
     proved require kept_boxes

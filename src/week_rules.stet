@@ -19,9 +19,12 @@ fn has_offers_of(one: Market, other: Market) -> Bool {
   every name, crop in one.crops { other.crops.get(name)?.offer == crop.offer }
 }
 
+pub fn keeps_others_boxes(before: Week?, after: Week?, user_id: Str) -> Bool {
+  keeps_others_swaps(before?.market else Market(), after?.market else Market(), user_id)
+}
+
 // Whether everyone but `user_id` has swapped just what they had.
-pub fn keeps_others_swaps(before: Week?, after: Week?, user_id: Str) -> Bool {
-  (was, market) = (before?.market else Market(), after?.market else Market())
+pub fn keeps_others_swaps(was: Market, market: Market, user_id: Str) -> Bool {
   has_swaps_of(was, market, user_id) and has_swaps_of(market, was, user_id)
 }
 
