@@ -30,7 +30,9 @@ test "a member builds a swap, and another sees what they gave" with scenarios, t
     (ann, bo) = (farm.ann.open_tab("/"), farm.bo.open_tab("/"))
     expect tiles(ann, ".crate") == ["Kale ×2", "Onions ×3"]
     expect ann.texts(css(".cloth small")) == ["bulb · 1 pt", "pint · 5 pts"]
+    expect ann.texts(css("nav a")) == ["My box"]
     ann.click("Take Tomatoes")
+    expect ann.texts(css(".picked .verb")) == ["Take 1 of 2"]
     ann.click("Give Kale")
     expect ann.is_visible("You need to give up 2 more points.")
       and ann.is_disabled("Make this swap")
@@ -114,13 +116,14 @@ test "the next open week is shown first, and points stay in their own week"
     with scenarios, test_tabs {
   play(() => {
     farm = small_farm()
-    _ = post_week(farm.farmer, Plan { ..small_plan(), pickup: march(11) })
+    _ = post_week(farm.farmer, Plan { ..small_plan(), pickup: march(11), note: "Frost is coming." })
     _ = farm.swap(farm.ann, [giving(2, kale)])
     tab = farm.ann.open_tab("/")
     expect tab.is_visible("Your box for Thursday, Mar 4") and tab.is_visible("6 points to spend")
     tab.click("Take Tomatoes")
     tab.click("Other weeks")
     tab.click("Mar 11, 2027")
+    expect tab.is_visible("Frost is coming.") and not tab.is_visible("Your swaps")
     expect tab.is_visible("Your box for Thursday, Mar 11") and tab.is_visible("0 points to spend")
     expect not tab.is_visible("Make this swap")
   })

@@ -45,6 +45,7 @@ test "the weeks are listed latest first, and one can be deleted" with scenarios,
       "Thursday, March 4, 2027 | Open for swaps |  | 1 | 0",
     ]
 
+    expect tab.count(css("[role=img][aria-label='Kale and Onions']")) == 2
     tab.click("Thursday, March 4, 2027")
     tab.click("Delete")
     tab.click("Delete it")

@@ -17,12 +17,13 @@ test "a packer sees how many boxes are standard, and what differs in the rest"
     // Cy ends up with the standard box again.
     for move in [giving(1, kale), taking(1, kale)] { _ = farm.swap(cy, [move]) }
 
-    tab = invited("pat", :packer).0.open_tab("/packing")
+    tab = invited("pat", :packer).0.open_tab("/")
+    tab.click("Packing")
     expect tab.texts(css(".stats dd")) == ["3", "2", "5"]
       and tab.is_visible("Fill 3 standard boxes")
     expect tab.texts(css(".recipe b")) == ["2 × Kale", "3 × Onions"]
     expect tab.texts(css(".names span")) == ["al", "cy", "Di"]
-    expect tab.texts(css(".slip h3")) == ["ann", "bo"]
+    expect tab.texts(css(".slip h3")) == ["ann", "bo"] and tab.is_visible("Pack 2 changed boxes")
     expect tab.texts(css(".slip li > *")).chunks(3).map(line => line.join(", ")) == [
       "Take out 2, Kale bunch, 0 in box",
       "Add 1, Tomatoes pint, 1 in box",
