@@ -145,9 +145,9 @@ test "the farmer sees what has moved, with the same amounts to harvest" with sce
     tab = farm.farmer.open_tab("/weeks/{farm.week}")
     expect tab.texts(css(".stats dd")) == ["2", "1", "9", "4"] and not tab.is_visible("Delete")
     expect table_rows(tab) == [
-      "Kale bunch | 3 | 2 | 0 | 4 | 2 | 0 | 2",
-      "Onions bulb | 1 | 3 | 1 | 7 | 0 | 0 | 1",
-      "Tomatoes pint | 5 | 0 | 2 | 2 | 0 | 1 | 1",
+      "Kale bunch | 4 | 3 | 2 | 0 | 2 | 0 | 2",
+      "Onions bulb | 7 | 1 | 3 | 1 | 0 | 0 | 1",
+      "Tomatoes pint | 2 | 5 | 0 | 2 | 0 | 1 | 1",
     ]
   })
 }

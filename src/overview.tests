@@ -19,9 +19,9 @@ test "a farmer reads a draft's harvest list, posts it and closes it" with scenar
     expect tab.is_visible("Draft")
     expect tab.texts(css(".stats dd")) == ["2", "0", "9", "3"]
     expect table_rows(tab) == [
-      "Kale bunch | 3 | 2 | 0 | 4 | 0 | 0 | 0",
-      "Onions bulb | 1 | 3 | 1 | 7 | 0 | 0 | 1",
-      "Tomatoes pint | 5 | 0 | 2 | 2 | 0 | 0 | 2",
+      "Kale bunch | 4 | 3 | 2 | 0 | 0 | 0 | 0",
+      "Onions bulb | 7 | 1 | 3 | 1 | 0 | 0 | 1",
+      "Tomatoes pint | 2 | 5 | 0 | 2 | 0 | 0 | 2",
     ]
 
     tab.click("Post to members")

@@ -31,7 +31,7 @@ pub view ChangedBoxes(week: Heading, boxes: List<PackingBox>) {
         if boxes.is_empty() {
           "Everyone has the standard box."
         } else {
-          "Start each one from a standard box."
+          "These aren't counted above. Each is like a standard box, with just these changes."
         }
       </p>
     </hgroup>

@@ -13,8 +13,7 @@ view PeopleScreen() at "/people" in Shell {
   live everyone = await Server.people.list()
   live share_count = @everyone.count(person => person.has_share)
   live columns = [
-    column("name", "Name"),
-    column("email", "Email"),
+    column("name", "Name", also_shows: ["email"]),
     column("role", "Role", filter: true),
     column("has_share", "Weekly box", filter: true),
     data_table.actions_column("Change"),
@@ -47,6 +46,7 @@ view PersonName(person: Person) {
   "{person.name} "
   if person.is_invited { <span class="badge">"Invited"</span> }
   if person.is_disabled { <span class="badge danger">"Disabled"</span> }
+  <small class="muted">{person.email}</small>
 }
 
 view ShareSwitch(person: Person) {

@@ -12,10 +12,10 @@ import ./week_parts { Cutoff, FarmNote, Stat, day_name }
 view WeekScreen(id: Text) at "/weeks/{id}" in Shell {
   live week = await Server.overview.one(id)
   live totals: List<data_table.Column> = [
+    column("harvest", "To harvest", cell_class: "key-figure"),
     column("points", "Points"),
     column("per_box", "Per box"),
     column("extras", "Extras"),
-    column("harvest", "To harvest", cell_class: "key-figure"),
     column("given", "Given up"),
     column("taken", "Taken"),
     column("on_table", "On the table"),
