@@ -32,3 +32,19 @@ The brief leaves these open. Each has the answer that the app gives today.
 - Once a vegetable has been swapped, its points, its unit and its amount in the standard box are fixed.
 - After the cutoff, nothing in a posted week changes, so packers can trust their list.
 - Only a packer or a farmer ticks off a box, and only after the cutoff.
+
+## Other rules
+- There's at most one box for each pickup day, and several weeks can be open at once.
+- A cutoff has to be in the future, and no later than when the pickup day is over in every time zone. Times are shown in the reader's own zone.
+- A farmer can move a cutoff that hasn't passed, or close swaps early. A week that has closed can't be reopened.
+- While a week is open, a farmer can add vegetables, and change extras that nobody has taken. They can delete it until someone swaps.
+- A vegetable is worth 1 to 99 points, and its amounts go up to 9,999. The standard box can't be empty.
+- A swap is refused if a vegetable's points or unit have changed since the member picked it.
+- A swap also can't be undone while its member has given away what it brought, or spent the points that it left them.
+- Each affordable swap that's listed takes one item, for spare points or for as few of one vegetable as will do. A mix of vegetables is only listed if nothing else is enough. Members can build any other swap themselves.
+- Someone who is invited as a member gets a share at once, even before they accept.
+- A new share adds a box to each open week. Ending a share, disabling the account or withdrawing its invitation removes those boxes, apart from any that the member has swapped from.
+- A box whose swaps cancel out is packed as a standard one.
+- A member is first shown the next week that's open, and a packer the next to be picked up.
+- A new plan starts as a copy of the latest, moved on by whole weeks and without its note.
+- Posting a week emails those who have a share then, unless they've turned that off. Later changes send no mail.
