@@ -5,7 +5,15 @@ part of market
 pub type OfferRefusal = already_swapped(name: Text) | extras_taken(name: Text, count: Int)
 
 // Gives someone a standard box, unless they have a box already.
-pub fn Market.add_box(edit self, member: Str) { _ = @members.add(member) }
+pub fn Market.add_box(edit self, member: Str) {
+  claim every who: Text {
+    @members.has(who) == (who == member or (old @members).has(who))
+  }
+
+  claim identical(@crops, old @crops)
+
+  _ = @members.add(member)
+}
 
 // A box stays if its member has swapped, since others may have taken what they gave.
 pub fn Market.remove_unswapped_box(edit self, member: Str) {
@@ -14,22 +22,64 @@ pub fn Market.remove_unswapped_box(edit self, member: Str) {
 
 // Returns this market with just these vegetables, and with everyone's swaps as they were.
 pub fn Market.with_offers(self, offers: [Offer]) -> Market {
-  claim if succeeds { result.has_same_swaps(self) }
+  // It's refused only if it would go back on a swap.
+  claim succeeds == @allows_offers(offers)
+  claim if succeeds {
+    result.has_same_swaps(self) and identical(result.members, @members)
+  }
+
+  // Each vegetable that was offered is there, on the terms that were offered, and no other is.
+  claim if succeeds {
+    (every offer in offers { result.crops.has(offer.name) })
+      and every _, crop in result.crops { offers.has(crop.offer) }
+  }
 
   var revised = copy self
   for name, _ in @crops {
     invariant revised.has_same_swaps(self)
+    invariant identical(revised.members, @members)
+    invariant every kept, _ in revised.crops {
+      _rest.has(kept) or any offer in offers { offer.name == kept }
+    }
 
     if not offers.any(offer => offer.name == name) { revised.withdraw(name) }
   }
 
-  for offer in offers {
+  for done, offer in offers {
     invariant revised.has_same_swaps(self)
+    invariant identical(revised.members, @members)
+    invariant every i in 0..done {
+      @allows_offer(offers[i]) and revised.crops.has(offers[i].name)
+    }
+
+    invariant every name, crop in revised.crops {
+      offers.has(crop.offer) or any i in done..offers.size { offers[i].name == name }
+    }
 
     revised.stock(offer)
   }
 
   revised
+}
+
+spec fn Market.allows_offers(self, offers: [Offer]) -> Bool {
+  keeps_swapped = every name, crop in @crops {
+    if crop.changes.size > 0 {
+      any offer in offers { offer.name == name }
+    }
+  }
+
+  keeps_swapped and every offer in offers { @allows_offer(offer) }
+}
+
+// A swapped vegetable has to keep its terms, and enough extras for what the boxes have gained.
+spec fn Market.allows_offer(self, offer: Offer) -> Bool {
+  if @crops.get(offer.name) is some(crop) and crop.changes.size > 0 {
+    offer.unit == crop.offer.unit
+      and offer.points == crop.offer.points
+      and offer.per_box == crop.offer.per_box
+      and offer.extras >= crop.changes.values().sum()
+  }
 }
 
 spec fn Market.has_same_swaps(self, other: Market) -> Bool {
@@ -49,6 +99,9 @@ spec fn Market.has_swaps_of(self, other: Market) -> Bool {
 }
 
 fn Market.stock(edit self, offer: Offer) {
+  claim succeeds == (old self).allows_offer(offer)
+  claim if succeeds { @crops.get(offer.name)?.offer == offer }
+
   @crops[offer.name] = match @crops.get(offer.name) {
     some(crop) if crop.is_swapped() => restocked(crop, offer)
     else => Crop(offer)

@@ -16,6 +16,12 @@ pub fn Market.swap(edit self, member: Str, moves: [Move]) {
 
   claim keeps_others_swaps(old self, self, member)
 
+  // The member is charged just what the moves cost.
+  claim if succeeds {
+    points_gained(@crops, member)
+      == points_gained(old @crops, member) + moves.sum(move => move.points * move.count)
+  }
+
   // The farm has as much of each vegetable as it had.
   claim every name, was in old @crops {
     @crops.get(name) is some(crop) and crop.total(@members.size) == was.total(@members.size)
@@ -68,13 +74,15 @@ spec fn Market.allows(self, member: Str, moves: [Move]) -> Bool {
       and crop.offer.per_box + (crop.changes.get(member) else 0) + move.count >= 0
   }
 
-  are_distinct = every i in 0..moves.size {
-    every j in 0..i { moves[j].name != moves[i].name }
-  }
-
   is_paid_for = points_gained(@crops, member) + moves.sum(move => move.points * move.count) <= 0
 
-  @members.has(member) and moves.size > 0 and are_possible and are_distinct and is_paid_for
+  @members.has(member) and moves.size > 0 and are_possible and are_distinct(moves) and is_paid_for
+}
+
+spec fn are_distinct(moves: [Move]) -> Bool {
+  every i in 0..moves.size {
+    every j in 0..i { moves[j].name != moves[i].name }
+  }
 }
 
 // Returns why a swap would be refused, or none if it would be made.
@@ -108,8 +116,12 @@ pub fn Market.undo(edit self, member: Str, moves: [Move]) {
     }
   }
 
-  // It fails whole, or else puts back all that the swap moved.
+  // It's accepted exactly when everything can go back, and the member wouldn't then owe points.
+  claim succeeds == (old self).allows_undo(member, moves)
+
+  // It fails whole, or else puts back all that the swap moved and changes nothing else.
   claim if fails { identical(self, old self) }
+  claim identical(@members, old @members) and @crops.keys() == (old @crops).keys()
   claim if succeeds {
     every name, was in old @crops {
       @crops.get(name) is some(crop) and crop.is_after_move(was, member, -count_of(moves, name))
@@ -119,4 +131,54 @@ pub fn Market.undo(edit self, member: Str, moves: [Move]) {
   claim keeps_others_swaps(old self, self, member)
 
   @swap(member, opposite(moves))
+}
+
+spec fn Market.allows_undo(self, member: Str, moves: [Move]) -> Bool {
+  can_go_back = every move in moves {
+    @crops.get(move.name) is some(crop)
+      and move.unit == crop.offer.unit
+      and move.points == crop.offer.points
+      and crop.on_table + move.count >= 0
+      and crop.offer.per_box + (crop.changes.get(member) else 0) - move.count >= 0
+  }
+
+  is_paid_for = points_gained(@crops, member) - moves.sum(move => move.points * move.count) <= 0
+
+  @members.has(member) and moves.size > 0 and can_go_back and are_distinct(moves) and is_paid_for
+}
+
+// Until something else happens, any swap can be undone, and the box and the table are then as they
+// were. Nothing calls this, but it's proved.
+pub fn can_undo_at_once(market: Market, member: Str, moves: [Move]) -> ProofOnly<Bool> {
+  claim result
+
+  var after = copy market
+  after.swap(member, moves) catch _ { return proof_only(true) }
+  proof counts_each_move(moves)
+  prove every move in moves {
+    market.crops.get(move.name) is some(was)
+      and after.crops.get(move.name) is some(crop)
+      and crop.is_after_move(was, member, move.count)
+  }
+
+  prove points_gained(market.crops, member) <= 0
+  prove every _, was in market.crops {
+    was.on_table >= 0 and was.offer.per_box + (was.changes.get(member) else 0) >= 0
+  }
+
+  prove after.allows_undo(member, moves)
+  after.undo(member, moves) catch _ { return proof_only(false) }
+  proof_only(
+    every name,
+    was in market.crops {
+      after.crops.get(name) is some(crop) and crop.is_after_move(was, member, 0)
+    },
+  )
+}
+
+proof fn counts_each_move(moves: [Move]) {
+  require are_distinct(moves)
+  claim every move in moves { count_of(moves, move.name) == move.count }
+
+  if moves.size > 0 { counts_each_move(moves[..moves.size - 1]) }
 }
