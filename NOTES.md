@@ -30,6 +30,7 @@ The brief leaves these open. Each has the answer that the app gives today.
 ### Weeks
 - Only a farmer sets what's in the standard box, what it's worth, the extras and the cutoff.
 - Once a vegetable has been swapped, its points, its unit and its amount in the standard box are fixed.
+- A posted week never becomes a draft again.
 - After the cutoff, nothing in a posted week changes, so packers can trust their list.
 - Only a packer or a farmer ticks off a box, and only after the cutoff.
 

@@ -50,6 +50,7 @@ pub spec fn Crop.is_after_move(self, was: Crop, member: Str, count: Int) -> Bool
   @offer == was.offer
     and @on_table == was.on_table - count
     and @change_for(member) == was.change_for(member) + count
+    and @changes.size >= was.changes.size
     and every other: Text {
       other == member or @changes.get(other) == was.changes.get(other)
     }

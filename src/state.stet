@@ -75,6 +75,18 @@ pub State is saved_state.Stored {
     kept_terms = tx.keeps_rule("only a farmer sets a week's terms", is_farmer or same_terms)
     proved require kept_terms
 
+    are_fixed =
+      weeks.all_changes(before.weeks, (_, was, week) => week_rules.keeps_swapped_terms(was, week))
+    kept_fixed = tx.keeps_rule("a vegetable that has been swapped keeps its terms", are_fixed)
+    proved require kept_fixed
+
+    stays_posted = weeks.all_changes(
+      before.weeks,
+      (_, was, week) => was?.is_posted != true or week?.is_posted != false,
+    )
+    kept_posted = tx.keeps_rule("a posted week never becomes a draft again", stays_posted)
+    proved require kept_posted
+
     only_own_box = weeks.all_changes(
       before.weeks,
       (_, was, week) => week_rules.keeps_others_boxes(was, week, tx.user_id),

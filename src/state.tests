@@ -1,6 +1,7 @@
 // These tests break each rule in `State.rules` on purpose. The mutations never do, so nothing else
 // would notice if a rule were weakened or removed.
-import ./market { giving, kale, onions, small_market }
+import ../share/produce { Offer }
+import ./market { Market, giving, kale, onions, small_market, tomatoes }
 
 const cutoff = Moment.epoch() + 1h
 
@@ -28,11 +29,21 @@ fn is_allowed(
   now: Moment = Moment.epoch(),
   make_edit: fn(edit State),
 ) -> Bool {
+  broken_rule(user_id, role, now: now, make_edit) is none
+}
+
+// Rules overlap, so a test that names the first to be broken shows that this one did the refusing.
+fn broken_rule(
+  user_id: Str,
+  role: Role,
+  now: Moment = Moment.epoch(),
+  make_edit: fn(edit State),
+) -> Text? {
   before = sample_state()
   var after = copy before, tx = saved_state.fake_tx(user_id, now, role.rank())
   make_edit(edit after)
   saved_state.run_rules(before, after, edit tx)
-  tx.broken_rule is none
+  tx.broken_rule.map(problem => Text(problem.text()))
 }
 
 test "only a farmer sets someone else's name" {
@@ -50,20 +61,56 @@ fn edit_week(edit db: State, change: fn(edit Week)) {
   _ = db.weeks.update("w", week => change(edit week))
 }
 
+// The sample's market as it would be with these offers. It's built anew, so that it can have terms
+// that `with_offers` would refuse.
+fn market_of(offers: [Offer]) -> Market {
+  var market = Market().with_offers(offers) catch _ { never }
+  for member in ["ann", "bo"] { market.add_box(member) }
+  market.swap("ann", [giving(1, offers[0])]) catch _ { never }
+  market
+}
+
 test "only a farmer sets a week's terms" {
-  (role, part) = (each(Role.member, Role.packer, Role.farmer), each(0..5))
-  fewer_vegetables = (sample_state().weeks.get("w") else never).market.with_offers([kale, onions])
+  (role, part) = (each(Role.member, Role.packer, Role.farmer), each(0..10))
   allowed = is_allowed("ann", role, db => edit_week(edit db, week => {
     match part {
       0 => week.cutoff = cutoff + 1h
       1 => week.note = "Hello"
       2 => week.is_posted = false
       3 => week.market.add_box("cy")
-      else => week.market = fewer_vegetables
+      4 => week.pickup = time.date(cutoff + 24h)
+      5 => week.market = market_of([kale, onions])
+      6 => week.market = market_of([kale, onions, tomatoes, Offer { ..kale, name: "Chard" }])
+      7 => week.market = market_of([kale, Offer { ..onions, points: 2 }, tomatoes])
+      8 => week.market = market_of([kale, Offer { ..onions, per_box: 4 }, tomatoes])
+      else => week.market = market_of([Offer { ..kale, extras: 1 }, onions, tomatoes])
     }
   }))
 
-  expect allowed == (role is :farmer)
+  // Not even a farmer can make it a draft again.
+  expect allowed == (role is :farmer and part != 2)
+}
+
+test "a vegetable that has been swapped keeps its terms" {
+  changed =
+    each(Offer { ..kale, points: 1 }, Offer { ..kale, unit: "leaf" }, Offer { ..kale, per_box: 3 })
+  broken = broken_rule("cy", :farmer, db => edit_week(edit db, week => {
+    week.market = market_of([changed, onions, tomatoes])
+  }))
+
+  expect broken == "a vegetable that has been swapped keeps its terms"
+}
+
+test "a farmer can't wipe out a swapped vegetable, even if only they have swapped it" {
+  rule = "a vegetable that has been swapped keeps its terms"
+  fresh = each(small_market(), Market())
+  expect broken_rule("ann", :farmer, db => edit_week(edit db, week => week.market = fresh)) == rule
+  expect broken_rule("ann", :farmer, db => db.weeks.remove("w")) == rule
+}
+
+test "a posted week never becomes a draft again" {
+  expect broken_rule("cy", :farmer, db => edit_week(edit db, week => week.is_posted = false))
+    == "a posted week never becomes a draft again"
 }
 
 fn give_kale(edit db: State, member: Str) {

@@ -19,6 +19,21 @@ fn has_offers_of(one: Market, other: Market) -> Bool {
   every name, crop in one.crops { other.crops.get(name)?.offer == crop.offer }
 }
 
+// Whether each vegetable that had been swapped is still there, with the same points, unit and
+// standard amount. It has to stay swapped too, or the next change could alter those.
+pub fn keeps_swapped_terms(before: Week?, after: Week?) -> Bool {
+  some(was) = before else return true
+  every name, crop in was.market.crops {
+    crop.changes.size == 0
+      or (after is some(week)
+        and week.market.crops.get(name) is some(same)
+        and same.changes.size > 0
+        and same.offer.points == crop.offer.points
+        and same.offer.unit == crop.offer.unit
+        and same.offer.per_box == crop.offer.per_box)
+  }
+}
+
 pub fn keeps_others_boxes(before: Week?, after: Week?, user_id: Str) -> Bool {
   keeps_others_swaps(before?.market else Market(), after?.market else Market(), user_id)
 }
