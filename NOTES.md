@@ -24,6 +24,7 @@ The brief leaves these open. Each has the answer that the app gives today.
 - A swap happens whole or fails whole.
 - A swap can't be undone once someone else has taken what's needed to reverse it.
 - A swap is undone at most once, and stays in its member's history.
+- A member's box is the standard one plus the swaps in their history that aren't undone. A swap's record is never rewritten.
 - Nobody swaps from someone else's box, not even a farmer.
 - Every swap that's shown as affordable would be accepted right then.
 

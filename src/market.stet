@@ -7,6 +7,7 @@ import server/store
 import ../share/produce { Move, Offer, cost, opposite }
 import ../share/refusal { Refusal }
 import ./crop { Crop }
+import ./history_rules { has_moved }
 import ./week_rules { keeps_others_swaps }
 
 pub type Market {

@@ -15,6 +15,7 @@ pub fn Market.swap(edit self, member: Str, moves: [Move]) {
   }
 
   claim keeps_others_swaps(old self, self, member)
+  claim if succeeds { has_moved(old self, self, member, moves, is_undone: false) }
 
   // The member is charged just what the moves cost.
   claim if succeeds {
@@ -47,11 +48,18 @@ pub fn Market.swap(edit self, member: Str, moves: [Move]) {
     make_move(edit crops, member, move)
   }
 
+  proof counts_each_move(moves)
   @crops = crops
 }
 
 fn make_move(edit crops: Map<Text, Crop>, member: Str, move: Move) {
   proved require crops.get(move.name)?.offer.points == move.points
+  claim crops.keys() == (old crops).keys()
+  claim every name, was in old crops {
+    crops.get(name) is some(crop)
+      and crop.is_after_move(was, member, if name == move.name { move.count } else { 0 })
+  }
+
   claim every who: Text {
     points_gained(crops, who) - points_gained(old crops, who)
       == if who == member { move.cost() } else { 0 }
@@ -129,8 +137,10 @@ pub fn Market.undo(edit self, member: Str, moves: [Move]) {
   }
 
   claim keeps_others_swaps(old self, self, member)
+  claim if succeeds { has_moved(old self, self, member, moves, is_undone: true) }
 
   @swap(member, opposite(moves))
+  proof counts_each_move(moves)
 }
 
 spec fn Market.allows_undo(self, member: Str, moves: [Move]) -> Bool {

@@ -6,6 +6,7 @@ import server/private_rows { Private }
 import server/saved_state
 import server/store
 import ../share/produce { Move }
+import ./history_rules
 import ./roles { Role }
 import ./week { Week }
 import ./week_rules
@@ -109,6 +110,38 @@ pub State is saved_state.Stored {
     undone_once = swaps.all_old_rows(before.swaps, was => was.read(reader)?.is_undone == false)
     kept_undone = tx.keeps_rule("a swap that has been undone stays undone", undone_once)
     proved require kept_undone
+
+    as_made = swaps.all_changes(before.swaps, (_, was, swap) => {
+      history_rules.is_made_or_undone(was?.read(reader), swap?.read(reader), tx.now)
+    })
+
+    kept_as_made = tx.keeps_rule("a swap is recorded as it's made, and can only be undone", as_made)
+    proved require kept_as_made
+
+    // These three keep each box equal to the standard one plus its member's standing swaps.
+    carried_out = swaps.all_changes(before.swaps, (key, _, swap) => {
+      (was, week) = (before.weeks.get(key.1), weeks.get(key.1))
+      history_rules.is_carried_out(was, week, tx.user_id, swap?.read(reader))
+    })
+
+    kept_moves = tx.keeps_rule("a swap or an undo moves just what the history says", carried_out)
+    proved require kept_moves
+
+    recorded = weeks.all_changes(before.weeks, (id, was, week) => {
+      has_same_history = swaps.all_changes(before.swaps, (key, _, _) => key.1 != id)
+      not has_same_history or history_rules.keeps_box(was, week, tx.user_id)
+    })
+
+    kept_record = tx.keeps_rule("a box only changes along with its member's history", recorded)
+    proved require kept_record
+
+    // Otherwise two equal swaps could be marked undone, with only one of them reversed.
+    one_at_a_time = swaps.all_changes(before.swaps, (key, _, _) => {
+      swaps.all_changes(before.swaps, (other, _, _) => other == key)
+    })
+
+    kept_single = tx.keeps_rule("swaps are made and undone one at a time", one_at_a_time)
+    proved require kept_single
 
     may_tick = packed.all_changes(before.packed, (key, _, _) => {
       tx.role >= Role.packer.rank()

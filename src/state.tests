@@ -1,9 +1,10 @@
 // These tests break each rule in `State.rules` on purpose. The mutations never do, so nothing else
 // would notice if a rule were weakened or removed.
 import ../share/produce { Offer }
-import ./market { Market, giving, kale, onions, small_market, tomatoes }
+import ./market { Market, giving, kale, onions, small_market, taking, tomatoes }
 
 const cutoff = Moment.epoch() + 1h
+const last_moment = cutoff - 1ms
 
 // There's one open week, in which Ann has given a bunch of kale.
 fn sample_state() -> State {
@@ -26,7 +27,7 @@ fn sample_state() -> State {
 fn is_allowed(
   user_id: Str,
   role: Role,
-  now: Moment = Moment.epoch(),
+  now: Moment = last_moment,
   make_edit: fn(edit State),
 ) -> Bool {
   broken_rule(user_id, role, now: now, make_edit) is none
@@ -36,7 +37,7 @@ fn is_allowed(
 fn broken_rule(
   user_id: Str,
   role: Role,
-  now: Moment = Moment.epoch(),
+  now: Moment = last_moment,
   make_edit: fn(edit State),
 ) -> Text? {
   before = sample_state()
@@ -113,38 +114,111 @@ test "a posted week never becomes a draft again" {
     == "a posted week never becomes a draft again"
 }
 
+// This changes the box and the table, and leaves the history alone.
+fn move_items(edit db: State, member: Str, moves: [Move]) {
+  edit_week(edit db, week => week.market.swap(member, moves) catch _ { never })
+}
+
 fn give_kale(edit db: State, member: Str) {
-  edit_week(edit db, week => week.market.swap(member, [giving(1, kale)]) catch _ { never })
+  move_items(edit db, member, [giving(1, kale)])
+  record_swap(edit db, member, "2")
 }
 
 test "nobody makes or undoes someone else's swaps" {
   expect is_allowed("bo", :member, db => give_kale(edit db, "bo"))
-  expect not is_allowed("cy", :farmer, db => give_kale(edit db, each("ann", "bo")))
+  expect broken_rule("cy", :farmer, db => move_items(edit db, each("ann", "bo"), [giving(1, kale)]))
+    == "nobody makes or undoes someone else's swaps"
   expect not is_allowed("cy", :farmer, db => db.weeks.remove("w"))
 }
 
 test "a posted week doesn't change after its cutoff" {
   expect is_allowed("bo", :farmer, now: cutoff - 1ms, db => give_kale(edit db, "bo"))
-  expect not is_allowed("bo", :farmer, now: cutoff, db => give_kale(edit db, "bo"))
+  expect broken_rule("bo", :farmer, now: cutoff, db => give_kale(edit db, "bo"))
+    == "a posted week doesn't change after its cutoff"
 }
 
+fn gift_of_kale() -> Swap { Swap { moves: [giving(1, kale)], made_at: last_moment } }
+
 fn record_swap(edit db: State, member: Str, id: Str, is_undone: Bool = false) {
-  db.swaps.put((member, "w", id), Private(member, Swap {
-    moves: [giving(1, kale)],
-    made_at: Moment.epoch(),
-    is_undone,
-  }))
+  record(edit db, member, id, Swap { ..gift_of_kale(), is_undone })
+}
+
+fn record(edit db: State, member: Str, id: Str, swap: Swap) {
+  db.swaps.put((member, "w", id), Private(member, swap))
 }
 
 test "a swap stays in its own member's history" {
-  expect is_allowed("bo", :member, db => record_swap(edit db, "bo", "2"))
-  expect not is_allowed("bo", :farmer, db => record_swap(edit db, "ann", "2"))
-  expect not is_allowed("ann", :farmer, db => db.swaps.remove(("ann", "w", "1")))
+  rule = "a swap stays in its own member's history"
+  expect broken_rule("bo", :farmer, db => record_swap(edit db, "ann", "2")) == rule
+  expect broken_rule("ann", :farmer, db => db.swaps.remove(("ann", "w", "1"))) == rule
+}
+
+// Ann takes back her kale, and saves this in place of the swap that gave it.
+fn undo_as(edit db: State, swap: Swap) {
+  move_items(edit db, "ann", [taking(1, kale)])
+  record(edit db, "ann", "1", Swap { ..swap, is_undone: true })
 }
 
 test "a swap that has been undone stays undone" {
-  expect is_allowed("ann", :member, db => record_swap(edit db, "ann", "1", is_undone: true))
-  expect not is_allowed("ann", :member, db => record_swap(edit db, "ann", "0"))
+  expect is_allowed("ann", :member, db => undo_as(edit db, gift_of_kale()))
+  expect broken_rule("ann", :member, db => record_swap(edit db, "ann", "0"))
+    == "a swap that has been undone stays undone"
+}
+
+test "a swap isn't rewritten, backdated or first recorded as undone" {
+  rule = "a swap is recorded as it's made, and can only be undone"
+  backdated = Swap { ..gift_of_kale(), made_at: Moment.epoch() }
+  rewritten = each(Swap { ..gift_of_kale(), moves: [giving(2, kale)] }, backdated)
+  expect broken_rule("ann", :member, db => record(edit db, "ann", "1", rewritten)) == rule
+  expect broken_rule("ann", :member, db => undo_as(edit db, rewritten)) == rule
+  expect broken_rule("ann", :member, db => record(edit db, "ann", "2", backdated)) == rule
+  expect broken_rule("ann", :member, db => record_swap(edit db, "ann", "2", is_undone: true))
+    == rule
+}
+
+test "a swap isn't recorded or marked undone unless its items move" {
+  rule = "a swap or an undo moves just what the history says"
+  expect broken_rule("ann", :member, db => record_swap(edit db, "ann", "2")) == rule
+  expect broken_rule("ann", :member, db => record_swap(edit db, "ann", "1", is_undone: true))
+    == rule
+}
+
+test "the history has just the moves that were made" {
+  made: List<Move> = [giving(1, kale), taking(1, onions)]
+  claimed: List<List<Move>> = [
+    made,
+    [giving(1, kale)],
+    [giving(2, kale), taking(1, onions)],
+    [taking(1, kale), giving(1, onions)],
+    [giving(1, Offer { ..kale, points: 9 }), taking(1, onions)],
+    [giving(1, Offer { ..kale, unit: "leaf" }), taking(1, onions)],
+    made + [giving(1, kale)],
+    made + [taking(1, tomatoes)],
+  ]
+
+  for moves in claimed {
+    allowed = is_allowed("bo", :member, db => {
+      move_items(edit db, "bo", made)
+      record(edit db, "bo", "2", Swap { moves, made_at: last_moment })
+    })
+
+    expect allowed == (moves == made)
+  }
+}
+
+test "a swap isn't made or reversed behind the history's back" {
+  move = each(giving(1, kale), taking(1, kale), giving(1, onions))
+  expect broken_rule("ann", :farmer, db => move_items(edit db, "ann", [move]))
+    == "a box only changes along with its member's history"
+}
+
+test "one move can't be recorded as two swaps" {
+  broken = broken_rule("bo", :member, db => {
+    give_kale(edit db, "bo")
+    record_swap(edit db, "bo", "3")
+  })
+
+  expect broken == "swaps are made and undone one at a time"
 }
 
 test "only packers tick off boxes, and only after the cutoff" {
