@@ -50,7 +50,7 @@ pub fn week_to_swap_in(db: State, member: Str, id: Str, now: Moment) -> Week {
 pub fn own<T>(user: User, stored: Private<T>) -> read T? {
   from stored
 
-  claim if result is not none { stored.owner == user.id }
+  claim (result is not none) == (stored.owner == user.id)
 
   stored.read(private_rows.read_as(user.id))
 }

@@ -73,7 +73,7 @@ spec fn count_of(moves: [Move], name: Str) -> Int {
   moves.sum(move => if move.name == name { move.count } else { 0 })
 }
 
-spec fn Market.allows(self, member: Str, moves: [Move]) -> Bool {
+pub spec fn Market.allows(self, member: Str, moves: [Move]) -> Bool {
   are_possible = every move in moves {
     @crops.get(move.name) is some(crop)
       and move.unit == crop.offer.unit
@@ -143,7 +143,7 @@ pub fn Market.undo(edit self, member: Str, moves: [Move]) {
   proof counts_each_move(moves)
 }
 
-spec fn Market.allows_undo(self, member: Str, moves: [Move]) -> Bool {
+pub spec fn Market.allows_undo(self, member: Str, moves: [Move]) -> Bool {
   can_go_back = every move in moves {
     @crops.get(move.name) is some(crop)
       and move.unit == crop.offer.unit
