@@ -16,6 +16,12 @@ pub fn Shelf.move(self, count: MoveCount) -> Move {
   Move { name: @name, unit: @unit, points: @points, count }
 }
 
+pub spec fn are_different(shelves: [Shelf]) -> Bool {
+  every i in 0..shelves.size {
+    every j in 0..i { shelves[j].name != shelves[i].name }
+  }
+}
+
 // What the server would say to these moves, so that the page can say it first. They have to be of
 // different vegetables.
 pub fn expected_refusal(shelves: [Shelf], spare_points: Int, moves: [Move]) -> Refusal? {

@@ -2,7 +2,7 @@
 import server/backend { Now, User }
 import ../share/produce { Move, opposite }
 import ../share/refusal { why_not_undo }
-import ../share/shelves { Shelf }
+import ../share/shelves { Shelf, are_different }
 import ./access
 import ./market { Market }
 import ./state { State, Swap }
@@ -25,6 +25,16 @@ export query my_weeks(user: User, db: State, now: Now) -> List<Heading> {
 
 // With no id, this is the next week that's open, or else the next to be picked up.
 export query mine(user: User, db: State, now: Now, week_id: Text?) -> MyBox? {
+  // It's the user's own box, in a posted week, with what's really there.
+  claim if succeeds and result is some(box) {
+    db.weeks.row(box.week.id) is some(saved)
+      and saved.is_posted
+      and saved.market.members.has(user.id)
+      and (box.week.stage is :open) == (now < saved.cutoff)
+      and are_shelves_of(box.shelves, saved.market, user.id)
+      and box.spare_points == saved.market.spare_points(user.id)
+  }
+
   id = week_id else try usual_week(access.weeks_with_box(db, user, now), now)
   week = access.week_with_box(db, user.id, id)
   MyBox {
@@ -54,6 +64,8 @@ fn usual_week(weeks: [Heading], now: Moment) -> Text? {
 }
 
 pub fn shelves_for(market: Market, member: Str) -> List<Shelf> {
+  claim are_shelves_of(result, market, member)
+
   market.sorted_crops().map(crop => Shelf {
     name: crop.offer.name,
     unit: crop.offer.unit,
@@ -62,4 +74,21 @@ pub fn shelves_for(market: Market, member: Str) -> List<Shelf> {
     in_box: crop.in_box(member),
     on_table: crop.on_table,
   })
+}
+
+// Whether each vegetable has one shelf, with its terms and how much is in this box and on the
+// table.
+pub spec fn are_shelves_of(shelves: [Shelf], market: Market, member: Str) -> Bool {
+  are_true = every shelf in shelves {
+    market.crops.get(shelf.name) is some(crop)
+      and shelf.unit == crop.offer.unit
+      and shelf.points == crop.offer.points
+      and shelf.standard == crop.offer.per_box
+      and shelf.in_box == crop.offer.per_box + (crop.changes.get(member) else 0)
+      and shelf.on_table == crop.on_table
+  }
+
+  are_true and are_different(shelves) and every name, _ in market.crops {
+    any shelf in shelves { shelf.name == name }
+  }
 }

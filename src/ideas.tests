@@ -1,7 +1,8 @@
 import test_tabs { css }
 import server/scenarios { becomes_true }
 import ../share/ideas { affordable }
-import ../share/produce { Offer, cost }
+import ../share/produce { Count, Offer, Points, cost }
+import ../share/shelves { expected_refusal }
 import ./boxes { shelves_for }
 import ./main { play }
 import ./market { Market, giving, kale, onions, taking, tomatoes }
@@ -50,6 +51,33 @@ test "there's an idea for everything on the table that the member could get" (te
     all_in = others.map(shelf => shelf.move(-shelf.in_box)) + [wanted.move(1)]
     expect ideas.any(idea => idea.taken.name == wanted.name)
       == (market.refusal("ann", all_in) is none)
+  }
+}
+
+type Member = ann | bo | cy
+data AnyTerms { points: Points, per_box: Count, extras: Count }
+type Harvest = List<AnyTerms> where it.size <= 12
+type Picks = List<(Member, u16)> where it.size <= 12
+
+test "members can pick one idea after another, whatever the harvest" (
+  harvest: Harvest,
+  picks: Picks,
+) {
+  var market = Market().with_offers(List.filled_by(harvest.size, i => {
+    AnyTerms { points, per_box, extras } = harvest[i]
+    Offer { name: "{i}", unit: "bag of {i}", points, per_box, extras }
+  }))
+
+  for member in Member.all { market.add_box(member.name) }
+  for (member, pick) in picks {
+    (shelves, spare) = (shelves_for(market, member.name), market.spare_points(member.name))
+    ideas = affordable(shelves, spare)
+
+    // The tray would otherwise disable its button, and the server would never be asked.
+    expect ideas.all(idea => expected_refusal(shelves, spare, idea.moves()) is none)
+    if not ideas.is_empty() {
+      market.swap(member.name, ideas[Int(pick) % ideas.size].moves())
+    }
   }
 }
 

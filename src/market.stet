@@ -48,5 +48,19 @@ pub fn Market.has_swaps(self) -> Bool { @crops.any((_, crop) => crop.is_swapped(
 pub fn Market.offers(self) -> List<Offer> { @sorted_crops().map(crop => crop.offer) }
 
 pub fn Market.sorted_crops(self) -> List<Crop> {
+  claim @has_just(result)
+
   @crops.values().sorted_by(crop => unicode.name_key(crop.offer.name))
+}
+
+// Whether these are all of its vegetables, once each, in any order.
+pub spec fn Market.has_just(self, listed: [Crop]) -> Bool {
+  are_its_own = every i, crop in listed {
+    identical(@crops.get(crop.offer.name), some(crop))
+      and every j in 0..i { listed[j].offer.name != crop.offer.name }
+  }
+
+  are_its_own and every name, _ in @crops {
+    any crop in listed { crop.offer.name == name }
+  }
 }
