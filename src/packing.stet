@@ -5,8 +5,10 @@ import server/backend { Now, Tx, User }
 import ./access
 import ./account
 import ./crop { Crop }
+import ./market { Market }
+import ./roles { Role }
 import ./state { State }
-import ./tally { Tally, tallies }
+import ./tally { Tally, are_tallies_of, tallies }
 import ./week { Heading, next_pickup }
 
 // `change` is how many more this box has than the standard one, or how many fewer.
@@ -27,28 +29,69 @@ export query weeks(user: User, db: State, now: Now) -> List<Heading> {
 
 // With no id, this is for the next pickup, or else the latest, if any week has been posted.
 export query list(user: User, db: State, now: Now, week_id: Text?) -> PackingList? {
-  id = week_id else try next_pickup(access.weeks_to_pack(db, user, now), now)
-  week = access.week_to_pack(db, user.role, id)
-  crops = week.market.sorted_crops()
-  var boxes = List<PackingBox>()
-  for member in week.market.members {
-    boxes.push(PackingBox {
-      member,
-      name: account.name_of(db, member),
-      differences: differences(crops, member),
-      packed_by: db.packed.get((id, member)).map(packer => account.name_of(db, packer)),
-    })
+  claim if succeeds { user.role >= Role.packer.rank() }
+  claim if succeeds and result is some(packing) {
+    db.weeks.row(packing.week.id) is some(saved)
+      and saved.is_posted
+      and are_boxes_of(packing.boxes, saved.market)
+      and are_tallies_of(packing.tallies, saved.market, saved.market.members.size)
   }
 
-  boxes.sort_by(box => unicode.name_key(box.name))
+  id = week_id else try next_pickup(access.weeks_to_pack(db, user, now), now)
+  week = access.week_to_pack(db, user.role, id)
   PackingList {
     week: week.heading(id, now),
-    boxes,
+    boxes: boxes_to_pack(db, id, week.market),
     tallies: tallies(week.market, week.market.members.size),
   }
 }
 
+fn boxes_to_pack(db: State, week_id: Str, market: Market) -> List<PackingBox> {
+  claim are_boxes_of(result, market)
+
+  crops = market.sorted_crops()
+  var boxes = market.members.keys().map(member => PackingBox {
+    member,
+    name: account.name_of(db, member),
+    differences: differences(crops, member),
+    packed_by: db.packed.get((week_id, member)).map(packer => account.name_of(db, packer)),
+  })
+
+  spec unsorted = boxes
+  prove unsorted.map(box => box.member) == market.members.keys()
+  boxes.sort_by(box => unicode.name_key(box.name))
+  proof permutation_map(boxes, unsorted, box => box.member)
+  boxes
+}
+
+// Whether each member has one box, nobody else has any, and each box's differences are right.
+spec fn are_boxes_of(boxes: [PackingBox], market: Market) -> Bool {
+  is_permutation(boxes.map(box => box.member), market.members.keys())
+    and every box in boxes { are_differences_of(box.differences, market, box.member) }
+}
+
+// Whether the standard box plus these lines is the member's box. No line is for a change of 0, so
+// a box is counted as standard exactly when it is.
+spec fn are_differences_of(lines: [Difference], market: Market, member: Str) -> Bool {
+  are_right = every i, line in lines {
+    market.crops.get(line.name) is some(crop)
+      and line.unit == crop.offer.unit
+      and line.change != 0
+      and crop.changes.get(member) == line.change
+      and line.in_box == crop.offer.per_box + line.change
+      and every j in 0..i { lines[j].name != line.name }
+  }
+
+  are_right and every name, crop in market.crops {
+    (crop.changes.get(member) else 0) == 0 or any line in lines { line.name == name }
+  }
+}
+
 fn differences(crops: [Crop], member: Str) -> List<Difference> {
+  claim every market: Market {
+    if market.has_just(crops) { are_differences_of(result, market, member) }
+  }
+
   crops.filter(crop => crop.change_for(member) != 0).map(crop => Difference {
     name: crop.offer.name,
     unit: crop.offer.unit,
