@@ -3,12 +3,13 @@ import server/scenarios { anonymous }
 import server/two_worlds
 import ./account { joined, signed_in }
 import ./main { play }
-import ./market { giving, kale }
+import ./market { giving, kale, onions, taking }
 import ./people { invited }
 import ./planning { Plan, march, post_week, small_plan }
 import ./swaps { small_farm }
 import ./overview
 import ./shares
+import ./packing
 
 // This fails if a user can see or change what's another's, or use what's only for staff. It finds
 // each export by itself.
@@ -45,6 +46,77 @@ test "a member can't tell who put something on the table" with scenarios {
       outsiders: [cy, joined("stranger"), anonymous()],
       () => farm.ann.post_call(gift),
       () => farm.bo.post_call(gift),
+    )
+  })
+}
+
+test "a member can't tell who took what they gave, even when it stops their undo" with scenarios {
+  set_time_limit(5m)
+  two_worlds.run(play, worlds => {
+    (farm, (cy, _)) = (small_farm(), invited("cy"))
+    gift = farm.swap(cy, [giving(1, kale)])
+    grab = Server.swaps.make(farm.week, [giving(3, onions), taking(1, kale)])
+    _ = worlds.secretly_either(
+      owner: farm.ann,
+      outsiders: [copy cy, joined("stranger"), anonymous()],
+      () => farm.ann.post_call(grab),
+      () => farm.bo.post_call(grab),
+    )
+
+    // These refusals are compared too.
+    expect cy.post_call(Server.swaps.undo(farm.week, gift)).contains("has taken the Kale")
+    expect cy.post_call(grab).contains("run out of Kale")
+  })
+}
+
+test "a member can't tell who undid a swap" with scenarios {
+  set_time_limit(5m)
+  two_worlds.run(play, worlds => {
+    (farm, (cy, _)) = (small_farm(), invited("cy"))
+    undos = [farm.ann, farm.bo].map(member => Server.swaps.undo(farm.week, farm.swap(member, [
+      giving(1, kale),
+    ])))
+    _ = worlds.secretly_either(
+      owner: farm.ann,
+      outsiders: [copy cy, joined("stranger"), anonymous()],
+      () => farm.ann.post_call(undos[0]),
+      () => farm.bo.post_call(undos[1]),
+    )
+
+    for undo in undos {
+      expect cy.post_call(undo).contains("isn't one of your swaps")
+    }
+  })
+}
+
+test "only a farmer can tell that there's a draft, or what's in it" with scenarios {
+  set_time_limit(5m)
+  two_worlds.run(play, worlds => {
+    (farm, (pat, pat_id)) = (small_farm(), invited("pat", :packer))
+
+    // It has the next pickup, so it would be the week that's shown first.
+    plan = Plan { ..small_plan(), pickup: march(3), note: "A surprise" }
+    reply = worlds.secretly(
+      owner: farm.farmer,
+      outsiders: [farm.ann, copy pat, joined("stranger"), anonymous()],
+      () => farm.farmer.post_call(Server.planning.create(plan)),
+    )
+
+    draft = reply.text_at("")
+    expect farm.ann.post_call(Server.swaps.make(draft, [giving(1, kale)])).status() == 404
+    expect pat.post_call(Server.packing.set_packed(pat_id, draft, true)).status() == 404
+  })
+}
+
+test "someone who has no box can't tell what's on the table" with scenarios {
+  set_time_limit(5m)
+  two_worlds.run(play, worlds => {
+    (farm, (cy, cy_id)) = (small_farm(), invited("cy"))
+    farm.farmer.send(Server.shares.set(cy_id, false))
+    _ = worlds.secretly(
+      owner: farm.ann,
+      outsiders: [cy, joined("stranger"), anonymous()],
+      () => farm.ann.post_call(Server.swaps.make(farm.week, [giving(1, kale)])),
     )
   })
 }
