@@ -99,20 +99,43 @@ pub fn Market.refusal(self, member: Str, moves: [Move]) -> Refusal? {
 
   if not @members.has(member) { return :no_box }
   if moves.is_empty() { return :nothing_to_swap }
-  for i, move in moves {
-    name = move.name
-    if moves[..i].any(earlier => earlier.name == name) { return :listed_twice }
-    crop = @crops.get(name) else return :terms_changed(name)
-    if move.unit != crop.offer.unit or move.points != crop.offer.points {
-      return :terms_changed(name)
-    }
-
-    if move.count > crop.on_table { return :not_on_table(name, crop.on_table) }
-    if -move.count > crop.in_box(member) { return :not_in_box(name, crop.in_box(member)) }
-  }
+  if @first_refusal(member, moves) is some(refusal) { return refusal }
 
   short = cost(moves) - @spare_points(member)
   if short > 0 { :too_few_points(short) } else { none }
+}
+
+// Returns what's wrong with the first move that can't be made.
+pub fn Market.first_refusal(self, member: Str, moves: [Move]) -> Refusal? {
+  claim (result is none) == every i in 0..moves.size { @refusal_at(member, moves, i) is none }
+  claim if result is not none {
+    any i in 0..moves.size {
+      result == @refusal_at(member, moves, i)
+        and every j in 0..i { @refusal_at(member, moves, j) is none }
+    }
+  }
+
+  for i in 0..moves.size {
+    if @refusal_at(member, moves, i) is some(refusal) { return refusal }
+  }
+
+  none
+}
+
+pub fn Market.refusal_at(self, member: Str, moves: [Move], at: Int) -> Refusal? {
+  require 0 <= at < moves.size
+
+  move = moves[at]
+  name = move.name
+  if moves[..at].any(earlier => earlier.name == name) { return :listed_twice }
+  crop = @crops.get(name) else return :terms_changed(name)
+  if move.unit != crop.offer.unit or move.points != crop.offer.points {
+    return :terms_changed(name)
+  }
+
+  if move.count > crop.on_table { return :not_on_table(name, crop.on_table) }
+  if -move.count > crop.in_box(member) { return :not_in_box(name, crop.in_box(member)) }
+  none
 }
 
 // Reverses a swap that had these moves.
