@@ -65,7 +65,8 @@ pub State is saved_state.Stored {
     is_farmer = tx.role >= Role.farmer.rank()
 
     only_own_name = names.all_changes(before.names, (id, _, _) => id == tx.user_id)
-    tx.guard_rule("only a farmer sets someone else's name", only_own_name or is_farmer)
+    kept_names = tx.keeps_rule("only a farmer sets someone else's name", only_own_name or is_farmer)
+    proved require kept_names
 
     by_farmer = shares.all_changes(before.shares, (_, _, _) => is_farmer)
     kept_shares = tx.keeps_rule("only a farmer starts or ends a share", by_farmer)
@@ -152,6 +153,16 @@ pub State is saved_state.Stored {
 
     kept_ticks = tx.keeps_rule("only packers tick off boxes, and only after the cutoff", may_tick)
     proved require kept_ticks
+
+    own_tick = packed.all_changes(before.packed, (key, _, packer) => {
+      packer is none
+        or (packer == tx.user_id
+          and weeks.get(key.0) is some(week)
+          and week.market.members.has(key.1))
+    })
+
+    kept_packer = tx.keeps_rule("a tick is for a real box, and names whoever made it", own_tick)
+    proved require kept_packer
 
     own_choice = unsubscribed.all_changes(before.unsubscribed, (id, _, _) => id == tx.user_id)
     kept_choice = tx.keeps_rule("everyone decides about their own mail", own_choice)

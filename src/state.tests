@@ -227,6 +227,12 @@ test "only packers tick off boxes, and only after the cutoff" {
   expect not is_allowed("ann", :member, now: cutoff, db => db.packed.put(("w", "ann"), "ann"))
 }
 
+test "a tick is for a real box, and names whoever made it" {
+  (member, packer) = each(("cy", "pat"), ("ann", "bo"))
+  expect broken_rule("pat", :packer, now: cutoff, db => db.packed.put(("w", member), packer))
+    == "a tick is for a real box, and names whoever made it"
+}
+
 test "everyone decides about their own mail" {
   expect is_allowed("ann", :member, db => db.unsubscribed.put("ann", cutoff))
   expect not is_allowed("bo", :farmer, db => db.unsubscribed.put("ann", cutoff))
