@@ -1,10 +1,11 @@
 import calls
 import tasks
 import test_tabs { css }
-import server/scenarios { becomes_true, wait }
+import server/scenarios { becomes_true, kill, start, wait }
 import ./main { play }
 import ./market { giving, kale, onions, taking, tomatoes }
 import ./swaps { Farm, in_box, on_table, small_farm }
+import ./boxes
 
 fn undo(farm: Farm, id: Str) -> calls.ExportCall<()> { Server.swaps.undo(farm.week, id) }
 
@@ -59,6 +60,36 @@ test "when an undo races someone who wants the same kale, just one of them gets 
     }))
 
     expect (in_box(farm.ann)[0], in_box(farm.bo)[0]) is (2, 2) | (1, 3)
+  })
+}
+
+test "of two undos of one swap at the same time, just one is made" with scenarios {
+  play(() => {
+    // With two bunches on the table, only the history can stop the second undo.
+    farm = small_farm()
+    gift = farm.swap(farm.ann, [giving(1, kale)])
+    _ = farm.swap(farm.ann, [giving(1, kale)])
+    replies =
+      simulate(only: [], () => tasks.map_index(2, _ => farm.ann.post_call(undo(farm, gift))))
+    expect replies.count(reply => reply.contains("already been undone")) == 1
+    expect in_box(farm.ann) == [1, 3, 0] and on_table(farm.ann) == [1, 1, 2]
+  })
+}
+
+test "an undo is saved whole and once, even if the server crashes or its disk fails"
+    with scenarios {
+  play(() => {
+    farm = small_farm()
+    gift = farm.swap(farm.ann, [giving(1, kale)])
+    _ = farm.swap(farm.ann, [giving(1, kale)])
+    same_call = farm.ann.with_header("idempotency-key", "first-undo")
+    _ = simulate(() => same_call.post_call(undo(farm, gift)))
+    same_call.send(undo(farm, gift))
+    kill()
+    start([])
+    box = farm.ann.send(Server.boxes.mine(none)) else never
+    expect box.swaps.map(swap => swap.standing) == [:can_undo, :undone]
+    expect in_box(farm.ann) == [1, 3, 0] and on_table(farm.bo) == [1, 1, 2]
   })
 }
 
