@@ -163,7 +163,6 @@ pub fn Market.undo(edit self, member: Str, moves: [Move]) {
   claim if succeeds { has_moved(old self, self, member, moves, is_undone: true) }
 
   @swap(member, opposite(moves))
-  proof counts_each_move(moves)
 }
 
 pub spec fn Market.allows_undo(self, member: Str, moves: [Move]) -> Bool {

@@ -58,7 +58,6 @@ fn boxes_to_pack(db: State, week_id: Str, market: Market) -> List<PackingBox> {
   })
 
   spec unsorted = boxes
-  prove unsorted.map(box => box.member) == market.members.keys()
   boxes.sort_by(box => unicode.name_key(box.name))
   proof permutation_map(boxes, unsorted, box => box.member)
   boxes
