@@ -28,6 +28,7 @@ export query mine(user: User, db: State, now: Now, week_id: Text?) -> MyBox? {
   // It's the user's own box, in a posted week, with what's really there.
   claim if succeeds and result is some(box) {
     db.weeks.row(box.week.id) is some(saved)
+      and (week_id is none or week_id == box.week.id)
       and saved.is_posted
       and saved.market.members.has(user.id)
       and (box.week.stage is :open) == (now < saved.cutoff)

@@ -32,6 +32,7 @@ export query list(user: User, db: State, now: Now, week_id: Text?) -> PackingLis
   claim if succeeds { user.role >= Role.packer.rank() }
   claim if succeeds and result is some(packing) {
     db.weeks.row(packing.week.id) is some(saved)
+      and (week_id is none or week_id == packing.week.id)
       and saved.is_posted
       and are_boxes_of(packing.boxes, saved.market)
       and are_tallies_of(packing.tallies, saved.market, saved.market.members.size)
