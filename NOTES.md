@@ -24,7 +24,7 @@ The brief leaves these open. Each has the answer that the app gives today.
 - A swap happens whole or fails whole.
 - A swap can't be undone once someone else has taken what's needed to reverse it.
 - A swap is undone at most once, and stays in its member's history.
-- A member's box is the standard one plus the swaps in their history that aren't undone. A swap's record is never rewritten.
+- A member's box is the standard one plus the swaps in their history that aren't undone. A swap's record is never rewritten, and one call makes or undoes at most one swap.
 - Nobody swaps from someone else's box, not even a farmer.
 - Every swap that's shown as affordable would be accepted right then.
 
@@ -33,7 +33,7 @@ The brief leaves these open. Each has the answer that the app gives today.
 - Once a vegetable has been swapped, its points, its unit and its amount in the standard box are fixed.
 - A posted week never becomes a draft again.
 - After the cutoff, nothing in a posted week changes, so packers can trust their list.
-- Only a packer or a farmer ticks off a box, and only after the cutoff.
+- Only a packer or a farmer ticks off a box, and only after the cutoff. The tick names whoever made it.
 
 ## Other rules
 - There's at most one box for each pickup day, and several weeks can be open at once.

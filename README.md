@@ -15,26 +15,52 @@ Open http://127.0.0.1:8080 and sign in with those, as the farmer. Invite members
 To check it, run `stet prove --thorough` and `stet test --thorough --scripts`, which need Node 22.15 or later, Chromium and Python 3.10 or later.
 
 ## What's proved and what's tested
-NOTES.md has the rules. These are proved:
+NOTES.md has the rules. The proofs take Stet's store and sign-in on trust, and say nothing of a call that panics, which saves nothing.
 
-- No member has taken more points than they've given up, and no box or table has less than none of anything. That holds for every week that's saved.
+### Whichever call is made
+These are proved for every route and job, including any that's added, and are checked again on each save. None may skip its proof.
+
+- Nobody makes or undoes someone else's swaps.
+- A box only changes when a swap is added to its member's history or marked undone there, and then by just that swap's moves. A swap is never removed or rewritten, and is undone at most once.
+- Only farmers change a week's terms, a share or someone else's name. Everyone decides about their own mail.
+- A vegetable that has been swapped stays in its week, with the same points, unit and standard amount.
+- A posted week never becomes a draft again, and doesn't change after its cutoff.
+- Only packers and farmers tick off boxes, after the cutoff. A tick is for a real box, and names whoever made it.
+
+They're about each change, so nothing compares the boxes and histories that an earlier release saved.
+
+### Swaps and plans
+Proved:
+- In every week that's saved, no member has taken more points than they've given up, and no box or table has less than none of anything.
 - A swap leaves the farm's total of each vegetable as it was, and either makes all its moves or changes nothing.
-- The market accepts a swap exactly when it's well formed, the items are there at the terms that the member saw, and the member can pay.
-- An undo is refused unless all that the member gave is on the table. If it's accepted, it puts back just what the swap moved.
-- A farmer's edit keeps everyone's swaps, and the points, unit and standard amount of whatever has been swapped.
-- Whichever call is made: nobody makes or undoes someone else's swaps, only farmers change a week's terms or a share, a posted week doesn't change after its cutoff, a swap is never removed from the history or changed once it's undone, and only packers and farmers tick off boxes, after the cutoff.
+- A member's swap is accepted exactly when they have a box, the week is open, the swap is well formed, its items are there at the terms that they saw, and they can pay. It's recorded as they asked for it.
+- An undo is accepted exactly when the week is open, the swap is theirs and still stands, all that it moved can go back, and they wouldn't then owe points. It puts back just what the swap moved. The market can always reverse a swap that it has just made.
+- The market refuses a farmer's vegetables only if they'd go back on a swap. Otherwise it has just those vegetables, on the terms given, with everyone's boxes and swaps.
 
-These are only tested:
+Only tested: that a swap or an undo is saved once through races, crashes and lost replies; the checks on a plan, and that it's handed to the market and saved; and who gets a box.
 
-- That the server hands the market the swap that was asked for, saves the result once through crashes and lost replies, and accepts an undo that's possible.
-- That the swaps shown as affordable are accepted, and cover everything that the member could get.
-- The packing list, the harvest list, the mail, and all that the screens show.
-- Who can see what. The compiler checks that a swap's record can only be opened for its member, but a week holds everyone's boxes, so tests compare what outsiders are sent.
+### What people are shown
+Proved:
+- The box, the table and the spare points that a member is sent are their own, and are what's saved.
+- Each affordable swap that's worked out from those for an open week is accepted, if it's sent at that moment. There's one for everything on the table that the member could pay for.
+- A packing list has each member's box once. The standard box plus its differences is that member's box, and it has no differences exactly when it's standard.
+- For each vegetable on that list, what goes into boxes is the sum of all the members' boxes, and that plus what's left over is the harvest.
 
-test/big_farm.sh runs 200 members and 30 vegetables through the built server.
+Only tested: that those queries answer whoever may ask, and which week they choose by themselves; that an affordable swap gives no more than it has to; the tray's warnings; the history as it's shown, with its Undo buttons; the names and ticks on the packing list; the farmer's harvest list, which uses the proved totals but counts its own boxes; the mail; and all that the screens draw.
+
+### Who can see what
+Proved:
+- Only packers and farmers get a packing list, and only a week's members get a box and its table.
+- Asking for a draft's box or packing list is just like asking for a week that doesn't exist.
+- The market's reason for refusing a swap or an undo doesn't depend on who else gave, took or undid anything.
+- A swap's record can only be opened for its member, or by the store's rules.
+
+Only tested, by comparing all that outsiders are sent with and without a secret: that no other reply gives away an email address, who gave, took or undid something, a draft, or the table of a week in which they have no box. Nothing checks how long a reply takes.
+
+src/whole_week.tests compares drawn weeks with a plain ledger, and test/big_farm.sh runs 200 members and 30 vegetables through the built server.
 
 ## Reading the code
-Start with src/market.stet and its two parts, which are the swapping itself. src/state.stet has what's saved and the rules for each change, and src/access.stet says who may see and do what. The screens are in site/src/, and share/ is what both sides use. A week is one row, which each swap rewrites, so this suits a farm with hundreds of members and not tens of thousands.
+Start with src/market.stet and its two parts, which are the swapping itself. src/state.stet has what's saved and the rules for each change, and src/access.stet says who may see and do what. src/affordable.stet and src/privacy.stet are only proofs. The screens are in site/src/, and share/ is what both sides use. A week is one row, which each swap rewrites, so this suits a farm with hundreds of members and not tens of thousands.
 
 The page uses Stet's look, data table, dialogs, toasts, tabs, menus and combobox. The plan's rows are form fields and not the data table's grid, since that reports each cell as it's edited, and a plan is checked and saved whole.
 
