@@ -1,5 +1,6 @@
 import calls { Seen }
 import tasks
+import test_tabs { css }
 import server/scenarios { TestClient, anonymous, kill, start, wait }
 import ../share/produce { Offer }
 import ./account { joined, signed_in }
@@ -106,5 +107,35 @@ test "a swap is made once, even if the server crashes or its disk fails" with sc
     kill()
     start([])
     expect in_box(farm.ann) == [1, 3, 0] and on_table(farm.bo) == [1, 1, 2]
+  })
+}
+
+// Ann gives a bunch of kale and takes it back, until she has made 500 swaps. Returns the last's id.
+fn use_up_swaps(farm: Farm) -> Text {
+  var last = ""
+  for _ in 0..250 {
+    _ = farm.swap(farm.ann, [giving(1, kale)])
+    last = farm.swap(farm.ann, [taking(1, kale)])
+  }
+
+  last
+}
+
+test "after 500 swaps in a week, a member can only undo" with scenarios, test_tabs {
+  set_time_limit(2m)
+  play(() => {
+    (farm, gift) = (small_farm(), giving(1, kale))
+    last = use_up_swaps(farm)
+    farm.ann.send(Server.swaps.undo(farm.week, last))
+    expect farm.swap(farm.ann, [gift]) fails e and e.message.contains("500 swaps")
+
+    tab = farm.ann.open_tab("/")
+    expect tab.is_visible("0 swaps you can afford") and tab.is_disabled("Give Onions")
+    expect tab.has_text(css(".alert"), "500 swaps")
+
+    // Nobody else is held up, and nor is her next box.
+    _ = farm.swap(farm.bo, [gift])
+    next = post_week(farm.farmer, Plan { ..small_plan(), pickup: march(11) })
+    _ = farm.ann.send(Server.swaps.make(next, [gift]))
   })
 }
