@@ -9,6 +9,10 @@ pub type Unit = Text
 
 pub const max_count = 9999
 
+// For one member in one week, including those that they've undone. Every swap is kept, and is sent
+// with its box, so without a limit one member could fill the server's memory.
+pub const max_swaps = 500
+
 pub type Points = Int where 1 <= it <= 99, "Choose from 1 to 99 points."
 pub type Count = Int where 0 <= it <= max_count, "Choose a number from 0 to 9,999."
 

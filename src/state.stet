@@ -5,7 +5,7 @@ import server/members
 import server/private_rows { Private }
 import server/saved_state
 import server/store
-import ../share/produce { Move }
+import ../share/produce { Move, max_swaps }
 import ./history_rules
 import ./roles { Role }
 import ./week { Week }
@@ -143,6 +143,13 @@ pub State is saved_state.Stored {
 
     kept_single = tx.keeps_rule("swaps are made and undone one at a time", one_at_a_time)
     proved require kept_single
+
+    has_room = swaps.all_changes(before.swaps, (key, was, _) => {
+      was is not none or swaps.count_under((key.0, key.1)) <= max_swaps
+    })
+
+    kept_limit = tx.keeps_rule("a member makes only so many swaps in a week", has_room)
+    proved require kept_limit
 
     may_tick = packed.all_changes(before.packed, (key, _, _) => {
       tx.role >= Role.packer.rank()

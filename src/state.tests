@@ -38,9 +38,9 @@ fn broken_rule(
   user_id: Str,
   role: Role,
   now: Moment = last_moment,
+  before: State = sample_state(),
   make_edit: fn(edit State),
 ) -> Text? {
-  before = sample_state()
   var after = copy before, tx = saved_state.fake_tx(user_id, now, role.rank())
   make_edit(edit after)
   saved_state.run_rules(before, after, edit tx)
@@ -219,6 +219,18 @@ test "one move can't be recorded as two swaps" {
   })
 
   expect broken == "swaps are made and undone one at a time"
+}
+
+test "a member makes only so many swaps in a week, and can undo one however many there are" {
+  earlier = each(499, 500, 600)
+  var before = sample_state()
+  for number in 2..earlier {
+    record_swap(edit before, "ann", "old {number}", is_undone: true)
+  }
+
+  expect broken_rule("ann", :member, before: before, db => undo_as(edit db, gift_of_kale())) is none
+  expect broken_rule("ann", :member, before: before, db => give_kale(edit db, "ann"))
+    == if earlier < 500 { none } else { some("a member makes only so many swaps in a week") }
 }
 
 test "only packers tick off boxes, and only after the cutoff" {
