@@ -41,6 +41,7 @@ The brief leaves these open. Each has the answer that the app gives today.
 - A farmer can move a cutoff that hasn't passed, or close swaps early. A week that has closed can't be reopened.
 - While a week is open, a farmer can add vegetables, and change extras that nobody has taken. They can delete it until someone swaps.
 - A vegetable is worth 1 to 99 points, and its amounts go up to 9,999. The standard box can't be empty.
+- A member can make 500 swaps from one box, counting those that they've undone. After that they can only undo.
 - A swap is refused if a vegetable's points or unit have changed since the member picked it.
 - A swap also can't be undone while its member has given away what it brought, or spent the points that it left them.
 - Each affordable swap that's listed takes one item, for spare points or for as few of one vegetable as will do. A mix of vegetables is only listed if nothing else is enough. Members can build any other swap themselves.

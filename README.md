@@ -22,6 +22,7 @@ These are proved for every route and job, including any that's added, and are ch
 
 - Nobody makes or undoes someone else's swaps.
 - A box only changes when a swap is added to its member's history or marked undone there, and then by just that swap's moves. A swap is never removed or rewritten, and is undone at most once.
+- Nobody makes more than 500 swaps from one box.
 - Only farmers change a week's terms, a share or someone else's name. Everyone decides about their own mail.
 - A vegetable that has been swapped stays in its week, with the same points, unit and standard amount.
 - A posted week never becomes a draft again, and doesn't change after its cutoff.
@@ -33,7 +34,7 @@ They're about each change, so nothing compares the boxes and histories that an e
 Proved:
 - In every week that's saved, no member has taken more points than they've given up, and no box or table has less than none of anything.
 - A swap leaves the farm's total of each vegetable as it was, and either makes all its moves or changes nothing.
-- A member's swap is accepted exactly when they have a box, the week is open, the swap is well formed, its items are there at the terms that they saw, and they can pay. It's recorded as they asked for it.
+- A member's swap is accepted exactly when they have a box, the week is open, they're under that limit, the swap is well formed, its items are there at the terms that they saw, and they can pay. It's recorded as they asked for it.
 - An undo is accepted exactly when the week is open, the swap is theirs and still stands, all that it moved can go back, and they wouldn't then owe points. It puts back just what the swap moved. The market can always reverse a swap that it has just made.
 - The market refuses a farmer's vegetables only if they'd go back on a swap. Otherwise it has just those vegetables, on the terms given, with everyone's boxes and swaps.
 

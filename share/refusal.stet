@@ -1,4 +1,5 @@
 // Why a swap can't be made, and how a member is told.
+import ./produce { max_swaps }
 
 pub type Refusal =
   | no_box
@@ -31,3 +32,5 @@ pub fn why_not_undo(refusal: Refusal) -> Text {
     else => why_not(refusal)
   }
 }
+
+pub const no_swaps_left: Text = "You've made {max_swaps} swaps, which is the most for one box."

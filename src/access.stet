@@ -3,6 +3,7 @@
 import calls
 import server/backend { Staff, User }
 import server/private_rows { Private }
+import ../share/produce { max_swaps }
 import ./roles { Role }
 import ./state { State, Swap }
 import ./week { Heading, Week }
@@ -44,6 +45,10 @@ pub fn week_to_swap_in(db: State, member: Str, id: Str, now: Moment) -> Week {
   }
 
   week
+}
+
+pub fn has_swaps_left(db: State, member: Str, week_id: Str) -> Bool {
+  db.swaps.count_under((member, week_id)) < max_swaps
 }
 
 // Returns none if the row is someone else's.

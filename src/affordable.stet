@@ -21,7 +21,7 @@ pub fn idea_is_accepted(
 
   if tx.user_id != user.id or tx.now != now { return true }
   box = (boxes.mine(user, db, now, week_id) catch _ { return true }) else return true
-  if box.week.stage is not :open { return true }
+  if box.week.stage is not :open or not box.has_swaps_left { return true }
   ideas = affordable(box.shelves, box.spare_points)
   idea = ideas.get(choice) else return true
   moves = idea.moves()

@@ -1,6 +1,6 @@
 // What a member sees of a week: their own box, and the table.
 import server/backend { Now, User }
-import ../share/produce { Move, opposite }
+import ../share/produce { Move, max_swaps, opposite }
 import ../share/refusal { why_not_undo }
 import ../share/shelves { Shelf, are_different }
 import ./access
@@ -16,6 +16,7 @@ pub data MyBox {
   note: Text,
   shelves: List<Shelf>,
   spare_points: Int,
+  has_swaps_left: Bool,
   swaps: List<PastSwap>,
 }
 
@@ -34,6 +35,7 @@ export query mine(user: User, db: State, now: Now, week_id: Text?) -> MyBox? {
       and (box.week.stage is :open) == (now < saved.cutoff)
       and are_shelves_of(box.shelves, saved.market, user.id)
       and box.spare_points == saved.market.spare_points(user.id)
+      and box.has_swaps_left == (db.swaps.count_under((user.id, box.week.id)) < max_swaps)
   }
 
   id = week_id else try usual_week(access.weeks_with_box(db, user, now), now)
@@ -43,6 +45,7 @@ export query mine(user: User, db: State, now: Now, week_id: Text?) -> MyBox? {
     note: week.note,
     shelves: shelves_for(week.market, user.id),
     spare_points: week.market.spare_points(user.id),
+    has_swaps_left: access.has_swaps_left(db, user.id, id),
     swaps: access.own_swaps(db, user, id).map((swap_id, swap) => PastSwap {
       id: swap_id,
       moves: swap.moves,

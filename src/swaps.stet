@@ -2,23 +2,32 @@
 import calls
 import server/backend { Tx, User }
 import server/private_rows { Private }
-import ../share/produce { Move }
-import ../share/refusal { why_not, why_not_undo }
+import ../share/produce { Move, max_swaps }
+import ../share/refusal { no_swaps_left, why_not, why_not_undo }
 import ./access
 import ./market { Market }
 import ./state { State, Swap }
 
 // Returns the swap's id.
 export mutation make(edit db: State, edit tx: Tx, week_id: Text, moves: List<Move>) -> Text {
-  // Whatever the market allows is accepted until the cutoff, and recorded as it was asked for.
+  // Whatever the market allows is accepted until the cutoff or the member's limit, and is recorded
+  // once, as it was asked for.
+  spec made = (old db).swaps.count_under(((old tx).user_id, week_id))
   claim succeeds
-    == (open_market(old db, week_id, tx.now) is some(market) and market.allows(tx.user_id, moves))
+    == (open_market(old db, week_id, tx.now) is some(market)
+      and market.allows(tx.user_id, moves)
+      and made < max_swaps)
+  claim if succeeds { db.swaps.count_under((tx.user_id, week_id)) == made + 1 }
   claim if succeeds {
     db.swaps.row((tx.user_id, week_id, result))
       == Private(tx.user_id, Swap { moves, made_at: tx.now })
   }
 
   var week = access.week_to_swap_in(db, tx.user_id, week_id, tx.now)
+  if not access.has_swaps_left(db, tx.user_id, week_id) {
+    fail calls.invalid("Nothing was swapped. {no_swaps_left}")
+  }
+
   week.market.swap(tx.user_id, moves) catch refusal {
     fail calls.invalid("Nothing was swapped. {why_not(refusal)}")
   }

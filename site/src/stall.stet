@@ -3,6 +3,7 @@
 import widgets/toasts
 import ../../share/ideas { affordable }
 import ../../share/produce { Move, MoveCount }
+import ../../share/refusal { no_swaps_left }
 import ../../share/shelves { Shelf }
 import ../../src/boxes { MyBox }
 import ../../src/swaps
@@ -16,7 +17,7 @@ pub view Stall(box: MyBox) {
   var moves: List<Move> = []
   live in_box = box.shelves.filter(shelf => shelf.in_box > 0)
   live on_table = box.shelves.filter(shelf => shelf.on_table > 0)
-  live ideas = affordable(box.shelves, box.spare_points)
+  live ideas = if box.has_swaps_left { affordable(box.shelves, box.spare_points) } else { [] }
 
   fn swap() {
     _ = await Server.swaps.make(box.week.id, @moves)
@@ -30,7 +31,8 @@ pub view Stall(box: MyBox) {
       "If you like your box as it is, there's nothing to do."
     </p>
   }
-  <div class="stall">
+  if not box.has_swaps_left { <p class="alert warning">{no_swaps_left}</p> }
+  <fieldset class="stall" disabled={not box.has_swaps_left}>
     <section class="crate" aria-label="In your box">
       <header>
         <h2>"In your box"</h2>
@@ -71,8 +73,8 @@ pub view Stall(box: MyBox) {
         }
       </div>
     </section>
-  </div>
-  <IdeasSection box={box} ideas={@ideas} on.pick={@moves = value}/>
+  </fieldset>
+  if box.has_swaps_left { <IdeasSection box={box} ideas={@ideas} on.pick={@moves = value}/> }
   <History box={box}/>
   if not @moves.is_empty() {
     <Tray
