@@ -2,8 +2,10 @@ import calls
 import tasks
 import test_tabs { css }
 import server/scenarios { becomes_true, kill, start, wait }
+import ../share/produce { Offer }
 import ./main { play }
 import ./market { giving, kale, onions, taking, tomatoes }
+import ./planning { set_offers }
 import ./swaps { Farm, in_box, on_table, small_farm }
 import ./boxes
 
@@ -47,6 +49,17 @@ test "a swap can't be undone if a later one has used what it brought" with scena
     _ = farm.swap(farm.ann, [giving(1, tomatoes)])
     expect farm.ann.send(undo(farm, purchase)) fails e
       and e.message.contains("given away the Tomatoes")
+  })
+}
+
+test "a farmer can't take a member's gift off the table in place of an extra" with scenarios {
+  play(() => {
+    farm = small_farm()
+    _ = farm.swap(farm.bo, [giving(1, kale), taking(1, onions)])
+    gift = farm.swap(farm.ann, [giving(1, onions)])
+    expect set_offers(farm.farmer, farm.week, [kale, Offer { ..onions, extras: 0 }]) fails e
+      and e.message.contains("already taken 1 of the extra Onions")
+    farm.ann.send(undo(farm, gift))
   })
 }
 
