@@ -34,6 +34,11 @@ pub fn Market.with_offers(self, offers: [Offer]) -> Market {
       and every _, crop in result.crops { offers.has(crop.offer) }
   }
 
+  // The table never loses what members have given up.
+  claim if succeeds {
+    every name, was in @crops { was.changes.size == 0 or result.keeps_gifts(name, was) }
+  }
+
   var revised = copy self
   for name, _ in @crops {
     invariant revised.has_same_swaps(self)
@@ -80,6 +85,12 @@ spec fn Market.allows_offer(self, offer: Offer) -> Bool {
       and offer.per_box == crop.offer.per_box
       and offer.extras >= crop.changes.values().sum()
   }
+}
+
+// Whether the table has no less of a vegetable than it had, or else enough to refill every box.
+spec fn Market.keeps_gifts(self, name: Str, was: Crop) -> Bool {
+  given = was.changes.values().sum(change => max(0, -change))
+  @crops.get(name) is some(crop) and crop.on_table >= min(was.on_table, given)
 }
 
 spec fn Market.has_same_swaps(self, other: Market) -> Bool {

@@ -74,7 +74,9 @@ pub view Stall(box: MyBox) {
       </div>
     </section>
   </fieldset>
-  if box.has_swaps_left { <IdeasSection box={box} ideas={@ideas} on.pick={@moves = value}/> }
+  if box.has_swaps_left {
+    <IdeasSection box={box} ideas={@ideas} on.pick={@moves = value}/>
+  }
   <History box={box}/>
   if not @moves.is_empty() {
     <Tray
