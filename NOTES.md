@@ -39,7 +39,7 @@ The brief leaves these open. Each has the answer that the app gives today.
 - There's at most one box for each pickup day, and several weeks can be open at once.
 - A cutoff has to be in the future, and no later than when the pickup day is over in every time zone. Times are shown in the reader's own zone.
 - A farmer can move a cutoff that hasn't passed, or close swaps early. A week that has closed can't be reopened.
-- While a week is open, a farmer can add vegetables, and change extras that nobody has taken. They can delete it until someone swaps.
+- While a week is open, a farmer can add vegetables, and change extras that nobody has taken. Extras count as taken before members' gifts do. They can delete it until someone swaps.
 - A vegetable is worth 1 to 99 points, and its amounts go up to 9,999. The standard box can't be empty.
 - A member can make 500 swaps from one box, counting those that they've undone. After that they can only undo.
 - A swap is refused if a vegetable's points or unit have changed since the member picked it.

@@ -36,7 +36,7 @@ Proved:
 - A swap leaves the farm's total of each vegetable as it was, and either makes all its moves or changes nothing.
 - A member's swap is accepted exactly when they have a box, the week is open, they're under that limit, the swap is well formed, its items are there at the terms that they saw, and they can pay. It's recorded as they asked for it.
 - An undo is accepted exactly when the week is open, the swap is theirs and still stands, all that it moved can go back, and they wouldn't then owe points. It puts back just what the swap moved. The market can always reverse a swap that it has just made.
-- The market refuses a farmer's vegetables only if they'd go back on a swap. Otherwise it has just those vegetables, on the terms given, with everyone's boxes and swaps.
+- The market refuses a farmer's vegetables only if they'd change a swapped one's terms or remove extras that have been taken. Otherwise it has just those vegetables, on the terms given, with everyone's boxes and swaps. If the table is left with less of one, it still has enough to refill every box that's short of it.
 
 Only tested: that a swap or an undo is saved once through races, crashes and lost replies; the checks on a plan, and that it's handed to the market and saved; and who gets a box.
 

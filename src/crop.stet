@@ -23,6 +23,10 @@ pub fn Crop.change_for(self, member: Str) -> Int { @changes.get(member) else 0 }
 
 pub fn Crop.in_box(self, member: Str) -> Int { @offer.per_box + @change_for(member) }
 
+// These add up what boxes have less of than the standard, and what they have more of.
+pub fn Crop.given(self) -> Int { @changes.values().sum(change => max(0, -change)) }
+pub fn Crop.taken(self) -> Int { @changes.values().sum(change => max(0, change)) }
+
 pub fn Crop.is_swapped(self) -> Bool { @changes.size > 0 }
 
 pub fn Crop.with_extras(self, extras: Count) -> Crop {

@@ -43,6 +43,7 @@ pub fn Market.with_offers(self, offers: [Offer]) -> Market {
   for name, _ in @crops {
     invariant revised.has_same_swaps(self)
     invariant identical(revised.members, @members)
+    invariant every name, was in @crops { was.changes.size == 0 or revised.keeps_gifts(name, was) }
     invariant every kept, _ in revised.crops {
       _rest.has(kept) or any offer in offers { offer.name == kept }
     }
@@ -61,7 +62,9 @@ pub fn Market.with_offers(self, offers: [Offer]) -> Market {
       offers.has(crop.offer) or any i in done..offers.size { offers[i].name == name }
     }
 
-    revised.stock(offer)
+    invariant every name, was in @crops { was.changes.size == 0 or revised.keeps_gifts(name, was) }
+
+    revised.stock(offer, self)
   }
 
   revised
@@ -77,13 +80,14 @@ spec fn Market.allows_offers(self, offers: [Offer]) -> Bool {
   keeps_swapped and every offer in offers { @allows_offer(offer) }
 }
 
-// A swapped vegetable has to keep its terms, and enough extras for what the boxes have gained.
+// A swapped vegetable has to keep its terms, and the extras that have been taken.
 spec fn Market.allows_offer(self, offer: Offer) -> Bool {
   if @crops.get(offer.name) is some(crop) and crop.changes.size > 0 {
     offer.unit == crop.offer.unit
       and offer.points == crop.offer.points
       and offer.per_box == crop.offer.per_box
-      and offer.extras >= crop.changes.values().sum()
+      and (offer.extras >= crop.offer.extras
+        or offer.extras >= crop.changes.values().sum(change => max(0, change)))
   }
 }
 
@@ -109,11 +113,13 @@ spec fn Market.has_swaps_of(self, other: Market) -> Bool {
   }
 }
 
-fn Market.stock(edit self, offer: Offer) {
-  claim succeeds == (old self).allows_offer(offer)
+// An offer is judged by the `original` market, whichever others have been stocked since.
+fn Market.stock(edit self, offer: Offer, original: Market) {
+  proved require @has_same_swaps(original)
+  claim succeeds == original.allows_offer(offer)
   claim if succeeds { @crops.get(offer.name)?.offer == offer }
 
-  @crops[offer.name] = match @crops.get(offer.name) {
+  @crops[offer.name] = match original.crops.get(offer.name) {
     some(crop) if crop.is_swapped() => restocked(crop, offer)
     else => Crop(offer)
   }
@@ -125,7 +131,8 @@ fn restocked(crop: Crop, offer: Offer) -> Crop {
     fail OfferRefusal.already_swapped(offer.name)
   }
 
-  taken = crop.offer.extras - crop.on_table
+  // Extras count as taken before gifts do, so that a farmer can't remove a gift in place of one.
+  taken = min(crop.offer.extras, crop.taken())
   if offer.extras < taken { fail OfferRefusal.extras_taken(offer.name, taken) }
   crop.with_extras(offer.extras)
 }

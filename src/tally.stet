@@ -31,8 +31,8 @@ pub fn tallies(market: Market, boxes: Int) -> List<Tally> {
       per_box: offer.per_box,
       extras: offer.extras,
       harvest: boxes * offer.per_box + offer.extras,
-      given: changes.sum(change => max(0, -change)),
-      taken: changes.sum(change => max(0, change)),
+      given: crop.given(),
+      taken: crop.taken(),
       in_boxes: boxes * offer.per_box + changes.sum(),
       on_table: crop.on_table,
     }

@@ -99,7 +99,8 @@ fn try_extras(farm: Farm, edit ledger: Ledger, vegetable: Int, count: Int) {
   var after = copy ledger
   after.extras[vegetable] = count
   revised = List.filled_by(3, i => Offer { ..offers[i], extras: after.extras[i] })
-  if ledger.is_open and after.is_fair() {
+  taken = Member.all.sum(member => max(0, ledger.gained(member, vegetable)))
+  if ledger.is_open and (count >= ledger.extras[vegetable] or count >= taken) {
     set_offers(farm.farmer, farm.week, revised)
     ledger = after
   } else {
