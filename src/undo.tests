@@ -52,6 +52,17 @@ test "a swap can't be undone if a later one has used what it brought" with scena
   })
 }
 
+test "a member who has taken back their own gift isn't told that someone else has it"
+    with scenarios {
+  play(() => {
+    farm = small_farm()
+    gift = farm.swap(farm.ann, [giving(2, kale)])
+    _ = farm.swap(farm.ann, [taking(1, kale)])
+    expect farm.ann.send(undo(farm, gift)) fails e
+      and e.message.ends_with("The table no longer has all the Kale that you gave.")
+  })
+}
+
 test "a farmer can't take a member's gift off the table in place of an extra" with scenarios {
   play(() => {
     farm = small_farm()
