@@ -53,7 +53,7 @@ fn Ledger.on_table(self) -> List<Int> {
 fn Ledger.is_fair(self) -> Bool {
   both = Member.all.map(member => @box(member))
   @on_table().all(count => count >= 0)
-    and both.all(box => box.all(count => count >= 0) and 3 * box[0] + box[1] + 5 * box[2] <= 9)
+    and both.all(box => box.all(count => count >= 0) and worth(box) <= 9)
 }
 
 fn Ledger.can_undo(self, at: Int) -> Bool {
@@ -61,6 +61,33 @@ fn Ledger.can_undo(self, at: Int) -> Bool {
   after.entries[at].is_undone = true
   @is_open and not @entries[at].is_undone and after.is_fair()
 }
+
+// Everything that's true to say of why a standing swap can't be undone.
+fn Ledger.true_reasons(self, at: Int) -> List<Text> {
+  var after = copy self, reasons = List<Text>()
+  after.entries[at].is_undone = true
+  box = after.box(@entries[at].member)
+  for i, offer in offers {
+    if after.on_table()[i] < 0 {
+      reasons.push("The table no longer has all the {offer.name} that you gave.")
+      if @entries.any(it => it.member != @entries[at].member and it.counts[i] > 0) {
+        reasons.push("Someone has taken the {offer.name} that you gave.")
+      }
+    }
+
+    if box[i] < 0 {
+      reasons.push("You've since given away the {offer.name} that you took.")
+    }
+  }
+
+  if worth(box) > 9 {
+    reasons.push("You've since spent the points that it gave you.")
+  }
+
+  reasons
+}
+
+fn worth(box: [Int]) -> Int { 3 * box[0] + box[1] + 5 * box[2] }
 
 fn moves_of(counts: [Int]) -> List<Move> {
   [0, 1, 2].filter(i => counts[i] != 0).map(i => taking(counts[i], offers[i]))
@@ -152,6 +179,7 @@ fn compare_box(farm: Farm, ledger: Ledger, member: Member) {
     expect (swap.standing is :undone) == entry.is_undone
     expect (swap.standing is :can_undo) == ledger.can_undo(at)
     expect (swap.standing is :final) == (not ledger.is_open and not entry.is_undone)
+    if swap.standing is :stuck(reason) { expect ledger.true_reasons(at).has(reason) }
   }
 }
 
