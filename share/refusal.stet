@@ -26,7 +26,7 @@ pub fn why_not(refusal: Refusal) -> Text {
 
 pub fn why_not_undo(refusal: Refusal) -> Text {
   match refusal {
-    :not_on_table(name, _) => "Someone has taken the {name} that you gave."
+    :not_on_table(name, _) => "The table no longer has all the {name} that you gave."
     :not_in_box(name, _) => "You've since given away the {name} that you took."
     :too_few_points(_) => "You've since spent the points that it gave you."
     else => why_not(refusal)

@@ -64,7 +64,7 @@ test "a member can't tell who took what they gave, even when it stops their undo
     )
 
     // These refusals are compared too.
-    expect cy.post_call(Server.swaps.undo(farm.week, gift)).contains("has taken the Kale")
+    expect cy.post_call(Server.swaps.undo(farm.week, gift)).contains("no longer has all the Kale")
     expect cy.post_call(grab).contains("run out of Kale")
   })
 }

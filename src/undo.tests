@@ -31,7 +31,7 @@ test "a swap can't be undone while any of what it gave is missing from the table
     anns = farm.swap(farm.ann, [giving(2, kale), taking(1, tomatoes)])
     bos = farm.swap(farm.bo, [giving(3, onions), taking(1, kale)])
     expect farm.ann.send(undo(farm, anns)) fails e
-      and e.message.contains("Someone has taken the Kale")
+      and e.message.contains("The table no longer has all the Kale")
     expect in_box(farm.ann) == [0, 3, 1]
 
     farm.bo.send(undo(farm, bos))
@@ -130,7 +130,7 @@ test "the history offers Undo only where it would work" with scenarios, test_tab
 
     _ = farm.swap(farm.bo, [giving(3, onions), taking(1, kale)])
     expect becomes_true(3s, () => tab.count(css(".history button")) == 0)
-    expect tab.is_visible("Can't be undone. Someone has taken the Kale that you gave.")
+    expect tab.is_visible("Can't be undone. The table no longer has all the Kale that you gave.")
     expect tab.count(css(".history li")) == 2
   })
 }

@@ -70,9 +70,6 @@ fn Ledger.true_reasons(self, at: Int) -> List<Text> {
   for i, offer in offers {
     if after.on_table()[i] < 0 {
       reasons.push("The table no longer has all the {offer.name} that you gave.")
-      if @entries.any(it => it.member != @entries[at].member and it.counts[i] > 0) {
-        reasons.push("Someone has taken the {offer.name} that you gave.")
-      }
     }
 
     if box[i] < 0 {
