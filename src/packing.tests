@@ -54,6 +54,24 @@ test "two packers share their ticks, which last through a restart" with scenario
   })
 }
 
+test "a late untick doesn't erase a tick that its packer never saw" with scenarios, test_tabs {
+  play(() => {
+    (farm, (pat, _)) = (small_farm(), invited("pat", :packer))
+    wait(1h)
+    shed = pat.open_tab("/packing")
+    shed.set_network(:late_request(1s))
+    for _ in 0..2 { shed.click("ann") }
+    farm.farmer.send(Server.packing.set_packed(id_of(farm.farmer, "ann"), farm.week, true))
+    wait(10s)
+    expect pat.send(Server.packing.list(none))?.boxes[0].packed_by == "Farmer"
+
+    // Now that Pat can see it, they can take it off.
+    shed.set_network(:ok)
+    shed.click("ann")
+    expect pat.send(Server.packing.list(none))?.boxes[0].packed_by is none
+  })
+}
+
 test "a tick is refused if it's early, by a member, for no box or a second time" with scenarios {
   play(() => {
     (farm, (pat, pat_id)) = (small_farm(), invited("pat", :packer))
