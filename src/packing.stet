@@ -100,13 +100,25 @@ fn differences(crops: [Crop], member: Str) -> List<Difference> {
   })
 }
 
+// `shown_packer` is the box's `packed_by`, as the caller's screen had it.
 export mutation set_packed(
   edit db: State,
   edit tx: Tx,
   member: Text,
   week_id: Text,
   is_packed: Bool,
+  shown_packer: Text?,
 ) {
+  // It sets just this box's tick, and someone else's only goes if the caller had seen it.
+  claim if succeeds {
+    db.packed.differs_only_at((old db).packed, (week_id, member))
+      and (db.packed.row((week_id, member)) is not none) == is_packed
+  }
+
+  claim if succeeds and (old db).packed.row((week_id, member)) is some(earlier) {
+    earlier == tx.user_id or shown_packer == account.name_of(db, earlier)
+  }
+
   week = access.week_to_pack(db, tx.role, week_id)
   if week.stage(tx.now) is not :closed {
     fail calls.invalid("Swaps are still open, so that box may change yet.")

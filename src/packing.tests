@@ -61,7 +61,7 @@ test "a late untick doesn't erase a tick that its packer never saw" with scenari
     shed = pat.open_tab("/packing")
     shed.set_network(:late_request(1s))
     for _ in 0..2 { shed.click("ann") }
-    farm.farmer.send(Server.packing.set_packed(id_of(farm.farmer, "ann"), farm.week, true))
+    farm.farmer.send(Server.packing.set_packed(id_of(farm.farmer, "ann"), farm.week, true, none))
     wait(10s)
     expect pat.send(Server.packing.list(none))?.boxes[0].packed_by == "Farmer"
 
@@ -75,11 +75,11 @@ test "a late untick doesn't erase a tick that its packer never saw" with scenari
 test "a tick is refused if it's early, by a member, for no box or a second time" with scenarios {
   play(() => {
     (farm, (pat, pat_id)) = (small_farm(), invited("pat", :packer))
-    tick = Server.packing.set_packed(id_of(farm.farmer, "ann"), farm.week, true)
+    tick = Server.packing.set_packed(id_of(farm.farmer, "ann"), farm.week, true, none)
     expect pat.send(tick) fails e and e.message.contains("Swaps are still open")
     wait(1h)
     expect farm.ann.send(tick) fails e and e.kind is :forbidden
-    expect pat.send(Server.packing.set_packed(pat_id, farm.week, true)) fails e
+    expect pat.send(Server.packing.set_packed(pat_id, farm.week, true, none)) fails e
       and e.kind is :not_found
     pat.send(tick)
     expect farm.farmer.send(tick) fails e and e.message == "pat has already packed that box."
