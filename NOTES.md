@@ -47,6 +47,7 @@ The brief leaves these open. Each has the answer that the app gives today.
 - Each affordable swap that's listed takes one item, for spare points or for as few of one vegetable as will do. A mix of vegetables is only listed if nothing else is enough. Members can build any other swap themselves.
 - Someone who is invited as a member gets a share at once, even before they accept.
 - A new share adds a box to each open week. Ending a share, disabling the account or withdrawing its invitation removes those boxes, apart from any that the member has swapped from.
+- A packer can take off someone else's tick, but only one that their screen was showing.
 - A box whose swaps cancel out is packed as a standard one.
 - A member is first shown the next week that's open, and a packer the next to be picked up.
 - A new plan starts as a copy of the latest, moved on by whole weeks and without its note.

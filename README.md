@@ -30,13 +30,14 @@ These are proved for every route and job, including any that's added, and are ch
 
 They're about each change, so nothing compares the boxes and histories that an earlier release saved.
 
-### Swaps and plans
+### Swaps, plans and ticks
 Proved:
 - In every week that's saved, no member has taken more points than they've given up, and no box or table has less than none of anything.
 - A swap leaves the farm's total of each vegetable as it was, and either makes all its moves or changes nothing.
 - A member's swap is accepted exactly when they have a box, the week is open, they're under that limit, the swap is well formed, its items are there at the terms that they saw, and they can pay. It's recorded as they asked for it.
 - An undo is accepted exactly when the week is open, the swap is theirs and still stands, all that it moved can go back, and they wouldn't then owe points. It puts back just what the swap moved. The market can always reverse a swap that it has just made.
 - The market refuses a farmer's vegetables only if they'd change a swapped one's terms or remove extras that have been taken. Otherwise it has just those vegetables, on the terms given, with everyone's boxes and swaps. If the table is left with less of one, it still has enough to refill every box that's short of it.
+- Ticking or unticking changes just that box's tick, and only removes someone else's if the page said that it was showing a tick in their name.
 
 Only tested: that a swap or an undo is saved once through races, crashes and lost replies; the checks on a plan, and that it's handed to the market and saved; and who gets a box.
 

@@ -127,10 +127,12 @@ export mutation set_packed(
   if not week.market.members.has(member) { fail calls.not_found("They have no box that week.") }
 
   key = (week_id, member)
-  if not is_packed { return db.packed.remove(key) }
   if db.packed.get(key) is some(packer) and packer != tx.user_id {
-    fail calls.invalid("{account.name_of(db, packer)} has already packed that box.")
+    name = account.name_of(db, packer)
+    if is_packed or shown_packer != name {
+      fail calls.invalid("{name} has already packed that box.")
+    }
   }
 
-  db.packed.put(key, tx.user_id)
+  if is_packed { db.packed.put(key, tx.user_id) } else { db.packed.remove(key) }
 }
