@@ -1,5 +1,6 @@
+import calls { Edit }
 import test_tabs { BrowserTab, css }
-import server/scenarios
+import server/scenarios { wait }
 import ./account { signed_in }
 import ./main { play }
 import ./people { invited }
@@ -50,5 +51,20 @@ test "the weeks are listed latest first, and one can be deleted" with scenarios,
     tab.click("Delete")
     tab.click("Delete it")
     expect tab.address() == "/weeks" and table_rows(tab).size == 1
+  })
+}
+
+test "swaps aren't closed if the plan changes while the farmer is being asked"
+    with scenarios, test_tabs {
+  play(() => {
+    (farmer, plan) = (signed_in("farmer"), small_plan())
+    id = post_week(farmer, plan)
+    tab = invited("fay", :farmer).0.open_tab("/weeks/{id}")
+    tab.click("Close swaps now")
+    put_off = Plan { ..plan, pickup: march(11), cutoff: march(9).start_of_day() }
+    _ = farmer.send(Server.planning.revise(id, Edit.of(plan, put_off)))
+    wait(each(0s, 5s))  // The page may or may not have heard.
+    tab.click("Close them")
+    expect farmer.send(Server.overview.one(id)).heading.stage is :open
   })
 }
