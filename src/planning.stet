@@ -70,8 +70,9 @@ export mutation post(farmer: Staff, edit db: State, edit tx: Tx, id: Text, seen:
   db.weeks.put(id, week)
 }
 
-export mutation close_now(farmer: Staff, edit db: State, edit tx: Tx, id: Text) {
+export mutation close_now(farmer: Staff, edit db: State, edit tx: Tx, id: Text, seen: Seen<Plan>) {
   var week = access.week_to_change(db, farmer, id, tx.now)
+  seen.check_unchanged(plan_of(week))
   if not week.is_posted { fail calls.invalid("That week hasn't been posted yet.") }
   week.cutoff = tx.now
   db.weeks.put(id, week)

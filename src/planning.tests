@@ -79,7 +79,12 @@ test "a week that has closed can't be reopened or deleted" with scenarios {
   play(() => {
     (farmer, plan) = (signed_in("farmer"), small_plan())
     id = post_week(farmer, plan)
-    if each(true, false) { wait(1h) } else { farmer.send(Server.planning.close_now(id)) }
+    if each(true, false) {
+      wait(1h)
+    } else {
+      farmer.send(Server.planning.close_now(id, Seen.of(plan)))
+    }
+
     reopening = Edit.of(plan, Plan { ..plan, cutoff: plan.cutoff + 5h })
     expect farmer.send(Server.planning.revise(id, reopening)) fails e
       and e.message.contains("have closed")

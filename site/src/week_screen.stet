@@ -64,7 +64,7 @@ view WeekButtons(week: Overview) {
   fn close_swaps() {
     detail = "Every box will be final, and packing can begin. Swaps can't be opened again."
     if await dialog.confirm("Close swaps now?", detail: detail, accept: "Close them") {
-      await Server.planning.close_now(@id)
+      await Server.planning.close_now(@id, @decision.seen)
     }
   }
 
