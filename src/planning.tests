@@ -153,3 +153,24 @@ test "a farmer edits a week that's open" with scenarios, test_tabs {
     expect tab.is_visible("The tomatoes are early!")
   })
 }
+
+test "a plan that isn't saved yet lasts through a reload, until it's canceled"
+    with scenarios, test_tabs {
+  play(() => {
+    farmer = signed_in("farmer")
+    id = post_week(farmer, small_plan())
+    address: Text = if each(true, false) { "/weeks/new" } else { "/weeks/{id}/edit" }
+    tab = farmer.open_tab(address)
+    tab.type("Add a vegetable", "Okra")
+    tab.press("enter")
+    tab.click("Remove Onions")
+    tab.type("Points for Okra", "4")
+    tab.reload()
+    expect tab.texts(css(".offer b")) == ["Kale", "Tomatoes", "Okra"]
+    expect tab.value("Points for Okra") == "4"
+
+    tab.click("Cancel")
+    tab.visit(address)
+    expect tab.texts(css(".offer b")) == ["Kale", "Onions", "Tomatoes"]
+  })
+}
