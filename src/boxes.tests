@@ -163,3 +163,17 @@ test "a vegetable that's swapped while the farmer edits it gets its terms back"
     expect tab.value("Points for Kale") == "3" and tab.is_enabled("Extras of Kale")
   })
 }
+
+test "an unsaved edit is listed to copy if its vegetable was swapped while the farmer was away"
+    with scenarios, test_tabs {
+  play(() => {
+    farm = small_farm()
+    tab = farm.farmer.open_tab("/weeks/{farm.week}/edit")
+    tab.type("Points for Kale", "9")
+    tab.type("Note to members", "Frost is coming.")
+    tab.click("People")
+    _ = farm.swap(farm.ann, [giving(1, kale)])
+    tab.back()
+    expect tab.value("Points for Kale") == "3" and tab.is_visible("Frost is coming.")
+  })
+}

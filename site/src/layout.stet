@@ -1,5 +1,6 @@
 // The frames that go around the screens.
 import avatar { Avatar }
+import drafts
 import icons { Icon }
 import router
 import widgets/dialog
@@ -65,7 +66,10 @@ pub view Shell(children: view()) in Layout {
         <span class="wide-only">{@me.name}</span>
       </a>
     </header>
-    <main class="flow">children()</main>
+    <main class="flow">
+      children()
+      <drafts.UnsavedDrafts/>
+    </main>
   </div>
 }
 

@@ -1,4 +1,5 @@
 // The screens where a farmer plans a new week, or edits one.
+import drafts
 import editing { Draft }
 import router
 import ../../src/planning { Plan }
@@ -30,8 +31,9 @@ view NewWeekScreen() at "/weeks/new" in Shell {
     }
   >
     <PlanFields plan={edit @draft} swapped={[]}/>
+    <drafts.Autosave name="plan"/>
     <footer>
-      <button type="button" on.click={router.push("/weeks")}>"Cancel"</button>
+      <button type="button" on.click={form.reset(); router.push("/weeks")}>"Cancel"</button>
       <button class="primary">"Save draft"</button>
     </footer>
   </form>
@@ -53,8 +55,9 @@ view EditWeekScreen(id: Text) at "/weeks/{id}/edit" in Shell {
     }
   >
     <PlanFields plan={edit @draft} swapped={@saved.swapped}/>
+    <drafts.Autosave name="plan"/>
     <footer>
-      <button type="button" on.click={router.push("/weeks/{id}")}>"Cancel"</button>
+      <button type="button" on.click={form.reset(); router.push("/weeks/{id}")}>"Cancel"</button>
       <button class="primary">"Save"</button>
     </footer>
   </form>
