@@ -177,3 +177,15 @@ test "an unsaved edit is listed to copy if its vegetable was swapped while the f
     expect tab.value("Points for Kale") == "3" and tab.is_visible("Frost is coming.")
   })
 }
+
+test "what's picked while a swap is being sent doesn't seem to be part of it"
+    with scenarios, test_tabs {
+  play(() => {
+    tab = small_farm().ann.open_tab("/")
+    tab.click("Give Kale")
+    tab.set_network(:late_request(1s))
+    tab.click("Make this swap")
+    if tab.is_enabled("Take Onions") { tab.click("Take Onions") }
+    expect tab.texts(css(".picks button")) == ["1 × Kale"]
+  })
+}
