@@ -178,14 +178,18 @@ test "an unsaved edit is listed to copy if its vegetable was swapped while the f
   })
 }
 
-test "what's picked while a swap is being sent doesn't seem to be part of it"
+test "whatever is pressed while a swap is being sent, the tray shows what's swapped"
     with scenarios, test_tabs {
   play(() => {
-    tab = small_farm().ann.open_tab("/")
+    farm = small_farm()
+    tab = farm.ann.open_tab("/")
     tab.click("Give Kale")
-    tab.set_network(:late_request(1s))
+    tab.set_network(:late_request(5s))
     tab.click("Make this swap")
-    if tab.is_enabled("Take Onions") { tab.click("Take Onions") }
+    pressed = each("Take Onions", "Give Kale", "Tomatoes for 2 × Kale", "One fewer Kale", "Clear")
+    if tab.is_enabled(pressed) { tab.click(pressed) }
     expect tab.texts(css(".picks button")) == ["1 × Kale"]
+    expect becomes_true(30s, () => tab.is_visible("Swapped!"))
+    expect in_box(farm.ann) == [1, 3, 0] and tab.is_enabled("Take Onions")
   })
 }
