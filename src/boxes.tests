@@ -73,6 +73,7 @@ test "of two who reach for the last onion, the slower is told and gives nothing"
       () => bo.is_visible("Nothing was swapped. The table has run out of Onions."),
     )
     expect in_box(farm.bo) == [2, 3, 0] and in_box(farm.ann) == [1, 4, 0]
+    expect bo.is_enabled("One fewer Onions")
   })
 }
 
@@ -190,6 +191,7 @@ test "whatever is pressed while a swap is being sent, the tray shows what's swap
     if tab.is_enabled(pressed) { tab.click(pressed) }
     expect tab.texts(css(".picks button")) == ["1 × Kale"]
     expect becomes_true(30s, () => tab.is_visible("Swapped!"))
+    wait(10s)  // for the page's second try to arrive too
     expect in_box(farm.ann) == [1, 3, 0] and tab.is_enabled("Take Onions")
   })
 }

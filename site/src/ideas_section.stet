@@ -7,7 +7,7 @@ import ../../src/boxes { MyBox }
 import ./almanac { Picture }
 import ./week_parts { listed, points }
 
-pub view IdeasSection(box: MyBox, ideas: List<Idea>, on.pick: List<Move>) {
+pub view IdeasSection(box: MyBox, ideas: List<Idea>, is_sending: Bool, on.pick: List<Move>) {
   var chosen: Payment? = none
   live payments = every_payment(box).filter(payment => ideas.any(idea => idea.payment == payment))
 
@@ -35,7 +35,7 @@ pub view IdeasSection(box: MyBox, ideas: List<Idea>, on.pick: List<Move>) {
       </tabs.Tabs>
       <tabs.Panel id="payments" class="ideas">
         for idea in ideas.filter(it => it.payment == shown) key idea.taken.name {
-          <IdeaButton idea={idea} spare_points={box.spare_points} on.click={on.pick(idea.moves())}/>
+          <IdeaButton idea={idea} spare_points={box.spare_points} disabled={is_sending} on.click={on.pick(idea.moves())}/>
         }
       </tabs.Panel>
     } else {

@@ -19,6 +19,9 @@ pub view Stall(box: MyBox) {
   live on_table = box.shelves.filter(shelf => shelf.on_table > 0)
   live ideas = if box.has_swaps_left { affordable(box.shelves, box.spare_points) } else { [] }
 
+  // Meanwhile the tray can't be changed, so that it shows just what was sent.
+  live is_sending = not Server.swaps.make.pending.is_empty()
+
   fn swap() {
     _ = await Server.swaps.make(box.week.id, @moves)
     @moves = []
@@ -32,7 +35,7 @@ pub view Stall(box: MyBox) {
     </p>
   }
   if not box.has_swaps_left { <p class="alert warning">{no_swaps_left}</p> }
-  <fieldset class="stall" disabled={not box.has_swaps_left}>
+  <fieldset class="stall" disabled={@is_sending or not box.has_swaps_left}>
     <section class="crate" aria-label="In your box">
       <header>
         <h2>"In your box"</h2>
@@ -75,13 +78,14 @@ pub view Stall(box: MyBox) {
     </section>
   </fieldset>
   if box.has_swaps_left {
-    <IdeasSection box={box} ideas={@ideas} on.pick={@moves = value}/>
+    <IdeasSection box={box} ideas={@ideas} is_sending={@is_sending} on.pick={@moves = value}/>
   }
   <History box={box}/>
   if not @moves.is_empty() {
     <Tray
       box={box}
       moves={@moves}
+      is_sending={@is_sending}
       on.adjust={add_move(edit @moves, value)}
       on.clear={@moves = []}
       on.swap={await swap()}

@@ -7,14 +7,14 @@ import ../../src/boxes { MyBox }
 import ./almanac { Picture }
 import ./week_parts { points }
 
-pub view Tray(box: MyBox, moves: List<Move>, on.adjust: Move, on.clear, on.swap) {
+pub view Tray(box: MyBox, moves: List<Move>, is_sending: Bool, on.adjust: Move, on.clear, on.swap) {
   live problem = expected_refusal(box.shelves, box.spare_points, moves)
   live given = moves.filter(move => move.count < 0)
   live taken = moves.filter(move => move.count > 0)
 
   <aside class="tray" aria-label="Your swap">
-    <Side title="You give" moves={@given} on.adjust={on.adjust(value)}/>
-    <Side title="You take" moves={@taken} on.adjust={on.adjust(value)}/>
+    <Side title="You give" moves={@given} is_sending={is_sending} on.adjust={on.adjust(value)}/>
+    <Side title="You take" moves={@taken} is_sending={is_sending} on.adjust={on.adjust(value)}/>
     <div class="verdict">
       <p role="status" class.warning={@problem is not none}>
         match @problem {
@@ -23,7 +23,7 @@ pub view Tray(box: MyBox, moves: List<Move>, on.adjust: Move, on.clear, on.swap)
         }
       </p>
       <div class="row">
-        <button class="ghost" on.click={on.clear()}>"Clear"</button>
+        <button class="ghost" disabled={is_sending} on.click={on.clear()}>"Clear"</button>
         <button class="primary" disabled={@problem is not none} on.click={await on.swap()}>
           "Make this swap"
         </button>
@@ -32,7 +32,7 @@ pub view Tray(box: MyBox, moves: List<Move>, on.adjust: Move, on.clear, on.swap)
   </aside>
 }
 
-view Side(title: Str, moves: List<Move>, on.adjust: Move) {
+view Side(title: Str, moves: List<Move>, is_sending: Bool, on.adjust: Move) {
   <div>
     <h3>"{title} {points(cost(moves).abs())}"</h3>
     <div class="row picks">
@@ -40,6 +40,7 @@ view Side(title: Str, moves: List<Move>, on.adjust: Move) {
         <button
           class="small"
           aria-label="One fewer {move.name}"
+          disabled={is_sending}
           on.click={on.adjust(Move { ..move, count: if move.count < 0 { 1 } else { -1 } })}
         >
           <Picture name={move.name}/>
