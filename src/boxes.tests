@@ -195,3 +195,16 @@ test "whatever is pressed while a swap is being sent, the tray shows what's swap
     expect in_box(farm.ann) == [1, 3, 0] and tab.is_enabled("Take Onions")
   })
 }
+
+test "someone who has begun to pick isn't moved to another week's box" with scenarios, test_tabs {
+  play(() => {
+    farm = small_farm()
+    later = Plan { ..small_plan(), pickup: march(11), cutoff: march(9).start_of_day() }
+    _ = post_week(farm.farmer, later)
+    wait(59m)
+    tab = farm.ann.open_tab("/")
+    tab.click("Give Kale")
+    wait(70s)
+    expect tab.is_visible("Your box for Thursday, Mar 4") and tab.is_visible("Closed")
+  })
+}
