@@ -1,3 +1,4 @@
+import calls { Edit, Seen }
 import test_tabs { BrowserTab, css }
 import server/scenarios { becomes_true, wait }
 import ../share/produce { Move, Offer }
@@ -196,15 +197,44 @@ test "whatever is pressed while a swap is being sent, the tray shows what's swap
   })
 }
 
+// Each of these makes another week the one that a member is first shown.
+type Event = cutoff | closed_early | sooner_posted | later_moved_up
+
 test "someone who has begun to pick isn't moved to another week's box" with scenarios, test_tabs {
   play(() => {
     farm = small_farm()
     later = Plan { ..small_plan(), pickup: march(11), cutoff: march(9).start_of_day() }
-    _ = post_week(farm.farmer, later)
+    (next, sooner) = (post_week(farm.farmer, later), Plan { ..small_plan(), pickup: march(3) })
     wait(59m)
     tab = farm.ann.open_tab("/")
+    tab.click(each("Give Kale", "Onions for 1 × Kale"))
+    event = each(Event.cutoff, Event.closed_early, Event.sooner_posted, Event.later_moved_up)
+    match event {
+      :cutoff => wait(1m)
+      :closed_early => farm.farmer.send(Server.planning.close_now(farm.week, Seen.of(small_plan())))
+      :sooner_posted => _ = post_week(farm.farmer, sooner)
+      :later_moved_up => _ = farm.farmer.send(Server.planning.revise(next, Edit.of(later, sooner)))
+    }
+
+    wait(5s)
+    expect tab.is_visible("Your box for Thursday, Mar 4")
+    expect tab.is_visible(
+      if event is :cutoff | :closed_early { "Closed" } else { "One fewer Kale" }
+    )
+  })
+}
+
+test "a first pick lasts through a gap in the network" with scenarios, test_tabs {
+  play(() => {
+    farm = small_farm()
+    tab = farm.ann.open_tab("/")
+    tab.set_network(:offline)
     tab.click("Give Kale")
-    wait(70s)
-    expect tab.is_visible("Your box for Thursday, Mar 4") and tab.is_visible("Closed")
+    wait(40s)
+    tab.click("Take Onions")
+    tab.set_network(:ok)
+    wait(10s)
+    tab.click("Make this swap")
+    expect in_box(farm.ann) == [1, 4, 0]
   })
 }
