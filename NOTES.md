@@ -49,7 +49,7 @@ The brief leaves these open. Each has the answer that the app gives today.
 - A new share adds a box to each open week. Ending a share, disabling the account or withdrawing its invitation removes those boxes, apart from any that the member has swapped from.
 - A packer can take off someone else's tick, but only one that their screen was showing.
 - A box whose swaps cancel out is packed as a standard one.
-- A member is first shown the next week that's open, and a packer the next to be picked up.
+- A member is first shown the next week that's open, and a packer the next to be picked up. Once a member picks something, their screen stays on that week, even if it closes.
 - A new plan starts as a copy of the latest, moved on by whole weeks and without its note.
 - A plan that hasn't been saved stays on the farmer's device until they save or cancel it.
 - Posting a week emails those who have a share then, unless they've turned that off. Later changes send no mail.

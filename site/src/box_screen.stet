@@ -22,7 +22,8 @@ view BoxScreen(edit week: Text? = none) at "/" in Shell {
     </header>
     <FarmNote note={box.note}/>
     if box.week.stage is :open {
-      <Stall key={box.week.id} box={box}/>
+      // Once they've begun, the address names this week, so that no other can take its place.
+      <Stall key={box.week.id} box={box} on.begin={@week = box.week.id}/>
     } else {
       <FinalBox box={box}/>
     }

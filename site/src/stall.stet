@@ -13,7 +13,8 @@ import ./ideas_section { IdeasSection }
 import ./tray { Tray }
 import ./week_parts { points }
 
-pub view Stall(box: MyBox) {
+// `on.begin` is called when something is put in an empty tray.
+pub view Stall(box: MyBox, on.begin) {
   var moves: List<Move> = []
   live in_box = box.shelves.filter(shelf => shelf.in_box > 0)
   live on_table = box.shelves.filter(shelf => shelf.on_table > 0)
@@ -21,6 +22,12 @@ pub view Stall(box: MyBox) {
 
   // Meanwhile the tray can't be changed, so that it shows just what was sent.
   live is_sending = not Server.swaps.make.pending.is_empty()
+
+  task report_beginning {
+    run while not @moves.is_empty()
+
+    on.begin()
+  }
 
   fn swap() {
     _ = await Server.swaps.make(box.week.id, @moves)
