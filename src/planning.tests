@@ -139,6 +139,15 @@ test "a new week repeats the latest, at the same local time after the clocks cha
   })
 }
 
+test "a week that's planned on the morning of its cutoff isn't skipped" with scenarios, test_tabs {
+  play(() => {
+    farmer = signed_in("farmer")
+    _ = post_week(farmer, small_plan())
+    wait(168h)
+    expect farmer.open_tab("/weeks/new").value("Pickup day") == "2027-03-11"
+  })
+}
+
 test "a farmer edits a week that's open" with scenarios, test_tabs {
   play(() => {
     farmer = signed_in("farmer")
