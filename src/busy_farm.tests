@@ -83,3 +83,11 @@ test "no screen is wider than a phone" with scenarios, test_tabs {
     }
   })
 }
+
+test "on a wide screen, the box is beside the table" with scenarios, test_tabs {
+  play(() => {
+    tab = busy_farm().ann.open_tab("/")
+    tab.resize(1280, 800)
+    expect tab.bounding_box(css(".crate")).y == tab.bounding_box(css(".cloth")).y
+  })
+}

@@ -1,4 +1,4 @@
-.stall { display: grid; grid-template-columns: repeat(auto-fit, minmax(min(100%, 24rem), 1fr)); gap: 1.25rem; min-width: 0; padding: 0; border: 0 }
+.stall { display: grid; grid-template-columns: repeat(auto-fit, minmax(min(100%, 24rem), 1fr)); gap: 1.25rem; min-width: 0; max-width: none; padding: 0; border: 0 }
 
 .crate, .cloth { display: block; padding: clamp(.6rem, 2vw, 1.1rem); border: 0; border-radius: 18px }
 
