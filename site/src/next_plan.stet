@@ -12,7 +12,9 @@ pub fn next_plan(latest: Plan?, now: Moment) -> Plan? {
   last = latest else return first_plan(today)
   last_day = try locale.local_date(last.cutoff)
   time_of_day = time.time_of_day(last.cutoff + try locale.utc_offset(last.cutoff))
-  days = 7 * (max(0, time.days_between(last_day, today)) / 7 + 1)
+  has_passed_today = (try locale.moment_at(today, time_of_day)) <= now
+  soonest = time.days_between(last_day, today) + if has_passed_today { 1 } else { 0 }
+  days = 7 * max(1, soonest.ceil_div(7))
   Plan {
     pickup: try last.pickup.plus_days(days),
     cutoff: try locale.moment_at(try last_day.plus_days(days), time_of_day),
