@@ -35,7 +35,12 @@ pub view IdeasSection(box: MyBox, ideas: List<Idea>, is_sending: Bool, on.pick: 
       </tabs.Tabs>
       <tabs.Panel id="payments" class="ideas">
         for idea in ideas.filter(it => it.payment == shown) key idea.taken.name {
-          <IdeaButton idea={idea} spare_points={box.spare_points} disabled={is_sending} on.click={on.pick(idea.moves())}/>
+          <IdeaButton
+            idea={idea}
+            spare_points={box.spare_points}
+            disabled={is_sending}
+            on.click={on.pick(idea.moves())}
+          />
         }
       </tabs.Panel>
     } else {

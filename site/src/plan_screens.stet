@@ -33,7 +33,15 @@ view NewWeekScreen() at "/weeks/new" in Shell {
     <PlanFields plan={edit @draft} swapped={[]}/>
     <drafts.Autosave name="plan"/>
     <footer>
-      <button type="button" on.click={form.reset(); router.push("/weeks")}>"Cancel"</button>
+      <button
+        type="button"
+        on.click={
+          form.reset()
+          router.push("/weeks")
+        }
+      >
+        "Cancel"
+      </button>
       <button class="primary">"Save draft"</button>
     </footer>
   </form>
@@ -57,7 +65,15 @@ view EditWeekScreen(id: Text) at "/weeks/{id}/edit" in Shell {
     <PlanFields plan={edit @draft} swapped={@saved.swapped}/>
     <drafts.Autosave name="plan"/>
     <footer>
-      <button type="button" on.click={form.reset(); router.push("/weeks/{id}")}>"Cancel"</button>
+      <button
+        type="button"
+        on.click={
+          form.reset()
+          router.push("/weeks/{id}")
+        }
+      >
+        "Cancel"
+      </button>
       <button class="primary">"Save"</button>
     </footer>
   </form>
