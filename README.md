@@ -37,18 +37,20 @@ Proved:
 - A member's swap is accepted exactly when they have a box, the week is open, they're under that limit, the swap is well formed, its items are there at the terms that they saw, and they can pay. It's recorded as they asked for it.
 - An undo is accepted exactly when the week is open, the swap is theirs and still stands, all that it moved can go back, and they wouldn't then owe points. It puts back just what the swap moved. The market can always reverse a swap that it has just made.
 - The market refuses a farmer's vegetables only if they'd change a swapped one's terms or remove extras that have been taken. Otherwise it has just those vegetables, on the terms given, with everyone's boxes and swaps. If the table is left with less of one, it still has enough to refill every box that's short of it.
+- Posting a week gives a box to everyone who has a share. Taking a member's box out of a week removes nobody else's, and leaves one that's been swapped from.
 - Ticking or unticking changes just that box's tick, and only removes someone else's if the page said that it was showing a tick in their name.
 
-Only tested: that a swap or an undo is saved once through races, crashes and lost replies; the checks on a plan, and that it's handed to the market and saved; and who gets a box.
+Only tested: that a swap or an undo is saved once through races, crashes and lost replies; the checks on a plan, and that it's handed to the market and saved; that posting gives a box to nobody else; and that starting or ending a share reaches each open week. The store's rules would let a farmer's call add any box to an open week, or drop one that hasn't been swapped from.
 
 ### What people are shown
 Proved:
+- A member who asks for a posted week in which they have a box gets it, and a packer gets any posted week's list.
 - The box, the table and the spare points that a member is sent are their own, and are what's saved.
-- Each affordable swap that's worked out from those for an open week is accepted, if it's sent at that moment. There's one for everything on the table that the member could pay for.
+- Each affordable swap that's worked out from those for an open week is accepted, if it's sent at that moment by a member who has swaps left. There's one for everything on the table that the member could pay for.
 - A packing list has each member's box once. The standard box plus its differences is that member's box, and it has no differences exactly when it's standard.
 - For each vegetable on that list, what goes into boxes is the sum of all the members' boxes, and that plus what's left over is the harvest.
 
-Only tested: that those queries answer whoever may ask, and which week they choose by themselves; that an affordable swap gives no more than it has to; the tray's warnings; the history as it's shown, with its Undo buttons; the names and ticks on the packing list; the farmer's harvest list, which uses the proved totals but counts its own boxes; the mail; and all that the screens draw.
+Only tested: which week those queries choose by themselves; that an affordable swap gives no more than it has to, and that none is shown at the limit; the tray's warnings; the history as it's shown, with its Undo buttons; the names and ticks on the packing list; the farmer's harvest list, which uses the proved totals but counts its own boxes; the mail; and all that the screens draw.
 
 ### Who can see what
 Proved:

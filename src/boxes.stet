@@ -38,6 +38,11 @@ export query mine(user: User, db: State, now: Now, week_id: Text?) -> MyBox? {
       and box.has_swaps_left == (db.swaps.count_under((user.id, box.week.id)) < max_swaps)
   }
 
+  // Whoever has a box in a posted week gets it when they ask for that week.
+  claim if week_id is some(asked) and db.weeks.row(asked) is some(saved) and saved.is_posted {
+    (succeeds and result is not none) == saved.market.members.has(user.id)
+  }
+
   id = week_id else try usual_week(access.weeks_with_box(db, user, now), now)
   week = access.week_with_box(db, user.id, id)
   MyBox {

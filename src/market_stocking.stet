@@ -17,6 +17,13 @@ pub fn Market.add_box(edit self, member: Str) {
 
 // A box stays if its member has swapped, since others may have taken what they gave.
 pub fn Market.remove_unswapped_box(edit self, member: Str) {
+  spec has_swapped = any _, crop in old @crops { crop.changes.has(member) }
+  claim every who: Text {
+    @members.has(who) == ((old @members).has(who) and (who != member or has_swapped))
+  }
+
+  claim identical(@crops, old @crops)
+
   if not @crops.any((_, crop) => crop.changes.has(member)) { _ = @members.swap_remove(member) }
 }
 

@@ -38,6 +38,11 @@ export query list(user: User, db: State, now: Now, week_id: Text?) -> PackingLis
       and are_tallies_of(packing.tallies, saved.market, saved.market.members.size)
   }
 
+  // A packer who asks for a posted week gets its list.
+  claim if week_id is some(asked) and db.weeks.row(asked)?.is_posted == true {
+    (succeeds and result is not none) == (user.role >= Role.packer.rank())
+  }
+
   id = week_id else try next_pickup(access.weeks_to_pack(db, user, now), now)
   week = access.week_to_pack(db, user.role, id)
   PackingList {

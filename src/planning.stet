@@ -54,6 +54,12 @@ export mutation revise(
 
 // Gives a box to everyone who has a share, tells them, and opens the table.
 export mutation post(farmer: Staff, edit db: State, edit tx: Tx, id: Text, seen: Seen<Plan>) {
+  claim if succeeds and (old db).weeks.row(id)?.is_posted == false {
+    db.weeks.row(id) is some(posted)
+      and posted.is_posted
+      and every who: Text { db.shares.row(who) is none or posted.market.members.has(who) }
+  }
+
   var week = access.week_to_change(db, farmer, id, tx.now)
   seen.check_unchanged(plan_of(week))
   if week.is_posted { return }
