@@ -8,13 +8,15 @@ import ./state { database, State }
 
 pub type UserName = state.UserName
 
-pub fn name_of(db: State, user_id: Str) -> Text { db.names.get(user_id) else "" }
+pub fn name_of(db: State, user_id: Str) -> UserName {
+  db.names.get(user_id) else panic("every account is saved with a name, which is never removed")
+}
 
 pub data Profile { name: UserName, has_share: Bool, may_pack: Bool, may_farm: Bool }
 
 export query me(user: User, db: State) -> Profile {
   Profile {
-    name: own_name(db, user),
+    name: name_of(db, user.id),
     has_share: db.shares.has(user.id),
     may_pack: access.may_pack(user),
     may_farm: access.may_farm(user),
@@ -22,13 +24,9 @@ export query me(user: User, db: State) -> Profile {
 }
 
 export mutation rename(user: User, edit db: State, name: Edit<UserName>) -> UserName {
-  new_name = name.over(own_name(db, user))
+  new_name = name.over(name_of(db, user.id))
   db.names.put(user.id, new_name)
   new_name
-}
-
-fn own_name(db: State, user: User) -> UserName {
-  db.names.get(user.id) else panic("every account is saved with a name")
 }
 
 // The page calls this twice: the first call mails a code, and the second brings it. Without that, a
