@@ -3,10 +3,14 @@
 ## Open questions
 The brief leaves these open. Each has the answer that the app gives today.
 
-- **Is one bunch of kale as good as another?** Yes. If someone takes the kale that you gave, you can't undo your swap. But if the table has enough other kale, or gets some later, you can.
+- **Is one bunch of kale as good as another?** Yes. If someone takes the kale that you gave, you can't undo your swap. But if the table has enough other kale, or gets some later, you can, and whoever gave that kale may then be unable to undo theirs. Refusing would change little, since you could take it by a new swap.
 - **Can a member give now and take later?** Yes. Points that they haven't spent last until that week's cutoff, and aren't carried into another week.
 - **Who gets a box?** Anyone can create an account, but only those to whom a farmer has given a share get a box. A share is one box a week.
-- **What if a crop fails after people have swapped it?** The app doesn't take back anyone's swap. Until the cutoff, the farmer can say so in the week's note.
+- **What if a crop fails after people have swapped it, or its terms were mistyped?** One swap fixes them for the week, even if it's undone, and the week can't then be deleted. The harvest and packing lists stay wrong. Until the cutoff the farmer can say so in the note, which packers' lists don't show. The alternative is to let a farmer take back people's swaps.
+- **What if two members have the same name?** Packers can't tell whose box is whose. A member can also take another's name, even after the cutoff, and so lay claim to their box. The alternatives are a number on each box, or names that only a farmer changes.
+- **Does someone who leaves keep a box that they've swapped from?** Yes, even if they undid the swap. It's packed, a farmer can't remove it, and they can go on swapping unless they're disabled. The alternative is to remove a box that's standard again.
+- **Should inviting someone again change their share?** Inviting them as a member starts one, even if a farmer had ended it. Inviting them as a packer doesn't end one. The alternative is that only the first invitation starts a share.
+- **What's the farm's time zone?** The app doesn't ask, so it accepts a cutoff as late as noon UTC on the day after pickup. Members could then swap from boxes that have gone, unless a farmer closes swaps first. The alternative is a setting for the zone.
 
 ## Rules that always hold
 
@@ -31,8 +35,9 @@ The brief leaves these open. Each has the answer that the app gives today.
 ### Weeks
 - Only a farmer sets what's in the standard box, what it's worth, the extras and the cutoff.
 - Once a vegetable has been swapped, its points, its unit and its amount in the standard box are fixed.
+- Lowering the extras never takes members' gifts off the table.
 - A posted week never becomes a draft again.
-- After the cutoff, nothing in a posted week changes, so packers can trust their list.
+- After the cutoff, nothing in a posted week changes, so packers can trust their list. The names on it are people's current ones.
 - Only a packer or a farmer ticks off a box, and only after the cutoff. The tick names whoever made it.
 
 ## Other rules

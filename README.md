@@ -25,10 +25,10 @@ These are proved for every route and job, including any that's added, and are ch
 - Nobody makes more than 500 swaps from one box.
 - Only farmers change a week's terms, a share or someone else's name. Everyone decides about their own mail.
 - A vegetable that has been swapped stays in its week, with the same points, unit and standard amount.
-- A posted week never becomes a draft again, and doesn't change after its cutoff.
+- A posted week never becomes a draft again, and doesn't change after its cutoff. Its members' names still can.
 - Only packers and farmers tick off boxes, after the cutoff. A tick is for a real box, and names whoever made it.
 
-They're about each change, so nothing compares the boxes and histories that an earlier release saved.
+They're about each change, so nothing compares the boxes and histories that an earlier release saved. A cutoff goes by the server's clock, so setting that back past one reopens its week.
 
 ### Swaps, plans and ticks
 Proved:
