@@ -3,10 +3,6 @@
 ## Open questions
 The brief leaves these open. Each has the answer that the app gives today.
 
-- **Is one bunch of kale as good as another?** Yes. If someone takes the kale that you gave, you can't undo your swap. But if the table has enough other kale, or gets some later, you can, and whoever gave that kale may then be unable to undo theirs. Refusing would change little, since you could take it by a new swap.
-- **Can a member give now and take later?** Yes. Points that they haven't spent last until that week's cutoff, and aren't carried into another week.
-- **Who gets a box?** Anyone can create an account, but only those to whom a farmer has given a share get a box. A share is one box a week.
-- **What if a crop fails after people have swapped it, or its terms were mistyped?** One swap fixes them for the week, even if it's undone, and the week can't then be deleted. The harvest and packing lists stay wrong. Until the cutoff the farmer can say so in the note, which packers' lists don't show. The alternative is to let a farmer take back people's swaps.
 - **What if two members have the same name?** Packers can't tell whose box is whose. A member can also take another's name, even after the cutoff, and so lay claim to their box. The alternatives are a number on each box, or names that only a farmer changes.
 - **Does someone who leaves keep a box that they've swapped from?** Yes, even if they undid the swap. It's packed, a farmer can't remove it, and they can go on swapping unless they're disabled. The alternative is to remove a box that's standard again.
 - **Should inviting someone again change their share?** Inviting them as a member starts one, even if a farmer had ended it. Inviting them as a packer doesn't end one. The alternative is that only the first invitation starts a share.
@@ -29,7 +25,7 @@ The brief leaves these open. Each has the answer that the app gives today.
 - A swap can't be undone once someone else has taken what's needed to reverse it.
 - A swap is undone at most once, and stays in its member's history.
 - A member's box is the standard one plus the swaps in their history that aren't undone. A swap's record is never rewritten, and one call makes or undoes at most one swap.
-- Nobody swaps from someone else's box, not even a farmer.
+- Nobody swaps from someone else's box, and a farmer never takes back a member's swap.
 - Every swap that's shown as affordable would be accepted right then.
 
 ### Weeks
@@ -46,10 +42,14 @@ The brief leaves these open. Each has the answer that the app gives today.
 - A farmer can move a cutoff that hasn't passed, or close swaps early. A week that has closed can't be reopened.
 - While a week is open, a farmer can add vegetables, and change extras that nobody has taken. Extras count as taken before members' gifts do. They can delete it until someone swaps.
 - A vegetable is worth 1 to 99 points, and its amounts go up to 9,999. The standard box can't be empty.
+- A vegetable that has been swapped stays fixed even if its crop fails or its terms were mistyped. Until the cutoff, a farmer can say so in the note, which packers' lists don't show.
+- Vegetables of one kind are interchangeable, also for an undo. Any kale on the table will do to undo a gift of kale, even if whoever gave that kale then can't undo theirs.
+- Spare points last until their week's cutoff, and aren't carried into another week.
 - A member can make 500 swaps from one box, counting those that they've undone. After that they can only undo.
 - A swap is refused if a vegetable's points or unit have changed since the member picked it.
 - A swap also can't be undone while its member has given away what it brought, or spent the points that it left them.
 - Each affordable swap that's listed takes one item, for spare points or for as few of one vegetable as will do. A mix of vegetables is only listed if nothing else is enough. Members can build any other swap themselves.
+- A share is one box a week, which a farmer gives. Creating an account doesn't start one.
 - Someone who is invited as a member gets a share at once, even before they accept.
 - A new share adds a box to each open week. Ending a share, disabling the account or withdrawing its invitation removes those boxes, apart from any that the member has swapped from.
 - A packer can take off someone else's tick, but only one that their screen was showing.
