@@ -1,12 +1,34 @@
+import calls { Seen }
 import test_tabs
-import server/scenarios { becomes_true, wait }
+import server/scenarios { TestClient, becomes_true, wait }
+import ../share/produce { Offer }
 import ./account { joined, signed_in }
 import ./main { play }
 import ./market { giving, kale }
 import ./people { id_of, invited }
-import ./planning { post_week, small_plan }
-import ./swaps
+import ./planning { Plan, march, post_week, small_plan }
+import ./swaps { Farm }
 import ./boxes
+import ./overview
+
+pub const one_kale = Offer { name: "Kale", unit: "bunch", points: 2, per_box: 1, extras: 1 }
+pub const one_leek = Offer { name: "Leek", unit: "piece", points: 2, per_box: 1, extras: 2 }
+
+pub fn leek_plan(day: Int) -> Plan {
+  Plan { ..small_plan(), pickup: march(day), offers: [one_kale, one_leek] }
+}
+
+// Ann, Bo and Cy were invited in that order, and each has a box for March 4.
+pub fn leek_farm() -> Farm {
+  (farmer, (ann, _), (bo, _), _) =
+    (signed_in("farmer"), invited("ann"), invited("bo"), invited("cy"))
+  week = post_week(farmer, leek_plan(4))
+  Farm { farmer, ann, bo, week }
+}
+
+pub fn set_share(farmer: TestClient, name: Str, has_share: Bool) {
+  farmer.send(Server.shares.set(id_of(farmer, name), has_share))
+}
 
 test "someone who joins has no share until a farmer gives them one" with scenarios, test_tabs {
   play(() => {
@@ -45,5 +67,28 @@ test "a share changes the weeks that are open, but no box that's swapped or fina
     farmer.send(Server.shares.set(bo_id, true))
     farmer.send(Server.shares.set(cy_id, false))
     expect [ann, bo, cy].map(it => it.send(Server.boxes.my_weeks()).size) == [1, 0, 1]
+  })
+}
+
+fn weeks_of(member: TestClient) -> List<Text> {
+  member.send(Server.boxes.my_weeks()).map(week => week.id)
+}
+
+test "starting or ending a share reaches every open week, and no other" with scenarios {
+  play(() => {
+    Farm { farmer, week: closed, .. } = leek_farm()
+    farmer.send(Server.planning.close_now(closed, Seen.of(leek_plan(4))))
+    open = [11, 18, 25].map(day => post_week(farmer, leek_plan(day)))
+    draft = farmer.send(Server.planning.create(leek_plan(31)))
+    (di, _) = invited("di")
+    expect weeks_of(di) == open
+
+    _ = di.send(Server.swaps.make(open[1], [giving(1, one_kale)]))
+    set_share(farmer, "di", false)
+    expect weeks_of(di) == [open[1]]
+
+    // A box in the draft would only show once that's posted.
+    farmer.send(Server.planning.post(draft, Seen.of(leek_plan(31))))
+    expect weeks_of(di) == [open[1]]
   })
 }
