@@ -16,8 +16,23 @@ export mutation set(_: Staff, edit db: State, edit tx: Tx, id: Text, has_share: 
 
 // The member also gets a box in each week that's open.
 pub fn start(edit db: State, member: Str, now: Moment) {
+  claim db.shares.row(member) is not none
+  claim every id: Text {
+    is_after_start((old db).weeks.row(id), db.weeks.row(id), member, now)
+  }
+
   if not db.shares.has(member) { db.shares.insert(member, now) }
-  for id in db.weeks.all().keys() {
+  ids = db.weeks.all().keys()
+  for done, id in ids {
+    invariant every other: Text {
+      (was, week) = ((old db).weeks.row(other), db.weeks.row(other))
+      if ids[..done].has(other) {
+        is_after_start(was, week, member, now)
+      } else {
+        identical(week, was)
+      }
+    }
+
     var week = open_week(db, id, now) else continue
     week.market.add_box(member)
     db.weeks.put(id, week)
@@ -37,4 +52,24 @@ pub fn end(edit db: State, member: Str, now: Moment) {
 fn open_week(db: State, id: Str, now: Moment) -> Week? {
   week = try db.weeks.get(id)
   if week.stage(now) is :open { week } else { none }
+}
+
+// Whether an open week has the member's box and is otherwise as it was, and any other is untouched.
+spec fn is_after_start(before: Week?, after: Week?, member: Str, now: Moment) -> Bool {
+  if before is some(was) and was.is_posted and now < was.cutoff {
+    after is some(week)
+      and is_same_for_others(was, week, member)
+      and week.market.members.has(member)
+  } else {
+    identical(after, before)
+  }
+}
+
+// Whether the terms, the table and everyone else's box are as they were.
+spec fn is_same_for_others(was: Week, week: Week, member: Str) -> Bool {
+  identical(week, Week { ..was, market: week.market })
+    and identical(week.market.crops, was.market.crops)
+    and every who: Text {
+      who == member or week.market.members.has(who) == was.market.members.has(who)
+    }
 }

@@ -9,7 +9,6 @@ import ./people { id_of, invited }
 import ./planning { Plan, march, post_week, small_plan }
 import ./swaps { Farm }
 import ./boxes
-import ./overview
 
 pub const one_kale = Offer { name: "Kale", unit: "bunch", points: 2, per_box: 1, extras: 1 }
 pub const one_leek = Offer { name: "Leek", unit: "piece", points: 2, per_box: 1, extras: 2 }

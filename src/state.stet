@@ -8,6 +8,7 @@ import server/store
 import ../share/produce { Move, max_swaps }
 import ./history_rules
 import ./roles { Role }
+import ./share_rules { has_box_for_each_share }
 import ./week { Week }
 import ./week_rules
 
@@ -174,5 +175,12 @@ pub State is saved_state.Stored {
     own_choice = unsubscribed.all_changes(before.unsubscribed, (id, _, _) => id == tx.user_id)
     kept_choice = tx.keeps_rule("everyone decides about their own mail", own_choice)
     proved require kept_choice
+
+    // This would have to read every week, so it's proved and never run.
+    if not tx.skips_proof {
+      proved require if has_box_for_each_share(before, tx.now) {
+        has_box_for_each_share(after, tx.now)
+      }
+    }
   }
 }
