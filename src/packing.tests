@@ -1,10 +1,12 @@
 import test_tabs { css }
 import server/scenarios { becomes_true, kill, start, wait }
+import ./account { signed_in, take_name }
 import ./main { play }
 import ./market { giving, kale, onions, taking, tomatoes }
 import ./overview { table_rows }
 import ./people { id_of, invited }
 import ./planning { Plan, march, post_week, small_plan }
+import ./shares { leek_farm, one_kale, one_leek }
 import ./swaps { small_farm }
 
 test "a packer sees how many boxes are standard, and what differs in the rest"
@@ -109,5 +111,19 @@ test "a final box keeps its name if the invitation is withdrawn" with scenarios 
     farmer.send(Server.people.withdraw(id_of(farmer, "cy")))
     list = farmer.send(Server.packing.list(none)) else never
     expect list.boxes.map(box => box.name) == ["ann", "bo", "cy"]
+  })
+}
+
+test "packers can tell three Sam Lees apart" with scenarios, test_tabs {
+  play(() => {
+    farm = leek_farm()
+    for member in [farm.ann, farm.bo] { take_name(member, "Sam Lee") }
+    _ = farm.swap(farm.bo, [giving(1, one_kale), taking(1, one_leek)])
+    wait(1h)
+    take_name(signed_in("cy"), "Sam Lee")
+
+    tab = farm.farmer.open_tab("/packing")
+    expect tab.texts(css(".names > *")) == ["#1 Sam Lee", "#3 Sam Lee"]
+    expect tab.texts(css(".slip h3")) == ["#2 Sam Lee"]
   })
 }
