@@ -1,5 +1,5 @@
-// What `State.rules` asks about shares, and the boxes that go with them. Like week_rules.stet,
-// these read the fields themselves.
+// What `State.rules` asks about shares, and the boxes and numbers that go with them. Like
+// week_rules.stet, these read the fields themselves.
 import ./state { State }
 
 // Whether everyone who has a share has a box in every open week.
@@ -7,6 +7,26 @@ pub spec fn has_box_for_each_share(db: State, now: Moment) -> Bool {
   every id: Text {
     if db.weeks.row(id) is some(week) and week.is_posted and now < week.cutoff {
       every who: Text { db.shares.row(who) is none or week.market.members.has(who) }
+    }
+  }
+}
+
+// Whether everyone who has a share, or a box in any week, has a member number.
+pub spec fn is_everyone_numbered(db: State) -> Bool {
+  are_shares_numbered = every who: Text { db.shares.row(who) is none or db.numbers.row(who) is not none }
+  are_shares_numbered and every id: Text {
+    if db.weeks.row(id) is some(week) {
+      every who in week.market.members { db.numbers.row(who) is not none }
+    }
+  }
+}
+
+// Whether the numbers count from 1 with no gaps, and no two people have the same one.
+pub spec fn are_numbers_distinct(db: State) -> Bool {
+  every who: Text {
+    if db.numbers.row(who) is some(number) {
+      1 <= number <= db.numbers.size()
+        and every other: Text { other == who or db.numbers.row(other) != number }
     }
   }
 }

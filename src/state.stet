@@ -8,7 +8,7 @@ import server/store
 import ../share/produce { Move, max_swaps }
 import ./history_rules
 import ./roles { Role }
-import ./share_rules { has_box_for_each_share }
+import ./share_rules { are_numbers_distinct, has_box_for_each_share, is_everyone_numbered }
 import ./week { Week }
 import ./week_rules
 
@@ -40,6 +40,9 @@ pub type State {
 
   // Those who don't want a mail when their box is posted, by user id, and when each said so.
   pub unsubscribed: store.Table<Text, Moment> = store.Table(),
+
+  // Member numbers, by user id. One outlasts its share and its account, so it's never used again.
+  pub numbers: store.Table<Text, Int> = store.Table(),
 }
 
 pub State is store.Tables
@@ -62,7 +65,7 @@ pub State is saved_state.Stored {
 
   // This runs after every change. If a rule is broken, nothing is saved.
   fn rules(before: State, after: State, edit tx: saved_state.Tx) {
-    State { names, shares, weeks, swaps, packed, unsubscribed } = after
+    State { names, shares, weeks, swaps, packed, unsubscribed, numbers } = after
     is_farmer = tx.role >= Role.farmer.rank()
 
     only_own_name = names.all_changes(before.names, (id, _, _) => id == tx.user_id)
@@ -72,6 +75,10 @@ pub State is saved_state.Stored {
     by_farmer = shares.all_changes(before.shares, (_, _, _) => is_farmer)
     kept_shares = tx.keeps_rule("only a farmer starts or ends a share", by_farmer)
     proved require kept_shares
+
+    only_added = numbers.all_old_rows(before.numbers, _ => false)
+    kept_numbers = tx.keeps_rule("a member number is never changed or removed", only_added)
+    proved require kept_numbers
 
     same_terms =
       weeks.all_changes(before.weeks, (_, was, week) => week_rules.has_same_terms(was, week))
@@ -176,11 +183,14 @@ pub State is saved_state.Stored {
     kept_choice = tx.keeps_rule("everyone decides about their own mail", own_choice)
     proved require kept_choice
 
-    // This would have to read every week, so it's proved and never run.
+    // These would have to read every row, so they're proved and never run.
     if not tx.skips_proof {
       proved require if has_box_for_each_share(before, tx.now) {
         has_box_for_each_share(after, tx.now)
       }
+
+      proved require if is_everyone_numbered(before) { is_everyone_numbered(after) }
+      proved require if are_numbers_distinct(before) { are_numbers_distinct(after) }
     }
   }
 }

@@ -58,6 +58,15 @@ test "only a farmer starts or ends a share" {
   expect not is_allowed("bo", :packer, db => db.shares.put("bo", Moment.epoch()))
 }
 
+test "a member number is never changed or removed" {
+  rule = "a member number is never changed or removed"
+  var before = sample_state()
+  before.numbers.insert("ann", 1)
+  expect broken_rule("cy", :farmer, before: before, db => db.numbers.put("bo", 2)) is none
+  expect broken_rule("cy", :farmer, before: before, db => db.numbers.put("ann", 2)) == rule
+  expect broken_rule("cy", :farmer, before: before, db => db.numbers.remove("ann")) == rule
+}
+
 fn edit_week(edit db: State, change: fn(edit Week)) {
   _ = db.weeks.update("w", week => change(edit week))
 }
