@@ -17,6 +17,10 @@ The brief leaves these open. Each has the answer that the app gives today.
 - A **farmer** also plans and posts weeks, and gives out shares and roles. Only farmers see drafts and email addresses.
 - Packers and farmers can have a share, and then swap like anyone else.
 
+### Shares and numbers
+- Everyone who has a share has a box in every open week.
+- Everyone who has a box has a member number that's theirs alone, and that never changes.
+
 ### Swaps
 - Nobody takes more points than they've given up that week.
 - No swap changes the farm's total of any vegetable.
@@ -50,6 +54,8 @@ The brief leaves these open. Each has the answer that the app gives today.
 - A swap also can't be undone while its member has given away what it brought, or spent the points that it left them.
 - Each affordable swap that's listed takes one item, for spare points or for as few of one vegetable as will do. A mix of vegetables is only listed if nothing else is enough. Members can build any other swap themselves.
 - A share is one box a week, which a farmer gives. Creating an account doesn't start one.
+- Member numbers count from 1, in the order that people first get a share. None is used again, so someone whose invitation is withdrawn gets a new one if they're invited afresh.
+- In data from before there were numbers, everyone who has a share, or a box in any week, gets one as the server starts.
 - Someone who is invited as a member gets a share at once, even before they accept.
 - A new share adds a box to each open week. Ending a share, disabling the account or withdrawing its invitation removes those boxes, apart from any that the member has swapped from.
 - A packer can take off someone else's tick, but only one that their screen was showing.

@@ -30,6 +30,7 @@ pub fn add_first_farmer() {
 pub data Person {
   key id: Text,
   name: Text,
+  number: Int?,
   email: Text,
   role: Role,
   is_invited: Bool,
@@ -44,6 +45,7 @@ export query list(staff: Staff) -> List<Person> {
   database.members().list().items.map(member => Person {
     id: member.id,
     name: account.name_of(database.state(), member.id),
+    number: database.state().numbers.get(member.id),
     email: member.name,
     role: roles.with_rank(member.role),
     is_invited: member.invited,

@@ -1,6 +1,7 @@
 // A share is one box a week. Farmers start and end them.
 import calls
 import server/backend { Staff, Tx }
+import ./numbers
 import ./state { State }
 import ./week { Week }
 
@@ -14,7 +15,7 @@ export mutation set(_: Staff, edit db: State, edit tx: Tx, id: Text, has_share: 
   start(edit db, id, tx.now)
 }
 
-// The member also gets a box in each week that's open.
+// The member also gets a box in each week that's open, and a number if this is their first share.
 pub fn start(edit db: State, member: Str, now: Moment) {
   claim db.shares.row(member) is not none
   claim every id: Text {
@@ -22,6 +23,7 @@ pub fn start(edit db: State, member: Str, now: Moment) {
   }
 
   if not db.shares.has(member) { db.shares.insert(member, now) }
+  numbers.give(edit db, member)
   ids = db.weeks.all().keys()
   for done, id in ids {
     invariant every other: Text {

@@ -14,6 +14,7 @@ view PeopleScreen() at "/people" in Shell {
   live share_count = @everyone.count(person => person.has_share)
   live columns = [
     column("name", "Name", also_shows: ["email"]),
+    column("number", "Number", cell_class: "member-number"),
     column("role", "Role", filter: true),
     column("has_share", "Weekly box", filter: true),
     data_table.actions_column("Change"),
@@ -33,6 +34,7 @@ view PeopleScreen() at "/people" in Shell {
     view cell(person, field) {
       match field {
         "name" => <PersonName person={person}/>
+        "number" => if person.number is some(number) { "#{number}" }
         "has_share" => <ShareSwitch person={person}/>
         "actions" => if person.may_change { <PersonMenu person={person}/> }
         else => "{@table.cell_text(person, field)}"

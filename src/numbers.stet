@@ -1,0 +1,27 @@
+// Member numbers, which say whose box is whose when names don't.
+import server/rules
+import ./share_rules { is_everyone_numbered }
+import ./state { database, State }
+
+pub fn number_of(db: State, member: Str) -> Int {
+  db.numbers.get(member) else panic("everyone who has a box has a number")
+}
+
+// Gives someone the next number, unless they have one already.
+pub fn give(edit db: State, member: Str) {
+  if not db.numbers.has(member) { db.numbers.insert(member, db.numbers.size() + 1) }
+}
+
+// Earlier releases saved shares and boxes without numbers, so this runs before anyone is served.
+pub fn add_to_old_data() {
+  database.change(rules.no_caller(), (db, _) => give_to_everyone(edit db))
+}
+
+fn give_to_everyone(edit db: State) {
+  claim is_everyone_numbered(db)
+
+  for member in db.shares.all().keys() { give(edit db, member) }
+  for week in db.weeks.all().values() {
+    for member in week.market.members { give(edit db, member) }
+  }
+}

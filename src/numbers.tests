@@ -1,0 +1,66 @@
+import tasks
+import test_tabs { css }
+import server/scenarios { TestClient, kill, start }
+import ./main { play }
+import ./market { small_market }
+import ./people { id_of }
+import ./planning { march }
+import ./shares { leek_farm, set_share }
+import ./week { Week }
+
+fn listed_number(farmer: TestClient, name: Str) -> Int? {
+  (farmer.send(Server.people.list()).first_where(it => it.name == name) else never).number
+}
+
+test "people are numbered as they first get a share, and no number is used again"
+    with scenarios, test_tabs {
+  play(() => {
+    farmer = leek_farm().farmer
+    farmer.send(Server.people.invite("di", "di@example.com", :member))
+    expect listed_number(farmer, "di") == 4
+    farmer.send(Server.people.withdraw(id_of(farmer, "di")))
+    farmer.send(Server.people.invite("pat", "pat@example.com", :packer))
+    expect listed_number(farmer, "pat") is none
+    farmer.send(Server.people.invite("eve", "eve@example.com", :member))
+    set_share(farmer, "pat", true)
+    for has_share in [false, true] { set_share(farmer, "ann", has_share) }
+    kill()
+    start([])
+
+    // These are Ann, Bo, Cy, Eve, the farmer and Pat.
+    expect farmer.open_tab("/people").texts(css("td.member-number"))
+      == ["#1", "#2", "#3", "#5", "", "#6"]
+  })
+}
+
+test "in old data, whoever has a share or a box is numbered, and only once" {
+  var db = State {}
+  long_ago = Moment.epoch()
+  for name in ["ann", "bo", "cy", "pat"] { db.names.insert(name, name) }
+  for name in ["bo", "cy"] { db.shares.insert(name, long_ago) }
+  db.weeks.insert("w", Week {
+    pickup: march(4),
+    cutoff: long_ago,
+    note: "",
+    is_posted: true,
+    market: small_market(),
+  })
+
+  give_to_everyone(edit db)
+  expect db.numbers.all().keys() == ["ann", "bo", "cy"]
+  given = db.numbers.all().values()
+  expect given.sorted() == [1, 2, 3]
+
+  give_to_everyone(edit db)
+  expect db.numbers.all().values() == given
+}
+
+test "people who are given shares at the same time get different numbers" with scenarios {
+  play(() => {
+    farmer = leek_farm().farmer
+    names = ["di", "eve", "fay"]
+    invitations = names.map(name => Server.people.invite(name, "{name}@example.com", :member))
+    _ = simulate(only: [], () => tasks.map_index(names.size, i => farmer.post_call(invitations[i])))
+    expect names.filter_map(name => listed_number(farmer, name)).sorted() == [4, 5, 6]
+  })
+}
