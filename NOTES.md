@@ -3,7 +3,6 @@
 ## Open questions
 The brief leaves these open. Each has the answer that the app gives today.
 
-- **What if two members have the same name?** Packers can't tell whose box is whose. A member can also take another's name, even after the cutoff, and so lay claim to their box. The alternatives are a number on each box, or names that only a farmer changes.
 - **Does someone who leaves keep a box that they've swapped from?** Yes, even if they undid the swap. It's packed, a farmer can't remove it, and they can go on swapping unless they're disabled. The alternative is to remove a box that's standard again.
 - **Should inviting someone again change their share?** Inviting them as a member starts one, even if a farmer had ended it. Inviting them as a packer doesn't end one. The alternative is that only the first invitation starts a share.
 - **What's the farm's time zone?** The app doesn't ask, so it accepts a cutoff as late as noon UTC on the day after pickup. Members could then swap from boxes that have gone, unless a farmer closes swaps first. The alternative is a setting for the zone.
@@ -13,7 +12,7 @@ The brief leaves these open. Each has the answer that the app gives today.
 ### Who may see and do what
 - A **visitor** can only sign in or create an account.
 - A **member** sees the weeks in which they have a box: that box, the swap table, and their own points and swaps. They never see who else gave or took something.
-- A **packer** also sees each posted week's packing list, with names, and ticks boxes off.
+- A **packer** also sees each posted week's packing list, with names and member numbers, and ticks boxes off.
 - A **farmer** also plans and posts weeks, and gives out shares and roles. Only farmers see drafts and email addresses.
 - Packers and farmers can have a share, and then swap like anyone else.
 
@@ -59,6 +58,7 @@ The brief leaves these open. Each has the answer that the app gives today.
 - Someone who is invited as a member gets a share at once, even before they accept.
 - A new share adds a box to each open week. Ending a share, disabling the account or withdrawing its invitation removes those boxes, apart from any that the member has swapped from.
 - A packer can take off someone else's tick, but only one that their screen was showing.
+- A packing list has each box's member number beside its name, and lists equal names by number.
 - A box whose swaps cancel out is packed as a standard one.
 - A member is first shown the next week that's open, and a packer the next to be picked up. Once a member picks something, their screen stays on that week, even if it closes.
 - A new plan starts as a copy of the latest, moved on by whole weeks and without its note.

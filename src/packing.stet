@@ -6,6 +6,7 @@ import ./access
 import ./account
 import ./crop { Crop }
 import ./market { Market }
+import ./numbers { number_of }
 import ./roles { Role }
 import ./state { State }
 import ./tally { Tally, are_tallies_of, tallies }
@@ -16,6 +17,7 @@ pub data Difference { key name: Text, unit: Text, change: Int, in_box: Int }
 
 pub data PackingBox {
   key member: Text,
+  number: Int,
   name: Text,
   differences: List<Difference>,
   packed_by: Text?,
@@ -35,6 +37,7 @@ export query list(user: User, db: State, now: Now, week_id: Text?) -> PackingLis
       and (week_id is none or week_id == packing.week.id)
       and saved.is_posted
       and are_boxes_of(packing.boxes, saved.market)
+      and packing.boxes.all(box => db.numbers.row(box.member) == box.number)
       and are_tallies_of(packing.tallies, saved.market, saved.market.members.size)
   }
 
@@ -54,17 +57,19 @@ export query list(user: User, db: State, now: Now, week_id: Text?) -> PackingLis
 
 fn boxes_to_pack(db: State, week_id: Str, market: Market) -> List<PackingBox> {
   claim are_boxes_of(result, market)
+  claim every box in result { db.numbers.row(box.member) == box.number }
 
   crops = market.sorted_crops()
   var boxes = market.members.keys().map(member => PackingBox {
     member,
+    number: number_of(db, member),
     name: account.name_of(db, member),
     differences: differences(crops, member),
     packed_by: db.packed.get((week_id, member)).map(packer => account.name_of(db, packer)),
   })
 
   spec unsorted = boxes
-  boxes.sort_by(box => unicode.name_key(box.name))
+  boxes.sort_by(box => (unicode.name_key(box.name), box.number))
   proof permutation_map(boxes, unsorted, box => box.member)
   boxes
 }

@@ -6,7 +6,7 @@ import ./market { giving, kale, onions, taking, tomatoes }
 import ./overview { table_rows }
 import ./people { id_of, invited }
 import ./planning { Plan, march, post_week, small_plan }
-import ./shares { leek_farm, one_kale, one_leek }
+import ./shares { leek_farm, one_kale, one_leek, set_share }
 import ./swaps { small_farm }
 
 test "a packer sees how many boxes are standard, and what differs in the rest"
@@ -24,8 +24,9 @@ test "a packer sees how many boxes are standard, and what differs in the rest"
     expect tab.texts(css(".stats dd")) == ["3", "2", "5"]
       and tab.is_visible("Fill 3 standard boxes")
     expect tab.texts(css(".recipe b")) == ["2 × Kale", "3 × Onions"]
-    expect tab.texts(css(".names span")) == ["al", "cy", "Di"]
-    expect tab.texts(css(".slip h3")) == ["ann", "bo"] and tab.is_visible("Pack 2 changed boxes")
+    expect tab.texts(css(".names span")) == ["#5 al", "#3 cy", "#4 Di"]
+    expect tab.texts(css(".slip h3")) == ["#1 ann", "#2 bo"]
+      and tab.is_visible("Pack 2 changed boxes")
     expect tab.texts(css(".slip li > *")).chunks(3).map(line => line.join(", ")) == [
       "Take out 2, Kale bunch, 0 in box",
       "Add 1, Tomatoes pint, 1 in box",
@@ -45,13 +46,13 @@ test "two packers share their ticks, which last through a restart" with scenario
     _ = farm.swap(farm.ann, [giving(1, kale)])
     wait(1h)
     (shed, office) = (pat.open_tab("/packing"), farm.farmer.open_tab("/packing"))
-    for name in ["ann", "bo", "bo"] { shed.click(name) }
-    expect becomes_true(3s, () => office.is_checked("ann") and not office.is_checked("bo"))
+    for label in ["#1 ann", "#2 bo", "#2 bo"] { shed.click(label) }
+    expect becomes_true(3s, () => office.is_checked("#1 ann") and not office.is_checked("#2 bo"))
     kill()
     start([])
     office.reload()
     expect office.is_visible("Packed by pat") and office.texts(css(".stats dd")) == ["1", "1", "1"]
-    office.click("bo")
+    office.click("#2 bo")
     expect office.texts(css(".stats dd")) == ["1", "1", "0"]
   })
 }
@@ -62,14 +63,14 @@ test "a late untick doesn't erase a tick that its packer never saw" with scenari
     wait(1h)
     shed = pat.open_tab("/packing")
     shed.set_network(:late_request(1s))
-    for _ in 0..2 { shed.click("ann") }
+    for _ in 0..2 { shed.click("#1 ann") }
     farm.farmer.send(Server.packing.set_packed(id_of(farm.farmer, "ann"), farm.week, true, none))
     wait(10s)
     expect pat.send(Server.packing.list(none))?.boxes[0].packed_by == "Farmer"
 
     // Now that Pat can see it, they can take it off.
     shed.set_network(:ok)
-    shed.click("ann")
+    shed.click("#1 ann")
     expect pat.send(Server.packing.list(none))?.boxes[0].packed_by is none
   })
 }
@@ -103,14 +104,14 @@ test "packers stay on a week until its pickup day is over, and never see a draft
   })
 }
 
-test "a final box keeps its name if the invitation is withdrawn" with scenarios {
+test "a final box keeps its name and number if the invitation is withdrawn" with scenarios {
   play(() => {
     farmer = small_farm().farmer
     farmer.send(Server.people.invite("cy", "cy@example.com", :member))
     wait(1h)
     farmer.send(Server.people.withdraw(id_of(farmer, "cy")))
     list = farmer.send(Server.packing.list(none)) else never
-    expect list.boxes.map(box => box.name) == ["ann", "bo", "cy"]
+    expect list.boxes.map(box => "{box.number} {box.name}") == ["1 ann", "2 bo", "3 cy"]
   })
 }
 
@@ -125,5 +126,15 @@ test "packers can tell three Sam Lees apart" with scenarios, test_tabs {
     tab = farm.farmer.open_tab("/packing")
     expect tab.texts(css(".names > *")) == ["#1 Sam Lee", "#3 Sam Lee"]
     expect tab.texts(css(".slip h3")) == ["#2 Sam Lee"]
+  })
+}
+
+test "equal names are listed by number, whichever box was added first" with scenarios {
+  play(() => {
+    farm = leek_farm()
+    for member in [farm.ann, signed_in("cy")] { take_name(member, "Sam Lee") }
+    for has_share in [false, true] { set_share(farm.farmer, "ann", has_share) }
+    list = farm.farmer.send(Server.packing.list(none)) else never
+    expect list.boxes.map(box => box.number) == [2, 1, 3]
   })
 }

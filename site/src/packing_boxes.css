@@ -5,6 +5,7 @@ ul { margin: 0; padding: 0; list-style: none }
 
 .names { margin-top: .8rem; display: grid; grid-template-columns: repeat(auto-fill, minmax(10rem, 1fr)); gap: .5rem }
 .names > * { padding: .6rem .8rem; border: 1px solid var(--border); border-radius: 12px; background: var(--card); overflow-wrap: anywhere }
+.number { padding: .05em .35em; border: 1px solid; border-radius: 6px; white-space: nowrap }
 
 .slips { display: grid; grid-template-columns: repeat(auto-fill, minmax(min(100%, 20rem), 1fr)); gap: .8rem }
 .slip { padding: 1rem; break-inside: avoid }

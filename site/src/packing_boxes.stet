@@ -74,9 +74,14 @@ view Tick(week: Heading, box: PackingBox) {
         checked={@is_packed}
         on.change={Server.packing.set_packed(box.member, week.id, checked, box.packed_by)}
       />
-      {box.name}
+      <Owner box={box}/>
     </label>
   } else {
-    <span>{box.name}</span>
+    <Owner box={box}/>
   }
+}
+
+// The number comes first and is set apart, so that nothing typed in a name can pass for it.
+view Owner(box: PackingBox) {
+  <span><b class="number">"#{box.number}"</b> " " <bdi>{box.name}</bdi></span>
 }
