@@ -11,7 +11,7 @@ The brief leaves these open. Each has the answer that the app gives today.
 
 ### Who may see and do what
 - A **visitor** can only sign in or create an account.
-- A **member** sees the weeks in which they have a box: that box, the swap table, and their own points and swaps. They never see who else gave or took something.
+- A **member** sees the weeks in which they have a box: that box, the swap table, and their own points, swaps and member number. They never see another's number, or who else gave or took something.
 - A **packer** also sees each posted week's packing list, with names and member numbers, and ticks boxes off.
 - A **farmer** also plans and posts weeks, and gives out shares and roles. Only farmers see drafts and email addresses.
 - Packers and farmers can have a share, and then swap like anyone else.
@@ -63,4 +63,4 @@ The brief leaves these open. Each has the answer that the app gives today.
 - A member is first shown the next week that's open, and a packer the next to be picked up. Once a member picks something, their screen stays on that week, even if it closes.
 - A new plan starts as a copy of the latest, moved on by whole weeks and without its note.
 - A plan that hasn't been saved stays on the farmer's device until they save or cancel it.
-- Posting a week emails those who have a share then, unless they've turned that off. Later changes send no mail.
+- Posting a week emails those who have a share then, unless they've turned that off. Each mail has its member's number. Later changes send no mail.

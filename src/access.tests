@@ -36,6 +36,23 @@ test "only a farmer can tell what a member's email address is" with scenarios {
   })
 }
 
+test "a member can't tell what anyone else's number is" with scenarios {
+  set_time_limit(5m)
+  two_worlds.run(play, worlds => {
+    farm = small_farm()
+    ids = ["cy", "di"].map(name => invited(name, :packer).1)
+    _ = worlds.secretly_either(
+      owner: farm.farmer,
+      outsiders: [farm.ann, joined("stranger"), anonymous()],
+      () => farm.farmer.post_call(Server.shares.set(ids[0], true)),
+      () => farm.farmer.post_call(Server.shares.set(ids[1], true)),
+    )
+
+    // Both now have boxes, and only their numbers differ between the worlds.
+    for id in ids { farm.farmer.send(Server.shares.set(id, true)) }
+  })
+}
+
 test "a member can't tell who put something on the table" with scenarios {
   set_time_limit(5m)
   two_worlds.run(play, worlds => {

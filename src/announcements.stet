@@ -7,6 +7,7 @@ import server/backend { Tx, User }
 import server/jobs
 import server/mail
 import ./mail_settings
+import ./numbers { number_of }
 import ./state { database, State }
 import ./week { Week }
 
@@ -51,13 +52,13 @@ fn send(announcement: Announcement) {
     sender: smtp.Mailbox { name: "", address: mailer.sender },
     to: [smtp.Mailbox { name: "", address }],
     subject: "Your box for {time.month_names[week.pickup.month - 1]} {week.pickup.day}",
-    text: letter(week, week_id, site_url),
+    text: letter(week, week_id, number_of(database.state(), member), site_url),
   }
 
   with mail.Transport = mailer.relay { jobs.require_sent(mail.try_send("", message)) }
 }
 
-fn letter(week: Week, week_id: Str, site_url: Href) -> Text {
+fn letter(week: Week, week_id: Str, number: Int, site_url: Href) -> Text {
   box_link: Href = "{site_url}/?week={week_id}"
   account_link: Href = "{site_url}/account"
   contents = week.market.offers().filter(offer => offer.per_box > 0)
@@ -65,6 +66,7 @@ fn letter(week: Week, week_id: Str, site_url: Href) -> Text {
     week.note,
     "The standard box has:",
     contents.map(offer => "- {offer.per_box} x {offer.name} ({offer.unit})").join("\n"),
+    "Your member number is {number}.",
     "See the swap table, and when it closes:\n{box_link}",
     "To stop these emails:\n{account_link}\n",
   ]

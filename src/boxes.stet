@@ -5,6 +5,7 @@ import ../share/refusal { why_not_undo }
 import ../share/shelves { Shelf, are_different }
 import ./access
 import ./market { Market }
+import ./numbers { number_of }
 import ./state { State, Swap }
 import ./week { Heading, Week, next_pickup }
 
@@ -13,6 +14,7 @@ pub data PastSwap { key id: Text, moves: List<Move>, made_at: Moment, standing: 
 
 pub data MyBox {
   week: Heading,
+  number: Int,
   note: Text,
   shelves: List<Shelf>,
   spare_points: Int,
@@ -32,6 +34,7 @@ export query mine(user: User, db: State, now: Now, week_id: Text?) -> MyBox? {
       and (week_id is none or week_id == box.week.id)
       and saved.is_posted
       and saved.market.members.has(user.id)
+      and db.numbers.row(user.id) == box.number
       and (box.week.stage is :open) == (now < saved.cutoff)
       and are_shelves_of(box.shelves, saved.market, user.id)
       and box.spare_points == saved.market.spare_points(user.id)
@@ -47,6 +50,7 @@ export query mine(user: User, db: State, now: Now, week_id: Text?) -> MyBox? {
   week = access.week_with_box(db, user.id, id)
   MyBox {
     week: week.heading(id, now),
+    number: number_of(db, user.id),
     note: week.note,
     shelves: shelves_for(week.market, user.id),
     spare_points: week.market.spare_points(user.id),

@@ -1,6 +1,6 @@
 import tasks
 import test_tabs { css }
-import server/scenarios { TestClient, kill, start }
+import server/scenarios { TestClient, checkpoint, kill, last_as_reply, start, wait }
 import ./main { play }
 import ./market { small_market }
 import ./people { id_of }
@@ -30,6 +30,25 @@ test "people are numbered as they first get a share, and no number is used again
     // These are Ann, Bo, Cy, Eve, the farmer and Pat.
     expect farmer.open_tab("/people").texts(css("td.member-number"))
       == ["#1", "#2", "#3", "#5", "", "#6"]
+  })
+}
+
+test "a member's own number is in their mail, and on their box, open or final"
+    with scenarios, test_tabs {
+  play(() => {
+    (since, farm) = (checkpoint(), leek_farm())
+    wait(1m)
+    for at, name in ["ann", "bo", "cy"] {
+      letter = last_as_reply(since.outgoing_calls("MAIL {name}@example.com")).body
+      expect letter.lines().filter(line => line.contains("number"))
+        == ["Your member number is {at + 1}."]
+    }
+
+    tab = farm.bo.open_tab("/")
+    expect tab.is_visible("Open for swaps") and tab.is_visible("Your member number is 2.")
+    wait(1h)
+    tab.reload()
+    expect tab.is_visible("Closed") and tab.is_visible("Your member number is 2.")
   })
 }
 

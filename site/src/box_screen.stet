@@ -16,6 +16,7 @@ view BoxScreen(edit week: Text? = none) at "/" in Shell {
     <header>
       <hgroup>
         <h1>"Your box for {day_name(box.week.pickup)}"</h1>
+        <p>"Your member number is " <b>"{box.number}"</b> "."</p>
         <Cutoff week={box.week}/>
       </hgroup>
       <WeekMenu weeks={@weeks} shown={box.week} on.pick={@week = value}/>
