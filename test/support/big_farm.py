@@ -1,18 +1,13 @@
 """Has a large farm swap at random, and checks the packing list against the accepted swaps."""
-import json
 import random
 import re
-import socket
-import subprocess
-import sys
 import tempfile
-import time
 import urllib.error
-import urllib.request
 from collections import Counter
 from concurrent.futures import ThreadPoolExecutor
-from contextlib import contextmanager
 from pathlib import Path
+
+from server import Client, serving, wait_for
 
 MEMBERS = 200
 SWAPS_EACH = 8
@@ -20,58 +15,6 @@ OFFERS = [
     {"name": f"Crop {n}", "unit": "bag", "points": n % 5 + 1, "per_box": n % 3, "extras": n % 7}
     for n in range(30)
 ]
-
-with socket.socket() as probe:
-    probe.bind(("127.0.0.1", 0))
-    PORT = probe.getsockname()[1]
-SITE = f"http://127.0.0.1:{PORT}"
-
-
-class Client:
-    """One person's browser."""
-
-    def __init__(self):
-        self.headers = {"content-type": "application/json", "sec-fetch-site": "same-origin"}
-
-    def call(self, export, **arguments):
-        body = json.dumps(arguments).encode()
-        request = urllib.request.Request(f"{SITE}/_calls/{export}", body, self.headers)
-        with urllib.request.urlopen(request, timeout=60) as reply:
-            if cookies := reply.headers.get_all("set-cookie"):
-                self.headers["cookie"] = "; ".join(cookie.split(";")[0] for cookie in cookies)
-            return json.loads(reply.read() or "null")
-
-
-def wait_for(find):
-    for _ in range(1200):
-        if found := find():
-            return found
-        time.sleep(0.05)
-    sys.exit("The server took too long.")
-
-
-def is_listening():
-    with socket.socket() as connection:
-        return connection.connect_ex(("127.0.0.1", PORT)) == 0
-
-
-@contextmanager
-def serving(folder):
-    settings = {
-        "PORT": str(PORT),
-        "DATA": str(folder / "data"),
-        "SMTP": "log",
-        "ADMIN_EMAIL": "farmer@example.com",
-        "ADMIN_PASSWORD": "a-password",
-    }
-    with open(folder / "log", "a") as log:
-        server = subprocess.Popen([sys.argv[1]], env=settings, stdout=log, stderr=log)
-        try:
-            wait_for(is_listening)
-            yield
-        finally:
-            server.kill()
-            server.wait()
 
 
 def invite(farmer, number, log):
@@ -108,7 +51,7 @@ def swap_at_random(member, week, seed):
 
 
 def check(packing, changes):
-    assert len(packing["boxes"]) == MEMBERS
+    assert sorted(box["number"] for box in packing["boxes"]) == list(range(1, MEMBERS + 1))
     assert sum(any(box.values()) for box in changes) > MEMBERS / 2
     for box in packing["boxes"]:
         listed = Counter({line["name"]: line["change"] for line in box["differences"]})
