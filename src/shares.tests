@@ -4,11 +4,13 @@ import server/scenarios { TestClient, becomes_true, wait }
 import ../share/produce { Offer }
 import ./account { joined, signed_in }
 import ./main { play }
-import ./market { giving, kale }
+import ./market { giving, kale, taking }
 import ./people { id_of, invited }
-import ./planning { Plan, march, post_week, small_plan }
-import ./swaps { Farm }
+import ./planning { Plan, march, post_week, set_offers, small_plan }
+import ./swaps { Farm, in_box }
 import ./boxes
+import ./overview
+import ./packing
 
 pub const one_kale = Offer { name: "Kale", unit: "bunch", points: 2, per_box: 1, extras: 1 }
 pub const one_leek = Offer { name: "Leek", unit: "piece", points: 2, per_box: 1, extras: 2 }
@@ -89,5 +91,38 @@ test "starting or ending a share reaches every open week, and no other" with sce
     // A box in the draft would only show once that's posted.
     farmer.send(Server.planning.post(draft, Seen.of(leek_plan(31))))
     expect weeks_of(di) == [open[1]]
+  })
+}
+
+fn listed_names(farm: Farm) -> List<Text> {
+  (farm.farmer.send(Server.packing.list(farm.week)) else never).boxes.map(box => box.name)
+}
+
+// For the kale and then the leeks, how many are on the table, and how many to harvest.
+fn totals(farm: Farm) -> List<(Int, Int)> {
+  farm.farmer.send(Server.overview.one(farm.week)).tallies.map(it => (it.on_table, it.harvest))
+}
+
+test "a box that's standard again goes with its share, and comes back with its history"
+    with scenarios {
+  play(() => {
+    farm = leek_farm()
+    gift = farm.swap(farm.ann, [giving(1, one_kale)])
+    farm.ann.send(Server.swaps.undo(farm.week, gift))
+    _ = farm.swap(farm.bo, [giving(1, one_leek)])
+    taken_back = farm.swap(farm.bo, [taking(1, one_leek)])
+    for name in ["ann", "bo"] { set_share(farm.farmer, name, false) }
+    expect listed_names(farm) == ["cy"] and totals(farm) == [(1, 2), (2, 3)]
+    expect farm.swap(farm.ann, [giving(1, one_kale)]) fails e and e.kind is :not_found
+    expect farm.bo.send(Server.swaps.undo(farm.week, taken_back)) fails e and e.kind is :not_found
+    expect set_offers(farm.farmer, farm.week, [Offer { ..one_kale, points: 3 }, one_leek]) fails e
+      and e.message.contains("already swapped Kale")
+
+    scenarios.kill()
+    scenarios.start([])
+    set_share(farm.farmer, "ann", true)
+    history = (farm.ann.send(Server.boxes.mine(farm.week)) else never).swaps
+    expect history.map(swap => (swap.id, swap.standing)) == [(gift, :undone)]
+    expect in_box(farm.ann) == [1, 1] and totals(farm) == [(1, 3), (2, 4)]
   })
 }
