@@ -11,6 +11,19 @@ pub spec fn has_box_for_each_share(db: State, now: Moment) -> Bool {
   }
 }
 
+// Whether nobody whose share has just ended is left with a standard box in an open week.
+pub spec fn ends_standard_boxes(before: State, after: State, now: Moment) -> Bool {
+  every id: Text {
+    if after.weeks.row(id) is some(week) and week.is_posted and now < week.cutoff {
+      every who in week.market.members {
+        if before.shares.row(who) is not none and after.shares.row(who) is none {
+          any _, crop in week.market.crops { (crop.changes.get(who) else 0) != 0 }
+        }
+      }
+    }
+  }
+}
+
 // Whether everyone who has a share, or a box in any week, has a member number.
 pub spec fn is_everyone_numbered(db: State) -> Bool {
   are_shares_numbered = every who: Text { db.shares.row(who) is none or db.numbers.row(who) is not none }

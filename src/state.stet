@@ -189,6 +189,7 @@ pub State is saved_state.Stored {
         has_box_for_each_share(after, tx.now)
       }
 
+      proved require share_rules.ends_standard_boxes(before, after, tx.now)
       proved require if is_everyone_numbered(before) { is_everyone_numbered(after) }
       proved require if are_numbers_distinct(before) { are_numbers_distinct(after) }
     }

@@ -111,7 +111,9 @@ fn try_swap(farm: Farm, edit ledger: Ledger, member: Member, parts: [(Int, Int)]
 fn try_undo(farm: Farm, edit ledger: Ledger, at: Int) {
   member = client(farm, ledger.entries[at].member)
   call = Server.swaps.undo(farm.week, ledger.entries[at].id)
-  if ledger.can_undo(at) {
+  if not ledger.has_box[Int(ledger.entries[at].member)] {
+    expect member.send(call) fails e and e.kind is :not_found
+  } else if ledger.can_undo(at) {
     member.send(call)
     ledger.entries[at].is_undone = true
   } else {
@@ -144,8 +146,8 @@ fn act(farm: Farm, edit ledger: Ledger, action: Action) {
     :set_extras(vegetable, count) => try_extras(farm, edit ledger, vegetable, count)
     :set_share(member, has_share) => {
       farm.farmer.send(Server.shares.set(id_of(farm.farmer, member.name), has_share))
-      has_swapped = ledger.entries.any(entry => entry.member == member)
-      if ledger.is_open { ledger.has_box[Int(member)] = has_share or has_swapped }
+      differs = ledger.box(member) != [2, 3, 0]
+      if ledger.is_open { ledger.has_box[Int(member)] = has_share or differs }
     }
     :restart => {
       kill()
