@@ -3,7 +3,6 @@
 ## Open questions
 The brief leaves these open. Each has the answer that the app gives today.
 
-- **Does someone who leaves keep a box that they've swapped from?** Yes, even if they undid the swap. It's packed, a farmer can't remove it, and they can go on swapping unless they're disabled. The alternative is to remove a box that's standard again.
 - **Should inviting someone again change their share?** Inviting them as a member starts one, even if a farmer had ended it. Inviting them as a packer doesn't end one. The alternative is that only the first invitation starts a share.
 - **What's the farm's time zone?** The app doesn't ask, so it accepts a cutoff as late as noon UTC on the day after pickup. Members could then swap from boxes that have gone, unless a farmer closes swaps first. The alternative is a setting for the zone.
 
@@ -19,6 +18,7 @@ The brief leaves these open. Each has the answer that the app gives today.
 ### Shares and numbers
 - Everyone who has a share has a box in every open week.
 - Everyone who has a box has a member number that's theirs alone, and that never changes.
+- Ending a share never changes the table, anyone else's box, anyone's history or a closed week.
 
 ### Swaps
 - Nobody takes more points than they've given up that week.
@@ -56,7 +56,9 @@ The brief leaves these open. Each has the answer that the app gives today.
 - Member numbers count from 1, in the order that people first get a share. None is used again, so someone whose invitation is withdrawn gets a new one if they're invited afresh.
 - In data from before there were numbers, everyone who has a share, or a box in any week, gets one as the server starts.
 - Someone who is invited as a member gets a share at once, even before they accept.
-- A new share adds a box to each open week. Ending a share, disabling the account or withdrawing its invitation removes those boxes, apart from any that the member has swapped from.
+- A new share adds a box to each open week. Ending a share, disabling the account or withdrawing its invitation removes each of those that's standard just then, even if its swaps were undone or cancel out. What was swapped stays fixed.
+- If the share starts again while the week is open, the box comes back with its history, which still counts towards the 500 swaps.
+- A box that differs from the standard outlasts its share, and its member can go on swapping unless they're disabled. It doesn't go by itself if it later becomes standard.
 - A packer can take off someone else's tick, but only one that their screen was showing.
 - A packing list has each box's member number beside its name, and lists equal names by number.
 - A box whose swaps cancel out is packed as a standard one.

@@ -15,9 +15,10 @@ pub type Market {
   pub readonly members: Set<Text> = Set(),      // those who have a box
 }
   claim every name, crop in @crops { crop.offer.name == name }
+  // Only a standard box can have gone.
   // allow(slow-guard): a week has a few dozen vegetables at most.
   claim every _, crop in @crops {
-    every member, _ in crop.changes { @members.has(member) }
+    every member, change in crop.changes { change == 0 or @members.has(member) }
   }
   // Nobody has taken more points than they've given up.
   // allow(slow-guard): as above.

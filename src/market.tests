@@ -77,10 +77,14 @@ test "a farmer can take back extras, but not those that have been taken" {
   expect on_table(fewer) == [2, 1, 0] and in_box(fewer, "ann") == [0, 3, 1]
 }
 
-test "a box is only removed if its member hasn't swapped" {
+test "a box is only removed if it's standard" {
   var market = small_market()
   market.swap("ann", [giving(1, kale)])
-  for member in ["ann", "bo"] { market.remove_unswapped_box(member) }
+  if each(false, true) {
+    for move in [giving(1, onions), taking(1, onions)] { market.swap("bo", [move]) }
+  }
+
+  for member in ["ann", "bo"] { market.remove_standard_box(member) }
   expect market.members.has("ann") and not market.members.has("bo")
 }
 

@@ -15,16 +15,17 @@ pub fn Market.add_box(edit self, member: Str) {
   _ = @members.add(member)
 }
 
-// A box stays if its member has swapped, since others may have taken what they gave.
-pub fn Market.remove_unswapped_box(edit self, member: Str) {
-  spec has_swapped = any _, crop in old @crops { crop.changes.has(member) }
+// Any other box stays, since removing it would change the table. The member stays in each crop's
+// changes, at 0, so that what they swapped keeps its terms.
+pub fn Market.remove_standard_box(edit self, member: Str) {
+  spec differs = any _, crop in old @crops { (crop.changes.get(member) else 0) != 0 }
   claim every who: Text {
-    @members.has(who) == ((old @members).has(who) and (who != member or has_swapped))
+    @members.has(who) == ((old @members).has(who) and (who != member or differs))
   }
 
   claim identical(@crops, old @crops)
 
-  if not @crops.any((_, crop) => crop.changes.has(member)) { _ = @members.swap_remove(member) }
+  if @is_standard(member) { _ = @members.swap_remove(member) }
 }
 
 // Returns this market with just these vegetables, and with everyone's swaps as they were.

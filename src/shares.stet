@@ -41,10 +41,12 @@ pub fn start(edit db: State, member: Str, now: Moment) {
   }
 }
 
-// The member keeps any box that's final, or that they've swapped from.
+// The member keeps any box that's final, or that differs from the standard one.
 pub fn end(edit db: State, member: Str, now: Moment) {
   claim db.shares.row(member) is none
-  claim every id: Text { is_after_end((old db).weeks.row(id), db.weeks.row(id), member, now) }
+  claim every id: Text {
+    is_after_end((old db).weeks.row(id), db.weeks.row(id), member, now)
+  }
 
   // Nobody else's share changes, and nor does any history, tick or number.
   claim db.shares.differs_only_at((old db).shares, member)
@@ -55,11 +57,15 @@ pub fn end(edit db: State, member: Str, now: Moment) {
   for done, id in ids {
     invariant every other: Text {
       (was, week) = ((old db).weeks.row(other), db.weeks.row(other))
-      if ids[..done].has(other) { is_after_end(was, week, member, now) } else { identical(week, was) }
+      if ids[..done].has(other) {
+        is_after_end(was, week, member, now)
+      } else {
+        identical(week, was)
+      }
     }
 
     var week = open_week(db, id, now) else continue
-    week.market.remove_unswapped_box(member)
+    week.market.remove_standard_box(member)
     db.weeks.put(id, week)
   }
 }
@@ -84,7 +90,9 @@ spec fn is_after_start(before: Week?, after: Week?, member: Str, now: Moment) ->
 spec fn is_after_end(before: Week?, after: Week?, member: Str, now: Moment) -> Bool {
   if before is some(was) and was.is_posted and now < was.cutoff {
     differs = any _, crop in was.market.crops { (crop.changes.get(member) else 0) != 0 }
-    after is some(week) and is_same_for_others(was, week, member) and week.market.members.has(member) == differs
+    after is some(week)
+      and is_same_for_others(was, week, member)
+      and week.market.members.has(member) == differs
   } else {
     identical(after, before)
   }

@@ -1,4 +1,5 @@
 import calls { Seen }
+import tasks
 import test_tabs
 import server/scenarios { TestClient, becomes_true, wait }
 import ../share/produce { Offer }
@@ -124,5 +125,40 @@ test "a box that's standard again goes with its share, and comes back with its h
     history = (farm.ann.send(Server.boxes.mine(farm.week)) else never).swaps
     expect history.map(swap => (swap.id, swap.standing)) == [(gift, :undone)]
     expect in_box(farm.ann) == [1, 1] and totals(farm) == [(1, 3), (2, 4)]
+  })
+}
+
+test "disabling an account or withdrawing an invitation also removes a standard box"
+    with scenarios {
+  play(() => {
+    farm = leek_farm()
+    farm.farmer.send(Server.people.invite("di", "di@example.com", :member))
+    farm.ann.send(Server.swaps.undo(farm.week, farm.swap(farm.ann, [giving(1, one_kale)])))
+    _ = farm.swap(farm.bo, [giving(1, one_kale)])
+    for name in ["ann", "bo"] {
+      farm.farmer.send(Server.people.set_disabled(id_of(farm.farmer, name), true))
+    }
+
+    farm.farmer.send(Server.people.withdraw(id_of(farm.farmer, "di")))
+    expect listed_names(farm) == ["bo", "cy"] and totals(farm) == [(2, 3), (2, 4)]
+  })
+}
+
+test "if a swap races the end of its share, the box stays exactly when it's made" with scenarios {
+  play(() => {
+    farm = leek_farm()
+    racing = [
+      farm.ann.new_call(Server.swaps.make(farm.week, [giving(1, one_kale)])),
+      farm.farmer.new_call(Server.shares.set(id_of(farm.farmer, "ann"), false)),
+    ]
+
+    statuses =
+      simulate(only: [], () => tasks.map_index(racing.size, i => racing[i].send().status()))
+    if statuses == [200, 200] {
+      expect listed_names(farm) == ["ann", "bo", "cy"] and totals(farm) == [(2, 4), (2, 5)]
+    } else {
+      expect statuses == [404, 200]
+      expect listed_names(farm) == ["bo", "cy"] and totals(farm) == [(1, 3), (2, 4)]
+    }
   })
 }

@@ -8,6 +8,7 @@ import ./main { play }
 import ./market { giving, kale, onions, taking, tomatoes }
 import ./people { invited }
 import ./planning { Plan, march, post_week, set_offers, small_plan }
+import ./shares { set_share }
 import ./boxes
 
 // The small plan has been posted, and Ann and Bo each have a box.
@@ -137,5 +138,19 @@ test "after 500 swaps in a week, a member can only undo" with scenarios, test_ta
     _ = farm.swap(farm.bo, [gift])
     next = post_week(farm.farmer, Plan { ..small_plan(), pickup: march(11) })
     _ = farm.ann.send(Server.swaps.make(next, [gift]))
+  })
+}
+
+test "a box that goes and comes back has no more swaps than it had" with scenarios {
+  set_time_limit(2m)
+  play(() => {
+    farm = small_farm()
+    last = use_up_swaps(farm)
+    set_share(farm.farmer, "ann", false)
+    expect farm.ann.send(Server.boxes.mine(none)) is none
+    set_share(farm.farmer, "ann", true)
+    expect farm.swap(farm.ann, [giving(1, kale)]) fails e and e.message.contains("500 swaps")
+    farm.ann.send(Server.swaps.undo(farm.week, last))
+    expect in_box(farm.ann) == [1, 3, 0]
   })
 }

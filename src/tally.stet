@@ -77,7 +77,7 @@ pub proof fn boxes_add_up(market: Market, listed: [Tally], tally: Tally) {
 }
 
 proof fn changes_add_up(changes: Map<Text, Int>, members: Set<Text>) {
-  require every member, _ in changes { members.has(member) }
+  require every member, change in changes { change == 0 or members.has(member) }
   claim members.keys().sum(member => changes.get(member) else 0) == changes.values().sum()
 
   sum_by_rows_or_columns(
