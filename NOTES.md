@@ -3,6 +3,7 @@
 ## Open questions
 The brief leaves these open. Each has the answer that the app gives today.
 
+- **Can a farmer remove a box that outlasted its share and has since become standard?** Yes, by starting the share and ending it again. Disabling the account also removes it, though there's no share left to end. The alternative is that disabling leaves it to be packed.
 - **Should inviting someone again change their share?** Inviting them as a member starts one, even if a farmer had ended it. Inviting them as a packer doesn't end one. The alternative is that only the first invitation starts a share.
 - **What's the farm's time zone?** The app doesn't ask, so it accepts a cutoff as late as noon UTC on the day after pickup. Members could then swap from boxes that have gone, unless a farmer closes swaps first. The alternative is a setting for the zone.
 
@@ -59,6 +60,7 @@ The brief leaves these open. Each has the answer that the app gives today.
 - A new share adds a box to each open week. Ending a share, disabling the account or withdrawing its invitation removes each of those that's standard just then, even if its swaps were undone or cancel out. What was swapped stays fixed.
 - If the share starts again while the week is open, the box comes back with its history, which still counts towards the 500 swaps.
 - A box that differs from the standard outlasts its share, and its member can go on swapping unless they're disabled. It doesn't go by itself if it later becomes standard.
+- People shows the pickup days of the open weeks in which someone without a share still has a box.
 - A packer can take off someone else's tick, but only one that their screen was showing.
 - A packing list has each box's member number beside its name, and lists equal names by number.
 - A box whose swaps cancel out is packed as a standard one.

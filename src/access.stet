@@ -99,6 +99,11 @@ pub fn week_to_pack(db: State, rank: Int, id: Str) -> Week {
 
 pub fn all_weeks(db: State, _farmer: Staff) -> List<(Text, Week)> { db.weeks.all().to_list() }
 
+// These are in order of pickup.
+pub fn open_weeks(db: State, _farmer: Staff, now: Moment) -> List<Week> {
+  headings(db, now, week => week.stage(now) is :open).filter_map(open => db.weeks.get(open.id))
+}
+
 pub fn latest_week(db: State, _farmer: Staff) -> Week? {
   db.weeks.all_by(it => it.pickup).reversed().limit(1).values().first()
 }

@@ -4,9 +4,11 @@
 // Nothing here sets a password or an address, since whoever can do that can sign in as anyone, and
 // read what's private to them. People choose their own passwords, by a link that's mailed to them.
 import fields
-import server/backend { After, Staff, Tx }
+import time
+import server/backend { After, Now, Staff, Tx }
 import server/members
 import server/password_reset
+import ./access
 import ./account
 import ./account { UserName }
 import ./account_mail
@@ -36,22 +38,31 @@ pub data Person {
   is_invited: Bool,
   is_disabled: Bool,
   has_share: Bool,
+  kept_boxes: List<time.Date>,  // the pickups of the open weeks where they've a box but no share
   may_change: Bool,
 }
 
 pub Person is fields.Fields
 
-export query list(staff: Staff) -> List<Person> {
-  database.members().list().items.map(member => Person {
-    id: member.id,
-    name: account.name_of(database.state(), member.id),
-    number: database.state().numbers.get(member.id),
-    email: member.name,
-    role: roles.with_rank(member.role),
-    is_invited: member.invited,
-    is_disabled: member.disabled,
-    has_share: database.state().shares.has(member.id),
-    may_change: member.id != staff.id,
+export query list(staff: Staff, now: Now) -> List<Person> {
+  accounts = database.members().list().items
+  db = database.state()  // This is read second, so that it has every account's name.
+  open_weeks = access.open_weeks(db, staff, now)
+  accounts.map(member => {
+    has_share = db.shares.has(member.id)
+    kept = open_weeks.filter(week => not has_share and week.market.members.has(member.id))
+    Person {
+      id: member.id,
+      name: account.name_of(db, member.id),
+      number: db.numbers.get(member.id),
+      email: member.name,
+      role: roles.with_rank(member.role),
+      is_invited: member.invited,
+      is_disabled: member.disabled,
+      has_share,
+      kept_boxes: kept.map(week => week.pickup),
+      may_change: member.id != staff.id,
+    }
   })
 }
 

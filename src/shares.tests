@@ -1,6 +1,6 @@
 import calls { Seen }
 import tasks
-import test_tabs
+import test_tabs { css }
 import server/scenarios { TestClient, becomes_true, wait }
 import ../share/produce { Offer }
 import ./account { joined, signed_in }
@@ -160,5 +160,40 @@ test "if a swap races the end of its share, the box stays exactly when it's made
       expect statuses == [404, 200]
       expect listed_names(farm) == ["bo", "cy"] and totals(farm) == [(1, 3), (2, 4)]
     }
+  })
+}
+
+test "a changed box outlasts its share, even once it's standard again" with scenarios, test_tabs {
+  play(() => {
+    farm = leek_farm()
+    swap = farm.swap(farm.ann, [giving(1, one_kale), taking(1, one_leek)])
+    office = farm.farmer.open_tab("/people")
+    office.click("Weekly box for ann@example.com")
+    expect in_box(farm.ann) == [0, 2]
+    expect office.texts(css("[role=switch] + small")) == ["Still has a box for Mar 4"]
+
+    farm.ann.send(Server.swaps.undo(farm.week, swap))
+    office.reload()
+    expect office.is_visible("Still has a box for Mar 4")
+    office.click("Packing")
+    expect office.is_visible("Fill 3 standard boxes")
+  })
+}
+
+test "People has each open week in which someone has a box but no share" with scenarios, test_tabs {
+  play(() => {
+    farm = leek_farm()
+    later = [25, 18, 11].map(day => post_week(farm.farmer, leek_plan(day)))
+    for week in [farm.week, later[0], later[2]] {
+      for member in [farm.ann, farm.bo] {
+        _ = member.send(Server.swaps.make(week, [giving(1, one_kale)]))
+      }
+    }
+
+    for name in ["ann", "cy"] { set_share(farm.farmer, name, false) }
+    farm.farmer.send(Server.planning.close_now(farm.week, Seen.of(leek_plan(4))))
+    keepers = farm.farmer.send(Server.people.list()).filter(it => not it.kept_boxes.is_empty())
+    expect keepers.map(it => it.name) == ["ann"]
+    expect farm.farmer.open_tab("/people").is_visible("Still has a box for Mar 11 and Mar 25")
   })
 }

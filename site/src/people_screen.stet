@@ -1,5 +1,6 @@
 // The farmers' list of accounts, where they give out shares and roles.
 import icons { Icon }
+import locale
 import extra/data_table { DataTable, column }
 import widgets/dialog
 import widgets/menus { Menu, MenuItem }
@@ -60,6 +61,10 @@ view ShareSwitch(person: Person) {
     checked={Server.shares.set.pending_for(person.id)?.has_share else person.has_share}
     on.change={Server.shares.set(person.id, checked)}
   />
+  if not person.kept_boxes.is_empty() {
+    days = person.kept_boxes.map(day => locale.date(day, :month_and_day))
+    <small class="muted">"Still has a box for {locale.list(days)}"</small>
+  }
 }
 
 view PersonMenu(person: Person) {
