@@ -2,9 +2,11 @@ import test_tabs { open_tab }
 import server/scenarios { TestClient, anonymous, checkpoint }
 import ./account { mailed_code, signed_in }
 import ./main { play }
+import ./packing
 import ./people
 import ./reset
 import ./roles { Role }
+import ./shares { leek_farm, set_share }
 
 // Returns someone whom the farmer has invited, and their account's id.
 pub fn invited(name: Str, role: Role = :member) -> (TestClient, Text) {
@@ -58,5 +60,33 @@ test "a farmer can disable another, even the first, but not themselves" with sce
     ann.send(Server.people.set_disabled(id_of(ann, "farmer"), true))
     expect first.send(Server.people.list()) fails e and e.kind is :signed_out
     expect ann.send(Server.people.set_disabled(ann_id, true)) fails e and e.kind is :forbidden
+  })
+}
+
+// Returns the code in the link that she's sent.
+fn invite_eve(farmer: TestClient, address: Str, role: Role) -> Text {
+  since = checkpoint()
+  farmer.send(Server.people.invite("eve", address, role))
+  mailed_code("eve", since)
+}
+
+fn box_numbers(farmer: TestClient) -> List<Int> {
+  (farmer.send(Server.packing.list(none)) else never).boxes.map(box => box.number)
+}
+
+test "inviting someone again sends a new link, and leaves their share as it is" with scenarios {
+  play(() => {
+    farmer = leek_farm().farmer
+    lost = invite_eve(farmer, "eve@example.com", :member)
+    set_share(farmer, "eve", false)
+    expect invite_eve(farmer, each("eve@example.com", "Eve@Example.com"), :member) != lost
+    expect not farmer.send(Server.people.list()).any(it => it.name == "eve" and it.has_share)
+    expect box_numbers(farmer) == [1, 2, 3]
+
+    set_share(farmer, "eve", true)
+    code = invite_eve(farmer, "eve@example.com", :packer)
+    anonymous().send(Server.reset.set_password(code, "a-password"))
+    eve = signed_in("eve").send(Server.account.me())
+    expect eve.has_share and eve.may_pack and box_numbers(farmer) == [1, 2, 3, 4]
   })
 }
