@@ -4,7 +4,6 @@
 The brief leaves these open. Each has the answer that the app gives today.
 
 - **Can a farmer remove a box that outlasted its share and has since become standard?** Yes, by starting the share and ending it again. Disabling the account also removes it, though there's no share left to end. The alternative is that disabling leaves it to be packed.
-- **Should inviting someone again change their share?** Inviting them as a member starts one, even if a farmer had ended it. Inviting them as a packer doesn't end one. The alternative is that only the first invitation starts a share.
 - **What's the farm's time zone?** The app doesn't ask, so it accepts a cutoff as late as noon UTC on the day after pickup. Members could then swap from boxes that have gone, unless a farmer closes swaps first. The alternative is a setting for the zone.
 
 ## Rules that always hold
@@ -56,7 +55,7 @@ The brief leaves these open. Each has the answer that the app gives today.
 - A share is one box a week, which a farmer gives. Creating an account doesn't start one.
 - Member numbers count from 1, in the order that people first get a share. None is used again, so someone whose invitation is withdrawn gets a new one if they're invited afresh.
 - In data from before there were numbers, everyone who has a share, or a box in any week, gets one as the server starts.
-- Someone who is invited as a member gets a share at once, even before they accept.
+- An invitation that creates a member's account starts their share at once, even before they accept. Sending one again sets their name and role, and leaves the share as it is.
 - A new share adds a box to each open week. Ending a share, disabling the account or withdrawing its invitation removes each of those that's standard just then, even if its swaps were undone or cancel out. What was swapped stays fixed.
 - If the share starts again while the week is open, the box comes back with its history, which still counts towards the 500 swaps.
 - A box that differs from the standard outlasts its share, and its member can go on swapping unless they're disabled. It doesn't go by itself if it later becomes standard.

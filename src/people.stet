@@ -67,7 +67,7 @@ export query list(staff: Staff, now: Now) -> List<Person> {
 }
 
 // Adds an account, with a share if it's a member's, and mails them a link. Until they've used it,
-// inviting them again sends a new one.
+// inviting them again sends a new one, and leaves their share as it is.
 //
 // Checking the mail settings needs a port, which a transaction can't use. So this returns `After`,
 // and Invitation's `save` is the transaction.
@@ -82,8 +82,9 @@ Invitation is backend.Change {
   fn save(self, staff: Staff, edit db: State, edit tx: Tx) {
     member = password_reset.invite(edit tx, @email, members.as_staff(staff), database)
     members.set_role(edit tx, member.id, @role.rank(), members.as_staff(staff), database)
+    is_new = not db.names.has(member.id)  // Every account is saved with a name.
     db.names.put(member.id, @name)
-    if @role is :member { shares.start(edit db, member.id, tx.now) }
+    if is_new and @role is :member { shares.start(edit db, member.id, tx.now) }
   }
 }
 

@@ -101,7 +101,7 @@ view InviteDialog(on.close) {
         </select>
       </label>
       <p class="muted">
-        "A member starts with a weekly box. A farmer can change anyone's account, including yours."
+        "A new member starts with a weekly box. A farmer can change anyone's account, including yours."
       </p>
       <footer>
         <button type="button" on.click={on.close()}>"Cancel"</button>
