@@ -1,4 +1,4 @@
-import test_tabs { css, open_blank_tab }
+import test_tabs { BrowserTab, css, open_blank_tab }
 import server/scenarios { TestClient, wait }
 import ./account { sign_in_by_form, signed_in }
 import ./main { play }
@@ -121,16 +121,21 @@ test "a farmer plans their first week, and corrects a mistake" with scenarios, t
   })
 }
 
+fn farmer_in(zone: Str, address: Str) -> BrowserTab {
+  tab = open_blank_tab()
+  tab.set_time_zone(zone)
+  tab.visit(address)
+  sign_in_by_form(tab, "farmer", "a-password")
+  tab
+}
+
 test "a new week repeats the latest, at the same local time after the clocks change"
     with scenarios, test_tabs {
   play(() => {
     farmer = signed_in("farmer")
     cutoff = march(9).start_of_day() + 23h
     _ = post_week(farmer, Plan { ..small_plan(), pickup: march(11), cutoff, note: "Old news" })
-    tab = open_blank_tab()
-    tab.set_time_zone("America/New_York")
-    tab.visit("/weeks")
-    sign_in_by_form(tab, "farmer", "a-password")
+    tab = farmer_in("America/New_York", "/weeks")
     tab.click("Plan a week")
     expect tab.value("Pickup day") == "2027-03-18"
       and tab.value("Swaps close") == "2027-03-16T18:00"
@@ -181,5 +186,31 @@ test "a plan that isn't saved yet lasts through a reload, until it's canceled"
     tab.click("Cancel")
     tab.visit(address)
     expect tab.texts(css(".offer b")) == ["Kale", "Onions", "Tomatoes"]
+  })
+}
+
+const too_late = "Swaps have to close on or before the pickup day."
+
+test "a cutoff after the pickup day is refused at its field, and what was typed stays"
+    with scenarios, test_tabs {
+  play(() => {
+    (farmer, earlier) = (signed_in("farmer"), Plan { ..small_plan(), pickup: march(3) })
+    id = post_week(farmer, earlier)
+    (address, save) = each((Text("/weeks/new"), "Save draft"), (Text("/weeks/{id}/edit"), "Save"))
+    tab = farmer_in("America/New_York", address)
+    tab.type("Pickup day", "2027-03-04")
+    tab.type("Swaps close", "2027-03-05T00:00")
+    tab.type("Note to members", "Leeks soon")
+    tab.click(save)
+    expect farmer.send(Server.planning.latest()) == earlier
+    expect tab.is_visible(too_late) and tab.attribute("Swaps close", "aria-invalid") == "true"
+    expect ["Pickup day", "Swaps close", "Note to members"].map(field => tab.value(field))
+      == ["2027-03-04", "2027-03-05T00:00", "Leeks soon"]
+
+    tab.type("Swaps close", "2027-03-04T23:59")
+    tab.click(save)
+    cutoff = march(5).start_of_day() + 4h + 59m
+    expect farmer.send(Server.planning.latest())
+      == Plan { ..small_plan(), cutoff, note: "Leeks soon" }
   })
 }
