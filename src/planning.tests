@@ -214,3 +214,30 @@ test "a cutoff after the pickup day is refused at its field, and what was typed 
       == Plan { ..small_plan(), cutoff, note: "Leeks soon" }
   })
 }
+
+test "in any zone, a cutoff can be as late as the pickup day's last minute, and no later"
+    with scenarios, test_tabs {
+  set_time_limit(3m)
+  zone = each("Etc/GMT+12", "America/New_York", "UTC", "Asia/Kolkata", "Pacific/Kiritimati")
+  play(() => {
+    farmer = signed_in("farmer")
+    id = post_week(farmer, small_plan())
+    tab = farmer_in(zone, "/")
+
+    // New York's clocks change on March 14.
+    forms: List<(Text, Text, Int)> = [
+      ("/weeks/{id}/edit", "Save", 13),
+      ("/weeks/new", "Save draft", 14),
+    ]
+    for (address, save, pickup) in forms {
+      tab.visit(address)
+      for (day, time_of_day) in [(pickup + 1, "09:00"), (pickup + 1, "00:00"), (pickup, "23:59")] {
+        tab.type("Swaps close", "{march(day)}T{time_of_day}")
+        tab.type("Pickup day", "{march(pickup)}")
+        tab.click(save)
+        expect (farmer.send(Server.planning.latest())?.pickup == march(pickup)) == (day <= pickup)
+        expect tab.is_visible(too_late) == (day > pickup)
+      }
+    }
+  })
+}
