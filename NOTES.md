@@ -1,10 +1,9 @@
 # Notes
 
 ## Open questions
-The brief leaves these open. Each has the answer that the app gives today.
+Each has the answer that the app gives today.
 
 - **Can a farmer remove a box that outlasted its share and has since become standard?** Yes, by starting the share and ending it again. Disabling the account also removes it, though there's no share left to end. The alternative is that disabling leaves it to be packed.
-- **What's the farm's time zone?** The app doesn't ask, so it accepts a cutoff as late as noon UTC on the day after pickup. Members could then swap from boxes that have gone, unless a farmer closes swaps first. The alternative is a setting for the zone.
 
 ## Rules that always hold
 
@@ -41,7 +40,7 @@ The brief leaves these open. Each has the answer that the app gives today.
 
 ## Other rules
 - There's at most one box for each pickup day, and several weeks can be open at once.
-- A cutoff has to be in the future, and no later than when the pickup day is over in every time zone. Times are shown in the reader's own zone.
+- A cutoff has to be in the future. The plan's form refuses one whose day, on that farmer's own clock, is after the pickup day, even if it was saved earlier and they're editing something else. Times are shown in the reader's own zone.
 - A farmer can move a cutoff that hasn't passed, or close swaps early. A week that has closed can't be reopened.
 - While a week is open, a farmer can add vegetables, and change extras that nobody has taken. Extras count as taken before members' gifts do. They can delete it until someone swaps.
 - A vegetable is worth 1 to 99 points, and its amounts go up to 9,999. The standard box can't be empty.

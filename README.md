@@ -6,6 +6,10 @@ A web app for a weekly farm box, whose members trade what they won't eat through
 - **Members** are emailed when the box is posted. Until the cutoff they give and take, pick from the swaps that they can afford, and undo those that can still be reversed.
 - **Packers** see how many standard boxes to fill and what differs in each of the others. They tick boxes off together, or print the list.
 
+Everyone gets a member number with their first share, which is on their box and beside their name on the packing list.
+
+The plan's form refuses a cutoff after the pickup day, by the farmer's own clock. The server doesn't know their time zone, so its own limit is noon UTC on the day after pickup.
+
 ## Starting it
 
     ADMIN_EMAIL=you@example.com ADMIN_PASSWORD=choose-a-password stet run

@@ -1,6 +1,7 @@
 // The fields of a week's plan.
 import editing { Draft }
 import icons { Icon }
+import locale
 import text_search
 import unicode
 import widgets/combobox { Combobox }
@@ -16,9 +17,21 @@ pub view PlanFields(edit plan: Draft<Plan>, swapped: List<Offer>) {
   live worth =
     @plan.offers.sum(offer => (offer.points.value() else 0) * (offer.per_box.value() else 0))
 
+  // Only the page knows the farmer's time zone, so the server's limit is looser than this.
+  live is_cutoff_late = @plan.pickup.value() is some(pickup)
+    and @plan.cutoff.value() is some(cutoff)
+    and locale.local_date(cutoff) is some(day)
+    and day > pickup
+
   <div class="columns">
     <Field label="Pickup day" type="date" value={edit @plan.pickup} required/>
-    <Field label="Swaps close" type="datetime-local" value={edit @plan.cutoff} required/>
+    <Field
+      label="Swaps close"
+      type="datetime-local"
+      value={edit @plan.cutoff}
+      form-problem={if @is_cutoff_late { "Swaps have to close on or before the pickup day." }}
+      required
+    />
   </div>
   <label>
     "Note to members"
