@@ -20,8 +20,32 @@ pub fn add_to_old_data() {
 fn give_to_everyone(edit db: State) {
   claim is_everyone_numbered(db)
 
-  for member in db.shares.all().keys() { give(edit db, member) }
-  for week in db.weeks.all().values() {
-    for member in week.market.members { give(edit db, member) }
+  give_to_each(edit db, db.shares.all().keys())
+  weeks = db.weeks.all().values()
+  for done, week in weeks {
+    invariant every who: Text {
+      db.shares.row(who) is none or db.numbers.row(who) is not none
+    }
+
+    invariant every i in 0..done {
+      every who in weeks[i].market.members { db.numbers.row(who) is not none }
+    }
+
+    give_to_each(edit db, week.market.members.keys())
+  }
+}
+
+fn give_to_each(edit db: State, members: [Text]) {
+  claim every who: Text {
+    (db.numbers.row(who) is not none) == (members.has(who) or (old db).numbers.row(who) is not none)
+  }
+
+  for done, member in members {
+    invariant every who: Text {
+      (db.numbers.row(who) is not none)
+        == (members[..done].has(who) or (old db).numbers.row(who) is not none)
+    }
+
+    give(edit db, member)
   }
 }

@@ -26,7 +26,10 @@ pub spec fn ends_standard_boxes(before: State, after: State, now: Moment) -> Boo
 
 // Whether everyone who has a share, or a box in any week, has a member number.
 pub spec fn is_everyone_numbered(db: State) -> Bool {
-  are_shares_numbered = every who: Text { db.shares.row(who) is none or db.numbers.row(who) is not none }
+  are_shares_numbered = every who: Text {
+    db.shares.row(who) is none or db.numbers.row(who) is not none
+  }
+
   are_shares_numbered and every id: Text {
     if db.weeks.row(id) is some(week) {
       every who in week.market.members { db.numbers.row(who) is not none }

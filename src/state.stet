@@ -8,7 +8,7 @@ import server/store
 import ../share/produce { Move, max_swaps }
 import ./history_rules
 import ./roles { Role }
-import ./share_rules { are_numbers_distinct, has_box_for_each_share, is_everyone_numbered }
+import ./share_rules { are_numbers_distinct, ends_standard_boxes, has_box_for_each_share, is_everyone_numbered }
 import ./week { Week }
 import ./week_rules
 
@@ -189,7 +189,7 @@ pub State is saved_state.Stored {
         has_box_for_each_share(after, tx.now)
       }
 
-      proved require share_rules.ends_standard_boxes(before, after, tx.now)
+      proved require ends_standard_boxes(before, after, tx.now)
       proved require if is_everyone_numbered(before) { is_everyone_numbered(after) }
       proved require if are_numbers_distinct(before) { are_numbers_distinct(after) }
     }
