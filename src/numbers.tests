@@ -1,6 +1,7 @@
 import tasks
 import test_tabs { css }
 import server/scenarios { TestClient, checkpoint, kill, last_as_reply, start, wait }
+import ./account { signed_in }
 import ./main { play }
 import ./market { small_market }
 import ./people { id_of }
@@ -30,6 +31,18 @@ test "people are numbered as they first get a share, and no number is used again
     // These are Ann, Bo, Cy, Eve, the farmer and Pat.
     expect farmer.open_tab("/people").texts(css("td.member-number"))
       == ["#1", "#2", "#3", "#5", "", "#6"]
+  })
+}
+
+test "People lists equal names by number, whoever joined first" with scenarios, test_tabs {
+  play(() => {
+    farmer = signed_in("farmer")
+    for name in ["ann", "bo", "cy"] {
+      farmer.send(Server.people.invite("Sam Lee", "{name}@example.com", :packer))
+    }
+
+    for name in ["bo", "cy", "ann"] { set_share(farmer, name, true) }
+    expect farmer.open_tab("/people").texts(css("td.member-number")) == ["", "#1", "#2", "#3"]
   })
 }
 

@@ -20,7 +20,7 @@ view PeopleScreen() at "/people" in Shell {
     column("has_share", "Weekly box", filter: true),
     data_table.actions_column("Change"),
   ]
-  live table = data_table.table(@everyone, person => person.id, @columns, default_sort: "name")
+  live table = data_table.table(@everyone, person => person.id, @columns, default_sort: "name,number")
   var is_inviting = false
 
   <title>"People"</title>
