@@ -124,6 +124,7 @@ test "packers can tell three Sam Lees apart" with scenarios, test_tabs {
     take_name(signed_in("cy"), "Sam Lee")
 
     tab = farm.farmer.open_tab("/packing")
+    tab.set_printing(each(false, true))
     expect tab.texts(css(".names > *")) == ["#1 Sam Lee", "#3 Sam Lee"]
     expect tab.texts(css(".slip h3")) == ["#2 Sam Lee"]
   })
