@@ -27,34 +27,43 @@ These are proved for every route and job, including any that's added, and are ch
 - Nobody makes or undoes someone else's swaps.
 - A box only changes when a swap is added to its member's history or marked undone there, and then by just that swap's moves. A swap is never removed or rewritten, and is undone at most once.
 - Nobody makes more than 500 swaps from one box.
+- A member number is never changed or removed.
 - Only farmers change a week's terms, a share or someone else's name. Everyone decides about their own mail.
 - A vegetable that has been swapped stays in its week, with the same points, unit and standard amount.
 - A posted week never becomes a draft again, and doesn't change after its cutoff. Its members' names still can.
 - Only packers and farmers tick off boxes, after the cutoff. A tick is for a real box, and names whoever made it.
 
-They're about each change, so nothing compares the boxes and histories that an earlier release saved. A cutoff goes by the server's clock, so setting that back past one reopens its week.
+These are proved in the same way, but aren't checked on each save:
+- If everyone who has a share has a box in every open week, they still do afterwards.
+- If everyone who has a share or a box has a number, they still do afterwards, and no two people ever get the same one.
+- Nobody whose share ends is left just then with a standard box in an open week.
 
-### Swaps, plans and ticks
+They're all about each change, so nothing compares the boxes and histories that an earlier release saved. A cutoff goes by the server's clock, so setting that back past one reopens its week.
+
+### Swaps, plans, shares and ticks
 Proved:
 - In every week that's saved, no member has taken more points than they've given up, and no box or table has less than none of anything.
 - A swap leaves the farm's total of each vegetable as it was, and either makes all its moves or changes nothing.
 - A member's swap is accepted exactly when they have a box, the week is open, they're under that limit, the swap is well formed, its items are there at the terms that they saw, and they can pay. It's recorded as they asked for it.
 - An undo is accepted exactly when the week is open, the swap is theirs and still stands, all that it moved can go back, and they wouldn't then owe points. It puts back just what the swap moved. The market can always reverse a swap that it has just made.
 - The market refuses a farmer's vegetables only if they'd change a swapped one's terms or remove extras that have been taken. Otherwise it has just those vegetables, on the terms given, with everyone's boxes and swaps. If the table is left with less of one, it still has enough to refill every box that's short of it.
-- Posting a week gives a box to everyone who has a share. Taking a member's box out of a week removes nobody else's, and leaves one that's been swapped from.
+- Posting a week gives a box to everyone who has a share.
+- Starting a share gives its member a box in every open week, and changes nothing else in any week.
+- Ending a share removes its member's box from an open week exactly when that's standard. It changes no table, terms, closed week, history or number, and nobody else's box or share.
+- The step that numbers old data leaves out nobody who has a share or a box.
 - Ticking or unticking changes just that box's tick, and only removes someone else's if the page said that it was showing a tick in their name.
 
-Only tested: that a swap or an undo is saved once through races, crashes and lost replies; the checks on a plan, and that it's handed to the market and saved; that posting gives a box to nobody else; and that starting or ending a share reaches each open week. The store's rules would let a farmer's call add any box to an open week, or drop one that hasn't been swapped from.
+Only tested: that a swap or an undo is saved once through races, crashes and lost replies; the checks on a plan, and that it's handed to the market and saved; that posting gives a box to nobody else; which calls start or end a share, such as an invitation; that nobody is numbered before their first share; and that the server numbers old data as it starts. The store's rules would let a farmer's call add or drop a standard box in an open week, for someone who has a number but no share.
 
 ### What people are shown
 Proved:
 - A member who asks for a posted week in which they have a box gets it, and a packer gets any posted week's list.
-- The box, the table and the spare points that a member is sent are their own, and are what's saved.
+- The box, the number, the table and the spare points that a member is sent are their own, and are what's saved.
 - Each affordable swap that's worked out from those for an open week is accepted, if it's sent at that moment by a member who has swaps left. There's one for everything on the table that the member could pay for.
-- A packing list has each member's box once. The standard box plus its differences is that member's box, and it has no differences exactly when it's standard.
+- A packing list has each member's box once, with their number. The standard box plus its differences is that member's box, and it has no differences exactly when it's standard.
 - For each vegetable on that list, what goes into boxes is the sum of all the members' boxes, and that plus what's left over is the harvest.
 
-Only tested: which week those queries choose by themselves; that an affordable swap gives no more than it has to, and that none is shown at the limit; the tray's warnings; the history as it's shown, with its Undo buttons; the names and ticks on the packing list; the farmer's harvest list, which uses the proved totals but counts its own boxes; the mail; and all that the screens draw.
+Only tested: which week those queries choose by themselves; that an affordable swap gives no more than it has to, and that none is shown at the limit; the tray's warnings; the history as it's shown, with its Undo buttons; the names, ticks and order on the packing list; the numbers and boxes under People; the farmer's harvest list, which uses the proved totals but counts its own boxes; the mail; and all that the screens draw.
 
 ### Who can see what
 Proved:
@@ -63,9 +72,9 @@ Proved:
 - The market's reason for refusing a swap or an undo doesn't depend on who else gave, took or undid anything.
 - A swap's record can only be opened for its member, or by the store's rules.
 
-Only tested, by comparing all that outsiders are sent with and without a secret: that no other reply gives away an email address, who gave, took or undid something, a draft, or the table of a week in which they have no box. Nothing checks how long a reply takes.
+Only tested, by comparing all that outsiders are sent with and without a secret: that no other reply gives away an email address, another member's number, who gave, took or undid something, a draft, or the table of a week in which they have no box. Nothing checks how long a reply takes.
 
-src/whole_week.tests compares drawn weeks with a plain ledger, and test/big_farm.sh runs 200 members and 30 vegetables through the built server.
+src/whole_week.tests compares drawn weeks with a plain ledger, and src/roster.tests does the same for invitations, shares and numbers. test/big_farm.sh runs 200 members and 30 vegetables through the built server, and test/old_data.sh starts it on data from before there were numbers.
 
 ## Reading the code
 Start with src/market.stet and its two parts, which are the swapping itself. src/state.stet has what's saved and the rules for each change, and src/access.stet says who may see and do what. src/affordable.stet and src/privacy.stet are only proofs. The screens are in site/src/, and share/ is what both sides use. A week is one row, which each swap rewrites, so this suits a farm with hundreds of members and not tens of thousands.
@@ -76,6 +85,6 @@ The page uses Stet's look, data table, dialogs, toasts, tabs, menus and combobox
 For a hosting service, run `stet release --verify --target x86_64-linux-gnu` and then `stet deploy docker`, which adds a Dockerfile and out/backup. Ship everything in out/, and give it these settings. `stet doc DEPLOY BACKUPS` has the rest.
 - HOST=0.0.0.0 serves other machines, and PORT is 8080 by default. HOSTS lists the names that people call it by, separated by commas, such as notes.example.com or a router's nas.lan or nas.fritz.box. The server refuses any other, apart from an address or a local name such as localhost.
 - STET_BEHIND_PROXY=https says that a proxy in front of it handles TLS. With no proxy, as on a local network, set it to `none`. Passwords and cookies then travel unencrypted.
-- DATA is the folder that it saves in, which has to be on a disk that lasts. After the first start, set DATA_THERE=1, so that it won't start empty if that disk is missing. Back it up with `out/backup --from FOLDER --to NEW_FOLDER`, and never with cp.
+- DATA is the folder that it saves in, which has to be on a disk that lasts. After the first start, set DATA_THERE=1, so that it won't start empty if that disk is missing. Back it up with `out/backup --from FOLDER --to NEW_FOLDER`, and never with cp. A release from before member numbers won't start on data that has them.
 - ADMIN_EMAIL and ADMIN_PASSWORD add a farmer. Use an address that's yours, since its mail can reset the password. If no farmer can sign in, a new address adds another. Any farmer can demote or disable the others.
 - SMTP is the mail relay's HOST:PORT, and SMTP_LOGIN is user:password@HOST if it needs a login. MAIL_FROM is the sender's address, and SITE_URL is where a mail's links lead.
