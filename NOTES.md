@@ -3,15 +3,16 @@
 ## Open questions
 Each has the answer that the app gives today.
 
-- **Can a farmer remove a box that outlasted its share and has since become standard?** Yes, by starting the share and ending it again. Disabling the account also removes it, though there's no share left to end. The alternative is that disabling leaves it to be packed.
+- **Does losing a substitute count as points lost?** Yes. "Ignoring substitutes" is taken to mean that getting one doesn't make up for a loss. So a box that loses Kale, and then the Chard that replaced it, has lost the points of both.
+- **Is a tick refused if its box changed and then changed back,** as when a shortfall is recorded and taken back? No, since the box has just what the screen showed.
 
 ## Rules that always hold
 
 ### Who may see and do what
 - A **visitor** can only sign in or create an account.
-- A **member** sees the weeks in which they have a box: that box, the swap table, and their own points, swaps and member number. They never see another's number, or who else gave or took something.
+- A **member** sees the weeks in which they have a box: that box, the swap table, and their own points, swaps and member number. They never see another's number or box, or who else gave, took or went short of something.
 - A **packer** also sees each posted week's packing list, with names and member numbers, and ticks boxes off.
-- A **farmer** also plans and posts weeks, and gives out shares and roles. Only farmers see drafts and email addresses.
+- A **farmer** also plans and posts weeks, records shortfalls, and gives out shares and roles. Only farmers see drafts and email addresses.
 - Packers and farmers can have a share, and then swap like anyone else.
 
 ### Shares and numbers
@@ -26,7 +27,7 @@ Each has the answer that the app gives today.
 - A swap happens whole or fails whole.
 - A swap can't be undone once someone else has taken what's needed to reverse it.
 - A swap is undone at most once, and stays in its member's history.
-- A member's box is the standard one plus the swaps in their history that aren't undone. A swap's record is never rewritten, and one call makes or undoes at most one swap.
+- Until a shortfall changes it, a member's box is the standard one plus the swaps in their history that aren't undone. A swap's record is never rewritten, and one call makes or undoes at most one swap.
 - Nobody swaps from someone else's box, and a farmer never takes back a member's swap.
 - Every swap that's shown as affordable would be accepted right then.
 
@@ -35,8 +36,15 @@ Each has the answer that the app gives today.
 - Once a vegetable has been swapped, its points, its unit and its amount in the standard box are fixed.
 - Lowering the extras never takes members' gifts off the table.
 - A posted week never becomes a draft again.
-- After the cutoff, nothing in a posted week changes, so packers can trust their list. The names on it are people's current ones.
+- After the cutoff, only a shortfall changes a posted week. Its terms, swaps, histories and spare points stay as at the cutoff, and the rules about swaps hold of that record. The names on its list are people's current ones.
 - Only a packer or a farmer ticks off a box, and only after the cutoff. The tick names whoever made it.
+
+### Shortfalls
+- Only a farmer records a shortfall or takes one back, from a posted week's cutoff until noon UTC on the day after pickup.
+- For each vegetable, what's in the boxes plus what's left over is the planned harvest, less what's missing, plus what's picked as a substitute. No amount is negative.
+- A box's contents never change while it's ticked.
+- A shortfall with a substitute never leaves a box worth fewer points than it was.
+- A saved shortfall is never shared out again. Only a week's latest can be taken back, and everything is then as if it had never been recorded.
 
 ## Other rules
 - There's at most one box for each pickup day, and several weeks can be open at once.
@@ -57,12 +65,26 @@ Each has the answer that the app gives today.
 - An invitation that creates a member's account starts their share at once, even before they accept. Sending one again sets their name and role, and leaves the share as it is.
 - A new share adds a box to each open week. Ending a share, disabling the account or withdrawing its invitation removes each of those that's standard just then, even if its swaps were undone or cancel out. What was swapped stays fixed.
 - If the share starts again while the week is open, the box comes back with its history, which still counts towards the 500 swaps.
-- A box that differs from the standard outlasts its share, and its member can go on swapping unless they're disabled. It doesn't go by itself if it later becomes standard.
+- A box that differs from the standard outlasts its share, and its member can go on swapping unless they're disabled. It doesn't go by itself if it later becomes standard, but disabling the account then removes it, and so does starting the share and ending it again.
 - People shows the pickup days of the open weeks in which someone without a share still has a box.
 - A packer can take off someone else's tick, but only one that their screen was showing.
 - A packing list has each box's member number beside its name, and lists equal names by number.
-- A box whose swaps cancel out is packed as a standard one.
+- A tick is refused if the box's contents aren't what the packer's screen showed.
+- A box is packed as a standard one if its swaps and shortfalls cancel out. Boxes that were standard at the cutoff and now differ in the same way are one batch. Any other shows its net differences from the posted standard box.
+- The packing list begins with the week's shortfalls, on screen and in print, and its boxes and totals are what's really to be packed.
 - A member is first shown the next week that's open, and a packer the next to be picked up. Once a member picks something, their screen stays on that week, even if it closes.
-- A new plan starts as a copy of the latest, moved on by whole weeks and without its note.
+- A new plan starts as a copy of the latest, moved on by whole weeks and without its note, shortfalls or substitutes.
 - A plan that hasn't been saved stays on the farmer's device until they save or cancel it.
-- Posting a week emails those who have a share then, unless they've turned that off. Each mail has its member's number. Later changes send no mail.
+- Posting a week emails those who have a share then, unless they've turned that off. Each mail has its member's number. Later changes to its plan send no mail.
+- A shortfall is one vegetable, how many are missing (at least 1), and optionally a substitute. Each is applied to what the earlier ones left.
+- Missing items come out of the leftovers first, and then one at a time from unticked boxes that still have any. If those hold too few, the shortfall is refused, with how many they hold. Each item comes from:
+  1. the box that has lost the fewest points to shortfalls this week, whatever it got instead;
+  2. then one that had no more than the standard amount of the vegetable at the cutoff;
+  3. then the member whose last loss in an earlier week, by pickup day, is longest ago, with never first. A loss counts even if it had a substitute;
+  4. then the lowest member number.
+- A substitute is one of the week's vegetables, including earlier substitutes, or a new one. It can't be the missing vegetable, or one that has a shortfall that week. A new one can't have the name of one that the week has, with other terms or another spelling.
+- Each box gets the fewest of the substitute that cover the points that it lost to that shortfall, and pays no points. They come from the leftovers first, and the harvest list says how many more to pick.
+- A farmer sees each box that a shortfall would change before they save it. If those changes are different by then, the save is refused and they're shown afresh.
+- A shortfall can't be taken back while a box that it changed is ticked.
+- A member's final box shows what they'll really get, what was short in it, and what came instead.
+- Recording or taking back a shortfall emails just those whose boxes it changes, unless they've turned mail off or are disabled. Each mail describes the box as it is when the mail is sent.
