@@ -20,6 +20,13 @@ pub type Count = Int where 0 <= it <= max_count, "Choose a number from 0 to 9,99
 // many extras start on the table.
 pub data Offer { key name: Name, unit: Unit, points: Points, per_box: Count, extras: Count }
 
+// What one of a vegetable is, and what it's worth.
+pub data Item { key name: Name, unit: Unit, points: Points }
+
+pub fn Offer.item(self) -> Item { Item { name: @name, unit: @unit, points: @points } }
+
+pub type Missing = Int where it >= 1, "Enter how many are missing, which is at least 1."
+
 // Some of a vegetable on its way between a box and the table. `count` is positive if the member
 // takes it, and negative if they give it. The unit and the points are those that the member saw.
 pub data Move { key name: Name, unit: Unit, points: Points, count: MoveCount }

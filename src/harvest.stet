@@ -1,0 +1,64 @@
+// What a week really has. Its market stays as it was at the cutoff, and its shortfalls are laid
+// over that, so taking one back leaves no trace.
+part harvest_sharing
+
+import unicode
+import ../share/produce { Item, Missing, Offer }
+import ./crop { Crop }
+import ./market { Market }
+import ./rationing { Holder, ration }
+import ./shortfall { Shortfall }
+
+// The shortfalls are in the order that they were recorded.
+pub data Harvest { market: Market, shortfalls: List<Shortfall> }
+
+// One of the week's vegetables, as it was at the cutoff. There was none of a new substitute then.
+pub fn Harvest.crop(self, name: Str) -> Crop? {
+  if @market.crops.get(name) is some(crop) { return crop }
+  first = try @shortfalls.first_where(shortfall => shortfall.substitute?.name == name)
+  unplanned(try first.substitute)
+}
+
+fn unplanned(item: Item) -> Crop {
+  Crop(Offer { name: item.name, unit: item.unit, points: item.points, per_box: 0, extras: 0 })
+}
+
+pub fn Harvest.sorted_crops(self) -> List<Crop> {
+  claim @has_just(result)
+
+  var crops = copy @market.crops
+  for shortfall in @shortfalls {
+    if shortfall.substitute is some(item) and not crops.has(item.name) {
+      crops[item.name] = unplanned(item)
+    }
+  }
+
+  crops.values().sorted_by(crop => unicode.name_key(crop.offer.name))
+}
+
+// Whether these are all of its vegetables, once each, in any order.
+pub spec fn Harvest.has_just(self, listed: [Crop]) -> Bool {
+  are_its_own = every i, crop in listed {
+    identical(@crop(crop.offer.name), some(crop))
+      and every j in 0..i { listed[j].offer.name != crop.offer.name }
+  }
+
+  are_its_own and every name: Text {
+    @crop(name) is none or any crop in listed { crop.offer.name == name }
+  }
+}
+
+pub fn Harvest.in_box(self, name: Str, member: Str) -> Int {
+  at_cutoff = @market.crops.get(name)?.in_box(member) else 0
+  at_cutoff + @shortfalls.sum(shortfall => shortfall.change_in_box(name, member))
+}
+
+pub fn Harvest.left_over(self, name: Str) -> Int {
+  at_cutoff = @market.crops.get(name)?.on_table else 0
+  at_cutoff + @shortfalls.sum(shortfall => shortfall.change_on_table(name))
+}
+
+// Nothing is taken off for the substitutes that the box received.
+pub fn Harvest.points_lost(self, member: Str) -> Int {
+  @shortfalls.sum(shortfall => shortfall.lost_by(member) * shortfall.vegetable.points)
+}
