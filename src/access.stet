@@ -4,12 +4,18 @@ import calls
 import server/backend { Staff, User }
 import server/private_rows { Private }
 import ../share/produce { max_swaps }
+import ./harvest { Harvest }
 import ./roles { Role }
 import ./state { State, Swap }
-import ./week { Heading, Week }
+import ./week { Heading, Week, end_of_day }
 
 pub fn may_pack(user: User) -> Bool { user.role >= Role.packer.rank() }
 pub fn may_farm(user: User) -> Bool { user.role >= Role.farmer.rank() }
+
+// Whoever may have a week may have this too, and takes the same part of it.
+pub fn harvest_of(db: State, id: Str, take week: Week) -> Harvest {
+  Harvest { market: week.market, shortfalls: db.shortfalls.get(id) else [] }
+}
 
 // ## Members
 // A Week has everyone's boxes, so a member's query takes only their own part of it.
@@ -116,6 +122,19 @@ pub fn week_to_change(db: State, farmer: Staff, id: Str, now: Moment) -> Week {
   week = any_week(db, farmer, id)
   if week.stage(now) is :closed {
     fail calls.invalid("Swaps have closed, so this week can't be changed.")
+  }
+
+  week
+}
+
+pub fn week_to_share_out(db: State, farmer: Staff, id: Str, now: Moment) -> Week {
+  week = any_week(db, farmer, id)
+  if week.stage(now) is not :closed {
+    fail calls.invalid("A shortfall can only be recorded once a posted week's swaps have closed.")
+  }
+
+  if now >= end_of_day(week.pickup) {
+    fail calls.invalid("That week's pickup is over, so its boxes can't be changed.")
   }
 
   week

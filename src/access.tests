@@ -138,7 +138,8 @@ test "someone who has no box can't tell what's on the table" with scenarios {
   })
 }
 
-const only_for_farmers = "/_calls/people/* /_calls/planning/* /_calls/overview/* /_calls/shares/*"
+const only_for_farmers =
+  "/_calls/people/* /_calls/planning/* /_calls/overview/* /_calls/shares/* /_calls/shortfalls/*"
 
 // This is called for each of two users, on one server.
 fn set_up_users(name: Str) -> Customer {

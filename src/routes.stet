@@ -11,6 +11,7 @@ import ./people
 import ./planning
 import ./reset
 import ./shares
+import ./shortfalls
 import ./state { database }
 import ./swaps
 
@@ -31,6 +32,7 @@ pub fn add(edit router: backend.Router) {
   planning.add_routes(edit router)
   reset.add_routes(edit router)
   shares.add_routes(edit router)
+  shortfalls.add_routes(edit router)
   swaps.add_routes(edit router)
   backend.add_sign_out(edit router, database)
   router.background(() => account_mail.send_codes(database))

@@ -8,7 +8,11 @@ import server/store
 import ../share/produce { Move, max_swaps }
 import ./history_rules
 import ./roles { Role }
-import ./share_rules { are_numbers_distinct, ends_standard_boxes, has_box_for_each_share, is_everyone_numbered }
+import ./share_rules {
+  are_numbers_distinct, ends_standard_boxes, has_box_for_each_share, is_everyone_numbered,
+}
+import ./shortfall { Shortfall }
+import ./shortfall_rules
 import ./week { Week }
 import ./week_rules
 
@@ -43,6 +47,9 @@ pub type State {
 
   // Member numbers, by user id. One outlasts its share and its account, so it's never used again.
   pub numbers: store.Table<Text, Int> = store.Table(),
+
+  // By week, in the order that they were recorded. The week's own row stays as at its cutoff.
+  pub shortfalls: store.Table<Text, List<Shortfall>> = store.Table(),
 }
 
 pub State is store.Tables
@@ -65,7 +72,7 @@ pub State is saved_state.Stored {
 
   // This runs after every change. If a rule is broken, nothing is saved.
   fn rules(before: State, after: State, edit tx: saved_state.Tx) {
-    State { names, shares, weeks, swaps, packed, unsubscribed, numbers } = after
+    State { names, shares, weeks, swaps, packed, unsubscribed, numbers, shortfalls } = after
     is_farmer = tx.role >= Role.farmer.rank()
 
     only_own_name = names.all_changes(before.names, (id, _, _) => id == tx.user_id)
@@ -178,6 +185,30 @@ pub State is saved_state.Stored {
 
     kept_packer = tx.keeps_rule("a tick is for a real box, and names whoever made it", own_tick)
     proved require kept_packer
+
+    in_hours = shortfalls.all_changes(before.shortfalls, (id, _, _) => {
+      is_farmer and shortfall_rules.is_in_hours(before.weeks.get(id), tx.now)
+    })
+
+    kept_hours =
+      tx.keeps_rule("only a farmer changes shortfalls, and only in their hours", in_hours)
+    proved require kept_hours
+
+    only_latest = shortfalls.all_changes(before.shortfalls, (_, was, listed) => {
+      shortfall_rules.differ_by_latest(was else [], listed else [])
+    })
+
+    kept_order = tx.keeps_rule("only a week's latest shortfall comes or goes", only_latest)
+    proved require kept_order
+
+    spares_ticked = shortfalls.all_changes(before.shortfalls, (id, was, listed) => {
+      shortfall_rules.changes_only(was else [], listed else [], member => {
+        not before.packed.has((id, member)) and not packed.has((id, member))
+      })
+    })
+
+    kept_packed = tx.keeps_rule("a box's contents never change while it's ticked", spares_ticked)
+    proved require kept_packed
 
     own_choice = unsubscribed.all_changes(before.unsubscribed, (id, _, _) => id == tx.user_id)
     kept_choice = tx.keeps_rule("everyone decides about their own mail", own_choice)

@@ -1,6 +1,7 @@
 // These tests break each rule in `State.rules` on purpose. The mutations never do, so nothing else
 // would notice if a rule were weakened or removed.
 import ../share/produce { Offer }
+import ./harvest { Harvest, short }
 import ./market { Market, giving, kale, onions, small_market, taking, tomatoes }
 
 const cutoff = Moment.epoch() + 1h
@@ -257,4 +258,52 @@ test "a tick is for a real box, and names whoever made it" {
 test "everyone decides about their own mail" {
   expect is_allowed("ann", :member, db => db.unsubscribed.put("ann", cutoff))
   expect not is_allowed("bo", :farmer, db => db.unsubscribed.put("ann", cutoff))
+}
+
+// Records that one bunch of kale is missing from this member's box, after the table's have gone.
+fn go_short(edit db: State, member: Str) {
+  var recorded = db.shortfalls.get("w") else []
+  harvest = Harvest { market: (db.weeks.get("w") else never).market, shortfalls: recorded }
+  report = short(harvest.left_over("Kale") + 1, "Kale")
+  recorded.push(harvest.share_out(member, report, [member]) catch _ { never })
+  db.shortfalls.put("w", recorded)
+}
+
+test "only a farmer changes shortfalls, and only in their hours" {
+  noon = Moment.epoch() + 36h
+  (role, now) = (each(Role.packer, Role.farmer), each(last_moment, cutoff, noon - 1ms, noon))
+  expect broken_rule("cy", role, now: now, db => go_short(edit db, "ann"))
+    == if role is :farmer and cutoff <= now < noon {
+      none
+    } else {
+      some("only a farmer changes shortfalls, and only in their hours")
+    }
+}
+
+test "only a week's latest shortfall comes or goes" {
+  var before = sample_state()
+  for member in ["ann", "bo"] { go_short(edit before, member) }
+  saved = before.shortfalls.get("w") else never
+  (first, second) = (saved[0], saved[1])
+  after: List<Shortfall> = each([first], [second], [second, first], [], [first, first, second])
+  expect broken_rule(
+    "cy",
+    :farmer,
+    now: cutoff,
+    before: before,
+    db => db.shortfalls.put("w", after),
+  ) == if after == [first] { none } else { some("only a week's latest shortfall comes or goes") }
+}
+
+test "a box's contents never change while it's ticked" {
+  (ticked, is_taking_back) = (each("ann", "bo"), each(false, true))
+  var before = sample_state()
+  if is_taking_back { go_short(edit before, "ann") }
+  before.packed.put(("w", ticked), "pat")
+  broken = broken_rule("cy", :farmer, now: cutoff, before: before, db => {
+    if is_taking_back { db.shortfalls.remove("w") } else { go_short(edit db, "ann") }
+  })
+
+  expect broken
+    == if ticked == "bo" { none } else { some("a box's contents never change while it's ticked") }
 }

@@ -1,0 +1,151 @@
+import server/scenarios { TestClient, wait }
+import ./account { signed_in, take_name }
+import ./harvest { chard, corn, kale, leek, short }
+import ./main { play }
+import ./market { giving, taking }
+import ./packing
+import ./people { id_of, invited }
+import ./planning { Plan, march, post_week, small_plan }
+import ./swaps { Farm }
+
+pub fn kale_plan(day: Int) -> Plan {
+  Plan { ..small_plan(), pickup: march(day), offers: [kale, leek, corn] }
+}
+
+// Ann, Bo, Cy and Di are members 1 to 4, with boxes for March 4. Ann has 3 Kale and 3 Corn, and Bo
+// has 1 Kale, 2 Leek and 4 Corn. Swaps close within the hour.
+pub fn open_kale_farm() -> Farm {
+  farmer = signed_in("farmer")
+  members = ["Ann", "Bo", "Cy", "Di"].map(name => invited(name).0)
+  farm = Farm { farmer, ann: members[0], bo: members[1], week: post_week(farmer, kale_plan(4)) }
+  _ = farm.swap(farm.ann, [giving(1, leek), giving(1, corn), taking(1, kale)])
+  _ = farm.swap(farm.bo, [giving(1, kale), taking(1, leek)])
+  farm
+}
+
+pub fn kale_farm() -> Farm {
+  farm = open_kale_farm()
+  wait(1h)
+  farm
+}
+
+// Saves a shortfall as the page would, and says what it did to each box, as in "Bo -1 +2".
+pub fn record_in(farm: Farm, report: Report) -> List<Text> {
+  shown = farm.farmer.send(Server.shortfalls.preview(farm.week, report))
+  _ = farm.farmer.send(Server.shortfalls.record(farm.week, report, shown))
+  described(shown)
+}
+
+fn described(changes: [BoxChange]) -> List<Text> {
+  changes.map(it => "{it.name} -{it.lost}" + if it.received > 0 { " +{it.received}" } else { "" })
+}
+
+pub fn set_tick(farm: Farm, name: Str, is_packed: Bool) {
+  farm.farmer.send(Server.packing.set_packed(id_of(farm.farmer, name), farm.week, is_packed, none))
+}
+
+test "the leftovers go first, and a box that took more goes last" with scenarios {
+  play(() => {
+    farm = kale_farm()
+    expect record_in(farm, short(1, "Kale")).is_empty()
+    expect record_in(farm, short(2, "Kale")) == ["Bo -1", "Cy -1"]
+  })
+}
+
+test "points lost count across vegetables, whatever came instead" with scenarios {
+  play(() => {
+    farm = kale_farm()
+    expect record_in(farm, short(5, "Leek", instead: kale.item()))
+      == ["Bo -1 +1", "Cy -1 +1", "Di -1 +1"]
+    for offer in [leek, corn] {
+      expect record_in(farm, short(4, "Corn", instead: offer.item())) fails e
+        and e.message == "{offer.name} is short this week, so it can't be a substitute."
+    }
+
+    expect record_in(farm, short(4, "Corn")) == ["Ann -3"]
+  })
+}
+
+test "all of a vegetable can be missing, and then some of its substitute" with scenarios {
+  play(() => {
+    farm = kale_farm()
+    expect record_in(farm, short(10, "Kale")) fails e
+      and e.message == "The leftovers and unticked boxes hold only 9 × Kale."
+    expect record_in(farm, short(9, "Kale", instead: chard))
+      == ["Ann -3 +5", "Bo -1 +2", "Cy -2 +3", "Di -2 +3"]
+    expect record_in(farm, short(1, "Chard")) == ["Bo -1"]
+    expect farm.farmer.send(Server.planning.latest())?.offers == [corn, kale, leek]
+  })
+}
+
+test "a ticked box doesn't go short" with scenarios {
+  play(() => {
+    farm = kale_farm()
+    for name in ["Cy", "Di"] { set_tick(farm, name, true) }
+    expect record_in(farm, short(6, "Kale")) fails e and e.message.contains("only 5 × Kale")
+    expect record_in(farm, short(4, "Kale")) == ["Ann -2", "Bo -1"]
+  })
+}
+
+test "a save is refused if the boxes that it would change aren't as shown" with scenarios {
+  play(() => {
+    (farm, report) = (kale_farm(), short(3, "Kale"))
+    preview = Server.shortfalls.preview(farm.week, report)
+    stale = farm.farmer.send(preview)
+    expect described(stale) == ["Bo -1", "Cy -1"]
+    set_tick(farm, "Cy", true)
+    expect farm.farmer.send(Server.shortfalls.record(farm.week, report, stale)) fails e
+      and e.message.contains("Nothing was saved")
+
+    fresh = farm.farmer.send(preview)
+    expect described(fresh) == ["Bo -1", "Di -1"]
+    take_name(farm.bo, "Boris")
+    _ = farm.farmer.send(Server.shortfalls.record(farm.week, report, fresh))
+  })
+}
+
+test "whoever last went short longest ago goes first, by pickup day" with scenarios {
+  play(() => {
+    first = open_kale_farm()
+
+    // The third week is planned before the second.
+    third = Farm { ..first, week: post_week(first.farmer, kale_plan(18)) }
+    second = Farm { ..first, week: post_week(first.farmer, kale_plan(11)) }
+    wait(1h)
+    expect record_in(first, short(3, "Kale")) == ["Bo -1", "Cy -1"]
+    expect record_in(second, short(4, "Kale")) == ["Ann -1", "Bo -1", "Di -1"]
+    expect record_in(third, short(3, "Kale")) == ["Ann -1", "Cy -1"]
+
+    // Losses in later weeks don't count, or Di would go before Ann.
+    expect record_in(first, short(2, "Corn")) == ["Ann -1"]
+  })
+}
+
+test "only a farmer records a shortfall, from the cutoff until noon after pickup" with scenarios {
+  play(() => {
+    (farm, (pat, _), report) = (open_kale_farm(), invited("pat", :packer), short(1, "Corn"))
+    draft = farm.farmer.send(Server.planning.create(kale_plan(11)))
+    saving = Server.shortfalls.record(farm.week, report, [])
+    expect farm.farmer.send(saving) fails e and e.message.contains("swaps have closed")
+    wait(1h)
+    expect farm.farmer.send(Server.shortfalls.record(draft, report, [])) fails e
+      and e.message.contains("swaps have closed")
+    for person in [farm.ann, pat] {
+      expect person.send(saving) fails e and e.kind is :forbidden
+      expect person.send(Server.shortfalls.preview(farm.week, report)) fails e
+        and e.kind is :forbidden
+    }
+
+    for (count, status) in [(0, 400), (-1, 400), (1, 200)] {
+      body = `{"week_id": "` + farm.week + `", "shown": [], "report": {"vegetable": "Corn", `
+      expect farm.farmer.post("/_calls/shortfalls/record", body + "\"missing\": {count}}}").status()
+        == status
+    }
+
+    noon = march(5).start_of_day() + 12h
+    wait(noon - 1s - Clock.now())
+    expect record_in(farm, short(1, "Leek")).is_empty()
+    wait(noon - Clock.now())
+    expect record_in(farm, short(1, "Leek")) fails e and e.message.contains("pickup is over")
+  })
+}
