@@ -121,7 +121,7 @@ test "only a farmer can tell that there's a draft, or what's in it" with scenari
 
     draft = reply.text_at("")
     expect farm.ann.post_call(Server.swaps.make(draft, [giving(1, kale)])).status() == 404
-    expect pat.post_call(Server.packing.set_packed(pat_id, draft, true, none)).status() == 404
+    expect pat.post_call(Server.packing.set_packed(pat_id, draft, true, none, [])).status() == 404
   })
 }
 

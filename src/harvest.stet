@@ -53,6 +53,12 @@ pub fn Harvest.in_box(self, name: Str, member: Str) -> Int {
   at_cutoff + @shortfalls.sum(shortfall => shortfall.change_in_box(name, member))
 }
 
+// How many more of one of its vegetables a member has than the standard box, or how many fewer.
+pub fn Harvest.change_for(self, crop: Crop, member: Str) -> Int {
+  crop.change_for(member)
+    + @shortfalls.sum(shortfall => shortfall.change_in_box(crop.offer.name, member))
+}
+
 pub fn Harvest.left_over(self, name: Str) -> Int {
   at_cutoff = @market.crops.get(name)?.on_table else 0
   at_cutoff + @shortfalls.sum(shortfall => shortfall.change_on_table(name))

@@ -52,7 +52,7 @@ export query one(farmer: Staff, db: State, now: Now, id: Text) -> Overview {
     boxes,
     changed_boxes: changed_box_count(week),
     has_swaps: week.market.has_swaps(),
-    tallies: tallies(week.market, boxes),
+    tallies: tallies(access.harvest_of(db, id, week), boxes),
   }
 }
 

@@ -5,9 +5,10 @@ import server/backend { Now, Tx, User }
 import ./access
 import ./account
 import ./crop { Crop }
-import ./market { Market }
+import ./harvest { Harvest }
 import ./numbers { number_of }
 import ./roles { Role }
+import ./shortfall_rules { saved_harvest }
 import ./state { State }
 import ./tally { Tally, are_tallies_of, tallies }
 import ./week { Heading, next_pickup }
@@ -20,6 +21,7 @@ pub data PackingBox {
   number: Int,
   name: Text,
   differences: List<Difference>,
+  was_standard: Bool,  // at the cutoff
   packed_by: Text?,
 }
 
@@ -36,9 +38,13 @@ export query list(user: User, db: State, now: Now, week_id: Text?) -> PackingLis
     db.weeks.row(packing.week.id) is some(saved)
       and (week_id is none or week_id == packing.week.id)
       and saved.is_posted
-      and are_boxes_of(packing.boxes, saved.market)
+      and are_boxes_of(packing.boxes, saved_harvest(db, packing.week.id, saved))
       and packing.boxes.all(box => db.numbers.row(box.member) == box.number)
-      and are_tallies_of(packing.tallies, saved.market, saved.market.members.size)
+      and are_tallies_of(
+        packing.tallies,
+        saved_harvest(db, packing.week.id, saved),
+        saved.market.members.size,
+      )
   }
 
   // A packer who asks for a posted week gets its list.
@@ -48,23 +54,26 @@ export query list(user: User, db: State, now: Now, week_id: Text?) -> PackingLis
 
   id = week_id else try next_pickup(access.weeks_to_pack(db, user, now), now)
   week = access.week_to_pack(db, user.role, id)
+  heading = week.heading(id, now)
+  harvest = access.harvest_of(db, id, week)
   PackingList {
-    week: week.heading(id, now),
-    boxes: boxes_to_pack(db, id, week.market),
-    tallies: tallies(week.market, week.market.members.size),
+    week: heading,
+    boxes: boxes_to_pack(db, id, harvest),
+    tallies: tallies(harvest, harvest.market.members.size),
   }
 }
 
-fn boxes_to_pack(db: State, week_id: Str, market: Market) -> List<PackingBox> {
-  claim are_boxes_of(result, market)
+fn boxes_to_pack(db: State, week_id: Str, harvest: Harvest) -> List<PackingBox> {
+  claim are_boxes_of(result, harvest)
   claim every box in result { db.numbers.row(box.member) == box.number }
 
-  crops = market.sorted_crops()
-  var boxes = market.members.keys().map(member => PackingBox {
+  crops = harvest.sorted_crops()
+  var boxes = harvest.market.members.keys().map(member => PackingBox {
     member,
     number: number_of(db, member),
     name: account.name_of(db, member),
-    differences: differences(crops, member),
+    differences: differences(harvest, crops, member),
+    was_standard: harvest.market.is_standard(member),
     packed_by: db.packed.get((week_id, member)).map(packer => account.name_of(db, packer)),
   })
 
@@ -75,42 +84,47 @@ fn boxes_to_pack(db: State, week_id: Str, market: Market) -> List<PackingBox> {
 }
 
 // Whether each member has one box, nobody else has any, and each box's differences are right.
-spec fn are_boxes_of(boxes: [PackingBox], market: Market) -> Bool {
-  is_permutation(boxes.map(box => box.member), market.members.keys())
-    and every box in boxes { are_differences_of(box.differences, market, box.member) }
+spec fn are_boxes_of(boxes: [PackingBox], harvest: Harvest) -> Bool {
+  is_permutation(boxes.map(box => box.member), harvest.market.members.keys())
+    and every box in boxes {
+      swapped = any _, crop in harvest.market.crops { (crop.changes.get(box.member) else 0) != 0 }
+      box.was_standard != swapped and are_differences_of(box.differences, harvest, box.member)
+    }
 }
 
 // Whether the standard box plus these lines is the member's box. No line is for a change of 0, so
 // a box is counted as standard exactly when it is.
-spec fn are_differences_of(lines: [Difference], market: Market, member: Str) -> Bool {
+spec fn are_differences_of(lines: [Difference], harvest: Harvest, member: Str) -> Bool {
   are_right = every i, line in lines {
-    market.crops.get(line.name) is some(crop)
+    harvest.crop(line.name) is some(crop)
       and line.unit == crop.offer.unit
       and line.change != 0
-      and crop.changes.get(member) == line.change
+      and line.in_box == harvest.in_box(line.name, member)
       and line.in_box == crop.offer.per_box + line.change
       and every j in 0..i { lines[j].name != line.name }
   }
 
-  are_right and every name, crop in market.crops {
-    (crop.changes.get(member) else 0) == 0 or any line in lines { line.name == name }
+  are_right and every name: Text {
+    if harvest.crop(name) is some(crop) and harvest.in_box(name, member) != crop.offer.per_box {
+      any line in lines { line.name == name }
+    }
   }
 }
 
-fn differences(crops: [Crop], member: Str) -> List<Difference> {
-  claim every market: Market {
-    if market.has_just(crops) { are_differences_of(result, market, member) }
-  }
+fn differences(harvest: Harvest, crops: [Crop], member: Str) -> List<Difference> {
+  proved require harvest.has_just(crops)
+  claim are_differences_of(result, harvest, member)
 
-  crops.filter(crop => crop.change_for(member) != 0).map(crop => Difference {
+  crops.filter(crop => harvest.change_for(crop, member) != 0).map(crop => Difference {
     name: crop.offer.name,
     unit: crop.offer.unit,
-    change: crop.change_for(member),
-    in_box: crop.in_box(member),
+    change: harvest.change_for(crop, member),
+    in_box: crop.offer.per_box + harvest.change_for(crop, member),
   })
 }
 
-// `shown_packer` is the box's `packed_by`, as the caller's screen had it.
+// `shown_packer` and `shown` are the box's `packed_by` and `differences`, as the caller's screen
+// had them.
 export mutation set_packed(
   edit db: State,
   edit tx: Tx,
@@ -118,6 +132,7 @@ export mutation set_packed(
   week_id: Text,
   is_packed: Bool,
   shown_packer: Text?,
+  shown: List<Difference>,
 ) {
   // It sets just this box's tick, and someone else's only goes if the caller had seen it.
   claim if succeeds {
@@ -127,6 +142,12 @@ export mutation set_packed(
 
   claim if succeeds and (old db).packed.row((week_id, member)) is some(earlier) {
     earlier == tx.user_id or shown_packer == account.name_of(db, earlier)
+  }
+
+  // A box is only ticked if it has just what the caller had seen.
+  claim if succeeds and is_packed {
+    db.weeks.row(week_id) is some(saved)
+      and are_differences_of(shown, saved_harvest(db, week_id, saved), member)
   }
 
   week = access.week_to_pack(db, tx.role, week_id)
@@ -144,5 +165,13 @@ export mutation set_packed(
     }
   }
 
-  if is_packed { db.packed.put(key, tx.user_id) } else { db.packed.remove(key) }
+  if not is_packed { return db.packed.remove(key) }
+  harvest = access.harvest_of(db, week_id, week)
+  if differences(harvest, harvest.sorted_crops(), member) != shown {
+    fail calls.invalid(
+      "Box #{number_of(db, member)} has changed, so check it against the list again."
+    )
+  }
+
+  db.packed.put(key, tx.user_id)
 }

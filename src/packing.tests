@@ -1,12 +1,14 @@
 import test_tabs { css }
 import server/scenarios { becomes_true, kill, start, wait }
 import ./account { signed_in, take_name }
+import ./harvest { short }
 import ./main { play }
 import ./market { giving, kale, onions, taking, tomatoes }
 import ./overview { table_rows }
 import ./people { id_of, invited }
 import ./planning { Plan, march, post_week, small_plan }
 import ./shares { leek_farm, one_kale, one_leek, set_share }
+import ./shortfalls { kale_farm, packing_list, record_in }
 import ./swaps { small_farm }
 
 test "a packer sees how many boxes are standard, and what differs in the rest"
@@ -64,7 +66,9 @@ test "a late untick doesn't erase a tick that its packer never saw" with scenari
     shed = pat.open_tab("/packing")
     shed.set_network(:late_request(1s))
     for _ in 0..2 { shed.click("#1 ann") }
-    farm.farmer.send(Server.packing.set_packed(id_of(farm.farmer, "ann"), farm.week, true, none))
+    farm.farmer.send(
+      Server.packing.set_packed(id_of(farm.farmer, "ann"), farm.week, true, none, [])
+    )
     wait(10s)
     expect pat.send(Server.packing.list(none))?.boxes[0].packed_by == "Farmer"
 
@@ -78,11 +82,11 @@ test "a late untick doesn't erase a tick that its packer never saw" with scenari
 test "a tick is refused if it's early, by a member, for no box or a second time" with scenarios {
   play(() => {
     (farm, (pat, pat_id)) = (small_farm(), invited("pat", :packer))
-    tick = Server.packing.set_packed(id_of(farm.farmer, "ann"), farm.week, true, none)
+    tick = Server.packing.set_packed(id_of(farm.farmer, "ann"), farm.week, true, none, [])
     expect pat.send(tick) fails e and e.message.contains("Swaps are still open")
     wait(1h)
     expect farm.ann.send(tick) fails e and e.kind is :forbidden
-    expect pat.send(Server.packing.set_packed(pat_id, farm.week, true, none)) fails e
+    expect pat.send(Server.packing.set_packed(pat_id, farm.week, true, none, [])) fails e
       and e.kind is :not_found
     pat.send(tick)
     expect farm.farmer.send(tick) fails e and e.message == "pat has already packed that box."
@@ -137,5 +141,25 @@ test "equal names are listed by number, whichever box was added first" with scen
     for has_share in [false, true] { set_share(farm.farmer, "ann", has_share) }
     list = farm.farmer.send(Server.packing.list(none)) else never
     expect list.boxes.map(box => box.number) == [2, 1, 3]
+  })
+}
+
+test "a tick is refused if the box has changed since the screen showed it"
+    with scenarios, test_tabs {
+  play(() => {
+    (farm, (pat, _)) = (kale_farm(), invited("pat", :packer))
+    shed = pat.open_tab("/packing")
+    shed.set_network(:late_request(5s))
+    for label in ["#4 Di", "#1 Ann"] { shed.click(label) }
+    expect record_in(farm, short(4, "Kale")) == ["Bo -1", "Cy -1", "Di -1"]
+    wait(10s)
+    shed.set_network(:ok)
+    expect shed.screen().contains("Box #4 has changed") and not shed.is_checked("#4 Di")
+    expect packing_list(farm).boxes.map(box => box.packed_by is not none)
+      == [true, false, false, false]
+
+    // Now that Pat can see it, they can tick it.
+    shed.click("#4 Di")
+    expect packing_list(farm).boxes[3].packed_by == "pat"
   })
 }

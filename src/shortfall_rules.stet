@@ -1,7 +1,13 @@
 // What `State.rules` asks about a week's shortfalls. Like week_rules.stet, these read the fields
 // themselves.
+import ./harvest { Harvest }
 import ./shortfall { Shortfall }
+import ./state { State }
 import ./week { Week }
+
+pub spec fn saved_harvest(db: State, id: Str, week: Week) -> Harvest {
+  Harvest { market: week.market, shortfalls: db.shortfalls.row(id) else [] }
+}
 
 // From a posted week's cutoff until noon UTC on the day after its pickup.
 pub fn is_in_hours(saved: Week?, now: Moment) -> Bool {

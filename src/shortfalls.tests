@@ -1,10 +1,12 @@
-import server/scenarios { TestClient, wait }
+import server/scenarios { kill, start, wait }
 import ./account { signed_in, take_name }
+import ./boxes
 import ./harvest { chard, corn, kale, leek, short }
 import ./main { play }
 import ./market { giving, taking }
-import ./packing
-import ./people { id_of, invited }
+import ./overview
+import ./packing { PackingList }
+import ./people { invited }
 import ./planning { Plan, march, post_week, small_plan }
 import ./swaps { Farm }
 
@@ -41,7 +43,21 @@ fn described(changes: [BoxChange]) -> List<Text> {
 }
 
 pub fn set_tick(farm: Farm, name: Str, is_packed: Bool) {
-  farm.farmer.send(Server.packing.set_packed(id_of(farm.farmer, name), farm.week, is_packed, none))
+  box = packing_list(farm).boxes.first_where(it => it.name == name) else panic("no box")
+  farm.farmer.send(
+    Server.packing.set_packed(box.member, farm.week, is_packed, box.packed_by, box.differences)
+  )
+}
+
+pub fn packing_list(farm: Farm) -> PackingList {
+  farm.farmer.send(Server.packing.list(farm.week)) else panic("no list")
+}
+
+// Each box's differences from the standard one, as in "Bo: -2 Kale, 1 Leek".
+pub fn slips(farm: Farm) -> List<Text> {
+  packing_list(farm).boxes.map(box => {
+    "{box.name}: " + box.differences.map(line => "{line.change} {line.name}").join(", ")
+  })
 }
 
 test "the leftovers go first, and a box that took more goes last" with scenarios {
@@ -49,6 +65,15 @@ test "the leftovers go first, and a box that took more goes last" with scenarios
     farm = kale_farm()
     expect record_in(farm, short(1, "Kale")).is_empty()
     expect record_in(farm, short(2, "Kale")) == ["Bo -1", "Cy -1"]
+    kill()
+    start([])
+    expect slips(farm)
+      == ["Ann: -1 Corn, 1 Kale, -1 Leek", "Bo: -2 Kale, 1 Leek", "Cy: -1 Kale", "Di: "]
+    expect packing_list(farm).tallies.map(it => (it.in_boxes, it.on_table))
+      == [(15, 1), (6, 0), (4, 2)]
+    bo = farm.bo.send(Server.boxes.mine(farm.week)) else never
+    expect bo.spare_points == 1
+      and bo.swaps.map(swap => swap.moves) == [[giving(1, kale), taking(1, leek)]]
   })
 }
 
@@ -57,6 +82,9 @@ test "points lost count across vegetables, whatever came instead" with scenarios
     farm = kale_farm()
     expect record_in(farm, short(5, "Leek", instead: kale.item()))
       == ["Bo -1 +1", "Cy -1 +1", "Di -1 +1"]
+    expect slips(farm)[1..] == ["Bo: ", "Cy: 1 Kale, -1 Leek", "Di: 1 Kale, -1 Leek"]
+    expect farm.farmer.send(Server.overview.one(farm.week)).tallies.map(it => it.picked)
+      == [0, 2, 0]
     for offer in [leek, corn] {
       expect record_in(farm, short(4, "Corn", instead: offer.item())) fails e
         and e.message == "{offer.name} is short this week, so it can't be a substitute."
@@ -84,6 +112,9 @@ test "a ticked box doesn't go short" with scenarios {
     for name in ["Cy", "Di"] { set_tick(farm, name, true) }
     expect record_in(farm, short(6, "Kale")) fails e and e.message.contains("only 5 × Kale")
     expect record_in(farm, short(4, "Kale")) == ["Ann -2", "Bo -1"]
+    shared = slips(farm)
+    set_tick(farm, "Cy", false)
+    expect slips(farm) == shared
   })
 }
 

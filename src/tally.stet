@@ -1,15 +1,19 @@
 // A week's totals for each vegetable, for farmers and packers.
 import fields
 import ./crop { Crop }
-import ./market { Market }
+import ./harvest { Harvest }
 
-// `given` adds up what boxes have less of than the standard, and `taken` what they have more of.
+// `given` adds up what swaps left boxes with less of than the standard, and `taken` what they left
+// them with more of. `harvest`, `in_boxes` and `on_table` are what the shortfalls have left.
 pub data Tally {
   key name: Text,
   unit: Text,
   points: Int,
   per_box: Int,
   extras: Int,
+  planned: Int,
+  missing: Int,
+  picked: Int,
   harvest: Int,
   given: Int,
   taken: Int,
@@ -19,61 +23,80 @@ pub data Tally {
 
 pub Tally is fields.Fields
 
-pub fn tallies(market: Market, boxes: Int) -> List<Tally> {
-  claim are_tallies_of(result, market, boxes)
+pub fn tallies(harvest: Harvest, boxes: Int) -> List<Tally> {
+  claim are_tallies_of(result, harvest, boxes)
 
-  market.sorted_crops().map(crop => {
-    (offer, changes) = (crop.offer, crop.changes.values())
-    Tally {
-      name: offer.name,
-      unit: offer.unit,
-      points: offer.points,
-      per_box: offer.per_box,
-      extras: offer.extras,
-      harvest: boxes * offer.per_box + offer.extras,
-      given: crop.given(),
-      taken: crop.taken(),
-      in_boxes: boxes * offer.per_box + changes.sum(),
-      on_table: crop.on_table,
-    }
-  })
+  harvest.sorted_crops().map(crop => tally_of(crop, harvest, boxes))
+}
+
+fn tally_of(crop: Crop, harvest: Harvest, boxes: Int) -> Tally {
+  (offer, shortfalls) = (crop.offer, harvest.shortfalls)
+  planned = boxes * offer.per_box + offer.extras
+  missing = shortfalls.sum(shortfall => shortfall.missing_of(offer.name))
+  picked = shortfalls.sum(shortfall => shortfall.picked_of(offer.name))
+  at_cutoff = boxes * offer.per_box + crop.changes.values().sum()
+  Tally {
+    name: offer.name,
+    unit: offer.unit,
+    points: offer.points,
+    per_box: offer.per_box,
+    extras: offer.extras,
+    planned,
+    missing,
+    picked,
+    harvest: planned - missing + picked,
+    given: crop.given(),
+    taken: crop.taken(),
+    in_boxes: at_cutoff + shortfalls.sum(shortfall => shortfall.change_in_boxes(offer.name)),
+    on_table: harvest.left_over(offer.name),
+  }
 }
 
 // Whether each vegetable has one tally, and it's right.
-pub spec fn are_tallies_of(listed: [Tally], market: Market, boxes: Int) -> Bool {
+pub spec fn are_tallies_of(listed: [Tally], harvest: Harvest, boxes: Int) -> Bool {
   are_right = every i, tally in listed {
-    market.crops.get(tally.name) is some(crop)
-      and tally.is_of(crop, boxes)
+    harvest.crop(tally.name) is some(crop)
+      and tally.is_of(crop, harvest, boxes)
       and every j in 0..i { listed[j].name != tally.name }
   }
 
-  are_right and every name, _ in market.crops {
-    any tally in listed { tally.name == name }
+  are_right and every name: Text {
+    harvest.crop(name) is none or any tally in listed { tally.name == name }
   }
 }
 
-spec fn Tally.is_of(self, crop: Crop, boxes: Int) -> Bool {
+spec fn Tally.is_of(self, crop: Crop, harvest: Harvest, boxes: Int) -> Bool {
   has_its_terms = @unit == crop.offer.unit
     and @points == crop.offer.points
     and @per_box == crop.offer.per_box
     and @extras == crop.offer.extras
 
+  has_its_shortfalls = @missing
+      == harvest.shortfalls.sum(it => if it.vegetable.name == @name { it.missing } else { 0 })
+    and @picked
+      == harvest.shortfalls.sum(it => if it.substitute?.name == @name { it.picked } else { 0 })
+
   // The harvest doesn't depend on any swap, and all of it goes into boxes or is left over.
   has_its_terms
-    and @harvest == boxes * @per_box + @extras
-    and @on_table == crop.on_table
+    and has_its_shortfalls
+    and @planned == boxes * @per_box + @extras
+    and @harvest == @planned - @missing + @picked
+    and @on_table == crop.on_table + harvest.shortfalls.sum(it => it.change_on_table(@name))
     and @in_boxes + @on_table == @harvest
-    and @extras + @given - @taken == @on_table
+    and @extras + @given - @taken == crop.on_table
 }
 
 // Packers who fill each member's box have used just what the tally says goes into boxes.
-pub proof fn boxes_add_up(market: Market, listed: [Tally], tally: Tally) {
-  require are_tallies_of(listed, market, market.members.size) and listed.has(tally)
-  claim market.crops.get(tally.name) is some(crop)
-    and tally.in_boxes
-      == market.members.keys().sum(member => tally.per_box + (crop.changes.get(member) else 0))
+pub proof fn boxes_add_up(harvest: Harvest, listed: [Tally], tally: Tally) {
+  require are_tallies_of(listed, harvest, harvest.market.members.size) and listed.has(tally)
+  require every shortfall in harvest.shortfalls {
+    every member, _ in shortfall.losses { harvest.market.members.has(member) }
+  }
 
-  if market.crops.get(tally.name) is some(crop) { changes_add_up(crop.changes, market.members) }
+  claim tally.in_boxes
+    == harvest.market.members.keys().sum(member => harvest.in_box(tally.name, member))
+
+  if harvest.crop(tally.name) is some(crop) { changes_add_up(crop.changes, harvest.market.members) }
 }
 
 proof fn changes_add_up(changes: Map<Text, Int>, members: Set<Text>) {

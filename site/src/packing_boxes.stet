@@ -72,7 +72,7 @@ view Tick(week: Heading, box: PackingBox) {
       <input
         type="checkbox"
         checked={@is_packed}
-        on.change={Server.packing.set_packed(box.member, week.id, checked, box.packed_by)}
+        on.change={Server.packing.set_packed(box.member, week.id, checked, box.packed_by, box.differences)}
       />
       <Owner box={box}/>
     </label>
