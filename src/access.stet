@@ -130,7 +130,7 @@ pub fn week_to_change(db: State, farmer: Staff, id: Str, now: Moment) -> Week {
 pub fn week_to_share_out(db: State, farmer: Staff, id: Str, now: Moment) -> Week {
   week = any_week(db, farmer, id)
   if week.stage(now) is not :closed {
-    fail calls.invalid("A shortfall can only be recorded once a posted week's swaps have closed.")
+    fail calls.invalid("Shortfalls are only for a posted week whose swaps have closed.")
   }
 
   if now >= end_of_day(week.pickup) {

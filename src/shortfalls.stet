@@ -1,4 +1,4 @@
-// A farmer records what came up short after a week's cutoff.
+// A farmer records what came up short after a week's cutoff, and can take that back.
 import calls
 import fields
 import server/backend { Now, Staff, Tx }
@@ -43,6 +43,27 @@ export mutation record(
   recorded.push(shortfall)
   db.shortfalls.put(week_id, recorded)
   id
+}
+
+export mutation take_back(farmer: Staff, edit db: State, edit tx: Tx, week_id: Text, id: Text) {
+  _ = access.week_to_share_out(db, farmer, week_id, tx.now)
+  var recorded = db.shortfalls.get(week_id) else []
+  if not recorded.any(shortfall => shortfall.id == id) {
+    fail calls.not_found("That shortfall has already been taken back.")
+  }
+
+  latest = recorded.pop() else panic("the shortfall is in the list")
+  if latest.id != id {
+    fail calls.invalid("Only the week's latest shortfall can be taken back.")
+  }
+
+  if latest.losses.keys().first_where(member => db.packed.has((week_id, member))) is some(member) {
+    fail calls.invalid(
+      "It changed box #{number_of(db, member)}, which is ticked. Untick that first."
+    )
+  }
+
+  db.shortfalls.put(week_id, recorded)
 }
 
 fn shared_out(

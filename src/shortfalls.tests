@@ -1,4 +1,6 @@
+import tasks
 import server/scenarios { kill, start, wait }
+import ../share/produce { Item }
 import ./account { signed_in, take_name }
 import ./boxes
 import ./harvest { chard, corn, kale, leek, short }
@@ -178,5 +180,91 @@ test "only a farmer records a shortfall, from the cutoff until noon after pickup
     expect record_in(farm, short(1, "Leek")).is_empty()
     wait(noon - Clock.now())
     expect record_in(farm, short(1, "Leek")) fails e and e.message.contains("pickup is over")
+  })
+}
+
+pub fn take_back_in(farm: Farm, id: Str) {
+  farm.farmer.send(Server.shortfalls.take_back(farm.week, id))
+}
+
+pub fn recorded_id(farm: Farm, report: Report) -> Text {
+  shown = farm.farmer.send(Server.shortfalls.preview(farm.week, report))
+  farm.farmer.send(Server.shortfalls.record(farm.week, report, shown))
+}
+
+test "the latest shortfall can be taken back, unless a box that it changed is ticked"
+    with scenarios {
+  play(() => {
+    farm = kale_farm()
+    at_cutoff = (packing_list(farm), farm.farmer.send(Server.overview.one(farm.week)))
+    of_leek = recorded_id(farm, short(5, "Leek", instead: kale.item()))
+    of_corn = recorded_id(farm, short(4, "Corn"))
+    expect take_back_in(farm, of_leek) fails e and e.message.contains("latest shortfall")
+    for name in ["Ann", "Bo"] { set_tick(farm, name, true) }
+    expect take_back_in(farm, of_corn) fails e and e.message.contains("box #1, which is ticked")
+
+    // Bo's box only stops the shortfall that changed it.
+    set_tick(farm, "Ann", false)
+    take_back_in(farm, of_corn)
+    expect take_back_in(farm, of_corn) fails e and e.message.contains("already been taken back")
+    expect take_back_in(farm, of_leek) fails e and e.message.contains("box #2, which is ticked")
+    set_tick(farm, "Bo", false)
+    take_back_in(farm, of_leek)
+    expect (packing_list(farm), farm.farmer.send(Server.overview.one(farm.week))) == at_cutoff
+  })
+}
+
+test "one that's taken back leaves no substitute, and no loss for a later week" with scenarios {
+  play(() => {
+    farm = open_kale_farm()
+    next = Farm { ..farm, week: post_week(farm.farmer, kale_plan(11)) }
+    wait(1h)
+    take_back_in(farm, recorded_id(farm, short(2, "Corn", instead: chard)))
+    expect record_in(next, short(2, "Kale")) == ["Ann -1"]
+    expect record_in(farm, short(2, "Kale", instead: Item { ..chard, points: 1 })) == ["Bo -1 +3"]
+  })
+}
+
+test "only a farmer takes one back, and only until noon after pickup" with scenarios {
+  play(() => {
+    (farm, (pat, _)) = (kale_farm(), invited("pat", :packer))
+    taking_back = Server.shortfalls.take_back(farm.week, recorded_id(farm, short(3, "Kale")))
+    for person in [farm.bo, pat] {
+      expect person.send(taking_back) fails e and e.kind is :forbidden
+    }
+
+    wait(march(5).start_of_day() + 12h - Clock.now())
+    expect farm.farmer.send(taking_back) fails e and e.message.contains("pickup is over")
+  })
+}
+
+test "if two farmers' saves race a packer's tick, just one of the three is accepted"
+    with scenarios {
+  play(() => {
+    (farm, report) = (kale_farm(), short(3, "Kale"))
+    people = [farm.farmer, invited("fay", :farmer).0, invited("pat", :packer).0]
+    shown = farm.farmer.send(Server.shortfalls.preview(farm.week, report))
+    tick = Server.packing.set_packed(packing_list(farm).boxes[2].member, farm.week, true, none, [])
+    replies = simulate(only: [], () => tasks.map_index(3, i => {
+      if i == 2 { return people[i].post_call(tick) }
+      people[i].post_call(Server.shortfalls.record(farm.week, report, shown))
+    }))
+
+    expect replies.map(reply => reply.status()).sorted() == [200, 400, 400]
+    expect slips(farm)[2..]
+      == [if replies[2].status() == 200 { "Cy: " } else { "Cy: -1 Kale" }, "Di: "]
+  })
+}
+
+test "a shortfall is saved once, even if the server crashes or its disk fails" with scenarios {
+  play(() => {
+    farm = kale_farm()
+    same_call = farm.farmer.with_header("idempotency-key", "first-shortfall")
+    call = Server.shortfalls.record(farm.week, short(1, "Leek"), [])
+    _ = simulate(() => same_call.post_call(call))
+    _ = same_call.send(call)
+    kill()
+    start([])
+    expect packing_list(farm).tallies.map(tally => tally.missing) == [0, 0, 1]
   })
 }
