@@ -1,5 +1,5 @@
 // A market as one member sees it.
-import ./produce { Move, MoveCount, Name, Points, Unit, cost }
+import ./produce { Item, Move, MoveCount, Name, Points, Unit, cost }
 import ./refusal { Refusal }
 
 // How many of a vegetable are in the standard box, in this member's box, and on the table.
@@ -11,6 +11,8 @@ pub data Shelf {
   in_box: Int,
   on_table: Int,
 }
+
+pub fn Shelf.item(self) -> Item { Item { name: @name, unit: @unit, points: @points } }
 
 pub fn Shelf.move(self, count: MoveCount) -> Move {
   Move { name: @name, unit: @unit, points: @points, count }

@@ -2,10 +2,12 @@ import server/access_test { Customer }
 import server/scenarios { anonymous }
 import server/two_worlds
 import ./account { joined, signed_in }
+import ./harvest { chard, short }
 import ./main { play }
 import ./market { giving, kale, onions, taking }
 import ./people { invited }
 import ./planning { Plan, march, post_week, small_plan }
+import ./shortfalls { kale_farm }
 import ./swaps { small_farm }
 import ./overview
 import ./shares
@@ -135,6 +137,28 @@ test "someone who has no box can't tell what's on the table" with scenarios {
       outsiders: [cy, joined("stranger"), anonymous()],
       () => farm.ann.post_call(Server.swaps.make(farm.week, [giving(1, kale)])),
     )
+  })
+}
+
+test "a member can't tell who else went short, or what they got instead" with scenarios {
+  set_time_limit(5m)
+  two_worlds.run(play, worlds => {
+    farm = kale_farm()
+
+    // Bo loses a Kale in one world, and Bo and Cy do in the other. Only there do they get Chard.
+    savings = [short(2, "Kale"), short(3, "Kale", instead: chard)].map(report => {
+      shown = farm.farmer.send(Server.shortfalls.preview(farm.week, report))
+      Server.shortfalls.record(farm.week, report, shown)
+    })
+
+    _ = worlds.secretly_either(
+      owner: farm.farmer,
+      outsiders: [farm.ann, signed_in("Di"), joined("stranger"), anonymous()],
+      () => farm.farmer.post_call(savings[0]),
+      () => farm.farmer.post_call(savings[1]),
+    )
+
+    expect farm.ann.post_call(Server.shortfalls.preview(farm.week, short(1, "Kale"))).status() == 403
   })
 }
 

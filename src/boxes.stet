@@ -3,15 +3,20 @@ import server/backend { Now, User }
 import ../share/produce { Move, max_swaps, opposite }
 import ../share/refusal { why_not_undo }
 import ../share/shelves { Shelf, are_different }
+import ../share/shortage { Shortage }
 import ./access
+import ./contents { Portion, are_contents_of, are_shortages_of, contents_for, shortages_for }
 import ./market { Market }
 import ./numbers { number_of }
+import ./shortfall_rules { saved_harvest }
 import ./state { State, Swap }
 import ./week { Heading, Week, next_pickup }
 
 pub type Standing = can_undo | stuck(reason: Text) | undone | final
 pub data PastSwap { key id: Text, moves: List<Move>, made_at: Moment, standing: Standing }
 
+// After the cutoff, only `contents` and `shortages` change. The table's leftovers would tell a
+// member about other boxes.
 pub data MyBox {
   week: Heading,
   number: Int,
@@ -20,6 +25,8 @@ pub data MyBox {
   spare_points: Int,
   has_swaps_left: Bool,
   swaps: List<PastSwap>,
+  contents: List<Portion>,
+  shortages: List<Shortage>,
 }
 
 export query my_weeks(user: User, db: State, now: Now) -> List<Heading> {
@@ -39,6 +46,8 @@ export query mine(user: User, db: State, now: Now, week_id: Text?) -> MyBox? {
       and are_shelves_of(box.shelves, saved.market, user.id)
       and box.spare_points == saved.market.spare_points(user.id)
       and box.has_swaps_left == (db.swaps.count_under((user.id, box.week.id)) < max_swaps)
+      and are_contents_of(box.contents, saved_harvest(db, box.week.id, saved), user.id)
+      and are_shortages_of(box.shortages, saved_harvest(db, box.week.id, saved), user.id)
   }
 
   // Whoever has a box in a posted week gets it when they ask for that week.
@@ -48,6 +57,7 @@ export query mine(user: User, db: State, now: Now, week_id: Text?) -> MyBox? {
 
   id = week_id else try usual_week(access.weeks_with_box(db, user, now), now)
   week = access.week_with_box(db, user.id, id)
+  harvest = access.harvest_of(db, id, week)
   MyBox {
     week: week.heading(id, now),
     number: number_of(db, user.id),
@@ -61,6 +71,8 @@ export query mine(user: User, db: State, now: Now, week_id: Text?) -> MyBox? {
       made_at: swap.made_at,
       standing: standing(swap, week, user.id, now),
     }),
+    contents: contents_for(harvest, user.id),
+    shortages: shortages_for(harvest, user.id),
   }
 }
 

@@ -2,7 +2,7 @@
 // sent until the member confirms the whole tray.
 import widgets/toasts
 import ../../share/ideas { affordable }
-import ../../share/produce { Move, MoveCount }
+import ../../share/produce { Item, Move, MoveCount }
 import ../../share/refusal { no_swaps_left }
 import ../../share/shelves { Shelf }
 import ../../src/boxes { MyBox }
@@ -122,29 +122,37 @@ view TileButton(verb: Str, shelf: Shelf, count: Int, picked: Int, ...button) {
     disabled={picked >= count}
     ...
   >
-    <TileFace shelf={shelf} count={count}/>
+    <TileFace item={shelf.item()} count={count}/>
     <span class="verb">
       if picked > 0 { "{verb} {picked} of {count}" } else { {verb} }
     </span>
   </button>
 }
 
-view TileFace(shelf: Shelf, count: Int) {
+view TileFace(item: Item, count: Int) {
   <span class="count">"×{count}"</span>
-  <Picture name={shelf.name}/>
-  <b>{shelf.name}</b>
-  <small>"{shelf.unit} · {shelf.points.with_noun("pt", "pts")}"</small>
+  <Picture name={item.name}/>
+  <b>{item.name}</b>
+  <small>"{item.unit} · {item.points.with_noun("pt", "pts")}"</small>
 }
 
 // The box as it will be packed, once swaps have closed.
 pub view FinalBox(box: MyBox) {
+  if not box.shortages.is_empty() {
+    <div class="alert warning shortages">
+      <div>
+        <b>"The harvest came up short, so your box has changed."</b>
+        for i, shortage in box.shortages key i { <p>{shortage.describe()}</p> }
+      </div>
+    </div>
+  }
   <section class="crate" aria-label="In your box">
     <header><h2>"In your box"</h2></header>
     <div class="tiles">
-      for shelf in box.shelves if shelf.in_box > 0 or shelf.standard > 0 {
-        change = shelf.in_box - shelf.standard
-        <div class="tile" class.gone={shelf.in_box == 0}>
-          <TileFace shelf={shelf} count={shelf.in_box}/>
+      for portion in box.contents key portion.item.name {
+        change = portion.swapped
+        <div class="tile" class.gone={portion.count == 0}>
+          <TileFace item={portion.item} count={portion.count}/>
           if change > 0 { <span class="badge success">"You took {change}"</span> }
           if change < 0 { <span class="badge">"You gave {-change}"</span> }
         </div>

@@ -1,0 +1,43 @@
+import test_tabs { css }
+import server/scenarios { becomes_true }
+import ./account { signed_in }
+import ./boxes { tiles }
+import ./harvest { chard, short }
+import ./main { play }
+import ./shortfalls { kale_farm, record_in, recorded_id, take_back_in }
+
+test "a final box shows what's really in it, what was short and what came instead"
+    with scenarios, test_tabs {
+  play(() => {
+    farm = kale_farm()
+    tab = farm.bo.open_tab("/")
+    _ = record_in(farm, short(9, "Kale", instead: chard))
+    expect becomes_true(
+      15s,
+      () => tab.is_visible("1 × Kale was short, and 2 × Chard came instead."),
+    )
+    expect tiles(tab, ".crate") == ["Chard ×2", "Corn ×4", "Kale ×0", "Leek ×2"]
+    expect tab.texts(css(".tile .badge")) == ["You gave 1", "You took 1"]
+
+    _ = record_in(farm, short(1, "Chard"))
+    tab.reload()
+    expect tab.texts(css(".shortages p"))
+      == ["1 × Kale was short, and 2 × Chard came instead.", "1 × Chard was short."]
+    expect tiles(tab, ".crate") == ["Chard ×1", "Corn ×4", "Kale ×0", "Leek ×2"]
+    expect farm.ann.open_tab("/").texts(css(".shortages p"))
+      == ["3 × Kale were short, and 5 × Chard came instead."]
+  })
+}
+
+test "a member is sent nothing new if their box is spared, or the shortfall is taken back"
+    with scenarios {
+  play(() => {
+    (farm, di) = (kale_farm(), signed_in("Di"))
+    mine = Server.boxes.mine(farm.week)
+    (bos, dis) = (farm.bo.send(mine), di.send(mine))
+    id = recorded_id(farm, short(3, "Kale", instead: chard))
+    expect di.send(mine) == dis and farm.bo.send(mine) != bos
+    take_back_in(farm, id)
+    expect farm.bo.send(mine) == bos
+  })
+}
