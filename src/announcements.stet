@@ -1,4 +1,4 @@
-// The mail that tells each member when their box has been posted.
+// The mail that tells each member when their box has been posted, or changed by a shortfall.
 import error
 import json { Json }
 import smtp
@@ -6,8 +6,12 @@ import time
 import server/backend { Tx, User }
 import server/jobs
 import server/mail
+import ../share/produce { Item }
+import ./access
+import ./contents { contents_for, shortages_for }
 import ./mail_settings
 import ./numbers { number_of }
+import ./shortfall { Shortfall }
 import ./state { database, State }
 import ./week { Week }
 
@@ -21,6 +25,13 @@ Announcements is jobs.Queue {
   Value = Announcement
 }
 
+data BoxChanges {}
+
+BoxChanges is jobs.Queue {
+  name = "box_changes"
+  Value = Announcement
+}
+
 export query is_wanted(user: User, db: State) -> Bool { not db.unsubscribed.has(user.id) }
 
 export mutation set_wanted(edit db: State, edit tx: Tx, is_on: Bool) {
@@ -31,45 +42,96 @@ pub fn announce(edit tx: Tx, week_id: Str, member: Str) {
   Announcements {}.add(edit tx, week_id, Announcement { week_id, member })
 }
 
-// Sends the mail until the server stops.
-pub fn send_all() {
-  Announcements {}.run_calls(database, :one_peer, job => send(job.value))
+// Tells each member whose box a shortfall has changed, by being recorded or taken back.
+pub fn announce_change(edit tx: Tx, week_id: Str, shortfall: Shortfall) {
+  for member, _ in shortfall.losses {
+    BoxChanges {}.add(edit tx, week_id, Announcement { week_id, member })
+  }
 }
 
-// This may be tried again much later, so it first sees whether the mail is still wanted. A server
-// that has no mail settings says so as it starts.
-fn send(announcement: Announcement) {
+// These send their mail until the server stops. It may be tried again much later, so each first
+// sees whether it's still wanted.
+pub fn send_all() {
+  Announcements {}.run_calls(database, :one_peer, job => send_posting(job.value))
+}
+
+pub fn send_changes() {
+  BoxChanges {}.run_calls(database, :one_peer, job => send_change(job.value))
+}
+
+fn send_posting(announcement: Announcement) {
+  Announcement { week_id, member } = announcement
+  week = database.state().weeks.get(week_id) else return
+  if week.stage(Clock.now()) is not :open or not week.market.members.has(member) { return }
+
+  contents = week.market.offers().filter(offer => offer.per_box > 0)
+  send(
+    announcement,
+    title(week),
+    [
+      week.note,
+      "The standard box has:",
+      contents.map(offer => line(offer.per_box, offer.item())).join("\n"),
+    ],
+    link_text: "See the swap table, and when it closes:",
+  )
+}
+
+// Jobs run in any order, so this describes the box as it is now, and not the change.
+fn send_change(announcement: Announcement) {
+  Announcement { week_id, member } = announcement
+  db = database.state()
+  week = db.weeks.get(week_id) else return
+  if database.members().get(member)?.disabled == true { return }
+
+  harvest = access.harvest_of(db, week_id, week)
+  shortages = shortages_for(harvest, member).map(shortage => shortage.describe())
+  contents = contents_for(harvest, member).filter(portion => portion.count > 0)
+  send(
+    announcement,
+    "{title(week)} has changed",
+    [
+      if shortages.is_empty() {
+        "Nothing in your box is short after all."
+      } else {
+        shortages.join("\n")
+      },
+      if contents.is_empty() { "Your box is now empty." } else { "Your box now has:" },
+      contents.map(portion => line(portion.count, portion.item)).join("\n"),
+    ],
+    link_text: "See your box:",
+  )
+}
+
+fn title(week: Week) -> Text {
+  "Your box for {time.month_names[week.pickup.month - 1]} {week.pickup.day}"
+}
+
+fn line(count: Int, item: Item) -> Text { "- {count} x {item.name} ({item.unit})" }
+
+// A server that has no mail settings says so as it starts.
+fn send(announcement: Announcement, subject: Str, opening: List<Text>, link_text: Str) {
   Announcement { week_id, member } = announcement
   (mailer, site_url) = (mail_settings.mailer(), mail_settings.site_url()) catch _ { return }
-  week = database.state().weeks.get(week_id) else return
   account = database.members().get(member) else return
-  is_news = week.stage(Clock.now()) is :open and week.market.members.has(member)
-  if not is_news or database.state().unsubscribed.has(member) { return }
+  if database.state().unsubscribed.has(member) { return }
+
+  box_link: Href = "{site_url}/?week={week_id}"
+  account_link: Href = "{site_url}/account"
+  closing: List<Text> = [
+    "Your member number is {number_of(database.state(), member)}.",
+    "{link_text}\n{box_link}",
+    "To stop these emails:\n{account_link}\n",
+  ]
 
   address = smtp.Address.parse_international(account.name)
     else fail jobs.give_up(error.other("bad address"))
   message = smtp.Mail {
     sender: smtp.Mailbox { name: "", address: mailer.sender },
     to: [smtp.Mailbox { name: "", address }],
-    subject: "Your box for {time.month_names[week.pickup.month - 1]} {week.pickup.day}",
-    text: letter(week, week_id, number_of(database.state(), member), site_url),
+    subject,
+    text: (opening + closing).filter(paragraph => not paragraph.is_blank()).join("\n\n"),
   }
 
   with mail.Transport = mailer.relay { jobs.require_sent(mail.try_send("", message)) }
-}
-
-fn letter(week: Week, week_id: Str, number: Int, site_url: Href) -> Text {
-  box_link: Href = "{site_url}/?week={week_id}"
-  account_link: Href = "{site_url}/account"
-  contents = week.market.offers().filter(offer => offer.per_box > 0)
-  paragraphs: List<Text> = [
-    week.note,
-    "The standard box has:",
-    contents.map(offer => "- {offer.per_box} x {offer.name} ({offer.unit})").join("\n"),
-    "Your member number is {number}.",
-    "See the swap table, and when it closes:\n{box_link}",
-    "To stop these emails:\n{account_link}\n",
-  ]
-
-  paragraphs.filter(paragraph => not paragraph.is_blank()).join("\n\n")
 }

@@ -2,18 +2,20 @@ import calls { Seen }
 import test_tabs
 import server/scenarios { checkpoint, last_as_reply, wait }
 import ./account { joined, signed_in }
+import ./harvest { chard, kale, short }
 import ./main { play }
-import ./people { invited }
+import ./people { id_of, invited }
 import ./planning { post_week, small_plan }
+import ./shortfalls { kale_farm, record_in, recorded_id, take_back_in }
 
 test "each member hears once that their box is posted, unless they'd rather not"
     with scenarios, test_tabs {
   play(() => {
     (farmer, _, _) = (signed_in("farmer"), invited("ann"), joined("stranger"))
     tab = invited("bo").0.open_tab("/account")
-    tab.click("Email me when my box is posted")
+    tab.click("Email me when my box is posted or changed")
     tab.reload()
-    expect not tab.is_checked("Email me when my box is posted")
+    expect not tab.is_checked("Email me when my box is posted or changed")
 
     since = checkpoint()
     week = post_week(farmer, small_plan())
@@ -28,5 +30,74 @@ test "each member hears once that their box is posted, unless they'd rather not"
     expect text.lines().filter(line => line.starts_with("-"))
       == ["- 2 x Kale (bunch)", "- 3 x Onions (bulb)"]
     expect text.contains("https://app.example/?week={week}")
+  })
+}
+
+// Who is mailed because of this step, once for each mail.
+fn mailed_by(step: fn()) -> List<Text> {
+  since = checkpoint()
+  step()
+  wait(1m)
+  names: List<Text> = ["ann", "bo", "cy", "di", "farmer"]
+  names.flat_map(name => List.filled(since.outgoing_calls("MAIL {name}@example.com").size, name))
+}
+
+test "a shortfall mails just those whose boxes it changes" with scenarios {
+  play(() => {
+    farm = kale_farm()
+    expect mailed_by(() => _ = record_in(farm, short(1, "Kale"))).is_empty()
+    expect mailed_by(() => _ = record_in(farm, short(2, "Kale"))) == ["bo", "cy"]
+  })
+}
+
+test "taking one back mails the same members" with scenarios {
+  play(() => {
+    farm = kale_farm()
+    of_leek = recorded_id(farm, short(5, "Leek", instead: kale.item()))
+    of_corn = recorded_id(farm, short(4, "Corn"))
+    wait(1m)
+    expect mailed_by(() => take_back_in(farm, of_corn)) == ["ann"]
+    expect mailed_by(() => take_back_in(farm, of_leek)) == ["bo", "cy", "di"]
+  })
+}
+
+test "those who've turned mail off or are disabled go short, but aren't mailed" with scenarios {
+  play(() => {
+    farm = kale_farm()
+    farm.ann.send(Server.announcements.set_wanted(false))
+    farm.farmer.send(Server.people.set_disabled(id_of(farm.farmer, "Cy"), true))
+    var id = ""
+    expect mailed_by(() => id = recorded_id(farm, short(9, "Kale"))) == ["bo", "di"]
+    expect mailed_by(() => take_back_in(farm, id)) == ["bo", "di"]
+  })
+}
+
+test "a mail about a shortfall describes its member's own box" with scenarios {
+  play(() => {
+    (farm, since) = (kale_farm(), checkpoint())
+    id = recorded_id(farm, short(9, "Kale", instead: chard))
+    wait(1m)
+    expect last_as_reply(since.outgoing_calls("MAIL bo@example.com")).body
+        .lines()
+        .filter(it => not it.is_blank())
+      == [
+        "1 × Kale was short, and 2 × Chard came instead.",
+        "Your box now has:",
+        "- 2 x Chard (bunch)",
+        "- 4 x Corn (ear)",
+        "- 2 x Leek (piece)",
+        "Your member number is 2.",
+        "See your box:",
+        "https://app.example/?week={farm.week}",
+        "To stop these emails:",
+        "https://app.example/account",
+      ]
+
+    take_back_in(farm, id)
+    wait(1m)
+    text = last_as_reply(since.outgoing_calls("MAIL bo@example.com")).body
+    expect text.starts_with("Nothing in your box is short after all.")
+    expect text.lines().filter(it => it.starts_with("-"))
+      == ["- 4 x Corn (ear)", "- 1 x Kale (bunch)", "- 2 x Leek (piece)"]
   })
 }

@@ -5,6 +5,7 @@ import server/backend { Now, Staff, Tx }
 import ../share/shortage { counted }
 import ./access
 import ./account
+import ./announcements
 import ./harvest { Report, ReportRefusal }
 import ./numbers { number_of }
 import ./queue { queue_for }
@@ -40,6 +41,7 @@ export mutation record(
     fail calls.invalid("Nothing was saved, since this would now change the boxes differently.")
   }
 
+  announcements.announce_change(edit tx, week_id, shortfall)
   var recorded = db.shortfalls.get(week_id) else []
   recorded.push(shortfall)
   db.shortfalls.put(week_id, recorded)
@@ -64,6 +66,7 @@ export mutation take_back(farmer: Staff, edit db: State, edit tx: Tx, week_id: T
     )
   }
 
+  announcements.announce_change(edit tx, week_id, latest)
   db.shortfalls.put(week_id, recorded)
 }
 

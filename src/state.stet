@@ -42,7 +42,7 @@ pub type State {
   // Who packed each box, by week and member.
   pub packed: store.Table<(Text, Text), Text> = store.Table(),
 
-  // Those who don't want a mail when their box is posted, by user id, and when each said so.
+  // Those who don't want mail about their box, by user id, and when each said so.
   pub unsubscribed: store.Table<Text, Moment> = store.Table(),
 
   // Member numbers, by user id. One outlasts its share and its account, so it's never used again.

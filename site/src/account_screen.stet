@@ -21,7 +21,7 @@ view AccountScreen() at "/account" in Shell {
       checked={@wants_mail}
       on.change={await Server.announcements.set_wanted(checked)}
     />
-    "Email me when my box is posted"
+    "Email me when my box is posted or changed"
   </label>
   <NameForm name={@me.name}/>
   <PasswordForm/>
