@@ -158,7 +158,8 @@ test "a member can't tell who else went short, or what they got instead" with sc
       () => farm.farmer.post_call(savings[1]),
     )
 
-    expect farm.ann.post_call(Server.shortfalls.preview(farm.week, short(1, "Kale"))).status() == 403
+    expect farm.ann.post_call(Server.shortfalls.preview(farm.week, short(1, "Kale"))).status()
+      == 403
   })
 }
 

@@ -10,7 +10,7 @@ import ./numbers { number_of }
 import ./roles { Role }
 import ./shortfall_rules { saved_harvest }
 import ./state { State }
-import ./tally { Tally, are_tallies_of, tallies }
+import ./tally { ShortfallTally, Tally, are_tallies_of, shortfall_tallies, tallies }
 import ./week { Heading, next_pickup }
 
 // `change` is how many more this box has than the standard one, or how many fewer.
@@ -25,7 +25,12 @@ pub data PackingBox {
   packed_by: Text?,
 }
 
-pub data PackingList { week: Heading, boxes: List<PackingBox>, tallies: List<Tally> }
+pub data PackingList {
+  week: Heading,
+  shortfalls: List<ShortfallTally>,
+  boxes: List<PackingBox>,
+  tallies: List<Tally>,
+}
 
 export query weeks(user: User, db: State, now: Now) -> List<Heading> {
   access.weeks_to_pack(db, user, now)
@@ -58,6 +63,7 @@ export query list(user: User, db: State, now: Now, week_id: Text?) -> PackingLis
   harvest = access.harvest_of(db, id, week)
   PackingList {
     week: heading,
+    shortfalls: shortfall_tallies(harvest),
     boxes: boxes_to_pack(db, id, harvest),
     tallies: tallies(harvest, harvest.market.members.size),
   }

@@ -87,8 +87,7 @@ fn shared_out(
 fn explain(refusal: ReportRefusal) -> Text {
   match refusal {
     :not_this_week(name) => "{name} isn't one of this week's vegetables."
-    :too_few(name, held) =>
-      "The leftovers and unticked boxes hold only {counted(held, name)}."
+    :too_few(name, held) => "The leftovers and unticked boxes hold only {counted(held, name)}."
     :substitute_is_short(name) => "{name} is short this week, so it can't be a substitute."
     :substitute_differs(listed) =>
       "This week already has {listed.name}, so choose it from the list."

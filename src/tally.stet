@@ -1,5 +1,6 @@
-// A week's totals for each vegetable, for farmers and packers.
+// A week's totals for each vegetable and each shortfall, for farmers and packers.
 import fields
+import ../share/produce { Item }
 import ./crop { Crop }
 import ./harvest { Harvest }
 
@@ -50,6 +51,31 @@ fn tally_of(crop: Crop, harvest: Harvest, boxes: Int) -> Tally {
     in_boxes: at_cutoff + shortfalls.sum(shortfall => shortfall.change_in_boxes(offer.name)),
     on_table: harvest.left_over(offer.name),
   }
+}
+
+// `boxes` counts those that it changed, and `lost` and `received` add up what it did to them.
+pub data ShortfallTally {
+  key id: Text,
+  vegetable: Item,
+  missing: Int,
+  substitute: Item?,
+  boxes: Int,
+  lost: Int,
+  received: Int,
+  picked: Int,
+}
+
+pub fn shortfall_tallies(harvest: Harvest) -> List<ShortfallTally> {
+  harvest.shortfalls.map(shortfall => ShortfallTally {
+    id: shortfall.id,
+    vegetable: shortfall.vegetable,
+    missing: shortfall.missing,
+    substitute: shortfall.substitute,
+    boxes: shortfall.losses.size,
+    lost: shortfall.lost(),
+    received: shortfall.received(),
+    picked: shortfall.picked,
+  })
 }
 
 // Whether each vegetable has one tally, and it's right.

@@ -3,24 +3,51 @@ import ../../src/packing { Difference, PackingBox }
 import ../../src/tally { Tally }
 import ../../src/week { Heading }
 import ./almanac { Picture }
+import ./batches { Batch }
 import ./week_parts { Vegetable }
 
 pub view StandardBoxes(week: Heading, boxes: List<PackingBox>, tallies: List<Tally>) {
   <section>
     <h2>"Fill {boxes.size.with_noun("standard box", "standard boxes")}"</h2>
-    <ul class="recipe">
-      for tally in tallies if tally.per_box > 0 {
+    <EqualBoxes week={week} boxes={boxes} tallies={tallies} differences={[]}/>
+  </section>
+}
+
+pub view BatchOfBoxes(week: Heading, batch: Batch, tallies: List<Tally>) {
+  <section class="batch">
+    <hgroup>
+      <h2>"Fill a batch of {batch.boxes.size.with_noun("box", "boxes")}"</h2>
+      <p>"These aren't standard. Each gets just this."</p>
+    </hgroup>
+    <EqualBoxes week={week} boxes={batch.boxes} tallies={tallies} differences={batch.differences}/>
+  </section>
+}
+
+// The whole contents of boxes that all have these differences, and a tick for each.
+view EqualBoxes(
+  week: Heading,
+  boxes: List<PackingBox>,
+  tallies: List<Tally>,
+  differences: List<Difference>,
+) {
+  <ul class="recipe">
+    for tally in tallies {
+      count = differences.first_where(it => it.name == tally.name)?.in_box else tally.per_box
+      if count > 0 {
         <li>
           <Picture name={tally.name}/>
-          <b>"{tally.per_box} × {tally.name}"</b>
+          <b>"{count} × {tally.name}"</b>
           <small class="muted">{tally.unit}</small>
         </li>
       }
-    </ul>
-    <div class="names">
-      for box in boxes { <Tick week={week} box={box}/> }
-    </div>
-  </section>
+    }
+    if tallies.sum(it => it.per_box) + differences.sum(it => it.change) == 0 {
+      <li><b>"Nothing"</b></li>
+    }
+  </ul>
+  <div class="names">
+    for box in boxes { <Tick week={week} box={box}/> }
+  </div>
 }
 
 pub view ChangedBoxes(week: Heading, boxes: List<PackingBox>) {
@@ -72,7 +99,9 @@ view Tick(week: Heading, box: PackingBox) {
       <input
         type="checkbox"
         checked={@is_packed}
-        on.change={Server.packing.set_packed(box.member, week.id, checked, box.packed_by, box.differences)}
+        on.change={Server.packing.set_packed(
+          box.member, week.id, checked, box.packed_by, box.differences,
+        )}
       />
       <Owner box={box}/>
     </label>

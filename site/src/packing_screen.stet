@@ -3,8 +3,10 @@ import icons { Icon }
 import extra/data_table { Column, column }
 import ../../src/packing { PackingList }
 import ./almanac { Picture }
+import ./batches { sorted_for_packing }
 import ./layout { Shell }
-import ./packing_boxes { ChangedBoxes, StandardBoxes }
+import ./packing_boxes { BatchOfBoxes, ChangedBoxes, StandardBoxes }
+import ./shortfall_list { ShortfallList }
 import ./tally_table { TallyTable }
 import ./week_parts { Cutoff, Stat, WeekMenu, day_name }
 
@@ -35,8 +37,7 @@ view PackingScreen(edit week: Text? = none) at "/packing" in Shell {
 }
 
 view Packing(list: PackingList) {
-  live standard = list.boxes.filter(box => box.differences.is_empty())
-  live changed = list.boxes.filter(box => not box.differences.is_empty())
+  live sorted = sorted_for_packing(list.boxes)
   live totals: List<Column> = [
     column("in_boxes", "Into boxes", cell_class: "key-figure"),
     column("on_table", "Left over"),
@@ -48,13 +49,30 @@ view Packing(list: PackingList) {
       "Members are still swapping, so this list may change. You can tick boxes off after the cutoff."
     </p>
   }
+  if not list.shortfalls.is_empty() {
+    <section>
+      <hgroup>
+        <h2>"Short this week"</h2>
+        <p>"The boxes and totals below already allow for these."</p>
+      </hgroup>
+      <ShortfallList shortfalls={list.shortfalls}/>
+    </section>
+  }
   <dl class="stats">
-    <Stat label="Standard boxes" value={@standard.size}/>
-    <Stat label="Changed boxes" value={@changed.size}/>
+    <Stat label="Standard boxes" value={@sorted.standard.size}/>
+    if not @sorted.batches.is_empty() {
+      <Stat label="Boxes in batches" value={@sorted.batches.sum(batch => batch.boxes.size)}/>
+    }
+    <Stat label="Changed boxes" value={@sorted.changed.size}/>
     <Stat label="Left to pack" value={list.boxes.count(box => box.packed_by is none)}/>
   </dl>
-  <StandardBoxes week={list.week} boxes={@standard} tallies={list.tallies}/>
-  <ChangedBoxes week={list.week} boxes={@changed}/>
+  <StandardBoxes week={list.week} boxes={@sorted.standard} tallies={list.tallies}/>
+  for batch in @sorted.batches key batch.boxes[0].member {
+    <BatchOfBoxes week={list.week} batch={batch} tallies={list.tallies}/>
+  }
+  if @sorted.batches.is_empty() or not @sorted.changed.is_empty() {
+    <ChangedBoxes week={list.week} boxes={@sorted.changed}/>
+  }
   <section>
     <hgroup>
       <h2>"Check your totals"</h2>

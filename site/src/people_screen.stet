@@ -20,7 +20,8 @@ view PeopleScreen() at "/people" in Shell {
     column("has_share", "Weekly box", filter: true),
     data_table.actions_column("Change"),
   ]
-  live table = data_table.table(@everyone, person => person.id, @columns, default_sort: "name,number")
+  live table =
+    data_table.table(@everyone, person => person.id, @columns, default_sort: "name,number")
   var is_inviting = false
 
   <title>"People"</title>
