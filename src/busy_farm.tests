@@ -1,13 +1,16 @@
 // A farm in the middle of a realistic week. It's also handy for taking screenshots with
 // `stet eval`.
+import calls { Seen }
 import test_tabs { css }
 import server/scenarios
 import ../share/produce { Offer }
 import ./account { signed_in }
+import ./harvest { short }
 import ./main { play }
 import ./market { giving, taking }
 import ./people { invited }
 import ./planning { Plan, march, post_week }
+import ./shortfalls { record_in }
 import ./swaps { Farm }
 
 const basil = Offer { name: "Basil", unit: "bunch", points: 2, per_box: 0, extras: 4 }
@@ -81,6 +84,44 @@ test "no screen is wider than a phone" with scenarios, test_tabs {
       office.visit(address)
       expect not office.overflows_horizontally(css("html"))
     }
+  })
+}
+
+test "nor is any screen about a shortfall" with scenarios, test_tabs {
+  set_time_limit(2m)
+  play(() => {
+    farm = busy_farm()
+    farm.farmer.send(
+      Server.planning.close_now(
+        farm.week,
+        Seen.of(farm.farmer.send(Server.planning.get(farm.week)).plan),
+      )
+    )
+    _ = record_in(farm, short(9, "Carrots", instead: tomatoes.item()))
+    for (person, address) in [
+      (farm.ann, "/"),
+      (farm.farmer, "/packing"),
+      (farm.farmer, "/weeks/{farm.week}"),
+    ] {
+      tab = person.open_tab(address)
+      tab.resize(360, 740)
+      expect not tab.overflows_horizontally(css("html"))
+    }
+
+    office = farm.farmer.open_tab("/weeks/{farm.week}/shortfall")
+    office.resize(360, 740)
+    for (label, text) in [
+      ("Vegetable", "Chioggia beets"),
+      ("How many are missing", "5"),
+      ("Substitute", "listed Cherry tomatoes"),
+    ] {
+      office.type(label, text)
+    }
+
+    expect not office.overflows_horizontally(css("html"))
+    office.click("See who goes short")
+    expect office.is_visible("Save this shortfall")
+      and not office.overflows_horizontally(css("html"))
   })
 }
 

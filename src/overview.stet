@@ -5,8 +5,8 @@ import server/backend { Now, Staff }
 import ./access
 import ./planning { Plan, plan_of }
 import ./state { State }
-import ./tally { Tally, tallies }
-import ./week { Heading, Stage, Week }
+import ./tally { ShortfallTally, Tally, shortfall_tallies, tallies }
+import ./week { Heading, Stage, Week, end_of_day }
 
 pub data ListedWeek {
   key id: Text,
@@ -41,18 +41,23 @@ pub data Overview {
   changed_boxes: Int,
   has_swaps: Bool,
   tallies: List<Tally>,
+  shortfalls: List<ShortfallTally>,
+  may_change_shortfalls: Bool,
 }
 
 export query one(farmer: Staff, db: State, now: Now, id: Text) -> Overview {
   week = access.any_week(db, farmer, id)
   boxes = box_count(db, week)
+  harvest = access.harvest_of(db, id, week)
   Overview {
     heading: week.heading(id, now),
     plan: plan_of(week),
     boxes,
     changed_boxes: changed_box_count(week),
     has_swaps: week.market.has_swaps(),
-    tallies: tallies(access.harvest_of(db, id, week), boxes),
+    tallies: tallies(harvest, boxes),
+    shortfalls: shortfall_tallies(harvest),
+    may_change_shortfalls: week.stage(now) is :closed and now < end_of_day(week.pickup),
   }
 }
 

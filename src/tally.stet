@@ -1,15 +1,15 @@
 // A week's totals for each vegetable and each shortfall, for farmers and packers.
 import fields
-import ../share/produce { Item }
+import ../share/produce { Item, Name, Points, Unit }
 import ./crop { Crop }
 import ./harvest { Harvest }
 
 // `given` adds up what swaps left boxes with less of than the standard, and `taken` what they left
 // them with more of. `harvest`, `in_boxes` and `on_table` are what the shortfalls have left.
 pub data Tally {
-  key name: Text,
-  unit: Text,
-  points: Int,
+  key name: Name,
+  unit: Unit,
+  points: Points,
   per_box: Int,
   extras: Int,
   planned: Int,

@@ -8,6 +8,7 @@ import ./packing_screen
 import ./people_screen
 import ./plan_screens
 import ./reset_screens
+import ./shortfall_screen
 import ./sign_in { SignInForm }
 import ./week_screen
 import ./weeks_screen

@@ -3,16 +3,29 @@ import calls
 import router
 import extra/data_table { column }
 import widgets/dialog
+import ../../share/shortage { counted }
 import ../../src/overview { Overview }
 import ../../src/planning
+import ../../src/shortfalls
 import ./layout { Shell }
+import ./shortfall_list { ShortfallList }
 import ./tally_table { TallyTable }
 import ./week_parts { Cutoff, FarmNote, Stat, day_name }
 
 view WeekScreen(id: Text) at "/weeks/{id}" in Shell {
   live week = await Server.overview.one(id)
-  live totals: List<data_table.Column> = [
-    column("harvest", "To harvest", cell_class: "key-figure"),
+  live to_pick: List<data_table.Column> = if @week.shortfalls.is_empty() {
+    [column("harvest", "To harvest", cell_class: "key-figure")]
+  } else {
+    [
+      column("planned", "Planned"),
+      column("missing", "Missing"),
+      column("picked", "More to pick", cell_class: "key-figure"),
+      column("harvest", "To harvest", cell_class: "key-figure"),
+    ]
+  }
+
+  live totals: List<data_table.Column> = @to_pick + [
     column("points", "Points"),
     column("per_box", "Per box"),
     column("extras", "Extras"),
@@ -28,6 +41,9 @@ view WeekScreen(id: Text) at "/weeks/{id}" in Shell {
       <Cutoff week={@week.heading}/>
     </hgroup>
     if @week.heading.stage is not :closed { <WeekButtons week={@week}/> }
+    if @week.may_change_shortfalls {
+      <a class="button" href="/weeks/{id}/shortfall">"Record a shortfall"</a>
+    }
   </header>
   <FarmNote note={@week.plan.note}/>
   if @week.boxes == 0 and @week.heading.stage is not :closed {
@@ -41,6 +57,7 @@ view WeekScreen(id: Text) at "/weeks/{id}" in Shell {
     <Stat label="Points in a standard box" value={@week.tallies.sum(it => it.points * it.per_box)}/>
     <Stat label="Items on the table" value={@week.tallies.sum(it => it.on_table)}/>
   </dl>
+  <Shortfalls week={@week}/>
   <section>
     <hgroup>
       <h2>"Harvest list"</h2>
@@ -48,6 +65,26 @@ view WeekScreen(id: Text) at "/weeks/{id}" in Shell {
     </hgroup>
     <TallyTable label="Harvest" tallies={@week.tallies} totals={@totals}/>
   </section>
+}
+
+view Shortfalls(week: Overview) {
+  fn take_back() {
+    latest = week.shortfalls.last() else return
+    question = "Take back the shortfall of {counted(latest.missing, latest.vegetable.name)}?"
+    detail = "The boxes that it changed will be as they were, and their members will be emailed."
+    if await dialog.confirm(question, detail: detail, accept: "Take it back") {
+      await Server.shortfalls.take_back(week.heading.id, latest.id)
+    }
+  }
+
+  if not week.shortfalls.is_empty() {
+    <section>
+      <h2>"Shortfalls"</h2>
+      <ShortfallList shortfalls={week.shortfalls}>
+        if week.may_change_shortfalls { <button on.click={await take_back()}>"Take back"</button> }
+      </ShortfallList>
+    </section>
+  }
 }
 
 view WeekButtons(week: Overview) {

@@ -1,0 +1,137 @@
+// A farmer's screens for recording a shortfall and taking it back.
+import test_tabs { BrowserTab, css }
+import server/scenarios { wait }
+import ./harvest { short }
+import ./main { play }
+import ./overview { table_rows }
+import ./planning { march }
+import ./shortfalls { kale_farm, open_kale_farm, packing_list, record_in, set_tick, slips }
+import ./swaps { Farm }
+
+fn begin(farm: Farm, missing: Str, vegetable: Str) -> BrowserTab {
+  tab = farm.farmer.open_tab("/weeks/{farm.week}")
+  tab.click("Record a shortfall")
+  tab.type("Vegetable", vegetable)
+  tab.type("How many are missing", missing)
+  tab
+}
+
+test "a farmer sees each box that would change, saves, and reads what more to pick"
+    with scenarios, test_tabs {
+  play(() => {
+    farm = kale_farm()
+    tab = begin(farm, "0", "Kale")
+    tab.click("See who goes short")
+    expect tab.is_visible("Enter how many are missing, which is at least 1.")
+    tab.type("How many are missing", "10")
+    tab.click("See who goes short")
+    expect tab.is_visible("The leftovers and unticked boxes hold only 9 × Kale.")
+
+    tab.type("How many are missing", "9")
+    tab.type("Substitute", "A new vegetable")
+    for (label, text) in [("Name", "Chard "), ("Unit", "bunch"), ("Points", "2")] {
+      tab.type(label, text)
+    }
+
+    tab.click("See who goes short")
+    expect tab.texts(css("thead th")) == ["Number", "Member", "Loses Kale", "Gets Chard"]
+    expect table_rows(tab)
+      == ["#1 | Ann | 3 | 5", "#2 | Bo | 1 | 2", "#3 | Cy | 2 | 3", "#4 | Di | 2 | 3"]
+    expect packing_list(farm).shortfalls.is_empty()
+
+    tab.click("Save this shortfall")
+    expect tab.texts(css("thead th"))[1..5] == ["Planned", "Missing", "More to pick", "To harvest"]
+    expect table_rows(tab) == [
+      "Chard bunch | 0 | 0 | 13 | 13 | 2 | 0 | 0 | 0 | 0 | 0",
+      "Corn ear | 16 | 0 | 0 | 16 | 1 | 4 | 0 | 1 | 0 | 1",
+      "Kale bunch | 9 | 9 | 0 | 0 | 3 | 2 | 1 | 1 | 1 | 0",
+      "Leek piece | 6 | 0 | 0 | 6 | 2 | 1 | 2 | 1 | 1 | 2",
+    ]
+
+    // The next one starts blank.
+    tab.click("Record a shortfall")
+    expect tab.value("How many are missing") == "" and tab.is_visible("9 × Kale missing")
+  })
+}
+
+test "a farmer picks one of the week's vegetables as the substitute, and takes it all back"
+    with scenarios, test_tabs {
+  play(() => {
+    farm = kale_farm()
+    at_cutoff = table_rows(farm.farmer.open_tab("/weeks/{farm.week}"))
+    tab = begin(farm, "5", "Leek")
+    tab.type("Substitute", "Kale (bunch, 3 points)")
+    tab.click("See who goes short")
+    tab.click("Save this shortfall")
+    expect table_rows(tab)[1] == "Kale bunch | 9 | 0 | 2 | 11 | 3 | 2 | 1 | 1 | 1 | 0"
+
+    _ = record_in(farm, short(4, "Corn"))
+    tab.reload()
+    for left in [1, 0] {
+      tab.click("Take back")
+      tab.click("Take it back")
+      expect tab.count(css(".shortfalls li")) == left
+    }
+
+    expect table_rows(tab) == at_cutoff
+  })
+}
+
+test "a save is refused if a packer has ticked a box that was shown, and is shown afresh"
+    with scenarios, test_tabs {
+  play(() => {
+    farm = kale_farm()
+    tab = begin(farm, "3", "Kale")
+    tab.click("See who goes short")
+    expect table_rows(tab) == ["#2 | Bo | 1", "#3 | Cy | 1"]
+    set_tick(farm, "Cy", true)
+    wait(each(0s, 5s))  // The page may or may not have heard.
+    tab.click("Save this shortfall")
+    expect tab.screen().contains("Nothing was saved") and packing_list(farm).shortfalls.is_empty()
+    expect table_rows(tab) == ["#2 | Bo | 1", "#4 | Di | 1"]
+    tab.click("Save this shortfall")
+    expect slips(farm)[2..] == ["Cy: ", "Di: -1 Kale"]
+  })
+}
+
+test "if too few are left by the time of the save, the farmer is back at the form"
+    with scenarios, test_tabs {
+  play(() => {
+    farm = kale_farm()
+    tab = begin(farm, "9", "Kale")
+    tab.click("See who goes short")
+    set_tick(farm, "Cy", true)
+    tab.click("Save this shortfall")
+    expect tab.screen().contains("hold only 7 × Kale") and tab.value("How many are missing") == "9"
+    expect not tab.is_visible("Save this shortfall")
+  })
+}
+
+test "the question about taking one back goes if another is recorded meanwhile"
+    with scenarios, test_tabs {
+  play(() => {
+    farm = kale_farm()
+    _ = record_in(farm, short(3, "Kale"))
+    tab = farm.farmer.open_tab("/weeks/{farm.week}")
+    tab.click("Take back")
+    expect tab.is_visible("Take back the shortfall of 3 × Kale?")
+    _ = record_in(farm, short(4, "Corn"))
+    wait(5s)
+    expect not tab.is_visible("Take it back") and tab.count(css(".shortfalls li")) == 2
+  })
+}
+
+test "a shortfall's buttons are only there in its hours" with scenarios, test_tabs {
+  play(() => {
+    farm = open_kale_farm()
+    early = farm.farmer.open_tab("/weeks/{farm.week}")
+    expect early.is_visible("Open for swaps") and not early.is_visible("Record a shortfall")
+    early.close()
+    wait(1h)
+    _ = record_in(farm, short(3, "Kale"))
+    wait(march(5).start_of_day() + 12h - Clock.now())
+    tab = farm.farmer.open_tab("/weeks/{farm.week}")
+    expect tab.is_visible("3 × Kale missing")
+    expect not tab.is_visible("Record a shortfall") and not tab.is_visible("Take back")
+  })
+}
