@@ -40,12 +40,12 @@ test "a farmer sees each box that would change, saves, and reads what more to pi
     expect packing_list(farm).shortfalls.is_empty()
 
     tab.click("Save this shortfall")
-    expect tab.texts(css("thead th"))[1..5] == ["Planned", "Missing", "More to pick", "To harvest"]
+    expect tab.texts(css("thead th"))[1..4] == ["More to pick", "Missing", "Total"]
     expect table_rows(tab) == [
-      "Chard bunch | 0 | 0 | 13 | 13 | 2 | 0 | 0 | 0 | 0 | 0",
-      "Corn ear | 16 | 0 | 0 | 16 | 1 | 4 | 0 | 1 | 0 | 1",
-      "Kale bunch | 9 | 9 | 0 | 0 | 3 | 2 | 1 | 1 | 1 | 0",
-      "Leek piece | 6 | 0 | 0 | 6 | 2 | 1 | 2 | 1 | 1 | 2",
+      "Chard bunch | 13 | 0 | 13 | 2 | 0 | 0 | 0 | 0 | 0",
+      "Corn ear | 0 | 0 | 16 | 1 | 4 | 0 | 1 | 0 | 1",
+      "Kale bunch | 0 | 9 | 0 | 3 | 2 | 1 | 1 | 1 | 0",
+      "Leek piece | 0 | 0 | 6 | 2 | 1 | 2 | 1 | 1 | 2",
     ]
 
     // The next one starts blank.
@@ -63,7 +63,7 @@ test "a farmer picks one of the week's vegetables as the substitute, and takes i
     tab.type("Substitute", "Kale (bunch, 3 points)")
     tab.click("See who goes short")
     tab.click("Save this shortfall")
-    expect table_rows(tab)[1] == "Kale bunch | 9 | 0 | 2 | 11 | 3 | 2 | 1 | 1 | 1 | 0"
+    expect table_rows(tab)[1] == "Kale bunch | 2 | 0 | 11 | 3 | 2 | 1 | 1 | 1 | 0"
 
     _ = record_in(farm, short(4, "Corn"))
     tab.reload()

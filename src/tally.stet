@@ -12,7 +12,6 @@ pub data Tally {
   points: Points,
   per_box: Int,
   extras: Int,
-  planned: Int,
   missing: Int,
   picked: Int,
   harvest: Int,
@@ -42,7 +41,6 @@ fn tally_of(crop: Crop, harvest: Harvest, boxes: Int) -> Tally {
     points: offer.points,
     per_box: offer.per_box,
     extras: offer.extras,
-    planned,
     missing,
     picked,
     harvest: planned - missing + picked,
@@ -105,8 +103,7 @@ spec fn Tally.is_of(self, crop: Crop, harvest: Harvest, boxes: Int) -> Bool {
   // The harvest doesn't depend on any swap, and all of it goes into boxes or is left over.
   has_its_terms
     and has_its_shortfalls
-    and @planned == boxes * @per_box + @extras
-    and @harvest == @planned - @missing + @picked
+    and @harvest == boxes * @per_box + @extras - @missing + @picked
     and @on_table == crop.on_table + harvest.shortfalls.sum(it => it.change_on_table(@name))
     and @in_boxes + @on_table == @harvest
     and @extras + @given - @taken == crop.on_table

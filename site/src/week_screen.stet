@@ -18,10 +18,9 @@ view WeekScreen(id: Text) at "/weeks/{id}" in Shell {
     [column("harvest", "To harvest", cell_class: "key-figure")]
   } else {
     [
-      column("planned", "Planned"),
-      column("missing", "Missing"),
       column("picked", "More to pick", cell_class: "key-figure"),
-      column("harvest", "To harvest", cell_class: "key-figure"),
+      column("missing", "Missing"),
+      column("harvest", "Total"),
     ]
   }
 
