@@ -1,6 +1,7 @@
 // What a member will really get. None of it depends on any other box.
 import ../share/produce { Item }
 import ../share/shortage { Shortage }
+import ./amounts { real_box }
 import ./crop { Crop }
 import ./harvest { Harvest }
 
@@ -28,13 +29,13 @@ pub spec fn are_contents_of(portions: [Portion], harvest: Harvest, member: Str) 
   are_right = every i, portion in portions {
     harvest.crop(portion.item.name) is some(crop)
       and portion.item == crop.offer.item()
-      and portion.count == harvest.in_box(portion.item.name, member)
+      and portion.count == real_box(harvest, portion.item.name, member)
       and portion.swapped == (crop.changes.get(member) else 0)
       and every j in 0..i { portions[j].item.name != portion.item.name }
   }
 
   are_right and every name: Text {
-    if harvest.crop(name) is not none and harvest.in_box(name, member) != 0 {
+    if harvest.crop(name) is not none and real_box(harvest, name, member) != 0 {
       any portion in portions { portion.item.name == name }
     }
   }

@@ -4,6 +4,7 @@ import unicode
 import server/backend { Now, Tx, User }
 import ./access
 import ./account
+import ./amounts { real_box }
 import ./crop { Crop }
 import ./harvest { Harvest }
 import ./numbers { number_of }
@@ -105,13 +106,13 @@ spec fn are_differences_of(lines: [Difference], harvest: Harvest, member: Str) -
     harvest.crop(line.name) is some(crop)
       and line.unit == crop.offer.unit
       and line.change != 0
-      and line.in_box == harvest.in_box(line.name, member)
+      and line.in_box == real_box(harvest, line.name, member)
       and line.in_box == crop.offer.per_box + line.change
       and every j in 0..i { lines[j].name != line.name }
   }
 
   are_right and every name: Text {
-    if harvest.crop(name) is some(crop) and harvest.in_box(name, member) != crop.offer.per_box {
+    if harvest.crop(name) is some(crop) and real_box(harvest, name, member) != crop.offer.per_box {
       any line in lines { line.name == name }
     }
   }

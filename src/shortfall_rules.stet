@@ -1,5 +1,6 @@
 // What `State.rules` asks about a week's shortfalls. Like week_rules.stet, these read the fields
 // themselves.
+import ./amounts { is_sound }
 import ./harvest { Harvest }
 import ./shortfall { Shortfall }
 import ./state { State }
@@ -7,6 +8,18 @@ import ./week { Week }
 
 pub spec fn saved_harvest(db: State, id: Str, week: Week) -> Harvest {
   Harvest { market: week.market, shortfalls: db.shortfalls.row(id) else [] }
+}
+
+// Whether shortfalls are only in weeks that have closed, and each took only what was there.
+pub spec fn are_shortfalls_sound(db: State, now: Moment) -> Bool {
+  every id: Text {
+    if db.shortfalls.row(id) is not none {
+      db.weeks.row(id) is some(week)
+        and week.is_posted
+        and week.cutoff <= now
+        and is_sound(saved_harvest(db, id, week))
+    }
+  }
 }
 
 // From a posted week's cutoff until noon UTC on the day after its pickup.
@@ -21,10 +34,9 @@ pub fn differ_by_latest(before: [Shortfall], after: [Shortfall]) -> Bool {
   max(before.size, after.size) <= kept + 1 and every i in 0..kept { before[i] == after[i] }
 }
 
-// Whether those that were added to the end, or taken off it, only reach boxes that may change.
-pub fn changes_only(before: [Shortfall], after: [Shortfall], may_change: fn(Str) -> Bool) -> Bool {
-  changed = if after.size > before.size { after[before.size..] } else { before[after.size..] }
-  changed.all(shortfall => {
-    every member, _ in shortfall.losses { may_change(member) }
-  })
+// Whether the one that was added to the end of a week's, or taken off it, reaches no ticked box.
+pub fn spares_ticked_boxes(before: [Shortfall], after: [Shortfall], db: State, id: Str) -> Bool {
+  longer = if after.size > before.size { after } else { before }
+  latest = longer.last() else return true
+  every member, _ in latest.losses { not db.packed.has((id, member)) }
 }

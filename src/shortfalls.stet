@@ -5,11 +5,13 @@ import server/backend { Now, Staff, Tx }
 import ../share/shortage { counted }
 import ./access
 import ./account
+import ./amounts { can_bear }
 import ./announcements
 import ./harvest { Report, ReportRefusal }
 import ./numbers { number_of }
-import ./queue { queue_for }
+import ./queue { is_shared_fairly, queue_for }
 import ./shortfall { Shortfall }
+import ./shortfall_rules { is_in_hours, saved_harvest }
 import ./state { State }
 
 pub data BoxChange { key number: Int, name: Text, lost: Int, received: Int }
@@ -35,6 +37,22 @@ export mutation record(
   report: Report,
   shown: List<BoxChange>,
 ) -> Text {
+  // It adds the shortfall that was reported, after the others, and changes nothing else.
+  spec earlier = (old db).shortfalls.row(week_id) else []
+  claim if succeeds {
+    db.shortfalls.row(week_id) is some(saved)
+      and saved.last() is some(added)
+      and identical(saved[..saved.size - 1], earlier[..])
+      and added.id == result
+      and report.is_recorded_as(added)
+      and are_changes_of(shown, added, old db)
+      and (old db).weeks.row(week_id) is some(week)
+      and is_shared_fairly(added, old db, week_id, week)
+  }
+
+  claim db.shortfalls.differs_only_at((old db).shortfalls, week_id)
+  claim identical(db, State { ..old db, shortfalls: db.shortfalls })
+
   id = tx.new_id()
   shortfall = shared_out(db, farmer, tx.now, week_id, id, report)
   if without_names(box_changes(db, shortfall)) != without_names(shown) {
@@ -49,6 +67,21 @@ export mutation record(
 }
 
 export mutation take_back(farmer: Staff, edit db: State, edit tx: Tx, week_id: Text, id: Text) {
+  spec earlier = (old db).shortfalls.row(week_id) else []
+  claim succeeds
+    == (is_in_hours((old db).weeks.row(week_id), tx.now)
+      and earlier.last() is some(last)
+      and last.id == id
+      and every member, _ in last.losses { (old db).packed.row((week_id, member)) is none })
+
+  // All that's saved is then as if it had never been recorded.
+  claim if succeeds {
+    db.shortfalls.row(week_id) is some(saved) and identical(saved[..], earlier[..earlier.size - 1])
+  }
+
+  claim db.shortfalls.differs_only_at((old db).shortfalls, week_id)
+  claim identical(db, State { ..old db, shortfalls: db.shortfalls })
+
   _ = access.week_to_share_out(db, farmer, week_id, tx.now)
   var recorded = db.shortfalls.get(week_id) else []
   if not recorded.any(shortfall => shortfall.id == id) {
@@ -78,6 +111,18 @@ fn shared_out(
   id: Str,
   report: Report,
 ) -> Shortfall {
+  claim if succeeds {
+    db.weeks.row(week_id) is some(saved)
+      and is_in_hours(saved, now)
+      and can_bear(saved_harvest(db, week_id, saved), result)
+      and is_shared_fairly(result, db, week_id, saved)
+  }
+
+  claim if succeeds { result.id == id and report.is_recorded_as(result) }
+  claim if succeeds {
+    every member, _ in result.losses { db.packed.row((week_id, member)) is none }
+  }
+
   week = access.week_to_share_out(db, farmer, week_id, now)
   harvest = access.harvest_of(db, week_id, week)
   queue = queue_for(db, week_id, week.pickup, harvest, report.vegetable)
@@ -95,6 +140,8 @@ fn explain(refusal: ReportRefusal) -> Text {
 }
 
 fn box_changes(db: State, shortfall: Shortfall) -> List<BoxChange> {
+  claim are_changes_of(result, shortfall, db)
+
   changes = shortfall.losses.map((member, loss) => BoxChange {
     number: number_of(db, member),
     name: account.name_of(db, member),
@@ -103,6 +150,17 @@ fn box_changes(db: State, shortfall: Shortfall) -> List<BoxChange> {
   })
 
   changes.sorted_by(change => change.number)
+}
+
+// Whether there's a line for each box that the shortfall changes, and for no other.
+spec fn are_changes_of(changes: [BoxChange], shortfall: Shortfall, db: State) -> Bool {
+  changes.size == shortfall.losses.size and every member, loss in shortfall.losses {
+    any change in changes {
+      db.numbers.row(member) == change.number
+        and change.lost == loss.lost
+        and change.received == loss.received
+    }
+  }
 }
 
 // A member who changes their name meanwhile doesn't stop the save.

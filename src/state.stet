@@ -202,9 +202,8 @@ pub State is saved_state.Stored {
     proved require kept_order
 
     spares_ticked = shortfalls.all_changes(before.shortfalls, (id, was, listed) => {
-      shortfall_rules.changes_only(was else [], listed else [], member => {
-        not before.packed.has((id, member)) and not packed.has((id, member))
-      })
+      shortfall_rules.spares_ticked_boxes(was else [], listed else [], before, id)
+        and shortfall_rules.spares_ticked_boxes(was else [], listed else [], after, id)
     })
 
     kept_packed = tx.keeps_rule("a box's contents never change while it's ticked", spares_ticked)
@@ -223,6 +222,9 @@ pub State is saved_state.Stored {
       proved require ends_standard_boxes(before, after, tx.now)
       proved require if is_everyone_numbered(before) { is_everyone_numbered(after) }
       proved require if are_numbers_distinct(before) { are_numbers_distinct(after) }
+      proved require if shortfall_rules.are_shortfalls_sound(before, tx.now) {
+        shortfall_rules.are_shortfalls_sound(after, tx.now)
+      }
     }
   }
 }

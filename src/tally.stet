@@ -1,8 +1,10 @@
 // A week's totals for each vegetable and each shortfall, for farmers and packers.
 import fields
 import ../share/produce { Item, Name, Points, Unit }
+import ./amounts { box_gain, boxes_gain, is_sound, real_box, real_table, table_gain }
 import ./crop { Crop }
 import ./harvest { Harvest }
+import ./shortfall { Shortfall }
 
 // `given` adds up what swaps left boxes with less of than the standard, and `taken` what they left
 // them with more of. `harvest`, `in_boxes` and `on_table` are what the shortfalls have left.
@@ -30,10 +32,14 @@ pub fn tallies(harvest: Harvest, boxes: Int) -> List<Tally> {
 }
 
 fn tally_of(crop: Crop, harvest: Harvest, boxes: Int) -> Tally {
+  proved require identical(harvest.crop(crop.offer.name), some(crop))
+  claim result.name == crop.offer.name and result.is_of(crop, harvest, boxes)
+
   (offer, shortfalls) = (crop.offer, harvest.shortfalls)
   planned = boxes * offer.per_box + offer.extras
   missing = shortfalls.sum(shortfall => shortfall.missing_of(offer.name))
   picked = shortfalls.sum(shortfall => shortfall.picked_of(offer.name))
+  proof gains_add_up(shortfalls, offer.name)
   at_cutoff = boxes * offer.per_box + crop.changes.values().sum()
   Tally {
     name: offer.name,
@@ -104,7 +110,8 @@ spec fn Tally.is_of(self, crop: Crop, harvest: Harvest, boxes: Int) -> Bool {
   has_its_terms
     and has_its_shortfalls
     and @harvest == boxes * @per_box + @extras - @missing + @picked
-    and @on_table == crop.on_table + harvest.shortfalls.sum(it => it.change_on_table(@name))
+    and @on_table == real_table(harvest, @name)
+    and @in_boxes == boxes * @per_box + crop.changes.values().sum() + harvest.shortfalls.sum(it => boxes_gain(it, @name))
     and @in_boxes + @on_table == @harvest
     and @extras + @given - @taken == crop.on_table
 }
@@ -112,14 +119,43 @@ spec fn Tally.is_of(self, crop: Crop, harvest: Harvest, boxes: Int) -> Bool {
 // Packers who fill each member's box have used just what the tally says goes into boxes.
 pub proof fn boxes_add_up(harvest: Harvest, listed: [Tally], tally: Tally) {
   require are_tallies_of(listed, harvest, harvest.market.members.size) and listed.has(tally)
-  require every shortfall in harvest.shortfalls {
-    every member, _ in shortfall.losses { harvest.market.members.has(member) }
-  }
-
+  require is_sound(harvest)
   claim tally.in_boxes
-    == harvest.market.members.keys().sum(member => harvest.in_box(tally.name, member))
+    == harvest.market.members.keys().sum(member => real_box(harvest, tally.name, member))
 
-  if harvest.crop(tally.name) is some(crop) { changes_add_up(crop.changes, harvest.market.members) }
+  (members, name) = (harvest.market.members, tally.name)
+  if harvest.crop(name) is some(crop) { changes_add_up(crop.changes, members) }
+  prove every shortfall in harvest.shortfalls {
+    members.keys().sum(member => box_gain(shortfall, name, member)) == boxes_gain(shortfall, name)
+  } by { losses_add_up(shortfall, members, name) }
+
+  sum_by_rows_or_columns(
+    members.keys(),
+    harvest.shortfalls,
+    (member, shortfall) => box_gain(shortfall, name, member),
+    member => harvest.shortfalls.sum(it => box_gain(it, name, member)),
+    shortfall => boxes_gain(shortfall, name),
+  )
+}
+
+proof fn gains_add_up(shortfalls: [Shortfall], name: Str) {
+  claim shortfalls.sum(it => boxes_gain(it, name)) + shortfalls.sum(it => table_gain(it, name))
+    == shortfalls.sum(it => it.picked_of(name)) - shortfalls.sum(it => it.missing_of(name))
+
+  if shortfalls.size > 0 { gains_add_up(shortfalls[..shortfalls.size - 1], name) }
+}
+
+proof fn losses_add_up(shortfall: Shortfall, members: Set<Text>, name: Str) {
+  require every member, _ in shortfall.losses { members.has(member) }
+  claim members.keys().sum(member => box_gain(shortfall, name, member)) == boxes_gain(shortfall, name)
+
+  sum_by_rows_or_columns(
+    members.keys(),
+    shortfall.losses.entry_list(),
+    (member, entry) => if entry.key == member { box_gain(shortfall, name, entry.key) } else { 0 },
+    member => box_gain(shortfall, name, member),
+    entry => box_gain(shortfall, name, entry.key),
+  )
 }
 
 proof fn changes_add_up(changes: Map<Text, Int>, members: Set<Text>) {
