@@ -180,6 +180,18 @@ test "a changed box outlasts its share, even once it's standard again" with scen
   })
 }
 
+test "disabling an account removes a standard box that outlasted its share" with scenarios {
+  play(() => {
+    farm = leek_farm()
+    swap = farm.swap(farm.ann, [giving(1, one_kale), taking(1, one_leek)])
+    set_share(farm.farmer, "ann", false)
+    farm.ann.send(Server.swaps.undo(farm.week, swap))
+    expect listed_names(farm) == ["ann", "bo", "cy"]
+    farm.farmer.send(Server.people.set_disabled(id_of(farm.farmer, "ann"), true))
+    expect listed_names(farm) == ["bo", "cy"]
+  })
+}
+
 test "People has each open week in which someone has a box but no share" with scenarios, test_tabs {
   play(() => {
     farm = leek_farm()
