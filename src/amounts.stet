@@ -29,7 +29,11 @@ pub spec fn boxes_gain(shortfall: Shortfall, name: Str) -> Int {
 }
 
 pub spec fn table_gain(shortfall: Shortfall, name: Str) -> Int {
-  (if shortfall.substitute?.name == name { shortfall.picked - total_received(shortfall) } else { 0 })
+  (if shortfall.substitute?.name == name {
+    shortfall.picked - total_received(shortfall)
+  } else {
+    0
+  })
     - (if shortfall.vegetable.name == name { shortfall.missing - total_lost(shortfall) } else { 0 })
 }
 

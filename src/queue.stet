@@ -40,7 +40,9 @@ pub fn queue_for(
   queue = unticked.sorted_by(member => places[member].rank())
   prove every j, second in queue {
     every i in 0..j { is_ahead(queue[i], second, db, pickup, harvest, vegetable) }
-  } by { lower_rank_is_ahead(places[queue[i]], places[second], db, pickup, harvest, vegetable) }
+  } by {
+    lower_rank_is_ahead(places[queue[i]], places[second], db, pickup, harvest, vegetable)
+  }
 
   queue
 }
@@ -72,7 +74,13 @@ fn place_of(
   }
 }
 
-spec fn Place.is_true(self, db: State, pickup: time.Date, harvest: Harvest, vegetable: Str) -> Bool {
+spec fn Place.is_true(
+  self,
+  db: State,
+  pickup: time.Date,
+  harvest: Harvest,
+  vegetable: Str,
+) -> Bool {
   is_a_loss = if @has_lost {
     @last_loss < pickup and any id: Text { day_of_loss(db, id, @member) == @last_loss }
   } else {
@@ -80,7 +88,9 @@ spec fn Place.is_true(self, db: State, pickup: time.Date, harvest: Harvest, vege
   }
 
   is_the_last = every id: Text {
-    if day_of_loss(db, id, @member) is some(day) and day < pickup { @has_lost and day <= @last_loss }
+    if day_of_loss(db, id, @member) is some(day) and day < pickup {
+      @has_lost and day <= @last_loss
+    }
   }
 
   is_a_loss
@@ -111,7 +121,9 @@ spec fn are_short_weeks_before(listed: [ShortWeek], db: State, pickup: time.Date
   }
 
   are_right and every id: Text {
-    if db.shortfalls.row(id) is not none and db.weeks.row(id) is some(saved) and saved.pickup < pickup {
+    if db.shortfalls.row(id) is not none
+        and db.weeks.row(id) is some(saved)
+        and saved.pickup < pickup {
       any week in listed { week.id == id }
     }
   }
@@ -155,7 +167,9 @@ spec fn is_ahead(
 spec fn lost_no_later(one: Str, other: Str, db: State, pickup: time.Date) -> Bool {
   every id: Text {
     if day_of_loss(db, id, one) is some(day) and day < pickup {
-      any other_id: Text { day_of_loss(db, other_id, other) is some(later) and day <= later < pickup }
+      any other_id: Text {
+        day_of_loss(db, other_id, other) is some(later) and day <= later < pickup
+      }
     }
   }
 }
@@ -166,8 +180,16 @@ spec fn day_of_loss(db: State, id: Str, member: Str) -> time.Date? {
   if has_lost { db.weeks.row(id)?.pickup } else { none }
 }
 
-proof fn lower_rank_is_ahead(first: Place, second: Place, db: State, pickup: time.Date, harvest: Harvest, vegetable: Str) {
-  require first.is_true(db, pickup, harvest, vegetable) and second.is_true(db, pickup, harvest, vegetable)
+proof fn lower_rank_is_ahead(
+  first: Place,
+  second: Place,
+  db: State,
+  pickup: time.Date,
+  harvest: Harvest,
+  vegetable: Str,
+) {
+  require first.is_true(db, pickup, harvest, vegetable)
+    and second.is_true(db, pickup, harvest, vegetable)
   require first.rank() <= second.rank()
   claim is_ahead(first.member, second.member, db, pickup, harvest, vegetable)
 }

@@ -111,7 +111,10 @@ spec fn Tally.is_of(self, crop: Crop, harvest: Harvest, boxes: Int) -> Bool {
     and has_its_shortfalls
     and @harvest == boxes * @per_box + @extras - @missing + @picked
     and @on_table == real_table(harvest, @name)
-    and @in_boxes == boxes * @per_box + crop.changes.values().sum() + harvest.shortfalls.sum(it => boxes_gain(it, @name))
+    and @in_boxes
+      == boxes * @per_box
+        + crop.changes.values().sum()
+        + harvest.shortfalls.sum(it => boxes_gain(it, @name))
     and @in_boxes + @on_table == @harvest
     and @extras + @given - @taken == crop.on_table
 }
@@ -127,7 +130,9 @@ pub proof fn boxes_add_up(harvest: Harvest, listed: [Tally], tally: Tally) {
   if harvest.crop(name) is some(crop) { changes_add_up(crop.changes, members) }
   prove every shortfall in harvest.shortfalls {
     members.keys().sum(member => box_gain(shortfall, name, member)) == boxes_gain(shortfall, name)
-  } by { losses_add_up(shortfall, members, name) }
+  } by {
+    losses_add_up(shortfall, members, name)
+  }
 
   sum_by_rows_or_columns(
     members.keys(),
@@ -147,7 +152,8 @@ proof fn gains_add_up(shortfalls: [Shortfall], name: Str) {
 
 proof fn losses_add_up(shortfall: Shortfall, members: Set<Text>, name: Str) {
   require every member, _ in shortfall.losses { members.has(member) }
-  claim members.keys().sum(member => box_gain(shortfall, name, member)) == boxes_gain(shortfall, name)
+  claim members.keys().sum(member => box_gain(shortfall, name, member))
+    == boxes_gain(shortfall, name)
 
   sum_by_rows_or_columns(
     members.keys(),

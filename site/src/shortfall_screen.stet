@@ -82,7 +82,8 @@ view ReportForm(tallies: List<Tally>, on.look: Report) {
   fn look(vegetable: Text, missing: Missing, added: Item?) {
     substitute = match @choice.strip_prefix("listed ") {
       some(name) => {
-        listed = tallies.first_where(it => it.name == name) else fail calls.invalid("Choose a substitute.")
+        listed =
+          tallies.first_where(it => it.name == name) else fail calls.invalid("Choose a substitute.")
         some(Item { name: listed.name, unit: listed.unit, points: listed.points })
       }
       none => added.map(item => Item { ..item, name: unicode.trim(item.name) })
@@ -107,7 +108,9 @@ view ReportForm(tallies: List<Tally>, on.look: Report) {
       <select value={edit @choice}>
         <option value="none">"None"</option>
         for tally in tallies if tally.missing == 0 {
-          <option value="listed {tally.name}">"{tally.name} ({tally.unit}, {points(tally.points)})"</option>
+          <option value="listed {tally.name}">
+            "{tally.name} ({tally.unit}, {points(tally.points)})"
+          </option>
         }
         <option value="new">"A new vegetable"</option>
       </select>
@@ -128,7 +131,8 @@ view Changes(preview: Preview) {
     column("name", "Member", cell_class: "wrap"),
     column("lost", "Loses {@report.vegetable}"),
   ] + if @report.substitute is some(item) { [column("received", "Gets {item.name}")] } else { [] }
-  live table = data_table.table(preview.changes, change => "{change.number}", @columns, is_paged: false)
+  live table =
+    data_table.table(preview.changes, change => "{change.number}", @columns, is_paged: false)
 
   <hgroup>
     <h2>"{counted(@report.missing, @report.vegetable)} missing"</h2>
