@@ -63,8 +63,11 @@ fn place_of(
   proved require are_short_weeks_before(earlier, db, pickup)
   claim result.member == member and result.is_true(db, pickup, harvest, vegetable)
 
-  with_loss = earlier.filter(week => week.shortfalls.any(it => it.losses.has(member)))
-  last_loss = with_loss.map(week => week.pickup).max()
+  days = earlier.filter_map(week => {
+    if week.shortfalls.any(it => it.losses.has(member)) { some(week.pickup) } else { none }
+  })
+
+  last_loss = days.max()
   Place {
     member,
     had_more: (harvest.market.crops.get(vegetable)?.change_for(member) else 0) > 0,
