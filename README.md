@@ -93,7 +93,7 @@ src/whole_week.tests compares drawn weeks with a plain ledger, and src/roster.te
 ## Reading the code
 Start with src/market.stet and its two parts, which are the swapping itself. src/state.stet has what's saved and the rules for each change, and src/access.stet says who may see and do what. src/harvest.stet lays a closed week's shortfalls over its market, and src/queue.stet and src/rationing.stet decide who goes short. src/affordable.stet, src/amounts.stet and src/privacy.stet are only proofs. The screens are in site/src/, and share/ is what both sides use. A week is one row, which each swap rewrites, so this suits a farm with hundreds of members and not tens of thousands.
 
-The page uses Stet's look, data table, dialogs, toasts, tabs, menus and combobox. The plan's rows are form fields and not the data table's grid, since that reports each cell as it's edited, and a plan is checked and saved whole. A shortfall's vegetables are in plain selects, since a week has few.
+The page uses Stet's look, data table, dialogs, toasts, tabs, menus and combobox. The plan's rows are form fields and not the data table's grid, since that reports each cell as it's edited, and a plan is checked and saved whole. A shortfall's vegetables are in plain selects and not the combobox, since they're picked from a week's short list.
 
 ## Putting it online
 For a hosting service, run `stet release --verify --target x86_64-linux-gnu` and then `stet deploy docker`, which adds a Dockerfile and out/backup. Ship everything in out/, and give it these settings. `stet doc DEPLOY BACKUPS` has the rest.

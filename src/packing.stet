@@ -122,11 +122,10 @@ fn differences(harvest: Harvest, crops: [Crop], member: Str) -> List<Difference>
   proved require harvest.has_just(crops)
   claim are_differences_of(result, harvest, member)
 
-  crops.filter(crop => harvest.change_for(crop, member) != 0).map(crop => Difference {
-    name: crop.offer.name,
-    unit: crop.offer.unit,
-    change: harvest.change_for(crop, member),
-    in_box: crop.offer.per_box + harvest.change_for(crop, member),
+  crops.filter_map(crop => {
+    (offer, change) = (crop.offer, harvest.change_for(crop, member))
+    if change == 0 { return none }
+    some(Difference { name: offer.name, unit: offer.unit, change, in_box: offer.per_box + change })
   })
 }
 
