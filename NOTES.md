@@ -3,22 +3,27 @@
 ## Open questions
 Each has the answer that the app gives today.
 
-- **Does losing a substitute count as points lost?** Yes. "Ignoring substitutes" is taken to mean that getting one doesn't make up for a loss. So a box that loses Kale, and then the Chard that replaced it, has lost the points of both.
-- **Is a tick refused if its box changed and then changed back,** as when a shortfall is recorded and taken back? No, since the box has just what the screen showed.
+- **Can a member skip a week after someone has taken what they gave?** Only if the table still has enough of that vegetable. Otherwise the skip is refused and changes nothing, since a swap can't be undone once someone else has taken what's needed to reverse it. So that member's box is still packed, unless someone gives more of the vegetable or a farmer adds extras, and they then skip again. Letting them skip anyway would mean picking the difference, or taking it out of another's box.
 
 ## Rules that always hold
 
 ### Who may see and do what
 - A **visitor** can only sign in or create an account.
-- A **member** sees the weeks in which they have a box: that box, the swap table, and their own points, swaps and member number. They never see another's number or box, or who else gave, took or went short of something.
+- A **member** sees the weeks in which they have a box: that box, the swap table, and their own points, swaps and member number. They also see the weeks that they've skipped, with no table. They never see another's number or box, who else gave, took or went short of something, or who else has skipped.
 - A **packer** also sees each posted week's packing list, with names and member numbers, and ticks boxes off.
-- A **farmer** also plans and posts weeks, records shortfalls, and gives out shares and roles. Only farmers see drafts and email addresses.
+- A **farmer** also plans and posts weeks, records shortfalls, and gives out shares and roles. Only farmers see drafts, email addresses and the list of who has skipped a week.
 - Packers and farmers can have a share, and then swap like anyone else.
 
 ### Shares and numbers
-- Everyone who has a share has a box in every open week.
+- Everyone who has a share has a box in every open week that they haven't skipped.
 - Everyone who has a box has a member number that's theirs alone, and that never changes.
 - Ending a share never changes the table, anyone else's box, anyone's history or a closed week.
+
+### Skips
+- Nothing is picked or packed for a member in a week that they've skipped, and no shortfall reaches them.
+- Only the member skips a week or asks for their box after all, only while they have a share, and only before its cutoff.
+- Skipping never changes their share, their number, any other week or anyone else's box.
+- Ending a share forgets its skips in open weeks, and no others.
 
 ### Swaps
 - Nobody takes more points than they've given up that week.
@@ -27,7 +32,7 @@ Each has the answer that the app gives today.
 - A swap happens whole or fails whole.
 - A swap can't be undone once someone else has taken what's needed to reverse it.
 - A swap is undone at most once, and stays in its member's history.
-- Until a shortfall changes it, a member's box is the standard one plus the swaps in their history that aren't undone. A swap's record is never rewritten, and one call makes or undoes at most one swap.
+- Until a shortfall changes it, a member's box is the standard one plus the swaps in their history that aren't undone. A swap's record is never rewritten, and one call makes or undoes at most one swap, except that a skip undoes all of its member's in that week.
 - Nobody swaps from someone else's box, and a farmer never takes back a member's swap.
 - Every swap that's shown as affordable would be accepted right then.
 
@@ -36,7 +41,7 @@ Each has the answer that the app gives today.
 - Once a vegetable has been swapped, its points, its unit and its amount in the standard box are fixed.
 - Lowering the extras never takes members' gifts off the table.
 - A posted week never becomes a draft again.
-- After the cutoff, only a shortfall changes a posted week. Its terms, swaps, histories and spare points stay as at the cutoff, and the rules about swaps hold of that record. The names on its list are people's current ones.
+- After the cutoff, only a shortfall changes a posted week. Its terms, swaps, skips, histories and spare points stay as at the cutoff, and the rules about swaps hold of that record. The names on its list are people's current ones.
 - Only a packer or a farmer ticks off a box, and only after the cutoff. The tick names whoever made it.
 
 ### Shortfalls
@@ -67,18 +72,24 @@ Each has the answer that the app gives today.
 - If the share starts again while the week is open, the box comes back with its history, which still counts towards the 500 swaps.
 - A box that differs from the standard outlasts its share, and its member can go on swapping unless they're disabled. It doesn't go by itself if it later becomes standard, but disabling the account then removes it, and so does starting the share and ending it again.
 - People shows the pickup days of the open weeks in which someone without a share still has a box.
+- Skipping calls off the member's swaps together: what they took goes back on the table, and what they gave comes off it. It goes by their box's net differences, so it's accepted even if one of those swaps couldn't be undone by itself.
+- A swap that's called off shows as undone. It still counts towards the 500 swaps, and what it swapped stays fixed. A member can skip even after 500 swaps.
+- Getting a box after all gives the standard box as it is then, with no spare points.
+- Skipping a week that's skipped, or asking for a box that they have, changes nothing. Neither button sends mail, and a posting's mail that's still waiting isn't sent to someone who is skipping that week.
+- A skip stays with its week when a farmer changes the plan, even its pickup day. Skips alone don't stop a week from being deleted.
+- A skipped week is marked "Skipped" among its member's weeks, and shows their history. The farmer's screen for it lists who has skipped, in order of number.
 - A packer can take off someone else's tick, but only one that their screen was showing.
 - A packing list has each box's member number beside its name, and lists equal names by number.
-- A tick is refused if the box's contents aren't what the packer's screen showed.
+- A tick is refused if the box's contents aren't what the packer's screen showed. It's accepted if they changed and then changed back.
 - A box is packed as a standard one if its swaps and shortfalls cancel out. Boxes that were standard at the cutoff and now differ in the same way are one batch. Any other shows its net differences from the posted standard box.
 - The packing list begins with the week's shortfalls, on screen and in print, and its boxes and totals are what's really to be packed.
-- A member is first shown the next week that's open, and a packer the next to be picked up. Once a member picks something, their screen stays on that week, even if it closes.
+- A member is first shown the next week that's open, even if they've skipped it, and a packer the next to be picked up. Once a member picks something, their screen stays on that week, even if it closes.
 - A new plan starts as a copy of the latest, moved on by whole weeks and without its note, shortfalls or substitutes.
 - A plan that hasn't been saved stays on the farmer's device until they save or cancel it.
 - Posting a week emails those who have a share then, unless they've turned that off. Each mail has its member's number. Later changes to its plan send no mail.
 - A shortfall is one vegetable, how many are missing (at least 1), and optionally a substitute. Each is applied to what the earlier ones left.
 - Missing items come out of the leftovers first, and then one at a time from unticked boxes that still have any. If those hold too few, the shortfall is refused, with how many they hold. Each item comes from:
-  1. the box that has lost the fewest points to shortfalls this week, whatever it got instead;
+  1. the box that has lost the fewest points to shortfalls this week, whatever it got instead. Losing a substitute counts too;
   2. then one that had no more than the standard amount of the vegetable at the cutoff;
   3. then the member whose last loss in an earlier week, by pickup day, is longest ago, with never first. A loss counts even if it had a substitute;
   4. then the lowest member number.
