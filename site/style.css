@@ -23,6 +23,12 @@ h2 { font: 700 1.4rem/1.25 var(--font-heading) }
 .vegetable { display: inline-flex; align-items: center; gap: .5rem }
 .garland { --picture: 3.2rem; display: flex; justify-content: center; gap: .3rem }
 
+/* The data table gives each column 120 pixels, which is too wide for the ten of a short week. */
+@media (min-width: 60rem) {
+  .harvest table { table-layout: auto; min-width: 0 }
+  .harvest .vegetable { overflow-wrap: anywhere }
+}
+
 .porch > hgroup { margin-top: 6vh; text-align: center }
 .porch > hgroup p { margin-inline: auto }
 .porch .brand { font-size: 2.4rem; font-weight: 700; text-decoration: none }

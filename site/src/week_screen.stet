@@ -57,7 +57,7 @@ view WeekScreen(id: Text) at "/weeks/{id}" in Shell {
     <Stat label="Items on the table" value={@week.tallies.sum(it => it.on_table)}/>
   </dl>
   <Shortfalls week={@week}/>
-  <section>
+  <section class="harvest">
     <hgroup>
       <h2>"Harvest list"</h2>
       <p>"Swaps only move vegetables around, so they never change what you need to pick."</p>
