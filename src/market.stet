@@ -1,4 +1,5 @@
 // One week's boxes and swap table. Every function that changes a Market has to prove its claims.
+part market_skipping
 part market_stocking
 part market_swapping
 
@@ -13,7 +14,10 @@ import ./week_rules { keeps_others_swaps }
 pub type Market {
   pub readonly crops: Map<Text, Crop> = Map(),  // by name
   pub readonly members: Set<Text> = Set(),      // those who have a box
+  pub readonly skipped: Set<Text> = Set(),      // those who've chosen to go without
 }
+  // The lists and the shortfalls only go by `members`, so none of them reaches someone who skips.
+  claim every member in @skipped { not @members.has(member) }
   claim every name, crop in @crops { crop.offer.name == name }
   // Only a standard box can have gone.
   // allow(slow-guard): a week has a few dozen vegetables at most.

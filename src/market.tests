@@ -88,6 +88,42 @@ test "a box is only removed if it's standard" {
   expect market.members.has("ann") and not market.members.has("bo")
 }
 
+test "a skip puts back what its member took, and takes off what they gave" {
+  var market = small_market()
+  market.swap("ann", [giving(2, kale), taking(1, tomatoes)])
+  market.swap("bo", [giving(1, onions)])
+  market.skip("ann")
+  expect on_table(market) == [0, 2, 2] and in_box(market, "bo") == [2, 2, 0]
+  expect market.members.keys() == ["bo"] and market.skipped.keys() == ["ann"]
+  expect market.with_offers([onions, tomatoes]) fails :already_swapped("Kale")
+}
+
+test "a skip is refused until the table has all that its member gave" {
+  var market = small_market()
+  market.swap("ann", [giving(2, kale), taking(1, tomatoes)])
+  market.swap("bo", [giving(3, onions), taking(1, kale)])
+  before = copy market
+  expect market.skip("ann") fails :not_on_table("Kale", 1)
+  expect market == before
+
+  market = market.with_offers([Offer { ..kale, extras: 1 }, onions, tomatoes])
+  market.skip("ann")
+  expect on_table(market) == [0, 4, 2] and in_box(market, "bo") == [3, 0, 0]
+}
+
+test "someone who has skipped gets no box until that's forgotten, and fixes no terms" {
+  var market = small_market()
+  market.skip("ann")
+  market = market.with_offers([Offer { ..kale, per_box: 5 }])
+  market.add_box("ann")
+  expect market.swap("ann", [giving(1, kale)]) fails :no_box
+
+  market.forget_skip("ann")
+  expect not market.members.has("ann")
+  market.add_box("ann")
+  expect market.members.has("ann") and in_box(market, "ann") == [5] and not market.has_swaps()
+}
+
 pub type Step = Int where -3 <= it <= 3
 
 // A swap of kale, onions and tomatoes that Ann or Bo tries, for generated tests.

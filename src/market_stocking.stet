@@ -4,15 +4,15 @@ part of market
 // Why a farmer can't change a vegetable's terms.
 pub type OfferRefusal = already_swapped(name: Text) | extras_taken(name: Text, count: Int)
 
-// Gives someone a standard box, unless they have a box already.
+// Gives someone a standard box, unless they have a box already or have skipped it.
 pub fn Market.add_box(edit self, member: Str) {
   claim every who: Text {
-    @members.has(who) == (who == member or (old @members).has(who))
+    @members.has(who) == ((who == member and not @skipped.has(who)) or (old @members).has(who))
   }
 
-  claim identical(@crops, old @crops)
+  claim identical(@crops, old @crops) and identical(@skipped, old @skipped)
 
-  _ = @members.add(member)
+  if not @skipped.has(member) { _ = @members.add(member) }
 }
 
 // Any other box stays, since removing it would change the table. The member stays in each crop's
@@ -23,17 +23,19 @@ pub fn Market.remove_standard_box(edit self, member: Str) {
     @members.has(who) == ((old @members).has(who) and (who != member or differs))
   }
 
-  claim identical(@crops, old @crops)
+  claim identical(@crops, old @crops) and identical(@skipped, old @skipped)
 
   if @is_standard(member) { _ = @members.swap_remove(member) }
 }
 
-// Returns this market with just these vegetables, and with everyone's swaps as they were.
+// Returns this market with just these vegetables, and with everyone's swaps and skips as they were.
 pub fn Market.with_offers(self, offers: [Offer]) -> Market {
   // It's refused only if it would go back on a swap.
   claim succeeds == @allows_offers(offers)
   claim if succeeds {
-    result.has_same_swaps(self) and identical(result.members, @members)
+    result.has_same_swaps(self)
+      and identical(result.members, @members)
+      and identical(result.skipped, @skipped)
   }
 
   // Each vegetable that was offered is there, on the terms that were offered, and no other is.
@@ -50,7 +52,7 @@ pub fn Market.with_offers(self, offers: [Offer]) -> Market {
   var revised = copy self
   for name, _ in @crops {
     invariant revised.has_same_swaps(self)
-    invariant identical(revised.members, @members)
+    invariant identical(revised.members, @members) and identical(revised.skipped, @skipped)
     invariant every name, was in @crops { was.changes.size == 0 or revised.keeps_gifts(name, was) }
     invariant every kept, _ in revised.crops {
       _rest.has(kept) or any offer in offers { offer.name == kept }
@@ -61,7 +63,7 @@ pub fn Market.with_offers(self, offers: [Offer]) -> Market {
 
   for done, offer in offers {
     invariant revised.has_same_swaps(self)
-    invariant identical(revised.members, @members)
+    invariant identical(revised.members, @members) and identical(revised.skipped, @skipped)
     invariant every i in 0..done {
       @allows_offer(offers[i]) and revised.crops.has(offers[i].name)
     }

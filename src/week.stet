@@ -5,6 +5,7 @@ import ./market { Market }
 pub type Note = Text where it.char_count() <= 600, "Keep the note to 600 characters."
 
 pub data Week { pickup: time.Date, cutoff: Moment, note: Note, is_posted: Bool, market: Market }
+  where is_posted or market.skipped.size == 0
 
 pub type Stage = draft | open | closed
 
