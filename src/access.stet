@@ -36,12 +36,20 @@ fn headings(db: State, now: Moment, is_wanted: fn(Week) -> Bool) -> List<Heading
   found
 }
 
-pub fn week_with_box(db: State, member: Str, id: Str) -> Week {
-  if db.weeks.get(id) is some(week) and week.is_posted and week.market.members.has(member) {
-    return week
-  }
+fn is_own(week: Week, member: Str) -> Bool {
+  week.is_posted and (week.market.members.has(member) or week.market.skipped.has(member))
+}
 
+// The member has a box in this week, or has skipped it.
+pub fn own_week(db: State, member: Str, id: Str) -> Week {
+  if db.weeks.get(id) is some(week) and is_own(week, member) { return week }
   fail calls.not_found("You don't have a box that week.")
+}
+
+pub fn week_with_box(db: State, member: Str, id: Str) -> Week {
+  week = own_week(db, member, id)
+  if week.market.skipped.has(member) { fail calls.not_found("You've skipped that week.") }
+  week
 }
 
 pub fn week_to_swap_in(db: State, member: Str, id: Str, now: Moment) -> Week {
@@ -50,6 +58,17 @@ pub fn week_to_swap_in(db: State, member: Str, id: Str, now: Moment) -> Week {
     fail calls.invalid("Swaps have closed, so your box is final.")
   }
 
+  week
+}
+
+// This is for getting a box after all, too.
+pub fn week_to_skip(db: State, member: Str, id: Str, now: Moment) -> Week {
+  week = own_week(db, member, id)
+  if week.stage(now) is not :open {
+    fail calls.invalid("Swaps have closed, so this week can't be changed.")
+  }
+
+  if not db.shares.has(member) { fail calls.invalid("You don't have a share any more.") }
   week
 }
 

@@ -34,7 +34,7 @@ test "each member hears once that their box is posted, unless they'd rather not"
 }
 
 // Who is mailed because of this step, once for each mail.
-fn mailed_by(step: fn()) -> List<Text> {
+pub fn mailed_by(step: fn()) -> List<Text> {
   since = checkpoint()
   step()
   wait(1m)

@@ -12,6 +12,7 @@ import ./planning
 import ./reset
 import ./shares
 import ./shortfalls
+import ./skips
 import ./state { database }
 import ./swaps
 
@@ -33,6 +34,7 @@ pub fn add(edit router: backend.Router) {
   reset.add_routes(edit router)
   shares.add_routes(edit router)
   shortfalls.add_routes(edit router)
+  skips.add_routes(edit router)
   swaps.add_routes(edit router)
   backend.add_sign_out(edit router, database)
   router.background(() => account_mail.send_codes(database))

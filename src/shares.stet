@@ -15,7 +15,8 @@ export mutation set(_: Staff, edit db: State, edit tx: Tx, id: Text, has_share: 
   start(edit db, id, tx.now)
 }
 
-// The member also gets a box in each week that's open, and a number if this is their first share.
+// The member also gets a box in each open week that they haven't skipped, and a number if this is
+// their first share.
 pub fn start(edit db: State, member: Str, now: Moment) {
   claim db.shares.row(member) is not none
   claim every id: Text {
@@ -41,7 +42,8 @@ pub fn start(edit db: State, member: Str, now: Moment) {
   }
 }
 
-// The member keeps any box that's final, or that differs from the standard one.
+// The member keeps any box that's final, or that differs from the standard one. Their skips in open
+// weeks are forgotten.
 pub fn end(edit db: State, member: Str, now: Moment) {
   claim db.shares.row(member) is none
   claim every id: Text {
@@ -66,6 +68,7 @@ pub fn end(edit db: State, member: Str, now: Moment) {
 
     var week = open_week(db, id, now) else continue
     week.market.remove_standard_box(member)
+    week.market.forget_skip(member)
     db.weeks.put(id, week)
   }
 }
@@ -75,34 +78,40 @@ fn open_week(db: State, id: Str, now: Moment) -> Week? {
   if week.stage(now) is :open { week } else { none }
 }
 
-// Whether an open week has the member's box and is otherwise as it was, and any other is untouched.
+// Whether an open week has the member's box, unless they've skipped it, and is otherwise as it was,
+// and any other is untouched.
 spec fn is_after_start(before: Week?, after: Week?, member: Str, now: Moment) -> Bool {
   if before is some(was) and was.is_posted and now < was.cutoff {
     after is some(week)
       and is_same_for_others(was, week, member)
-      and week.market.members.has(member)
+      and week.market.skipped.has(member) == was.market.skipped.has(member)
+      and week.market.members.has(member) != was.market.skipped.has(member)
   } else {
     identical(after, before)
   }
 }
 
-// The same, but an open week has the member's box only if that differs from the standard one.
+// The same, but an open week has the member's box only if that differs from the standard one, and
+// never their skip.
 spec fn is_after_end(before: Week?, after: Week?, member: Str, now: Moment) -> Bool {
   if before is some(was) and was.is_posted and now < was.cutoff {
     differs = any _, crop in was.market.crops { (crop.changes.get(member) else 0) != 0 }
     after is some(week)
       and is_same_for_others(was, week, member)
       and week.market.members.has(member) == differs
+      and not week.market.skipped.has(member)
   } else {
     identical(after, before)
   }
 }
 
-// Whether the terms, the table and everyone else's box are as they were.
+// Whether the terms, the table and everyone else's box or skip are as they were.
 spec fn is_same_for_others(was: Week, week: Week, member: Str) -> Bool {
   identical(week, Week { ..was, market: week.market })
     and identical(week.market.crops, was.market.crops)
     and every who: Text {
-      who == member or week.market.members.has(who) == was.market.members.has(who)
+      who == member
+        or (week.market.members.has(who) == was.market.members.has(who)
+          and week.market.skipped.has(who) == was.market.skipped.has(who))
     }
 }

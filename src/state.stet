@@ -13,6 +13,7 @@ import ./share_rules {
 }
 import ./shortfall { Shortfall }
 import ./shortfall_rules
+import ./skip_rules { adds_only_own_skip, ends_only_own_skip, has_just_skipped }
 import ./week { Week }
 import ./week_rules
 
@@ -115,6 +116,14 @@ pub State is saved_state.Stored {
     kept_cutoff = tx.keeps_rule("a posted week doesn't change after its cutoff", in_time)
     proved require kept_cutoff
 
+    only_own_skip = weeks.all_changes(before.weeks, (_, was, week) => {
+      adds_only_own_skip(was, week, tx.user_id, after)
+        and ends_only_own_skip(was, week, tx.user_id, after)
+    })
+
+    kept_skips = tx.keeps_rule("only its member skips a box or gets it after all", only_own_skip)
+    proved require kept_skips
+
     only_own_history = swaps.all_changes(
       before.swaps,
       (key, _, swap) => key.0 == tx.user_id and swap?.owner == tx.user_id,
@@ -134,8 +143,26 @@ pub State is saved_state.Stored {
     kept_as_made = tx.keeps_rule("a swap is recorded as it's made, and can only be undone", as_made)
     proved require kept_as_made
 
-    // These three keep each box equal to the standard one plus its member's standing swaps.
-    carried_out = swaps.all_changes(before.swaps, (key, _, swap) => {
+    // These four keep each box equal to the standard one plus its member's standing swaps. A skip
+    // leaves no box and no standing swap, so it needn't be matched move by move.
+    called_off = weeks.all_changes(before.weeks, (id, was, week) => {
+      not has_just_skipped(was, week, tx.user_id)
+        or swaps.all()
+          .under((tx.user_id, id))
+          .values()
+          .all(it => it.read(reader)?.is_undone != false)
+    })
+
+    kept_called_off = tx.keeps_rule("a skip calls off all of its member's swaps", called_off)
+    proved require kept_called_off
+
+    // Whether the user has just skipped a week, and no other week's history has changed.
+    is_skip = not weeks.all_changes(before.weeks, (id, was, week) => {
+      not has_just_skipped(was, week, tx.user_id)
+        or not swaps.all_changes(before.swaps, (key, _, _) => key.1 == id)
+    })
+
+    carried_out = is_skip or swaps.all_changes(before.swaps, (key, _, swap) => {
       (was, week) = (before.weeks.get(key.1), weeks.get(key.1))
       history_rules.is_carried_out(was, week, tx.user_id, swap?.read(reader))
     })
@@ -145,14 +172,16 @@ pub State is saved_state.Stored {
 
     recorded = weeks.all_changes(before.weeks, (id, was, week) => {
       has_same_history = swaps.all_changes(before.swaps, (key, _, _) => key.1 != id)
-      not has_same_history or history_rules.keeps_box(was, week, tx.user_id)
+      not has_same_history
+        or history_rules.keeps_box(was, week, tx.user_id)
+        or has_just_skipped(was, week, tx.user_id)
     })
 
     kept_record = tx.keeps_rule("a box only changes along with its member's history", recorded)
     proved require kept_record
 
     // Otherwise two equal swaps could be marked undone, with only one of them reversed.
-    one_at_a_time = swaps.all_changes(before.swaps, (key, _, _) => {
+    one_at_a_time = is_skip or swaps.all_changes(before.swaps, (key, _, _) => {
       swaps.all_changes(before.swaps, (other, _, _) => other == key)
     })
 

@@ -231,6 +231,83 @@ test "one move can't be recorded as two swaps" {
   expect broken == "swaps are made and undone one at a time"
 }
 
+// Ann has also given an onion, and there's a second week, in which she has given a bunch of kale.
+fn before_skips() -> State {
+  var sample = sample_state()
+  week = sample.weeks.get("w") else never
+  sample.weeks.insert("x", Week { ..week, pickup: time.date(cutoff + 24h) })
+  sample.swaps.put(("ann", "x", "1"), Private("ann", gift_of_kale()))
+  move_items(edit sample, "ann", [giving(1, onions)])
+  record(edit sample, "ann", "2", gift_of_onion())
+  for member in ["ann", "bo"] { sample.shares.put(member, Moment.epoch()) }
+  sample
+}
+
+fn gift_of_onion() -> Swap { Swap { ..gift_of_kale(), moves: [giving(1, onions)] } }
+
+// This leaves the history alone.
+fn skip_box(edit db: State, member: Str) {
+  edit_week(edit db, week => week.market.skip(member) catch _ { never })
+}
+
+fn end_skip(edit db: State, member: Str, has_box: Bool) {
+  edit_week(edit db, week => {
+    week.market.forget_skip(member)
+    if has_box { week.market.add_box(member) }
+  })
+}
+
+const own_skip_rule = "only its member skips a box or gets it after all"
+
+test "only its member skips a box, while they have a share and before the cutoff" {
+  var before = before_skips()
+  expect broken_rule("bo", :member, before: before, db => skip_box(edit db, "bo")) is none
+  expect broken_rule(
+    "ann",
+    each(Role.member, Role.farmer),
+    before: before,
+    db => skip_box(edit db, "bo"),
+  ) == own_skip_rule
+  expect broken_rule("bo", :member, now: cutoff, before: before, db => skip_box(edit db, "bo"))
+    == "a posted week doesn't change after its cutoff"
+  before.shares.remove("bo")
+  expect broken_rule("bo", :member, before: before, db => skip_box(edit db, "bo")) == own_skip_rule
+}
+
+test "a skip only ends when its member gets their box, or their share ends" {
+  var before = before_skips()
+  skip_box(edit before, "bo")
+  (user, has_box, has_share) = (each("ann", "bo"), each(false, true), each(false, true))
+  broken = broken_rule(user, :farmer, before: before, db => {
+    end_skip(edit db, "bo", has_box)
+    if not has_share { db.shares.remove("bo") }
+  })
+
+  is_right = if has_share { user == "bo" and has_box } else { not has_box }
+  expect broken == if is_right { none } else { some(own_skip_rule) }
+}
+
+test "a skip calls off all of its member's swaps that week, and no others" {
+  (is_whole, reaches_other_week) = (each(false, true), each(false, true))
+  broken = broken_rule("ann", :member, before: before_skips(), db => {
+    skip_box(edit db, "ann")
+    record_swap(edit db, "ann", "1", is_undone: true)
+    if is_whole {
+      record(edit db, "ann", "2", Swap { ..gift_of_onion(), is_undone: true })
+    }
+
+    if reaches_other_week {
+      db.swaps.put(("ann", "x", "1"), Private("ann", Swap { ..gift_of_kale(), is_undone: true }))
+    }
+  })
+
+  match (is_whole, reaches_other_week) {
+    (true, false) => expect broken is none
+    (true, true) => expect broken == "a swap or an undo moves just what the history says"
+    (false, _) => expect broken == "a skip calls off all of its member's swaps"
+  }
+}
+
 test "a member makes only so many swaps in a week, and can undo one however many there are" {
   earlier = each(499, 500, 600)
   var before = sample_state()

@@ -10,6 +10,7 @@ import ./people { invited }
 import ./planning { Plan, march, post_week, set_offers, small_plan }
 import ./shares { set_share }
 import ./boxes
+import ./skips
 
 // The small plan has been posted, and Ann and Bo each have a box.
 pub data Farm { farmer: TestClient, ann: TestClient, bo: TestClient, week: Text }
@@ -138,6 +139,19 @@ test "after 500 swaps in a week, a member can only undo" with scenarios, test_ta
     _ = farm.swap(farm.bo, [gift])
     next = post_week(farm.farmer, Plan { ..small_plan(), pickup: march(11) })
     _ = farm.ann.send(Server.swaps.make(next, [gift]))
+  })
+}
+
+test "a member can skip after 500 swaps, but gets no more by it" with scenarios {
+  set_time_limit(2m)
+  play(() => {
+    farm = small_farm()
+    _ = use_up_swaps(farm)
+    farm.ann.send(Server.skips.skip_week(farm.week))
+    farm.ann.send(Server.skips.get_box(farm.week))
+    history = (farm.ann.send(Server.boxes.mine(farm.week)) else never).swaps
+    expect history.count(swap => swap.standing is :undone) == 500
+    expect farm.swap(farm.ann, [giving(1, kale)]) fails e and e.message.contains("500 swaps")
   })
 }
 

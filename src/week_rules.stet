@@ -10,9 +10,15 @@ pub fn has_same_terms(before: Week?, after: Week?) -> Bool {
     and week.cutoff == was.cutoff
     and week.note == was.note
     and week.is_posted == was.is_posted
-    and week.market.members == was.market.members
+    and has_boxes_of(was.market, week.market)
+    and has_boxes_of(week.market, was.market)
     and has_offers_of(was.market, week.market)
     and has_offers_of(week.market, was.market)
+}
+
+// Whether a box is skipped is for its member to decide, as skip_rules.stet checks.
+fn has_boxes_of(one: Market, other: Market) -> Bool {
+  one.members.all(member => other.members.has(member) or other.skipped.has(member))
 }
 
 fn has_offers_of(one: Market, other: Market) -> Bool {

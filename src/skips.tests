@@ -1,0 +1,209 @@
+import calls { Seen }
+import tasks
+import server/scenarios { TestClient, anonymous, kill, start, wait }
+import ../share/produce { Offer }
+import ./account { signed_in }
+import ./announcements { mailed_by }
+import ./boxes { MyBox }
+import ./harvest { corn, kale, leek, short }
+import ./main { play }
+import ./market { giving, taking }
+import ./overview
+import ./packing
+import ./people { id_of, invited }
+import ./planning { post_week, set_offers }
+import ./shares { set_share }
+import ./shortfalls { kale_plan, packing_list, record_in, slips }
+import ./swaps { Farm, in_box, on_table }
+
+// Ann, Bo, Cy and Di are members 1 to 4, with standard boxes for March 4. Returns Cy too.
+pub fn skipping_farm() -> (Farm, TestClient) {
+  farmer = signed_in("farmer")
+  members = ["Ann", "Bo", "Cy", "Di"].map(name => invited(name).0)
+  week = post_week(farmer, kale_plan(4))
+  wait(1m)  // for its mail
+  (Farm { farmer, ann: members[0], bo: members[1], week }, members[2])
+}
+
+fn skip_in(farm: Farm, member: TestClient) { member.send(Server.skips.skip_week(farm.week)) }
+fn get_box_in(farm: Farm, member: TestClient) { member.send(Server.skips.get_box(farm.week)) }
+
+fn box_of(member: TestClient, week: Str) -> MyBox {
+  member.send(Server.boxes.mine(week)) else panic("no box")
+}
+
+// Like every list of amounts here, this has the Corn, the Kale and then the Leek.
+fn to_harvest(farm: Farm) -> List<Int> {
+  farm.farmer.send(Server.overview.one(farm.week)).tallies.map(tally => tally.harvest)
+}
+
+test "a skipped box isn't picked or packed, and skipping again does nothing" with scenarios {
+  play(() => {
+    (farm, cy) = skipping_farm()
+    expect to_harvest(farm) == [16, 9, 6]
+    for phone in [cy, signed_in("Cy")] {
+      expect mailed_by(() => skip_in(farm, phone)).is_empty()
+      for _ in 0..2 {
+        expect to_harvest(farm) == [12, 7, 5] and on_table(farm.ann) == [0, 1, 2]
+        expect slips(farm) == ["Ann: ", "Bo: ", "Di: "]
+        expect farm.swap(phone, [giving(1, kale)]) fails e
+          and e.message == "You've skipped that week."
+        kill()
+        start([])
+      }
+    }
+  })
+}
+
+test "a skip leaves the member's share, number and other weeks alone" with scenarios {
+  play(() => {
+    (farm, cy) = skipping_farm()
+    (second, swapped) =
+      (post_week(farm.farmer, kale_plan(11)), post_week(farm.farmer, kale_plan(25)))
+    _ = cy.send(Server.swaps.make(swapped, [giving(1, kale)]))
+    wait(1m)
+    before = [second, swapped].map(week => box_of(cy, week))
+    skip_in(farm, cy)
+    expect cy.send(Server.account.me()).has_share
+    expect [second, swapped].map(week => box_of(cy, week)) == before
+    expect before[0].number == 3 and before[0].shelves.map(shelf => shelf.in_box) == [4, 2, 1]
+
+    var third = ""
+    expect mailed_by(() => third = post_week(farm.farmer, kale_plan(18)))
+      == ["ann", "bo", "cy", "di"]
+    expect box_of(cy, third).shelves.map(shelf => shelf.in_box) == [4, 2, 1]
+  })
+}
+
+test "a skip outlasts a change of plan, and the box then comes back as it now is" with scenarios {
+  play(() => {
+    (farm, cy) = skipping_farm()
+    skip_in(farm, cy)
+    set_offers(farm.farmer, farm.week, [kale, leek, Offer { ..corn, per_box: 5 }])
+    expect to_harvest(farm) == [15, 7, 5]
+
+    expect mailed_by(() => get_box_in(farm, cy)).is_empty()
+    expect in_box(cy) == [5, 2, 1] and to_harvest(farm) == [20, 9, 6]
+    _ = farm.swap(cy, [giving(1, kale), taking(1, leek)])
+
+    // A second press doesn't make it standard again.
+    get_box_in(farm, signed_in("Cy"))
+    expect in_box(cy) == [5, 1, 2] and to_harvest(farm) == [20, 9, 6]
+  })
+}
+
+test "a skip calls off its member's swaps, which stay in their history" with scenarios {
+  play(() => {
+    (farm, _) = skipping_farm()
+    swap = farm.swap(farm.ann, [giving(1, leek), giving(1, corn), taking(1, kale)])
+    expect on_table(farm.bo) == [1, 0, 3]
+    skip_in(farm, farm.ann)
+    expect on_table(farm.bo) == [0, 1, 2] and to_harvest(farm) == [12, 7, 5]
+
+    get_box_in(farm, farm.ann)
+    box = box_of(farm.ann, farm.week)
+    expect in_box(farm.ann) == [4, 2, 1] and box.spare_points == 0
+    expect box.swaps.map(it => (it.id, it.standing)) == [(swap, :undone)]
+    expect farm.ann.send(Server.swaps.undo(farm.week, swap)) fails e
+      and e.message.contains("already been undone")
+  })
+}
+
+test "a member can't skip while another has their gift and the table has no more" with scenarios {
+  play(() => {
+    (farm, cy) = skipping_farm()
+    _ = farm.swap(farm.ann, [giving(1, leek), giving(1, corn), taking(1, kale)])
+    _ = farm.swap(farm.bo, [giving(1, leek), taking(1, corn)])
+    before = box_of(farm.ann, farm.week)
+    expect skip_in(farm, farm.ann) fails e and e.message.contains("no longer has all the Corn")
+    expect box_of(farm.ann, farm.week) == before and to_harvest(farm) == [16, 9, 6]
+
+    _ = farm.swap(cy, [giving(1, corn)])
+    skip_in(farm, farm.ann)
+    expect in_box(farm.bo) == [5, 2, 0] and on_table(farm.bo) == [0, 1, 3]
+  })
+}
+
+test "if a skip races someone who is taking its gift, just one of them is accepted" with scenarios {
+  play(() => {
+    (farm, _) = skipping_farm()
+    _ = farm.swap(farm.ann, [giving(1, corn)])
+    racing = [
+      farm.ann.new_call(Server.skips.skip_week(farm.week)),
+      farm.bo.new_call(Server.swaps.make(farm.week, [giving(1, leek), taking(1, corn)])),
+    ]
+
+    accepted =
+      simulate(only: [], () => tasks.map_index(racing.size, i => racing[i].send().status() == 200))
+    if accepted == [true, false] {
+      expect to_harvest(farm) == [12, 7, 5] and on_table(farm.bo) == [0, 1, 2]
+    } else {
+      expect accepted == [false, true]
+      expect to_harvest(farm) == [16, 9, 6] and on_table(farm.bo) == [0, 1, 3]
+    }
+  })
+}
+
+test "skips are final at the cutoff, and no tick or shortfall reaches one" with scenarios {
+  play(() => {
+    (farm, cy) = skipping_farm()
+    skip_in(farm, cy)
+    wait(1h)
+    expect get_box_in(farm, cy) fails e and e.message.contains("Swaps have closed")
+    expect skip_in(farm, signed_in("Di")) fails e and e.message.contains("Swaps have closed")
+    tick = Server.packing.set_packed(id_of(farm.farmer, "Cy"), farm.week, true, none, [])
+    expect farm.farmer.send(tick) fails e and e.message == "They have no box that week."
+    expect record_in(farm, short(8, "Kale")) fails e and e.message.contains("only 7 × Kale")
+    expect mailed_by(() => {
+      expect record_in(farm, short(3, "Kale")) == ["Ann -1", "Bo -1"]
+    }) == ["ann", "bo"]
+  })
+}
+
+test "ending a share forgets its skip, but starting it twice doesn't" with scenarios {
+  play(() => {
+    (farm, cy) = skipping_farm()
+    skip_in(farm, cy)
+    set_share(farm.farmer, "Cy", true)
+    expect slips(farm) == ["Ann: ", "Bo: ", "Di: "]
+
+    set_share(farm.farmer, "Cy", false)
+    expect get_box_in(farm, cy) fails e and e.kind is :not_found
+    set_share(farm.farmer, "Cy", true)
+    expect slips(farm) == ["Ann: ", "Bo: ", "Cy: ", "Di: "]
+  })
+}
+
+test "nobody skips without a share, or skips a draft" with scenarios {
+  play(() => {
+    ((farm, _), (pat, _)) = (skipping_farm(), invited("pat", :packer))
+    draft = Farm { ..farm, week: farm.farmer.send(Server.planning.create(kale_plan(11))) }
+    for (asked, person) in [
+      (farm, pat),
+      (farm, farm.farmer),
+      (draft, farm.ann),
+      (draft, farm.farmer),
+    ] {
+      expect skip_in(asked, person) fails e and e.kind is :not_found
+      expect get_box_in(asked, person) fails e and e.kind is :not_found
+    }
+
+    expect skip_in(farm, anonymous()) fails e and e.kind is :signed_out
+
+    // Her box has outlasted her share.
+    _ = farm.swap(farm.ann, [giving(1, kale)])
+    set_share(farm.farmer, "Ann", false)
+    expect skip_in(farm, farm.ann) fails e and e.message.contains("don't have a share")
+    expect packing_list(farm).boxes.size == 4
+  })
+}
+
+test "a week that has only been skipped can still be deleted" with scenarios {
+  play(() => {
+    (farm, cy) = skipping_farm()
+    skip_in(farm, cy)
+    plan = farm.farmer.send(Server.planning.get(farm.week)).plan
+    farm.farmer.send(Server.planning.delete(farm.week, Seen.of(plan)))
+    expect cy.send(Server.boxes.my_weeks()).is_empty()
+  })
+}
