@@ -20,16 +20,16 @@ pub fn harvest_of(db: State, id: Str, take week: Week) -> Harvest {
 // ## Members
 // A Week has everyone's boxes, so a member's query takes only their own part of it.
 
-pub fn weeks_with_box(db: State, user: User, now: Moment) -> List<Heading> {
-  headings(db, now, week => week.is_posted and week.market.members.has(user.id))
+pub fn own_weeks(db: State, user: User, now: Moment) -> List<Heading> {
+  headings(db, now, member: user.id, week => is_own(week, user.id))
 }
 
 // These are in order of pickup.
-fn headings(db: State, now: Moment, is_wanted: fn(Week) -> Bool) -> List<Heading> {
+fn headings(db: State, now: Moment, member: Str? = none, is_wanted: fn(Week) -> Bool) -> List<Heading> {
   var found = List<Heading>()
   for row in db.weeks.all_by(it => it.pickup) {
     if row.read(week => is_wanted(week)) {
-      found.push(row.read(week => week.heading(row.key(), now)))
+      found.push(row.read(week => week.heading(row.key(), now, member: member)))
     }
   }
 
@@ -46,14 +46,9 @@ pub fn own_week(db: State, member: Str, id: Str) -> Week {
   fail calls.not_found("You don't have a box that week.")
 }
 
-pub fn week_with_box(db: State, member: Str, id: Str) -> Week {
+pub fn week_to_swap_in(db: State, member: Str, id: Str, now: Moment) -> Week {
   week = own_week(db, member, id)
   if week.market.skipped.has(member) { fail calls.not_found("You've skipped that week.") }
-  week
-}
-
-pub fn week_to_swap_in(db: State, member: Str, id: Str, now: Moment) -> Week {
-  week = week_with_box(db, member, id)
   if week.stage(now) is not :open {
     fail calls.invalid("Swaps have closed, so your box is final.")
   }

@@ -16,7 +16,7 @@ pub type Standing = can_undo | stuck(reason: Text) | undone | final
 pub data PastSwap { key id: Text, moves: List<Move>, made_at: Moment, standing: Standing }
 
 // After the cutoff, only `contents` and `shortages` change. The table's leftovers would tell a
-// member about other boxes.
+// member about other boxes. A week that they've skipped has no shelves or contents.
 pub data MyBox {
   week: Heading,
   number: Int,
@@ -30,39 +30,47 @@ pub data MyBox {
 }
 
 export query my_weeks(user: User, db: State, now: Now) -> List<Heading> {
-  access.weeks_with_box(db, user, now)
+  access.own_weeks(db, user, now)
 }
 
 // With no id, this is the next week that's open, or else the next to be picked up.
 export query mine(user: User, db: State, now: Now, week_id: Text?) -> MyBox? {
-  // It's the user's own box, in a posted week, with what's really there.
+  // It's the user's own box, in a posted week, with what's really there. If they've skipped it,
+  // they're told so, and are sent no box and no table.
   claim if succeeds and result is some(box) {
     db.weeks.row(box.week.id) is some(saved)
       and (week_id is none or week_id == box.week.id)
       and saved.is_posted
-      and saved.market.members.has(user.id)
+      and box.week.is_skipped == saved.market.skipped.has(user.id)
       and db.numbers.row(user.id) == box.number
       and (box.week.stage is :open) == (now < saved.cutoff)
-      and are_shelves_of(box.shelves, saved.market, user.id)
       and box.spare_points == saved.market.spare_points(user.id)
       and box.has_swaps_left == (db.swaps.count_under((user.id, box.week.id)) < max_swaps)
-      and are_contents_of(box.contents, saved_harvest(db, box.week.id, saved), user.id)
       and are_shortages_of(box.shortages, saved_harvest(db, box.week.id, saved), user.id)
+      and if box.week.is_skipped {
+        box.shelves.is_empty() and box.contents.is_empty()
+      } else {
+        saved.market.members.has(user.id)
+          and are_shelves_of(box.shelves, saved.market, user.id)
+          and are_contents_of(box.contents, saved_harvest(db, box.week.id, saved), user.id)
+      }
   }
 
-  // Whoever has a box in a posted week gets it when they ask for that week.
+  // Whoever has a box or a skip in a posted week gets it when they ask for that week.
   claim if week_id is some(asked) and db.weeks.row(asked) is some(saved) and saved.is_posted {
-    (succeeds and result is not none) == saved.market.members.has(user.id)
+    (succeeds and result is not none)
+      == (saved.market.members.has(user.id) or saved.market.skipped.has(user.id))
   }
 
-  id = week_id else try usual_week(access.weeks_with_box(db, user, now), now)
-  week = access.week_with_box(db, user.id, id)
+  id = week_id else try usual_week(access.own_weeks(db, user, now), now)
+  week = access.own_week(db, user.id, id)
   harvest = access.harvest_of(db, id, week)
+  is_skipped = week.market.skipped.has(user.id)
   MyBox {
-    week: week.heading(id, now),
+    week: week.heading(id, now, member: user.id),
     number: number_of(db, user.id),
     note: week.note,
-    shelves: shelves_for(week.market, user.id),
+    shelves: if is_skipped { [] } else { shelves_for(week.market, user.id) },
     spare_points: week.market.spare_points(user.id),
     has_swaps_left: access.has_swaps_left(db, user.id, id),
     swaps: access.own_swaps(db, user, id).map((swap_id, swap) => PastSwap {
@@ -71,7 +79,7 @@ export query mine(user: User, db: State, now: Now, week_id: Text?) -> MyBox? {
       made_at: swap.made_at,
       standing: standing(swap, week, user.id, now),
     }),
-    contents: contents_for(harvest, user.id),
+    contents: if is_skipped { [] } else { contents_for(harvest, user.id) },
     shortages: shortages_for(harvest, user.id),
   }
 }

@@ -46,6 +46,8 @@ test "a skipped box isn't picked or packed, and skipping again does nothing" wit
       for _ in 0..2 {
         expect to_harvest(farm) == [12, 7, 5] and on_table(farm.ann) == [0, 1, 2]
         expect slips(farm) == ["Ann: ", "Bo: ", "Di: "]
+        box = box_of(phone, farm.week)
+        expect box.week.is_skipped and box.shelves.is_empty() and box.contents.is_empty()
         expect farm.swap(phone, [giving(1, kale)]) fails e
           and e.message == "You've skipped that week."
         kill()
@@ -65,6 +67,7 @@ test "a skip leaves the member's share, number and other weeks alone" with scena
     before = [second, swapped].map(week => box_of(cy, week))
     skip_in(farm, cy)
     expect cy.send(Server.account.me()).has_share
+    expect cy.send(Server.boxes.my_weeks()).map(week => week.is_skipped) == [true, false, false]
     expect [second, swapped].map(week => box_of(cy, week)) == before
     expect before[0].number == 3 and before[0].shelves.map(shelf => shelf.in_box) == [4, 2, 1]
 

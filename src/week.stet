@@ -14,11 +14,12 @@ pub fn Week.stage(self, now: Moment) -> Stage {
   if now < @cutoff { :open } else { :closed }
 }
 
-// What each screen says about the week that it shows.
-pub data Heading { key id: Text, pickup: time.Date, cutoff: Moment, stage: Stage }
+// What each screen says about the week that it shows. Only a member's own has `is_skipped`.
+pub data Heading { key id: Text, pickup: time.Date, cutoff: Moment, stage: Stage, is_skipped: Bool }
 
-pub fn Week.heading(self, id: Str, now: Moment) -> Heading {
-  Heading { id, pickup: @pickup, cutoff: @cutoff, stage: @stage(now) }
+pub fn Week.heading(self, id: Str, now: Moment, member: Str? = none) -> Heading {
+  is_skipped = member is some(who) and @market.skipped.has(who)
+  Heading { id, pickup: @pickup, cutoff: @cutoff, stage: @stage(now), is_skipped }
 }
 
 // The server doesn't know the farm's time zone, so this is when the day is over everywhere.

@@ -3,6 +3,7 @@ import ../../src/account
 import ../../src/boxes
 import ./almanac { Picture }
 import ./layout { Shell }
+import ./skipping { SkipButton, SkippedWeek }
 import ./stall { FinalBox, Stall }
 import ./week_parts { Cutoff, FarmNote, WeekMenu, day_name }
 
@@ -20,9 +21,14 @@ view BoxScreen(edit week: Text? = none) at "/" in Shell {
         <Cutoff week={box.week}/>
       </hgroup>
       <WeekMenu weeks={@weeks} shown={box.week} on.pick={@week = value}/>
+      if @me.has_share and box.week.stage is :open and not box.week.is_skipped {
+        <SkipButton key={box.week.id} box={box} on.begin={@week = box.week.id}/>
+      }
     </header>
     <FarmNote note={box.note}/>
-    if box.week.stage is :open {
+    if box.week.is_skipped {
+      <SkippedWeek box={box} on.begin={@week = box.week.id}/>
+    } else if box.week.stage is :open {
       // Once they've begun, the address names this week, so that no other can take its place.
       <Stall key={box.week.id} box={box} on.begin={@week = box.week.id}/>
     } else {

@@ -47,6 +47,7 @@ pub view WeekMenu(weeks: List<Heading>, shown: Heading, on.pick: Text) {
       for week in weeks.reversed() {
         <menus.RadioItem checked={week.id == shown.id} on.click={on.pick(week.id)}>
           {locale.date(week.pickup)}
+          if week.is_skipped { " " <span class="badge warning">"Skipped"</span> }
         </menus.RadioItem>
       }
     </menus.Menu>

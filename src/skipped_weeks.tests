@@ -1,0 +1,97 @@
+// The screens for skipping a week.
+import test_tabs { css }
+import server/scenarios { becomes_true, wait }
+import ./boxes { tiles }
+import ./harvest { corn, kale, leek }
+import ./main { play }
+import ./market { giving, taking }
+import ./planning { Plan, march, post_week }
+import ./shares { set_share }
+import ./shortfalls { kale_plan, slips }
+import ./skips { skipping_farm }
+
+test "a member skips a week once they've confirmed, and gets their box after all"
+    with scenarios, test_tabs {
+  play(() => {
+    (farm, _) = skipping_farm()
+    _ = post_week(farm.farmer, kale_plan(11))
+    _ = farm.swap(farm.ann, [giving(1, leek), giving(1, corn), taking(1, kale)])
+    tab = farm.ann.open_tab("/")
+    tab.click("Skip this week")
+    expect tab.is_visible("Skip your box for Thursday, Mar 4?")
+    tab.click("Cancel")
+    expect tiles(tab, ".crate") == ["Corn ×3", "Kale ×3"]
+
+    tab.click("Skip this week")
+    tab.click("Skip it")
+    expect tab.texts(css("h2")) == ["Skipped", "Your swaps"]
+      and not tab.is_visible("Skip this week")
+    expect tab.count(css(".tile")) == 0
+    tab.click("Other weeks")
+    expect tab.texts(css("[role=menuitemradio]")) == ["Mar 11, 2027", "Mar 4, 2027 Skipped"]
+    tab.press("escape")
+
+    tab.click("Get my box after all")
+    expect tiles(tab, ".crate") == ["Corn ×4", "Kale ×2", "Leek ×1"]
+    expect tiles(tab, ".cloth") == ["Kale ×1", "Leek ×2"] and tab.is_visible("0 points to spend")
+    expect tab.texts(css(".history del")) == ["Gave 1 × Leek and 1 × Corn for 1 × Kale"]
+    expect tab.is_visible("Undone") and tab.is_visible("Skip this week")
+  })
+}
+
+test "a swap from a page that was left open is refused" with scenarios, test_tabs {
+  play(() => {
+    (farm, cy) = skipping_farm()
+    tab = cy.open_tab("/")
+    tab.click("Give Kale")
+    tab.set_network(:late_request(2s))
+    tab.click("Make this swap")
+    cy.send(Server.skips.skip_week(farm.week))
+    tab.set_network(:ok)
+    expect becomes_true(10s, () => tab.screen().contains("You've skipped that week."))
+    expect becomes_true(10s, () => tab.is_visible("Skipped"))
+    expect slips(farm) == ["Ann: ", "Bo: ", "Di: "]
+  })
+}
+
+test "a member is told why they can't skip" with scenarios, test_tabs {
+  play(() => {
+    (farm, _) = skipping_farm()
+    _ = farm.swap(farm.ann, [giving(1, corn)])
+    _ = farm.swap(farm.bo, [giving(1, leek), taking(1, corn)])
+    tab = farm.ann.open_tab("/")
+    tab.click("Skip this week")
+    tab.click("Skip it")
+    expect tab.screen().contains("The table no longer has all the Corn that you gave.")
+    expect tiles(tab, ".crate") == ["Corn ×3", "Kale ×2", "Leek ×1"]
+  })
+}
+
+test "neither button is offered after the cutoff, or without a share" with scenarios, test_tabs {
+  play(() => {
+    (farm, cy) = skipping_farm()
+    _ = farm.swap(farm.ann, [giving(1, corn)])
+    set_share(farm.farmer, "Ann", false)
+    tab = farm.ann.open_tab("/")
+    expect tab.is_visible("On the swap table") and not tab.is_visible("Skip this week")
+
+    cy.send(Server.skips.skip_week(farm.week))
+    wait(1h)
+    (away, home) = (cy.open_tab("/"), farm.bo.open_tab("/"))
+    expect away.texts(css("h2")) == ["Skipped"] and not away.is_visible("Get my box after all")
+    expect home.is_visible("In your box") and not home.is_visible("Skip this week")
+  })
+}
+
+test "if its week closes while a member is being asked, the next isn't skipped instead"
+    with scenarios, test_tabs {
+  play(() => {
+    (farm, cy) = skipping_farm()
+    _ = post_week(farm.farmer, Plan { ..kale_plan(11), cutoff: march(9).start_of_day() })
+    tab = cy.open_tab("/")
+    tab.click("Skip this week")
+    wait(1h)
+    expect tab.is_visible("Your box for Thursday, Mar 4") and not tab.is_visible("Skip it")
+    expect cy.send(Server.boxes.my_weeks()).map(week => week.is_skipped) == [false, false]
+  })
+}
