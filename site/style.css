@@ -16,6 +16,7 @@ h2 { font: 700 1.4rem/1.25 var(--font-heading) }
 .brand { font-family: var(--font-heading); font-size: 1.2rem }
 .account-link { color: inherit; text-decoration: none }
 .key-figure { color: var(--primary-text); font-weight: 700 }
+.skipped { overflow-wrap: anywhere }
 .long-form { max-width: 56rem }
 .short-form { max-width: 28rem }
 

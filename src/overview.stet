@@ -3,6 +3,8 @@ import fields
 import time
 import server/backend { Now, Staff }
 import ./access
+import ./account
+import ./numbers { number_of }
 import ./planning { Plan, plan_of }
 import ./state { State }
 import ./tally { ShortfallTally, Tally, shortfall_tallies, tallies }
@@ -34,11 +36,14 @@ export query weeks(farmer: Staff, db: State, now: Now) -> List<ListedWeek> {
   })
 }
 
+pub data Skipper { key number: Int, name: Text }
+
 pub data Overview {
   heading: Heading,
   plan: Plan,
   boxes: Int,
   changed_boxes: Int,
+  skipped: List<Skipper>,
   has_swaps: Bool,
   tallies: List<Tally>,
   shortfalls: List<ShortfallTally>,
@@ -54,11 +59,20 @@ export query one(farmer: Staff, db: State, now: Now, id: Text) -> Overview {
     plan: plan_of(week),
     boxes,
     changed_boxes: changed_box_count(week),
+    skipped: skippers(db, week),
     has_swaps: week.market.has_swaps(),
     tallies: tallies(harvest, boxes),
     shortfalls: shortfall_tallies(harvest),
     may_change_shortfalls: week.stage(now) is :closed and now < end_of_day(week.pickup),
   }
+}
+
+// These are in order of number.
+fn skippers(db: State, week: Week) -> List<Skipper> {
+  listed = week.market.skipped.keys()
+    .map(member => Skipper { number: number_of(db, member), name: account.name_of(db, member) })
+
+  listed.sorted_by(skipper => skipper.number)
 }
 
 // A draft has no boxes yet, so it counts those that it would get.

@@ -1,10 +1,12 @@
 // The screens for skipping a week.
 import test_tabs { css }
 import server/scenarios { becomes_true, wait }
+import ./account { signed_in }
 import ./boxes { tiles }
 import ./harvest { corn, kale, leek }
 import ./main { play }
 import ./market { giving, taking }
+import ./overview { table_rows }
 import ./planning { Plan, march, post_week }
 import ./shares { set_share }
 import ./shortfalls { kale_plan, slips }
@@ -93,5 +95,34 @@ test "if its week closes while a member is being asked, the next isn't skipped i
     wait(1h)
     expect tab.is_visible("Your box for Thursday, Mar 4") and not tab.is_visible("Skip it")
     expect cy.send(Server.boxes.my_weeks()).map(week => week.is_skipped) == [false, false]
+  })
+}
+
+test "the farmer sees who has skipped, and the lists leave them out" with scenarios, test_tabs {
+  set_time_limit(2m)
+  play(() => {
+    (farm, cy) = skipping_farm()
+    tab = farm.farmer.open_tab("/weeks/{farm.week}")
+    expect not tab.is_visible("Skipped this week")
+    cy.send(Server.skips.skip_week(farm.week))
+    tab.reload()
+    expect tab.texts(css(".skipped li")) == ["#3 Cy"] and tab.texts(css(".stats dd"))[0] == "3"
+    expect table_rows(tab) == [
+      "Corn ear | 12 | 1 | 4 | 0 | 0 | 0 | 0",
+      "Kale bunch | 7 | 3 | 2 | 1 | 0 | 0 | 1",
+      "Leek piece | 5 | 2 | 1 | 2 | 0 | 0 | 2",
+    ]
+
+    tab.click("Packing")
+    expect tab.is_visible("Fill 3 standard boxes")
+    expect tab.texts(css(".names span")) == ["#1 Ann", "#2 Bo", "#4 Di"]
+
+    for member in [signed_in("Di"), farm.ann, farm.bo] {
+      member.send(Server.skips.skip_week(farm.week))
+    }
+
+    tab.visit("/weeks/{farm.week}")
+    expect tab.texts(css(".skipped li")) == ["#1 Ann", "#2 Bo", "#3 Cy", "#4 Di"]
+    expect not tab.screen().contains("Nobody has a share yet")
   })
 }

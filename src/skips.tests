@@ -11,7 +11,7 @@ import ./market { giving, taking }
 import ./overview
 import ./packing
 import ./people { id_of, invited }
-import ./planning { post_week, set_offers }
+import ./planning { Plan, march, post_week, set_offers }
 import ./shares { set_share }
 import ./shortfalls { kale_plan, packing_list, record_in, slips }
 import ./swaps { Farm, in_box, on_table }
@@ -37,6 +37,10 @@ fn to_harvest(farm: Farm) -> List<Int> {
   farm.farmer.send(Server.overview.one(farm.week)).tallies.map(tally => tally.harvest)
 }
 
+fn skipped(farm: Farm) -> List<Text> {
+  farm.farmer.send(Server.overview.one(farm.week)).skipped.map(it => "#{it.number} {it.name}")
+}
+
 test "a skipped box isn't picked or packed, and skipping again does nothing" with scenarios {
   play(() => {
     (farm, cy) = skipping_farm()
@@ -45,7 +49,7 @@ test "a skipped box isn't picked or packed, and skipping again does nothing" wit
       expect mailed_by(() => skip_in(farm, phone)).is_empty()
       for _ in 0..2 {
         expect to_harvest(farm) == [12, 7, 5] and on_table(farm.ann) == [0, 1, 2]
-        expect slips(farm) == ["Ann: ", "Bo: ", "Di: "]
+        expect slips(farm) == ["Ann: ", "Bo: ", "Di: "] and skipped(farm) == ["#3 Cy"]
         box = box_of(phone, farm.week)
         expect box.week.is_skipped and box.shelves.is_empty() and box.contents.is_empty()
         expect farm.swap(phone, [giving(1, kale)]) fails e
@@ -83,10 +87,10 @@ test "a skip outlasts a change of plan, and the box then comes back as it now is
     (farm, cy) = skipping_farm()
     skip_in(farm, cy)
     set_offers(farm.farmer, farm.week, [kale, leek, Offer { ..corn, per_box: 5 }])
-    expect to_harvest(farm) == [15, 7, 5]
+    expect to_harvest(farm) == [15, 7, 5] and skipped(farm) == ["#3 Cy"]
 
     expect mailed_by(() => get_box_in(farm, cy)).is_empty()
-    expect in_box(cy) == [5, 2, 1] and to_harvest(farm) == [20, 9, 6]
+    expect in_box(cy) == [5, 2, 1] and to_harvest(farm) == [20, 9, 6] and skipped(farm).is_empty()
     _ = farm.swap(cy, [giving(1, kale), taking(1, leek)])
 
     // A second press doesn't make it standard again.
@@ -171,9 +175,26 @@ test "ending a share forgets its skip, but starting it twice doesn't" with scena
     expect slips(farm) == ["Ann: ", "Bo: ", "Di: "]
 
     set_share(farm.farmer, "Cy", false)
+    expect skipped(farm).is_empty()
     expect get_box_in(farm, cy) fails e and e.kind is :not_found
     set_share(farm.farmer, "Cy", true)
     expect slips(farm) == ["Ann: ", "Bo: ", "Cy: ", "Di: "]
+  })
+}
+
+test "disabling an account forgets its skips too, but not in a week that has closed"
+    with scenarios {
+  play(() => {
+    (closed, cy) = skipping_farm()
+    open = Farm {
+      ..closed,
+      week: post_week(closed.farmer, Plan { ..kale_plan(11), cutoff: march(9).start_of_day() }),
+    }
+
+    for farm in [closed, open] { skip_in(farm, cy) }
+    wait(1h)
+    open.farmer.send(Server.people.set_disabled(id_of(open.farmer, "Cy"), true))
+    expect skipped(closed) == ["#3 Cy"] and skipped(open).is_empty()
   })
 }
 

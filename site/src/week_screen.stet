@@ -45,7 +45,7 @@ view WeekScreen(id: Text) at "/weeks/{id}" in Shell {
     }
   </header>
   <FarmNote note={@week.plan.note}/>
-  if @week.boxes == 0 and @week.heading.stage is not :closed {
+  if @week.boxes == 0 and @week.skipped.is_empty() and @week.heading.stage is not :closed {
     <p class="alert warning">
       <span>"Nobody has a share yet. " <a href="/people">"Invite your members."</a></span>
     </p>
@@ -64,6 +64,17 @@ view WeekScreen(id: Text) at "/weeks/{id}" in Shell {
     </hgroup>
     <TallyTable label="Harvest" tallies={@week.tallies} totals={@totals}/>
   </section>
+  if not @week.skipped.is_empty() {
+    <section>
+      <hgroup>
+        <h2>"Skipped this week"</h2>
+        <p>"The harvest and packing lists leave these boxes out."</p>
+      </hgroup>
+      <ul class="list skipped">
+        for member in @week.skipped { <li>"#{member.number} {member.name}"</li> }
+      </ul>
+    </section>
+  }
 }
 
 view Shortfalls(week: Overview) {
