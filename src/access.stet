@@ -25,7 +25,12 @@ pub fn own_weeks(db: State, user: User, now: Moment) -> List<Heading> {
 }
 
 // These are in order of pickup.
-fn headings(db: State, now: Moment, member: Str? = none, is_wanted: fn(Week) -> Bool) -> List<Heading> {
+fn headings(
+  db: State,
+  now: Moment,
+  member: Str? = none,
+  is_wanted: fn(Week) -> Bool,
+) -> List<Heading> {
   var found = List<Heading>()
   for row in db.weeks.all_by(it => it.pickup) {
     if row.read(week => is_wanted(week)) {

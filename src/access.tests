@@ -1,5 +1,5 @@
 import server/access_test { Customer }
-import server/scenarios { anonymous }
+import server/scenarios { anonymous, wait }
 import server/two_worlds
 import ./account { joined, signed_in }
 import ./harvest { chard, short }
@@ -8,6 +8,7 @@ import ./market { giving, kale, onions, taking }
 import ./people { invited }
 import ./planning { Plan, march, post_week, small_plan }
 import ./shortfalls { kale_farm }
+import ./skips { skipping_farm }
 import ./swaps { small_farm }
 import ./overview
 import ./shares
@@ -163,6 +164,36 @@ test "a member can't tell who else went short, or what they got instead" with sc
   })
 }
 
+test "a member can't tell who else has skipped" with scenarios {
+  set_time_limit(5m)
+  two_worlds.run(play, worlds => {
+    ((farm, cy), di) = (skipping_farm(), signed_in("Di"))
+    skipping = Server.skips.skip_week(farm.week)
+    _ = worlds.secretly_either(
+      owner: cy,
+      outsiders: [farm.bo, joined("stranger"), anonymous()],
+      () => cy.post_call(skipping),
+      () => di.post_call(skipping),
+    )
+  })
+}
+
+test "someone who has skipped can't tell what's on the table" with scenarios {
+  set_time_limit(5m)
+  two_worlds.run(play, worlds => {
+    (farm, cy) = skipping_farm()
+    cy.send(Server.skips.skip_week(farm.week))
+    _ = worlds.secretly(
+      owner: farm.ann,
+      outsiders: [cy],
+      () => farm.ann.post_call(Server.swaps.make(farm.week, [giving(1, kale)])),
+    )
+
+    // Until the cutoff, he could get his box after all, and the table with it.
+    wait(1h)
+  })
+}
+
 const only_for_farmers =
   "/_calls/people/* /_calls/planning/* /_calls/overview/* /_calls/shares/* /_calls/shortfalls/*"
 
@@ -177,6 +208,8 @@ fn set_up_users(name: Str) -> Customer {
   pickup = march(4 + farmer.send(Server.overview.weeks()).size)
   week = post_week(farmer, Plan { ..small_plan(), pickup, note: "For {name}" })
   for member in [copy user, copy leaver] {
+    member.send(Server.skips.skip_week(week))
+    member.send(Server.skips.get_box(week))
     _ = member.send(Server.swaps.make(week, [giving(1, kale)]))
   }
 

@@ -14,7 +14,7 @@ import ./people { id_of, invited }
 import ./planning { Plan, march, post_week, set_offers }
 import ./shares { set_share }
 import ./shortfalls { kale_plan, packing_list, record_in, slips }
-import ./swaps { Farm, in_box, on_table }
+import ./swaps { Farm, in_box, on_table, small_farm }
 
 // Ann, Bo, Cy and Di are members 1 to 4, with standard boxes for March 4. Returns Cy too.
 pub fn skipping_farm() -> (Farm, TestClient) {
@@ -148,6 +148,19 @@ test "if a skip races someone who is taking its gift, just one of them is accept
       expect accepted == [false, true]
       expect to_harvest(farm) == [16, 9, 6] and on_table(farm.bo) == [0, 1, 3]
     }
+  })
+}
+
+test "a skip is saved whole, even if the server crashes or its disk fails" with scenarios {
+  play(() => {
+    farm = small_farm()
+    for _ in 0..2 { _ = farm.swap(farm.ann, [giving(1, kale)]) }
+    _ = simulate(() => farm.ann.post_call(Server.skips.skip_week(farm.week)))
+    kill()
+    start([])
+    box = box_of(farm.ann, farm.week)
+    expect box.swaps.map(swap => swap.standing is :undone) == List.filled(2, box.week.is_skipped)
+    expect on_table(farm.bo)[0] == if box.week.is_skipped { 0 } else { 2 }
   })
 }
 

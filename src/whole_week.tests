@@ -5,10 +5,12 @@ import ../share/produce { Move, Offer }
 import ./boxes
 import ./main { play }
 import ./market { kale, onions, taking, tomatoes }
+import ./overview
 import ./packing
 import ./people { id_of }
 import ./planning { set_offers }
 import ./shares
+import ./skips
 import ./swaps { Farm, small_farm }
 
 const offers = [kale, onions, tomatoes]
@@ -24,6 +26,8 @@ type Action =
   | undo(Few)
   | set_extras(Vegetable, Few)
   | set_share(Member, Bool)
+  | skip_week(Member)
+  | get_box(Member)
   | restart
 
 type Actions = List<Action> where it.size <= 16
@@ -34,6 +38,8 @@ data Ledger {
   entries: List<Entry> = [],
   extras: [Int; 3] = [0, 1, 2],
   has_box: [Bool; 2] = [true, true],
+  has_share: [Bool; 2] = [true, true],
+  has_skipped: [Bool; 2] = [false, false],
   is_open: Bool = true,
 }
 
@@ -134,6 +140,28 @@ fn try_extras(farm: Farm, edit ledger: Ledger, vegetable: Int, count: Int) {
   }
 }
 
+fn try_skip(farm: Farm, edit ledger: Ledger, member: Member, is_skipping: Bool) {
+  var after = copy ledger
+  after.has_skipped[Int(member)] = is_skipping
+  after.has_box[Int(member)] = not is_skipping
+  for edit entry in after.entries {
+    if is_skipping and entry.member == member { entry.is_undone = true }
+  }
+
+  call = if is_skipping {
+    Server.skips.skip_week(farm.week)
+  } else {
+    Server.skips.get_box(farm.week)
+  }
+
+  if ledger.is_open and ledger.has_share[Int(member)] and after.is_fair() {
+    client(farm, member).send(call)
+    ledger = after
+  } else {
+    expect client(farm, member).send(call) fails e and e.kind is :invalid | :not_found
+  }
+}
+
 fn act(farm: Farm, edit ledger: Ledger, action: Action) {
   match action {
     :give(member, given) => try_swap(farm, edit ledger, member, [(given, -1)])
@@ -147,8 +175,15 @@ fn act(farm: Farm, edit ledger: Ledger, action: Action) {
     :set_share(member, has_share) => {
       farm.farmer.send(Server.shares.set(id_of(farm.farmer, member.name), has_share))
       differs = ledger.box(member) != [2, 3, 0]
-      if ledger.is_open { ledger.has_box[Int(member)] = has_share or differs }
+      at = Int(member)
+      ledger.has_share[at] = has_share
+      if ledger.is_open {
+        if not has_share { ledger.has_skipped[at] = false }
+        ledger.has_box[at] = (has_share and not ledger.has_skipped[at]) or differs
+      }
     }
+    :skip_week(member) => try_skip(farm, edit ledger, member, true)
+    :get_box(member) => try_skip(farm, edit ledger, member, false)
     :restart => {
       kill()
       start([])
@@ -161,14 +196,21 @@ fn act(farm: Farm, edit ledger: Ledger, action: Action) {
 
 fn compare_box(farm: Farm, ledger: Ledger, member: Member) {
   call = Server.boxes.mine(farm.week)
-  if not ledger.has_box[Int(member)] {
+  has_skipped = ledger.has_skipped[Int(member)]
+  if not ledger.has_box[Int(member)] and not has_skipped {
     expect client(farm, member).send(call) fails e and e.kind is :not_found
     return
   }
 
   box = client(farm, member).send(call) else never
-  expect box.shelves.map(shelf => shelf.in_box) == ledger.box(member)
-  expect box.shelves.map(shelf => shelf.on_table) == ledger.on_table()
+  expect box.week.is_skipped == has_skipped
+  if has_skipped {
+    expect box.shelves.is_empty() and box.contents.is_empty()
+  } else {
+    expect box.shelves.map(shelf => shelf.in_box) == ledger.box(member)
+    expect box.shelves.map(shelf => shelf.on_table) == ledger.on_table()
+  }
+
   expect box.spare_points == -[0, 1, 2].sum(i => offers[i].points * ledger.gained(member, i))
   expect box.swaps.map(swap => swap.id)
     == ledger.entries.filter(entry => entry.member == member).map(entry => entry.id).reversed()
@@ -195,6 +237,12 @@ fn compare_packing(farm: Farm, ledger: Ledger) {
   expect list.tallies.map(tally => tally.on_table) == ledger.on_table()
   expect list.tallies.map(tally => tally.in_boxes)
     == List.filled_by(3, i => members.sum(member => ledger.box(member)[i]))
+
+  office = farm.farmer.send(Server.overview.one(farm.week))
+  expect office.skipped.map(it => it.name)
+    == Member.all.filter(member => ledger.has_skipped[Int(member)]).map(member => Text(member.name))
+  expect office.tallies.map(tally => tally.harvest)
+    == List.filled_by(3, i => members.size * offers[i].per_box + ledger.extras[i])
 }
 
 fn run_week(actions: [Action], too_late: [Action]) {
@@ -229,4 +277,24 @@ test "they follow it through undos that are blocked and then freed" with scenari
   ]
 
   play(() => run_week(actions, [:undo(1), :give(:ann, 0)]))
+}
+
+test "they follow it through a skip whose swaps couldn't be undone one by one" with scenarios {
+  actions: List<Action> = [
+    :trade(:ann, 0, 1, 1),
+    :trade(:bo, 1, 3, 0),
+    :skip_week(:ann),
+    :give(:bo, 0),
+    :trade(:ann, 1, 3, 0),
+    :undo(0),
+    :skip_week(:ann),
+    :undo(0),
+    :set_share(:ann, true),
+    :restart,
+    :get_box(:ann),
+    :undo(0),
+    :skip_week(:bo),
+  ]
+
+  play(() => run_week(actions, [:get_box(:bo), :skip_week(:ann), :set_share(:bo, false)]))
 }
