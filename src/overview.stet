@@ -6,8 +6,9 @@ import ./access
 import ./account
 import ./numbers { number_of }
 import ./planning { Plan, plan_of }
+import ./shortfall_rules { saved_harvest }
 import ./state { State }
-import ./tally { ShortfallTally, Tally, shortfall_tallies, tallies }
+import ./tally { ShortfallTally, Tally, are_tallies_of, shortfall_tallies, tallies }
 import ./week { Heading, Stage, Week, end_of_day }
 
 pub data ListedWeek {
@@ -51,6 +52,12 @@ pub data Overview {
 }
 
 export query one(farmer: Staff, db: State, now: Now, id: Text) -> Overview {
+  // A posted week's harvest is for just its boxes, so nothing is picked for those who've skipped.
+  claim if succeeds and db.weeks.row(id) is some(saved) and saved.is_posted {
+    result.boxes == saved.market.members.size
+      and are_tallies_of(result.tallies, saved_harvest(db, id, saved), saved.market.members.size)
+  }
+
   week = access.any_week(db, farmer, id)
   boxes = box_count(db, week)
   harvest = access.harvest_of(db, id, week)

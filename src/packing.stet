@@ -45,6 +45,7 @@ export query list(user: User, db: State, now: Now, week_id: Text?) -> PackingLis
       and (week_id is none or week_id == packing.week.id)
       and saved.is_posted
       and are_boxes_of(packing.boxes, saved_harvest(db, packing.week.id, saved))
+      and packing.boxes.all(box => not saved.market.skipped.has(box.member))
       and packing.boxes.all(box => db.numbers.row(box.member) == box.number)
       and are_tallies_of(
         packing.tallies,

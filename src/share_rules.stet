@@ -6,7 +6,9 @@ import ./state { State }
 pub spec fn has_box_for_each_share(db: State, now: Moment) -> Bool {
   every id: Text {
     if db.weeks.row(id) is some(week) and week.is_posted and now < week.cutoff {
-      every who: Text { db.shares.row(who) is none or week.market.members.has(who) or week.market.skipped.has(who) }
+      every who: Text {
+        db.shares.row(who) is none or week.market.members.has(who) or week.market.skipped.has(who)
+      }
     }
   }
 }
@@ -20,6 +22,15 @@ pub spec fn ends_standard_boxes(before: State, after: State, now: Moment) -> Boo
           any _, crop in week.market.crops { (crop.changes.get(who) else 0) != 0 }
         }
       }
+    }
+  }
+}
+
+// Whether everyone who has skipped an open week has a share.
+pub spec fn has_share_for_each_skip(db: State, now: Moment) -> Bool {
+  every id: Text {
+    if db.weeks.row(id) is some(week) and week.is_posted and now < week.cutoff {
+      every who in week.market.skipped { db.shares.row(who) is not none }
     }
   }
 }

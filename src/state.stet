@@ -9,11 +9,12 @@ import ../share/produce { Move, max_swaps }
 import ./history_rules
 import ./roles { Role }
 import ./share_rules {
-  are_numbers_distinct, ends_standard_boxes, has_box_for_each_share, is_everyone_numbered,
+  are_numbers_distinct, ends_standard_boxes, has_box_for_each_share, has_share_for_each_skip,
+  is_everyone_numbered,
 }
 import ./shortfall { Shortfall }
 import ./shortfall_rules
-import ./skip_rules { adds_only_own_skip, ends_only_own_skip, has_just_skipped }
+import ./skip_rules { adds_only_own_skip, ends_only_own_skip, has_just_skipped, is_skipped }
 import ./week { Week }
 import ./week_rules
 
@@ -147,19 +148,14 @@ pub State is saved_state.Stored {
     // leaves no box and no standing swap, so it needn't be matched move by move.
     called_off = weeks.all_changes(before.weeks, (id, was, week) => {
       not has_just_skipped(was, week, tx.user_id)
-        or swaps.all()
-          .under((tx.user_id, id))
-          .values()
-          .all(it => it.read(reader)?.is_undone != false)
+        or skip_rules.are_all_undone(after, tx.user_id, id, reader)
     })
 
     kept_called_off = tx.keeps_rule("a skip calls off all of its member's swaps", called_off)
     proved require kept_called_off
 
-    // Whether the user has just skipped a week, and no other week's history has changed.
-    is_skip = not weeks.all_changes(before.weeks, (id, was, week) => {
-      not has_just_skipped(was, week, tx.user_id)
-        or not swaps.all_changes(before.swaps, (key, _, _) => key.1 == id)
+    is_skip = swaps.all_changes(before.swaps, (key, _, _) => {
+      not is_skipped(before, key.1, tx.user_id) and is_skipped(after, key.1, tx.user_id)
     })
 
     carried_out = is_skip or swaps.all_changes(before.swaps, (key, _, swap) => {
@@ -246,6 +242,10 @@ pub State is saved_state.Stored {
     if not tx.skips_proof {
       proved require if has_box_for_each_share(before, tx.now) {
         has_box_for_each_share(after, tx.now)
+      }
+
+      proved require if has_share_for_each_skip(before, tx.now) {
+        has_share_for_each_skip(after, tx.now)
       }
 
       proved require ends_standard_boxes(before, after, tx.now)

@@ -67,7 +67,7 @@ export mutation undo(user: User, edit db: State, edit tx: Tx, week_id: Text, id:
   db.swaps.put(key, Private(tx.user_id, swap))
 }
 
-spec fn open_market(db: State, week_id: Str, now: Moment) -> Market? {
+pub spec fn open_market(db: State, week_id: Str, now: Moment) -> Market? {
   week = try db.weeks.row(week_id)
   if week.is_posted and now < week.cutoff { week.market } else { none }
 }
