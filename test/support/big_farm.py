@@ -1,4 +1,4 @@
-"""Has a large farm swap at random, and checks the packing list against the accepted swaps."""
+"""Has a large farm swap and skip at random, and checks the packing list against the accepted swaps."""
 import random
 import re
 import tempfile
@@ -50,12 +50,35 @@ def swap_at_random(member, week, seed):
     return changes
 
 
-def check(packing, changes):
-    assert sorted(box["number"] for box in packing["boxes"]) == list(range(1, MEMBERS + 1))
+def try_skipping(member, week):
+    try:
+        member.call("skips/skip_week", week_id=week)
+        return True
+    except urllib.error.HTTPError as refusal:
+        assert b"that you gave." in refusal.read(), refusal
+        return False
+
+
+def play(member, week, number):
+    """Returns how the member's box differs from the standard one, or None if they've skipped it."""
+    changes = swap_at_random(member, week, number)
+    if number % 5 != 0 or not try_skipping(member, week):
+        return changes
+    if number % 10 == 0:
+        return None
+    member.call("skips/get_box", week_id=week)
+    return swap_at_random(member, week, MEMBERS + number)
+
+
+def check(packing, skipped, outcomes):
+    assert sorted(box["number"] for box in packing["boxes"] + skipped) == list(range(1, MEMBERS + 1))
+    changes = [box for box in outcomes if box is not None]
+    assert len(skipped) == MEMBERS - len(changes) > 0
+    assert all(outcomes[int(member["name"])] is None for member in skipped), skipped
     assert sum(any(box.values()) for box in changes) > MEMBERS / 2
     for box in packing["boxes"]:
         listed = Counter({line["name"]: line["change"] for line in box["differences"]})
-        assert listed == changes[int(box["name"])], box
+        assert listed == outcomes[int(box["name"])], box
         assert sum(offer["points"] * listed[offer["name"]] for offer in OFFERS) <= 0, box
 
     on_table = {tally["name"]: tally["on_table"] for tally in packing["tallies"]}
@@ -71,11 +94,12 @@ def main():
             farmer.call("account/sign_in", email="farmer@example.com", password="a-password")
             members = list(pool.map(lambda n: invite(farmer, n, folder / "log"), range(MEMBERS)))
             week = post_week(farmer)
-            changes = list(pool.map(lambda n: swap_at_random(members[n], week, n), range(MEMBERS)))
+            outcomes = list(pool.map(lambda n: play(members[n], week, n), range(MEMBERS)))
 
         # The server has been killed, so this list comes from what was on the disk.
         with serving(folder):
-            check(farmer.call("packing/list", week_id=week), changes)
+            skipped = farmer.call("overview/one", id=week)["skipped"]
+            check(farmer.call("packing/list", week_id=week), skipped, outcomes)
 
 
 main()
