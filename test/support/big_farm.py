@@ -20,7 +20,8 @@ OFFERS = [
 def invite(farmer, number, log):
     member, email = Client(), f"member{number}@example.com"
     farmer.call("people/invite", name=str(number), email=email, role="member")
-    link = wait_for(lambda: re.search(rf"{email}.*?/reset#([\w-]+)", log.read_text(), re.DOTALL))
+    # The closing quote shows that the link has been written in full.
+    link = wait_for(lambda: re.search(rf'{email}.*?/reset#([\w-]+)"', log.read_text(), re.DOTALL))
     member.call("reset/set_password", code=link[1], password="a-password")
     member.call("account/sign_in", email=email, password="a-password")
     return member
