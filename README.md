@@ -2,8 +2,8 @@
 
 A web app for a weekly farm box, whose members trade what they won't eat through a shared table.
 
-- **A farmer** plans the standard box, gives each vegetable its points, adds extras and posts the week. They get a harvest list, and give out shares and roles. If a crop comes up short after the cutoff, they record that on the week's screen, see who would go short, and can give a substitute.
-- **Members** are emailed when the box is posted. Until the cutoff they give and take, pick from the swaps that they can afford, and undo those that can still be reversed. They're emailed again if a shortfall changes their box, which then shows what was short and what came instead.
+- **A farmer** plans the standard box, gives each vegetable its points, adds extras and posts the week. They get a harvest list, see who has skipped, and give out shares and roles. If a crop comes up short after the cutoff, they record that on the week's screen, see who would go short, and can give a substitute.
+- **Members** are emailed when the box is posted. Until the cutoff they give and take, pick from the swaps that they can afford, and undo those that can still be reversed. They can also skip the week, which calls off their swaps, and get their box after all. They're emailed again if a shortfall changes their box, which then shows what was short and what came instead.
 - **Packers** see how many standard boxes to fill and what differs in each of the others. The list begins with any shortfalls, and has a batch for standard boxes that those changed in the same way. They tick boxes off together, or print the list.
 
 Everyone gets a member number with their first share, which is on their box and beside their name on the packing list.
@@ -25,18 +25,21 @@ NOTES.md has the rules. The proofs take Stet's store and sign-in on trust, and s
 These are proved for every route and job, including any that's added, and are checked again on each save. None may skip its proof.
 
 - Nobody makes or undoes someone else's swaps.
-- Apart from shortfalls, a box only changes when a swap is added to its member's history or marked undone there, and then by just that swap's moves. A swap is never removed or rewritten, and is undone at most once.
+- Apart from shortfalls and skips, a box only changes when a swap is added to its member's history or marked undone there, and then by just that swap's moves. A swap is never removed or rewritten, and is undone at most once.
 - Nobody makes more than 500 swaps from one box.
+- Only a member skips their own box or gets it after all, while they have a share and before the cutoff. Otherwise a skip only goes when its member has no share, or with the whole week.
+- A skip leaves none of its member's swaps standing in that week.
 - A member number is never changed or removed.
 - Only farmers change a week's terms, a share or someone else's name. Everyone decides about their own mail.
 - A vegetable that has been swapped stays in its week, with the same points, unit and standard amount.
-- A posted week never becomes a draft again, and its terms and swaps don't change after its cutoff. Shortfalls are saved beside those, and its members' names can still change.
+- A posted week never becomes a draft again, and its terms, swaps and skips don't change after its cutoff. Shortfalls are saved beside those, and its members' names can still change.
 - Only packers and farmers tick off boxes, after the cutoff. A tick is for a real box, and names whoever made it.
 - Only farmers record or take back a shortfall, from a posted week's cutoff until noon UTC on the day after pickup. Only a week's latest comes or goes, and none is rewritten.
 - No shortfall that changes a ticked box is recorded or taken back.
 
 These are proved in the same way, but aren't checked on each save:
-- If everyone who has a share has a box in every open week, they still do afterwards.
+- If everyone who has a share has a box in every open week that they haven't skipped, they still do afterwards.
+- If everyone who has skipped an open week has a share, they still do afterwards. So ending a share forgets those skips.
 - If everyone who has a share or a box has a number, they still do afterwards, and no two people ever get the same one.
 - Nobody whose share ends is left just then with a standard box in an open week.
 - Each shortfall is on its week's terms, and takes only what the earlier ones left, from real boxes. So no box or leftover ever has less than none of anything.
@@ -49,14 +52,23 @@ Proved:
 - A swap leaves the farm's total of each vegetable as it was, and either makes all its moves or changes nothing.
 - A member's swap is accepted exactly when they have a box, the week is open, they're under that limit, the swap is well formed, its items are there at the terms that they saw, and they can pay. It's recorded as they asked for it.
 - An undo is accepted exactly when the week is open, the swap is theirs and still stands, all that it moved can go back, and they wouldn't then owe points. It puts back just what the swap moved. The market can always reverse a swap that it has just made.
-- The market refuses a farmer's vegetables only if they'd change a swapped one's terms or remove extras that have been taken. Otherwise it has just those vegetables, on the terms given, with everyone's boxes and swaps. If the table is left with less of one, it still has enough to refill every box that's short of it.
+- The market refuses a farmer's vegetables only if they'd change a swapped one's terms or remove extras that have been taken. Otherwise it has just those vegetables, on the terms given, with everyone's boxes, swaps and skips. If the table is left with less of one, it still has enough to refill every box that's short of it.
 - Posting a week gives a box to everyone who has a share.
-- Starting a share gives its member a box in every open week, and changes nothing else in any week.
-- Ending a share removes its member's box from an open week exactly when that's standard. It changes no table, terms, closed week, history or number, and nobody else's box or share.
+- Starting a share gives its member a box in every open week that they haven't skipped, and changes nothing else in any week.
+- Ending a share removes its member's box from an open week exactly when that's standard, and forgets their skip. It changes no table, terms, closed week, history or number, and nobody else's box, skip or share.
 - The step that numbers old data leaves out nobody who has a share or a box.
 - Ticking or unticking changes just that box's tick, and only removes someone else's if the page said that it was showing a tick in their name.
 
 Only tested: that a swap or an undo is saved once through races, crashes and lost replies; the checks on a plan, and that it's handed to the market and saved; that posting gives a box to nobody else; which calls start or end a share, such as an invitation; that nobody is numbered before their first share; and that the server numbers old data as it starts. The store's rules would let a farmer's call add or drop a standard box in an open week, for someone who has a number but no share.
+
+### Skips
+Proved:
+- Nobody has both a box and a skip in one week. So a skipped box isn't counted in a posted week's harvest, isn't on the packing list, can't be ticked, and loses nothing to a shortfall.
+- A skip is accepted exactly when the week is open, the member has a share, and they've either skipped already or have a box whose gifts are all on the table. What they took goes back on the table, what they gave comes off it, and nobody else's box or skip changes.
+- Getting a box after all is accepted exactly when the week is open, the member has a share, and they have a skip or a box in it. The box that comes back is standard, and the table doesn't change.
+- A second press of either changes nothing. Neither changes a share, a number, any other week or its history.
+
+Only tested: that neither sends mail; the reason that a refused skip gives; the farmer's list of who has skipped; and that a skip is saved whole through races and crashes.
 
 ### Shortfalls
 Proved:
@@ -71,13 +83,13 @@ Only tested: that a shortfall or a tick that should be accepted is; the number i
 
 ### What people are shown
 Proved:
-- A member who asks for a posted week in which they have a box gets it, and a packer gets any posted week's list.
+- A member who asks for a posted week in which they have a box gets it, and a packer gets any posted week's list. A member who asks for a week that they've skipped is told so, and is sent no box and no table.
 - The box, the number, the table and the spare points that a member is sent are their own, and are what's saved. The table and the points stay as at the cutoff. They're also sent all that's really in their box, and each shortfall that changed it and no other.
 - Each affordable swap that's worked out from those for an open week is accepted, if it's sent at that moment by a member who has swaps left. There's one for everything on the table that the member could pay for.
 - A packing list has each member's box once, with their number. The standard box plus its differences is that member's box after any shortfalls, and it has no differences exactly when it's standard. It also says rightly whether it was standard at the cutoff.
-- For each vegetable on that list, what goes into boxes is the sum of all the members' boxes, and that plus what's left over is the planned harvest, less what's missing, plus what's picked as a substitute.
+- For each vegetable on that list, what goes into boxes is the sum of all the members' boxes, and that plus what's left over is the planned harvest, less what's missing, plus what's picked as a substitute. The farmer's harvest list for a posted week has the same totals.
 
-Only tested: which week those queries choose by themselves; that an affordable swap gives no more than it has to, and that none is shown at the limit; the tray's warnings; the history as it's shown, with its Undo buttons; the names, ticks, order, batches and summary of shortfalls on the packing list; the numbers and boxes under People; the farmer's harvest list, which uses the proved totals but counts its own boxes; the mail; and all that the screens draw.
+Only tested: which week those queries choose by themselves; which are marked as skipped among a member's weeks; that an affordable swap gives no more than it has to, and that none is shown at the limit; the tray's warnings; the history as it's shown, with its Undo buttons; the names, ticks, order, batches and summary of shortfalls on the packing list; the numbers and boxes under People; the number of boxes on a draft's harvest list; the mail; and all that the screens draw.
 
 ### Who can see what
 Proved:
@@ -86,19 +98,19 @@ Proved:
 - The market's reason for refusing a swap or an undo doesn't depend on who else gave, took or undid anything.
 - A swap's record can only be opened for its member, or by the store's rules.
 
-Only tested, by comparing all that outsiders are sent with and without a secret: that no other reply gives away an email address, another member's number, who gave, took or undid something, who went short, a draft, or the table of a week in which they have no box. Nothing checks how long a reply takes.
+Only tested, by comparing all that outsiders are sent with and without a secret: that no other reply gives away an email address, another member's number, who gave, took or undid something, who went short, which other member has skipped, a draft, or the table of a week in which they have no box. A packer isn't told who has skipped, but can see whose box is missing from the list. Nothing checks how long a reply takes.
 
-src/whole_week.tests compares drawn weeks with a plain ledger, and src/roster.tests does the same for invitations, shares and numbers. src/short_weeks.tests compares drawn shortfalls with a plain shed, which takes items out one at a time. test/big_farm.sh runs 200 members and 30 vegetables through the built server, test/big_shortfall.sh has it share out a million missing items, and test/old_data.sh starts it on data from before there were numbers.
+src/whole_week.tests compares drawn weeks of swaps and skips with a plain ledger, and src/roster.tests does the same for invitations, shares and numbers. src/short_weeks.tests compares drawn shortfalls with a plain shed, which takes items out one at a time. test/big_farm.sh runs 200 members and 30 vegetables through the built server, test/big_shortfall.sh has it share out a million missing items, and test/old_data.sh starts it on data from before there were numbers.
 
 ## Reading the code
-Start with src/market.stet and its two parts, which are the swapping itself. src/state.stet has what's saved and the rules for each change, and src/access.stet says who may see and do what. src/harvest.stet lays a closed week's shortfalls over its market, and src/queue.stet and src/rationing.stet decide who goes short. src/affordable.stet, src/amounts.stet and src/privacy.stet are only proofs. The screens are in site/src/, and share/ is what both sides use. A week is one row, which each swap rewrites, so this suits a farm with hundreds of members and not tens of thousands.
+Start with src/market.stet and its three parts, which are the swapping and skipping themselves. src/state.stet has what's saved and the rules for each change, and src/access.stet says who may see and do what. src/harvest.stet lays a closed week's shortfalls over its market, and src/queue.stet and src/rationing.stet decide who goes short. src/affordable.stet, src/amounts.stet and src/privacy.stet are only proofs. The screens are in site/src/, and share/ is what both sides use. A week is one row, which each swap rewrites, so this suits a farm with hundreds of members and not tens of thousands.
 
-The page uses Stet's look, data table, dialogs, toasts, tabs, menus and combobox. The plan's rows are form fields and not the data table's grid, since that reports each cell as it's edited, and a plan is checked and saved whole. A shortfall's vegetables are in plain selects and not the combobox, since they're picked from a week's short list.
+The page uses Stet's look, data table, dialogs, toasts, tabs, menus and combobox. The plan's rows are form fields and not the data table's grid, since that reports each cell as it's edited, and a plan is checked and saved whole. A shortfall's vegetables are in plain selects and not the combobox, since they're picked from a week's short list. Those who've skipped are in a plain list and not a data table, since each is just one line.
 
 ## Putting it online
 For a hosting service, run `stet release --verify --target x86_64-linux-gnu` and then `stet deploy docker`, which adds a Dockerfile and out/backup. Ship everything in out/, and give it these settings. `stet doc DEPLOY BACKUPS` has the rest.
 - HOST=0.0.0.0 serves other machines, and PORT is 8080 by default. HOSTS lists the names that people call it by, separated by commas, such as notes.example.com or a router's nas.lan or nas.fritz.box. The server refuses any other, apart from an address or a local name such as localhost.
 - STET_BEHIND_PROXY=https says that a proxy in front of it handles TLS. With no proxy, as on a local network, set it to `none`. Passwords and cookies then travel unencrypted.
-- DATA is the folder that it saves in, which has to be on a disk that lasts. After the first start, set DATA_THERE=1, so that it won't start empty if that disk is missing. Back it up with `out/backup --from FOLDER --to NEW_FOLDER`, and never with cp. A release from before member numbers or shortfalls won't start on data that has them.
+- DATA is the folder that it saves in, which has to be on a disk that lasts. After the first start, set DATA_THERE=1, so that it won't start empty if that disk is missing. Back it up with `out/backup --from FOLDER --to NEW_FOLDER`, and never with cp. A release from before member numbers, shortfalls or skips won't start on data that has them.
 - ADMIN_EMAIL and ADMIN_PASSWORD add a farmer. Use an address that's yours, since its mail can reset the password. If no farmer can sign in, a new address adds another. Any farmer can demote or disable the others.
 - SMTP is the mail relay's HOST:PORT, and SMTP_LOGIN is user:password@HOST if it needs a login. MAIL_FROM is the sender's address, and SITE_URL is where a mail's links lead.
