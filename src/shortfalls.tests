@@ -268,3 +268,16 @@ test "a shortfall is saved once, even if the server crashes or its disk fails" w
     expect packing_list(farm).tallies.map(tally => tally.missing) == [0, 0, 1]
   })
 }
+
+test "a tick is accepted if its box changed and then changed back" with scenarios {
+  play(() => {
+    farm = kale_farm()
+    shown = packing_list(farm).boxes[1]
+    tick = Server.packing.set_packed(shown.member, farm.week, true, none, shown.differences)
+    id = recorded_id(farm, short(2, "Kale"))
+    expect farm.farmer.send(tick) fails e and e.message.contains("has changed")
+    take_back_in(farm, id)
+    farm.farmer.send(tick)
+    expect packing_list(farm).boxes[1].packed_by == "Farmer"
+  })
+}
