@@ -19,22 +19,26 @@ Open http://127.0.0.1:8080 and sign in with those, as the farmer. Invite members
 To check it, run `stet prove --thorough` and `stet test --thorough --scripts`, which need Node 22.15 or later, Chromium and Python 3.10 or later.
 
 ## What's proved and what's tested
-NOTES.md has the rules. The proofs take Stet's store and sign-in on trust, and say nothing of a call that panics, which saves nothing.
+NOTES.md has the rules. The proofs take Stet's store and sign-in on trust, and say nothing of a call that panics, which saves nothing. These limits apply to all of them:
+- They take each person's role as given. Who counts as a packer or a farmer, and that only a farmer gives out roles, are only tested.
+- A cutoff goes by the server's clock. Setting that back past one reopens its week, even if boxes have been ticked or have gone short.
+- Where a rule says "the step that", it's proved of that part of the code. That the server uses the step at the right time is only tested.
 
 ### Whichever call is made
 These are proved for every route and job, including any that's added, and are checked again on each save. None may skip its proof.
 
 - Nobody makes or undoes someone else's swaps.
-- Apart from shortfalls and skips, a box only changes when a swap is added to its member's history or marked undone there, and then by just that swap's moves. A swap is never removed or rewritten, and is undone at most once.
+- Apart from shortfalls and skips, only its member's swaps and undos make a box differ from the standard one. Each is in their history, and moves just what that says. A farmer can still change the standard box until the cutoff, which changes everyone's.
+- A swap is never removed or rewritten, and is undone at most once.
 - Nobody makes more than 500 swaps from one box.
-- Only a member skips their own box or gets it after all, while they have a share and before the cutoff. Otherwise a skip only goes when its member has no share, or with the whole week.
-- A skip leaves none of its member's swaps standing in that week.
+- Nobody but its member skips a box or gets it after all, and only while they have a share and before the cutoff. The only other ways for a skip to go are that their share ends or the week is deleted.
+- A skip marks all of its member's swaps in that week as undone.
 - A member number is never changed or removed.
 - Only farmers change a week's terms, a share or someone else's name. Everyone decides about their own mail.
 - A vegetable that has been swapped stays in its week, with the same points, unit and standard amount.
 - A posted week never becomes a draft again, and its terms, swaps and skips don't change after its cutoff. Shortfalls are saved beside those, and its members' names can still change.
 - Only packers and farmers tick off boxes, after the cutoff. A tick is for a real box, and names whoever made it.
-- Only farmers record or take back a shortfall, from a posted week's cutoff until noon UTC on the day after pickup. Only a week's latest comes or goes, and none is rewritten.
+- Only farmers record or take back a shortfall, from a posted week's cutoff until noon UTC on the day after pickup. Only a week's latest can be taken back, and none is rewritten.
 - No shortfall that changes a ticked box is recorded or taken back.
 
 These are proved in the same way, but aren't checked on each save:
@@ -42,29 +46,29 @@ These are proved in the same way, but aren't checked on each save:
 - If everyone who has skipped an open week has a share, they still do afterwards. So ending a share forgets those skips.
 - If everyone who has a share or a box has a number, they still do afterwards, and no two people ever get the same one.
 - Nobody whose share ends is left just then with a standard box in an open week.
-- Each shortfall is on its week's terms, and takes only what the earlier ones left, from real boxes. So no box or leftover ever has less than none of anything.
+- Each shortfall takes only what the earlier ones left, from real boxes. So no box or leftover ever has less than none of anything.
 
-They're all about each change, so nothing compares the boxes and histories that an earlier release saved. A cutoff goes by the server's clock, so setting that back past one reopens its week.
+Both lists are about changes, so nothing checks that the boxes and histories that an earlier release saved agree with each other.
 
 ### Swaps, plans, shares and ticks
 Proved:
 - In every week that's saved, no member has taken more points than they've given up, and no box or table has less than none of anything.
 - A swap leaves the farm's total of each vegetable as it was, and either makes all its moves or changes nothing.
-- A member's swap is accepted exactly when they have a box, the week is open, they're under that limit, the swap is well formed, its items are there at the terms that they saw, and they can pay. It's recorded as they asked for it.
-- An undo is accepted exactly when the week is open, the swap is theirs and still stands, all that it moved can go back, and they wouldn't then owe points. It puts back just what the swap moved. The market can always reverse a swap that it has just made.
-- The market refuses a farmer's vegetables only if they'd change a swapped one's terms or remove extras that have been taken. Otherwise it has just those vegetables, on the terms given, with everyone's boxes, swaps and skips. If the table is left with less of one, it still has enough to refill every box that's short of it.
+- A member's swap is accepted exactly when they have a box, the week is open, they've made fewer than 500, the swap has something in it and lists no vegetable twice, its items are there at the points and units that they saw, and they can pay. It's recorded as they asked for it.
+- An undo is accepted exactly when the week is open, the swap is theirs and isn't undone yet, all that it moved can go back, and they wouldn't then owe points. It puts back just what the swap moved. Straight after a swap, all of it can go back.
+- The step that applies a farmer's plan refuses it only if it would remove a swapped vegetable, change its points, unit or standard amount, or remove extras that have been taken. Otherwise the week has just the plan's vegetables, and keeps everyone's boxes, swaps and skips. Lowering the extras never takes what members gave off the table.
 - Posting a week gives a box to everyone who has a share.
 - Starting a share gives its member a box in every open week that they haven't skipped, and changes nothing else in any week.
 - Ending a share removes its member's box from an open week exactly when that's standard, and forgets their skip. It changes no table, terms, closed week, history or number, and nobody else's box, skip or share.
 - The step that numbers old data leaves out nobody who has a share or a box.
-- Ticking or unticking changes just that box's tick, and only removes someone else's if the page said that it was showing a tick in their name.
+- Ticking or unticking a box changes no other tick. Someone else's tick only comes off if the page said that it was showing one in their name, which doesn't tell two packers of the same name apart.
 
-Only tested: that a swap or an undo is saved once through races, crashes and lost replies; the checks on a plan, and that it's handed to the market and saved; that posting gives a box to nobody else; which calls start or end a share, such as an invitation; that nobody is numbered before their first share; and that the server numbers old data as it starts. The store's rules would let a farmer's call add or drop a standard box in an open week, for someone who has a number but no share.
+Only tested: that a swap or an undo is saved once through races, crashes and lost replies; the other checks on a plan, and that it's saved; that posting gives a box to nobody else; which calls start or end a share, such as an invitation; and that nobody is numbered before their first share. No proof stops a farmer's call from adding or dropping a standard box in an open week, for someone whose share has ended.
 
 ### Skips
 Proved:
 - Nobody has both a box and a skip in one week. So a skipped box isn't counted in a posted week's harvest, isn't on the packing list, can't be ticked, and loses nothing to a shortfall.
-- A skip is accepted exactly when the week is open, the member has a share, and they've either skipped already or have a box whose gifts are all on the table. What they took goes back on the table, what they gave comes off it, and nobody else's box or skip changes.
+- A member who hasn't skipped a week can do so exactly when it's open, they have a share and a box, and the table has enough of each vegetable to return what they gave. What they took goes back on the table, what they gave comes off it, and nobody else's box or skip changes.
 - Getting a box after all is accepted exactly when the week is open, the member has a share, and they have a skip or a box in it. The box that comes back is standard, and the table doesn't change.
 - A second press of either changes nothing. Neither changes a share, a number, any other week or its history.
 
@@ -75,30 +79,30 @@ Proved:
 - Recording one adds what the farmer reported to that week, and changes nothing else in the farm's tables. Its changes to boxes are those that the page said it was showing.
 - No box loses an item while an unticked box that still has some should have gone first, by the four tests in NOTES.md.
 - Each box gets the fewest of a substitute that cover the points that it lost, so it's never left worth less.
-- The step that shares one out takes the leftovers first, both of the vegetable and of its substitute. It refuses exactly when the week lacks the vegetable, the leftovers and the boxes that it's given hold too few, or the substitute isn't allowed. The step that finds those boxes gives it just the unticked ones.
-- Taking one back is accepted from a farmer exactly when it's in those hours, it's the latest, and no box that it changed is ticked. It removes just that shortfall.
+- The step that shares one out takes the leftovers first, both of the vegetable and of its substitute. It refuses exactly when the week lacks the vegetable, the leftovers and unticked boxes hold too few, or the substitute isn't allowed.
+- Taking one back is accepted from a farmer exactly when it's between the cutoff and noon UTC on the day after pickup, it's the latest, and no box that it changed is ticked. It removes just that shortfall.
 - A box is only ticked if the page said that it was showing the box's real contents.
 
-Only tested: that a shortfall or a tick that should be accepted is; the number in a refusal; that the page sends what it was showing, and shows a refused save afresh; that a shortfall is saved once through races and crashes; and who is mailed.
+Only tested: that a shortfall uses the right points and unit for the missing vegetable, and that a new substitute keeps those that the farmer gave it; that a valid shortfall or tick isn't refused; the number in a refusal; that the page sends what it was showing, and shows a refused save afresh; that a shortfall is saved once through races and crashes; and who is mailed.
 
 ### What people are shown
 Proved:
 - A member who asks for a posted week in which they have a box gets it, and a packer gets any posted week's list. A member who asks for a week that they've skipped is told so, and is sent no box and no table.
-- The box, the number, the table and the spare points that a member is sent are their own, and are what's saved. The table and the points stay as at the cutoff. They're also sent all that's really in their box, and each shortfall that changed it and no other.
-- Each affordable swap that's worked out from those for an open week is accepted, if it's sent at that moment by a member who has swaps left. There's one for everything on the table that the member could pay for.
+- The box, the number, the table and the spare points that a member is sent are their own, and are what's saved. After the cutoff, the table and the points are shown as they were then. The member is also sent all that's really in their box, and each shortfall that changed it and no other.
+- Each swap that's listed as affordable in an open week is accepted, if nothing has changed since and the member has swaps left. There's one for everything on the table that the member could pay for.
 - A packing list has each member's box once, with their number. The standard box plus its differences is that member's box after any shortfalls, and it has no differences exactly when it's standard. It also says rightly whether it was standard at the cutoff.
 - For each vegetable on that list, what goes into boxes is the sum of all the members' boxes, and that plus what's left over is the planned harvest, less what's missing, plus what's picked as a substitute. The farmer's harvest list for a posted week has the same totals.
 
-Only tested: which week those queries choose by themselves; which are marked as skipped among a member's weeks; that an affordable swap gives no more than it has to, and that none is shown at the limit; the tray's warnings; the history as it's shown, with its Undo buttons; the names, ticks, order, batches and summary of shortfalls on the packing list; the numbers and boxes under People; the number of boxes on a draft's harvest list; the mail; and all that the screens draw.
+Only tested: the pickup day, cutoff and note that are shown; which week is shown first; which are marked as skipped among a member's weeks; that an affordable swap gives no more than it has to, and that none is shown at the limit; the tray's warnings; the history as it's shown, with its Undo buttons; the names, ticks, order, batches and summary of shortfalls on the packing list; the numbers and boxes under People; the number of boxes on a draft's harvest list; the mail; and all that the screens draw.
 
 ### Who can see what
 Proved:
-- Only packers and farmers get a packing list, and only a week's members get a box and its table.
+- Only packers and farmers get a packing list. Anyone who asks for their box in a week where they have none is sent no box and no table.
 - Asking for a draft's box or packing list is just like asking for a week that doesn't exist.
-- The market's reason for refusing a swap or an undo doesn't depend on who else gave, took or undid anything.
-- A swap's record can only be opened for its member, or by the store's rules.
+- When a swap or an undo is refused for lack of items or points, the reason doesn't depend on who else gave, took or undid anything.
+- A member's history of swaps can only be read for that member, or by the checks on each save.
 
-Only tested, by comparing all that outsiders are sent with and without a secret: that no other reply gives away an email address, another member's number, who gave, took or undid something, who went short, which other member has skipped, a draft, or the table of a week in which they have no box. A packer isn't told who has skipped, but can see whose box is missing from the list. Nothing checks how long a reply takes.
+Only tested, by comparing all that outsiders are sent with and without a secret: that no reply, including a box or a packing list, gives away an email address, another member's number, who gave, took or undid something, who went short, which other member has skipped, a draft, or the table of a week in which they have no box. A packer isn't told who has skipped, but can see whose box is missing from the list. Nothing checks how long a reply takes.
 
 src/whole_week.tests compares drawn weeks of swaps and skips with a plain ledger, and src/roster.tests does the same for invitations, shares and numbers. src/short_weeks.tests compares drawn shortfalls with a plain shed, which takes items out one at a time. test/big_farm.sh runs 200 members and 30 vegetables through the built server, test/big_shortfall.sh has it share out a million missing items, and test/old_data.sh starts it on data from before there were numbers.
 
