@@ -6,7 +6,9 @@ import ../share/shelves { expected_refusal }
 import ./main { play }
 import ./market { Attempt, giving, kale, market_after, taking, tomatoes }
 import ./overview { table_rows }
-import ./planning { Plan, march, post_week, set_offers, small_plan }
+import ./planning { Plan, close_swaps, march, post_week, set_offers, small_plan }
+import ./shortfalls { kale_plan }
+import ./skips { skipping_farm }
 import ./swaps { in_box, small_farm }
 
 test "the page expects just the refusal that the market gives" (
@@ -221,6 +223,28 @@ test "someone who has begun to pick isn't moved to another week's box" with scen
     expect tab.is_visible(
       if event is :cutoff | :closed_early { "Closed" } else { "One fewer Kale" }
     )
+  })
+}
+
+test "nor are they once they've pressed My box or the logo" with scenarios, test_tabs {
+  set_time_limit(2m)
+  (link, picks_more, is_early) =
+    (each("My box", "Swap Table"), each(true, false), each(true, false))
+  play(() => {
+    (farm, _) = skipping_farm()
+    _ = post_week(farm.farmer, Plan { ..kale_plan(11), cutoff: march(9).start_of_day() })
+    wait(58m)
+    tab = farm.ann.open_tab("/")
+    tab.click("Give Kale")
+    tab.click(link)
+    if picks_more { tab.click("Take Leek") }
+    expect tab.count(css(".picks button")) == if picks_more { 2 } else { 1 }
+    if is_early { close_swaps(farm.farmer, farm.week) } else { wait(1m) }
+    wait(5s)
+    expect tab.is_visible("Your box for Thursday, Mar 4") and tab.is_visible("Closed")
+
+    tab.click("My box")
+    expect tab.is_visible("Your box for Thursday, Mar 11") and not tab.is_visible("Make this swap")
   })
 }
 

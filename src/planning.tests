@@ -24,6 +24,10 @@ pub fn post_week(farmer: TestClient, plan: Plan) -> Text {
   id
 }
 
+pub fn close_swaps(farmer: TestClient, id: Str) {
+  farmer.send(Server.planning.close_now(id, Seen.of(farmer.send(Server.planning.get(id)).plan)))
+}
+
 pub fn set_offers(farmer: TestClient, id: Str, offers: List<Offer>) {
   plan = farmer.send(Server.planning.get(id)).plan
   _ = farmer.send(Server.planning.revise(id, Edit.of(plan, Plan { ..plan, offers })))
