@@ -83,7 +83,8 @@ Each has the answer that the app gives today.
 - A tick is refused if the box's contents aren't what the packer's screen showed. It's accepted if they changed and then changed back.
 - A box is packed as a standard one if its swaps and shortfalls cancel out. Boxes that were standard at the cutoff and now differ in the same way are one batch. Any other shows its net differences from the posted standard box.
 - The packing list begins with the week's shortfalls, on screen and in print, and its boxes and totals are what's really to be packed.
-- A member is first shown the next week that's open, even if they've skipped it, and a packer the next to be picked up. Once a member picks something, their screen stays on that week, even if it closes.
+- A member is first shown the next week that's open, even if they've skipped it, and a packer the next to be picked up.
+- A member with something in their tray stays on its week, even if it closes, until they leave it themselves. "My box" and the logo lead to the week that's shown first, and keep the tray if that's the same one.
 - A new plan starts as a copy of the latest, moved on by whole weeks and without its note, shortfalls or substitutes.
 - A plan that hasn't been saved stays on the farmer's device until they save or cancel it.
 - Posting a week emails those who have a share then, unless they've turned that off. Each mail has its member's number. Later changes to its plan send no mail.

@@ -248,6 +248,32 @@ test "nor are they once they've pressed My box or the logo" with scenarios, test
   })
 }
 
+test "nor if the week closes while My box is waiting for the network" with scenarios, test_tabs {
+  play(() => {
+    farm = small_farm()
+    _ = post_week(farm.farmer, Plan { ..small_plan(), pickup: march(11) })
+    tab = farm.ann.open_tab("/")
+    if each(true, false) { tab.click("Give Kale") }
+    tab.set_network(:offline)
+    for pressed in ["Give Kale", "My box", "Take Onions"] { tab.click(pressed) }
+    close_swaps(farm.farmer, farm.week)
+    tab.set_network(:ok)
+    wait(20s)
+    expect tab.is_visible("Your box for Thursday, Mar 4") and tab.is_visible("Closed")
+  })
+}
+
+test "My box leads from a later week to the next, whatever is in the tray"
+    with scenarios, test_tabs {
+  play(() => {
+    farm = small_farm()
+    later = post_week(farm.farmer, Plan { ..small_plan(), pickup: march(11) })
+    tab = farm.ann.open_tab("/?week={later}")
+    for pressed in ["Give Kale", "My box"] { tab.click(pressed) }
+    expect tab.is_visible("Your box for Thursday, Mar 4") and not tab.is_visible("Make this swap")
+  })
+}
+
 test "a first pick lasts through a gap in the network" with scenarios, test_tabs {
   play(() => {
     farm = small_farm()

@@ -1,4 +1,5 @@
 // A member's box for one week, and the table that they can swap with.
+import router
 import ../../src/account
 import ../../src/boxes
 import ./almanac { Picture }
@@ -11,6 +12,12 @@ view BoxScreen(edit week: Text? = none) at "/" in Shell {
   live me = await Server.account.me()
   live weeks = await Server.boxes.my_weeks()
   live mine = await Server.boxes.mine(@week)
+
+  // `week` only follows a link once the server has answered, and this week may have closed by then.
+  // So until then, this goes by where the link would lead.
+  live is_unnamed = router.segments().is_empty()
+    and router.query("week") is none
+    and (@week is none or @weeks.first_where(it => it.stage is :open)?.id == @mine?.week.id)
 
   <title>"My box"</title>
   if @mine is some(box) {
@@ -29,8 +36,7 @@ view BoxScreen(edit week: Text? = none) at "/" in Shell {
     if box.week.is_skipped {
       <SkippedWeek box={box} on.begin={@week = box.week.id}/>
     } else if box.week.stage is :open {
-      // Once they've begun, the address names this week, so that no other can take its place.
-      <Stall key={box.week.id} box={box} on.begin={@week = box.week.id}/>
+      <Stall key={box.week.id} box={box} is_unnamed={@is_unnamed}/>
     } else {
       <FinalBox box={box}/>
     }

@@ -1,5 +1,6 @@
 // A member's box beside the swap table. Pressing a vegetable puts one in the tray, and nothing is
 // sent until the member confirms the whole tray.
+import router
 import widgets/toasts
 import ../../share/ideas { affordable }
 import ../../share/produce { Item, Move, MoveCount }
@@ -13,8 +14,9 @@ import ./ideas_section { IdeasSection }
 import ./tray { Tray }
 import ./week_parts { points }
 
-// `on.begin` is called when something is put in an empty tray.
-pub view Stall(box: MyBox, on.begin) {
+// `is_unnamed` says that the address leads to this week without naming it, so another could take its
+// place.
+pub view Stall(box: MyBox, is_unnamed: Bool) {
   var moves: List<Move> = []
   live in_box = box.shelves.filter(shelf => shelf.in_box > 0)
   live on_table = box.shelves.filter(shelf => shelf.on_table > 0)
@@ -23,10 +25,10 @@ pub view Stall(box: MyBox, on.begin) {
   // Meanwhile the tray can't be changed, so that it shows just what was sent.
   live is_sending = not Server.swaps.make.pending.is_empty()
 
-  task report_beginning {
-    run while not @moves.is_empty()
+  task stay_on_week {
+    run while not @moves.is_empty() and is_unnamed
 
-    on.begin()
+    router.replace("/?week={box.week.id}")
   }
 
   fn swap() {
