@@ -1,9 +1,7 @@
 # Notes
 
 ## Open questions
-Each has the answer that the app gives today.
-
-- **Can a member skip a week after someone has taken what they gave?** Only if the table still has enough of that vegetable. Otherwise the skip is refused and changes nothing, since a swap can't be undone once someone else has taken what's needed to reverse it. So that member's box is still packed, unless someone gives more of the vegetable or a farmer adds extras, and they then skip again. Letting them skip anyway would mean picking the difference, or taking it out of another's box.
+None.
 
 ## Rules that always hold
 
@@ -73,6 +71,7 @@ Each has the answer that the app gives today.
 - A box that differs from the standard outlasts its share, and its member can go on swapping unless they're disabled. It doesn't go by itself if it later becomes standard, but disabling the account then removes it, and so does starting the share and ending it again.
 - People shows the pickup days of the open weeks in which someone without a share still has a box.
 - Skipping calls off the member's swaps together: what they took goes back on the table, and what they gave comes off it. It goes by their box's net differences, so it's accepted even if one of those swaps couldn't be undone by itself.
+- A skip is refused, and changes nothing, while the table lacks what its member gave. Their box is then still packed, unless someone gives more of the vegetable or a farmer adds extras, and they skip again.
 - A swap that's called off shows as undone. It still counts towards the 500 swaps, and what it swapped stays fixed. A member can skip even after 500 swaps.
 - Getting a box after all gives the standard box as it is then, with no spare points.
 - Skipping a week that's skipped, or asking for a box that they have, changes nothing. Neither button sends mail, and a posting's mail that's still waiting isn't sent to someone who is skipping that week.
