@@ -2,11 +2,14 @@
 import test_tabs { BrowserTab, css }
 import server/scenarios { wait }
 import ../share/produce { Item }
+import ./announcements { mailed_by }
 import ./harvest { short }
 import ./main { play }
 import ./overview { table_rows }
-import ./planning { march }
+import ./people { invited }
+import ./planning { close_swaps, march }
 import ./shortfalls { kale_farm, open_kale_farm, packing_list, record_in, set_tick, slips }
+import ./skips { skipping_farm }
 import ./swaps { Farm }
 
 fn begin(farm: Farm, missing: Str, vegetable: Str) -> BrowserTab {
@@ -92,6 +95,70 @@ test "a save is refused if a packer has ticked a box that was shown, and is show
     expect table_rows(tab) == ["#2 | Bo | 1", "#4 | Di | 1"]
     tab.click("Save this shortfall")
     expect slips(farm)[2..] == ["Cy: ", "Di: -1 Kale"]
+  })
+}
+
+// Both farmers have previewed the same shortfall, and neither has saved it.
+fn two_previews(farm: Farm, missing: Str, vegetable: Str) -> (BrowserTab, BrowserTab) {
+  other = Farm { ..farm, farmer: invited("fay", :farmer).0 }
+  (first, second) = (begin(farm, missing, vegetable), begin(other, missing, vegetable))
+  for tab in [first, second] { tab.click("See who goes short") }
+  (first, second)
+}
+
+fn corn_in_boxes(farm: Farm) -> List<Int> {
+  packing_list(farm).boxes.map(box => box.differences.first()?.in_box else 4)
+}
+
+const have_changed = "Nothing was saved, since this week's shortfalls have changed."
+
+test "of two farmers who preview one shortfall, the second is refused and shown it afresh"
+    with scenarios, test_tabs {
+  play(() => {
+    (farm, _) = skipping_farm()
+    close_swaps(farm.farmer, farm.week)
+    (first, second) = two_previews(farm, "8", "Corn")
+    mailed = mailed_by(() => {
+      first.click("Save this shortfall")
+      wait(each(0s, 5s))  // The other page may or may not have heard.
+      second.click("Save this shortfall")
+      expect corn_in_boxes(farm) == [2, 2, 2, 2]
+      expect second.screen().contains(have_changed)
+      expect second.texts(css(".shortfalls b")) == ["8 × Corn missing"]
+    })
+
+    expect mailed == ["ann", "bo", "cy", "di"]
+    expect table_rows(second) == ["#1 | Ann | 2", "#2 | Bo | 2", "#3 | Cy | 2", "#4 | Di | 2"]
+    second.click("Save this shortfall")
+    expect corn_in_boxes(farm) == [0, 0, 0, 0]
+  })
+}
+
+test "the second is refused even if no box would change, unless the first has been taken back"
+    with scenarios, test_tabs {
+  play(() => {
+    (farm, _) = skipping_farm()
+    close_swaps(farm.farmer, farm.week)
+    (first, second) = two_previews(farm, "1", "Leek")
+    first.click("Save this shortfall")
+    is_taken_back = each(false, true)
+    if is_taken_back {
+      for pressed in ["Take back", "Take it back"] { first.click(pressed) }
+    }
+
+    second.click("Save this shortfall")
+    expect packing_list(farm).tallies.map(tally => tally.on_table) == [0, 1, 1]
+    expect second.screen().contains(have_changed) != is_taken_back
+  })
+}
+
+test "the second is told of the first, even if that left too few for theirs"
+    with scenarios, test_tabs {
+  play(() => {
+    (first, second) = two_previews(kale_farm(), "9", "Kale")
+    for tab in [first, second] { tab.click("Save this shortfall") }
+    expect second.screen().contains(have_changed) and not second.is_visible("Save this shortfall")
+    expect second.texts(css(".shortfalls b")) == ["9 × Kale missing"]
   })
 }
 
