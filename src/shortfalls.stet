@@ -17,15 +17,24 @@ import ./state { State }
 pub data BoxChange { key number: Int, name: Text, lost: Int, received: Int }
 pub BoxChange is fields.Fields
 
-// Each box that recording this would change, by number.
-export query preview(
-  farmer: Staff,
-  db: State,
-  now: Now,
-  week_id: Text,
-  report: Report,
-) -> List<BoxChange> {
-  box_changes(db, shared_out(db, farmer, now, week_id, "", report))
+// The ids of the week's shortfalls so far, and each box that one more would change, by number.
+pub data Preview { recorded: List<Text>, changes: List<BoxChange> }
+
+export query preview(farmer: Staff, db: State, now: Now, week_id: Text, report: Report) -> Preview {
+  claim if succeeds {
+    are_ids_of(result.recorded, db.shortfalls.row(week_id) else [])
+  }
+
+  shortfall = shared_out(db, farmer, now, week_id, "", report)
+  Preview { recorded: recorded_ids(db, week_id), changes: box_changes(db, shortfall) }
+}
+
+fn recorded_ids(db: State, week_id: Str) -> List<Text> {
+  (db.shortfalls.get(week_id) else []).map(shortfall => shortfall.id)
+}
+
+spec fn are_ids_of(ids: [Text], shortfalls: [Shortfall]) -> Bool {
+  ids.size == shortfalls.size and every i, shortfall in shortfalls { ids[i] == shortfall.id }
 }
 
 // `shown` is the preview, as the farmer's screen had it. Returns the shortfall's id.
@@ -35,7 +44,7 @@ export mutation record(
   edit tx: Tx,
   week_id: Text,
   report: Report,
-  shown: List<BoxChange>,
+  shown: Preview,
 ) -> Text {
   // It adds the shortfall that was reported, after the others, and changes nothing else.
   spec earlier = (old db).shortfalls.row(week_id) else []
@@ -45,17 +54,20 @@ export mutation record(
       and identical(saved[..saved.size - 1], earlier[..])
       and added.id == result
       and report.is_recorded_as(added)
-      and are_changes_of(shown, added, old db)
+      and are_changes_of(shown.changes, added, old db)
       and (old db).weeks.row(week_id) is some(week)
       and is_shared_fairly(added, old db, week_id, week)
   }
+
+  // It only goes on top of the shortfalls that the week had at the preview.
+  claim if succeeds { are_ids_of(shown.recorded, earlier) }
 
   claim db.shortfalls.differs_only_at((old db).shortfalls, week_id)
   claim identical(db, State { ..old db, shortfalls: db.shortfalls })
 
   id = tx.new_id()
   shortfall = shared_out(db, farmer, tx.now, week_id, id, report)
-  if without_names(box_changes(db, shortfall)) != without_names(shown) {
+  if without_names(box_changes(db, shortfall)) != without_names(shown.changes) {
     fail calls.invalid("Nothing was saved, since this would now change the boxes differently.")
   }
 

@@ -37,7 +37,7 @@ pub fn kale_farm() -> Farm {
 pub fn record_in(farm: Farm, report: Report) -> List<Text> {
   shown = farm.farmer.send(Server.shortfalls.preview(farm.week, report))
   _ = farm.farmer.send(Server.shortfalls.record(farm.week, report, shown))
-  described(shown)
+  described(shown.changes)
 }
 
 fn described(changes: [BoxChange]) -> List<Text> {
@@ -125,13 +125,13 @@ test "a save is refused if the boxes that it would change aren't as shown" with 
     (farm, report) = (kale_farm(), short(3, "Kale"))
     preview = Server.shortfalls.preview(farm.week, report)
     stale = farm.farmer.send(preview)
-    expect described(stale) == ["Bo -1", "Cy -1"]
+    expect described(stale.changes) == ["Bo -1", "Cy -1"]
     set_tick(farm, "Cy", true)
     expect farm.farmer.send(Server.shortfalls.record(farm.week, report, stale)) fails e
       and e.message.contains("Nothing was saved")
 
     fresh = farm.farmer.send(preview)
-    expect described(fresh) == ["Bo -1", "Di -1"]
+    expect described(fresh.changes) == ["Bo -1", "Di -1"]
     take_name(farm.bo, "Boris")
     _ = farm.farmer.send(Server.shortfalls.record(farm.week, report, fresh))
   })
@@ -154,14 +154,16 @@ test "whoever last went short longest ago goes first, by pickup day" with scenar
   })
 }
 
+const no_changes = Preview { recorded: [], changes: [] }
+
 test "only a farmer records a shortfall, from the cutoff until noon after pickup" with scenarios {
   play(() => {
     (farm, (pat, _), report) = (open_kale_farm(), invited("pat", :packer), short(1, "Corn"))
     draft = farm.farmer.send(Server.planning.create(kale_plan(11)))
-    saving = Server.shortfalls.record(farm.week, report, [])
+    saving = Server.shortfalls.record(farm.week, report, no_changes)
     expect farm.farmer.send(saving) fails e and e.message.contains("swaps have closed")
     wait(1h)
-    expect farm.farmer.send(Server.shortfalls.record(draft, report, [])) fails e
+    expect farm.farmer.send(Server.shortfalls.record(draft, report, no_changes)) fails e
       and e.message.contains("swaps have closed")
     for person in [farm.ann, pat] {
       expect person.send(saving) fails e and e.kind is :forbidden
@@ -170,7 +172,8 @@ test "only a farmer records a shortfall, from the cutoff until noon after pickup
     }
 
     for (count, status) in [(0, 400), (-1, 400), (1, 200)] {
-      body = `{"week_id": "` + farm.week + `", "shown": [], "report": {"vegetable": "Corn", `
+      shown = `"shown": {"recorded": [], "changes": []}`
+      body = `{"week_id": "` + farm.week + `", ` + shown + `, "report": {"vegetable": "Corn", `
       expect farm.farmer.post("/_calls/shortfalls/record", body + "\"missing\": {count}}}").status()
         == status
     }
@@ -260,7 +263,7 @@ test "a shortfall is saved once, even if the server crashes or its disk fails" w
   play(() => {
     farm = kale_farm()
     same_call = farm.farmer.with_header("idempotency-key", "first-shortfall")
-    call = Server.shortfalls.record(farm.week, short(1, "Leek"), [])
+    call = Server.shortfalls.record(farm.week, short(1, "Leek"), no_changes)
     _ = simulate(() => same_call.post_call(call))
     _ = same_call.send(call)
     kill()

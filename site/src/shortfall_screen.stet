@@ -8,7 +8,7 @@ import ../../share/produce { Item, Missing }
 import ../../share/shortage { counted }
 import ../../src/harvest { Report }
 import ../../src/overview { Overview }
-import ../../src/shortfalls { BoxChange }
+import ../../src/shortfalls { BoxChange, Preview }
 import ../../src/tally { Tally }
 import ./layout { Field, Shell }
 import ./shortfall_list { ShortfallList }
@@ -37,22 +37,22 @@ view ShortfallScreen(id: Text) at "/weeks/{id}/shortfall" in Shell {
   }
 }
 
-data Preview { report: Report, changes: List<BoxChange> }
+data Proposal { report: Report, preview: Preview }
 
 // The preview doesn't follow what others do, so that a save sends just what the farmer has read.
 view Recording(week: Overview) {
-  var preview: Preview? = none
+  var proposal: Proposal? = none
 
   fn look(report: Report) {
-    changes = await Server.shortfalls.preview(week.heading.id, report)
-    @preview = Preview { report, changes }
+    preview = await Server.shortfalls.preview(week.heading.id, report)
+    @proposal = Proposal { report, preview }
   }
 
-  fn save(shown: Preview) {
+  fn save(shown: Proposal) {
     id = week.heading.id
-    _ = await Server.shortfalls.record(id, shown.report, shown.changes) catch error {
+    _ = await Server.shortfalls.record(id, shown.report, shown.preview) catch error {
       if error.kind is :invalid {
-        await look(shown.report) catch _ { @preview = none }
+        await look(shown.report) catch _ { @proposal = none }
       }
 
       fail error
@@ -62,15 +62,15 @@ view Recording(week: Overview) {
     router.push("/weeks/{id}")
   }
 
-  <div hidden={@preview is not none}>
+  <div hidden={@proposal is not none}>
     <ReportForm tallies={week.tallies} on.look={await look(value)}/>
   </div>
-  if @preview is some(preview) {
+  if @proposal is some(proposal) {
     <section class="stack" tabindex="-1" autofocus>
-      <Changes preview={preview}/>
+      <Changes report={proposal.report} changes={proposal.preview.changes}/>
       <div class="row">
-        <button on.click={@preview = none}>"Back"</button>
-        <button class="primary" on.click={await save(preview)}>"Save this shortfall"</button>
+        <button on.click={@proposal = none}>"Back"</button>
+        <button class="primary" on.click={await save(proposal)}>"Save this shortfall"</button>
       </div>
     </section>
   }
@@ -124,27 +124,26 @@ view ReportForm(tallies: List<Tally>, on.look: Report) {
   </form>
 }
 
-view Changes(preview: Preview) {
-  live report = preview.report
+view Changes(report: Report, changes: List<BoxChange>) {
   live columns: List<Column> = [
     column("number", "Number"),
     column("name", "Member", cell_class: "wrap"),
-    column("lost", "Loses {@report.vegetable}"),
-  ] + if @report.substitute is some(item) { [column("received", "Gets {item.name}")] } else { [] }
+    column("lost", "Loses {report.vegetable}"),
+  ] + if report.substitute is some(item) { [column("received", "Gets {item.name}")] } else { [] }
   live table =
-    data_table.table(preview.changes, change => "{change.number}", @columns, is_paged: false)
+    data_table.table(changes, change => "{change.number}", @columns, is_paged: false)
 
   <hgroup>
-    <h2>"{counted(@report.missing, @report.vegetable)} missing"</h2>
+    <h2>"{counted(report.missing, report.vegetable)} missing"</h2>
     <p>
-      if preview.changes.is_empty() {
+      if changes.is_empty() {
         "The leftovers cover it, so no box would change."
       } else {
-        "{preview.changes.size.with_noun("box", "boxes")} would change. Members are emailed when you save."
+        "{changes.size.with_noun("box", "boxes")} would change. Members are emailed when you save."
       }
     </p>
   </hgroup>
-  if not preview.changes.is_empty() {
+  if not changes.is_empty() {
     <data_table.Table table={@table} label="Boxes that would change" cards={false}>
       view cell(change, field) {
         match field {

@@ -27,7 +27,7 @@ def record(farmer, week, **report):
     shortfall = farmer.call("shortfalls/record", week_id=week, report=report, shown=shown)
     took = time.monotonic() - began
     assert took < 1, f"Saving took {took:.2f} s."
-    return shortfall, [(box["lost"], box["received"]) for box in shown]
+    return shortfall, [(box["lost"], box["received"]) for box in shown["changes"]]
 
 
 def main():
