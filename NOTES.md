@@ -47,6 +47,7 @@ None.
 - For each vegetable, what's in the boxes plus what's left over is the planned harvest, less what's missing, plus what's picked as a substitute. No amount is negative.
 - A box's contents never change while it's ticked.
 - A shortfall with a substitute never leaves a box worth fewer points than it was.
+- A farmer only saves a shortfall on top of those that the week had at their preview.
 - A saved shortfall is never shared out again. Only a week's latest can be taken back, and everything is then as if it had never been recorded.
 
 ## Other rules
@@ -95,7 +96,7 @@ None.
   4. then the lowest member number.
 - A substitute is one of the week's vegetables, including earlier substitutes, or a new one. It can't be the missing vegetable, or one that has a shortfall that week. A new one can't have the name of one that the week has, with other terms or another spelling.
 - Each box gets the fewest of the substitute that cover the points that it lost to that shortfall, and pays no points. They come from the leftovers first, and the harvest list says how many more to pick.
-- A farmer sees each box that a shortfall would change before they save it. If those changes are different by then, the save is refused and they're shown afresh.
+- A farmer sees each box that a shortfall would change before they save it. If those changes or the week's shortfalls are different by then, the save is refused and they're shown afresh. That's so even if no box would change, but a shortfall that was recorded and taken back meanwhile doesn't count.
 - A shortfall can't be taken back while a box that it changed is ticked.
 - A member's final box shows what they'll really get, what was short in it, and what came instead.
 - Recording or taking back a shortfall emails just those whose boxes it changes, unless they've turned mail off or are disabled. Each mail describes the box as it is when the mail is sent.

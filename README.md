@@ -77,6 +77,7 @@ Only tested: that neither sends mail; the reason that a refused skip gives; the 
 ### Shortfalls
 Proved:
 - Recording one adds what the farmer reported to that week, and changes nothing else in the farm's tables. Its changes to boxes are those that the page said it was showing.
+- A preview lists the shortfalls that the week has. A save is only accepted if the week's are still just those of the preview that the page sent back.
 - No box loses an item while an unticked box that still has some should have gone first, by the four tests in NOTES.md.
 - Each box gets the fewest of a substitute that cover the points that it lost, so it's never left worth less.
 - The step that shares one out takes the leftovers first, both of the vegetable and of its substitute. It refuses exactly when the week lacks the vegetable, the leftovers and unticked boxes hold too few, or the substitute isn't allowed.

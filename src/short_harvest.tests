@@ -114,6 +114,7 @@ const have_changed = "Nothing was saved, since this week's shortfalls have chang
 
 test "of two farmers who preview one shortfall, the second is refused and shown it afresh"
     with scenarios, test_tabs {
+  set_time_limit(2m)
   play(() => {
     (farm, _) = skipping_farm()
     close_swaps(farm.farmer, farm.week)

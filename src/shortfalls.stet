@@ -65,6 +65,10 @@ export mutation record(
   claim db.shortfalls.differs_only_at((old db).shortfalls, week_id)
   claim identical(db, State { ..old db, shortfalls: db.shortfalls })
 
+  if recorded_ids(db, week_id) != shown.recorded {
+    fail calls.invalid("Nothing was saved, since this week's shortfalls have changed.")
+  }
+
   id = tx.new_id()
   shortfall = shared_out(db, farmer, tx.now, week_id, id, report)
   if without_names(box_changes(db, shortfall)) != without_names(shown.changes) {

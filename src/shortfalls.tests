@@ -259,6 +259,29 @@ test "if two farmers' saves race a packer's tick, just one of the three is accep
   })
 }
 
+test "if two farmers race to save one that changes no box, just one is accepted" with scenarios {
+  play(() => {
+    (farm, report) = (kale_farm(), short(1, "Leek"))
+    farmers = [farm.farmer, invited("fay", :farmer).0]
+    call = Server.shortfalls.record(farm.week, report, no_changes)
+    replies = simulate(only: [], () => tasks.map_index(2, i => farmers[i].post_call(call)))
+    expect replies.map(reply => reply.status()).sorted() == [200, 400]
+    expect packing_list(farm).tallies.map(tally => tally.missing) == [0, 0, 1]
+  })
+}
+
+test "a save is refused if a shortfall has been taken back or replaced since" with scenarios {
+  play(() => {
+    (farm, report) = (kale_farm(), short(1, "Leek"))
+    earlier = recorded_id(farm, short(1, "Corn"))
+    stale = farm.farmer.send(Server.shortfalls.preview(farm.week, report))
+    take_back_in(farm, earlier)
+    if each(false, true) { _ = recorded_id(farm, short(1, "Kale")) }
+    expect farm.farmer.send(Server.shortfalls.record(farm.week, report, stale)) fails e
+      and e.message.contains("shortfalls have changed")
+  })
+}
+
 test "a shortfall is saved once, even if the server crashes or its disk fails" with scenarios {
   play(() => {
     farm = kale_farm()
