@@ -29,8 +29,14 @@ pub fn Crop.taken(self) -> Int { @changes.values().sum(change => max(0, change))
 
 pub fn Crop.is_swapped(self) -> Bool { @changes.size > 0 }
 
+// Extras count as taken before gifts do, so that a farmer can't remove a gift in place of one.
+pub fn Crop.extras_taken(self) -> Int { min(@offer.extras, @taken()) }
+
 pub fn Crop.with_extras(self, extras: Count) -> Crop {
-  require extras >= @offer.extras - @on_table
+  require extras >= @extras_taken()
+
+  // Adding extras takes none, so they can be taken off again until something leaves the table.
+  claim result.extras_taken() == @extras_taken()
 
   Crop {
     offer: Offer { ..@offer, extras },
@@ -44,6 +50,9 @@ pub fn Crop.move(edit self, member: Str, count: Int) {
   require -@in_box(member) <= count <= @on_table
   claim @is_after_move(old self, member, count)
   claim @points_gained(member) == (old self).points_gained(member) + @offer.points * count
+
+  // No more extras count as taken than have left the table.
+  claim @extras_taken() <= (old self).extras_taken() + max(0, count)
 
   @changes[member] = @change_for(member) + count
   @on_table -= count

@@ -3,7 +3,7 @@ import server/scenarios { TestClient, kill, start }
 import ../share/produce { Offer }
 import ./harvest { corn, kale, leek }
 import ./main { play }
-import ./market { giving, taking }
+import ./market { Market, giving, taking }
 import ./overview
 import ./planning { set_offers }
 import ./skips { skipping_farm }
@@ -61,4 +61,63 @@ test "extras that were there before a trade count as taken before the gift" with
     set_extra_corn(farm, 4)
     expect corn_totals(farm) == (20, 4)
   })
+}
+
+const members: List<Text> = ["ann", "bo", "cy", "di"]
+const much_kale = Offer { ..kale, per_box: 99 }
+
+type Member = Int where 0 <= it < 4
+type Few = Int where 1 <= it <= 4
+type Extras = Int where 0 <= it <= 9
+type Step = give(Member, Few) | take_some(Member, Few) | skip(Member) | set_extras(Extras)
+
+// Everyone has given enough Kale to take plenty of Corn.
+fn market_with_points() -> Market {
+  var market = Market().with_offers([much_kale, corn])
+  for member in members {
+    market.add_box(member)
+    market.swap(member, [giving(99, kale)])
+  }
+
+  market
+}
+
+// The plain count has each extra as taken as soon as any Corn leaves the table. It doesn't know
+// about putting things back, so once someone has both given and taken, more may come off.
+test "the extras that can come off are those that a plain count has on the table" (
+  steps: List<Step>,
+) {
+  var market = market_with_points(), untaken = 0
+  var has_given = [false; 4], has_taken = [false; 4]
+  for step in steps {
+    was = copy market.crops["Corn"]
+    _ = match step {
+      :give(who, count) => market.swap(members[who], [giving(count, corn)])
+      :take_some(who, count) => market.swap(members[who], [taking(count, corn)])
+      :skip(who) => if market.members.has(members[who]) { market.skip(members[who]) }
+      :set_extras(extras) => market = market.with_offers([much_kale, Offer { ..corn, extras }])
+    } catch _ {
+      continue
+    }
+
+    now = market.crops["Corn"]
+    added = now.offer.extras - was.offer.extras
+    untaken = max(0, untaken + if added > 0 { added } else { min(0, now.on_table - was.on_table) })
+    for who, member in members {
+      if now.in_box(member) < was.in_box(member) { has_given[who] = true }
+      if now.in_box(member) > was.in_box(member) { has_taken[who] = true }
+    }
+
+    is_exact = [0, 1, 2, 3].all(who => not (has_given[who] and has_taken[who]))
+    in_boxes = members.sum(member => max(0, now.in_box(member) - 4))
+    for extras in 0..now.offer.extras {
+      offers = [much_kale, Offer { ..corn, extras }]
+      if extras >= now.offer.extras - untaken or extras >= in_boxes {
+        _ = market.with_offers(offers)
+      } else if is_exact {
+        expect market.with_offers(offers) fails :extras_taken(_, count)
+          and count == now.offer.extras - untaken
+      }
+    }
+  }
 }

@@ -141,8 +141,7 @@ fn restocked(crop: Crop, offer: Offer) -> Crop {
     fail OfferRefusal.already_swapped(offer.name)
   }
 
-  // Extras count as taken before gifts do, so that a farmer can't remove a gift in place of one.
-  taken = min(crop.offer.extras, crop.taken())
+  taken = crop.extras_taken()
   if offer.extras < taken { fail OfferRefusal.extras_taken(offer.name, taken) }
   crop.with_extras(offer.extras)
 }
