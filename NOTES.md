@@ -37,7 +37,7 @@ None.
 ### Weeks
 - Only a farmer sets what's in the standard box, what it's worth, the extras and the cutoff.
 - Once a vegetable has been swapped, its points, its unit and its amount in the standard box are fixed.
-- Lowering the extras never takes members' gifts off the table.
+- A farmer can take off extras that nobody has taken, but never a member's gift.
 - A posted week never becomes a draft again.
 - After the cutoff, only a shortfall changes a posted week. Its terms, swaps, skips, histories and spare points stay as at the cutoff, and the rules about swaps hold of that record. The names on its list are people's current ones.
 - Only a packer or a farmer ticks off a box, and only after the cutoff. The tick names whoever made it.
@@ -54,7 +54,9 @@ None.
 - There's at most one box for each pickup day, and several weeks can be open at once.
 - A cutoff has to be in the future. The plan's form refuses one whose day, on that farmer's own clock, is after the pickup day, even if it was saved earlier and they're editing something else. Times are shown in the reader's own zone.
 - A farmer can move a cutoff that hasn't passed, or close swaps early. A week that has closed can't be reopened.
-- While a week is open, a farmer can add vegetables, and change extras that nobody has taken. Extras count as taken before members' gifts do. They can delete it until someone swaps.
+- While a week is open, a farmer can add vegetables, and change extras that nobody has taken. They can delete it until someone swaps.
+- Added extras count as taken only as that vegetable leaves the table afterwards, even for an undo or a skip, and then before members' gifts do. That goes by each box's net change since extras were last added, so a member who puts some back frees them again. No more ever count as taken than boxes have over the standard one.
+- Extras that an earlier release saved count as having been there before any swap.
 - A vegetable is worth 1 to 99 points, and its amounts go up to 9,999. The standard box can't be empty.
 - A vegetable that has been swapped stays fixed even if its crop fails or its terms were mistyped. Until the cutoff, a farmer can say so in the note, which packers' lists don't show.
 - Vegetables of one kind are interchangeable, also for an undo. Any kale on the table will do to undo a gift of kale, even if whoever gave that kale then can't undo theirs.

@@ -56,7 +56,8 @@ Proved:
 - A swap leaves the farm's total of each vegetable as it was, and either makes all its moves or changes nothing.
 - A member's swap is accepted exactly when they have a box, the week is open, they've made fewer than 500, the swap has something in it and lists no vegetable twice, its items are there at the points and units that they saw, and they can pay. It's recorded as they asked for it.
 - An undo is accepted exactly when the week is open, the swap is theirs and isn't undone yet, all that it moved can go back, and they wouldn't then owe points. It puts back just what the swap moved. Straight after a swap, all of it can go back.
-- The step that applies a farmer's plan refuses it only if it would remove a swapped vegetable, change its points, unit or standard amount, or remove extras that have been taken. Otherwise the week has just the plan's vegetables, and keeps everyone's boxes, swaps and skips. Lowering the extras never takes what members gave off the table.
+- The step that applies a farmer's plan refuses it only if it would remove a swapped vegetable, change its points, unit or standard amount, or remove extras that have been taken. Otherwise the week has just the plan's vegetables, and keeps everyone's boxes, swaps and skips. Lowering the extras never takes off the table a gift that's on it.
+- Changing a vegetable's extras doesn't change how many count as taken, and a move never counts more as taken than it takes off the table. Unless its member is putting back what they took or taking back what they gave, extras go before gifts, and a gift frees none.
 - Posting a week gives a box to everyone who has a share.
 - Starting a share gives its member a box in every open week that they haven't skipped, and changes nothing else in any week.
 - Ending a share removes its member's box from an open week exactly when that's standard, and forgets their skip. It changes no table, terms, closed week, history or number, and nobody else's box, skip or share.
@@ -105,7 +106,7 @@ Proved:
 
 Only tested, by comparing all that outsiders are sent with and without a secret: that no reply, including a box or a packing list, gives away an email address, another member's number, who gave, took or undid something, who went short, which other member has skipped, a draft, or the table of a week in which they have no box. A packer isn't told who has skipped, but can see whose box is missing from the list. Nothing checks how long a reply takes.
 
-src/whole_week.tests compares drawn weeks of swaps and skips with a plain ledger, and src/roster.tests does the same for invitations, shares and numbers. src/short_weeks.tests compares drawn shortfalls with a plain shed, which takes items out one at a time. test/big_farm.sh runs 200 members and 30 vegetables through the built server, test/big_shortfall.sh has it share out a million missing items, and test/old_data.sh starts it on data from before there were numbers.
+src/whole_week.tests compares drawn weeks of swaps and skips with a plain ledger, src/roster.tests does the same for invitations, shares and numbers, and src/extras.tests for the extras that can come off. src/picking.tests draws what a member presses while picking. src/short_weeks.tests compares drawn shortfalls with a plain shed, which takes items out one at a time. test/big_farm.sh runs 200 members and 30 vegetables through the built server, test/big_shortfall.sh has it share out a million missing items, and test/old_data.sh starts it on data from before there were numbers.
 
 ## Reading the code
 Start with src/market.stet and its three parts, which are the swapping and skipping themselves. src/state.stet has what's saved and the rules for each change, and src/access.stet says who may see and do what. src/harvest.stet lays a closed week's shortfalls over its market, and src/queue.stet and src/rationing.stet decide who goes short. src/affordable.stet, src/amounts.stet and src/privacy.stet are only proofs. The screens are in site/src/, and share/ is what both sides use. A week is one row, which each swap rewrites, so this suits a farm with hundreds of members and not tens of thousands.

@@ -52,6 +52,29 @@ test "those that have left the table since can't be" with scenarios {
   })
 }
 
+test "they can be once they've been put back, but a new gift doesn't stand in for them"
+    with scenarios {
+  play(() => {
+    (farm, cy) = overstocked_farm()
+    swap = farm.swap(cy, [giving(1, leek), taking(2, corn)])
+    _ = farm.swap(farm.bo, [giving(3, corn)])
+    expect set_extra_corn(farm, 1) fails e and e.message.contains("taken 2 of the extra Corn")
+    cy.send(Server.swaps.undo(farm.week, swap))
+    set_extra_corn(farm, 0)
+    expect corn_totals(farm) == (16, 3)
+  })
+}
+
+test "those that let a member skip have been taken" with scenarios {
+  play(() => {
+    (farm, _) = overstocked_farm()
+    farm.ann.send(Server.skips.skip_week(farm.week))
+    expect set_extra_corn(farm, 3) fails e and e.message.contains("taken 4 of the extra Corn")
+    set_extra_corn(farm, 4)
+    expect corn_totals(farm) == (16, 0)
+  })
+}
+
 test "extras that were there before a trade count as taken before the gift" with scenarios {
   play(() => {
     (farm, _) = skipping_farm()

@@ -97,14 +97,24 @@ spec fn Market.allows_offer(self, offer: Offer) -> Bool {
       and offer.points == crop.offer.points
       and offer.per_box == crop.offer.per_box
       and (offer.extras >= crop.offer.extras
-        or offer.extras >= crop.changes.values().sum(change => max(0, change)))
+        or offer.extras >= crop.changes.values().sum(change => max(0, change))
+        or crop.on_table - (crop.offer.extras - offer.extras) >= recent_gifts(crop))
   }
 }
 
-// Whether the table has no less of a vegetable than it had, or else enough to refill every box.
+// The gifts that were on the table when extras were last added, and what each box has lost since.
+spec fn recent_gifts(crop: Crop) -> Int {
+  crop.restocked.gifts + crop.changes.entry_list().sum(it => {
+    max(0, (crop.restocked.changes.get(it.key) else 0) - it.value)
+  })
+}
+
+// Whether the table has no less of a vegetable than it had, or else enough to refill every box, or
+// else all the gifts that hadn't gone before the extras came.
 spec fn Market.keeps_gifts(self, name: Str, was: Crop) -> Bool {
   given = was.changes.values().sum(change => max(0, -change))
-  @crops.get(name) is some(crop) and crop.on_table >= min(was.on_table, given)
+  @crops.get(name) is some(crop)
+    and crop.on_table >= min(was.on_table, min(given, recent_gifts(was)))
 }
 
 spec fn Market.has_same_swaps(self, other: Market) -> Bool {

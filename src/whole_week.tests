@@ -41,7 +41,12 @@ data Ledger {
   has_share: [Bool; 2] = [true, true],
   has_skipped: [Bool; 2] = [false, false],
   is_open: Bool = true,
+  restocks: List<Restock> = [],
 }
+
+// Extras were added to a vegetable, of which this many had been taken, and the boxes had gained
+// this many.
+data Restock { vegetable: Int, taken: Int, gained: List<Int> }
 
 fn Ledger.gained(self, member: Member, vegetable: Int) -> Int {
   @entries.filter(it => it.member == member and not it.is_undone).sum(it => it.counts[vegetable])
@@ -53,6 +58,16 @@ fn Ledger.box(self, member: Member) -> List<Int> {
 
 fn Ledger.on_table(self) -> List<Int> {
   List.filled_by(3, i => @extras[i] - @gained(:ann, i) - @gained(:bo, i))
+}
+
+// What boxes have gained since the extras were added counts as extras, but never more than those
+// boxes have over the standard one.
+fn Ledger.extras_taken(self, vegetable: Int) -> Int {
+  over = Member.all.sum(member => max(0, @gained(member, vegetable)))
+  last = @restocks.last_where(it => it.vegetable == vegetable)
+    else Restock { vegetable, taken: 0, gained: [0, 0] }
+  since = Member.all.sum(member => max(0, @gained(member, vegetable) - last.gained[Int(member)]))
+  min(@extras[vegetable], min(over, last.taken + since))
 }
 
 // Whether nothing has run out, and no box is worth more than the standard one's 9 points.
@@ -131,8 +146,13 @@ fn try_extras(farm: Farm, edit ledger: Ledger, vegetable: Int, count: Int) {
   var after = copy ledger
   after.extras[vegetable] = count
   revised = List.filled_by(3, i => Offer { ..offers[i], extras: after.extras[i] })
-  taken = Member.all.sum(member => max(0, ledger.gained(member, vegetable)))
-  if ledger.is_open and (count >= ledger.extras[vegetable] or count >= taken) {
+  taken = ledger.extras_taken(vegetable)
+  if count > ledger.extras[vegetable] {
+    gained = Member.all.map(member => ledger.gained(member, vegetable))
+    after.restocks.push(Restock { vegetable, taken, gained })
+  }
+
+  if ledger.is_open and count >= taken {
     set_offers(farm.farmer, farm.week, revised)
     ledger = after
   } else {

@@ -130,8 +130,7 @@ view Changes(report: Report, changes: List<BoxChange>) {
     column("name", "Member", cell_class: "wrap"),
     column("lost", "Loses {report.vegetable}"),
   ] + if report.substitute is some(item) { [column("received", "Gets {item.name}")] } else { [] }
-  live table =
-    data_table.table(changes, change => "{change.number}", @columns, is_paged: false)
+  live table = data_table.table(changes, change => "{change.number}", @columns, is_paged: false)
 
   <hgroup>
     <h2>"{counted(report.missing, report.vegetable)} missing"</h2>

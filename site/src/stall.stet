@@ -14,8 +14,8 @@ import ./ideas_section { IdeasSection }
 import ./tray { Tray }
 import ./week_parts { points }
 
-// `is_unnamed` says that the address leads to this week without naming it, so another could take its
-// place.
+// `is_unnamed` says that the address leads to this week without naming it, so another could take
+// its place.
 pub view Stall(box: MyBox, is_unnamed: Bool) {
   var moves: List<Move> = []
   live in_box = box.shelves.filter(shelf => shelf.in_box > 0)
