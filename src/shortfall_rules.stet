@@ -10,14 +10,11 @@ pub spec fn saved_harvest(db: State, id: Str, week: Week) -> Harvest {
   Harvest { market: week.market, shortfalls: db.shortfalls.row(id) else [] }
 }
 
-// Whether shortfalls are only in weeks that have closed, and each took only what was there.
-pub spec fn are_shortfalls_sound(db: State, now: Moment) -> Bool {
+// Whether each shortfall took only what was there.
+pub spec fn are_shortfalls_sound(db: State) -> Bool {
   every id: Text {
     if db.shortfalls.row(id) is not none {
-      db.weeks.row(id) is some(week)
-        and week.is_posted
-        and week.cutoff <= now
-        and is_sound(saved_harvest(db, id, week))
+      db.weeks.row(id) is some(week) and week.is_posted and is_sound(saved_harvest(db, id, week))
     }
   }
 }

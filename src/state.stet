@@ -8,6 +8,7 @@ import server/store
 import ../share/produce { Move, max_swaps }
 import ./history_rules
 import ./roles { Role }
+import ./seal_rules
 import ./share_rules {
   are_numbers_distinct, ends_standard_boxes, has_box_for_each_share, has_share_for_each_skip,
   is_everyone_numbered,
@@ -251,9 +252,11 @@ pub State is saved_state.Stored {
       proved require ends_standard_boxes(before, after, tx.now)
       proved require if is_everyone_numbered(before) { is_everyone_numbered(after) }
       proved require if are_numbers_distinct(before) { are_numbers_distinct(after) }
-      proved require if shortfall_rules.are_shortfalls_sound(before, tx.now) {
-        shortfall_rules.are_shortfalls_sound(after, tx.now)
+      proved require if shortfall_rules.are_shortfalls_sound(before) {
+        shortfall_rules.are_shortfalls_sound(after)
       }
+
+      proved require seal_rules.keeps_ticked_weeks(before, after)
     }
   }
 }
