@@ -40,20 +40,22 @@ None.
 - A farmer can take off extras that nobody has taken, but never a member's gift.
 - A posted week never becomes a draft again.
 - After the cutoff, only a shortfall changes a posted week. Its terms, swaps, skips, histories and spare points stay as at the cutoff, and the rules about swaps hold of that record. The names on its list are people's current ones.
+- Once a week has had a tick or a shortfall, it's **sealed**: it stays closed for everyone, whatever the clock says, even if those are taken back. Every rule here then counts it as past its cutoff.
 - Only a packer or a farmer ticks off a box, and only after the cutoff. The tick names whoever made it.
 
 ### Shortfalls
 - Only a farmer records a shortfall or takes one back, from a posted week's cutoff until noon UTC on the day after pickup.
 - For each vegetable, what's in the boxes plus what's left over is the planned harvest, less what's missing, plus what's picked as a substitute. No amount is negative.
-- A box's contents never change while it's ticked.
+- A box's contents never change while it's ticked, and no box has less than none of anything, whatever the clock does.
 - A shortfall with a substitute never leaves a box worth fewer points than it was.
 - A farmer only saves a shortfall on top of those that the week had at their preview.
-- A saved shortfall is never shared out again. Only a week's latest can be taken back, and everything is then as if it had never been recorded.
+- A saved shortfall is never shared out again. Only a week's latest can be taken back, and everything is then as if it had never been recorded, except that the week stays sealed.
 
 ## Other rules
 - There's at most one box for each pickup day, and several weeks can be open at once.
 - A cutoff has to be in the future. The plan's form refuses one whose day, on that farmer's own clock, is after the pickup day, even if it was saved earlier and they're editing something else. Times are shown in the reader's own zone.
-- A farmer can move a cutoff that hasn't passed, or close swaps early. A week that has closed can't be reopened.
+- A farmer can move a cutoff that hasn't passed, or close swaps early. They can't reopen a week that has closed.
+- In data from before there were seals, each week that has a tick, or has had a shortfall, is sealed as the server starts. A tick that had been taken off by then left no trace.
 - While a week is open, a farmer can add vegetables, and change extras that nobody has taken. They can delete it until someone swaps.
 - Added extras count as taken only as that vegetable leaves the table afterwards, even for an undo or a skip, and then before members' gifts do. That goes by each box's net change since extras were last added, so a member who puts some back frees them again. No more ever count as taken than boxes have over the standard one.
 - Extras that an earlier release saved count as having been there before any swap.

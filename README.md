@@ -21,7 +21,7 @@ To check it, run `stet prove --thorough` and `stet test --thorough --scripts`, w
 ## What's proved and what's tested
 NOTES.md has the rules. The proofs take Stet's store and sign-in on trust, and say nothing of a call that panics, which saves nothing. These limits apply to all of them:
 - They take each person's role as given. Who counts as a packer or a farmer, and that only a farmer gives out roles, are only tested.
-- A cutoff goes by the server's clock. Setting that back past one reopens its week, even if boxes have been ticked or have gone short.
+- A cutoff goes by the server's clock. Setting that back past one reopens its week, unless the week has had a tick or a shortfall. Either of those seals it, and it then counts as past its cutoff for good.
 - Where a rule says "the step that", it's proved of that part of the code. That the server uses the step at the right time is only tested.
 
 ### Whichever call is made
@@ -37,6 +37,7 @@ These are proved for every route and job, including any that's added, and are ch
 - Only farmers change a week's terms, a share or someone else's name. Everyone decides about their own mail.
 - A vegetable that has been swapped stays in its week, with the same points, unit and standard amount.
 - A posted week never becomes a draft again, and its terms, swaps and skips don't change after its cutoff. Shortfalls are saved beside those, and its members' names can still change.
+- A tick or a shortfall seals its week, and nothing else does. A sealed week's terms, swaps and skips never change, whatever the clock says, and it's never unsealed or deleted.
 - Only packers and farmers tick off boxes, after the cutoff. A tick is for a real box, and names whoever made it.
 - Only farmers record or take back a shortfall, from a posted week's cutoff until noon UTC on the day after pickup. Only a week's latest can be taken back, and none is rewritten.
 - No shortfall that changes a ticked box is recorded or taken back.
@@ -46,7 +47,8 @@ These are proved in the same way, but aren't checked on each save:
 - If everyone who has skipped an open week has a share, they still do afterwards. So ending a share forgets those skips.
 - If everyone who has a share or a box has a number, they still do afterwards, and no two people ever get the same one.
 - Nobody whose share ends is left just then with a standard box in an open week.
-- Each shortfall takes only what the earlier ones left, from real boxes. So no box or leftover ever has less than none of anything.
+- If every week that has a tick is sealed, that's still so afterwards, and none of those weeks has changed.
+- Each shortfall is in a sealed week, and takes only what the earlier ones left, from real boxes. So no box or leftover ever has less than none of anything, whatever the clock does.
 
 Both lists are about changes, so nothing checks that the boxes and histories that an earlier release saved agree with each other.
 
@@ -62,6 +64,7 @@ Proved:
 - Starting a share gives its member a box in every open week that they haven't skipped, and changes nothing else in any week.
 - Ending a share removes its member's box from an open week exactly when that's standard, and forgets their skip. It changes no table, terms, closed week, history or number, and nobody else's box, skip or share.
 - The step that numbers old data leaves out nobody who has a share or a box.
+- The step that seals an old week does so if it's posted and has a tick or has had a shortfall.
 - Ticking or unticking a box changes no other tick. Someone else's tick only comes off if the page said that it was showing one in their name, which doesn't tell two packers of the same name apart.
 
 Only tested: that a swap or an undo is saved once through races, crashes and lost replies; the other checks on a plan, and that it's saved; that posting gives a box to nobody else; which calls start or end a share, such as an invitation; and that nobody is numbered before their first share. No proof stops a farmer's call from adding or dropping a standard box in an open week, for someone whose share has ended.
@@ -77,7 +80,7 @@ Only tested: that neither sends mail; the reason that a refused skip gives; the 
 
 ### Shortfalls
 Proved:
-- Recording one adds what the farmer reported to that week, and changes nothing else in the farm's tables. Its changes to boxes are those that the page said it was showing.
+- Recording one adds what the farmer reported to that week, seals the week, and changes nothing else in the farm's tables. Its changes to boxes are those that the page said it was showing.
 - A preview lists the shortfalls that the week has. A save is only accepted if the week's are still just those of the preview that the page sent back.
 - No box loses an item while an unticked box that still has some should have gone first, by the four tests in NOTES.md.
 - Each box gets the fewest of a substitute that cover the points that it lost, so it's never left worth less.
@@ -106,7 +109,7 @@ Proved:
 
 Only tested, by comparing all that outsiders are sent with and without a secret: that no reply, including a box or a packing list, gives away an email address, another member's number, who gave, took or undid something, who went short, which other member has skipped, a draft, or the table of a week in which they have no box. A packer isn't told who has skipped, but can see whose box is missing from the list. Nothing checks how long a reply takes.
 
-src/whole_week.tests compares drawn weeks of swaps and skips with a plain ledger, src/roster.tests does the same for invitations, shares and numbers, and src/extras.tests for the extras that can come off. src/picking.tests draws what a member presses while picking. src/short_weeks.tests compares drawn shortfalls with a plain shed, which takes items out one at a time. test/big_farm.sh runs 200 members and 30 vegetables through the built server, test/big_shortfall.sh has it share out a million missing items, and test/old_data.sh starts it on data from before there were numbers.
+src/whole_week.tests compares drawn weeks of swaps and skips with a plain ledger, src/roster.tests does the same for invitations, shares and numbers, and src/extras.tests for the extras that can come off. src/picking.tests draws what a member presses while picking. src/short_weeks.tests compares drawn shortfalls with a plain shed, which takes items out one at a time. test/big_farm.sh runs 200 members and 30 vegetables through the built server, test/big_shortfall.sh has it share out a million missing items, and test/old_data.sh and test/old_weeks.sh start it on data from before there were numbers and seals.
 
 ## Reading the code
 Start with src/market.stet and its three parts, which are the swapping and skipping themselves. src/state.stet has what's saved and the rules for each change, and src/access.stet says who may see and do what. src/harvest.stet lays a closed week's shortfalls over its market, and src/queue.stet and src/rationing.stet decide who goes short. src/affordable.stet, src/amounts.stet and src/privacy.stet are only proofs. The screens are in site/src/, and share/ is what both sides use. A week is one row, which each swap rewrites, so this suits a farm with hundreds of members and not tens of thousands.
@@ -117,6 +120,6 @@ The page uses Stet's look, data table, dialogs, toasts, tabs, menus and combobox
 For a hosting service, run `stet release --verify --target x86_64-linux-gnu` and then `stet deploy docker`, which adds a Dockerfile and out/backup. Ship everything in out/, and give it these settings. `stet doc DEPLOY BACKUPS` has the rest.
 - HOST=0.0.0.0 serves other machines, and PORT is 8080 by default. HOSTS lists the names that people call it by, separated by commas, such as notes.example.com or a router's nas.lan or nas.fritz.box. The server refuses any other, apart from an address or a local name such as localhost.
 - STET_BEHIND_PROXY=https says that a proxy in front of it handles TLS. With no proxy, as on a local network, set it to `none`. Passwords and cookies then travel unencrypted.
-- DATA is the folder that it saves in, which has to be on a disk that lasts. After the first start, set DATA_THERE=1, so that it won't start empty if that disk is missing. Back it up with `out/backup --from FOLDER --to NEW_FOLDER`, and never with cp. A release from before member numbers, shortfalls or skips won't start on data that has them.
+- DATA is the folder that it saves in, which has to be on a disk that lasts. After the first start, set DATA_THERE=1, so that it won't start empty if that disk is missing. Back it up with `out/backup --from FOLDER --to NEW_FOLDER`, and never with cp. A release from before member numbers, shortfalls, skips or seals won't start on data that a later one has saved.
 - ADMIN_EMAIL and ADMIN_PASSWORD add a farmer. Use an address that's yours, since its mail can reset the password. If no farmer can sign in, a new address adds another. Any farmer can demote or disable the others.
 - SMTP is the mail relay's HOST:PORT, and SMTP_LOGIN is user:password@HOST if it needs a login. MAIL_FROM is the sender's address, and SITE_URL is where a mail's links lead.

@@ -11,6 +11,7 @@ import ./numbers { number_of }
 import ./shortfall_rules { saved_harvest }
 import ./state { State, Swap }
 import ./week { Heading, Week, next_pickup }
+import ./week_rules { is_open }
 
 pub type Standing = can_undo | stuck(reason: Text) | undone | final
 pub data PastSwap { key id: Text, moves: List<Move>, made_at: Moment, standing: Standing }
@@ -43,7 +44,7 @@ export query mine(user: User, db: State, now: Now, week_id: Text?) -> MyBox? {
       and saved.is_posted
       and box.week.is_skipped == saved.market.skipped.has(user.id)
       and db.numbers.row(user.id) == box.number
-      and (box.week.stage is :open) == (now < saved.cutoff)
+      and (box.week.stage is :open) == is_open(saved, now)
       and box.spare_points == saved.market.spare_points(user.id)
       and box.has_swaps_left == (db.swaps.count_under((user.id, box.week.id)) < max_swaps)
       and are_shortages_of(box.shortages, saved_harvest(db, box.week.id, saved), user.id)

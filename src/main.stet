@@ -18,6 +18,7 @@ import ./numbers
 import ./people
 import ./privacy  // so that it's proved
 import ./routes
+import ./seals
 import ./state { database }
 
 // Only these can look inside a private row.
@@ -34,6 +35,7 @@ fn main() {
     earlier_pages.remember(edit page, database.upload_folder().path)
     people.add_first_farmer()
     numbers.add_to_old_data()
+    seals.add_to_old_data()
 
     // Up to four cores serve requests. They share what's provided above, and each has its own
     // copy of anything that's created inside this call (stet doc SERVICE.cores).

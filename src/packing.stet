@@ -9,6 +9,7 @@ import ./crop { Crop }
 import ./harvest { Harvest }
 import ./numbers { number_of }
 import ./roles { Role }
+import ./seals
 import ./shortfall_rules { saved_harvest }
 import ./state { State }
 import ./tally { ShortfallTally, Tally, are_tallies_of, shortfall_tallies, tallies }
@@ -181,4 +182,5 @@ export mutation set_packed(
   }
 
   db.packed.put(key, tx.user_id)
+  seals.seal(edit db, week_id)
 }

@@ -8,6 +8,7 @@ import ./main { play }
 import ./market { giving }
 import ./overview
 import ./planning { Plan, close_swaps, march }
+import ./shares { set_share }
 import ./shortfalls { packing_list, record_in, recorded_id, set_tick, slips, take_back_in }
 import ./skips { skipping_farm }
 import ./swaps { Farm }
@@ -65,6 +66,18 @@ test "one tick or one shortfall is enough, even if it's taken back" with scenari
 
     move_clock(-10m)
     expect_closed(farm, cy)
+  })
+}
+
+test "shares that start or end leave its boxes alone" with scenarios {
+  play(() => {
+    (farm, _) = skipping_farm()
+    close_swaps(farm.farmer, farm.week)
+    set_tick(farm, "Bo", true)
+    move_clock(-10m)
+    set_share(farm.farmer, "Bo", false)
+    set_share(farm.farmer, "Farmer", true)
+    expect slips(farm) == ["Ann: ", "Bo: ", "Cy: ", "Di: "]
   })
 }
 

@@ -1,11 +1,12 @@
 // What `State.rules` asks about shares, and the boxes and numbers that go with them. Like
 // week_rules.stet, these read the fields themselves.
 import ./state { State }
+import ./week_rules { is_open }
 
 // Whether everyone who has a share has a box in every open week that they haven't skipped.
 pub spec fn has_box_for_each_share(db: State, now: Moment) -> Bool {
   every id: Text {
-    if db.weeks.row(id) is some(week) and week.is_posted and now < week.cutoff {
+    if db.weeks.row(id) is some(week) and is_open(week, now) {
       every who: Text {
         db.shares.row(who) is none or week.market.members.has(who) or week.market.skipped.has(who)
       }
@@ -16,7 +17,7 @@ pub spec fn has_box_for_each_share(db: State, now: Moment) -> Bool {
 // Whether nobody whose share has just ended is left with a standard box in an open week.
 pub spec fn ends_standard_boxes(before: State, after: State, now: Moment) -> Bool {
   every id: Text {
-    if after.weeks.row(id) is some(week) and week.is_posted and now < week.cutoff {
+    if after.weeks.row(id) is some(week) and is_open(week, now) {
       every who in week.market.members {
         if before.shares.row(who) is not none and after.shares.row(who) is none {
           any _, crop in week.market.crops { (crop.changes.get(who) else 0) != 0 }
@@ -29,7 +30,7 @@ pub spec fn ends_standard_boxes(before: State, after: State, now: Moment) -> Boo
 // Whether everyone who has skipped an open week has a share.
 pub spec fn has_share_for_each_skip(db: State, now: Moment) -> Bool {
   every id: Text {
-    if db.weeks.row(id) is some(week) and week.is_posted and now < week.cutoff {
+    if db.weeks.row(id) is some(week) and is_open(week, now) {
       every who in week.market.skipped { db.shares.row(who) is not none }
     }
   }

@@ -4,6 +4,7 @@ import server/backend { Staff, Tx }
 import ./numbers
 import ./state { State }
 import ./week { Week }
+import ./week_rules { is_open }
 
 export mutation set(_: Staff, edit db: State, edit tx: Tx, id: Text, has_share: Bool) {
   person = tx.members.get(id) else fail calls.not_found("That account no longer exists.")
@@ -81,7 +82,7 @@ fn open_week(db: State, id: Str, now: Moment) -> Week? {
 // Whether an open week has the member's box, unless they've skipped it, and is otherwise as it was,
 // and any other is untouched.
 spec fn is_after_start(before: Week?, after: Week?, member: Str, now: Moment) -> Bool {
-  if before is some(was) and was.is_posted and now < was.cutoff {
+  if before is some(was) and is_open(was, now) {
     after is some(week)
       and is_same_for_others(was, week, member)
       and week.market.skipped.has(member) == was.market.skipped.has(member)
@@ -94,7 +95,7 @@ spec fn is_after_start(before: Week?, after: Week?, member: Str, now: Moment) ->
 // The same, but an open week has the member's box only if that differs from the standard one, and
 // never their skip.
 spec fn is_after_end(before: Week?, after: Week?, member: Str, now: Moment) -> Bool {
-  if before is some(was) and was.is_posted and now < was.cutoff {
+  if before is some(was) and is_open(was, now) {
     differs = any _, crop in was.market.crops { (crop.changes.get(member) else 0) != 0 }
     after is some(week)
       and is_same_for_others(was, week, member)

@@ -5,24 +5,25 @@ import ./harvest { Harvest }
 import ./shortfall { Shortfall }
 import ./state { State }
 import ./week { Week }
+import ./week_rules { is_closed }
 
 pub spec fn saved_harvest(db: State, id: Str, week: Week) -> Harvest {
   Harvest { market: week.market, shortfalls: db.shortfalls.row(id) else [] }
 }
 
-// Whether each shortfall took only what was there.
+// Whether shortfalls are only in sealed weeks, and each took only what was there.
 pub spec fn are_shortfalls_sound(db: State) -> Bool {
   every id: Text {
     if db.shortfalls.row(id) is not none {
-      db.weeks.row(id) is some(week) and week.is_posted and is_sound(saved_harvest(db, id, week))
+      db.weeks.row(id) is some(week) and week.is_sealed and is_sound(saved_harvest(db, id, week))
     }
   }
 }
 
-// From a posted week's cutoff until noon UTC on the day after its pickup.
+// From when a posted week closes until noon UTC on the day after its pickup.
 pub fn is_in_hours(saved: Week?, now: Moment) -> Bool {
   some(week) = saved else return false
-  week.is_posted and week.cutoff <= now < week.pickup.start_of_day() + 24h + 12h
+  is_closed(week, now) and now < week.pickup.start_of_day() + 24h + 12h
 }
 
 // Whether at most one has been added to the end or taken off it, and the rest are as they were.

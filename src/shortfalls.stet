@@ -10,6 +10,7 @@ import ./announcements
 import ./harvest { Report, ReportRefusal }
 import ./numbers { number_of }
 import ./queue { is_shared_fairly, queue_for }
+import ./seals
 import ./shortfall { Shortfall }
 import ./shortfall_rules { is_in_hours, saved_harvest }
 import ./state { State }
@@ -46,7 +47,8 @@ export mutation record(
   report: Report,
   shown: Preview,
 ) -> Text {
-  // It adds the shortfall that was reported, after the others, and changes nothing else.
+  // It adds the shortfall that was reported, after the others, seals the week, and changes nothing
+  // else.
   spec earlier = (old db).shortfalls.row(week_id) else []
   claim if succeeds {
     db.shortfalls.row(week_id) is some(saved)
@@ -63,7 +65,8 @@ export mutation record(
   claim if succeeds { are_ids_of(shown.recorded, earlier) }
 
   claim db.shortfalls.differs_only_at((old db).shortfalls, week_id)
-  claim identical(db, State { ..old db, shortfalls: db.shortfalls })
+  claim if succeeds { seals.is_after_sealing(db, old db, week_id) }
+  claim identical(db, State { ..old db, shortfalls: db.shortfalls, weeks: db.weeks })
 
   if recorded_ids(db, week_id) != shown.recorded {
     fail calls.invalid("Nothing was saved, since this week's shortfalls have changed.")
@@ -79,6 +82,7 @@ export mutation record(
   var recorded = db.shortfalls.get(week_id) else []
   recorded.push(shortfall)
   db.shortfalls.put(week_id, recorded)
+  seals.seal(edit db, week_id)
   id
 }
 
@@ -90,7 +94,7 @@ export mutation take_back(farmer: Staff, edit db: State, edit tx: Tx, week_id: T
       and last.id == id
       and every member, _ in last.losses { (old db).packed.row((week_id, member)) is none })
 
-  // All that's saved is then as if it had never been recorded.
+  // All that's saved is then as if it had never been recorded, except that the week stays sealed.
   claim if succeeds {
     db.shortfalls.row(week_id) is some(saved) and identical(saved[..], earlier[..earlier.size - 1])
   }

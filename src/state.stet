@@ -8,7 +8,7 @@ import server/store
 import ../share/produce { Move, max_swaps }
 import ./history_rules
 import ./roles { Role }
-import ./seal_rules
+import ./seal_rules { are_ticked_weeks_sealed, is_sealed, keeps_ticked_weeks }
 import ./share_rules {
   are_numbers_distinct, ends_standard_boxes, has_box_for_each_share, has_share_for_each_skip,
   is_everyone_numbered,
@@ -114,9 +114,35 @@ pub State is saved_state.Stored {
     kept_boxes = tx.keeps_rule("nobody makes or undoes someone else's swaps", only_own_box)
     proved require kept_boxes
 
-    in_time = weeks.all_old_rows(before.weeks, was => not was.is_posted or tx.now < was.cutoff)
+    in_time = weeks.all_changes(before.weeks, (_, earlier, week) => {
+      some(was) = earlier else return true
+      not was.is_posted or tx.now < was.cutoff or seal_rules.has_only_been_sealed(was, week)
+    })
+
     kept_cutoff = tx.keeps_rule("a posted week doesn't change after its cutoff", in_time)
     proved require kept_cutoff
+
+    none_sealed = weeks.all_old_rows(before.weeks, was => not was.is_sealed)
+    kept_sealed = tx.keeps_rule("a sealed week never changes", none_sealed)
+    proved require kept_sealed
+
+    are_sealed = packed.all_changes(
+      before.packed,
+      (key, _, packer) => packer is none or is_sealed(after, key.0),
+    )
+      and shortfalls.all_changes(
+        before.shortfalls,
+        (id, was, _) => was is not none or is_sealed(after, id),
+      )
+    kept_seals = tx.keeps_rule("a tick or a shortfall seals its week", are_sealed)
+    proved require kept_seals
+
+    for_cause = weeks.all_changes(before.weeks, (id, _, week) => {
+      week?.is_sealed != true or seal_rules.has_tick_or_shortfall(after, id)
+    })
+
+    kept_cause = tx.keeps_rule("nothing else seals a week", for_cause)
+    proved require kept_cause
 
     only_own_skip = weeks.all_changes(before.weeks, (_, was, week) => {
       adds_only_own_skip(was, week, tx.user_id, after)
@@ -194,9 +220,8 @@ pub State is saved_state.Stored {
 
     may_tick = packed.all_changes(before.packed, (key, _, _) => {
       tx.role >= Role.packer.rank()
-        and weeks.get(key.0) is some(week)
-        and week.is_posted
-        and week.cutoff <= tx.now
+        and before.weeks.get(key.0) is some(week)
+        and week_rules.is_closed(week, tx.now)
     })
 
     kept_ticks = tx.keeps_rule("only packers tick off boxes, and only after the cutoff", may_tick)
@@ -256,7 +281,9 @@ pub State is saved_state.Stored {
         shortfall_rules.are_shortfalls_sound(after)
       }
 
-      proved require seal_rules.keeps_ticked_weeks(before, after)
+      proved require if are_ticked_weeks_sealed(before) {
+        are_ticked_weeks_sealed(after) and keeps_ticked_weeks(before, after)
+      }
     }
   }
 }

@@ -320,15 +320,56 @@ test "a member makes only so many swaps in a week, and can undo one however many
     == if earlier < 500 { none } else { some("a member makes only so many swaps in a week") }
 }
 
+fn seal_week(edit db: State) { edit_week(edit db, week => week.is_sealed = true) }
+
+fn tick(edit db: State, member: Str, packer: Str) {
+  db.packed.put(("w", member), packer)
+  seal_week(edit db)
+}
+
 test "only packers tick off boxes, and only after the cutoff" {
-  expect is_allowed("pat", :packer, now: cutoff, db => db.packed.put(("w", "ann"), "pat"))
-  expect not is_allowed("pat", :packer, now: cutoff - 1ms, db => db.packed.put(("w", "ann"), "pat"))
-  expect not is_allowed("ann", :member, now: cutoff, db => db.packed.put(("w", "ann"), "ann"))
+  expect is_allowed("pat", :packer, now: cutoff, db => tick(edit db, "ann", "pat"))
+  expect not is_allowed("pat", :packer, now: cutoff - 1ms, db => tick(edit db, "ann", "pat"))
+  expect not is_allowed("ann", :member, now: cutoff, db => tick(edit db, "ann", "ann"))
+}
+
+test "a sealed week never changes, even before its cutoff, but can be packed" {
+  var before = sample_state()
+  tick(edit before, "ann", "pat")
+  change = each(0..3)
+  broken = broken_rule("bo", :farmer, before: before, db => match change {
+    0 => give_kale(edit db, "bo")
+    1 => edit_week(edit db, week => week.is_sealed = false)
+    else => edit_week(edit db, week => week.note = "Hello")
+  })
+
+  expect broken == "a sealed week never changes"
+  expect broken_rule("pat", :packer, before: before, db => tick(edit db, "bo", "pat")) is none
+  expect broken_rule("cy", :farmer, before: before, db => go_short(edit db, "bo")) is none
+}
+
+test "a tick or a shortfall seals its week, and nothing else does" {
+  rule = "a tick or a shortfall seals its week"
+  expect broken_rule("cy", :farmer, now: cutoff, db => db.packed.put(("w", "ann"), "cy")) == rule
+  expect broken_rule("cy", :farmer, now: cutoff, db => {
+    go_short(edit db, "ann")
+    edit_week(edit db, week => week.is_sealed = false)
+  }) == rule
+
+  expect broken_rule("cy", :farmer, now: each(last_moment, cutoff), db => seal_week(edit db))
+    == "nothing else seals a week"
+}
+
+test "nothing else changes in a week as it's sealed" {
+  expect broken_rule("cy", :farmer, now: cutoff, db => {
+    tick(edit db, "ann", "cy")
+    edit_week(edit db, week => week.note = "Hello")
+  }) == "a posted week doesn't change after its cutoff"
 }
 
 test "a tick is for a real box, and names whoever made it" {
   (member, packer) = each(("cy", "pat"), ("ann", "bo"))
-  expect broken_rule("pat", :packer, now: cutoff, db => db.packed.put(("w", member), packer))
+  expect broken_rule("pat", :packer, now: cutoff, db => tick(edit db, member, packer))
     == "a tick is for a real box, and names whoever made it"
 }
 
@@ -344,6 +385,7 @@ fn go_short(edit db: State, member: Str) {
   report = short(harvest.left_over("Kale") + 1, "Kale")
   recorded.push(harvest.share_out(member, report, [member]) catch _ { never })
   db.shortfalls.put("w", recorded)
+  seal_week(edit db)
 }
 
 test "only a farmer changes shortfalls, and only in their hours" {

@@ -7,6 +7,7 @@ import ../share/refusal { no_swaps_left, why_not, why_not_undo }
 import ./access
 import ./market { Market }
 import ./state { State, Swap }
+import ./week_rules { is_open }
 
 // Returns the swap's id.
 export mutation make(edit db: State, edit tx: Tx, week_id: Text, moves: List<Move>) -> Text {
@@ -69,5 +70,5 @@ export mutation undo(user: User, edit db: State, edit tx: Tx, week_id: Text, id:
 
 pub spec fn open_market(db: State, week_id: Str, now: Moment) -> Market? {
   week = try db.weeks.row(week_id)
-  if week.is_posted and now < week.cutoff { week.market } else { none }
+  if is_open(week, now) { week.market } else { none }
 }

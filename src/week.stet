@@ -4,14 +4,21 @@ import ./market { Market }
 
 pub type Note = Text where it.char_count() <= 600, "Keep the note to 600 characters."
 
-pub data Week { pickup: time.Date, cutoff: Moment, note: Note, is_posted: Bool, market: Market }
-  where is_posted or market.skipped.size == 0
+pub data Week {
+  pickup: time.Date,
+  cutoff: Moment,
+  note: Note,
+  is_posted: Bool,
+  market: Market,
+  is_sealed: Bool = false,  // It has had a tick or a shortfall, so it's closed for good.
+}
+  where is_posted or (market.skipped.size == 0 and not is_sealed)
 
 pub type Stage = draft | open | closed
 
 pub fn Week.stage(self, now: Moment) -> Stage {
   if not @is_posted { return :draft }
-  if now < @cutoff { :open } else { :closed }
+  if now < @cutoff and not @is_sealed { :open } else { :closed }
 }
 
 // What each screen says about the week that it shows. Only a member's own has `is_skipped`.

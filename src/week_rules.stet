@@ -3,6 +3,14 @@
 import ./market { Market }
 import ./week { Week }
 
+pub fn is_open(week: Week, now: Moment) -> Bool {
+  week.is_posted and not week.is_sealed and now < week.cutoff
+}
+
+pub fn is_closed(week: Week, now: Moment) -> Bool {
+  week.is_posted and (week.is_sealed or week.cutoff <= now)
+}
+
 // Whether all that a farmer decides is as it was.
 pub fn has_same_terms(before: Week?, after: Week?) -> Bool {
   (some(was), some(week)) = (before, after) else return false
