@@ -51,6 +51,36 @@ test "a plan's mistakes are explained" with scenarios {
   })
 }
 
+const too_far = "The pickup day can't be more than 31 days after the day that swaps close, in UTC."
+
+fn plan_for(pickup: Str) -> Plan {
+  cutoff = march(8).start_of_day() + 20h
+  Plan { ..small_plan(), pickup: time.Date.parse(pickup) else panic("no such day"), cutoff }
+}
+
+test "a pickup that's over 31 days after its cutoff is refused, in a new plan or an edit"
+    with scenarios {
+  play(() => {
+    (farmer, plan) = (signed_in("farmer"), plan_for("2027-03-11"))
+    id = post_week(farmer, plan)
+    for mistyped in [plan_for("2072-03-11"), plan_for("2027-04-09")] {
+      expect farmer.send(Server.planning.create(mistyped)) fails e and e.message == too_far
+      expect farmer.send(Server.planning.revise(id, Edit.of(plan, mistyped))) fails e
+        and e.message == too_far
+      expect farmer.send(Server.planning.latest()) == plan
+    }
+  })
+}
+
+test "one that's 31 days after can be posted, and closed early" with scenarios {
+  play(() => {
+    farmer = signed_in("farmer")
+    close_swaps(farmer, post_week(farmer, plan_for("2027-04-08")))
+    closed = farmer.send(Server.planning.latest()) else never
+    expect "{closed.pickup}" == "2027-04-08" and time.date(closed.cutoff) == march(1)
+  })
+}
+
 test "a farmer can't post, delete or overwrite a plan that another has just changed"
     with scenarios {
   play(() => {
@@ -190,6 +220,19 @@ test "a plan that isn't saved yet lasts through a reload, until it's canceled"
     tab.click("Cancel")
     tab.visit(address)
     expect tab.texts(css(".offer b")) == ["Kale", "Onions", "Tomatoes"]
+  })
+}
+
+test "a mistyped year is refused at its field" with scenarios, test_tabs {
+  play(() => {
+    farmer = signed_in("farmer")
+    id = post_week(farmer, small_plan())
+    (address, save) = each((Text("/weeks/new"), "Save draft"), (Text("/weeks/{id}/edit"), "Save"))
+    tab = farmer.open_tab(address)
+    tab.type("Pickup day", "2072-03-11")
+    tab.click(save)
+    expect farmer.send(Server.planning.latest()) == small_plan()
+    expect tab.is_visible(too_far) and tab.attribute("Pickup day", "aria-invalid") == "true"
   })
 }
 

@@ -40,6 +40,18 @@ def check_extras(farmer, week):
     assert [[line["in_box"] for line in box["differences"]] for box in boxes] == [[0], [8, 0]], boxes
 
 
+def check_far_pickups(farmer, posted, draft):
+    """Neither can be saved or posted as it is, but one can be mended and the other closed."""
+    def decide(step, week):
+        farmer.call(step, id=week, seen=farmer.call("planning/get", id=week)["plan"])
+
+    assert "31 days" in refusal(lambda: decide("planning/post", draft))
+    assert "31 days" in refusal(lambda: revise(farmer, posted, lambda _: {"note": "Hello"}))
+    revise(farmer, draft, lambda _: {"pickup": "2999-01-23"})
+    decide("planning/post", draft)
+    decide("planning/close_now", posted)
+
+
 def main():
     with tempfile.TemporaryDirectory() as name:
         folder, farmer = Path(name), Client()
@@ -48,11 +60,12 @@ def main():
             farmer.call("account/sign_in", email="farmer@example.com", password="a-password")
             weeks = sorted(farmer.call("overview/weeks"), key=lambda week: week["pickup"])
             assert [week["stage"] for week in weeks] == ["closed", "closed", "open", "open", "draft"], weeks
-            ticked, _, swapped, _, _ = (week["id"] for week in weeks)
+            ticked, _, swapped, far, far_draft = (week["id"] for week in weeks)
 
             bo = farmer.call("packing/list", week_id=ticked)["boxes"][1]["member"]
             farmer.call("packing/set_packed", member=bo, week_id=ticked, is_packed=False, shown=[])
             check_extras(farmer, swapped)
+            check_far_pickups(farmer, far, far_draft)
 
         with serving(folder):
             assert farmer.call("overview/one", id=ticked)["heading"]["stage"] == "closed"
