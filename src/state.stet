@@ -95,6 +95,13 @@ pub State is saved_state.Stored {
     kept_terms = tx.keeps_rule("only a farmer sets a week's terms", is_farmer or same_terms)
     proved require kept_terms
 
+    are_near = weeks.all_changes(
+      before.weeks,
+      (_, was, week) => week_rules.has_near_pickup(was, week, tx.now),
+    )
+    kept_near = tx.keeps_rule("a pickup is planned within 31 days of its cutoff", are_near)
+    proved require kept_near
+
     are_fixed =
       weeks.all_changes(before.weeks, (_, was, week) => week_rules.keeps_swapped_terms(was, week))
     kept_fixed = tx.keeps_rule("a vegetable that has been swapped keeps its terms", are_fixed)

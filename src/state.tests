@@ -102,6 +102,38 @@ test "only a farmer sets a week's terms" {
   expect allowed == (role is :farmer and part != 2)
 }
 
+const near_rule = "a pickup is planned within 31 days of its cutoff"
+
+test "a pickup is planned within 31 days of its cutoff" {
+  days = each(31, 32)
+  broken = broken_rule("cy", :farmer, db => edit_week(edit db, week => {
+    week.pickup = time.date(cutoff + 24h * days)
+  }))
+
+  expect broken == if days == 31 { none } else { some(near_rule) }
+}
+
+test "a later one that's already saved can be swapped in or closed, but not moved or posted" {
+  var before = sample_state()
+  edit_week(edit before, week => week.pickup = time.date(cutoff + 24h * 99))
+  expect broken_rule("bo", :member, before: before, db => give_kale(edit db, "bo")) is none
+  moved = each(last_moment, cutoff + 1h)
+  expect broken_rule(
+    "cy",
+    :farmer,
+    before: before,
+    db => edit_week(edit db, week => week.cutoff = moved),
+  ) == if moved == last_moment { none } else { some(near_rule) }
+
+  edit_week(edit before, week => week.is_posted = false)
+  expect broken_rule(
+    "cy",
+    :farmer,
+    before: before,
+    db => edit_week(edit db, week => week.is_posted = true),
+  ) == near_rule
+}
+
 test "a vegetable that has been swapped keeps its terms" {
   changed =
     each(Offer { ..kale, points: 1 }, Offer { ..kale, unit: "leaf" }, Offer { ..kale, per_box: 3 })

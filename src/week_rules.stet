@@ -1,5 +1,6 @@
 // What `State.rules` asks about a change to a week, which is none before it's added and after it's
 // removed. These read the fields themselves, so that they share no mistake with the mutations.
+import time
 import ./market { Market }
 import ./week { Week }
 
@@ -31,6 +32,18 @@ fn has_boxes_of(one: Market, other: Market) -> Bool {
 
 fn has_offers_of(one: Market, other: Market) -> Bool {
   every name, crop in one.crops { other.crops.get(name)?.offer == crop.offer }
+}
+
+// Whether the pickup is at most 31 days after the cutoff's day in UTC. A week that's already saved
+// may keep its days, or close early, but can't be posted like that.
+pub fn has_near_pickup(before: Week?, after: Week?, now: Moment) -> Bool {
+  some(week) = after else return true
+  is_as_saved = before is some(was)
+    and week.pickup == was.pickup
+    and week.is_posted == was.is_posted
+    and (week.cutoff == was.cutoff or (was.is_posted and week.cutoff == now))
+
+  is_as_saved or time.days_between(time.date(week.cutoff), week.pickup) <= 31
 }
 
 // Whether each vegetable that had been swapped is still there, with the same points, unit and
