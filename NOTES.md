@@ -38,6 +38,7 @@ None.
 - Only a farmer sets what's in the standard box, what it's worth, the extras and the cutoff.
 - Once a vegetable has been swapped, its points, its unit and its amount in the standard box are fixed.
 - A farmer can take off extras that nobody has taken, but never a member's gift.
+- No plan is saved or posted with a pickup day more than 31 days after its cutoff's day in UTC. Closing swaps early isn't limited, and a week that was saved with a later pickup still works.
 - A posted week never becomes a draft again.
 - After the cutoff, only a shortfall changes a posted week. Its terms, swaps, skips, histories and spare points stay as at the cutoff, and the rules about swaps hold of that record. The names on its list are people's current ones.
 - Once a week has had a tick or a shortfall, it's **sealed**: it stays closed for everyone, whatever the clock says, even if those are taken back. Every rule here then counts it as past its cutoff.

@@ -10,6 +10,8 @@ Everyone gets a member number with their first share, which is on their box and 
 
 The plan's form refuses a cutoff after the pickup day, by the farmer's own clock. The server doesn't know their time zone, so its own limit is noon UTC on the day after pickup.
 
+A plan can't be saved or posted if its pickup day is more than 31 days after its cutoff's day in UTC. Closing swaps early isn't limited by that. Once a week has closed, its pickup day can't be mended, so check it before the cutoff.
+
 ## Starting it
 
     ADMIN_EMAIL=you@example.com ADMIN_PASSWORD=choose-a-password stet run
@@ -35,6 +37,7 @@ These are proved for every route and job, including any that's added, and are ch
 - A skip marks all of its member's swaps in that week as undone.
 - A member number is never changed or removed.
 - Only farmers change a week's terms, a share or someone else's name. Everyone decides about their own mail.
+- No week is added, moved or posted with a pickup more than 31 days after its cutoff's day in UTC, except by closing its swaps early.
 - A vegetable that has been swapped stays in its week, with the same points, unit and standard amount.
 - A posted week never becomes a draft again, and its terms, swaps and skips don't change after its cutoff. Shortfalls are saved beside those, and its members' names can still change.
 - A tick or a shortfall seals its week, and nothing else does. A sealed week's terms, swaps and skips never change, whatever the clock says, and it's never unsealed or deleted.

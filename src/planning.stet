@@ -10,6 +10,8 @@ import ./market { Market, OfferRefusal }
 import ./state { State }
 import ./week { Note, Week, end_of_day }
 
+const max_days_to_pickup = 31
+
 pub data Plan { pickup: time.Date, cutoff: Moment, note: Note, offers: List<Offer> }
 
 pub fn plan_of(week: Week) -> Plan {
@@ -67,6 +69,7 @@ export mutation post(farmer: Staff, edit db: State, edit tx: Tx, id: Text, seen:
     fail calls.invalid("Its cutoff has passed. Choose a later one first.")
   }
 
+  check_pickup_is_near(week.pickup, week.cutoff)  // An earlier release may have saved the draft.
   for member in db.shares.all().keys() {
     week.market.add_box(member)
     announcements.announce(edit tx, id, member)
@@ -116,6 +119,7 @@ fn check_plan(db: State, id: Str, plan: Plan, now: Moment) {
     fail calls.invalid("Swaps have to close before the boxes are picked up.", field: "cutoff")
   }
 
+  check_pickup_is_near(plan.pickup, plan.cutoff)
   if db.weeks.find(it => it.pickup, plan.pickup) is some((other_id, _)) and other_id != id {
     fail calls.invalid("There's already a box for that day.", field: "pickup")
   }
@@ -129,5 +133,15 @@ fn check_plan(db: State, id: Str, plan: Plan, now: Moment) {
     if not names.add(unicode.name_key(offer.name)) {
       fail calls.invalid("{offer.name} is listed twice.")
     }
+  }
+}
+
+// A mistyped year couldn't be mended after the cutoff, and every new plan would start from it.
+fn check_pickup_is_near(pickup: time.Date, cutoff: Moment) {
+  if time.days_between(time.date(cutoff), pickup) > max_days_to_pickup {
+    fail calls.invalid(
+      "The pickup day can't be more than {max_days_to_pickup} days after the day that swaps close, in UTC.",
+      field: "pickup",
+    )
   }
 }
