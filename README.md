@@ -61,7 +61,7 @@ Proved:
 - A swap leaves the farm's total of each vegetable as it was, and either makes all its moves or changes nothing.
 - A member's swap is accepted exactly when they have a box, the week is open, they've made fewer than 500, the swap has something in it and lists no vegetable twice, its items are there at the points and units that they saw, and they can pay. It's recorded as they asked for it.
 - An undo is accepted exactly when the week is open, the swap is theirs and isn't undone yet, all that it moved can go back, and they wouldn't then owe points. It puts back just what the swap moved. Straight after a swap, all of it can go back.
-- The step that applies a farmer's plan refuses it only if it would remove a swapped vegetable, change its points, unit or standard amount, or remove extras that have been taken. Otherwise the week has just the plan's vegetables, and keeps everyone's boxes, swaps and skips. Lowering the extras never takes off the table a gift that's on it.
+- The step that applies a farmer's plan refuses it only if it would remove a swapped vegetable, change its points, unit or standard amount, or remove extras that have been taken. Otherwise the week has just the plan's vegetables, and keeps everyone's boxes, swaps and skips. Lowering the extras never takes members' gifts off the table. Those are the ones that were on it when extras were last added, and what boxes have given since.
 - Changing a vegetable's extras doesn't change how many count as taken, and a move never counts more as taken than it takes off the table. Unless its member is putting back what they took or taking back what they gave, extras go before gifts, and a gift frees none.
 - Posting a week gives a box to everyone who has a share.
 - Starting a share gives its member a box in every open week that they haven't skipped, and changes nothing else in any week.
@@ -101,7 +101,7 @@ Proved:
 - A packing list has each member's box once, with their number. The standard box plus its differences is that member's box after any shortfalls, and it has no differences exactly when it's standard. It also says rightly whether it was standard at the cutoff.
 - For each vegetable on that list, what goes into boxes is the sum of all the members' boxes, and that plus what's left over is the planned harvest, less what's missing, plus what's picked as a substitute. The farmer's harvest list for a posted week has the same totals.
 
-Only tested: the pickup day, cutoff and note that are shown; which week is shown first; which are marked as skipped among a member's weeks; that an affordable swap gives no more than it has to, and that none is shown at the limit; the tray's warnings; the history as it's shown, with its Undo buttons; the names, ticks, order, batches and summary of shortfalls on the packing list; the numbers and boxes under People; the number of boxes on a draft's harvest list; the mail; and all that the screens draw.
+Only tested: the pickup day, cutoff and note that are shown; which week is shown first, and that a member stays on their tray's; which are marked as skipped among a member's weeks; that an affordable swap gives no more than it has to, and that none is shown at the limit; the tray's warnings; the history as it's shown, with its Undo buttons; the names, ticks, order, batches and summary of shortfalls on the packing list; the numbers and boxes under People; the number of boxes on a draft's harvest list; the mail; and all that the screens draw.
 
 ### Who can see what
 Proved:

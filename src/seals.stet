@@ -29,7 +29,7 @@ pub fn add_to_old_data() {
 
 fn seal_if_begun(edit db: State, id: Str) {
   spec has_tick = any member: Text { (old db).packed.row((id, member)) is not none }
-  claim if has_tick or db.shortfalls.row(id) is not none { is_after_sealing(db, old db, id) }
+  claim if has_tick or (old db).shortfalls.row(id) is not none { is_after_sealing(db, old db, id) }
 
   if db.shortfalls.has(id) or db.packed.count_under(id) > 0 { seal(edit db, id) }
 }

@@ -133,15 +133,16 @@ pub State is saved_state.Stored {
     kept_sealed = tx.keeps_rule("a sealed week never changes", none_sealed)
     proved require kept_sealed
 
-    are_sealed = packed.all_changes(
-      before.packed,
-      (key, _, packer) => packer is none or is_sealed(after, key.0),
-    )
-      and shortfalls.all_changes(
-        before.shortfalls,
-        (id, was, _) => was is not none or is_sealed(after, id),
-      )
-    kept_seals = tx.keeps_rule("a tick or a shortfall seals its week", are_sealed)
+    ticks_seal = packed.all_changes(before.packed, (key, _, packer) => {
+      packer is none or is_sealed(after, key.0)
+    })
+
+    shortfalls_seal = shortfalls.all_changes(before.shortfalls, (id, was, _) => {
+      was is not none or is_sealed(after, id)
+    })
+
+    kept_seals =
+      tx.keeps_rule("a tick or a shortfall seals its week", ticks_seal and shortfalls_seal)
     proved require kept_seals
 
     for_cause = weeks.all_changes(before.weeks, (id, _, week) => {

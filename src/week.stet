@@ -11,8 +11,7 @@ pub data Week {
   is_posted: Bool,
   market: Market,
   is_sealed: Bool = false,  // It has had a tick or a shortfall, so it's closed for good.
-}
-  where is_posted or (market.skipped.size == 0 and not is_sealed)
+} where is_posted or (market.skipped.size == 0 and not is_sealed)
 
 pub type Stage = draft | open | closed
 
