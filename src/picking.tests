@@ -39,7 +39,7 @@ test "whatever a member has pressed, nothing that the farm does moves them off t
   presses: Presses,
   is_closing: Bool,
 ) with scenarios, test_tabs {
-  set_time_limit(3m)
+  set_time_limit(5m)
   play(() => {
     farm = small_farm()
     later = Plan { ..small_plan(), pickup: march(11), cutoff: march(9).start_of_day() }

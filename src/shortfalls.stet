@@ -68,6 +68,7 @@ export mutation record(
   claim if succeeds { seals.is_after_sealing(db, old db, week_id) }
   claim identical(db, State { ..old db, shortfalls: db.shortfalls, weeks: db.weeks })
 
+  _ = access.week_to_share_out(db, farmer, week_id, tx.now)
   if recorded_ids(db, week_id) != shown.recorded {
     fail calls.invalid("Nothing was saved, since this week's shortfalls have changed.")
   }
