@@ -5,7 +5,7 @@ import server/backend { Now, Staff, Tx }
 import ../share/shortage { counted }
 import ./access
 import ./account
-import ./amounts { can_bear }
+import ./amounts { can_bear, is_sound }
 import ./announcements
 import ./harvest { Report, ReportRefusal }
 import ./numbers { number_of }
@@ -59,6 +59,11 @@ export mutation record(
       and are_changes_of(shown.changes, added, old db)
       and (old db).weeks.row(week_id) is some(week)
       and is_shared_fairly(added, old db, week_id, week)
+  }
+
+  // It takes only what the others left.
+  claim if succeeds and (old db).weeks.row(week_id) is some(week) {
+    if is_sound(saved_harvest(old db, week_id, week)) { is_sound(saved_harvest(db, week_id, week)) }
   }
 
   // It only goes on top of the shortfalls that the week had at the preview.

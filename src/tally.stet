@@ -127,7 +127,14 @@ pub proof fn boxes_add_up(harvest: Harvest, listed: [Tally], tally: Tally) {
     == harvest.market.members.keys().sum(member => real_box(harvest, tally.name, member))
 
   (members, name) = (harvest.market.members, tally.name)
-  if harvest.crop(name) is some(crop) { changes_add_up(crop.changes, members) }
+  if harvest.crop(name) is some(crop) {
+    changes_add_up(crop.changes, members)
+    prove members.keys().sum(member => real_box(harvest, name, member))
+      == members.size * crop.offer.per_box
+        + members.keys().sum(member => crop.changes.get(member) else 0)
+        + members.keys().sum(member => harvest.shortfalls.sum(it => box_gain(it, name, member)))
+  }
+
   prove every shortfall in harvest.shortfalls {
     members.keys().sum(member => box_gain(shortfall, name, member)) == boxes_gain(shortfall, name)
   } by {
