@@ -2,17 +2,16 @@ import server/access_test { Customer }
 import server/scenarios { anonymous, wait }
 import server/two_worlds
 import ./account { joined, signed_in }
-import ./harvest { chard, short }
 import ./main { play }
-import ./market { giving, kale, onions, taking }
+import ./overview
+import ./packing
 import ./people { invited }
 import ./planning { Plan, march, post_week, small_plan }
+import ./shares
 import ./shortfalls { kale_farm }
 import ./skips { skipping_farm }
 import ./swaps { small_farm }
-import ./overview
-import ./shares
-import ./packing
+import ./testing/vegetables { chard, dill, giving, kale, onions, short, taking }
 
 // This fails if a user can see or change what's another's, or use what's only for staff. It finds
 // each export by itself.
@@ -60,7 +59,7 @@ test "a member can't tell who put something on the table" with scenarios {
   set_time_limit(5m)
   two_worlds.run(play, worlds => {
     (farm, (cy, _)) = (small_farm(), invited("cy"))
-    gift = Server.swaps.make(farm.week, [giving(1, kale)])
+    gift = Server.swaps.make(farm.week, [giving(1, dill)])
     _ = worlds.secretly_either(
       owner: farm.ann,
       outsiders: [cy, joined("stranger"), anonymous()],
@@ -74,8 +73,8 @@ test "a member can't tell who took what they gave, even when it stops their undo
   set_time_limit(5m)
   two_worlds.run(play, worlds => {
     (farm, (cy, _)) = (small_farm(), invited("cy"))
-    gift = farm.swap(cy, [giving(1, kale)])
-    grab = Server.swaps.make(farm.week, [giving(3, onions), taking(1, kale)])
+    gift = farm.swap(cy, [giving(1, dill)])
+    grab = Server.swaps.make(farm.week, [giving(3, onions), taking(1, dill)])
     _ = worlds.secretly_either(
       owner: farm.ann,
       outsiders: [copy cy, joined("stranger"), anonymous()],
@@ -84,8 +83,8 @@ test "a member can't tell who took what they gave, even when it stops their undo
     )
 
     // These refusals are compared too.
-    expect cy.post_call(Server.swaps.undo(farm.week, gift)).contains("no longer has all the Kale")
-    expect cy.post_call(grab).contains("run out of Kale")
+    expect cy.post_call(Server.swaps.undo(farm.week, gift)).contains("no longer has all the Dill")
+    expect cy.post_call(grab).contains("run out of Dill")
   })
 }
 
@@ -94,7 +93,7 @@ test "a member can't tell who undid a swap" with scenarios {
   two_worlds.run(play, worlds => {
     (farm, (cy, _)) = (small_farm(), invited("cy"))
     undos = [farm.ann, farm.bo].map(member => Server.swaps.undo(farm.week, farm.swap(member, [
-      giving(1, kale),
+      giving(1, dill),
     ])))
     _ = worlds.secretly_either(
       owner: farm.ann,
@@ -123,7 +122,7 @@ test "only a farmer can tell that there's a draft, or what's in it" with scenari
     )
 
     draft = reply.text_at("")
-    expect farm.ann.post_call(Server.swaps.make(draft, [giving(1, kale)])).status() == 404
+    expect farm.ann.post_call(Server.swaps.make(draft, [giving(1, dill)])).status() == 404
     expect pat.post_call(Server.packing.set_packed(pat_id, draft, true, none, [])).status() == 404
   })
 }
@@ -136,7 +135,7 @@ test "someone who has no box can't tell what's on the table" with scenarios {
     _ = worlds.secretly(
       owner: farm.ann,
       outsiders: [cy, joined("stranger"), anonymous()],
-      () => farm.ann.post_call(Server.swaps.make(farm.week, [giving(1, kale)])),
+      () => farm.ann.post_call(Server.swaps.make(farm.week, [giving(1, dill)])),
     )
   })
 }
@@ -210,7 +209,7 @@ fn set_up_users(name: Str) -> Customer {
   for member in [copy user, copy leaver] {
     member.send(Server.skips.skip_week(week))
     member.send(Server.skips.get_box(week))
-    _ = member.send(Server.swaps.make(week, [giving(1, kale)]))
+    _ = member.send(Server.swaps.make(week, [giving(1, dill)]))
   }
 
   for id in [user_id, copy leaver_id] { farmer.send(Server.shares.set(id, false)) }

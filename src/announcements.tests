@@ -2,11 +2,11 @@ import calls { Seen }
 import test_tabs
 import server/scenarios { checkpoint, last_as_reply, wait }
 import ./account { joined, signed_in }
-import ./harvest { chard, kale, short }
 import ./main { play }
 import ./people { id_of, invited }
 import ./planning { post_week, small_plan }
 import ./shortfalls { kale_farm, record_in, recorded_id, take_back_in }
+import ./testing/vegetables { chard, kale, short }
 
 test "each member hears once that their box is posted, unless they'd rather not"
     with scenarios, test_tabs {
@@ -28,7 +28,7 @@ test "each member hears once that their box is posted, unless they'd rather not"
 
     text = last_as_reply(to_ann).body
     expect text.lines().filter(line => line.starts_with("-"))
-      == ["- 2 x Kale (bunch)", "- 3 x Onions (bulb)"]
+      == ["- 2 x Dill (bunch)", "- 3 x Onions (bulb)"]
     expect text.contains("https://app.example/?week={week}")
   })
 }

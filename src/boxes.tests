@@ -4,12 +4,13 @@ import server/scenarios { becomes_true, wait }
 import ../share/produce { Move, Offer }
 import ../share/shelves { expected_refusal }
 import ./main { play }
-import ./market { Attempt, giving, kale, market_after, taking, tomatoes }
+import ./market { Attempt, market_after }
 import ./overview { table_rows }
 import ./planning { Plan, close_swaps, march, post_week, set_offers, small_plan }
 import ./shortfalls { kale_plan }
 import ./skips { skipping_farm }
 import ./swaps { in_box, small_farm }
+import ./testing/vegetables { dill, giving, taking, tomatoes }
 
 test "the page expects just the refusal that the market gives" (
   earlier: List<Attempt>,
@@ -31,25 +32,25 @@ test "a member builds a swap, and another sees what they gave" with scenarios, t
   play(() => {
     farm = small_farm()
     (ann, bo) = (farm.ann.open_tab("/"), farm.bo.open_tab("/"))
-    expect tiles(ann, ".crate") == ["Kale ×2", "Onions ×3"]
+    expect tiles(ann, ".crate") == ["Dill ×2", "Onions ×3"]
     expect ann.texts(css(".cloth small")) == ["bulb · 1 pt", "pint · 5 pts"]
     expect ann.texts(css("nav a")) == ["My box"]
     ann.click("Take Tomatoes")
     expect ann.texts(css(".picked .verb")) == ["Take 1 of 2"]
-    ann.click("Give Kale")
+    ann.click("Give Dill")
     expect ann.is_visible("You need to give up 2 more points.")
       and ann.is_disabled("Make this swap")
-    ann.click("Give Kale")
-    expect ann.is_disabled("Give Kale")
+    ann.click("Give Dill")
+    expect ann.is_disabled("Give Dill")
     expect ann.texts(css(".tray h3")) == ["You give 6 points", "You take 5 points"]
-    expect ann.texts(css(".picks button")) == ["2 × Kale", "1 × Tomatoes"]
+    expect ann.texts(css(".picks button")) == ["2 × Dill", "1 × Tomatoes"]
     expect ann.is_visible("You'll have 1 point to spend.")
     ann.click("Make this swap")
 
     expect tiles(ann, ".crate") == ["Onions ×3", "Tomatoes ×1"]
     expect ann.is_visible("1 point to spend") and not ann.is_visible("Make this swap")
-    expect becomes_true(3s, () => tiles(bo, ".cloth") == ["Kale ×2", "Onions ×1", "Tomatoes ×1"])
-    expect tiles(bo, ".crate") == ["Kale ×2", "Onions ×3"] and bo.is_visible("0 points to spend")
+    expect becomes_true(3s, () => tiles(bo, ".cloth") == ["Dill ×2", "Onions ×1", "Tomatoes ×1"])
+    expect tiles(bo, ".crate") == ["Dill ×2", "Onions ×3"] and bo.is_visible("0 points to spend")
 
     ann.click("Take Onions")
     expect ann.is_visible("You'll have 0 points to spend.")
@@ -64,7 +65,7 @@ test "of two who reach for the last onion, the slower is told and gives nothing"
     farm = small_farm()
     (ann, bo) = (farm.ann.open_tab("/"), farm.bo.open_tab("/"))
     for tab in [ann, bo] {
-      tab.click("Give Kale")
+      tab.click("Give Dill")
       tab.click("Take Onions")
     }
 
@@ -84,10 +85,10 @@ test "a tray is stopped if the farmer changes what it's worth" with scenarios, t
   play(() => {
     farm = small_farm()
     tab = farm.ann.open_tab("/")
-    tab.click("Give Kale")
-    set_offers(farm.farmer, farm.week, [Offer { ..kale, points: 1 }])
+    tab.click("Give Dill")
+    set_offers(farm.farmer, farm.week, [Offer { ..dill, points: 1 }])
     expect becomes_true(3s, () => tab.is_disabled("Make this swap"))
-    expect tab.is_visible("The farm has just changed Kale, so please take another look.")
+    expect tab.is_visible("The farm has just changed Dill, so please take another look.")
   })
 }
 
@@ -95,7 +96,7 @@ test "a swap is made once, whatever the network does" with scenarios, test_tabs 
   play(() => {
     farm = small_farm()
     tab = farm.ann.open_tab("/")
-    tab.click("Give Kale")
+    tab.click("Give Dill")
     tab.set_network(each(:lost_request(1), :lost_reply(1), :repeat(5s)))
     tab.click("Make this swap")
     wait(45s)
@@ -106,12 +107,12 @@ test "a swap is made once, whatever the network does" with scenarios, test_tabs 
 test "at the cutoff, a screen that's open shows the final box" with scenarios, test_tabs {
   play(() => {
     farm = small_farm()
-    _ = farm.swap(farm.ann, [giving(2, kale), taking(1, tomatoes)])
+    _ = farm.swap(farm.ann, [giving(2, dill), taking(1, tomatoes)])
     wait(58m)
     tab = farm.ann.open_tab("/")
     tab.click("Give Onions")
     expect becomes_true(3m, () => tab.is_visible("Closed")) and not tab.is_visible("Make this swap")
-    expect tiles(tab, ".crate") == ["Kale ×0", "Onions ×3", "Tomatoes ×1"]
+    expect tiles(tab, ".crate") == ["Dill ×0", "Onions ×3", "Tomatoes ×1"]
     expect tab.texts(css(".tile .badge")) == ["You gave 2", "You took 1"]
   })
 }
@@ -121,7 +122,7 @@ test "the next open week is shown first, and points stay in their own week"
   play(() => {
     farm = small_farm()
     _ = post_week(farm.farmer, Plan { ..small_plan(), pickup: march(11), note: "Frost is coming." })
-    _ = farm.swap(farm.ann, [giving(2, kale)])
+    _ = farm.swap(farm.ann, [giving(2, dill)])
     tab = farm.ann.open_tab("/")
     expect tab.is_visible("Your box for Thursday, Mar 4") and tab.is_visible("6 points to spend")
     tab.click("Take Tomatoes")
@@ -145,11 +146,11 @@ test "when every week has closed, a member is shown the next to be picked up" wi
 test "the farmer sees what has moved, with the same amounts to harvest" with scenarios, test_tabs {
   play(() => {
     farm = small_farm()
-    _ = farm.swap(farm.ann, [giving(2, kale), taking(1, tomatoes)])
+    _ = farm.swap(farm.ann, [giving(2, dill), taking(1, tomatoes)])
     tab = farm.farmer.open_tab("/weeks/{farm.week}")
     expect tab.texts(css(".stats dd")) == ["2", "1", "9", "4"] and not tab.is_visible("Delete")
     expect table_rows(tab) == [
-      "Kale bunch | 4 | 3 | 2 | 0 | 2 | 0 | 2",
+      "Dill bunch | 4 | 3 | 2 | 0 | 2 | 0 | 2",
       "Onions bulb | 7 | 1 | 3 | 1 | 0 | 0 | 1",
       "Tomatoes pint | 2 | 5 | 0 | 2 | 0 | 1 | 1",
     ]
@@ -161,10 +162,10 @@ test "a vegetable that's swapped while the farmer edits it gets its terms back"
   play(() => {
     farm = small_farm()
     tab = farm.farmer.open_tab("/weeks/{farm.week}/edit")
-    tab.type("Points for Kale", "9")
-    _ = farm.swap(farm.ann, [giving(1, kale)])
-    expect becomes_true(3s, () => tab.is_disabled("Points for Kale"))
-    expect tab.value("Points for Kale") == "3" and tab.is_enabled("Extras of Kale")
+    tab.type("Points for Dill", "9")
+    _ = farm.swap(farm.ann, [giving(1, dill)])
+    expect becomes_true(3s, () => tab.is_disabled("Points for Dill"))
+    expect tab.value("Points for Dill") == "3" and tab.is_enabled("Extras of Dill")
   })
 }
 
@@ -173,12 +174,12 @@ test "an unsaved edit is listed to copy if its vegetable was swapped while the f
   play(() => {
     farm = small_farm()
     tab = farm.farmer.open_tab("/weeks/{farm.week}/edit")
-    tab.type("Points for Kale", "9")
+    tab.type("Points for Dill", "9")
     tab.type("Note to members", "Frost is coming.")
     tab.click("People")
-    _ = farm.swap(farm.ann, [giving(1, kale)])
+    _ = farm.swap(farm.ann, [giving(1, dill)])
     tab.back()
-    expect tab.value("Points for Kale") == "3" and tab.is_visible("Frost is coming.")
+    expect tab.value("Points for Dill") == "3" and tab.is_visible("Frost is coming.")
   })
 }
 
@@ -187,12 +188,12 @@ test "whatever is pressed while a swap is being sent, the tray shows what's swap
   play(() => {
     farm = small_farm()
     tab = farm.ann.open_tab("/")
-    tab.click("Give Kale")
+    tab.click("Give Dill")
     tab.set_network(:late_request(5s))
     tab.click("Make this swap")
-    pressed = each("Take Onions", "Give Kale", "Tomatoes for 2 × Kale", "One fewer Kale", "Clear")
+    pressed = each("Take Onions", "Give Dill", "Tomatoes for 2 × Dill", "One fewer Dill", "Clear")
     if tab.is_enabled(pressed) { tab.click(pressed) }
-    expect tab.texts(css(".picks button")) == ["1 × Kale"]
+    expect tab.texts(css(".picks button")) == ["1 × Dill"]
     expect becomes_true(30s, () => tab.is_visible("Swapped!"))
     wait(10s)  // for the page's second try to arrive too
     expect in_box(farm.ann) == [1, 3, 0] and tab.is_enabled("Take Onions")
@@ -209,7 +210,7 @@ test "someone who has begun to pick isn't moved to another week's box" with scen
     (next, sooner) = (post_week(farm.farmer, later), Plan { ..small_plan(), pickup: march(3) })
     wait(59m)
     tab = farm.ann.open_tab("/")
-    tab.click(each("Give Kale", "Onions for 1 × Kale"))
+    tab.click(each("Give Dill", "Onions for 1 × Dill"))
     event = each(Event.cutoff, Event.closed_early, Event.sooner_posted, Event.later_moved_up)
     match event {
       :cutoff => wait(1m)
@@ -221,7 +222,7 @@ test "someone who has begun to pick isn't moved to another week's box" with scen
     wait(5s)
     expect tab.is_visible("Your box for Thursday, Mar 4")
     expect tab.is_visible(
-      if event is :cutoff | :closed_early { "Closed" } else { "One fewer Kale" }
+      if event is :cutoff | :closed_early { "Closed" } else { "One fewer Dill" }
     )
   })
 }
@@ -253,9 +254,9 @@ test "nor if the week closes while My box is waiting for the network" with scena
     farm = small_farm()
     _ = post_week(farm.farmer, Plan { ..small_plan(), pickup: march(11) })
     tab = farm.ann.open_tab("/")
-    if each(true, false) { tab.click("Give Kale") }
+    if each(true, false) { tab.click("Give Dill") }
     tab.set_network(:offline)
-    for pressed in ["Give Kale", "My box", "Take Onions"] { tab.click(pressed) }
+    for pressed in ["Give Dill", "My box", "Take Onions"] { tab.click(pressed) }
     close_swaps(farm.farmer, farm.week)
     tab.set_network(:ok)
     wait(20s)
@@ -269,7 +270,7 @@ test "My box leads from a later week to the next, whatever is in the tray"
     farm = small_farm()
     later = post_week(farm.farmer, Plan { ..small_plan(), pickup: march(11) })
     tab = farm.ann.open_tab("/?week={later}")
-    for pressed in ["Give Kale", "My box"] { tab.click(pressed) }
+    for pressed in ["Give Dill", "My box"] { tab.click(pressed) }
     expect tab.is_visible("Your box for Thursday, Mar 4") and not tab.is_visible("Make this swap")
   })
 }
@@ -279,7 +280,7 @@ test "a first pick lasts through a gap in the network" with scenarios, test_tabs
     farm = small_farm()
     tab = farm.ann.open_tab("/")
     tab.set_network(:offline)
-    tab.click("Give Kale")
+    tab.click("Give Dill")
     wait(40s)
     tab.click("Take Onions")
     tab.set_network(:ok)

@@ -5,24 +5,22 @@ import test_tabs { css }
 import server/scenarios
 import ../share/produce { Offer }
 import ./account { signed_in }
-import ./harvest { short }
 import ./main { play }
-import ./market { giving, taking }
 import ./people { invited }
 import ./planning { Plan, march, post_week }
 import ./shortfalls { record_in }
 import ./swaps { Farm }
+import ./testing/vegetables { corn, giving, kale, short, taking, tomatoes }
 
 const basil = Offer { name: "Basil", unit: "bunch", points: 2, per_box: 0, extras: 4 }
 const beets = Offer { name: "Chioggia beets", unit: "bunch", points: 3, per_box: 1, extras: 0 }
 const carrots = Offer { name: "Carrots", unit: "bunch", points: 3, per_box: 1, extras: 2 }
-const corn = Offer { name: "Sweet corn", unit: "ear", points: 1, per_box: 4, extras: 0 }
+const cherry_tomatoes = Offer { ..tomatoes, name: "Cherry tomatoes", extras: 4 }
 const eggplant = Offer { name: "Eggplant", unit: "piece", points: 3, per_box: 1, extras: 0 }
 const garlic = Offer { name: "Garlic", unit: "bulb", points: 2, per_box: 0, extras: 6 }
-const kale = Offer { name: "Kale", unit: "bunch", points: 3, per_box: 2, extras: 0 }
 const lettuce = Offer { name: "Lettuce", unit: "head", points: 2, per_box: 1, extras: 0 }
 const peas = Offer { name: "Snap peas", unit: "pint", points: 4, per_box: 0, extras: 3 }
-const tomatoes = Offer { name: "Cherry tomatoes", unit: "pint", points: 5, per_box: 0, extras: 4 }
+const sweet_corn = Offer { ..corn, name: "Sweet corn" }
 const zucchini = Offer { name: "Zucchini", unit: "piece", points: 1, per_box: 3, extras: 0 }
 
 pub fn busy_farm() -> Farm {
@@ -37,13 +35,13 @@ pub fn busy_farm() -> Farm {
       basil,
       beets,
       carrots,
-      corn,
+      sweet_corn,
       eggplant,
       garlic,
       kale,
       lettuce,
       peas,
-      tomatoes,
+      cherry_tomatoes,
       zucchini,
     ],
   })
@@ -51,10 +49,10 @@ pub fn busy_farm() -> Farm {
   farm = Farm { farmer, ann: members[0], bo: members[1], week }
   _ = farm.swap(members[0], [giving(1, eggplant), taking(1, garlic)])
   _ = farm.swap(members[0], [giving(1, zucchini)])
-  _ = farm.swap(members[1], [giving(2, kale), taking(1, tomatoes)])
+  _ = farm.swap(members[1], [giving(2, kale), taking(1, cherry_tomatoes)])
   _ = farm.swap(members[2], [
     giving(1, beets),
-    giving(2, corn),
+    giving(2, sweet_corn),
     taking(1, eggplant),
     taking(1, basil),
   ])
@@ -97,7 +95,7 @@ test "nor is any screen about a shortfall" with scenarios, test_tabs {
         Seen.of(farm.farmer.send(Server.planning.get(farm.week)).plan),
       )
     )
-    _ = record_in(farm, short(9, "Carrots", instead: tomatoes.item()))
+    _ = record_in(farm, short(9, "Carrots", instead: cherry_tomatoes.item()))
     for (person, address) in [
       (farm.ann, "/"),
       (farm.farmer, "/packing"),

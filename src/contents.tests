@@ -2,9 +2,9 @@ import test_tabs { css }
 import server/scenarios { becomes_true }
 import ./account { signed_in }
 import ./boxes { tiles }
-import ./harvest { chard, short }
 import ./main { play }
 import ./shortfalls { kale_farm, record_in, recorded_id, take_back_in }
+import ./testing/vegetables { chard, short }
 
 test "a final box shows what's really in it, what was short and what came instead"
     with scenarios, test_tabs {

@@ -1,13 +1,13 @@
 // Which extras a farmer can take off again.
 import server/scenarios { TestClient, kill, start }
 import ../share/produce { Offer }
-import ./harvest { corn, kale, leek }
 import ./main { play }
-import ./market { Market, giving, taking }
+import ./market { Market }
 import ./overview
 import ./planning { set_offers }
 import ./skips { skipping_farm }
 import ./swaps { Farm, in_box }
+import ./testing/vegetables { corn, giving, kale, leek, taking }
 
 fn set_extra_corn(farm: Farm, extras: Int) {
   set_offers(farm.farmer, farm.week, [kale, leek, Offer { ..corn, extras }])

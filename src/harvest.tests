@@ -1,13 +1,4 @@
-import ./market { giving, taking }
-
-pub const kale = Offer { name: "Kale", unit: "bunch", points: 3, per_box: 2, extras: 1 }
-pub const leek = Offer { name: "Leek", unit: "piece", points: 2, per_box: 1, extras: 2 }
-pub const corn = Offer { name: "Corn", unit: "ear", points: 1, per_box: 4, extras: 0 }
-pub const chard = Item { name: "Chard", unit: "bunch", points: 2 }
-
-pub fn short(missing: Missing, vegetable: Str, instead: Item? = none) -> Report {
-  Report { vegetable, missing, substitute: instead }
-}
+import ./testing/vegetables { chard, corn, giving, kale, leek, short, taking }
 
 const everyone: List<Text> = ["ann", "bo", "cy", "di"]
 

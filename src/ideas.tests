@@ -5,9 +5,10 @@ import ../share/produce { Count, Offer, Points, cost }
 import ../share/shelves { expected_refusal }
 import ./boxes { shelves_for }
 import ./main { play }
-import ./market { Market, giving, kale, onions, taking, tomatoes }
+import ./market { Market }
 import ./planning { set_offers }
 import ./swaps { in_box, small_farm }
+import ./testing/vegetables { dill, giving, onions, taking, tomatoes }
 
 type Few = Int where 0 <= it <= 3
 type Price = Int where 1 <= it <= 9
@@ -86,19 +87,19 @@ test "a member picks an idea, and the rest follow the table and their points"
   play(() => {
     farm = small_farm()
     tab = farm.ann.open_tab("/")
-    expect tab.is_visible("2 swaps you can afford") and tab.texts(css("[role=tab]")) == ["Kale"]
-    expect tab.texts(css(".idea .given")) == ["for 1 × Kale", "for 2 × Kale"]
+    expect tab.is_visible("2 swaps you can afford") and tab.texts(css("[role=tab]")) == ["Dill"]
+    expect tab.texts(css(".idea .given")) == ["for 1 × Dill", "for 2 × Dill"]
     expect tab.texts(css(".idea b")) == ["1 × Onions", "1 × Tomatoes"]
     expect tab.texts(css(".idea small")) == ["Leaves you 2 points", "Leaves you 1 point"]
-    tab.click("Tomatoes for 2 × Kale")
+    tab.click("Tomatoes for 2 × Dill")
     tab.click("Make this swap")
     expect in_box(farm.ann) == [0, 3, 1]
 
     expect tab.texts(css("[role=tab]")) == ["Spare points", "Onions", "Tomatoes"]
     expect tab.is_visible("Onions for 1 spare point")
     tab.click(css("[role=tab]", text: "Onions"))
-    expect tab.is_visible("Kale for 2 × Onions") and tab.is_visible("Leaves you 0 points")
-    _ = farm.swap(farm.bo, [giving(1, kale), taking(1, onions)])
+    expect tab.is_visible("Dill for 2 × Onions") and tab.is_visible("Leaves you 0 points")
+    _ = farm.swap(farm.bo, [giving(1, dill), taking(1, onions)])
     expect becomes_true(3s, () => tab.texts(css("[role=tab]")) == ["Onions", "Tomatoes"])
   })
 }
@@ -108,10 +109,10 @@ test "a dear item is offered for a mix, unless the whole box isn't enough"
   play(() => {
     farm = small_farm()
     plain_onions = Offer { ..onions, extras: 0 }
-    set_offers(farm.farmer, farm.week, [kale, plain_onions, Offer { ..tomatoes, points: 8 }])
+    set_offers(farm.farmer, farm.week, [dill, plain_onions, Offer { ..tomatoes, points: 8 }])
     tab = farm.ann.open_tab("/")
-    expect tab.is_visible("Tomatoes for 2 × Kale and 2 × Onions")
-    set_offers(farm.farmer, farm.week, [kale, plain_onions, Offer { ..tomatoes, points: 10 }])
+    expect tab.is_visible("Tomatoes for 2 × Dill and 2 × Onions")
+    set_offers(farm.farmer, farm.week, [dill, plain_onions, Offer { ..tomatoes, points: 10 }])
     expect becomes_true(3s, () => tab.has_text(css("#ideas"), "There's nothing"))
   })
 }

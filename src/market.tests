@@ -1,16 +1,7 @@
-// The standard box has 2 kale and 3 onions, and the table starts with 1 onion and 2 tomatoes.
-pub const kale = Offer { name: "Kale", unit: "bunch", points: 3, per_box: 2, extras: 0 }
-pub const onions = Offer { name: "Onions", unit: "bulb", points: 1, per_box: 3, extras: 1 }
-pub const tomatoes = Offer { name: "Tomatoes", unit: "pint", points: 5, per_box: 0, extras: 2 }
-
-pub fn taking(count: Int, offer: Offer) -> Move {
-  Move { name: offer.name, unit: offer.unit, points: offer.points, count }
-}
-
-pub fn giving(count: Int, offer: Offer) -> Move { taking(-count, offer) }
+import ./testing/vegetables { dill, giving, onions, taking, tomatoes }
 
 pub fn small_market() -> Market {
-  var market = Market().with_offers([kale, onions, tomatoes])
+  var market = Market().with_offers([dill, onions, tomatoes])
   for member in ["ann", "bo"] { market.add_box(member) }
   market
 }
@@ -23,8 +14,8 @@ fn in_box(market: Market, member: Str) -> List<Int> {
 
 test "what one member gives, another can take" {
   var market = small_market()
-  market.swap("ann", [giving(2, kale), taking(1, tomatoes)])
-  market.swap("bo", [taking(1, kale), giving(3, onions)])
+  market.swap("ann", [giving(2, dill), taking(1, tomatoes)])
+  market.swap("bo", [taking(1, dill), giving(3, onions)])
   expect in_box(market, "ann") == [0, 3, 1] and market.spare_points("ann") == 1
   expect in_box(market, "bo") == [3, 0, 0] and market.spare_points("bo") == 0
   expect on_table(market) == [1, 4, 1]
@@ -32,20 +23,20 @@ test "what one member gives, another can take" {
 
 test "points that are left over can be spent later, but only once" {
   var market = small_market()
-  market.swap("ann", [giving(2, kale)])
+  market.swap("ann", [giving(2, dill)])
   market.swap("ann", [taking(1, tomatoes)])
   expect market.swap("ann", [taking(1, tomatoes)]) fails :too_few_points(4)
 }
 
 test "a refusal says what's wrong" {
   var market = small_market()
-  expect market.swap("cy", [giving(1, kale)]) fails :no_box
+  expect market.swap("cy", [giving(1, dill)]) fails :no_box
   expect market.swap("ann", []) fails :nothing_to_swap
-  expect market.swap("ann", [giving(2, kale), giving(2, kale)]) fails :listed_twice
-  expect market.swap("ann", [giving(3, kale)]) fails :not_in_box("Kale", 2)
-  expect market.swap("ann", [giving(1, kale), taking(2, onions)]) fails :not_on_table("Onions", 1)
-  expect market.swap("ann", [giving(1, Offer { ..kale, points: 9 })]) fails :terms_changed("Kale")
-  expect market.swap("ann", [giving(1, Offer { ..kale, name: "Figs" })]) fails :terms_changed(
+  expect market.swap("ann", [giving(2, dill), giving(2, dill)]) fails :listed_twice
+  expect market.swap("ann", [giving(3, dill)]) fails :not_in_box("Dill", 2)
+  expect market.swap("ann", [giving(1, dill), taking(2, onions)]) fails :not_on_table("Onions", 1)
+  expect market.swap("ann", [giving(1, Offer { ..dill, points: 9 })]) fails :terms_changed("Dill")
+  expect market.swap("ann", [giving(1, Offer { ..dill, name: "Figs" })]) fails :terms_changed(
     "Figs"
   )
   expect market == small_market()
@@ -53,33 +44,33 @@ test "a refusal says what's wrong" {
 
 test "only the extras of a swapped vegetable can change, even once the swap is reversed" {
   var market = small_market()
-  market.swap("ann", [giving(2, kale)])
-  if each(false, true) { market.swap("ann", [taking(2, kale)]) }
+  market.swap("ann", [giving(2, dill)])
+  if each(false, true) { market.swap("ann", [taking(2, dill)]) }
 
   changed =
-    each(Offer { ..kale, points: 1 }, Offer { ..kale, per_box: 3 }, Offer { ..kale, unit: "leaf" })
-  expect market.with_offers([changed, onions]) fails :already_swapped("Kale")
-  expect market.with_offers([onions]) fails :already_swapped("Kale")
+    each(Offer { ..dill, points: 1 }, Offer { ..dill, per_box: 3 }, Offer { ..dill, unit: "leaf" })
+  expect market.with_offers([changed, onions]) fails :already_swapped("Dill")
+  expect market.with_offers([onions]) fails :already_swapped("Dill")
 
-  allowed = [Offer { ..kale, extras: 4 }, Offer { ..onions, points: 7, per_box: 1 }]
+  allowed = [Offer { ..dill, extras: 4 }, Offer { ..onions, points: 7, per_box: 1 }]
   expect market.with_offers(allowed).offers() == allowed
 }
 
 test "a farmer can take back extras, but not those that have been taken" {
   var market = small_market()
-  market.swap("ann", [giving(2, kale), taking(1, tomatoes)])
-  expect market.with_offers([kale, Offer { ..tomatoes, extras: 0 }]) fails :extras_taken(
+  market.swap("ann", [giving(2, dill), taking(1, tomatoes)])
+  expect market.with_offers([dill, Offer { ..tomatoes, extras: 0 }]) fails :extras_taken(
     "Tomatoes",
     1,
   )
 
-  fewer = market.with_offers([kale, onions, Offer { ..tomatoes, extras: 1 }])
+  fewer = market.with_offers([dill, onions, Offer { ..tomatoes, extras: 1 }])
   expect on_table(fewer) == [2, 1, 0] and in_box(fewer, "ann") == [0, 3, 1]
 }
 
 test "a box is only removed if it's standard" {
   var market = small_market()
-  market.swap("ann", [giving(1, kale)])
+  market.swap("ann", [giving(1, dill)])
   if each(false, true) {
     for move in [giving(1, onions), taking(1, onions)] { market.swap("bo", [move]) }
   }
@@ -90,23 +81,23 @@ test "a box is only removed if it's standard" {
 
 test "a skip puts back what its member took, and takes off what they gave" {
   var market = small_market()
-  market.swap("ann", [giving(2, kale), taking(1, tomatoes)])
+  market.swap("ann", [giving(2, dill), taking(1, tomatoes)])
   market.swap("bo", [giving(1, onions)])
   market.skip("ann")
   expect on_table(market) == [0, 2, 2] and in_box(market, "bo") == [2, 2, 0]
   expect market.members.keys() == ["bo"] and market.skipped.keys() == ["ann"]
-  expect market.with_offers([onions, tomatoes]) fails :already_swapped("Kale")
+  expect market.with_offers([onions, tomatoes]) fails :already_swapped("Dill")
 }
 
 test "a skip is refused until the table has all that its member gave" {
   var market = small_market()
-  market.swap("ann", [giving(2, kale), taking(1, tomatoes)])
-  market.swap("bo", [giving(3, onions), taking(1, kale)])
+  market.swap("ann", [giving(2, dill), taking(1, tomatoes)])
+  market.swap("bo", [giving(3, onions), taking(1, dill)])
   before = copy market
-  expect market.skip("ann") fails :not_on_table("Kale", 1)
+  expect market.skip("ann") fails :not_on_table("Dill", 1)
   expect market == before
 
-  market = market.with_offers([Offer { ..kale, extras: 1 }, onions, tomatoes])
+  market = market.with_offers([Offer { ..dill, extras: 1 }, onions, tomatoes])
   market.skip("ann")
   expect on_table(market) == [0, 4, 2] and in_box(market, "bo") == [3, 0, 0]
 }
@@ -114,9 +105,9 @@ test "a skip is refused until the table has all that its member gave" {
 test "someone who has skipped gets no box until that's forgotten, and fixes no terms" {
   var market = small_market()
   market.skip("ann")
-  market = market.with_offers([Offer { ..kale, per_box: 5 }])
+  market = market.with_offers([Offer { ..dill, per_box: 5 }])
   market.add_box("ann")
-  expect market.swap("ann", [giving(1, kale)]) fails :no_box
+  expect market.swap("ann", [giving(1, dill)]) fails :no_box
 
   market.forget_skip("ann")
   expect not market.members.has("ann")
@@ -126,7 +117,7 @@ test "someone who has skipped gets no box until that's forgotten, and fixes no t
 
 pub type Step = Int where -3 <= it <= 3
 
-// A swap of kale, onions and tomatoes that Ann or Bo tries, for generated tests.
+// A swap of dill, onions and tomatoes that Ann or Bo tries, for generated tests.
 pub data Attempt { is_ann: Bool, counts: [Step; 3] }
 
 pub fn Attempt.member(self) -> Text {
@@ -135,7 +126,7 @@ pub fn Attempt.member(self) -> Text {
 
 pub fn Attempt.moves(self) -> List<Move> {
   var moves = List<Move>()
-  for i, offer in [kale, onions, tomatoes] {
+  for i, offer in [dill, onions, tomatoes] {
     if @counts[i] != 0 { moves.push(taking(@counts[i], offer)) }
   }
 

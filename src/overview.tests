@@ -20,7 +20,7 @@ test "a farmer reads a draft's harvest list, posts it and closes it" with scenar
     expect tab.is_visible("Draft")
     expect tab.texts(css(".stats dd")) == ["2", "0", "9", "3"]
     expect table_rows(tab) == [
-      "Kale bunch | 4 | 3 | 2 | 0 | 0 | 0 | 0",
+      "Dill bunch | 4 | 3 | 2 | 0 | 0 | 0 | 0",
       "Onions bulb | 7 | 1 | 3 | 1 | 0 | 0 | 1",
       "Tomatoes pint | 2 | 5 | 0 | 2 | 0 | 0 | 2",
     ]
@@ -46,7 +46,7 @@ test "the weeks are listed latest first, and one can be deleted" with scenarios,
       "Thursday, March 4, 2027 | Open for swaps |  | 1 | 0",
     ]
 
-    expect tab.count(css("[role=img][aria-label='Kale and Onions']")) == 2
+    expect tab.count(css("[role=img][aria-label='Dill and Onions']")) == 2
     tab.click("Thursday, March 4, 2027")
     tab.click("Delete")
     tab.click("Delete it")

@@ -1,43 +1,42 @@
 import test_tabs { css }
 import server/scenarios { becomes_true, kill, start, wait }
 import ./account { signed_in, take_name }
-import ./harvest { short }
 import ./main { play }
-import ./market { giving, kale, onions, taking, tomatoes }
 import ./overview { table_rows }
 import ./people { id_of, invited }
 import ./planning { Plan, march, post_week, small_plan }
 import ./shares { leek_farm, one_kale, one_leek, set_share }
 import ./shortfalls { kale_farm, packing_list, record_in }
 import ./swaps { small_farm }
+import ./testing/vegetables { dill, giving, onions, short, taking, tomatoes }
 
 test "a packer sees how many boxes are standard, and what differs in the rest"
     with scenarios, test_tabs {
   play(() => {
     (farm, (cy, _), _, _) = (small_farm(), invited("cy"), invited("Di"), invited("al"))
-    _ = farm.swap(farm.ann, [giving(2, kale), taking(1, tomatoes)])
-    _ = farm.swap(farm.bo, [giving(3, onions), taking(1, kale)])
+    _ = farm.swap(farm.ann, [giving(2, dill), taking(1, tomatoes)])
+    _ = farm.swap(farm.bo, [giving(3, onions), taking(1, dill)])
 
     // Cy ends up with the standard box again.
-    for move in [giving(1, kale), taking(1, kale)] { _ = farm.swap(cy, [move]) }
+    for move in [giving(1, dill), taking(1, dill)] { _ = farm.swap(cy, [move]) }
 
     tab = invited("pat", :packer).0.open_tab("/")
     tab.click("Packing")
     expect tab.texts(css(".stats dd")) == ["3", "2", "5"]
       and tab.is_visible("Fill 3 standard boxes")
-    expect tab.texts(css(".recipe b")) == ["2 × Kale", "3 × Onions"]
+    expect tab.texts(css(".recipe b")) == ["2 × Dill", "3 × Onions"]
     expect tab.texts(css(".names span")) == ["#5 al", "#3 cy", "#4 Di"]
     expect tab.texts(css(".slip h3")) == ["#1 ann", "#2 bo"]
       and tab.is_visible("Pack 2 changed boxes")
     expect tab.texts(css(".slip li > *")).chunks(3).map(line => line.join(", ")) == [
-      "Take out 2, Kale bunch, 0 in box",
+      "Take out 2, Dill bunch, 0 in box",
       "Add 1, Tomatoes pint, 1 in box",
       "Take out 3, Onions bulb, 0 in box",
-      "Add 1, Kale bunch, 3 in box",
+      "Add 1, Dill bunch, 3 in box",
     ]
 
     expect table_rows(tab)
-      == ["Kale bunch | 9 | 1 | 10", "Onions bulb | 12 | 4 | 16", "Tomatoes pint | 1 | 1 | 2"]
+      == ["Dill bunch | 9 | 1 | 10", "Onions bulb | 12 | 4 | 16", "Tomatoes pint | 1 | 1 | 2"]
     expect tab.count(css("[type=checkbox]")) == 0
   })
 }
@@ -45,7 +44,7 @@ test "a packer sees how many boxes are standard, and what differs in the rest"
 test "two packers share their ticks, which last through a restart" with scenarios, test_tabs {
   play(() => {
     (farm, (pat, _)) = (small_farm(), invited("pat", :packer))
-    _ = farm.swap(farm.ann, [giving(1, kale)])
+    _ = farm.swap(farm.ann, [giving(1, dill)])
     wait(1h)
     (shed, office) = (pat.open_tab("/packing"), farm.farmer.open_tab("/packing"))
     for label in ["#1 ann", "#2 bo", "#2 bo"] { shed.click(label) }

@@ -11,9 +11,9 @@ type Presses = List<Press> where it.size <= 6
 
 fn press(tab: BrowserTab, pressed: Press) {
   match pressed {
-    :give => press_if_there(tab, "Give Kale")
+    :give => press_if_there(tab, "Give Dill")
     :take_one => press_if_there(tab, "Take Onions")
-    :idea => press_if_there(tab, "Onions for 1 × Kale")
+    :idea => press_if_there(tab, "Onions for 1 × Dill")
     :clear => press_if_there(tab, "Clear")
     :my_box => tab.click("My box")
     :logo => tab.click("Swap Table")

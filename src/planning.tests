@@ -2,7 +2,7 @@ import test_tabs { BrowserTab, css, open_blank_tab }
 import server/scenarios { TestClient, wait }
 import ./account { sign_in_by_form, signed_in }
 import ./main { play }
-import ./market { kale, onions, tomatoes }
+import ./testing/vegetables { dill, kale, onions, tomatoes }
 
 // A scene starts on Monday, March 1, just after 09:00 UTC.
 pub fn march(day: Int) -> time.Date { time.Date.of(2027, 3, day) else panic("no such day") }
@@ -13,7 +13,7 @@ pub fn small_plan() -> Plan {
     pickup: march(4),
     cutoff: march(1).start_of_day() + 10h,
     note: "",
-    offers: [kale, onions, tomatoes],
+    offers: [dill, onions, tomatoes],
   }
 }
 
@@ -42,7 +42,7 @@ test "a plan's mistakes are explained" with scenarios {
       (Plan { ..plan, cutoff: march(6).start_of_day() }, "before the boxes are picked up"),
       (Plan { ..plan, pickup: march(11) }, "already a box for that day"),
       (Plan { ..plan, offers: [tomatoes] }, "at least one vegetable"),
-      (Plan { ..plan, offers: [kale, Offer { ..kale, name: "kale " }] }, "listed twice"),
+      (Plan { ..plan, offers: [dill, Offer { ..dill, name: "dill " }] }, "listed twice"),
     ]
 
     for (mistaken, words) in mistakes {
@@ -86,7 +86,7 @@ test "a farmer can't post, delete or overwrite a plan that another has just chan
   play(() => {
     (farmer, plan) = (signed_in("farmer"), small_plan())
     id = farmer.send(Server.planning.create(plan))
-    set_offers(farmer, id, [kale])
+    set_offers(farmer, id, [dill])
     noted = Edit.of(plan, Plan { ..plan, note: "Hello" })
     expect farmer.send(Server.planning.revise(id, noted)) fails e and e.code == "changed_elsewhere"
     expect farmer.send(Server.planning.post(id, Seen.of(plan))) fails e
@@ -151,7 +151,7 @@ test "a farmer plans their first week, and corrects a mistake" with scenarios, t
     okra = Offer { name: "Okra", unit: "piece", points: 4, per_box: 1, extras: 6 }
     cutoff = march(6).start_of_day() + 20h
     expect farmer.send(Server.planning.latest())
-      == Plan { pickup: march(8), cutoff, note: "", offers: [kale, okra] }
+      == Plan { pickup: march(8), cutoff, note: "", offers: [Offer { ..kale, extras: 0 }, okra] }
   })
 }
 
@@ -173,7 +173,7 @@ test "a new week repeats the latest, at the same local time after the clocks cha
     tab.click("Plan a week")
     expect tab.value("Pickup day") == "2027-03-18"
       and tab.value("Swaps close") == "2027-03-16T18:00"
-    expect tab.texts(css(".offer b")) == ["Kale", "Onions", "Tomatoes"]
+    expect tab.texts(css(".offer b")) == ["Dill", "Onions", "Tomatoes"]
     expect tab.value("Note to members") == ""
   })
 }
@@ -214,12 +214,12 @@ test "a plan that isn't saved yet lasts through a reload, until it's canceled"
     tab.click("Remove Onions")
     tab.type("Points for Okra", "4")
     tab.reload()
-    expect tab.texts(css(".offer b")) == ["Kale", "Tomatoes", "Okra"]
+    expect tab.texts(css(".offer b")) == ["Dill", "Tomatoes", "Okra"]
     expect tab.value("Points for Okra") == "4"
 
     tab.click("Cancel")
     tab.visit(address)
-    expect tab.texts(css(".offer b")) == ["Kale", "Onions", "Tomatoes"]
+    expect tab.texts(css(".offer b")) == ["Dill", "Onions", "Tomatoes"]
   })
 }
 

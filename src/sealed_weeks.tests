@@ -3,15 +3,14 @@ import calls { Edit, Seen }
 import test_tabs
 import server/scenarios { TestClient, kill, move_clock, start }
 import ./boxes
-import ./harvest { kale, short }
 import ./main { play }
-import ./market { giving }
 import ./overview
 import ./planning { Plan, close_swaps, march }
 import ./shares { set_share }
 import ./shortfalls { packing_list, record_in, recorded_id, set_tick, slips, take_back_in }
 import ./skips { skipping_farm }
 import ./swaps { Farm }
+import ./testing/vegetables { giving, kale, short }
 
 fn expect_closed(farm: Farm, cy: TestClient) {
   plan = farm.farmer.send(Server.overview.one(farm.week)).plan

@@ -4,14 +4,14 @@ import test_tabs { css }
 import server/scenarios { TestClient, becomes_true, wait }
 import ../share/produce { Offer }
 import ./account { joined, signed_in }
+import ./boxes
 import ./main { play }
-import ./market { giving, kale, taking }
+import ./overview
+import ./packing
 import ./people { id_of, invited }
 import ./planning { Plan, march, post_week, set_offers, small_plan }
 import ./swaps { Farm, in_box }
-import ./boxes
-import ./overview
-import ./packing
+import ./testing/vegetables { dill, giving, taking }
 
 pub const one_kale = Offer { name: "Kale", unit: "bunch", points: 2, per_box: 1, extras: 1 }
 pub const one_leek = Offer { name: "Leek", unit: "piece", points: 2, per_box: 1, extras: 2 }
@@ -63,7 +63,7 @@ test "a share changes the weeks that are open, but no box that's swapped or fina
     farmer = signed_in("farmer")
     week = post_week(farmer, small_plan())
     ((ann, ann_id), (bo, bo_id), (cy, cy_id)) = (invited("ann"), invited("bo"), invited("cy"))
-    _ = ann.send(Server.swaps.make(week, [giving(1, kale)]))
+    _ = ann.send(Server.swaps.make(week, [giving(1, dill)]))
     for id in [ann_id, copy bo_id] { farmer.send(Server.shares.set(id, false)) }
     wait(1h)
     farmer.send(Server.shares.set(bo_id, true))

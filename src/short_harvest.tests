@@ -3,7 +3,6 @@ import test_tabs { BrowserTab, css }
 import server/scenarios { wait }
 import ../share/produce { Item }
 import ./announcements { mailed_by }
-import ./harvest { short }
 import ./main { play }
 import ./overview { table_rows }
 import ./people { invited }
@@ -11,6 +10,7 @@ import ./planning { close_swaps, march }
 import ./shortfalls { kale_farm, open_kale_farm, packing_list, record_in, set_tick, slips }
 import ./skips { skipping_farm }
 import ./swaps { Farm }
+import ./testing/vegetables { short }
 
 fn begin(farm: Farm, missing: Str, vegetable: Str) -> BrowserTab {
   tab = farm.farmer.open_tab("/weeks/{farm.week}")

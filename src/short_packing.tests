@@ -2,12 +2,12 @@
 import test_tabs { BrowserTab, css }
 import server/scenarios { wait }
 import ../share/produce { Offer }
-import ./harvest { chard, kale, short }
 import ./main { play }
 import ./overview { table_rows }
 import ./planning { Plan, post_week }
 import ./shortfalls { kale_farm, kale_plan, open_kale_farm, record_in, set_tick }
 import ./swaps { Farm }
+import ./testing/vegetables { chard, kale, short }
 
 fn packing_tab(farm: Farm) -> BrowserTab { farm.farmer.open_tab("/packing?week={farm.week}") }
 

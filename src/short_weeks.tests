@@ -4,11 +4,11 @@ import server/scenarios { TestClient, kill, start, wait }
 import ../share/produce { Item }
 import ./account { signed_in }
 import ./boxes
-import ./harvest { chard, corn, kale, leek, short }
 import ./main { play }
 import ./planning { post_week }
 import ./shortfalls { kale_plan, open_kale_farm, packing_list, recorded_id, set_tick, take_back_in }
 import ./swaps { Farm }
+import ./testing/vegetables { chard, corn, kale, leek, short }
 
 const names: List<Text> = ["Ann", "Bo", "Cy", "Di"]
 const items: List<Item> = [chard, corn.item(), kale.item(), leek.item()]

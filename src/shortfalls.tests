@@ -3,14 +3,13 @@ import server/scenarios { kill, start, wait }
 import ../share/produce { Item }
 import ./account { signed_in, take_name }
 import ./boxes
-import ./harvest { chard, corn, kale, leek, short }
 import ./main { play }
-import ./market { giving, taking }
 import ./overview
 import ./packing { PackingList }
 import ./people { invited }
 import ./planning { Plan, march, post_week, small_plan }
 import ./swaps { Farm }
+import ./testing/vegetables { chard, corn, giving, kale, leek, short, taking }
 
 pub fn kale_plan(day: Int) -> Plan {
   Plan { ..small_plan(), pickup: march(day), offers: [kale, leek, corn] }

@@ -3,14 +3,13 @@ import test_tabs { css }
 import server/scenarios { becomes_true, wait }
 import ./account { signed_in }
 import ./boxes { tiles }
-import ./harvest { corn, kale, leek }
 import ./main { play }
-import ./market { giving, taking }
 import ./overview { table_rows }
 import ./planning { Plan, march, post_week }
 import ./shares { set_share }
 import ./shortfalls { kale_plan, slips }
 import ./skips { skipping_farm }
+import ./testing/vegetables { corn, giving, kale, leek, taking }
 
 test "a member skips a week once they've confirmed, and gets their box after all"
     with scenarios, test_tabs {

@@ -5,9 +5,7 @@ import ../share/produce { Offer }
 import ./account { signed_in }
 import ./announcements { mailed_by }
 import ./boxes { MyBox }
-import ./harvest { corn, kale, leek, short }
 import ./main { play }
-import ./market { giving, taking }
 import ./overview
 import ./packing
 import ./people { id_of, invited }
@@ -15,6 +13,7 @@ import ./planning { Plan, march, post_week, set_offers }
 import ./shares { set_share }
 import ./shortfalls { kale_plan, packing_list, record_in, slips }
 import ./swaps { Farm, in_box, on_table, small_farm }
+import ./testing/vegetables { corn, dill, giving, kale, leek, short, taking }
 
 // Ann, Bo, Cy and Di are members 1 to 4, with standard boxes for March 4. Returns Cy too.
 pub fn skipping_farm() -> (Farm, TestClient) {
@@ -154,7 +153,7 @@ test "if a skip races someone who is taking its gift, just one of them is accept
 test "a skip is saved whole, even if the server crashes or its disk fails" with scenarios {
   play(() => {
     farm = small_farm()
-    for _ in 0..2 { _ = farm.swap(farm.ann, [giving(1, kale)]) }
+    for _ in 0..2 { _ = farm.swap(farm.ann, [giving(1, dill)]) }
     _ = simulate(() => farm.ann.post_call(Server.skips.skip_week(farm.week)))
     kill()
     start([])

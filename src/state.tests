@@ -1,16 +1,17 @@
 // These tests break each rule in `State.rules` on purpose. The mutations never do, so nothing else
 // would notice if a rule were weakened or removed.
 import ../share/produce { Offer }
-import ./harvest { Harvest, short }
-import ./market { Market, giving, kale, onions, small_market, taking, tomatoes }
+import ./harvest { Harvest }
+import ./market { Market, small_market }
+import ./testing/vegetables { dill, giving, onions, short, taking, tomatoes }
 
 const cutoff = Moment.epoch() + 1h
 const last_moment = cutoff - 1ms
 
-// There's one open week, in which Ann has given a bunch of kale.
+// There's one open week, in which Ann has given a bunch of dill.
 fn sample_state() -> State {
   var sample = State {}, market = small_market()
-  market.swap("ann", [giving(1, kale)])
+  market.swap("ann", [giving(1, dill)])
   record_swap(edit sample, "ann", "0", is_undone: true)
   record_swap(edit sample, "ann", "1")
   sample.weeks.insert("w", Week {
@@ -90,11 +91,11 @@ test "only a farmer sets a week's terms" {
       2 => week.is_posted = false
       3 => week.market.add_box("cy")
       4 => week.pickup = time.date(cutoff + 24h)
-      5 => week.market = market_of([kale, onions])
-      6 => week.market = market_of([kale, onions, tomatoes, Offer { ..kale, name: "Chard" }])
-      7 => week.market = market_of([kale, Offer { ..onions, points: 2 }, tomatoes])
-      8 => week.market = market_of([kale, Offer { ..onions, per_box: 4 }, tomatoes])
-      else => week.market = market_of([Offer { ..kale, extras: 1 }, onions, tomatoes])
+      5 => week.market = market_of([dill, onions])
+      6 => week.market = market_of([dill, onions, tomatoes, Offer { ..dill, name: "Chard" }])
+      7 => week.market = market_of([dill, Offer { ..onions, points: 2 }, tomatoes])
+      8 => week.market = market_of([dill, Offer { ..onions, per_box: 4 }, tomatoes])
+      else => week.market = market_of([Offer { ..dill, extras: 1 }, onions, tomatoes])
     }
   }))
 
@@ -116,7 +117,7 @@ test "a pickup is planned within 31 days of its cutoff" {
 test "a later one that's already saved can be swapped in or closed, but not moved or posted" {
   var before = sample_state()
   edit_week(edit before, week => week.pickup = time.date(cutoff + 24h * 99))
-  expect broken_rule("bo", :member, before: before, db => give_kale(edit db, "bo")) is none
+  expect broken_rule("bo", :member, before: before, db => give_dill(edit db, "bo")) is none
   moved = each(last_moment, cutoff + 1h)
   expect broken_rule(
     "cy",
@@ -136,7 +137,7 @@ test "a later one that's already saved can be swapped in or closed, but not move
 
 test "a vegetable that has been swapped keeps its terms" {
   changed =
-    each(Offer { ..kale, points: 1 }, Offer { ..kale, unit: "leaf" }, Offer { ..kale, per_box: 3 })
+    each(Offer { ..dill, points: 1 }, Offer { ..dill, unit: "leaf" }, Offer { ..dill, per_box: 3 })
   broken = broken_rule("cy", :farmer, db => edit_week(edit db, week => {
     week.market = market_of([changed, onions, tomatoes])
   }))
@@ -161,28 +162,28 @@ fn move_items(edit db: State, member: Str, moves: [Move]) {
   edit_week(edit db, week => week.market.swap(member, moves) catch _ { never })
 }
 
-fn give_kale(edit db: State, member: Str) {
-  move_items(edit db, member, [giving(1, kale)])
+fn give_dill(edit db: State, member: Str) {
+  move_items(edit db, member, [giving(1, dill)])
   record_swap(edit db, member, "2")
 }
 
 test "nobody makes or undoes someone else's swaps" {
-  expect is_allowed("bo", :member, db => give_kale(edit db, "bo"))
-  expect broken_rule("cy", :farmer, db => move_items(edit db, each("ann", "bo"), [giving(1, kale)]))
+  expect is_allowed("bo", :member, db => give_dill(edit db, "bo"))
+  expect broken_rule("cy", :farmer, db => move_items(edit db, each("ann", "bo"), [giving(1, dill)]))
     == "nobody makes or undoes someone else's swaps"
   expect not is_allowed("cy", :farmer, db => db.weeks.remove("w"))
 }
 
 test "a posted week doesn't change after its cutoff" {
-  expect is_allowed("bo", :farmer, now: cutoff - 1ms, db => give_kale(edit db, "bo"))
-  expect broken_rule("bo", :farmer, now: cutoff, db => give_kale(edit db, "bo"))
+  expect is_allowed("bo", :farmer, now: cutoff - 1ms, db => give_dill(edit db, "bo"))
+  expect broken_rule("bo", :farmer, now: cutoff, db => give_dill(edit db, "bo"))
     == "a posted week doesn't change after its cutoff"
 }
 
-fn gift_of_kale() -> Swap { Swap { moves: [giving(1, kale)], made_at: last_moment } }
+fn gift_of_dill() -> Swap { Swap { moves: [giving(1, dill)], made_at: last_moment } }
 
 fn record_swap(edit db: State, member: Str, id: Str, is_undone: Bool = false) {
-  record(edit db, member, id, Swap { ..gift_of_kale(), is_undone })
+  record(edit db, member, id, Swap { ..gift_of_dill(), is_undone })
 }
 
 fn record(edit db: State, member: Str, id: Str, swap: Swap) {
@@ -195,22 +196,22 @@ test "a swap stays in its own member's history" {
   expect broken_rule("ann", :farmer, db => db.swaps.remove(("ann", "w", "1"))) == rule
 }
 
-// Ann takes back her kale, and saves this in place of the swap that gave it.
+// Ann takes back her dill, and saves this in place of the swap that gave it.
 fn undo_as(edit db: State, swap: Swap) {
-  move_items(edit db, "ann", [taking(1, kale)])
+  move_items(edit db, "ann", [taking(1, dill)])
   record(edit db, "ann", "1", Swap { ..swap, is_undone: true })
 }
 
 test "a swap that has been undone stays undone" {
-  expect is_allowed("ann", :member, db => undo_as(edit db, gift_of_kale()))
+  expect is_allowed("ann", :member, db => undo_as(edit db, gift_of_dill()))
   expect broken_rule("ann", :member, db => record_swap(edit db, "ann", "0"))
     == "a swap that has been undone stays undone"
 }
 
 test "a swap isn't rewritten, backdated or first recorded as undone" {
   rule = "a swap is recorded as it's made, and can only be undone"
-  backdated = Swap { ..gift_of_kale(), made_at: Moment.epoch() }
-  rewritten = each(Swap { ..gift_of_kale(), moves: [giving(2, kale)] }, backdated)
+  backdated = Swap { ..gift_of_dill(), made_at: Moment.epoch() }
+  rewritten = each(Swap { ..gift_of_dill(), moves: [giving(2, dill)] }, backdated)
   expect broken_rule("ann", :member, db => record(edit db, "ann", "1", rewritten)) == rule
   expect broken_rule("ann", :member, db => undo_as(edit db, rewritten)) == rule
   expect broken_rule("ann", :member, db => record(edit db, "ann", "2", backdated)) == rule
@@ -226,15 +227,15 @@ test "a swap isn't recorded or marked undone unless its items move" {
 }
 
 test "the history has just the moves that were made" {
-  made: List<Move> = [giving(1, kale), taking(1, onions)]
+  made: List<Move> = [giving(1, dill), taking(1, onions)]
   claimed: List<List<Move>> = [
     made,
-    [giving(1, kale)],
-    [giving(2, kale), taking(1, onions)],
-    [taking(1, kale), giving(1, onions)],
-    [giving(1, Offer { ..kale, points: 9 }), taking(1, onions)],
-    [giving(1, Offer { ..kale, unit: "leaf" }), taking(1, onions)],
-    made + [giving(1, kale)],
+    [giving(1, dill)],
+    [giving(2, dill), taking(1, onions)],
+    [taking(1, dill), giving(1, onions)],
+    [giving(1, Offer { ..dill, points: 9 }), taking(1, onions)],
+    [giving(1, Offer { ..dill, unit: "leaf" }), taking(1, onions)],
+    made + [giving(1, dill)],
     made + [taking(1, tomatoes)],
   ]
 
@@ -249,33 +250,33 @@ test "the history has just the moves that were made" {
 }
 
 test "a swap isn't made or reversed behind the history's back" {
-  move = each(giving(1, kale), taking(1, kale), giving(1, onions))
+  move = each(giving(1, dill), taking(1, dill), giving(1, onions))
   expect broken_rule("ann", :farmer, db => move_items(edit db, "ann", [move]))
     == "a box only changes along with its member's history"
 }
 
 test "one move can't be recorded as two swaps" {
   broken = broken_rule("bo", :member, db => {
-    give_kale(edit db, "bo")
+    give_dill(edit db, "bo")
     record_swap(edit db, "bo", "3")
   })
 
   expect broken == "swaps are made and undone one at a time"
 }
 
-// Ann has also given an onion, and there's a second week, in which she has given a bunch of kale.
+// Ann has also given an onion, and there's a second week, in which she has given a bunch of dill.
 fn before_skips() -> State {
   var sample = sample_state()
   week = sample.weeks.get("w") else never
   sample.weeks.insert("x", Week { ..week, pickup: time.date(cutoff + 24h) })
-  sample.swaps.put(("ann", "x", "1"), Private("ann", gift_of_kale()))
+  sample.swaps.put(("ann", "x", "1"), Private("ann", gift_of_dill()))
   move_items(edit sample, "ann", [giving(1, onions)])
   record(edit sample, "ann", "2", gift_of_onion())
   for member in ["ann", "bo"] { sample.shares.put(member, Moment.epoch()) }
   sample
 }
 
-fn gift_of_onion() -> Swap { Swap { ..gift_of_kale(), moves: [giving(1, onions)] } }
+fn gift_of_onion() -> Swap { Swap { ..gift_of_dill(), moves: [giving(1, onions)] } }
 
 // This leaves the history alone.
 fn skip_box(edit db: State, member: Str) {
@@ -329,7 +330,7 @@ test "a skip calls off all of its member's swaps that week, and no others" {
     }
 
     if reaches_other_week {
-      db.swaps.put(("ann", "x", "1"), Private("ann", Swap { ..gift_of_kale(), is_undone: true }))
+      db.swaps.put(("ann", "x", "1"), Private("ann", Swap { ..gift_of_dill(), is_undone: true }))
     }
   })
 
@@ -347,8 +348,8 @@ test "a member makes only so many swaps in a week, and can undo one however many
     record_swap(edit before, "ann", "old {number}", is_undone: true)
   }
 
-  expect broken_rule("ann", :member, before: before, db => undo_as(edit db, gift_of_kale())) is none
-  expect broken_rule("ann", :member, before: before, db => give_kale(edit db, "ann"))
+  expect broken_rule("ann", :member, before: before, db => undo_as(edit db, gift_of_dill())) is none
+  expect broken_rule("ann", :member, before: before, db => give_dill(edit db, "ann"))
     == if earlier < 500 { none } else { some("a member makes only so many swaps in a week") }
 }
 
@@ -370,7 +371,7 @@ test "a sealed week never changes, even before its cutoff, but can be packed" {
   tick(edit before, "ann", "pat")
   change = each(0..3)
   broken = broken_rule("bo", :farmer, before: before, db => match change {
-    0 => give_kale(edit db, "bo")
+    0 => give_dill(edit db, "bo")
     1 => edit_week(edit db, week => week.is_sealed = false)
     else => edit_week(edit db, week => week.note = "Hello")
   })
@@ -410,11 +411,11 @@ test "everyone decides about their own mail" {
   expect not is_allowed("bo", :farmer, db => db.unsubscribed.put("ann", cutoff))
 }
 
-// Records that one bunch of kale is missing from this member's box, after the table's have gone.
+// Records that one bunch of dill is missing from this member's box, after the table's have gone.
 fn go_short(edit db: State, member: Str) {
   var recorded = db.shortfalls.get("w") else []
   harvest = Harvest { market: (db.weeks.get("w") else never).market, shortfalls: recorded }
-  report = short(harvest.left_over("Kale") + 1, "Kale")
+  report = short(harvest.left_over("Dill") + 1, "Dill")
   recorded.push(harvest.share_out(member, report, [member]) catch _ { never })
   db.shortfalls.put("w", recorded)
   seal_week(edit db)

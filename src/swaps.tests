@@ -4,13 +4,13 @@ import test_tabs { css }
 import server/scenarios { TestClient, anonymous, kill, start, wait }
 import ../share/produce { Offer }
 import ./account { joined, signed_in }
+import ./boxes
 import ./main { play }
-import ./market { giving, kale, onions, taking, tomatoes }
 import ./people { invited }
 import ./planning { Plan, march, post_week, set_offers, small_plan }
 import ./shares { set_share }
-import ./boxes
 import ./skips
+import ./testing/vegetables { dill, giving, onions, taking, tomatoes }
 
 // The small plan has been posted, and Ann and Bo each have a box.
 pub data Farm { farmer: TestClient, ann: TestClient, bo: TestClient, week: Text }
@@ -25,7 +25,7 @@ pub fn Farm.swap(self, member: TestClient, moves: List<Move>) -> Text {
   member.send(Server.swaps.make(@week, moves))
 }
 
-// These count the kale, the onions and the tomatoes.
+// These count the dill, the onions and the tomatoes.
 pub fn in_box(member: TestClient) -> List<Int> {
   (member.send(Server.boxes.mine(none)) else panic("no box")).shelves.map(shelf => shelf.in_box)
 }
@@ -38,10 +38,10 @@ test "a swap that can't be made whole changes nothing, and says why" with scenar
   play(() => {
     farm = small_farm()
     attempts: List<(List<Move>, Text)> = [
-      ([giving(1, kale), taking(1, tomatoes)], "You need to give up 2 more points."),
-      ([giving(2, kale), taking(2, onions)], "The table has only 1 × Onions left."),
-      ([giving(3, onions), taking(1, kale)], "The table has run out of Kale."),
-      ([taking(1, tomatoes), giving(3, kale)], "Your box has only 2 × Kale."),
+      ([giving(1, dill), taking(1, tomatoes)], "You need to give up 2 more points."),
+      ([giving(2, dill), taking(2, onions)], "The table has only 1 × Onions left."),
+      ([giving(3, onions), taking(1, dill)], "The table has run out of Dill."),
+      ([taking(1, tomatoes), giving(3, dill)], "Your box has only 2 × Dill."),
       ([giving(1, tomatoes)], "Your box has no Tomatoes."),
       ([], "Choose something to give or take."),
     ]
@@ -57,15 +57,15 @@ test "a swap that can't be made whole changes nothing, and says why" with scenar
 test "a swap isn't made at points that the member didn't see" with scenarios {
   play(() => {
     farm = small_farm()
-    set_offers(farm.farmer, farm.week, [Offer { ..kale, points: 1 }])
-    expect farm.swap(farm.ann, [giving(1, kale)]) fails e
-      and e.message.contains("just changed Kale")
+    set_offers(farm.farmer, farm.week, [Offer { ..dill, points: 1 }])
+    expect farm.swap(farm.ann, [giving(1, dill)]) fails e
+      and e.message.contains("just changed Dill")
   })
 }
 
 test "nobody swaps without a box, in a draft, or after the cutoff" with scenarios {
   play(() => {
-    (farm, gift) = (small_farm(), giving(1, kale))
+    (farm, gift) = (small_farm(), giving(1, dill))
     expect farm.swap(anonymous(), [gift]) fails e and e.kind is :signed_out
     expect farm.swap(joined("stranger"), [gift]) fails e and e.kind is :not_found
     expect farm.swap(farm.farmer, [gift]) fails e and e.kind is :not_found
@@ -82,17 +82,17 @@ test "nobody swaps without a box, in a draft, or after the cutoff" with scenario
 test "a week can't be deleted once someone has swapped" with scenarios {
   play(() => {
     farm = small_farm()
-    _ = farm.swap(farm.ann, [giving(1, kale)])
+    _ = farm.swap(farm.ann, [giving(1, dill)])
     deleting = Server.planning.delete(farm.week, Seen.of(small_plan()))
     expect farm.farmer.send(deleting) fails e and e.message.contains("begun to swap")
   })
 }
 
-test "four members race for two pints of tomatoes, and the losers keep their kale" with scenarios {
+test "four members race for two pints of tomatoes, and the losers keep their dill" with scenarios {
   play(() => {
     farm = small_farm()
     members = [farm.ann, farm.bo, invited("cy").0, invited("di").0]
-    call = Server.swaps.make(farm.week, [giving(2, kale), taking(1, tomatoes)])
+    call = Server.swaps.make(farm.week, [giving(2, dill), taking(1, tomatoes)])
     _ = simulate(only: [], () => tasks.map_index(members.size, i => members[i].post_call(call)))
     expect members.map(it => in_box(it)).sorted() == [[0, 3, 1], [0, 3, 1], [2, 3, 0], [2, 3, 0]]
     expect on_table(farm.ann) == [4, 1, 0]
@@ -103,7 +103,7 @@ test "a swap is made once, even if the server crashes or its disk fails" with sc
   play(() => {
     farm = small_farm()
     same_call = farm.ann.with_header("idempotency-key", "first-swap")
-    call = Server.swaps.make(farm.week, [giving(1, kale)])
+    call = Server.swaps.make(farm.week, [giving(1, dill)])
     _ = simulate(() => same_call.post_call(call))
     _ = same_call.send(call)
     kill()
@@ -112,12 +112,12 @@ test "a swap is made once, even if the server crashes or its disk fails" with sc
   })
 }
 
-// Ann gives a bunch of kale and takes it back, until she has made 500 swaps. Returns the last's id.
+// Ann gives a bunch of dill and takes it back, until she has made 500 swaps. Returns the last's id.
 fn use_up_swaps(farm: Farm) -> Text {
   var last = ""
   for _ in 0..250 {
-    _ = farm.swap(farm.ann, [giving(1, kale)])
-    last = farm.swap(farm.ann, [taking(1, kale)])
+    _ = farm.swap(farm.ann, [giving(1, dill)])
+    last = farm.swap(farm.ann, [taking(1, dill)])
   }
 
   last
@@ -126,7 +126,7 @@ fn use_up_swaps(farm: Farm) -> Text {
 test "after 500 swaps in a week, a member can only undo" with scenarios, test_tabs {
   set_time_limit(2m)
   play(() => {
-    (farm, gift) = (small_farm(), giving(1, kale))
+    (farm, gift) = (small_farm(), giving(1, dill))
     last = use_up_swaps(farm)
     farm.ann.send(Server.swaps.undo(farm.week, last))
     expect farm.swap(farm.ann, [gift]) fails e and e.message.contains("500 swaps")
@@ -151,7 +151,7 @@ test "a member can skip after 500 swaps, but gets no more by it" with scenarios 
     farm.ann.send(Server.skips.get_box(farm.week))
     history = (farm.ann.send(Server.boxes.mine(farm.week)) else never).swaps
     expect history.count(swap => swap.standing is :undone) == 500
-    expect farm.swap(farm.ann, [giving(1, kale)]) fails e and e.message.contains("500 swaps")
+    expect farm.swap(farm.ann, [giving(1, dill)]) fails e and e.message.contains("500 swaps")
   })
 }
 
@@ -163,7 +163,7 @@ test "a box that goes and comes back has no more swaps than it had" with scenari
     set_share(farm.farmer, "ann", false)
     expect farm.ann.send(Server.boxes.mine(none)) is none
     set_share(farm.farmer, "ann", true)
-    expect farm.swap(farm.ann, [giving(1, kale)]) fails e and e.message.contains("500 swaps")
+    expect farm.swap(farm.ann, [giving(1, dill)]) fails e and e.message.contains("500 swaps")
     farm.ann.send(Server.swaps.undo(farm.week, last))
     expect in_box(farm.ann) == [1, 3, 0]
   })

@@ -4,16 +4,16 @@ import server/scenarios { TestClient, kill, start, wait }
 import ../share/produce { Move, Offer }
 import ./boxes
 import ./main { play }
-import ./market { kale, onions, taking, tomatoes }
 import ./overview
 import ./packing
 import ./people { id_of }
 import ./planning { set_offers }
-import ./shares
+import ./shares { set_share }
 import ./skips
-import ./swaps { Farm, small_farm }
+import ./swaps { Farm, on_table, small_farm }
+import ./testing/vegetables { dill, onions, taking, tomatoes }
 
-const offers = [kale, onions, tomatoes]
+const offers = [dill, onions, tomatoes]
 
 type Member = ann | bo
 type Vegetable = Int where 0 <= it < 3
