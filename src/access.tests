@@ -6,11 +6,12 @@ import ./main { play }
 import ./overview
 import ./packing
 import ./people { invited }
-import ./planning { Plan, march, post_week, small_plan }
+import ./planning { Plan }
 import ./shares
-import ./shortfalls { kale_farm }
-import ./skips { skipping_farm }
-import ./swaps { small_farm }
+import ./shortfalls
+import ./skips
+import ./swaps
+import ./testing/farm { dill_plan, farm_at_cutoff, new_farm, post_week, set_share }
 import ./testing/vegetables { chard, dill, giving, kale, onions, short, taking }
 
 // This fails if a user can see or change what's another's, or use what's only for staff. It finds
@@ -41,8 +42,8 @@ test "only a farmer can tell what a member's email address is" with scenarios {
 test "a member can't tell what anyone else's number is" with scenarios {
   set_time_limit(5m)
   two_worlds.run(play, worlds => {
-    farm = small_farm()
-    ids = ["cy", "di"].map(name => invited(name, :packer).1)
+    farm = new_farm(dill_plan(4))
+    ids = ["eve", "fay"].map(name => invited(name, :packer).1)
     _ = worlds.secretly_either(
       owner: farm.farmer,
       outsiders: [farm.ann, joined("stranger"), anonymous()],
@@ -58,11 +59,11 @@ test "a member can't tell what anyone else's number is" with scenarios {
 test "a member can't tell who put something on the table" with scenarios {
   set_time_limit(5m)
   two_worlds.run(play, worlds => {
-    (farm, (cy, _)) = (small_farm(), invited("cy"))
+    farm = new_farm(dill_plan(4))
     gift = Server.swaps.make(farm.week, [giving(1, dill)])
     _ = worlds.secretly_either(
       owner: farm.ann,
-      outsiders: [cy, joined("stranger"), anonymous()],
+      outsiders: [farm.cy, joined("stranger"), anonymous()],
       () => farm.ann.post_call(gift),
       () => farm.bo.post_call(gift),
     )
@@ -72,38 +73,39 @@ test "a member can't tell who put something on the table" with scenarios {
 test "a member can't tell who took what they gave, even when it stops their undo" with scenarios {
   set_time_limit(5m)
   two_worlds.run(play, worlds => {
-    (farm, (cy, _)) = (small_farm(), invited("cy"))
-    gift = farm.swap(cy, [giving(1, dill)])
+    farm = new_farm(dill_plan(4))
+    gift = farm.swap(farm.cy, [giving(1, dill)])
     grab = Server.swaps.make(farm.week, [giving(3, onions), taking(1, dill)])
     _ = worlds.secretly_either(
       owner: farm.ann,
-      outsiders: [copy cy, joined("stranger"), anonymous()],
+      outsiders: [farm.cy, joined("stranger"), anonymous()],
       () => farm.ann.post_call(grab),
       () => farm.bo.post_call(grab),
     )
 
     // These refusals are compared too.
-    expect cy.post_call(Server.swaps.undo(farm.week, gift)).contains("no longer has all the Dill")
-    expect cy.post_call(grab).contains("run out of Dill")
+    expect farm.cy.post_call(Server.swaps.undo(farm.week, gift))
+      .contains("no longer has all the Dill")
+    expect farm.cy.post_call(grab).contains("run out of Dill")
   })
 }
 
 test "a member can't tell who undid a swap" with scenarios {
   set_time_limit(5m)
   two_worlds.run(play, worlds => {
-    (farm, (cy, _)) = (small_farm(), invited("cy"))
+    farm = new_farm(dill_plan(4))
     undos = [farm.ann, farm.bo].map(member => Server.swaps.undo(farm.week, farm.swap(member, [
       giving(1, dill),
     ])))
     _ = worlds.secretly_either(
       owner: farm.ann,
-      outsiders: [copy cy, joined("stranger"), anonymous()],
+      outsiders: [farm.cy, joined("stranger"), anonymous()],
       () => farm.ann.post_call(undos[0]),
       () => farm.bo.post_call(undos[1]),
     )
 
     for undo in undos {
-      expect cy.post_call(undo).contains("isn't one of your swaps")
+      expect farm.cy.post_call(undo).contains("isn't one of your swaps")
     }
   })
 }
@@ -111,10 +113,10 @@ test "a member can't tell who undid a swap" with scenarios {
 test "only a farmer can tell that there's a draft, or what's in it" with scenarios {
   set_time_limit(5m)
   two_worlds.run(play, worlds => {
-    (farm, (pat, pat_id)) = (small_farm(), invited("pat", :packer))
+    (farm, (pat, pat_id)) = (new_farm(dill_plan(4)), invited("pat", :packer))
 
     // It has the next pickup, so it would be the week that's shown first.
-    plan = Plan { ..small_plan(), pickup: march(3), note: "A surprise" }
+    plan = Plan { ..dill_plan(3), note: "A surprise" }
     reply = worlds.secretly(
       owner: farm.farmer,
       outsiders: [farm.ann, copy pat, joined("stranger"), anonymous()],
@@ -130,11 +132,11 @@ test "only a farmer can tell that there's a draft, or what's in it" with scenari
 test "someone who has no box can't tell what's on the table" with scenarios {
   set_time_limit(5m)
   two_worlds.run(play, worlds => {
-    (farm, (cy, cy_id)) = (small_farm(), invited("cy"))
-    farm.farmer.send(Server.shares.set(cy_id, false))
+    farm = new_farm(dill_plan(4))
+    set_share(farm.farmer, "Cy", false)
     _ = worlds.secretly(
       owner: farm.ann,
-      outsiders: [cy, joined("stranger"), anonymous()],
+      outsiders: [farm.cy, joined("stranger"), anonymous()],
       () => farm.ann.post_call(Server.swaps.make(farm.week, [giving(1, dill)])),
     )
   })
@@ -143,7 +145,7 @@ test "someone who has no box can't tell what's on the table" with scenarios {
 test "a member can't tell who else went short, or what they got instead" with scenarios {
   set_time_limit(5m)
   two_worlds.run(play, worlds => {
-    farm = kale_farm()
+    farm = farm_at_cutoff()
 
     // Bo loses a Kale in one world, and Bo and Cy do in the other. Only there do they get Chard.
     savings = [short(2, "Kale"), short(3, "Kale", instead: chard)].map(report => {
@@ -153,7 +155,7 @@ test "a member can't tell who else went short, or what they got instead" with sc
 
     _ = worlds.secretly_either(
       owner: farm.farmer,
-      outsiders: [farm.ann, signed_in("Di"), joined("stranger"), anonymous()],
+      outsiders: [farm.ann, farm.di, joined("stranger"), anonymous()],
       () => farm.farmer.post_call(savings[0]),
       () => farm.farmer.post_call(savings[1]),
     )
@@ -166,13 +168,13 @@ test "a member can't tell who else went short, or what they got instead" with sc
 test "a member can't tell who else has skipped" with scenarios {
   set_time_limit(5m)
   two_worlds.run(play, worlds => {
-    ((farm, cy), di) = (skipping_farm(), signed_in("Di"))
+    farm = new_farm()
     skipping = Server.skips.skip_week(farm.week)
     _ = worlds.secretly_either(
-      owner: cy,
+      owner: farm.cy,
       outsiders: [farm.bo, joined("stranger"), anonymous()],
-      () => cy.post_call(skipping),
-      () => di.post_call(skipping),
+      () => farm.cy.post_call(skipping),
+      () => farm.di.post_call(skipping),
     )
   })
 }
@@ -180,11 +182,11 @@ test "a member can't tell who else has skipped" with scenarios {
 test "someone who has skipped can't tell what's on the table" with scenarios {
   set_time_limit(5m)
   two_worlds.run(play, worlds => {
-    (farm, cy) = skipping_farm()
-    cy.send(Server.skips.skip_week(farm.week))
+    farm = new_farm()
+    farm.cy.send(Server.skips.skip_week(farm.week))
     _ = worlds.secretly(
       owner: farm.ann,
-      outsiders: [cy],
+      outsiders: [farm.cy],
       () => farm.ann.post_call(Server.swaps.make(farm.week, [giving(1, kale)])),
     )
 
@@ -204,8 +206,8 @@ fn set_up_users(name: Str) -> Customer {
   (leaver, leaver_id) = invited("left-{name}")
 
   // A share that has ended keeps only its swapped boxes, so each customer gets a week of their own.
-  pickup = march(4 + farmer.send(Server.overview.weeks()).size)
-  week = post_week(farmer, Plan { ..small_plan(), pickup, note: "For {name}" })
+  day = 4 + farmer.send(Server.overview.weeks()).size
+  week = post_week(farmer, Plan { ..dill_plan(day), note: "For {name}" })
   for member in [copy user, copy leaver] {
     member.send(Server.skips.skip_week(week))
     member.send(Server.skips.get_box(week))

@@ -4,8 +4,9 @@ import server/scenarios { checkpoint, last_as_reply, wait }
 import ./account { joined, signed_in }
 import ./main { play }
 import ./people { id_of, invited }
-import ./planning { post_week, small_plan }
-import ./shortfalls { kale_farm, record_in, recorded_id, take_back_in }
+import ./planning
+import ./shortfalls { record_in, recorded_id, take_back_in }
+import ./testing/farm { dill_plan, farm_at_cutoff, post_week }
 import ./testing/vegetables { chard, kale, short }
 
 test "each member hears once that their box is posted, unless they'd rather not"
@@ -18,8 +19,8 @@ test "each member hears once that their box is posted, unless they'd rather not"
     expect not tab.is_checked("Email me when my box is posted or changed")
 
     since = checkpoint()
-    week = post_week(farmer, small_plan())
-    farmer.send(Server.planning.post(week, Seen.of(small_plan())))
+    week = post_week(farmer, dill_plan(4))
+    farmer.send(Server.planning.post(week, Seen.of(dill_plan(4))))
     wait(1m)
     to_ann = since.outgoing_calls("MAIL ann@example.com")
     expect to_ann.size == 1
@@ -35,6 +36,7 @@ test "each member hears once that their box is posted, unless they'd rather not"
 
 // Who is mailed because of this step, once for each mail.
 pub fn mailed_by(step: fn()) -> List<Text> {
+  wait(1m)  // for the mail of earlier steps
   since = checkpoint()
   step()
   wait(1m)
@@ -44,7 +46,7 @@ pub fn mailed_by(step: fn()) -> List<Text> {
 
 test "a shortfall mails just those whose boxes it changes" with scenarios {
   play(() => {
-    farm = kale_farm()
+    farm = farm_at_cutoff()
     expect mailed_by(() => _ = record_in(farm, short(1, "Kale"))).is_empty()
     expect mailed_by(() => _ = record_in(farm, short(2, "Kale"))) == ["bo", "cy"]
   })
@@ -52,10 +54,9 @@ test "a shortfall mails just those whose boxes it changes" with scenarios {
 
 test "taking one back mails the same members" with scenarios {
   play(() => {
-    farm = kale_farm()
+    farm = farm_at_cutoff()
     of_leek = recorded_id(farm, short(5, "Leek", instead: kale.item()))
     of_corn = recorded_id(farm, short(4, "Corn"))
-    wait(1m)
     expect mailed_by(() => take_back_in(farm, of_corn)) == ["ann"]
     expect mailed_by(() => take_back_in(farm, of_leek)) == ["bo", "cy", "di"]
   })
@@ -63,7 +64,7 @@ test "taking one back mails the same members" with scenarios {
 
 test "those who've turned mail off or are disabled go short, but aren't mailed" with scenarios {
   play(() => {
-    farm = kale_farm()
+    farm = farm_at_cutoff()
     farm.ann.send(Server.announcements.set_wanted(false))
     farm.farmer.send(Server.people.set_disabled(id_of(farm.farmer, "Cy"), true))
     var id = ""
@@ -74,7 +75,7 @@ test "those who've turned mail off or are disabled go short, but aren't mailed" 
 
 test "a mail about a shortfall describes its member's own box" with scenarios {
   play(() => {
-    (farm, since) = (kale_farm(), checkpoint())
+    (farm, since) = (farm_at_cutoff(), checkpoint())
     id = recorded_id(farm, short(9, "Kale", instead: chard))
     wait(1m)
     expect last_as_reply(since.outgoing_calls("MAIL bo@example.com")).body

@@ -6,10 +6,10 @@ import ../share/shelves { expected_refusal }
 import ./main { play }
 import ./market { Attempt, market_after }
 import ./overview { table_rows }
-import ./planning { Plan, close_swaps, march, post_week, set_offers, small_plan }
-import ./shortfalls { kale_plan }
-import ./skips { skipping_farm }
-import ./swaps { in_box, small_farm }
+import ./planning { Plan }
+import ./testing/farm {
+  close_swaps, dill_plan, in_box, kale_plan, march, new_farm, post_week, set_offers,
+}
 import ./testing/vegetables { dill, giving, taking, tomatoes }
 
 test "the page expects just the refusal that the market gives" (
@@ -30,7 +30,7 @@ pub fn tiles(tab: BrowserTab, side: Str) -> List<Text> {
 
 test "a member builds a swap, and another sees what they gave" with scenarios, test_tabs {
   play(() => {
-    farm = small_farm()
+    farm = new_farm(dill_plan(4))
     (ann, bo) = (farm.ann.open_tab("/"), farm.bo.open_tab("/"))
     expect tiles(ann, ".crate") == ["Dill ×2", "Onions ×3"]
     expect ann.texts(css(".cloth small")) == ["bulb · 1 pt", "pint · 5 pts"]
@@ -62,7 +62,7 @@ test "a member builds a swap, and another sees what they gave" with scenarios, t
 test "of two who reach for the last onion, the slower is told and gives nothing"
     with scenarios, test_tabs {
   play(() => {
-    farm = small_farm()
+    farm = new_farm(dill_plan(4))
     (ann, bo) = (farm.ann.open_tab("/"), farm.bo.open_tab("/"))
     for tab in [ann, bo] {
       tab.click("Give Dill")
@@ -83,7 +83,7 @@ test "of two who reach for the last onion, the slower is told and gives nothing"
 
 test "a tray is stopped if the farmer changes what it's worth" with scenarios, test_tabs {
   play(() => {
-    farm = small_farm()
+    farm = new_farm(dill_plan(4))
     tab = farm.ann.open_tab("/")
     tab.click("Give Dill")
     set_offers(farm.farmer, farm.week, [Offer { ..dill, points: 1 }])
@@ -94,7 +94,7 @@ test "a tray is stopped if the farmer changes what it's worth" with scenarios, t
 
 test "a swap is made once, whatever the network does" with scenarios, test_tabs {
   play(() => {
-    farm = small_farm()
+    farm = new_farm(dill_plan(4))
     tab = farm.ann.open_tab("/")
     tab.click("Give Dill")
     tab.set_network(each(:lost_request(1), :lost_reply(1), :repeat(5s)))
@@ -106,7 +106,7 @@ test "a swap is made once, whatever the network does" with scenarios, test_tabs 
 
 test "at the cutoff, a screen that's open shows the final box" with scenarios, test_tabs {
   play(() => {
-    farm = small_farm()
+    farm = new_farm(dill_plan(4))
     _ = farm.swap(farm.ann, [giving(2, dill), taking(1, tomatoes)])
     wait(58m)
     tab = farm.ann.open_tab("/")
@@ -120,8 +120,8 @@ test "at the cutoff, a screen that's open shows the final box" with scenarios, t
 test "the next open week is shown first, and points stay in their own week"
     with scenarios, test_tabs {
   play(() => {
-    farm = small_farm()
-    _ = post_week(farm.farmer, Plan { ..small_plan(), pickup: march(11), note: "Frost is coming." })
+    farm = new_farm(dill_plan(4))
+    _ = post_week(farm.farmer, Plan { ..dill_plan(11), note: "Frost is coming." })
     _ = farm.swap(farm.ann, [giving(2, dill)])
     tab = farm.ann.open_tab("/")
     expect tab.is_visible("Your box for Thursday, Mar 4") and tab.is_visible("6 points to spend")
@@ -136,8 +136,8 @@ test "the next open week is shown first, and points stay in their own week"
 
 test "when every week has closed, a member is shown the next to be picked up" with scenarios {
   play(() => {
-    farm = small_farm()
-    _ = post_week(farm.farmer, Plan { ..small_plan(), pickup: march(11) })
+    farm = new_farm(dill_plan(4))
+    _ = post_week(farm.farmer, dill_plan(11))
     wait(1h)
     expect farm.ann.send(Server.boxes.mine(none))?.week.id == farm.week
   })
@@ -145,13 +145,13 @@ test "when every week has closed, a member is shown the next to be picked up" wi
 
 test "the farmer sees what has moved, with the same amounts to harvest" with scenarios, test_tabs {
   play(() => {
-    farm = small_farm()
+    farm = new_farm(dill_plan(4))
     _ = farm.swap(farm.ann, [giving(2, dill), taking(1, tomatoes)])
     tab = farm.farmer.open_tab("/weeks/{farm.week}")
-    expect tab.texts(css(".stats dd")) == ["2", "1", "9", "4"] and not tab.is_visible("Delete")
+    expect tab.texts(css(".stats dd")) == ["4", "1", "9", "4"] and not tab.is_visible("Delete")
     expect table_rows(tab) == [
-      "Dill bunch | 4 | 3 | 2 | 0 | 2 | 0 | 2",
-      "Onions bulb | 7 | 1 | 3 | 1 | 0 | 0 | 1",
+      "Dill bunch | 8 | 3 | 2 | 0 | 2 | 0 | 2",
+      "Onions bulb | 13 | 1 | 3 | 1 | 0 | 0 | 1",
       "Tomatoes pint | 2 | 5 | 0 | 2 | 0 | 1 | 1",
     ]
   })
@@ -160,7 +160,7 @@ test "the farmer sees what has moved, with the same amounts to harvest" with sce
 test "a vegetable that's swapped while the farmer edits it gets its terms back"
     with scenarios, test_tabs {
   play(() => {
-    farm = small_farm()
+    farm = new_farm(dill_plan(4))
     tab = farm.farmer.open_tab("/weeks/{farm.week}/edit")
     tab.type("Points for Dill", "9")
     _ = farm.swap(farm.ann, [giving(1, dill)])
@@ -172,7 +172,7 @@ test "a vegetable that's swapped while the farmer edits it gets its terms back"
 test "an unsaved edit is listed to copy if its vegetable was swapped while the farmer was away"
     with scenarios, test_tabs {
   play(() => {
-    farm = small_farm()
+    farm = new_farm(dill_plan(4))
     tab = farm.farmer.open_tab("/weeks/{farm.week}/edit")
     tab.type("Points for Dill", "9")
     tab.type("Note to members", "Frost is coming.")
@@ -186,7 +186,7 @@ test "an unsaved edit is listed to copy if its vegetable was swapped while the f
 test "whatever is pressed while a swap is being sent, the tray shows what's swapped"
     with scenarios, test_tabs {
   play(() => {
-    farm = small_farm()
+    farm = new_farm(dill_plan(4))
     tab = farm.ann.open_tab("/")
     tab.click("Give Dill")
     tab.set_network(:late_request(5s))
@@ -205,16 +205,16 @@ type Event = cutoff | closed_early | sooner_posted | later_moved_up
 
 test "someone who has begun to pick isn't moved to another week's box" with scenarios, test_tabs {
   play(() => {
-    farm = small_farm()
-    later = Plan { ..small_plan(), pickup: march(11), cutoff: march(9).start_of_day() }
-    (next, sooner) = (post_week(farm.farmer, later), Plan { ..small_plan(), pickup: march(3) })
+    farm = new_farm(dill_plan(4))
+    later = Plan { ..dill_plan(11), cutoff: march(9).start_of_day() }
+    (next, sooner) = (post_week(farm.farmer, later), dill_plan(3))
     wait(59m)
     tab = farm.ann.open_tab("/")
     tab.click(each("Give Dill", "Onions for 1 × Dill"))
     event = each(Event.cutoff, Event.closed_early, Event.sooner_posted, Event.later_moved_up)
     match event {
       :cutoff => wait(1m)
-      :closed_early => farm.farmer.send(Server.planning.close_now(farm.week, Seen.of(small_plan())))
+      :closed_early => close_swaps(farm.farmer, farm.week)
       :sooner_posted => _ = post_week(farm.farmer, sooner)
       :later_moved_up => _ = farm.farmer.send(Server.planning.revise(next, Edit.of(later, sooner)))
     }
@@ -232,9 +232,9 @@ test "nor are they once they've pressed My box or the logo" with scenarios, test
   (link, picks_more, is_early) =
     (each("My box", "Swap Table"), each(true, false), each(true, false))
   play(() => {
-    (farm, _) = skipping_farm()
+    farm = new_farm()
     _ = post_week(farm.farmer, Plan { ..kale_plan(11), cutoff: march(9).start_of_day() })
-    wait(58m)
+    wait(59m)
     tab = farm.ann.open_tab("/")
     tab.click("Give Kale")
     tab.click(link)
@@ -251,8 +251,8 @@ test "nor are they once they've pressed My box or the logo" with scenarios, test
 
 test "nor if the week closes while My box is waiting for the network" with scenarios, test_tabs {
   play(() => {
-    farm = small_farm()
-    _ = post_week(farm.farmer, Plan { ..small_plan(), pickup: march(11) })
+    farm = new_farm(dill_plan(4))
+    _ = post_week(farm.farmer, dill_plan(11))
     tab = farm.ann.open_tab("/")
     if each(true, false) { tab.click("Give Dill") }
     tab.set_network(:offline)
@@ -267,8 +267,8 @@ test "nor if the week closes while My box is waiting for the network" with scena
 test "My box leads from a later week to the next, whatever is in the tray"
     with scenarios, test_tabs {
   play(() => {
-    farm = small_farm()
-    later = post_week(farm.farmer, Plan { ..small_plan(), pickup: march(11) })
+    farm = new_farm(dill_plan(4))
+    later = post_week(farm.farmer, dill_plan(11))
     tab = farm.ann.open_tab("/?week={later}")
     for pressed in ["Give Dill", "My box"] { tab.click(pressed) }
     expect tab.is_visible("Your box for Thursday, Mar 4") and not tab.is_visible("Make this swap")
@@ -277,7 +277,7 @@ test "My box leads from a later week to the next, whatever is in the tray"
 
 test "a first pick lasts through a gap in the network" with scenarios, test_tabs {
   play(() => {
-    farm = small_farm()
+    farm = new_farm(dill_plan(4))
     tab = farm.ann.open_tab("/")
     tab.set_network(:offline)
     tab.click("Give Dill")

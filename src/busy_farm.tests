@@ -1,15 +1,14 @@
 // A farm in the middle of a realistic week. It's also handy for taking screenshots with
 // `stet eval`.
-import calls { Seen }
 import test_tabs { css }
 import server/scenarios
 import ../share/produce { Offer }
-import ./account { signed_in }
+import ./account { take_name }
 import ./main { play }
 import ./people { invited }
-import ./planning { Plan, march, post_week }
+import ./planning { Plan }
 import ./shortfalls { record_in }
-import ./swaps { Farm }
+import ./testing/farm { Farm, close_swaps, march, new_farm }
 import ./testing/vegetables { corn, giving, kale, short, taking, tomatoes }
 
 const basil = Offer { name: "Basil", unit: "bunch", points: 2, per_box: 0, extras: 4 }
@@ -24,10 +23,7 @@ const sweet_corn = Offer { ..corn, name: "Sweet corn" }
 const zucchini = Offer { name: "Zucchini", unit: "piece", points: 1, per_box: 3, extras: 0 }
 
 pub fn busy_farm() -> Farm {
-  farmer = signed_in("farmer")
-  names = ["Annika", "Boris", "Carmen", "Dev", "Esther", "Farid", "Grace", "Hiro", "Imani"]
-  members = names.map(name => invited(name).0)
-  week = post_week(farmer, Plan {
+  farm = new_farm(Plan {
     pickup: march(4),
     cutoff: march(2).start_of_day() + 20h,
     note: "The first cherry tomatoes are in! There aren't enough for every box, so they're on the table.",
@@ -46,17 +42,21 @@ pub fn busy_farm() -> Farm {
     ],
   })
 
-  farm = Farm { farmer, ann: members[0], bo: members[1], week }
-  _ = farm.swap(members[0], [giving(1, eggplant), taking(1, garlic)])
-  _ = farm.swap(members[0], [giving(1, zucchini)])
-  _ = farm.swap(members[1], [giving(2, kale), taking(1, cherry_tomatoes)])
-  _ = farm.swap(members[2], [
+  for (member, name) in [(farm.ann, "Annika"), (farm.bo, "Boris"), (farm.cy, "Carmen")] {
+    take_name(member, name)
+  }
+
+  others = ["Esther", "Farid", "Grace", "Hiro", "Imani"].map(name => invited(name).0)
+  _ = farm.swap(farm.ann, [giving(1, eggplant), taking(1, garlic)])
+  _ = farm.swap(farm.ann, [giving(1, zucchini)])
+  _ = farm.swap(farm.bo, [giving(2, kale), taking(1, cherry_tomatoes)])
+  _ = farm.swap(farm.cy, [
     giving(1, beets),
     giving(2, sweet_corn),
     taking(1, eggplant),
     taking(1, basil),
   ])
-  _ = farm.swap(members[5], [giving(3, zucchini), taking(1, carrots)])
+  _ = farm.swap(others[1], [giving(3, zucchini), taking(1, carrots)])
   farm
 }
 
@@ -89,12 +89,7 @@ test "nor is any screen about a shortfall" with scenarios, test_tabs {
   set_time_limit(2m)
   play(() => {
     farm = busy_farm()
-    farm.farmer.send(
-      Server.planning.close_now(
-        farm.week,
-        Seen.of(farm.farmer.send(Server.planning.get(farm.week)).plan),
-      )
-    )
+    close_swaps(farm.farmer, farm.week)
     _ = record_in(farm, short(9, "Carrots", instead: cherry_tomatoes.item()))
     for (person, address) in [
       (farm.ann, "/"),

@@ -1,15 +1,15 @@
 import test_tabs { css }
 import server/scenarios { becomes_true }
-import ./account { signed_in }
 import ./boxes { tiles }
 import ./main { play }
-import ./shortfalls { kale_farm, record_in, recorded_id, take_back_in }
+import ./shortfalls { record_in, recorded_id, take_back_in }
+import ./testing/farm { farm_at_cutoff }
 import ./testing/vegetables { chard, short }
 
 test "a final box shows what's really in it, what was short and what came instead"
     with scenarios, test_tabs {
   play(() => {
-    farm = kale_farm()
+    farm = farm_at_cutoff()
     tab = farm.bo.open_tab("/")
     _ = record_in(farm, short(9, "Kale", instead: chard))
     expect becomes_true(
@@ -32,11 +32,11 @@ test "a final box shows what's really in it, what was short and what came instea
 test "a member is sent nothing new if their box is spared, or the shortfall is taken back"
     with scenarios {
   play(() => {
-    (farm, di) = (kale_farm(), signed_in("Di"))
+    farm = farm_at_cutoff()
     mine = Server.boxes.mine(farm.week)
-    (bos, dis) = (farm.bo.send(mine), di.send(mine))
+    (bos, dis) = (farm.bo.send(mine), farm.di.send(mine))
     id = recorded_id(farm, short(3, "Kale", instead: chard))
-    expect di.send(mine) == dis and farm.bo.send(mine) != bos
+    expect farm.di.send(mine) == dis and farm.bo.send(mine) != bos
     take_back_in(farm, id)
     expect farm.bo.send(mine) == bos
   })

@@ -4,9 +4,9 @@ import ../share/produce { Offer }
 import ./main { play }
 import ./market { Market }
 import ./overview
-import ./planning { set_offers }
-import ./skips { skipping_farm }
-import ./swaps { Farm, in_box }
+import ./skips
+import ./swaps
+import ./testing/farm { Farm, in_box, new_farm, set_offers }
 import ./testing/vegetables { corn, giving, kale, leek, taking }
 
 fn set_extra_corn(farm: Farm, extras: Int) {
@@ -24,17 +24,17 @@ fn pass_corn_from_ann_to_bo(farm: Farm) {
   _ = farm.swap(farm.bo, [giving(2, kale), taking(4, corn)])
 }
 
-// Bo has taken Ann's 4 Corn, and the farmer has then added 5 extras. Returns Cy too.
-fn overstocked_farm() -> (Farm, TestClient) {
-  (farm, cy) = skipping_farm()
+// Bo has taken Ann's 4 Corn, and the farmer has then added 5 extras.
+fn overstocked_farm() -> Farm {
+  farm = new_farm()
   pass_corn_from_ann_to_bo(farm)
   set_extra_corn(farm, 5)
-  (farm, cy)
+  farm
 }
 
 test "extras that were added after a trade can be taken off again" with scenarios {
   play(() => {
-    (farm, _) = overstocked_farm()
+    farm = overstocked_farm()
     kill()
     start([])
     set_extra_corn(farm, 0)
@@ -44,8 +44,8 @@ test "extras that were added after a trade can be taken off again" with scenario
 
 test "those that have left the table since can't be" with scenarios {
   play(() => {
-    (farm, cy) = overstocked_farm()
-    _ = farm.swap(cy, [giving(1, leek), taking(2, corn)])
+    farm = overstocked_farm()
+    _ = farm.swap(farm.cy, [giving(1, leek), taking(2, corn)])
     expect set_extra_corn(farm, 1) fails e and e.message.contains("taken 2 of the extra Corn")
     set_extra_corn(farm, 2)
     expect corn_totals(farm) == (18, 0)
@@ -55,11 +55,11 @@ test "those that have left the table since can't be" with scenarios {
 test "they can be once they've been put back, but a new gift doesn't stand in for them"
     with scenarios {
   play(() => {
-    (farm, cy) = overstocked_farm()
-    swap = farm.swap(cy, [giving(1, leek), taking(2, corn)])
+    farm = overstocked_farm()
+    swap = farm.swap(farm.cy, [giving(1, leek), taking(2, corn)])
     _ = farm.swap(farm.bo, [giving(3, corn)])
     expect set_extra_corn(farm, 1) fails e and e.message.contains("taken 2 of the extra Corn")
-    cy.send(Server.swaps.undo(farm.week, swap))
+    farm.cy.send(Server.swaps.undo(farm.week, swap))
     set_extra_corn(farm, 0)
     expect corn_totals(farm) == (16, 3)
   })
@@ -67,7 +67,7 @@ test "they can be once they've been put back, but a new gift doesn't stand in fo
 
 test "those that let a member skip have been taken" with scenarios {
   play(() => {
-    (farm, _) = overstocked_farm()
+    farm = overstocked_farm()
     farm.ann.send(Server.skips.skip_week(farm.week))
     expect set_extra_corn(farm, 3) fails e and e.message.contains("taken 4 of the extra Corn")
     set_extra_corn(farm, 4)
@@ -77,7 +77,7 @@ test "those that let a member skip have been taken" with scenarios {
 
 test "extras that were there before a trade count as taken before the gift" with scenarios {
   play(() => {
-    (farm, _) = skipping_farm()
+    farm = new_farm()
     set_extra_corn(farm, 5)
     pass_corn_from_ann_to_bo(farm)
     expect set_extra_corn(farm, 3) fails e and e.message.contains("taken 4 of the extra Corn")

@@ -6,8 +6,7 @@ import ../share/shelves { expected_refusal }
 import ./boxes { shelves_for }
 import ./main { play }
 import ./market { Market }
-import ./planning { set_offers }
-import ./swaps { in_box, small_farm }
+import ./testing/farm { dill_plan, in_box, new_farm, set_offers }
 import ./testing/vegetables { dill, giving, onions, taking, tomatoes }
 
 type Few = Int where 0 <= it <= 3
@@ -85,7 +84,7 @@ test "members can pick one idea after another, whatever the harvest" (
 test "a member picks an idea, and the rest follow the table and their points"
     with scenarios, test_tabs {
   play(() => {
-    farm = small_farm()
+    farm = new_farm(dill_plan(4))
     tab = farm.ann.open_tab("/")
     expect tab.is_visible("2 swaps you can afford") and tab.texts(css("[role=tab]")) == ["Dill"]
     expect tab.texts(css(".idea .given")) == ["for 1 × Dill", "for 2 × Dill"]
@@ -107,7 +106,7 @@ test "a member picks an idea, and the rest follow the table and their points"
 test "a dear item is offered for a mix, unless the whole box isn't enough"
     with scenarios, test_tabs {
   play(() => {
-    farm = small_farm()
+    farm = new_farm(dill_plan(4))
     plain_onions = Offer { ..onions, extras: 0 }
     set_offers(farm.farmer, farm.week, [dill, plain_onions, Offer { ..tomatoes, points: 8 }])
     tab = farm.ann.open_tab("/")

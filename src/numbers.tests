@@ -5,8 +5,7 @@ import ./account { signed_in }
 import ./main { play }
 import ./market { small_market }
 import ./people { id_of }
-import ./planning { march }
-import ./shares { leek_farm, set_share }
+import ./testing/farm { march, new_farm, set_share }
 import ./week { Week }
 
 fn listed_number(farmer: TestClient, name: Str) -> Int? {
@@ -16,21 +15,21 @@ fn listed_number(farmer: TestClient, name: Str) -> Int? {
 test "people are numbered as they first get a share, and no number is used again"
     with scenarios, test_tabs {
   play(() => {
-    farmer = leek_farm().farmer
-    farmer.send(Server.people.invite("di", "di@example.com", :member))
-    expect listed_number(farmer, "di") == 4
-    farmer.send(Server.people.withdraw(id_of(farmer, "di")))
+    farmer = new_farm().farmer
+    farmer.send(Server.people.invite("gil", "gil@example.com", :member))
+    expect listed_number(farmer, "gil") == 5
+    farmer.send(Server.people.withdraw(id_of(farmer, "gil")))
     farmer.send(Server.people.invite("pat", "pat@example.com", :packer))
     expect listed_number(farmer, "pat") is none
     farmer.send(Server.people.invite("eve", "eve@example.com", :member))
     set_share(farmer, "pat", true)
-    for has_share in [false, true] { set_share(farmer, "ann", has_share) }
+    for has_share in [false, true] { set_share(farmer, "Ann", has_share) }
     kill()
     start([])
 
-    // These are Ann, Bo, Cy, Eve, the farmer and Pat.
+    // These are Ann, Bo, Cy, Di, Eve, the farmer and Pat.
     expect farmer.open_tab("/people").texts(css("td.member-number"))
-      == ["#1", "#2", "#3", "#5", "", "#6"]
+      == ["#1", "#2", "#3", "#4", "#6", "", "#7"]
   })
 }
 
@@ -49,9 +48,9 @@ test "People lists equal names by number, whoever joined first" with scenarios, 
 test "a member's own number is in their mail, and on their box, open or final"
     with scenarios, test_tabs {
   play(() => {
-    (since, farm) = (checkpoint(), leek_farm())
+    (since, farm) = (checkpoint(), new_farm())
     wait(1m)
-    for at, name in ["ann", "bo", "cy"] {
+    for at, name in ["ann", "bo", "cy", "di"] {
       letter = last_as_reply(since.outgoing_calls("MAIL {name}@example.com")).body
       expect letter.lines().filter(line => line.contains("number"))
         == ["Your member number is {at + 1}."]
@@ -89,10 +88,10 @@ test "in old data, whoever has a share or a box is numbered, and only once" {
 
 test "people who are given shares at the same time get different numbers" with scenarios {
   play(() => {
-    farmer = leek_farm().farmer
-    names = ["di", "eve", "fay"]
+    farmer = new_farm().farmer
+    names = ["eve", "fay", "gil"]
     invitations = names.map(name => Server.people.invite(name, "{name}@example.com", :member))
     _ = simulate(only: [], () => tasks.map_index(names.size, i => farmer.post_call(invitations[i])))
-    expect names.filter_map(name => listed_number(farmer, name)).sorted() == [4, 5, 6]
+    expect names.filter_map(name => listed_number(farmer, name)).sorted() == [5, 6, 7]
   })
 }

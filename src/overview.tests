@@ -4,7 +4,8 @@ import server/scenarios { wait }
 import ./account { signed_in }
 import ./main { play }
 import ./people { invited }
-import ./planning { march, post_week, small_plan }
+import ./planning
+import ./testing/farm { dill_plan, march, post_week }
 
 // Each of a table's rows, with bars between its cells.
 pub fn table_rows(tab: BrowserTab) -> List<Text> {
@@ -15,7 +16,7 @@ pub fn table_rows(tab: BrowserTab) -> List<Text> {
 test "a farmer reads a draft's harvest list, posts it and closes it" with scenarios, test_tabs {
   play(() => {
     (farmer, _, _) = (signed_in("farmer"), invited("ann"), invited("bo"))
-    id = farmer.send(Server.planning.create(small_plan()))
+    id = farmer.send(Server.planning.create(dill_plan(4)))
     tab = farmer.open_tab("/weeks/{id}")
     expect tab.is_visible("Draft")
     expect tab.texts(css(".stats dd")) == ["2", "0", "9", "3"]
@@ -38,8 +39,8 @@ test "the weeks are listed latest first, and one can be deleted" with scenarios,
   play(() => {
     (farmer, _) = (signed_in("farmer"), invited("ann"))
     expect farmer.open_tab("/weeks").is_visible("No week has been planned yet.")
-    _ = post_week(farmer, small_plan())
-    _ = farmer.send(Server.planning.create(Plan { ..small_plan(), pickup: march(11) }))
+    _ = post_week(farmer, dill_plan(4))
+    _ = farmer.send(Server.planning.create(dill_plan(11)))
     tab = farmer.open_tab("/weeks")
     expect table_rows(tab) == [
       "Thursday, March 11, 2027 | Draft |  | 1 | 0",
@@ -57,7 +58,7 @@ test "the weeks are listed latest first, and one can be deleted" with scenarios,
 test "swaps aren't closed if the plan changes while the farmer is being asked"
     with scenarios, test_tabs {
   play(() => {
-    (farmer, plan) = (signed_in("farmer"), small_plan())
+    (farmer, plan) = (signed_in("farmer"), dill_plan(4))
     id = post_week(farmer, plan)
     tab = invited("fay", :farmer).0.open_tab("/weeks/{id}")
     tab.click("Close swaps now")

@@ -1,32 +1,31 @@
 import test_tabs { css }
 import server/scenarios { becomes_true, kill, start, wait }
-import ./account { signed_in, take_name }
+import ./account { take_name }
 import ./main { play }
 import ./overview { table_rows }
 import ./people { id_of, invited }
-import ./planning { Plan, march, post_week, small_plan }
-import ./shares { leek_farm, one_kale, one_leek, set_share }
-import ./shortfalls { kale_farm, packing_list, record_in }
-import ./swaps { small_farm }
-import ./testing/vegetables { dill, giving, onions, short, taking, tomatoes }
+import ./planning { Plan }
+import ./shortfalls { packing_list, record_in }
+import ./testing/farm { dill_plan, farm_at_cutoff, new_farm, post_week, set_share }
+import ./testing/vegetables { dill, giving, kale, leek, onions, short, taking, tomatoes }
 
 test "a packer sees how many boxes are standard, and what differs in the rest"
     with scenarios, test_tabs {
   play(() => {
-    (farm, (cy, _), _, _) = (small_farm(), invited("cy"), invited("Di"), invited("al"))
+    (farm, _) = (new_farm(dill_plan(4)), invited("al"))
     _ = farm.swap(farm.ann, [giving(2, dill), taking(1, tomatoes)])
     _ = farm.swap(farm.bo, [giving(3, onions), taking(1, dill)])
 
     // Cy ends up with the standard box again.
-    for move in [giving(1, dill), taking(1, dill)] { _ = farm.swap(cy, [move]) }
+    for move in [giving(1, dill), taking(1, dill)] { _ = farm.swap(farm.cy, [move]) }
 
     tab = invited("pat", :packer).0.open_tab("/")
     tab.click("Packing")
     expect tab.texts(css(".stats dd")) == ["3", "2", "5"]
       and tab.is_visible("Fill 3 standard boxes")
     expect tab.texts(css(".recipe b")) == ["2 × Dill", "3 × Onions"]
-    expect tab.texts(css(".names span")) == ["#5 al", "#3 cy", "#4 Di"]
-    expect tab.texts(css(".slip h3")) == ["#1 ann", "#2 bo"]
+    expect tab.texts(css(".names span")) == ["#5 al", "#3 Cy", "#4 Di"]
+    expect tab.texts(css(".slip h3")) == ["#1 Ann", "#2 Bo"]
       and tab.is_visible("Pack 2 changed boxes")
     expect tab.texts(css(".slip li > *")).chunks(3).map(line => line.join(", ")) == [
       "Take out 2, Dill bunch, 0 in box",
@@ -43,45 +42,45 @@ test "a packer sees how many boxes are standard, and what differs in the rest"
 
 test "two packers share their ticks, which last through a restart" with scenarios, test_tabs {
   play(() => {
-    (farm, (pat, _)) = (small_farm(), invited("pat", :packer))
+    (farm, (pat, _)) = (new_farm(dill_plan(4)), invited("pat", :packer))
     _ = farm.swap(farm.ann, [giving(1, dill)])
     wait(1h)
     (shed, office) = (pat.open_tab("/packing"), farm.farmer.open_tab("/packing"))
-    for label in ["#1 ann", "#2 bo", "#2 bo"] { shed.click(label) }
-    expect becomes_true(3s, () => office.is_checked("#1 ann") and not office.is_checked("#2 bo"))
+    for label in ["#1 Ann", "#2 Bo", "#2 Bo"] { shed.click(label) }
+    expect becomes_true(3s, () => office.is_checked("#1 Ann") and not office.is_checked("#2 Bo"))
     kill()
     start([])
     office.reload()
-    expect office.is_visible("Packed by pat") and office.texts(css(".stats dd")) == ["1", "1", "1"]
-    office.click("#2 bo")
-    expect office.texts(css(".stats dd")) == ["1", "1", "0"]
+    expect office.is_visible("Packed by pat") and office.texts(css(".stats dd")) == ["3", "1", "3"]
+    for label in ["#2 Bo", "#3 Cy", "#4 Di"] { office.click(label) }
+    expect office.texts(css(".stats dd")) == ["3", "1", "0"]
   })
 }
 
 test "a late untick doesn't erase a tick that its packer never saw" with scenarios, test_tabs {
   play(() => {
-    (farm, (pat, _)) = (small_farm(), invited("pat", :packer))
+    (farm, (pat, _)) = (new_farm(dill_plan(4)), invited("pat", :packer))
     wait(1h)
     shed = pat.open_tab("/packing")
     shed.set_network(:late_request(1s))
-    for _ in 0..2 { shed.click("#1 ann") }
+    for _ in 0..2 { shed.click("#1 Ann") }
     farm.farmer.send(
-      Server.packing.set_packed(id_of(farm.farmer, "ann"), farm.week, true, none, [])
+      Server.packing.set_packed(id_of(farm.farmer, "Ann"), farm.week, true, none, [])
     )
     wait(10s)
     expect pat.send(Server.packing.list(none))?.boxes[0].packed_by == "Farmer"
 
     // Now that Pat can see it, they can take it off.
     shed.set_network(:ok)
-    shed.click("#1 ann")
+    shed.click("#1 Ann")
     expect pat.send(Server.packing.list(none))?.boxes[0].packed_by is none
   })
 }
 
 test "a tick is refused if it's early, by a member, for no box or a second time" with scenarios {
   play(() => {
-    (farm, (pat, pat_id)) = (small_farm(), invited("pat", :packer))
-    tick = Server.packing.set_packed(id_of(farm.farmer, "ann"), farm.week, true, none, [])
+    (farm, (pat, pat_id)) = (new_farm(dill_plan(4)), invited("pat", :packer))
+    tick = Server.packing.set_packed(id_of(farm.farmer, "Ann"), farm.week, true, none, [])
     expect pat.send(tick) fails e and e.message.contains("Swaps are still open")
     wait(1h)
     expect farm.ann.send(tick) fails e and e.kind is :forbidden
@@ -96,9 +95,9 @@ test "packers stay on a week until its pickup day is over, and never see a draft
   play(() => {
     pat = invited("pat", :packer).0
     expect pat.send(Server.packing.list(none)) is none
-    farm = small_farm()
-    today = post_week(farm.farmer, Plan { ..small_plan(), pickup: march(1) })
-    draft = farm.farmer.send(Server.planning.create(Plan { ..small_plan(), pickup: march(3) }))
+    farm = new_farm(dill_plan(4))
+    today = post_week(farm.farmer, dill_plan(1))
+    draft = farm.farmer.send(Server.planning.create(dill_plan(3)))
     expect pat.send(Server.packing.list(draft)) fails e and e.kind is :not_found
     wait(12h)
     expect pat.send(Server.packing.list(none))?.week.id == today
@@ -109,44 +108,45 @@ test "packers stay on a week until its pickup day is over, and never see a draft
 
 test "a final box keeps its name and number if the invitation is withdrawn" with scenarios {
   play(() => {
-    farmer = small_farm().farmer
-    farmer.send(Server.people.invite("cy", "cy@example.com", :member))
+    farmer = new_farm(dill_plan(4)).farmer
+    farmer.send(Server.people.invite("Eve", "eve@example.com", :member))
     wait(1h)
-    farmer.send(Server.people.withdraw(id_of(farmer, "cy")))
+    farmer.send(Server.people.withdraw(id_of(farmer, "Eve")))
     list = farmer.send(Server.packing.list(none)) else never
-    expect list.boxes.map(box => "{box.number} {box.name}") == ["1 ann", "2 bo", "3 cy"]
+    expect list.boxes.map(box => "{box.number} {box.name}")
+      == ["1 Ann", "2 Bo", "3 Cy", "4 Di", "5 Eve"]
   })
 }
 
 test "packers can tell three Sam Lees apart" with scenarios, test_tabs {
   play(() => {
-    farm = leek_farm()
+    farm = new_farm()
     for member in [farm.ann, farm.bo] { take_name(member, "Sam Lee") }
-    _ = farm.swap(farm.bo, [giving(1, one_kale), taking(1, one_leek)])
+    _ = farm.swap(farm.bo, [giving(1, kale), taking(1, leek)])
     wait(1h)
-    take_name(signed_in("cy"), "Sam Lee")
+    take_name(farm.cy, "Sam Lee")
 
     tab = farm.farmer.open_tab("/packing")
     tab.set_printing(each(false, true))
-    expect tab.texts(css(".names > *")) == ["#1 Sam Lee", "#3 Sam Lee"]
+    expect tab.texts(css(".names > *")) == ["#4 Di", "#1 Sam Lee", "#3 Sam Lee"]
     expect tab.texts(css(".slip h3")) == ["#2 Sam Lee"]
   })
 }
 
 test "equal names are listed by number, whichever box was added first" with scenarios {
   play(() => {
-    farm = leek_farm()
-    for member in [farm.ann, signed_in("cy")] { take_name(member, "Sam Lee") }
-    for has_share in [false, true] { set_share(farm.farmer, "ann", has_share) }
+    farm = new_farm()
+    for member in [farm.ann, farm.cy] { take_name(member, "Sam Lee") }
+    for has_share in [false, true] { set_share(farm.farmer, "Ann", has_share) }
     list = farm.farmer.send(Server.packing.list(none)) else never
-    expect list.boxes.map(box => box.number) == [2, 1, 3]
+    expect list.boxes.map(box => box.number) == [2, 4, 1, 3]
   })
 }
 
 test "a tick is refused if the box has changed since the screen showed it"
     with scenarios, test_tabs {
   play(() => {
-    (farm, (pat, _)) = (kale_farm(), invited("pat", :packer))
+    (farm, (pat, _)) = (farm_at_cutoff(), invited("pat", :packer))
     shed = pat.open_tab("/packing")
     shed.set_network(:late_request(5s))
     for label in ["#4 Di", "#1 Ann"] { shed.click(label) }

@@ -6,7 +6,7 @@ import ./packing
 import ./people
 import ./reset
 import ./roles { Role }
-import ./shares { leek_farm, set_share }
+import ./testing/farm { new_farm, set_share }
 
 // Returns someone whom the farmer has invited, and their account's id.
 pub fn invited(name: Str, role: Role = :member) -> (TestClient, Text) {
@@ -76,17 +76,17 @@ fn box_numbers(farmer: TestClient) -> List<Int> {
 
 test "inviting someone again sends a new link, and leaves their share as it is" with scenarios {
   play(() => {
-    farmer = leek_farm().farmer
+    farmer = new_farm().farmer
     lost = invite_eve(farmer, "eve@example.com", :member)
     set_share(farmer, "eve", false)
     expect invite_eve(farmer, each("eve@example.com", "Eve@Example.com"), :member) != lost
     expect not farmer.send(Server.people.list()).any(it => it.name == "eve" and it.has_share)
-    expect box_numbers(farmer) == [1, 2, 3]
+    expect box_numbers(farmer) == [1, 2, 3, 4]
 
     set_share(farmer, "eve", true)
     code = invite_eve(farmer, "eve@example.com", :packer)
     anonymous().send(Server.reset.set_password(code, "a-password"))
     eve = signed_in("eve").send(Server.account.me())
-    expect eve.has_share and eve.may_pack and box_numbers(farmer) == [1, 2, 3, 4]
+    expect eve.has_share and eve.may_pack and box_numbers(farmer) == [1, 2, 3, 4, 5]
   })
 }

@@ -3,8 +3,8 @@
 import test_tabs { BrowserTab, css }
 import server/scenarios { wait }
 import ./main { play }
-import ./planning { Plan, close_swaps, march, post_week, small_plan }
-import ./swaps { small_farm }
+import ./planning { Plan }
+import ./testing/farm { close_swaps, dill_plan, march, new_farm, post_week }
 
 type Press = give | take_one | idea | clear | my_box | logo | back | other_week
 type Presses = List<Press> where it.size <= 6
@@ -41,8 +41,8 @@ test "whatever a member has pressed, nothing that the farm does moves them off t
 ) with scenarios, test_tabs {
   set_time_limit(5m)
   play(() => {
-    farm = small_farm()
-    later = Plan { ..small_plan(), pickup: march(11), cutoff: march(9).start_of_day() }
+    farm = new_farm(dill_plan(4))
+    later = Plan { ..dill_plan(11), cutoff: march(9).start_of_day() }
     _ = post_week(farm.farmer, later)
     tab = farm.ann.open_tab("/")
     tab.click("Give Onions")
@@ -53,7 +53,7 @@ test "whatever a member has pressed, nothing that the farm does moves them off t
     if is_closing {
       close_swaps(farm.farmer, farm.week)
     } else {
-      _ = post_week(farm.farmer, Plan { ..small_plan(), pickup: march(3) })
+      _ = post_week(farm.farmer, dill_plan(3))
     }
 
     wait(5s)

@@ -2,40 +2,12 @@ import test_tabs { BrowserTab, css, open_blank_tab }
 import server/scenarios { TestClient, wait }
 import ./account { sign_in_by_form, signed_in }
 import ./main { play }
-import ./testing/vegetables { dill, kale, onions, tomatoes }
-
-// A scene starts on Monday, March 1, just after 09:00 UTC.
-pub fn march(day: Int) -> time.Date { time.Date.of(2027, 3, day) else panic("no such day") }
-
-// Swaps close at 10:00 on the day that the scene starts.
-pub fn small_plan() -> Plan {
-  Plan {
-    pickup: march(4),
-    cutoff: march(1).start_of_day() + 10h,
-    note: "",
-    offers: [dill, onions, tomatoes],
-  }
-}
-
-// Returns the week's id.
-pub fn post_week(farmer: TestClient, plan: Plan) -> Text {
-  id = farmer.send(Server.planning.create(plan))
-  farmer.send(Server.planning.post(id, Seen.of(farmer.send(Server.planning.get(id)).plan)))
-  id
-}
-
-pub fn close_swaps(farmer: TestClient, id: Str) {
-  farmer.send(Server.planning.close_now(id, Seen.of(farmer.send(Server.planning.get(id)).plan)))
-}
-
-pub fn set_offers(farmer: TestClient, id: Str, offers: List<Offer>) {
-  plan = farmer.send(Server.planning.get(id)).plan
-  _ = farmer.send(Server.planning.revise(id, Edit.of(plan, Plan { ..plan, offers })))
-}
+import ./testing/farm { close_swaps, dill_plan, march, post_week, set_offers }
+import ./testing/vegetables { dill, kale, tomatoes }
 
 test "a plan's mistakes are explained" with scenarios {
   play(() => {
-    (farmer, plan) = (signed_in("farmer"), small_plan())
+    (farmer, plan) = (signed_in("farmer"), dill_plan(4))
     _ = farmer.send(Server.planning.create(Plan { ..plan, pickup: march(11) }))
     mistakes: List<(Plan, Text)> = [
       (Plan { ..plan, cutoff: march(1).start_of_day() }, "already passed"),
@@ -55,7 +27,7 @@ const too_far = "The pickup day can't be more than 31 days after the day that sw
 
 fn plan_for(pickup: Str) -> Plan {
   cutoff = march(8).start_of_day() + 20h
-  Plan { ..small_plan(), pickup: time.Date.parse(pickup) else panic("no such day"), cutoff }
+  Plan { ..dill_plan(4), pickup: time.Date.parse(pickup) else panic("no such day"), cutoff }
 }
 
 test "a pickup that's over 31 days after its cutoff is refused, in a new plan or an edit"
@@ -84,7 +56,7 @@ test "one that's 31 days after can be posted, and closed early" with scenarios {
 test "a farmer can't post, delete or overwrite a plan that another has just changed"
     with scenarios {
   play(() => {
-    (farmer, plan) = (signed_in("farmer"), small_plan())
+    (farmer, plan) = (signed_in("farmer"), dill_plan(4))
     id = farmer.send(Server.planning.create(plan))
     set_offers(farmer, id, [dill])
     noted = Edit.of(plan, Plan { ..plan, note: "Hello" })
@@ -98,7 +70,7 @@ test "a farmer can't post, delete or overwrite a plan that another has just chan
 
 test "a draft whose cutoff has passed needs a new one before it's posted" with scenarios {
   play(() => {
-    (farmer, plan) = (signed_in("farmer"), small_plan())
+    (farmer, plan) = (signed_in("farmer"), dill_plan(4))
     id = farmer.send(Server.planning.create(plan))
     wait(1h)
     expect farmer.send(Server.planning.post(id, Seen.of(plan))) fails e
@@ -111,13 +83,9 @@ test "a draft whose cutoff has passed needs a new one before it's posted" with s
 
 test "a week that has closed can't be reopened or deleted" with scenarios {
   play(() => {
-    (farmer, plan) = (signed_in("farmer"), small_plan())
+    (farmer, plan) = (signed_in("farmer"), dill_plan(4))
     id = post_week(farmer, plan)
-    if each(true, false) {
-      wait(1h)
-    } else {
-      farmer.send(Server.planning.close_now(id, Seen.of(plan)))
-    }
+    if each(true, false) { wait(1h) } else { close_swaps(farmer, id) }
 
     reopening = Edit.of(plan, Plan { ..plan, cutoff: plan.cutoff + 5h })
     expect farmer.send(Server.planning.revise(id, reopening)) fails e
@@ -168,7 +136,7 @@ test "a new week repeats the latest, at the same local time after the clocks cha
   play(() => {
     farmer = signed_in("farmer")
     cutoff = march(9).start_of_day() + 23h
-    _ = post_week(farmer, Plan { ..small_plan(), pickup: march(11), cutoff, note: "Old news" })
+    _ = post_week(farmer, Plan { ..dill_plan(11), cutoff, note: "Old news" })
     tab = farmer_in("America/New_York", "/weeks")
     tab.click("Plan a week")
     expect tab.value("Pickup day") == "2027-03-18"
@@ -181,7 +149,7 @@ test "a new week repeats the latest, at the same local time after the clocks cha
 test "a week that's planned on the morning of its cutoff isn't skipped" with scenarios, test_tabs {
   play(() => {
     farmer = signed_in("farmer")
-    _ = post_week(farmer, small_plan())
+    _ = post_week(farmer, dill_plan(4))
     wait(168h)
     expect farmer.open_tab("/weeks/new").value("Pickup day") == "2027-03-11"
   })
@@ -190,7 +158,7 @@ test "a week that's planned on the morning of its cutoff isn't skipped" with sce
 test "a farmer edits a week that's open" with scenarios, test_tabs {
   play(() => {
     farmer = signed_in("farmer")
-    tab = farmer.open_tab("/weeks/{post_week(farmer, small_plan())}/edit")
+    tab = farmer.open_tab("/weeks/{post_week(farmer, dill_plan(4))}/edit")
     tab.type("Note to members", "The tomatoes are early!")
     tab.type("Swaps close", "2027-02-27T10:00")
     tab.click("Save")
@@ -206,7 +174,7 @@ test "a plan that isn't saved yet lasts through a reload, until it's canceled"
     with scenarios, test_tabs {
   play(() => {
     farmer = signed_in("farmer")
-    id = post_week(farmer, small_plan())
+    id = post_week(farmer, dill_plan(4))
     address: Text = if each(true, false) { "/weeks/new" } else { "/weeks/{id}/edit" }
     tab = farmer.open_tab(address)
     tab.type("Add a vegetable", "Okra")
@@ -226,12 +194,12 @@ test "a plan that isn't saved yet lasts through a reload, until it's canceled"
 test "a mistyped year is refused at its field" with scenarios, test_tabs {
   play(() => {
     farmer = signed_in("farmer")
-    id = post_week(farmer, small_plan())
+    id = post_week(farmer, dill_plan(4))
     (address, save) = each((Text("/weeks/new"), "Save draft"), (Text("/weeks/{id}/edit"), "Save"))
     tab = farmer.open_tab(address)
     tab.type("Pickup day", "2072-03-11")
     tab.click(save)
-    expect farmer.send(Server.planning.latest()) == small_plan()
+    expect farmer.send(Server.planning.latest()) == dill_plan(4)
     expect tab.is_visible(too_far) and tab.attribute("Pickup day", "aria-invalid") == "true"
   })
 }
@@ -241,7 +209,7 @@ const too_late = "Swaps have to close on or before the pickup day."
 test "a cutoff after the pickup day is refused at its field, and what was typed stays"
     with scenarios, test_tabs {
   play(() => {
-    (farmer, earlier) = (signed_in("farmer"), Plan { ..small_plan(), pickup: march(3) })
+    (farmer, earlier) = (signed_in("farmer"), dill_plan(3))
     id = post_week(farmer, earlier)
     (address, save) = each((Text("/weeks/new"), "Save draft"), (Text("/weeks/{id}/edit"), "Save"))
     tab = farmer_in("America/New_York", address)
@@ -258,7 +226,7 @@ test "a cutoff after the pickup day is refused at its field, and what was typed 
     tab.click(save)
     cutoff = march(5).start_of_day() + 4h + 59m
     expect farmer.send(Server.planning.latest())
-      == Plan { ..small_plan(), cutoff, note: "Leeks soon" }
+      == Plan { ..dill_plan(4), cutoff, note: "Leeks soon" }
   })
 }
 
@@ -268,7 +236,7 @@ test "in any zone, a cutoff can be as late as the pickup day's last minute, and 
   zone = each("Etc/GMT+12", "America/New_York", "UTC", "Asia/Kolkata", "Pacific/Kiritimati")
   play(() => {
     farmer = signed_in("farmer")
-    id = post_week(farmer, small_plan())
+    id = post_week(farmer, dill_plan(4))
     tab = farmer_in(zone, "/")
 
     // New York's clocks change on March 14.

@@ -6,9 +6,8 @@ import ./account { signed_in }
 import ./main { play }
 import ./packing
 import ./people { id_of }
-import ./planning { post_week }
 import ./roles { Role }
-import ./shares { leek_plan, set_share }
+import ./testing/farm { close_swaps, kale_plan, post_week, set_share }
 
 type Guest = di | eve
 type Change = invite(Role) | start_share | end_share | disable_for_a_while | withdraw
@@ -74,11 +73,11 @@ fn take_step(farmer: TestClient, edit roster: Roster, step: Step) {
   match step {
     :change(guest, change) => change_account(farmer, edit roster, guest.name, change)
     :post => roster.weeks.push(PostedWeek {
-      id: post_week(farmer, leek_plan(4 + roster.weeks.size)),
+      id: post_week(farmer, kale_plan(4 + roster.weeks.size)),
       numbers: roster.accounts.values().filter(it => it.has_share).filter_map(it => it.number),
     })
     :close_first => if roster.weeks.find_where(week => week.is_open) is some(at) {
-      farmer.send(Server.planning.close_now(roster.weeks[at].id, Seen.of(leek_plan(4 + at))))
+      close_swaps(farmer, roster.weeks[at].id)
       roster.weeks[at].is_open = false
     }
     :restart => {

@@ -5,17 +5,17 @@ import server/scenarios { TestClient, kill, move_clock, start }
 import ./boxes
 import ./main { play }
 import ./overview
-import ./planning { Plan, close_swaps, march }
-import ./shares { set_share }
+import ./planning { Plan }
 import ./shortfalls { packing_list, record_in, recorded_id, set_tick, slips, take_back_in }
-import ./skips { skipping_farm }
-import ./swaps { Farm }
+import ./skips
+import ./testing/farm { Farm, close_swaps, march, new_farm, set_share }
 import ./testing/vegetables { giving, kale, short }
 
-fn expect_closed(farm: Farm, cy: TestClient) {
+fn expect_closed(farm: Farm) {
   plan = farm.farmer.send(Server.overview.one(farm.week)).plan
   edit_plan = Edit.of(plan, Plan { ..plan, cutoff: march(2).start_of_day() })
-  expect cy.send(Server.skips.skip_week(farm.week)) fails e and e.message.contains("have closed")
+  expect farm.cy.send(Server.skips.skip_week(farm.week)) fails e
+    and e.message.contains("have closed")
   expect farm.swap(farm.bo, [giving(2, kale)]) fails e and e.message.contains("have closed")
   expect farm.farmer.send(Server.planning.revise(farm.week, edit_plan)) fails e
     and e.message.contains("have closed")
@@ -26,7 +26,7 @@ fn expect_closed(farm: Farm, cy: TestClient) {
 test "a week that's being packed stays closed, and packing goes on" with scenarios, test_tabs {
   set_time_limit(2m)
   play(() => {
-    (farm, cy) = skipping_farm()
+    farm = new_farm()
     close_swaps(farm.farmer, farm.week)
     _ = record_in(farm, short(5, "Kale"))
     set_tick(farm, "Bo", true)
@@ -36,7 +36,7 @@ test "a week that's being packed stays closed, and packing goes on" with scenari
       start([])
     }
 
-    expect_closed(farm, cy)
+    expect_closed(farm)
     expect slips(farm) == ["Ann: -1 Kale", "Bo: -1 Kale", "Cy: -1 Kale", "Di: -1 Kale"]
     expect farm.bo.open_tab("/").is_visible("Closed")
     expect farm.farmer.open_tab("/weeks/{farm.week}").is_visible("Closed")
@@ -52,7 +52,7 @@ test "a week that's being packed stays closed, and packing goes on" with scenari
 
 test "one tick or one shortfall is enough, even if it's taken back" with scenarios {
   play(() => {
-    (farm, cy) = skipping_farm()
+    farm = new_farm()
     close_swaps(farm.farmer, farm.week)
     is_taken_back = each(false, true)
     if each(true, false) {
@@ -64,13 +64,13 @@ test "one tick or one shortfall is enough, even if it's taken back" with scenari
     }
 
     move_clock(-10m)
-    expect_closed(farm, cy)
+    expect_closed(farm)
   })
 }
 
 test "shares that start or end leave its boxes alone" with scenarios {
   play(() => {
-    (farm, _) = skipping_farm()
+    farm = new_farm()
     close_swaps(farm.farmer, farm.week)
     set_tick(farm, "Bo", true)
     move_clock(-10m)
@@ -82,7 +82,7 @@ test "shares that start or end leave its boxes alone" with scenarios {
 
 test "a week that has had neither goes by the clock" with scenarios {
   play(() => {
-    (farm, _) = skipping_farm()
+    farm = new_farm()
     close_swaps(farm.farmer, farm.week)
     expect record_in(farm, short(10, "Kale")) fails _
     set_tick(farm, "Bo", false)

@@ -6,10 +6,8 @@ import ./announcements { mailed_by }
 import ./main { play }
 import ./overview { table_rows }
 import ./people { invited }
-import ./planning { close_swaps, march }
-import ./shortfalls { kale_farm, open_kale_farm, packing_list, record_in, set_tick, slips }
-import ./skips { skipping_farm }
-import ./swaps { Farm }
+import ./shortfalls { packing_list, record_in, set_tick, slips }
+import ./testing/farm { Farm, close_swaps, farm_at_cutoff, farm_with_swaps, march, new_farm }
 import ./testing/vegetables { short }
 
 fn begin(farm: Farm, missing: Str, vegetable: Str) -> BrowserTab {
@@ -23,7 +21,7 @@ fn begin(farm: Farm, missing: Str, vegetable: Str) -> BrowserTab {
 test "a farmer sees each box that would change, saves, and reads what more to pick"
     with scenarios, test_tabs {
   play(() => {
-    farm = kale_farm()
+    farm = farm_at_cutoff()
     tab = begin(farm, "0", "Kale")
     tab.click("See who goes short")
     expect tab.is_visible("Enter how many are missing, which is at least 1.")
@@ -61,7 +59,7 @@ test "a farmer sees each box that would change, saves, and reads what more to pi
 test "a farmer picks one of the week's vegetables as the substitute, and takes it all back"
     with scenarios, test_tabs {
   play(() => {
-    farm = kale_farm()
+    farm = farm_at_cutoff()
     at_cutoff = table_rows(farm.farmer.open_tab("/weeks/{farm.week}"))
     tab = begin(farm, "5", "Leek")
     tab.type("Substitute", "Kale (bunch, 3 points)")
@@ -84,7 +82,7 @@ test "a farmer picks one of the week's vegetables as the substitute, and takes i
 test "a save is refused if a packer has ticked a box that was shown, and is shown afresh"
     with scenarios, test_tabs {
   play(() => {
-    farm = kale_farm()
+    farm = farm_at_cutoff()
     tab = begin(farm, "3", "Kale")
     tab.click("See who goes short")
     expect table_rows(tab) == ["#2 | Bo | 1", "#3 | Cy | 1"]
@@ -116,7 +114,7 @@ test "of two farmers who preview one shortfall, the second is refused and shown 
     with scenarios, test_tabs {
   set_time_limit(2m)
   play(() => {
-    (farm, _) = skipping_farm()
+    farm = new_farm()
     close_swaps(farm.farmer, farm.week)
     (first, second) = two_previews(farm, "8", "Corn")
     mailed = mailed_by(() => {
@@ -138,7 +136,7 @@ test "of two farmers who preview one shortfall, the second is refused and shown 
 test "the second is refused even if no box would change, unless the first has been taken back"
     with scenarios, test_tabs {
   play(() => {
-    (farm, _) = skipping_farm()
+    farm = new_farm()
     close_swaps(farm.farmer, farm.week)
     (first, second) = two_previews(farm, "1", "Leek")
     first.click("Save this shortfall")
@@ -156,7 +154,7 @@ test "the second is refused even if no box would change, unless the first has be
 test "the second is told of the first, even if that left too few for theirs"
     with scenarios, test_tabs {
   play(() => {
-    (first, second) = two_previews(kale_farm(), "9", "Kale")
+    (first, second) = two_previews(farm_at_cutoff(), "9", "Kale")
     for tab in [first, second] { tab.click("Save this shortfall") }
     expect second.screen().contains(have_changed) and not second.is_visible("Save this shortfall")
     expect second.texts(css(".shortfalls b")) == ["9 × Kale missing"]
@@ -166,7 +164,7 @@ test "the second is told of the first, even if that left too few for theirs"
 test "if too few are left by the time of the save, the farmer is back at the form"
     with scenarios, test_tabs {
   play(() => {
-    farm = kale_farm()
+    farm = farm_at_cutoff()
     tab = begin(farm, "9", "Kale")
     tab.click("See who goes short")
     set_tick(farm, "Cy", true)
@@ -179,7 +177,7 @@ test "if too few are left by the time of the save, the farmer is back at the for
 test "the question about taking one back goes if another is recorded meanwhile"
     with scenarios, test_tabs {
   play(() => {
-    farm = kale_farm()
+    farm = farm_at_cutoff()
     _ = record_in(farm, short(3, "Kale"))
     tab = farm.farmer.open_tab("/weeks/{farm.week}")
     tab.click("Take back")
@@ -192,7 +190,7 @@ test "the question about taking one back goes if another is recorded meanwhile"
 
 test "a shortfall's buttons are only there in its hours" with scenarios, test_tabs {
   play(() => {
-    farm = open_kale_farm()
+    farm = farm_with_swaps()
     early = farm.farmer.open_tab("/weeks/{farm.week}")
     expect early.is_visible("Open for swaps") and not early.is_visible("Record a shortfall")
     early.close()
@@ -210,7 +208,7 @@ test "every column of the harvest list fits on a screen 1,280 pixels wide"
   longest = Item { name: "M".repeat(40), unit: "M".repeat(20), points: 1 }
   substitute = each(Item { name: "Cherry tomatoes", unit: "pint", points: 5 }, longest)
   play(() => {
-    farm = kale_farm()
+    farm = farm_at_cutoff()
     _ = record_in(farm, short(3, "Kale", instead: substitute))
     tab = farm.farmer.open_tab("/weeks/{farm.week}")
     tab.resize(1280, 800)

@@ -4,9 +4,9 @@ import server/scenarios { wait }
 import ../share/produce { Offer }
 import ./main { play }
 import ./overview { table_rows }
-import ./planning { Plan, post_week }
-import ./shortfalls { kale_farm, kale_plan, open_kale_farm, record_in, set_tick }
-import ./swaps { Farm }
+import ./planning { Plan }
+import ./shortfalls { record_in, set_tick }
+import ./testing/farm { Farm, farm_at_cutoff, farm_with_swaps, kale_plan, post_week }
 import ./testing/vegetables { chard, kale, short }
 
 fn packing_tab(farm: Farm) -> BrowserTab { farm.farmer.open_tab("/packing?week={farm.week}") }
@@ -18,7 +18,7 @@ fn outline(tab: BrowserTab) -> List<Text> {
 
 test "the list begins with the shortfalls, on screen and in print" with scenarios, test_tabs {
   play(() => {
-    farm = kale_farm()
+    farm = farm_at_cutoff()
     for missing in [1, 2] { _ = record_in(farm, short(missing, "Kale")) }
     tab = packing_tab(farm)
     tab.set_printing(each(false, true))
@@ -43,7 +43,7 @@ test "the list begins with the shortfalls, on screen and in print" with scenario
 test "a batch has its whole contents and its ticks, and a slip has net differences"
     with scenarios, test_tabs {
   play(() => {
-    farm = kale_farm()
+    farm = farm_at_cutoff()
     _ = record_in(farm, short(9, "Kale", instead: chard))
     tab = packing_tab(farm)
     expect tab.texts(css(".shortfalls small"))
@@ -66,7 +66,7 @@ test "a batch has its whole contents and its ticks, and a slip has net differenc
 
 test "a box whose swaps and shortfalls cancel out is standard" with scenarios, test_tabs {
   play(() => {
-    farm = kale_farm()
+    farm = farm_at_cutoff()
     _ = record_in(farm, short(5, "Leek", instead: kale.item()))
     expect outline(packing_tab(farm)).join(", ")
       == "Short this week, "
@@ -79,7 +79,7 @@ test "a box whose swaps and shortfalls cancel out is standard" with scenarios, t
 test "a box that was swapped stays out of a batch that has the same contents"
     with scenarios, test_tabs {
   play(() => {
-    farm = kale_farm()
+    farm = farm_at_cutoff()
     _ = record_in(farm, short(3, "Kale"))
     _ = record_in(farm, short(2, "Leek"))
     for name in ["Cy", "Di"] { set_tick(farm, name, true) }
@@ -96,7 +96,7 @@ test "a box that was swapped stays out of a batch that has the same contents"
 
 test "in a week with no swaps, those who go short are one batch" with scenarios, test_tabs {
   play(() => {
-    first = open_kale_farm()
+    first = farm_with_swaps()
     second = Farm { ..first, week: post_week(first.farmer, kale_plan(11)) }
     wait(1h)
     _ = record_in(first, short(3, "Kale"))
@@ -111,7 +111,7 @@ test "in a week with no swaps, those who go short are one batch" with scenarios,
 
 test "a batch of boxes that have lost everything says so" with scenarios, test_tabs {
   play(() => {
-    first = open_kale_farm()
+    first = farm_with_swaps()
     plan = Plan { ..kale_plan(11), offers: [Offer { ..kale, extras: 0 }] }
     farm = Farm { ..first, week: post_week(first.farmer, plan) }
     wait(1h)

@@ -2,12 +2,10 @@
 // The shed has real boxes, takes items out of them one at a time, and keeps a copy to go back to.
 import server/scenarios { TestClient, kill, start, wait }
 import ../share/produce { Item }
-import ./account { signed_in }
 import ./boxes
 import ./main { play }
-import ./planning { post_week }
-import ./shortfalls { kale_plan, open_kale_farm, packing_list, recorded_id, set_tick, take_back_in }
-import ./swaps { Farm }
+import ./shortfalls { packing_list, recorded_id, set_tick, take_back_in }
+import ./testing/farm { Farm, farm_with_swaps, kale_plan, post_week }
 import ./testing/vegetables { chard, corn, kale, leek, short }
 
 const names: List<Text> = ["Ann", "Bo", "Cy", "Di"]
@@ -149,8 +147,8 @@ fn compare(shed: Shed, members: [TestClient]) {
 }
 
 fn run_weeks(actions: [Action]) {
-  farm = open_kale_farm()
-  members = names.map(name => signed_in(name))
+  farm = farm_with_swaps()
+  members = [farm.ann, farm.bo, farm.cy, farm.di]
   swapped = Stock {
     boxes: [[0, 3, 3, 0], [0, 4, 1, 2], standard, standard],
     left_over: [0, 1, 1, 2],

@@ -1,36 +1,15 @@
 import tasks
 import server/scenarios { kill, start, wait }
 import ../share/produce { Item }
-import ./account { signed_in, take_name }
+import ./account { take_name }
 import ./boxes
 import ./main { play }
 import ./overview
 import ./packing { PackingList }
 import ./people { invited }
-import ./planning { Plan, march, post_week, small_plan }
-import ./swaps { Farm }
+import ./planning { Plan }
+import ./testing/farm { Farm, farm_at_cutoff, farm_with_swaps, kale_plan, march, post_week }
 import ./testing/vegetables { chard, corn, giving, kale, leek, short, taking }
-
-pub fn kale_plan(day: Int) -> Plan {
-  Plan { ..small_plan(), pickup: march(day), offers: [kale, leek, corn] }
-}
-
-// Ann, Bo, Cy and Di are members 1 to 4, with boxes for March 4. Ann has 3 Kale and 3 Corn, and Bo
-// has 1 Kale, 2 Leek and 4 Corn. Swaps close within the hour.
-pub fn open_kale_farm() -> Farm {
-  farmer = signed_in("farmer")
-  members = ["Ann", "Bo", "Cy", "Di"].map(name => invited(name).0)
-  farm = Farm { farmer, ann: members[0], bo: members[1], week: post_week(farmer, kale_plan(4)) }
-  _ = farm.swap(farm.ann, [giving(1, leek), giving(1, corn), taking(1, kale)])
-  _ = farm.swap(farm.bo, [giving(1, kale), taking(1, leek)])
-  farm
-}
-
-pub fn kale_farm() -> Farm {
-  farm = open_kale_farm()
-  wait(1h)
-  farm
-}
 
 // Saves a shortfall as the page would, and says what it did to each box, as in "Bo -1 +2".
 pub fn record_in(farm: Farm, report: Report) -> List<Text> {
@@ -63,7 +42,7 @@ pub fn slips(farm: Farm) -> List<Text> {
 
 test "the leftovers go first, and a box that took more goes last" with scenarios {
   play(() => {
-    farm = kale_farm()
+    farm = farm_at_cutoff()
     expect record_in(farm, short(1, "Kale")).is_empty()
     expect record_in(farm, short(2, "Kale")) == ["Bo -1", "Cy -1"]
     kill()
@@ -80,7 +59,7 @@ test "the leftovers go first, and a box that took more goes last" with scenarios
 
 test "points lost count across vegetables, whatever came instead" with scenarios {
   play(() => {
-    farm = kale_farm()
+    farm = farm_at_cutoff()
     expect record_in(farm, short(5, "Leek", instead: kale.item()))
       == ["Bo -1 +1", "Cy -1 +1", "Di -1 +1"]
     expect slips(farm)[1..] == ["Bo: ", "Cy: 1 Kale, -1 Leek", "Di: 1 Kale, -1 Leek"]
@@ -97,7 +76,7 @@ test "points lost count across vegetables, whatever came instead" with scenarios
 
 test "all of a vegetable can be missing, and then some of its substitute" with scenarios {
   play(() => {
-    farm = kale_farm()
+    farm = farm_at_cutoff()
     expect record_in(farm, short(10, "Kale")) fails e
       and e.message == "The leftovers and unticked boxes hold only 9 × Kale."
     expect record_in(farm, short(9, "Kale", instead: chard))
@@ -109,7 +88,7 @@ test "all of a vegetable can be missing, and then some of its substitute" with s
 
 test "a ticked box doesn't go short" with scenarios {
   play(() => {
-    farm = kale_farm()
+    farm = farm_at_cutoff()
     for name in ["Cy", "Di"] { set_tick(farm, name, true) }
     expect record_in(farm, short(6, "Kale")) fails e and e.message.contains("only 5 × Kale")
     expect record_in(farm, short(4, "Kale")) == ["Ann -2", "Bo -1"]
@@ -121,7 +100,7 @@ test "a ticked box doesn't go short" with scenarios {
 
 test "a save is refused if the boxes that it would change aren't as shown" with scenarios {
   play(() => {
-    (farm, report) = (kale_farm(), short(3, "Kale"))
+    (farm, report) = (farm_at_cutoff(), short(3, "Kale"))
     preview = Server.shortfalls.preview(farm.week, report)
     stale = farm.farmer.send(preview)
     expect described(stale.changes) == ["Bo -1", "Cy -1"]
@@ -138,7 +117,7 @@ test "a save is refused if the boxes that it would change aren't as shown" with 
 
 test "whoever last went short longest ago goes first, by pickup day" with scenarios {
   play(() => {
-    first = open_kale_farm()
+    first = farm_with_swaps()
 
     // The third week is planned before the second.
     third = Farm { ..first, week: post_week(first.farmer, kale_plan(18)) }
@@ -157,7 +136,7 @@ const no_changes = Preview { recorded: [], changes: [] }
 
 test "only a farmer records a shortfall, from the cutoff until noon after pickup" with scenarios {
   play(() => {
-    (farm, (pat, _), report) = (open_kale_farm(), invited("pat", :packer), short(1, "Corn"))
+    (farm, (pat, _), report) = (farm_with_swaps(), invited("pat", :packer), short(1, "Corn"))
     draft = farm.farmer.send(Server.planning.create(kale_plan(11)))
     saving = Server.shortfalls.record(farm.week, report, no_changes)
     expect farm.farmer.send(saving) fails e and e.message.contains("swaps have closed")
@@ -197,7 +176,7 @@ pub fn recorded_id(farm: Farm, report: Report) -> Text {
 test "the latest shortfall can be taken back, unless a box that it changed is ticked"
     with scenarios {
   play(() => {
-    farm = kale_farm()
+    farm = farm_at_cutoff()
     at_cutoff = (packing_list(farm), farm.farmer.send(Server.overview.one(farm.week)))
     of_leek = recorded_id(farm, short(5, "Leek", instead: kale.item()))
     of_corn = recorded_id(farm, short(4, "Corn"))
@@ -218,7 +197,7 @@ test "the latest shortfall can be taken back, unless a box that it changed is ti
 
 test "one that's taken back leaves no substitute, and no loss for a later week" with scenarios {
   play(() => {
-    farm = open_kale_farm()
+    farm = farm_with_swaps()
     next = Farm { ..farm, week: post_week(farm.farmer, kale_plan(11)) }
     wait(1h)
     take_back_in(farm, recorded_id(farm, short(2, "Corn", instead: chard)))
@@ -229,7 +208,7 @@ test "one that's taken back leaves no substitute, and no loss for a later week" 
 
 test "only a farmer takes one back, and only until noon after pickup" with scenarios {
   play(() => {
-    (farm, (pat, _)) = (kale_farm(), invited("pat", :packer))
+    (farm, (pat, _)) = (farm_at_cutoff(), invited("pat", :packer))
     taking_back = Server.shortfalls.take_back(farm.week, recorded_id(farm, short(3, "Kale")))
     for person in [farm.bo, pat] {
       expect person.send(taking_back) fails e and e.kind is :forbidden
@@ -243,7 +222,7 @@ test "only a farmer takes one back, and only until noon after pickup" with scena
 test "if two farmers' saves race a packer's tick, just one of the three is accepted"
     with scenarios {
   play(() => {
-    (farm, report) = (kale_farm(), short(3, "Kale"))
+    (farm, report) = (farm_at_cutoff(), short(3, "Kale"))
     people = [farm.farmer, invited("fay", :farmer).0, invited("pat", :packer).0]
     shown = farm.farmer.send(Server.shortfalls.preview(farm.week, report))
     tick = Server.packing.set_packed(packing_list(farm).boxes[2].member, farm.week, true, none, [])
@@ -260,7 +239,7 @@ test "if two farmers' saves race a packer's tick, just one of the three is accep
 
 test "if two farmers race to save one that changes no box, just one is accepted" with scenarios {
   play(() => {
-    (farm, report) = (kale_farm(), short(1, "Leek"))
+    (farm, report) = (farm_at_cutoff(), short(1, "Leek"))
     farmers = [farm.farmer, invited("fay", :farmer).0]
     call = Server.shortfalls.record(farm.week, report, no_changes)
     replies = simulate(only: [], () => tasks.map_index(2, i => farmers[i].post_call(call)))
@@ -271,7 +250,7 @@ test "if two farmers race to save one that changes no box, just one is accepted"
 
 test "a save is refused if a shortfall has been taken back or replaced since" with scenarios {
   play(() => {
-    (farm, report) = (kale_farm(), short(1, "Leek"))
+    (farm, report) = (farm_at_cutoff(), short(1, "Leek"))
     earlier = recorded_id(farm, short(1, "Corn"))
     stale = farm.farmer.send(Server.shortfalls.preview(farm.week, report))
     take_back_in(farm, earlier)
@@ -283,7 +262,7 @@ test "a save is refused if a shortfall has been taken back or replaced since" wi
 
 test "a shortfall is saved once, even if the server crashes or its disk fails" with scenarios {
   play(() => {
-    farm = kale_farm()
+    farm = farm_at_cutoff()
     same_call = farm.farmer.with_header("idempotency-key", "first-shortfall")
     call = Server.shortfalls.record(farm.week, short(1, "Leek"), no_changes)
     _ = simulate(() => same_call.post_call(call))
@@ -296,7 +275,7 @@ test "a shortfall is saved once, even if the server crashes or its disk fails" w
 
 test "a tick is accepted if its box changed and then changed back" with scenarios {
   play(() => {
-    farm = kale_farm()
+    farm = farm_at_cutoff()
     shown = packing_list(farm).boxes[1]
     tick = Server.packing.set_packed(shown.member, farm.week, true, none, shown.differences)
     id = recorded_id(farm, short(2, "Kale"))

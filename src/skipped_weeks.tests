@@ -1,20 +1,19 @@
 // The screens for skipping a week.
 import test_tabs { css }
 import server/scenarios { becomes_true, wait }
-import ./account { signed_in }
 import ./boxes { tiles }
 import ./main { play }
 import ./overview { table_rows }
-import ./planning { Plan, march, post_week }
-import ./shares { set_share }
-import ./shortfalls { kale_plan, slips }
-import ./skips { skipping_farm }
+import ./planning { Plan }
+import ./shortfalls { slips }
+import ./skips
+import ./testing/farm { kale_plan, march, new_farm, post_week, set_share }
 import ./testing/vegetables { corn, giving, kale, leek, taking }
 
 test "a member skips a week once they've confirmed, and gets their box after all"
     with scenarios, test_tabs {
   play(() => {
-    (farm, _) = skipping_farm()
+    farm = new_farm()
     _ = post_week(farm.farmer, kale_plan(11))
     _ = farm.swap(farm.ann, [giving(1, leek), giving(1, corn), taking(1, kale)])
     tab = farm.ann.open_tab("/")
@@ -42,12 +41,12 @@ test "a member skips a week once they've confirmed, and gets their box after all
 
 test "a swap from a page that was left open is refused" with scenarios, test_tabs {
   play(() => {
-    (farm, cy) = skipping_farm()
-    tab = cy.open_tab("/")
+    farm = new_farm()
+    tab = farm.cy.open_tab("/")
     tab.click("Give Kale")
     tab.set_network(:late_request(2s))
     tab.click("Make this swap")
-    cy.send(Server.skips.skip_week(farm.week))
+    farm.cy.send(Server.skips.skip_week(farm.week))
     tab.set_network(:ok)
     expect becomes_true(10s, () => tab.screen().contains("You've skipped that week."))
     expect becomes_true(10s, () => tab.is_visible("Skipped"))
@@ -57,7 +56,7 @@ test "a swap from a page that was left open is refused" with scenarios, test_tab
 
 test "a member is told why they can't skip" with scenarios, test_tabs {
   play(() => {
-    (farm, _) = skipping_farm()
+    farm = new_farm()
     _ = farm.swap(farm.ann, [giving(1, corn)])
     _ = farm.swap(farm.bo, [giving(1, leek), taking(1, corn)])
     tab = farm.ann.open_tab("/")
@@ -70,15 +69,15 @@ test "a member is told why they can't skip" with scenarios, test_tabs {
 
 test "neither button is offered after the cutoff, or without a share" with scenarios, test_tabs {
   play(() => {
-    (farm, cy) = skipping_farm()
+    farm = new_farm()
     _ = farm.swap(farm.ann, [giving(1, corn)])
     set_share(farm.farmer, "Ann", false)
     tab = farm.ann.open_tab("/")
     expect tab.is_visible("On the swap table") and not tab.is_visible("Skip this week")
 
-    cy.send(Server.skips.skip_week(farm.week))
+    farm.cy.send(Server.skips.skip_week(farm.week))
     wait(1h)
-    (away, home) = (cy.open_tab("/"), farm.bo.open_tab("/"))
+    (away, home) = (farm.cy.open_tab("/"), farm.bo.open_tab("/"))
     expect away.texts(css("h2")) == ["Skipped"] and not away.is_visible("Get my box after all")
     expect home.is_visible("In your box") and not home.is_visible("Skip this week")
   })
@@ -87,23 +86,23 @@ test "neither button is offered after the cutoff, or without a share" with scena
 test "if its week closes while a member is being asked, the next isn't skipped instead"
     with scenarios, test_tabs {
   play(() => {
-    (farm, cy) = skipping_farm()
+    farm = new_farm()
     _ = post_week(farm.farmer, Plan { ..kale_plan(11), cutoff: march(9).start_of_day() })
-    tab = cy.open_tab("/")
+    tab = farm.cy.open_tab("/")
     tab.click("Skip this week")
     wait(1h)
     expect tab.is_visible("Your box for Thursday, Mar 4") and not tab.is_visible("Skip it")
-    expect cy.send(Server.boxes.my_weeks()).map(week => week.is_skipped) == [false, false]
+    expect farm.cy.send(Server.boxes.my_weeks()).map(week => week.is_skipped) == [false, false]
   })
 }
 
 test "the farmer sees who has skipped, and the lists leave them out" with scenarios, test_tabs {
   set_time_limit(2m)
   play(() => {
-    (farm, cy) = skipping_farm()
+    farm = new_farm()
     tab = farm.farmer.open_tab("/weeks/{farm.week}")
     expect not tab.is_visible("Skipped this week")
-    cy.send(Server.skips.skip_week(farm.week))
+    farm.cy.send(Server.skips.skip_week(farm.week))
     tab.reload()
     expect tab.texts(css(".skipped li")) == ["#3 Cy"] and tab.texts(css(".stats dd"))[0] == "3"
     expect table_rows(tab) == [
@@ -116,9 +115,7 @@ test "the farmer sees who has skipped, and the lists leave them out" with scenar
     expect tab.is_visible("Fill 3 standard boxes")
     expect tab.texts(css(".names span")) == ["#1 Ann", "#2 Bo", "#4 Di"]
 
-    for member in [signed_in("Di"), farm.ann, farm.bo] {
-      member.send(Server.skips.skip_week(farm.week))
-    }
+    for member in [farm.di, farm.ann, farm.bo] { member.send(Server.skips.skip_week(farm.week)) }
 
     tab.visit("/weeks/{farm.week}")
     expect tab.texts(css(".skipped li")) == ["#1 Ann", "#2 Bo", "#3 Cy", "#4 Di"]

@@ -9,20 +9,13 @@ import ./main { play }
 import ./overview
 import ./packing
 import ./people { id_of, invited }
-import ./planning { Plan, march, post_week, set_offers }
-import ./shares { set_share }
-import ./shortfalls { kale_plan, packing_list, record_in, slips }
-import ./swaps { Farm, in_box, on_table, small_farm }
-import ./testing/vegetables { corn, dill, giving, kale, leek, short, taking }
-
-// Ann, Bo, Cy and Di are members 1 to 4, with standard boxes for March 4. Returns Cy too.
-pub fn skipping_farm() -> (Farm, TestClient) {
-  farmer = signed_in("farmer")
-  members = ["Ann", "Bo", "Cy", "Di"].map(name => invited(name).0)
-  week = post_week(farmer, kale_plan(4))
-  wait(1m)  // for its mail
-  (Farm { farmer, ann: members[0], bo: members[1], week }, members[2])
+import ./planning { Plan }
+import ./shortfalls { packing_list, record_in, slips }
+import ./swaps
+import ./testing/farm {
+  Farm, dill_plan, in_box, kale_plan, march, new_farm, on_table, post_week, set_offers, set_share,
 }
+import ./testing/vegetables { corn, dill, giving, kale, leek, short, taking }
 
 fn skip_in(farm: Farm, member: TestClient) { member.send(Server.skips.skip_week(farm.week)) }
 fn get_box_in(farm: Farm, member: TestClient) { member.send(Server.skips.get_box(farm.week)) }
@@ -42,9 +35,9 @@ fn skipped(farm: Farm) -> List<Text> {
 
 test "a skipped box isn't picked or packed, and skipping again does nothing" with scenarios {
   play(() => {
-    (farm, cy) = skipping_farm()
+    farm = new_farm()
     expect to_harvest(farm) == [16, 9, 6]
-    for phone in [cy, signed_in("Cy")] {
+    for phone in [farm.cy, signed_in("Cy")] {
       expect mailed_by(() => skip_in(farm, phone)).is_empty()
       for _ in 0..2 {
         expect to_harvest(farm) == [12, 7, 5] and on_table(farm.ann) == [0, 1, 2]
@@ -62,45 +55,47 @@ test "a skipped box isn't picked or packed, and skipping again does nothing" wit
 
 test "a skip leaves the member's share, number and other weeks alone" with scenarios {
   play(() => {
-    (farm, cy) = skipping_farm()
+    farm = new_farm()
     (second, swapped) =
       (post_week(farm.farmer, kale_plan(11)), post_week(farm.farmer, kale_plan(25)))
-    _ = cy.send(Server.swaps.make(swapped, [giving(1, kale)]))
-    wait(1m)
-    before = [second, swapped].map(week => box_of(cy, week))
-    skip_in(farm, cy)
-    expect cy.send(Server.account.me()).has_share
-    expect cy.send(Server.boxes.my_weeks()).map(week => week.is_skipped) == [true, false, false]
-    expect [second, swapped].map(week => box_of(cy, week)) == before
+    _ = farm.cy.send(Server.swaps.make(swapped, [giving(1, kale)]))
+    before = [second, swapped].map(week => box_of(farm.cy, week))
+    skip_in(farm, farm.cy)
+    expect farm.cy.send(Server.account.me()).has_share
+    expect farm.cy.send(Server.boxes.my_weeks()).map(week => week.is_skipped)
+      == [true, false, false]
+    expect [second, swapped].map(week => box_of(farm.cy, week)) == before
     expect before[0].number == 3 and before[0].shelves.map(shelf => shelf.in_box) == [4, 2, 1]
 
     var third = ""
     expect mailed_by(() => third = post_week(farm.farmer, kale_plan(18)))
       == ["ann", "bo", "cy", "di"]
-    expect box_of(cy, third).shelves.map(shelf => shelf.in_box) == [4, 2, 1]
+    expect box_of(farm.cy, third).shelves.map(shelf => shelf.in_box) == [4, 2, 1]
   })
 }
 
 test "a skip outlasts a change of plan, and the box then comes back as it now is" with scenarios {
   play(() => {
-    (farm, cy) = skipping_farm()
-    skip_in(farm, cy)
+    farm = new_farm()
+    skip_in(farm, farm.cy)
     set_offers(farm.farmer, farm.week, [kale, leek, Offer { ..corn, per_box: 5 }])
     expect to_harvest(farm) == [15, 7, 5] and skipped(farm) == ["#3 Cy"]
 
-    expect mailed_by(() => get_box_in(farm, cy)).is_empty()
-    expect in_box(cy) == [5, 2, 1] and to_harvest(farm) == [20, 9, 6] and skipped(farm).is_empty()
-    _ = farm.swap(cy, [giving(1, kale), taking(1, leek)])
+    expect mailed_by(() => get_box_in(farm, farm.cy)).is_empty()
+    expect in_box(farm.cy) == [5, 2, 1]
+      and to_harvest(farm) == [20, 9, 6]
+      and skipped(farm).is_empty()
+    _ = farm.swap(farm.cy, [giving(1, kale), taking(1, leek)])
 
     // A second press doesn't make it standard again.
     get_box_in(farm, signed_in("Cy"))
-    expect in_box(cy) == [5, 1, 2] and to_harvest(farm) == [20, 9, 6]
+    expect in_box(farm.cy) == [5, 1, 2] and to_harvest(farm) == [20, 9, 6]
   })
 }
 
 test "a skip calls off its member's swaps, which stay in their history" with scenarios {
   play(() => {
-    (farm, _) = skipping_farm()
+    farm = new_farm()
     swap = farm.swap(farm.ann, [giving(1, leek), giving(1, corn), taking(1, kale)])
     expect on_table(farm.bo) == [1, 0, 3]
     skip_in(farm, farm.ann)
@@ -117,14 +112,14 @@ test "a skip calls off its member's swaps, which stay in their history" with sce
 
 test "a member can't skip while another has their gift and the table has no more" with scenarios {
   play(() => {
-    (farm, cy) = skipping_farm()
+    farm = new_farm()
     _ = farm.swap(farm.ann, [giving(1, leek), giving(1, corn), taking(1, kale)])
     _ = farm.swap(farm.bo, [giving(1, leek), taking(1, corn)])
     before = box_of(farm.ann, farm.week)
     expect skip_in(farm, farm.ann) fails e and e.message.contains("no longer has all the Corn")
     expect box_of(farm.ann, farm.week) == before and to_harvest(farm) == [16, 9, 6]
 
-    _ = farm.swap(cy, [giving(1, corn)])
+    _ = farm.swap(farm.cy, [giving(1, corn)])
     skip_in(farm, farm.ann)
     expect in_box(farm.bo) == [5, 2, 0] and on_table(farm.bo) == [0, 1, 3]
   })
@@ -132,7 +127,7 @@ test "a member can't skip while another has their gift and the table has no more
 
 test "if a skip races someone who is taking its gift, just one of them is accepted" with scenarios {
   play(() => {
-    (farm, _) = skipping_farm()
+    farm = new_farm()
     _ = farm.swap(farm.ann, [giving(1, corn)])
     racing = [
       farm.ann.new_call(Server.skips.skip_week(farm.week)),
@@ -152,7 +147,7 @@ test "if a skip races someone who is taking its gift, just one of them is accept
 
 test "a skip is saved whole, even if the server crashes or its disk fails" with scenarios {
   play(() => {
-    farm = small_farm()
+    farm = new_farm(dill_plan(4))
     for _ in 0..2 { _ = farm.swap(farm.ann, [giving(1, dill)]) }
     _ = simulate(() => farm.ann.post_call(Server.skips.skip_week(farm.week)))
     kill()
@@ -165,11 +160,11 @@ test "a skip is saved whole, even if the server crashes or its disk fails" with 
 
 test "skips are final at the cutoff, and no tick or shortfall reaches one" with scenarios {
   play(() => {
-    (farm, cy) = skipping_farm()
-    skip_in(farm, cy)
+    farm = new_farm()
+    skip_in(farm, farm.cy)
     wait(1h)
-    expect get_box_in(farm, cy) fails e and e.message.contains("Swaps have closed")
-    expect skip_in(farm, signed_in("Di")) fails e and e.message.contains("Swaps have closed")
+    expect get_box_in(farm, farm.cy) fails e and e.message.contains("Swaps have closed")
+    expect skip_in(farm, farm.di) fails e and e.message.contains("Swaps have closed")
     tick = Server.packing.set_packed(id_of(farm.farmer, "Cy"), farm.week, true, none, [])
     expect farm.farmer.send(tick) fails e and e.message == "They have no box that week."
     expect record_in(farm, short(8, "Kale")) fails e and e.message.contains("only 7 × Kale")
@@ -181,14 +176,14 @@ test "skips are final at the cutoff, and no tick or shortfall reaches one" with 
 
 test "ending a share forgets its skip, but starting it twice doesn't" with scenarios {
   play(() => {
-    (farm, cy) = skipping_farm()
-    skip_in(farm, cy)
+    farm = new_farm()
+    skip_in(farm, farm.cy)
     set_share(farm.farmer, "Cy", true)
     expect slips(farm) == ["Ann: ", "Bo: ", "Di: "]
 
     set_share(farm.farmer, "Cy", false)
     expect skipped(farm).is_empty()
-    expect get_box_in(farm, cy) fails e and e.kind is :not_found
+    expect get_box_in(farm, farm.cy) fails e and e.kind is :not_found
     set_share(farm.farmer, "Cy", true)
     expect slips(farm) == ["Ann: ", "Bo: ", "Cy: ", "Di: "]
   })
@@ -197,13 +192,13 @@ test "ending a share forgets its skip, but starting it twice doesn't" with scena
 test "disabling an account forgets its skips too, but not in a week that has closed"
     with scenarios {
   play(() => {
-    (closed, cy) = skipping_farm()
+    closed = new_farm()
     open = Farm {
       ..closed,
       week: post_week(closed.farmer, Plan { ..kale_plan(11), cutoff: march(9).start_of_day() }),
     }
 
-    for farm in [closed, open] { skip_in(farm, cy) }
+    for farm in [closed, open] { skip_in(farm, closed.cy) }
     wait(1h)
     open.farmer.send(Server.people.set_disabled(id_of(open.farmer, "Cy"), true))
     expect skipped(closed) == ["#3 Cy"] and skipped(open).is_empty()
@@ -212,7 +207,7 @@ test "disabling an account forgets its skips too, but not in a week that has clo
 
 test "nobody skips without a share, or skips a draft" with scenarios {
   play(() => {
-    ((farm, _), (pat, _)) = (skipping_farm(), invited("pat", :packer))
+    (farm, (pat, _)) = (new_farm(), invited("pat", :packer))
     draft = Farm { ..farm, week: farm.farmer.send(Server.planning.create(kale_plan(11))) }
     for (asked, person) in [
       (farm, pat),
@@ -236,10 +231,10 @@ test "nobody skips without a share, or skips a draft" with scenarios {
 
 test "a week that has only been skipped can still be deleted" with scenarios {
   play(() => {
-    (farm, cy) = skipping_farm()
-    skip_in(farm, cy)
+    farm = new_farm()
+    skip_in(farm, farm.cy)
     plan = farm.farmer.send(Server.planning.get(farm.week)).plan
     farm.farmer.send(Server.planning.delete(farm.week, Seen.of(plan)))
-    expect cy.send(Server.boxes.my_weeks()).is_empty()
+    expect farm.cy.send(Server.boxes.my_weeks()).is_empty()
   })
 }

@@ -3,40 +3,19 @@ import tasks
 import test_tabs { css }
 import server/scenarios { TestClient, anonymous, kill, start, wait }
 import ../share/produce { Offer }
-import ./account { joined, signed_in }
+import ./account { joined }
 import ./boxes
 import ./main { play }
-import ./people { invited }
-import ./planning { Plan, march, post_week, set_offers, small_plan }
-import ./shares { set_share }
+import ./planning { Plan }
 import ./skips
+import ./testing/farm {
+  Farm, dill_plan, in_box, new_farm, on_table, post_week, set_offers, set_share,
+}
 import ./testing/vegetables { dill, giving, onions, taking, tomatoes }
-
-// The small plan has been posted, and Ann and Bo each have a box.
-pub data Farm { farmer: TestClient, ann: TestClient, bo: TestClient, week: Text }
-
-pub fn small_farm() -> Farm {
-  (farmer, (ann, _), (bo, _)) = (signed_in("farmer"), invited("ann"), invited("bo"))
-  week = post_week(farmer, small_plan())
-  Farm { farmer, ann, bo, week }
-}
-
-pub fn Farm.swap(self, member: TestClient, moves: List<Move>) -> Text {
-  member.send(Server.swaps.make(@week, moves))
-}
-
-// These count the dill, the onions and the tomatoes.
-pub fn in_box(member: TestClient) -> List<Int> {
-  (member.send(Server.boxes.mine(none)) else panic("no box")).shelves.map(shelf => shelf.in_box)
-}
-
-pub fn on_table(member: TestClient) -> List<Int> {
-  (member.send(Server.boxes.mine(none)) else panic("no box")).shelves.map(shelf => shelf.on_table)
-}
 
 test "a swap that can't be made whole changes nothing, and says why" with scenarios {
   play(() => {
-    farm = small_farm()
+    farm = new_farm(dill_plan(4))
     attempts: List<(List<Move>, Text)> = [
       ([giving(1, dill), taking(1, tomatoes)], "You need to give up 2 more points."),
       ([giving(2, dill), taking(2, onions)], "The table has only 1 × Onions left."),
@@ -56,7 +35,7 @@ test "a swap that can't be made whole changes nothing, and says why" with scenar
 
 test "a swap isn't made at points that the member didn't see" with scenarios {
   play(() => {
-    farm = small_farm()
+    farm = new_farm(dill_plan(4))
     set_offers(farm.farmer, farm.week, [Offer { ..dill, points: 1 }])
     expect farm.swap(farm.ann, [giving(1, dill)]) fails e
       and e.message.contains("just changed Dill")
@@ -65,12 +44,12 @@ test "a swap isn't made at points that the member didn't see" with scenarios {
 
 test "nobody swaps without a box, in a draft, or after the cutoff" with scenarios {
   play(() => {
-    (farm, gift) = (small_farm(), giving(1, dill))
+    (farm, gift) = (new_farm(dill_plan(4)), giving(1, dill))
     expect farm.swap(anonymous(), [gift]) fails e and e.kind is :signed_out
     expect farm.swap(joined("stranger"), [gift]) fails e and e.kind is :not_found
     expect farm.swap(farm.farmer, [gift]) fails e and e.kind is :not_found
 
-    draft = farm.farmer.send(Server.planning.create(Plan { ..small_plan(), pickup: march(11) }))
+    draft = farm.farmer.send(Server.planning.create(dill_plan(11)))
     expect farm.ann.send(Server.swaps.make(draft, [gift])) fails e and e.kind is :not_found
     expect farm.ann.send(Server.boxes.mine(draft)) fails e and e.kind is :not_found
 
@@ -81,17 +60,17 @@ test "nobody swaps without a box, in a draft, or after the cutoff" with scenario
 
 test "a week can't be deleted once someone has swapped" with scenarios {
   play(() => {
-    farm = small_farm()
+    farm = new_farm(dill_plan(4))
     _ = farm.swap(farm.ann, [giving(1, dill)])
-    deleting = Server.planning.delete(farm.week, Seen.of(small_plan()))
+    deleting = Server.planning.delete(farm.week, Seen.of(dill_plan(4)))
     expect farm.farmer.send(deleting) fails e and e.message.contains("begun to swap")
   })
 }
 
 test "four members race for two pints of tomatoes, and the losers keep their dill" with scenarios {
   play(() => {
-    farm = small_farm()
-    members = [farm.ann, farm.bo, invited("cy").0, invited("di").0]
+    farm = new_farm(dill_plan(4))
+    members = [farm.ann, farm.bo, farm.cy, farm.di]
     call = Server.swaps.make(farm.week, [giving(2, dill), taking(1, tomatoes)])
     _ = simulate(only: [], () => tasks.map_index(members.size, i => members[i].post_call(call)))
     expect members.map(it => in_box(it)).sorted() == [[0, 3, 1], [0, 3, 1], [2, 3, 0], [2, 3, 0]]
@@ -101,7 +80,7 @@ test "four members race for two pints of tomatoes, and the losers keep their dil
 
 test "a swap is made once, even if the server crashes or its disk fails" with scenarios {
   play(() => {
-    farm = small_farm()
+    farm = new_farm(dill_plan(4))
     same_call = farm.ann.with_header("idempotency-key", "first-swap")
     call = Server.swaps.make(farm.week, [giving(1, dill)])
     _ = simulate(() => same_call.post_call(call))
@@ -126,7 +105,7 @@ fn use_up_swaps(farm: Farm) -> Text {
 test "after 500 swaps in a week, a member can only undo" with scenarios, test_tabs {
   set_time_limit(2m)
   play(() => {
-    (farm, gift) = (small_farm(), giving(1, dill))
+    (farm, gift) = (new_farm(dill_plan(4)), giving(1, dill))
     last = use_up_swaps(farm)
     farm.ann.send(Server.swaps.undo(farm.week, last))
     expect farm.swap(farm.ann, [gift]) fails e and e.message.contains("500 swaps")
@@ -137,7 +116,7 @@ test "after 500 swaps in a week, a member can only undo" with scenarios, test_ta
 
     // Nobody else is held up, and nor is her next box.
     _ = farm.swap(farm.bo, [gift])
-    next = post_week(farm.farmer, Plan { ..small_plan(), pickup: march(11) })
+    next = post_week(farm.farmer, dill_plan(11))
     _ = farm.ann.send(Server.swaps.make(next, [gift]))
   })
 }
@@ -145,7 +124,7 @@ test "after 500 swaps in a week, a member can only undo" with scenarios, test_ta
 test "a member can skip after 500 swaps, but gets no more by it" with scenarios {
   set_time_limit(2m)
   play(() => {
-    farm = small_farm()
+    farm = new_farm(dill_plan(4))
     _ = use_up_swaps(farm)
     farm.ann.send(Server.skips.skip_week(farm.week))
     farm.ann.send(Server.skips.get_box(farm.week))
@@ -158,11 +137,11 @@ test "a member can skip after 500 swaps, but gets no more by it" with scenarios 
 test "a box that goes and comes back has no more swaps than it had" with scenarios {
   set_time_limit(2m)
   play(() => {
-    farm = small_farm()
+    farm = new_farm(dill_plan(4))
     last = use_up_swaps(farm)
-    set_share(farm.farmer, "ann", false)
+    set_share(farm.farmer, "Ann", false)
     expect farm.ann.send(Server.boxes.mine(none)) is none
-    set_share(farm.farmer, "ann", true)
+    set_share(farm.farmer, "Ann", true)
     expect farm.swap(farm.ann, [giving(1, dill)]) fails e and e.message.contains("500 swaps")
     farm.ann.send(Server.swaps.undo(farm.week, last))
     expect in_box(farm.ann) == [1, 3, 0]

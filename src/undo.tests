@@ -5,15 +5,15 @@ import server/scenarios { becomes_true, kill, start, wait }
 import ../share/produce { Offer }
 import ./boxes
 import ./main { play }
-import ./planning { set_offers }
-import ./swaps { Farm, in_box, on_table, small_farm }
+import ./swaps
+import ./testing/farm { Farm, dill_plan, in_box, new_farm, on_table, set_offers }
 import ./testing/vegetables { dill, giving, onions, taking, tomatoes }
 
 fn undo(farm: Farm, id: Str) -> calls.ExportCall<()> { Server.swaps.undo(farm.week, id) }
 
 test "a swap is undone once, by its own member, before the cutoff" with scenarios {
   play(() => {
-    farm = small_farm()
+    farm = new_farm(dill_plan(4))
     first = farm.swap(farm.ann, [giving(1, dill)])
     second = farm.swap(farm.ann, [giving(1, dill)])
     expect farm.bo.send(undo(farm, first)) fails e and e.kind is :not_found
@@ -27,7 +27,7 @@ test "a swap is undone once, by its own member, before the cutoff" with scenario
 
 test "a swap can't be undone while any of what it gave is missing from the table" with scenarios {
   play(() => {
-    farm = small_farm()
+    farm = new_farm(dill_plan(4))
     anns = farm.swap(farm.ann, [giving(2, dill), taking(1, tomatoes)])
     bos = farm.swap(farm.bo, [giving(3, onions), taking(1, dill)])
     expect farm.ann.send(undo(farm, anns)) fails e
@@ -42,7 +42,7 @@ test "a swap can't be undone while any of what it gave is missing from the table
 
 test "a swap can't be undone if a later one has used what it brought" with scenarios {
   play(() => {
-    farm = small_farm()
+    farm = new_farm(dill_plan(4))
     gift = farm.swap(farm.ann, [giving(2, dill)])
     purchase = farm.swap(farm.ann, [taking(1, tomatoes)])
     expect farm.ann.send(undo(farm, gift)) fails e and e.message.contains("spent the points")
@@ -55,7 +55,7 @@ test "a swap can't be undone if a later one has used what it brought" with scena
 test "a member who has taken back their own gift isn't told that someone else has it"
     with scenarios {
   play(() => {
-    farm = small_farm()
+    farm = new_farm(dill_plan(4))
     gift = farm.swap(farm.ann, [giving(2, dill)])
     _ = farm.swap(farm.ann, [taking(1, dill)])
     expect farm.ann.send(undo(farm, gift)) fails e
@@ -65,7 +65,7 @@ test "a member who has taken back their own gift isn't told that someone else ha
 
 test "a farmer can't take a member's gift off the table in place of an extra" with scenarios {
   play(() => {
-    farm = small_farm()
+    farm = new_farm(dill_plan(4))
     _ = farm.swap(farm.bo, [giving(1, dill), taking(1, onions)])
     gift = farm.swap(farm.ann, [giving(1, onions)])
     expect set_offers(farm.farmer, farm.week, [dill, Offer { ..onions, extras: 0 }]) fails e
@@ -76,7 +76,7 @@ test "a farmer can't take a member's gift off the table in place of an extra" wi
 
 test "when an undo races someone who wants the same dill, just one of them gets it" with scenarios {
   play(() => {
-    farm = small_farm()
+    farm = new_farm(dill_plan(4))
     gift = farm.swap(farm.ann, [giving(1, dill)])
     grab = Server.swaps.make(farm.week, [giving(3, onions), taking(1, dill)])
     _ = simulate(only: [], () => tasks.map_index(2, i => {
@@ -90,7 +90,7 @@ test "when an undo races someone who wants the same dill, just one of them gets 
 test "of two undos of one swap at the same time, just one is made" with scenarios {
   play(() => {
     // With two bunches on the table, only the history can stop the second undo.
-    farm = small_farm()
+    farm = new_farm(dill_plan(4))
     gift = farm.swap(farm.ann, [giving(1, dill)])
     _ = farm.swap(farm.ann, [giving(1, dill)])
     replies =
@@ -103,7 +103,7 @@ test "of two undos of one swap at the same time, just one is made" with scenario
 test "an undo is saved whole and once, even if the server crashes or its disk fails"
     with scenarios {
   play(() => {
-    farm = small_farm()
+    farm = new_farm(dill_plan(4))
     gift = farm.swap(farm.ann, [giving(1, dill)])
     _ = farm.swap(farm.ann, [giving(1, dill)])
     same_call = farm.ann.with_header("idempotency-key", "first-undo")
@@ -119,7 +119,7 @@ test "an undo is saved whole and once, even if the server crashes or its disk fa
 
 test "the history offers Undo only where it would work" with scenarios, test_tabs {
   play(() => {
-    farm = small_farm()
+    farm = new_farm(dill_plan(4))
     _ = farm.swap(farm.ann, [giving(1, dill), giving(2, onions), taking(1, tomatoes)])
     _ = farm.swap(farm.ann, [giving(1, onions)])
     tab = farm.ann.open_tab("/")

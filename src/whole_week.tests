@@ -7,10 +7,10 @@ import ./main { play }
 import ./overview
 import ./packing
 import ./people { id_of }
-import ./planning { set_offers }
-import ./shares { set_share }
+import ./shares
 import ./skips
-import ./swaps { Farm, on_table, small_farm }
+import ./swaps
+import ./testing/farm { Farm, dill_plan, new_farm, on_table, set_offers, set_share }
 import ./testing/vegetables { dill, onions, taking, tomatoes }
 
 const offers = [dill, onions, tomatoes]
@@ -247,7 +247,7 @@ fn compare_box(farm: Farm, ledger: Ledger, member: Member) {
 fn compare_packing(farm: Farm, ledger: Ledger) {
   list = farm.farmer.send(Server.packing.list(farm.week)) else never
   members = Member.all.filter(member => ledger.has_box[Int(member)])
-  expect list.boxes.map(box => box.name) == members.map(member => Text(member.name))
+  expect list.boxes.map(box => box.name.lower_ascii()) == members.map(member => Text(member.name))
   for at, member in members {
     changes = List.filled_by(3, i => (Text(offers[i].name), ledger.gained(member, i)))
     expect list.boxes[at].differences.map(line => (line.name, line.change))
@@ -259,14 +259,15 @@ fn compare_packing(farm: Farm, ledger: Ledger) {
     == List.filled_by(3, i => members.sum(member => ledger.box(member)[i]))
 
   office = farm.farmer.send(Server.overview.one(farm.week))
-  expect office.skipped.map(it => it.name)
+  expect office.skipped.map(it => it.name.lower_ascii())
     == Member.all.filter(member => ledger.has_skipped[Int(member)]).map(member => Text(member.name))
   expect office.tallies.map(tally => tally.harvest)
     == List.filled_by(3, i => members.size * offers[i].per_box + ledger.extras[i])
 }
 
 fn run_week(actions: [Action], too_late: [Action]) {
-  farm = small_farm()
+  farm = new_farm(dill_plan(4))
+  for name in ["Cy", "Di"] { set_share(farm.farmer, name, false) }  // so that a week can be empty
   var ledger = Ledger {}
   for action in actions { act(farm, edit ledger, action) }
   wait(1h)
