@@ -183,7 +183,7 @@ test "someone who has skipped can't tell what's on the table" with scenarios {
   set_time_limit(5m)
   two_worlds.run(play, worlds => {
     farm = new_farm()
-    farm.cy.send(Server.skips.skip_week(farm.week))
+    farm.skip(farm.cy)
     _ = worlds.secretly(
       owner: farm.ann,
       outsiders: [farm.cy],

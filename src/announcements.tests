@@ -5,8 +5,7 @@ import ./account { joined, signed_in }
 import ./main { play }
 import ./people { id_of, invited }
 import ./planning
-import ./shortfalls { record_in, recorded_id, take_back_in }
-import ./testing/farm { dill_plan, farm_at_cutoff, post_week }
+import ./testing/farm { dill_plan, farm_at_cutoff, mailed_by, post_week }
 import ./testing/vegetables { chard, kale, short }
 
 test "each member hears once that their box is posted, unless they'd rather not"
@@ -34,31 +33,21 @@ test "each member hears once that their box is posted, unless they'd rather not"
   })
 }
 
-// Who is mailed because of this step, once for each mail.
-pub fn mailed_by(step: fn()) -> List<Text> {
-  wait(1m)  // for the mail of earlier steps
-  since = checkpoint()
-  step()
-  wait(1m)
-  names: List<Text> = ["ann", "bo", "cy", "di", "farmer"]
-  names.flat_map(name => List.filled(since.outgoing_calls("MAIL {name}@example.com").size, name))
-}
-
 test "a shortfall mails just those whose boxes it changes" with scenarios {
   play(() => {
     farm = farm_at_cutoff()
-    expect mailed_by(() => _ = record_in(farm, short(1, "Kale"))).is_empty()
-    expect mailed_by(() => _ = record_in(farm, short(2, "Kale"))) == ["bo", "cy"]
+    expect mailed_by(() => _ = farm.record(short(1, "Kale"))).is_empty()
+    expect mailed_by(() => _ = farm.record(short(2, "Kale"))) == ["bo", "cy"]
   })
 }
 
 test "taking one back mails the same members" with scenarios {
   play(() => {
     farm = farm_at_cutoff()
-    of_leek = recorded_id(farm, short(5, "Leek", instead: kale.item()))
-    of_corn = recorded_id(farm, short(4, "Corn"))
-    expect mailed_by(() => take_back_in(farm, of_corn)) == ["ann"]
-    expect mailed_by(() => take_back_in(farm, of_leek)) == ["bo", "cy", "di"]
+    of_leek = farm.record(short(5, "Leek", instead: kale.item())).id
+    of_corn = farm.record(short(4, "Corn")).id
+    expect mailed_by(() => farm.take_back(of_corn)) == ["ann"]
+    expect mailed_by(() => farm.take_back(of_leek)) == ["bo", "cy", "di"]
   })
 }
 
@@ -68,15 +57,15 @@ test "those who've turned mail off or are disabled go short, but aren't mailed" 
     farm.ann.send(Server.announcements.set_wanted(false))
     farm.farmer.send(Server.people.set_disabled(id_of(farm.farmer, "Cy"), true))
     var id = ""
-    expect mailed_by(() => id = recorded_id(farm, short(9, "Kale"))) == ["bo", "di"]
-    expect mailed_by(() => take_back_in(farm, id)) == ["bo", "di"]
+    expect mailed_by(() => id = farm.record(short(9, "Kale")).id) == ["bo", "di"]
+    expect mailed_by(() => farm.take_back(id)) == ["bo", "di"]
   })
 }
 
 test "a mail about a shortfall describes its member's own box" with scenarios {
   play(() => {
     (farm, since) = (farm_at_cutoff(), checkpoint())
-    id = recorded_id(farm, short(9, "Kale", instead: chard))
+    id = farm.record(short(9, "Kale", instead: chard)).id
     wait(1m)
     expect last_as_reply(since.outgoing_calls("MAIL bo@example.com")).body
         .lines()
@@ -94,7 +83,7 @@ test "a mail about a shortfall describes its member's own box" with scenarios {
         "https://app.example/account",
       ]
 
-    take_back_in(farm, id)
+    farm.take_back(id)
     wait(1m)
     text = last_as_reply(since.outgoing_calls("MAIL bo@example.com")).body
     expect text.starts_with("Nothing in your box is short after all.")

@@ -1,15 +1,15 @@
-import calls { Edit, Seen }
-import test_tabs { BrowserTab, css }
+import calls { Edit }
+import test_tabs { css }
 import server/scenarios { becomes_true, wait }
-import ../share/produce { Move, Offer }
+import ../share/produce { Offer }
 import ../share/shelves { expected_refusal }
 import ./main { play }
 import ./market { Attempt, market_after }
-import ./overview { table_rows }
 import ./planning { Plan }
 import ./testing/farm {
   close_swaps, dill_plan, in_box, kale_plan, march, new_farm, post_week, set_offers,
 }
+import ./testing/screens { table_rows, tiles }
 import ./testing/vegetables { dill, giving, taking, tomatoes }
 
 test "the page expects just the refusal that the market gives" (
@@ -20,12 +20,6 @@ test "the page expects just the refusal that the market gives" (
   expected =
     expected_refusal(shelves_for(market, member), market.spare_points(member), next.moves())
   expect expected == market.refusal(member, next.moves())
-}
-
-// The name and the count on each tile in ".crate" or ".cloth".
-pub fn tiles(tab: BrowserTab, side: Str) -> List<Text> {
-  (names, counts) = (tab.texts(css("{side} .tile b")), tab.texts(css("{side} .count")))
-  List.filled_by(names.size, i => "{names[i]} {counts[i]}")
 }
 
 test "a member builds a swap, and another sees what they gave" with scenarios, test_tabs {

@@ -7,7 +7,6 @@ import ./account { take_name }
 import ./main { play }
 import ./people { invited }
 import ./planning { Plan }
-import ./shortfalls { record_in }
 import ./testing/farm { Farm, close_swaps, march, new_farm }
 import ./testing/vegetables { corn, giving, kale, short, taking, tomatoes }
 
@@ -90,7 +89,7 @@ test "nor is any screen about a shortfall" with scenarios, test_tabs {
   play(() => {
     farm = busy_farm()
     close_swaps(farm.farmer, farm.week)
-    _ = record_in(farm, short(9, "Carrots", instead: cherry_tomatoes.item()))
+    _ = farm.record(short(9, "Carrots", instead: cherry_tomatoes.item()))
     for (person, address) in [
       (farm.ann, "/"),
       (farm.farmer, "/packing"),

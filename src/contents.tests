@@ -1,9 +1,9 @@
 import test_tabs { css }
 import server/scenarios { becomes_true }
-import ./boxes { tiles }
+import ./boxes
 import ./main { play }
-import ./shortfalls { record_in, recorded_id, take_back_in }
 import ./testing/farm { farm_at_cutoff }
+import ./testing/screens { tiles }
 import ./testing/vegetables { chard, short }
 
 test "a final box shows what's really in it, what was short and what came instead"
@@ -11,7 +11,7 @@ test "a final box shows what's really in it, what was short and what came instea
   play(() => {
     farm = farm_at_cutoff()
     tab = farm.bo.open_tab("/")
-    _ = record_in(farm, short(9, "Kale", instead: chard))
+    _ = farm.record(short(9, "Kale", instead: chard))
     expect becomes_true(
       15s,
       () => tab.is_visible("1 × Kale was short, and 2 × Chard came instead."),
@@ -19,7 +19,7 @@ test "a final box shows what's really in it, what was short and what came instea
     expect tiles(tab, ".crate") == ["Chard ×2", "Corn ×4", "Kale ×0", "Leek ×2"]
     expect tab.texts(css(".tile .badge")) == ["You gave 1", "You took 1"]
 
-    _ = record_in(farm, short(1, "Chard"))
+    _ = farm.record(short(1, "Chard"))
     tab.reload()
     expect tab.texts(css(".shortages p"))
       == ["1 × Kale was short, and 2 × Chard came instead.", "1 × Chard was short."]
@@ -35,9 +35,9 @@ test "a member is sent nothing new if their box is spared, or the shortfall is t
     farm = farm_at_cutoff()
     mine = Server.boxes.mine(farm.week)
     (bos, dis) = (farm.bo.send(mine), farm.di.send(mine))
-    id = recorded_id(farm, short(3, "Kale", instead: chard))
+    id = farm.record(short(3, "Kale", instead: chard)).id
     expect farm.di.send(mine) == dis and farm.bo.send(mine) != bos
-    take_back_in(farm, id)
+    farm.take_back(id)
     expect farm.bo.send(mine) == bos
   })
 }

@@ -1,10 +1,9 @@
 // Which extras a farmer can take off again.
-import server/scenarios { TestClient, kill, start }
+import server/scenarios { kill, start }
 import ../share/produce { Offer }
 import ./main { play }
 import ./market { Market }
 import ./overview
-import ./skips
 import ./swaps
 import ./testing/farm { Farm, in_box, new_farm, set_offers }
 import ./testing/vegetables { corn, giving, kale, leek, taking }
@@ -68,7 +67,7 @@ test "they can be once they've been put back, but a new gift doesn't stand in fo
 test "those that let a member skip have been taken" with scenarios {
   play(() => {
     farm = overstocked_farm()
-    farm.ann.send(Server.skips.skip_week(farm.week))
+    farm.skip(farm.ann)
     expect set_extra_corn(farm, 3) fails e and e.message.contains("taken 4 of the extra Corn")
     set_extra_corn(farm, 4)
     expect corn_totals(farm) == (16, 0)

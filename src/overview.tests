@@ -1,17 +1,12 @@
 import calls { Edit }
-import test_tabs { BrowserTab, css }
+import test_tabs { css }
 import server/scenarios { wait }
 import ./account { signed_in }
 import ./main { play }
 import ./people { invited }
 import ./planning
 import ./testing/farm { dill_plan, march, post_week }
-
-// Each of a table's rows, with bars between its cells.
-pub fn table_rows(tab: BrowserTab) -> List<Text> {
-  cells = tab.texts(css("tbody td"))
-  cells.chunks(tab.count(css("thead th"))).map(row => row.join(" | "))
-}
+import ./testing/screens { table_rows }
 
 test "a farmer reads a draft's harvest list, posts it and closes it" with scenarios, test_tabs {
   play(() => {

@@ -2,11 +2,10 @@ import test_tabs { css }
 import server/scenarios { becomes_true, kill, start, wait }
 import ./account { take_name }
 import ./main { play }
-import ./overview { table_rows }
 import ./people { id_of, invited }
-import ./planning { Plan }
-import ./shortfalls { packing_list, record_in }
+import ./planning
 import ./testing/farm { dill_plan, farm_at_cutoff, new_farm, post_week, set_share }
+import ./testing/screens { table_rows }
 import ./testing/vegetables { dill, giving, kale, leek, onions, short, taking, tomatoes }
 
 test "a packer sees how many boxes are standard, and what differs in the rest"
@@ -150,15 +149,15 @@ test "a tick is refused if the box has changed since the screen showed it"
     shed = pat.open_tab("/packing")
     shed.set_network(:late_request(5s))
     for label in ["#4 Di", "#1 Ann"] { shed.click(label) }
-    expect record_in(farm, short(4, "Kale")) == ["Bo -1", "Cy -1", "Di -1"]
+    expect farm.record(short(4, "Kale")).changes == ["Bo -1", "Cy -1", "Di -1"]
     wait(10s)
     shed.set_network(:ok)
     expect shed.screen().contains("Box #4 has changed") and not shed.is_checked("#4 Di")
-    expect packing_list(farm).boxes.map(box => box.packed_by is not none)
+    expect farm.packing_list().boxes.map(box => box.packed_by is not none)
       == [true, false, false, false]
 
     // Now that Pat can see it, they can tick it.
     shed.click("#4 Di")
-    expect packing_list(farm).boxes[3].packed_by == "pat"
+    expect farm.packing_list().boxes[3].packed_by == "pat"
   })
 }

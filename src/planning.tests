@@ -1,5 +1,5 @@
 import test_tabs { BrowserTab, css, open_blank_tab }
-import server/scenarios { TestClient, wait }
+import server/scenarios { wait }
 import ./account { sign_in_by_form, signed_in }
 import ./main { play }
 import ./testing/farm { close_swaps, dill_plan, march, post_week, set_offers }

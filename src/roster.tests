@@ -1,6 +1,6 @@
 // Runs drawn changes to people and weeks through the server, and compares everyone's share, number
 // and boxes with a plain roster. They all have one name, and none accepts their invitation.
-import calls { Seen }
+import calls
 import server/scenarios { TestClient, kill, start }
 import ./account { signed_in }
 import ./main { play }

@@ -1,4 +1,4 @@
-import calls { Seen }
+import calls
 import tasks
 import test_tabs { css }
 import server/scenarios { TestClient, becomes_true, wait }
@@ -7,13 +7,12 @@ import ./account { joined, signed_in }
 import ./boxes
 import ./main { play }
 import ./overview
-import ./packing
 import ./people { id_of, invited }
-import ./planning { Plan }
+import ./planning
 import ./swaps
 import ./testing/farm {
-  Farm, close_swaps, dill_plan, in_box, kale_plan, new_farm, post_draft, post_week, set_offers,
-  set_share,
+  Farm, box_of, close_swaps, dill_plan, in_box, kale_plan, new_farm, post_draft, post_week,
+  set_offers, set_share,
 }
 import ./testing/vegetables { corn, dill, giving, kale, leek, taking }
 
@@ -80,9 +79,7 @@ test "starting or ending a share reaches every open week, and no other" with sce
   })
 }
 
-fn listed_names(farm: Farm) -> List<Text> {
-  (farm.farmer.send(Server.packing.list(farm.week)) else never).boxes.map(box => box.name)
-}
+fn listed_names(farm: Farm) -> List<Text> { farm.packing_list().boxes.map(box => box.name) }
 
 // For the corn, the kale and the leeks, how many are on the table, and how many to harvest.
 fn totals(farm: Farm) -> List<(Int, Int)> {
@@ -107,7 +104,7 @@ test "a box that's standard again goes with its share, and comes back with its h
     scenarios.kill()
     scenarios.start([])
     set_share(farm.farmer, "Ann", true)
-    history = (farm.ann.send(Server.boxes.mine(farm.week)) else never).swaps
+    history = box_of(farm.ann, farm.week).swaps
     expect history.map(swap => (swap.id, swap.standing)) == [(gift, :undone)]
     expect in_box(farm.ann) == [4, 2, 1] and totals(farm) == [(0, 12), (1, 7), (2, 5)]
   })

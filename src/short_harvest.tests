@@ -2,12 +2,12 @@
 import test_tabs { BrowserTab, css }
 import server/scenarios { wait }
 import ../share/produce { Item }
-import ./announcements { mailed_by }
 import ./main { play }
-import ./overview { table_rows }
 import ./people { invited }
-import ./shortfalls { packing_list, record_in, set_tick, slips }
-import ./testing/farm { Farm, close_swaps, farm_at_cutoff, farm_with_swaps, march, new_farm }
+import ./testing/farm {
+  Farm, close_swaps, farm_at_cutoff, farm_with_swaps, mailed_by, march, new_farm,
+}
+import ./testing/screens { table_rows }
 import ./testing/vegetables { short }
 
 fn begin(farm: Farm, missing: Str, vegetable: Str) -> BrowserTab {
@@ -39,7 +39,7 @@ test "a farmer sees each box that would change, saves, and reads what more to pi
     expect tab.texts(css("thead th")) == ["Number", "Member", "Loses Kale", "Gets Chard"]
     expect table_rows(tab)
       == ["#1 | Ann | 3 | 5", "#2 | Bo | 1 | 2", "#3 | Cy | 2 | 3", "#4 | Di | 2 | 3"]
-    expect packing_list(farm).shortfalls.is_empty()
+    expect farm.packing_list().shortfalls.is_empty()
 
     tab.click("Save this shortfall")
     expect tab.texts(css("thead th"))[1..4] == ["More to pick", "Missing", "Total"]
@@ -67,7 +67,7 @@ test "a farmer picks one of the week's vegetables as the substitute, and takes i
     tab.click("Save this shortfall")
     expect table_rows(tab)[1] == "Kale bunch | 2 | 0 | 11 | 3 | 2 | 1 | 1 | 1 | 0"
 
-    _ = record_in(farm, short(4, "Corn"))
+    _ = farm.record(short(4, "Corn"))
     tab.reload()
     for left in [1, 0] {
       tab.click("Take back")
@@ -86,13 +86,13 @@ test "a save is refused if a packer has ticked a box that was shown, and is show
     tab = begin(farm, "3", "Kale")
     tab.click("See who goes short")
     expect table_rows(tab) == ["#2 | Bo | 1", "#3 | Cy | 1"]
-    set_tick(farm, "Cy", true)
+    farm.set_tick("Cy", true)
     wait(each(0s, 5s))  // The page may or may not have heard.
     tab.click("Save this shortfall")
-    expect tab.screen().contains("Nothing was saved") and packing_list(farm).shortfalls.is_empty()
+    expect tab.screen().contains("Nothing was saved") and farm.packing_list().shortfalls.is_empty()
     expect table_rows(tab) == ["#2 | Bo | 1", "#4 | Di | 1"]
     tab.click("Save this shortfall")
-    expect slips(farm)[2..] == ["Cy: ", "Di: -1 Kale"]
+    expect farm.slips()[2..] == ["Cy: ", "Di: -1 Kale"]
   })
 }
 
@@ -105,7 +105,7 @@ fn two_previews(farm: Farm, missing: Str, vegetable: Str) -> (BrowserTab, Browse
 }
 
 fn corn_in_boxes(farm: Farm) -> List<Int> {
-  packing_list(farm).boxes.map(box => box.differences.first()?.in_box else 4)
+  farm.packing_list().boxes.map(box => box.differences.first()?.in_box else 4)
 }
 
 const have_changed = "Nothing was saved, since this week's shortfalls have changed."
@@ -146,7 +146,7 @@ test "the second is refused even if no box would change, unless the first has be
     }
 
     second.click("Save this shortfall")
-    expect packing_list(farm).tallies.map(tally => tally.on_table) == [0, 1, 1]
+    expect farm.packing_list().tallies.map(tally => tally.on_table) == [0, 1, 1]
     expect second.screen().contains(have_changed) != is_taken_back
   })
 }
@@ -167,7 +167,7 @@ test "if too few are left by the time of the save, the farmer is back at the for
     farm = farm_at_cutoff()
     tab = begin(farm, "9", "Kale")
     tab.click("See who goes short")
-    set_tick(farm, "Cy", true)
+    farm.set_tick("Cy", true)
     tab.click("Save this shortfall")
     expect tab.screen().contains("hold only 7 × Kale") and tab.value("How many are missing") == "9"
     expect not tab.is_visible("Save this shortfall")
@@ -178,11 +178,11 @@ test "the question about taking one back goes if another is recorded meanwhile"
     with scenarios, test_tabs {
   play(() => {
     farm = farm_at_cutoff()
-    _ = record_in(farm, short(3, "Kale"))
+    _ = farm.record(short(3, "Kale"))
     tab = farm.farmer.open_tab("/weeks/{farm.week}")
     tab.click("Take back")
     expect tab.is_visible("Take back the shortfall of 3 × Kale?")
-    _ = record_in(farm, short(4, "Corn"))
+    _ = farm.record(short(4, "Corn"))
     wait(5s)
     expect not tab.is_visible("Take it back") and tab.count(css(".shortfalls li")) == 2
   })
@@ -195,7 +195,7 @@ test "a shortfall's buttons are only there in its hours" with scenarios, test_ta
     expect early.is_visible("Open for swaps") and not early.is_visible("Record a shortfall")
     early.close()
     wait(1h)
-    _ = record_in(farm, short(3, "Kale"))
+    _ = farm.record(short(3, "Kale"))
     wait(march(5).start_of_day() + 12h - Clock.now())
     tab = farm.farmer.open_tab("/weeks/{farm.week}")
     expect tab.is_visible("3 × Kale missing")
@@ -209,7 +209,7 @@ test "every column of the harvest list fits on a screen 1,280 pixels wide"
   substitute = each(Item { name: "Cherry tomatoes", unit: "pint", points: 5 }, longest)
   play(() => {
     farm = farm_at_cutoff()
-    _ = record_in(farm, short(3, "Kale", instead: substitute))
+    _ = farm.record(short(3, "Kale", instead: substitute))
     tab = farm.farmer.open_tab("/weeks/{farm.week}")
     tab.resize(1280, 800)
     expect tab.texts(css("thead th")).last() == "On the table"

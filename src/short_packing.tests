@@ -3,10 +3,9 @@ import test_tabs { BrowserTab, css }
 import server/scenarios { wait }
 import ../share/produce { Offer }
 import ./main { play }
-import ./overview { table_rows }
 import ./planning { Plan }
-import ./shortfalls { record_in, set_tick }
 import ./testing/farm { Farm, farm_at_cutoff, farm_with_swaps, kale_plan, post_week }
+import ./testing/screens { table_rows }
 import ./testing/vegetables { chard, kale, short }
 
 fn packing_tab(farm: Farm) -> BrowserTab { farm.farmer.open_tab("/packing?week={farm.week}") }
@@ -19,7 +18,7 @@ fn outline(tab: BrowserTab) -> List<Text> {
 test "the list begins with the shortfalls, on screen and in print" with scenarios, test_tabs {
   play(() => {
     farm = farm_at_cutoff()
-    for missing in [1, 2] { _ = record_in(farm, short(missing, "Kale")) }
+    for missing in [1, 2] { _ = farm.record(short(missing, "Kale")) }
     tab = packing_tab(farm)
     tab.set_printing(each(false, true))
     expect tab.texts(css(".shortfalls b, .shortfalls small")) == [
@@ -44,7 +43,7 @@ test "a batch has its whole contents and its ticks, and a slip has net differenc
     with scenarios, test_tabs {
   play(() => {
     farm = farm_at_cutoff()
-    _ = record_in(farm, short(9, "Kale", instead: chard))
+    _ = farm.record(short(9, "Kale", instead: chard))
     tab = packing_tab(farm)
     expect tab.texts(css(".shortfalls small"))
       == ["1 from the leftovers, and 8 from 4 boxes. 13 × Chard instead, with 13 more to pick."]
@@ -67,7 +66,7 @@ test "a batch has its whole contents and its ticks, and a slip has net differenc
 test "a box whose swaps and shortfalls cancel out is standard" with scenarios, test_tabs {
   play(() => {
     farm = farm_at_cutoff()
-    _ = record_in(farm, short(5, "Leek", instead: kale.item()))
+    _ = farm.record(short(5, "Leek", instead: kale.item()))
     expect outline(packing_tab(farm)).join(", ")
       == "Short this week, "
         + "Fill 1 standard box, 4 × Corn, 2 × Kale, 1 × Leek, #2 Bo, "
@@ -80,13 +79,13 @@ test "a box that was swapped stays out of a batch that has the same contents"
     with scenarios, test_tabs {
   play(() => {
     farm = farm_at_cutoff()
-    _ = record_in(farm, short(3, "Kale"))
-    _ = record_in(farm, short(2, "Leek"))
-    for name in ["Cy", "Di"] { set_tick(farm, name, true) }
-    expect record_in(farm, short(1, "Leek")) == ["Bo -1"]
-    set_tick(farm, "Di", false)
-    set_tick(farm, "Ann", true)
-    expect record_in(farm, short(2, "Kale")) == ["Di -2"]
+    _ = farm.record(short(3, "Kale"))
+    _ = farm.record(short(2, "Leek"))
+    for name in ["Cy", "Di"] { farm.set_tick(name, true) }
+    expect farm.record(short(1, "Leek")).changes == ["Bo -1"]
+    farm.set_tick("Di", false)
+    farm.set_tick("Ann", true)
+    expect farm.record(short(2, "Kale")).changes == ["Di -2"]
 
     // Bo and Di now both have 4 Corn and 1 Leek.
     expect packing_tab(farm).texts(css(".batch h2, .batch .names > *, .slip h3")).join(", ")
@@ -99,8 +98,8 @@ test "in a week with no swaps, those who go short are one batch" with scenarios,
     first = farm_with_swaps()
     second = Farm { ..first, week: post_week(first.farmer, kale_plan(11)) }
     wait(1h)
-    _ = record_in(first, short(3, "Kale"))
-    _ = record_in(second, short(4, "Kale"))
+    _ = first.record(short(3, "Kale"))
+    _ = second.record(short(4, "Kale"))
     expect outline(packing_tab(second)).join(", ")
       == "Short this week, "
         + "Fill 1 standard box, 4 × Corn, 2 × Kale, 1 × Leek, #3 Cy, "
@@ -115,7 +114,7 @@ test "a batch of boxes that have lost everything says so" with scenarios, test_t
     plan = Plan { ..kale_plan(11), offers: [Offer { ..kale, extras: 0 }] }
     farm = Farm { ..first, week: post_week(first.farmer, plan) }
     wait(1h)
-    _ = record_in(farm, short(8, "Kale"))
+    _ = farm.record(short(8, "Kale"))
     expect packing_tab(farm).texts(css(".batch .recipe b")) == ["Nothing"]
   })
 }

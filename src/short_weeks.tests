@@ -4,7 +4,6 @@ import server/scenarios { TestClient, kill, start, wait }
 import ../share/produce { Item }
 import ./boxes
 import ./main { play }
-import ./shortfalls { packing_list, recorded_id, set_tick, take_back_in }
 import ./testing/farm { Farm, farm_with_swaps, kale_plan, post_week }
 import ./testing/vegetables { chard, corn, kale, leek, short }
 
@@ -97,27 +96,27 @@ fn try_recording(edit sheds: List<Shed>, at: Int, vegetable: Int, count: Count, 
   report = short(count, items[vegetable].name, instead: substitute.map(i => items[i]))
   edit shed = sheds[at]
   if expected is some(stock) {
-    shed.history.push((recorded_id(shed.farm, report), shed.stock))
+    shed.history.push((shed.farm.record(report).id, shed.stock))
     shed.stock = stock
   } else {
-    expect recorded_id(shed.farm, report) fails e and e.kind is :invalid
+    expect shed.farm.record(report) fails e and e.kind is :invalid
   }
 }
 
 fn try_taking_back(edit shed: Shed) {
   (id, before) = copy shed.history.last() else return
   if [0, 1, 2, 3].any(who => shed.ticks[who] and before.boxes[who] != shed.stock.boxes[who]) {
-    expect take_back_in(shed.farm, id) fails e and e.kind is :invalid
+    expect shed.farm.take_back(id) fails e and e.kind is :invalid
     return
   }
 
-  take_back_in(shed.farm, id)
+  shed.farm.take_back(id)
   shed.stock = before
   _ = shed.history.pop()
 }
 
 fn compare(shed: Shed, members: [TestClient]) {
-  (list, stock) = (packing_list(shed.farm), shed.stock)
+  (list, stock) = (shed.farm.packing_list(), shed.stock)
   expect list.shortfalls.map(it => it.id) == shed.history.map(it => it.0)
   expect list.tallies.map(it => (it.in_boxes, it.on_table, it.picked, it.harvest))
     == [0, 1, 2, 3]
@@ -171,7 +170,7 @@ fn run_weeks(actions: [Action]) {
       :take_back => try_taking_back(edit sheds[at])
       :toggle_tick(who) => {
         sheds[at].ticks[who] = not sheds[at].ticks[who]
-        set_tick(sheds[at].farm, names[who], sheds[at].ticks[who])
+        sheds[at].farm.set_tick(names[who], sheds[at].ticks[who])
       }
       :go_to(week) => at = week
     }

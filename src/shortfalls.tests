@@ -2,56 +2,28 @@ import tasks
 import server/scenarios { kill, start, wait }
 import ../share/produce { Item }
 import ./account { take_name }
-import ./boxes
 import ./main { play }
 import ./overview
-import ./packing { PackingList }
+import ./packing
 import ./people { invited }
-import ./planning { Plan }
-import ./testing/farm { Farm, farm_at_cutoff, farm_with_swaps, kale_plan, march, post_week }
+import ./planning
+import ./testing/farm {
+  Farm, box_of, described, farm_at_cutoff, farm_with_swaps, kale_plan, march, post_week,
+}
 import ./testing/vegetables { chard, corn, giving, kale, leek, short, taking }
-
-// Saves a shortfall as the page would, and says what it did to each box, as in "Bo -1 +2".
-pub fn record_in(farm: Farm, report: Report) -> List<Text> {
-  shown = farm.farmer.send(Server.shortfalls.preview(farm.week, report))
-  _ = farm.farmer.send(Server.shortfalls.record(farm.week, report, shown))
-  described(shown.changes)
-}
-
-fn described(changes: [BoxChange]) -> List<Text> {
-  changes.map(it => "{it.name} -{it.lost}" + if it.received > 0 { " +{it.received}" } else { "" })
-}
-
-pub fn set_tick(farm: Farm, name: Str, is_packed: Bool) {
-  box = packing_list(farm).boxes.first_where(it => it.name == name) else panic("no box")
-  farm.farmer.send(
-    Server.packing.set_packed(box.member, farm.week, is_packed, box.packed_by, box.differences)
-  )
-}
-
-pub fn packing_list(farm: Farm) -> PackingList {
-  farm.farmer.send(Server.packing.list(farm.week)) else panic("no list")
-}
-
-// Each box's differences from the standard one, as in "Bo: -2 Kale, 1 Leek".
-pub fn slips(farm: Farm) -> List<Text> {
-  packing_list(farm).boxes.map(box => {
-    "{box.name}: " + box.differences.map(line => "{line.change} {line.name}").join(", ")
-  })
-}
 
 test "the leftovers go first, and a box that took more goes last" with scenarios {
   play(() => {
     farm = farm_at_cutoff()
-    expect record_in(farm, short(1, "Kale")).is_empty()
-    expect record_in(farm, short(2, "Kale")) == ["Bo -1", "Cy -1"]
+    expect farm.record(short(1, "Kale")).changes.is_empty()
+    expect farm.record(short(2, "Kale")).changes == ["Bo -1", "Cy -1"]
     kill()
     start([])
-    expect slips(farm)
+    expect farm.slips()
       == ["Ann: -1 Corn, 1 Kale, -1 Leek", "Bo: -2 Kale, 1 Leek", "Cy: -1 Kale", "Di: "]
-    expect packing_list(farm).tallies.map(it => (it.in_boxes, it.on_table))
+    expect farm.packing_list().tallies.map(it => (it.in_boxes, it.on_table))
       == [(15, 1), (6, 0), (4, 2)]
-    bo = farm.bo.send(Server.boxes.mine(farm.week)) else never
+    bo = box_of(farm.bo, farm.week)
     expect bo.spare_points == 1
       and bo.swaps.map(swap => swap.moves) == [[giving(1, kale), taking(1, leek)]]
   })
@@ -60,28 +32,28 @@ test "the leftovers go first, and a box that took more goes last" with scenarios
 test "points lost count across vegetables, whatever came instead" with scenarios {
   play(() => {
     farm = farm_at_cutoff()
-    expect record_in(farm, short(5, "Leek", instead: kale.item()))
+    expect farm.record(short(5, "Leek", instead: kale.item())).changes
       == ["Bo -1 +1", "Cy -1 +1", "Di -1 +1"]
-    expect slips(farm)[1..] == ["Bo: ", "Cy: 1 Kale, -1 Leek", "Di: 1 Kale, -1 Leek"]
+    expect farm.slips()[1..] == ["Bo: ", "Cy: 1 Kale, -1 Leek", "Di: 1 Kale, -1 Leek"]
     expect farm.farmer.send(Server.overview.one(farm.week)).tallies.map(it => it.picked)
       == [0, 2, 0]
     for offer in [leek, corn] {
-      expect record_in(farm, short(4, "Corn", instead: offer.item())) fails e
+      expect farm.record(short(4, "Corn", instead: offer.item())) fails e
         and e.message == "{offer.name} is short this week, so it can't be a substitute."
     }
 
-    expect record_in(farm, short(4, "Corn")) == ["Ann -3"]
+    expect farm.record(short(4, "Corn")).changes == ["Ann -3"]
   })
 }
 
 test "all of a vegetable can be missing, and then some of its substitute" with scenarios {
   play(() => {
     farm = farm_at_cutoff()
-    expect record_in(farm, short(10, "Kale")) fails e
+    expect farm.record(short(10, "Kale")) fails e
       and e.message == "The leftovers and unticked boxes hold only 9 × Kale."
-    expect record_in(farm, short(9, "Kale", instead: chard))
+    expect farm.record(short(9, "Kale", instead: chard)).changes
       == ["Ann -3 +5", "Bo -1 +2", "Cy -2 +3", "Di -2 +3"]
-    expect record_in(farm, short(1, "Chard")) == ["Bo -1"]
+    expect farm.record(short(1, "Chard")).changes == ["Bo -1"]
     expect farm.farmer.send(Server.planning.latest())?.offers == [corn, kale, leek]
   })
 }
@@ -89,12 +61,12 @@ test "all of a vegetable can be missing, and then some of its substitute" with s
 test "a ticked box doesn't go short" with scenarios {
   play(() => {
     farm = farm_at_cutoff()
-    for name in ["Cy", "Di"] { set_tick(farm, name, true) }
-    expect record_in(farm, short(6, "Kale")) fails e and e.message.contains("only 5 × Kale")
-    expect record_in(farm, short(4, "Kale")) == ["Ann -2", "Bo -1"]
-    shared = slips(farm)
-    set_tick(farm, "Cy", false)
-    expect slips(farm) == shared
+    for name in ["Cy", "Di"] { farm.set_tick(name, true) }
+    expect farm.record(short(6, "Kale")) fails e and e.message.contains("only 5 × Kale")
+    expect farm.record(short(4, "Kale")).changes == ["Ann -2", "Bo -1"]
+    shared = farm.slips()
+    farm.set_tick("Cy", false)
+    expect farm.slips() == shared
   })
 }
 
@@ -104,7 +76,7 @@ test "a save is refused if the boxes that it would change aren't as shown" with 
     preview = Server.shortfalls.preview(farm.week, report)
     stale = farm.farmer.send(preview)
     expect described(stale.changes) == ["Bo -1", "Cy -1"]
-    set_tick(farm, "Cy", true)
+    farm.set_tick("Cy", true)
     expect farm.farmer.send(Server.shortfalls.record(farm.week, report, stale)) fails e
       and e.message.contains("Nothing was saved")
 
@@ -123,12 +95,12 @@ test "whoever last went short longest ago goes first, by pickup day" with scenar
     third = Farm { ..first, week: post_week(first.farmer, kale_plan(18)) }
     second = Farm { ..first, week: post_week(first.farmer, kale_plan(11)) }
     wait(1h)
-    expect record_in(first, short(3, "Kale")) == ["Bo -1", "Cy -1"]
-    expect record_in(second, short(4, "Kale")) == ["Ann -1", "Bo -1", "Di -1"]
-    expect record_in(third, short(3, "Kale")) == ["Ann -1", "Cy -1"]
+    expect first.record(short(3, "Kale")).changes == ["Bo -1", "Cy -1"]
+    expect second.record(short(4, "Kale")).changes == ["Ann -1", "Bo -1", "Di -1"]
+    expect third.record(short(3, "Kale")).changes == ["Ann -1", "Cy -1"]
 
     // Losses in later weeks don't count, or Di would go before Ann.
-    expect record_in(first, short(2, "Corn")) == ["Ann -1"]
+    expect first.record(short(2, "Corn")).changes == ["Ann -1"]
   })
 }
 
@@ -158,40 +130,31 @@ test "only a farmer records a shortfall, from the cutoff until noon after pickup
 
     noon = march(5).start_of_day() + 12h
     wait(noon - 1s - Clock.now())
-    expect record_in(farm, short(1, "Leek")).is_empty()
+    expect farm.record(short(1, "Leek")).changes.is_empty()
     wait(noon - Clock.now())
-    expect record_in(farm, short(1, "Leek")) fails e and e.message.contains("pickup is over")
+    expect farm.record(short(1, "Leek")) fails e and e.message.contains("pickup is over")
   })
-}
-
-pub fn take_back_in(farm: Farm, id: Str) {
-  farm.farmer.send(Server.shortfalls.take_back(farm.week, id))
-}
-
-pub fn recorded_id(farm: Farm, report: Report) -> Text {
-  shown = farm.farmer.send(Server.shortfalls.preview(farm.week, report))
-  farm.farmer.send(Server.shortfalls.record(farm.week, report, shown))
 }
 
 test "the latest shortfall can be taken back, unless a box that it changed is ticked"
     with scenarios {
   play(() => {
     farm = farm_at_cutoff()
-    at_cutoff = (packing_list(farm), farm.farmer.send(Server.overview.one(farm.week)))
-    of_leek = recorded_id(farm, short(5, "Leek", instead: kale.item()))
-    of_corn = recorded_id(farm, short(4, "Corn"))
-    expect take_back_in(farm, of_leek) fails e and e.message.contains("latest shortfall")
-    for name in ["Ann", "Bo"] { set_tick(farm, name, true) }
-    expect take_back_in(farm, of_corn) fails e and e.message.contains("box #1, which is ticked")
+    at_cutoff = (farm.packing_list(), farm.farmer.send(Server.overview.one(farm.week)))
+    of_leek = farm.record(short(5, "Leek", instead: kale.item())).id
+    of_corn = farm.record(short(4, "Corn")).id
+    expect farm.take_back(of_leek) fails e and e.message.contains("latest shortfall")
+    for name in ["Ann", "Bo"] { farm.set_tick(name, true) }
+    expect farm.take_back(of_corn) fails e and e.message.contains("box #1, which is ticked")
 
     // Bo's box only stops the shortfall that changed it.
-    set_tick(farm, "Ann", false)
-    take_back_in(farm, of_corn)
-    expect take_back_in(farm, of_corn) fails e and e.message.contains("already been taken back")
-    expect take_back_in(farm, of_leek) fails e and e.message.contains("box #2, which is ticked")
-    set_tick(farm, "Bo", false)
-    take_back_in(farm, of_leek)
-    expect (packing_list(farm), farm.farmer.send(Server.overview.one(farm.week))) == at_cutoff
+    farm.set_tick("Ann", false)
+    farm.take_back(of_corn)
+    expect farm.take_back(of_corn) fails e and e.message.contains("already been taken back")
+    expect farm.take_back(of_leek) fails e and e.message.contains("box #2, which is ticked")
+    farm.set_tick("Bo", false)
+    farm.take_back(of_leek)
+    expect (farm.packing_list(), farm.farmer.send(Server.overview.one(farm.week))) == at_cutoff
   })
 }
 
@@ -200,16 +163,17 @@ test "one that's taken back leaves no substitute, and no loss for a later week" 
     farm = farm_with_swaps()
     next = Farm { ..farm, week: post_week(farm.farmer, kale_plan(11)) }
     wait(1h)
-    take_back_in(farm, recorded_id(farm, short(2, "Corn", instead: chard)))
-    expect record_in(next, short(2, "Kale")) == ["Ann -1"]
-    expect record_in(farm, short(2, "Kale", instead: Item { ..chard, points: 1 })) == ["Bo -1 +3"]
+    farm.take_back(farm.record(short(2, "Corn", instead: chard)).id)
+    expect next.record(short(2, "Kale")).changes == ["Ann -1"]
+    expect farm.record(short(2, "Kale", instead: Item { ..chard, points: 1 })).changes
+      == ["Bo -1 +3"]
   })
 }
 
 test "only a farmer takes one back, and only until noon after pickup" with scenarios {
   play(() => {
     (farm, (pat, _)) = (farm_at_cutoff(), invited("pat", :packer))
-    taking_back = Server.shortfalls.take_back(farm.week, recorded_id(farm, short(3, "Kale")))
+    taking_back = Server.shortfalls.take_back(farm.week, farm.record(short(3, "Kale")).id)
     for person in [farm.bo, pat] {
       expect person.send(taking_back) fails e and e.kind is :forbidden
     }
@@ -225,14 +189,14 @@ test "if two farmers' saves race a packer's tick, just one of the three is accep
     (farm, report) = (farm_at_cutoff(), short(3, "Kale"))
     people = [farm.farmer, invited("fay", :farmer).0, invited("pat", :packer).0]
     shown = farm.farmer.send(Server.shortfalls.preview(farm.week, report))
-    tick = Server.packing.set_packed(packing_list(farm).boxes[2].member, farm.week, true, none, [])
+    tick = Server.packing.set_packed(farm.packing_list().boxes[2].member, farm.week, true, none, [])
     replies = simulate(only: [], () => tasks.map_index(3, i => {
       if i == 2 { return people[i].post_call(tick) }
       people[i].post_call(Server.shortfalls.record(farm.week, report, shown))
     }))
 
     expect replies.map(reply => reply.status()).sorted() == [200, 400, 400]
-    expect slips(farm)[2..]
+    expect farm.slips()[2..]
       == [if replies[2].status() == 200 { "Cy: " } else { "Cy: -1 Kale" }, "Di: "]
   })
 }
@@ -244,17 +208,17 @@ test "if two farmers race to save one that changes no box, just one is accepted"
     call = Server.shortfalls.record(farm.week, report, no_changes)
     replies = simulate(only: [], () => tasks.map_index(2, i => farmers[i].post_call(call)))
     expect replies.map(reply => reply.status()).sorted() == [200, 400]
-    expect packing_list(farm).tallies.map(tally => tally.missing) == [0, 0, 1]
+    expect farm.packing_list().tallies.map(tally => tally.missing) == [0, 0, 1]
   })
 }
 
 test "a save is refused if a shortfall has been taken back or replaced since" with scenarios {
   play(() => {
     (farm, report) = (farm_at_cutoff(), short(1, "Leek"))
-    earlier = recorded_id(farm, short(1, "Corn"))
+    earlier = farm.record(short(1, "Corn")).id
     stale = farm.farmer.send(Server.shortfalls.preview(farm.week, report))
-    take_back_in(farm, earlier)
-    if each(false, true) { _ = recorded_id(farm, short(1, "Kale")) }
+    farm.take_back(earlier)
+    if each(false, true) { _ = farm.record(short(1, "Kale")) }
     expect farm.farmer.send(Server.shortfalls.record(farm.week, report, stale)) fails e
       and e.message.contains("shortfalls have changed")
   })
@@ -269,19 +233,19 @@ test "a shortfall is saved once, even if the server crashes or its disk fails" w
     _ = same_call.send(call)
     kill()
     start([])
-    expect packing_list(farm).tallies.map(tally => tally.missing) == [0, 0, 1]
+    expect farm.packing_list().tallies.map(tally => tally.missing) == [0, 0, 1]
   })
 }
 
 test "a tick is accepted if its box changed and then changed back" with scenarios {
   play(() => {
     farm = farm_at_cutoff()
-    shown = packing_list(farm).boxes[1]
+    shown = farm.packing_list().boxes[1]
     tick = Server.packing.set_packed(shown.member, farm.week, true, none, shown.differences)
-    id = recorded_id(farm, short(2, "Kale"))
+    id = farm.record(short(2, "Kale")).id
     expect farm.farmer.send(tick) fails e and e.message.contains("has changed")
-    take_back_in(farm, id)
+    farm.take_back(id)
     farm.farmer.send(tick)
-    expect packing_list(farm).boxes[1].packed_by == "Farmer"
+    expect farm.packing_list().boxes[1].packed_by == "Farmer"
   })
 }

@@ -1,13 +1,11 @@
 // The screens for skipping a week.
 import test_tabs { css }
 import server/scenarios { becomes_true, wait }
-import ./boxes { tiles }
+import ./boxes
 import ./main { play }
-import ./overview { table_rows }
 import ./planning { Plan }
-import ./shortfalls { slips }
-import ./skips
 import ./testing/farm { kale_plan, march, new_farm, post_week, set_share }
+import ./testing/screens { table_rows, tiles }
 import ./testing/vegetables { corn, giving, kale, leek, taking }
 
 test "a member skips a week once they've confirmed, and gets their box after all"
@@ -46,11 +44,11 @@ test "a swap from a page that was left open is refused" with scenarios, test_tab
     tab.click("Give Kale")
     tab.set_network(:late_request(2s))
     tab.click("Make this swap")
-    farm.cy.send(Server.skips.skip_week(farm.week))
+    farm.skip(farm.cy)
     tab.set_network(:ok)
     expect becomes_true(10s, () => tab.screen().contains("You've skipped that week."))
     expect becomes_true(10s, () => tab.is_visible("Skipped"))
-    expect slips(farm) == ["Ann: ", "Bo: ", "Di: "]
+    expect farm.slips() == ["Ann: ", "Bo: ", "Di: "]
   })
 }
 
@@ -75,7 +73,7 @@ test "neither button is offered after the cutoff, or without a share" with scena
     tab = farm.ann.open_tab("/")
     expect tab.is_visible("On the swap table") and not tab.is_visible("Skip this week")
 
-    farm.cy.send(Server.skips.skip_week(farm.week))
+    farm.skip(farm.cy)
     wait(1h)
     (away, home) = (farm.cy.open_tab("/"), farm.bo.open_tab("/"))
     expect away.texts(css("h2")) == ["Skipped"] and not away.is_visible("Get my box after all")
@@ -102,7 +100,7 @@ test "the farmer sees who has skipped, and the lists leave them out" with scenar
     farm = new_farm()
     tab = farm.farmer.open_tab("/weeks/{farm.week}")
     expect not tab.is_visible("Skipped this week")
-    farm.cy.send(Server.skips.skip_week(farm.week))
+    farm.skip(farm.cy)
     tab.reload()
     expect tab.texts(css(".skipped li")) == ["#3 Cy"] and tab.texts(css(".stats dd"))[0] == "3"
     expect table_rows(tab) == [
@@ -115,7 +113,7 @@ test "the farmer sees who has skipped, and the lists leave them out" with scenar
     expect tab.is_visible("Fill 3 standard boxes")
     expect tab.texts(css(".names span")) == ["#1 Ann", "#2 Bo", "#4 Di"]
 
-    for member in [farm.di, farm.ann, farm.bo] { member.send(Server.skips.skip_week(farm.week)) }
+    for member in [farm.di, farm.ann, farm.bo] { farm.skip(member) }
 
     tab.visit("/weeks/{farm.week}")
     expect tab.texts(css(".skipped li")) == ["#1 Ann", "#2 Bo", "#3 Cy", "#4 Di"]

@@ -1,15 +1,14 @@
 import calls { Seen }
 import tasks
 import test_tabs { css }
-import server/scenarios { TestClient, anonymous, kill, start, wait }
+import server/scenarios { anonymous, kill, start, wait }
 import ../share/produce { Offer }
 import ./account { joined }
 import ./boxes
 import ./main { play }
-import ./planning { Plan }
-import ./skips
+import ./planning
 import ./testing/farm {
-  Farm, dill_plan, in_box, new_farm, on_table, post_week, set_offers, set_share,
+  Farm, box_of, dill_plan, in_box, new_farm, on_table, post_week, set_offers, set_share,
 }
 import ./testing/vegetables { dill, giving, onions, taking, tomatoes }
 
@@ -126,9 +125,9 @@ test "a member can skip after 500 swaps, but gets no more by it" with scenarios 
   play(() => {
     farm = new_farm(dill_plan(4))
     _ = use_up_swaps(farm)
-    farm.ann.send(Server.skips.skip_week(farm.week))
-    farm.ann.send(Server.skips.get_box(farm.week))
-    history = (farm.ann.send(Server.boxes.mine(farm.week)) else never).swaps
+    farm.skip(farm.ann)
+    farm.get_box(farm.ann)
+    history = box_of(farm.ann, farm.week).swaps
     expect history.count(swap => swap.standing is :undone) == 500
     expect farm.swap(farm.ann, [giving(1, dill)]) fails e and e.message.contains("500 swaps")
   })

@@ -3,10 +3,9 @@ import tasks
 import test_tabs { css }
 import server/scenarios { becomes_true, kill, start, wait }
 import ../share/produce { Offer }
-import ./boxes
 import ./main { play }
 import ./swaps
-import ./testing/farm { Farm, dill_plan, in_box, new_farm, on_table, set_offers }
+import ./testing/farm { Farm, box_of, dill_plan, in_box, new_farm, on_table, set_offers }
 import ./testing/vegetables { dill, giving, onions, taking, tomatoes }
 
 fn undo(farm: Farm, id: Str) -> calls.ExportCall<()> { Server.swaps.undo(farm.week, id) }
@@ -111,7 +110,7 @@ test "an undo is saved whole and once, even if the server crashes or its disk fa
     same_call.send(undo(farm, gift))
     kill()
     start([])
-    box = farm.ann.send(Server.boxes.mine(none)) else never
+    box = box_of(farm.ann, none)
     expect box.swaps.map(swap => swap.standing) == [:can_undo, :undone]
     expect in_box(farm.ann) == [1, 3, 0] and on_table(farm.bo) == [1, 1, 2]
   })

@@ -5,7 +5,6 @@ import ../share/produce { Move, Offer }
 import ./boxes
 import ./main { play }
 import ./overview
-import ./packing
 import ./people { id_of }
 import ./shares
 import ./skips
@@ -245,7 +244,7 @@ fn compare_box(farm: Farm, ledger: Ledger, member: Member) {
 }
 
 fn compare_packing(farm: Farm, ledger: Ledger) {
-  list = farm.farmer.send(Server.packing.list(farm.week)) else never
+  list = farm.packing_list()
   members = Member.all.filter(member => ledger.has_box[Int(member)])
   expect list.boxes.map(box => box.name.lower_ascii()) == members.map(member => Text(member.name))
   for at, member in members {

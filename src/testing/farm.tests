@@ -1,13 +1,17 @@
 // The farm that scenes start from, and the steps that they share.
 import calls { Edit, Seen }
 import time
-import server/scenarios { TestClient, wait }
+import server/scenarios { TestClient, checkpoint, wait }
 import ../../share/produce { Move, Offer }
 import ../account { signed_in }
-import ../boxes
+import ../boxes { MyBox }
+import ../harvest { Report }
+import ../packing { PackingList }
 import ../people { id_of, invited }
 import ../planning { Plan }
 import ../shares
+import ../shortfalls { BoxChange }
+import ../skips
 import ../swaps
 import ./vegetables { corn, dill, giving, kale, leek, onions, taking, tomatoes }
 
@@ -96,11 +100,64 @@ pub fn Farm.swap(self, member: TestClient, moves: List<Move>) -> Text {
   member.send(Server.swaps.make(@week, moves))
 }
 
+pub fn Farm.skip(self, member: TestClient) { member.send(Server.skips.skip_week(@week)) }
+pub fn Farm.get_box(self, member: TestClient) { member.send(Server.skips.get_box(@week)) }
+
+pub fn box_of(member: TestClient, week: Text?) -> MyBox {
+  member.send(Server.boxes.mine(week)) else panic("no box")
+}
+
 // These count each vegetable, in order of name, in the week that the member is first shown.
 pub fn in_box(member: TestClient) -> List<Int> {
-  (member.send(Server.boxes.mine(none)) else panic("no box")).shelves.map(shelf => shelf.in_box)
+  box_of(member, none).shelves.map(shelf => shelf.in_box)
 }
 
 pub fn on_table(member: TestClient) -> List<Int> {
-  (member.send(Server.boxes.mine(none)) else panic("no box")).shelves.map(shelf => shelf.on_table)
+  box_of(member, none).shelves.map(shelf => shelf.on_table)
 }
+
+// Who is mailed because of this step, once for each mail.
+pub fn mailed_by(step: fn()) -> List<Text> {
+  wait(1m)  // for the mail of earlier steps
+  since = checkpoint()
+  step()
+  wait(1m)
+  names: List<Text> = ["ann", "bo", "cy", "di", "farmer"]
+  names.flat_map(name => List.filled(since.outgoing_calls("MAIL {name}@example.com").size, name))
+}
+
+// ## Packing and shortfalls, which the farmer does here
+
+pub fn Farm.packing_list(self) -> PackingList {
+  @farmer.send(Server.packing.list(@week)) else panic("no list")
+}
+
+// Each box's differences from the standard one, as in "Bo: -2 Kale, 1 Leek".
+pub fn Farm.slips(self) -> List<Text> {
+  @packing_list().boxes.map(box => {
+    "{box.name}: " + box.differences.map(line => "{line.change} {line.name}").join(", ")
+  })
+}
+
+pub fn Farm.set_tick(self, name: Str, is_packed: Bool) {
+  box = @packing_list().boxes.first_where(it => it.name == name) else panic("no box")
+  @farmer.send(
+    Server.packing.set_packed(box.member, @week, is_packed, box.packed_by, box.differences)
+  )
+}
+
+pub data Recorded { id: Text, changes: List<Text> }
+
+// Previews a shortfall and saves it, as the page would.
+pub fn Farm.record(self, report: Report) -> Recorded {
+  shown = @farmer.send(Server.shortfalls.preview(@week, report))
+  id = @farmer.send(Server.shortfalls.record(@week, report, shown))
+  Recorded { id, changes: described(shown.changes) }
+}
+
+// What a shortfall does to each box, as in "Bo -1 +2".
+pub fn described(changes: [BoxChange]) -> List<Text> {
+  changes.map(it => "{it.name} -{it.lost}" + if it.received > 0 { " +{it.received}" } else { "" })
+}
+
+pub fn Farm.take_back(self, id: Str) { @farmer.send(Server.shortfalls.take_back(@week, id)) }
