@@ -5,8 +5,9 @@ import ./account { signed_in }
 import ./main { play }
 import ./people { invited }
 import ./planning
-import ./testing/farm { dill_plan, march, post_week }
+import ./testing/farm { dill_plan, march, new_farm, post_week }
 import ./testing/screens { table_rows }
+import ./testing/vegetables { dill, giving, taking, tomatoes }
 
 test "a farmer reads a draft's harvest list, posts it and closes it" with scenarios, test_tabs {
   play(() => {
@@ -62,5 +63,19 @@ test "swaps aren't closed if the plan changes while the farmer is being asked"
     wait(each(0s, 5s))  // The page may or may not have heard.
     tab.click("Close them")
     expect farmer.send(Server.overview.one(id)).heading.stage is :open
+  })
+}
+
+test "the farmer sees what has moved, with the same amounts to harvest" with scenarios, test_tabs {
+  play(() => {
+    farm = new_farm(dill_plan(4))
+    _ = farm.swap(farm.ann, [giving(2, dill), taking(1, tomatoes)])
+    tab = farm.farmer.open_tab("/weeks/{farm.week}")
+    expect tab.texts(css(".stats dd")) == ["4", "1", "9", "4"] and not tab.is_visible("Delete")
+    expect table_rows(tab) == [
+      "Dill bunch | 8 | 3 | 2 | 0 | 2 | 0 | 2",
+      "Onions bulb | 13 | 1 | 3 | 1 | 0 | 0 | 1",
+      "Tomatoes pint | 2 | 5 | 0 | 2 | 0 | 1 | 1",
+    ]
   })
 }

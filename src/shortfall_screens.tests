@@ -1,7 +1,6 @@
 // A farmer's screens for recording a shortfall and taking it back.
 import test_tabs { BrowserTab, css }
 import server/scenarios { wait }
-import ../share/produce { Item }
 import ./main { play }
 import ./people { invited }
 import ./testing/farm {
@@ -200,21 +199,5 @@ test "a shortfall's buttons are only there in its hours" with scenarios, test_ta
     tab = farm.farmer.open_tab("/weeks/{farm.week}")
     expect tab.is_visible("3 × Kale missing")
     expect not tab.is_visible("Record a shortfall") and not tab.is_visible("Take back")
-  })
-}
-
-test "every column of the harvest list fits on a screen 1,280 pixels wide"
-    with scenarios, test_tabs {
-  longest = Item { name: "M".repeat(40), unit: "M".repeat(20), points: 1 }
-  substitute = each(Item { name: "Cherry tomatoes", unit: "pint", points: 5 }, longest)
-  play(() => {
-    farm = farm_at_cutoff()
-    _ = farm.record(short(3, "Kale", instead: substitute))
-    tab = farm.farmer.open_tab("/weeks/{farm.week}")
-    tab.resize(1280, 800)
-    expect tab.texts(css("thead th")).last() == "On the table"
-    for part in ["html", ".data-table", "th button", "td"] {
-      expect not tab.overflows_horizontally(css(part))
-    }
   })
 }

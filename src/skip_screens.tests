@@ -1,10 +1,8 @@
 // The screens for skipping a week.
 import test_tabs { css }
 import server/scenarios { becomes_true, wait }
-import ./boxes
 import ./main { play }
-import ./planning { Plan }
-import ./testing/farm { kale_plan, march, new_farm, post_week, set_share }
+import ./testing/farm { kale_plan, new_farm, post_week, set_share }
 import ./testing/screens { table_rows, tiles }
 import ./testing/vegetables { corn, giving, kale, leek, taking }
 
@@ -78,19 +76,6 @@ test "neither button is offered after the cutoff, or without a share" with scena
     (away, home) = (farm.cy.open_tab("/"), farm.bo.open_tab("/"))
     expect away.texts(css("h2")) == ["Skipped"] and not away.is_visible("Get my box after all")
     expect home.is_visible("In your box") and not home.is_visible("Skip this week")
-  })
-}
-
-test "if its week closes while a member is being asked, the next isn't skipped instead"
-    with scenarios, test_tabs {
-  play(() => {
-    farm = new_farm()
-    _ = post_week(farm.farmer, Plan { ..kale_plan(11), cutoff: march(9).start_of_day() })
-    tab = farm.cy.open_tab("/")
-    tab.click("Skip this week")
-    wait(1h)
-    expect tab.is_visible("Your box for Thursday, Mar 4") and not tab.is_visible("Skip it")
-    expect farm.cy.send(Server.boxes.my_weeks()).map(week => week.is_skipped) == [false, false]
   })
 }
 

@@ -1,13 +1,12 @@
-// A farm in the middle of a realistic week. It's also handy for taking screenshots with
-// `stet eval`.
+// How the screens fit on a phone and on a desk.
 import test_tabs { css }
 import server/scenarios
-import ../share/produce { Offer }
+import ../share/produce { Item, Offer }
 import ./account { take_name }
 import ./main { play }
 import ./people { invited }
 import ./planning { Plan }
-import ./testing/farm { Farm, close_swaps, march, new_farm }
+import ./testing/farm { Farm, close_swaps, farm_at_cutoff, march, new_farm }
 import ./testing/vegetables { corn, giving, kale, short, taking, tomatoes }
 
 const basil = Offer { name: "Basil", unit: "bunch", points: 2, per_box: 0, extras: 4 }
@@ -21,6 +20,7 @@ const peas = Offer { name: "Snap peas", unit: "pint", points: 4, per_box: 0, ext
 const sweet_corn = Offer { ..corn, name: "Sweet corn" }
 const zucchini = Offer { name: "Zucchini", unit: "piece", points: 1, per_box: 3, extras: 0 }
 
+// The middle of a realistic week. It's also handy for taking screenshots with `stet eval`.
 pub fn busy_farm() -> Farm {
   farm = new_farm(Plan {
     pickup: march(4),
@@ -122,5 +122,21 @@ test "on a wide screen, the box is beside the table" with scenarios, test_tabs {
     tab = busy_farm().ann.open_tab("/")
     tab.resize(1280, 800)
     expect tab.bounding_box(css(".crate")).y == tab.bounding_box(css(".cloth")).y
+  })
+}
+
+test "every column of the harvest list fits on a screen 1,280 pixels wide"
+    with scenarios, test_tabs {
+  longest = Item { name: "M".repeat(40), unit: "M".repeat(20), points: 1 }
+  substitute = each(Item { name: "Cherry tomatoes", unit: "pint", points: 5 }, longest)
+  play(() => {
+    farm = farm_at_cutoff()
+    _ = farm.record(short(3, "Kale", instead: substitute))
+    tab = farm.farmer.open_tab("/weeks/{farm.week}")
+    tab.resize(1280, 800)
+    expect tab.texts(css("thead th")).last() == "On the table"
+    for part in ["html", ".data-table", "th button", "td"] {
+      expect not tab.overflows_horizontally(css(part))
+    }
   })
 }
