@@ -41,7 +41,7 @@ test "a shortfall mails just those whose boxes it changes" with scenarios {
   })
 }
 
-test "taking one back mails the same members" with scenarios {
+test "taking back a shortfall mails the members whose boxes it had changed" with scenarios {
   play(() => {
     farm = farm_at_cutoff()
     of_leek = farm.record(short(5, "Leek", instead: kale.item())).id

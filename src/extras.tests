@@ -41,7 +41,7 @@ test "extras that were added after a trade can be taken off again" with scenario
   })
 }
 
-test "those that have left the table since can't be" with scenarios {
+test "added extras that have since left the table can't be taken off" with scenarios {
   play(() => {
     farm = overstocked_farm()
     _ = farm.swap(farm.cy, [giving(1, leek), taking(2, corn)])
@@ -51,7 +51,7 @@ test "those that have left the table since can't be" with scenarios {
   })
 }
 
-test "they can be once they've been put back, but a new gift doesn't stand in for them"
+test "extras can be taken off once they're put back, but a new gift doesn't stand in for them"
     with scenarios {
   play(() => {
     farm = overstocked_farm()
@@ -64,7 +64,7 @@ test "they can be once they've been put back, but a new gift doesn't stand in fo
   })
 }
 
-test "those that let a member skip have been taken" with scenarios {
+test "extras that let a member skip count as taken" with scenarios {
   play(() => {
     farm = overstocked_farm()
     farm.skip(farm.ann)

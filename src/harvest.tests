@@ -31,7 +31,7 @@ test "missing items come out of the leftovers, and then from the boxes in the qu
   expect harvest_after([short(4, "Kale")], queue: ["di", "cy"]).counts("Kale") == [3, 1, 1, 0, 0]
 }
 
-test "more than the leftovers and the queue's boxes hold is refused" {
+test "a shortfall of more than the leftovers and the queue's boxes hold is refused" {
   expect harvest_after([short(10, "Kale")]) fails ReportRefusal.too_few("Kale", 9)
   expect harvest_after([short(Int.max_value(), "Kale")]) fails ReportRefusal.too_few("Kale", 9)
   expect harvest_after([short(2, "Kale")], queue: []) fails ReportRefusal.too_few("Kale", 1)

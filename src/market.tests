@@ -28,7 +28,7 @@ test "points that are left over can be spent later, but only once" {
   expect market.swap("ann", [taking(1, tomatoes)]) fails :too_few_points(4)
 }
 
-test "a refusal says what's wrong" {
+test "a refused swap says what's wrong with it" {
   var market = small_market()
   expect market.swap("cy", [giving(1, dill)]) fails :no_box
   expect market.swap("ann", []) fails :nothing_to_swap

@@ -102,7 +102,7 @@ test "a plan that isn't saved yet lasts through a reload, until it's canceled"
   })
 }
 
-test "a mistyped year is refused at its field" with scenarios, test_tabs {
+test "a pickup day with a mistyped year is refused at its field" with scenarios, test_tabs {
   play(() => {
     farmer = signed_in("farmer")
     id = post_week(farmer, dill_plan(4))

@@ -44,7 +44,8 @@ test "a pickup that's over 31 days after its cutoff is refused, in a new plan or
   })
 }
 
-test "one that's 31 days after can be posted, and closed early" with scenarios {
+test "a week whose pickup is 31 days after its cutoff can be posted, and closed early"
+    with scenarios {
   play(() => {
     farmer = signed_in("farmer")
     close_swaps(farmer, post_week(farmer, plan_for("2027-04-08")))

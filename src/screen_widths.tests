@@ -84,7 +84,7 @@ test "no screen is wider than a phone" with scenarios, test_tabs {
   })
 }
 
-test "nor is any screen about a shortfall" with scenarios, test_tabs {
+test "no screen about a shortfall is wider than a phone" with scenarios, test_tabs {
   set_time_limit(2m)
   play(() => {
     farm = busy_farm()

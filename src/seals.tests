@@ -20,7 +20,8 @@ fn expect_closed(farm: Farm) {
     and e.message.contains("have closed")
 }
 
-test "a week that's being packed stays closed, and packing goes on" with scenarios, test_tabs {
+test "a week that's being packed stays closed if the clock goes back, and packing goes on"
+    with scenarios, test_tabs {
   set_time_limit(2m)
   play(() => {
     farm = new_farm()
@@ -47,7 +48,7 @@ test "a week that's being packed stays closed, and packing goes on" with scenari
   })
 }
 
-test "one tick or one shortfall is enough, even if it's taken back" with scenarios {
+test "one tick or one shortfall seals a week, even if it's taken back" with scenarios {
   play(() => {
     farm = new_farm()
     close_swaps(farm.farmer, farm.week)
@@ -65,7 +66,7 @@ test "one tick or one shortfall is enough, even if it's taken back" with scenari
   })
 }
 
-test "shares that start or end leave its boxes alone" with scenarios {
+test "shares that start or end leave a sealed week's boxes alone" with scenarios {
   play(() => {
     farm = new_farm()
     close_swaps(farm.farmer, farm.week)
@@ -77,7 +78,7 @@ test "shares that start or end leave its boxes alone" with scenarios {
   })
 }
 
-test "a week that has had neither goes by the clock" with scenarios {
+test "a week that has had no tick or shortfall reopens if the clock goes back" with scenarios {
   play(() => {
     farm = new_farm()
     close_swaps(farm.farmer, farm.week)

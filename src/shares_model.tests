@@ -117,7 +117,8 @@ test "shares, numbers and boxes follow a plain roster" (steps: Steps) with scena
   play(() => run_roster(steps))
 }
 
-test "they follow it when any change is followed by any invitation" with scenarios {
+test "shares, numbers and boxes follow the roster when any change is followed by any invitation"
+    with scenarios {
   set_time_limit(2m)
   (guest, role) = (each(Guest.di, Guest.eve), each(Role.member, Role.packer, Role.farmer))
   change = each(Change.start_share, Change.end_share, Change.disable_for_a_while, Change.withdraw)

@@ -15,7 +15,8 @@ fn outline(tab: BrowserTab) -> List<Text> {
   tab.texts(css("main h2, .recipe b, .names > *, .slip h3"))
 }
 
-test "the list begins with the shortfalls, on screen and in print" with scenarios, test_tabs {
+test "the packing list begins with the shortfalls, on screen and in print"
+    with scenarios, test_tabs {
   play(() => {
     farm = farm_at_cutoff()
     for missing in [1, 2] { _ = farm.record(short(missing, "Kale")) }

@@ -17,7 +17,7 @@ fn begin(farm: Farm, missing: Str, vegetable: Str) -> BrowserTab {
   tab
 }
 
-test "a farmer sees each box that would change, saves, and reads what more to pick"
+test "a farmer sees each box that a shortfall would change, saves it, and reads what more to pick"
     with scenarios, test_tabs {
   play(() => {
     farm = farm_at_cutoff()
@@ -55,7 +55,7 @@ test "a farmer sees each box that would change, saves, and reads what more to pi
   })
 }
 
-test "a farmer picks one of the week's vegetables as the substitute, and takes it all back"
+test "a farmer picks one of the week's vegetables as a substitute, and takes the shortfalls back"
     with scenarios, test_tabs {
   play(() => {
     farm = farm_at_cutoff()
@@ -78,7 +78,7 @@ test "a farmer picks one of the week's vegetables as the substitute, and takes i
   })
 }
 
-test "a save is refused if a packer has ticked a box that was shown, and is shown afresh"
+test "a shortfall is refused and shown afresh if a packer has ticked a box in its preview"
     with scenarios, test_tabs {
   play(() => {
     farm = farm_at_cutoff()
@@ -132,7 +132,7 @@ test "of two farmers who preview one shortfall, the second is refused and shown 
   })
 }
 
-test "the second is refused even if no box would change, unless the first has been taken back"
+test "a second farmer's shortfall that changes no box is refused, unless the first's is taken back"
     with scenarios, test_tabs {
   play(() => {
     farm = new_farm()
@@ -150,7 +150,7 @@ test "the second is refused even if no box would change, unless the first has be
   })
 }
 
-test "the second is told of the first, even if that left too few for theirs"
+test "a second farmer is told of the first's shortfall, even if that left too few for theirs"
     with scenarios, test_tabs {
   play(() => {
     (first, second) = two_previews(farm_at_cutoff(), "9", "Kale")
@@ -160,7 +160,7 @@ test "the second is told of the first, even if that left too few for theirs"
   })
 }
 
-test "if too few are left by the time of the save, the farmer is back at the form"
+test "if too few are left by the time that a shortfall is saved, the farmer is back at the form"
     with scenarios, test_tabs {
   play(() => {
     farm = farm_at_cutoff()
@@ -173,7 +173,7 @@ test "if too few are left by the time of the save, the farmer is back at the for
   })
 }
 
-test "the question about taking one back goes if another is recorded meanwhile"
+test "the question about taking back a shortfall goes if another is recorded meanwhile"
     with scenarios, test_tabs {
   play(() => {
     farm = farm_at_cutoff()

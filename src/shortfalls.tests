@@ -12,7 +12,7 @@ import ./testing/farm {
 }
 import ./testing/vegetables { chard, corn, giving, kale, leek, short, taking }
 
-test "the leftovers go first, and a box that took more goes last" with scenarios {
+test "a shortfall takes the leftovers first, and from a box that took more last" with scenarios {
   play(() => {
     farm = farm_at_cutoff()
     expect farm.record(short(1, "Kale")).changes.is_empty()
@@ -29,7 +29,8 @@ test "the leftovers go first, and a box that took more goes last" with scenarios
   })
 }
 
-test "points lost count across vegetables, whatever came instead" with scenarios {
+test "the points that a box has lost count across shortfalls, whatever came instead"
+    with scenarios {
   play(() => {
     farm = farm_at_cutoff()
     expect farm.record(short(5, "Leek", instead: kale.item())).changes
@@ -70,7 +71,8 @@ test "a ticked box doesn't go short" with scenarios {
   })
 }
 
-test "a save is refused if the boxes that it would change aren't as shown" with scenarios {
+test "a shortfall is refused if the boxes that it would change aren't as in its preview"
+    with scenarios {
   play(() => {
     (farm, report) = (farm_at_cutoff(), short(3, "Kale"))
     preview = Server.shortfalls.preview(farm.week, report)
@@ -87,7 +89,7 @@ test "a save is refused if the boxes that it would change aren't as shown" with 
   })
 }
 
-test "whoever last went short longest ago goes first, by pickup day" with scenarios {
+test "a shortfall first reaches whoever last went short longest ago, by pickup day" with scenarios {
   play(() => {
     first = farm_with_swaps()
 
@@ -158,7 +160,8 @@ test "the latest shortfall can be taken back, unless a box that it changed is ti
   })
 }
 
-test "one that's taken back leaves no substitute, and no loss for a later week" with scenarios {
+test "a shortfall that's taken back leaves no substitute, and no loss for a later week"
+    with scenarios {
   play(() => {
     farm = farm_with_swaps()
     next = Farm { ..farm, week: post_week(farm.farmer, kale_plan(11)) }
@@ -170,7 +173,7 @@ test "one that's taken back leaves no substitute, and no loss for a later week" 
   })
 }
 
-test "only a farmer takes one back, and only until noon after pickup" with scenarios {
+test "only a farmer takes back a shortfall, and only until noon after pickup" with scenarios {
   play(() => {
     (farm, (pat, _)) = (farm_at_cutoff(), invited("pat", :packer))
     taking_back = Server.shortfalls.take_back(farm.week, farm.record(short(3, "Kale")).id)
@@ -183,7 +186,7 @@ test "only a farmer takes one back, and only until noon after pickup" with scena
   })
 }
 
-test "if two farmers' saves race a packer's tick, just one of the three is accepted"
+test "if two farmers' shortfalls race a packer's tick, just one of the three is accepted"
     with scenarios {
   play(() => {
     (farm, report) = (farm_at_cutoff(), short(3, "Kale"))
@@ -201,7 +204,8 @@ test "if two farmers' saves race a packer's tick, just one of the three is accep
   })
 }
 
-test "if two farmers race to save one that changes no box, just one is accepted" with scenarios {
+test "if two farmers race to save a shortfall that changes no box, just one is accepted"
+    with scenarios {
   play(() => {
     (farm, report) = (farm_at_cutoff(), short(1, "Leek"))
     farmers = [farm.farmer, invited("fay", :farmer).0]
@@ -212,7 +216,8 @@ test "if two farmers race to save one that changes no box, just one is accepted"
   })
 }
 
-test "a save is refused if a shortfall has been taken back or replaced since" with scenarios {
+test "a shortfall is refused if another has been taken back or replaced since its preview"
+    with scenarios {
   play(() => {
     (farm, report) = (farm_at_cutoff(), short(1, "Leek"))
     earlier = farm.record(short(1, "Corn")).id

@@ -188,7 +188,8 @@ test "shortfalls, ticks and takings back follow a plain shed" (actions: Actions)
   play(() => run_weeks(actions))
 }
 
-test "they follow it through three weeks, and substitutes that run short" with scenarios {
+test "shortfalls follow the shed through three weeks, and substitutes that run short"
+    with scenarios {
   actions: List<Action> = [
     :go_to(1),
     :record(3, 3),

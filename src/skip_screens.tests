@@ -35,7 +35,7 @@ test "a member skips a week once they've confirmed, and gets their box after all
   })
 }
 
-test "a swap from a page that was left open is refused" with scenarios, test_tabs {
+test "a swap that arrives after its member has skipped is refused" with scenarios, test_tabs {
   play(() => {
     farm = new_farm()
     tab = farm.cy.open_tab("/")
@@ -63,7 +63,8 @@ test "a member is told why they can't skip" with scenarios, test_tabs {
   })
 }
 
-test "neither button is offered after the cutoff, or without a share" with scenarios, test_tabs {
+test "the buttons about skipping aren't offered after the cutoff, or without a share"
+    with scenarios, test_tabs {
   play(() => {
     farm = new_farm()
     _ = farm.swap(farm.ann, [giving(1, corn)])

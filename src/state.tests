@@ -114,7 +114,7 @@ test "a pickup is planned within 31 days of its cutoff" {
   expect broken == if days == 31 { none } else { some(near_rule) }
 }
 
-test "a later one that's already saved can be swapped in or closed, but not moved or posted" {
+test "a saved week with a far pickup can be swapped in or closed, but not moved or posted" {
   var before = sample_state()
   edit_week(edit before, week => week.pickup = time.date(cutoff + 24h * 99))
   expect broken_rule("bo", :member, before: before, db => give_dill(edit db, "bo")) is none

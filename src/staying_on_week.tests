@@ -34,7 +34,8 @@ test "someone who has begun to pick isn't moved to another week's box" with scen
   })
 }
 
-test "nor are they once they've pressed My box or the logo" with scenarios, test_tabs {
+test "a member who is picking stays on their week after pressing My box or the logo"
+    with scenarios, test_tabs {
   set_time_limit(2m)
   (link, picks_more, is_early) =
     (each("My box", "Swap Table"), each(true, false), each(true, false))
@@ -56,7 +57,8 @@ test "nor are they once they've pressed My box or the logo" with scenarios, test
   })
 }
 
-test "nor if the week closes while My box is waiting for the network" with scenarios, test_tabs {
+test "a member who is picking stays on a week that closes while My box waits for the network"
+    with scenarios, test_tabs {
   play(() => {
     farm = new_farm(dill_plan(4))
     _ = post_week(farm.farmer, dill_plan(11))
@@ -97,7 +99,7 @@ test "a first pick lasts through a gap in the network" with scenarios, test_tabs
   })
 }
 
-test "if its week closes while a member is being asked, the next isn't skipped instead"
+test "if a week closes while its member is asked about skipping it, the next isn't skipped"
     with scenarios, test_tabs {
   play(() => {
     farm = new_farm()

@@ -282,7 +282,8 @@ test "boxes, histories and the packing list follow a plain ledger" (
   play(() => run_week(actions, [too_late]))
 }
 
-test "they follow it through undos that are blocked and then freed" with scenarios {
+test "boxes and histories follow the ledger through undos that are blocked and then freed"
+    with scenarios {
   actions: List<Action> = [
     :trade(:ann, 0, 2, 2),
     :trade(:bo, 1, 3, 0),
@@ -299,7 +300,8 @@ test "they follow it through undos that are blocked and then freed" with scenari
   play(() => run_week(actions, [:undo(1), :give(:ann, 0)]))
 }
 
-test "they follow it through a skip whose swaps couldn't be undone one by one" with scenarios {
+test "boxes and histories follow the ledger through a skip of swaps that can't each be undone"
+    with scenarios {
   actions: List<Action> = [
     :trade(:ann, 0, 1, 1),
     :trade(:bo, 1, 3, 0),
