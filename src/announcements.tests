@@ -5,7 +5,7 @@ import ./account { joined, signed_in }
 import ./main { play }
 import ./people { id_of, invited }
 import ./planning
-import ./testing/farm { dill_plan, farm_at_cutoff, mailed_by, post_week }
+import ./testing/farm { close_swaps, dill_plan, farm_at_cutoff, mailed_by, new_farm, post_week }
 import ./testing/vegetables { chard, kale, short }
 
 test "each member hears once that their box is posted, unless they'd rather not"
@@ -89,5 +89,25 @@ test "a mail about a shortfall describes its member's own box" with scenarios {
     expect text.starts_with("Nothing in your box is short after all.")
     expect text.lines().filter(it => it.starts_with("-"))
       == ["- 4 x Corn (ear)", "- 1 x Kale (bunch)", "- 2 x Leek (piece)"]
+  })
+}
+
+test "each mail's subject names its week, and a member is told if their box is empty"
+    with scenarios {
+  play(() => {
+    (since, farm) = (checkpoint(), new_farm())
+    wait(1m)
+    posting = last_as_reply(since.outgoing_calls("MAIL di@example.com"))
+    expect posting.header("subject") == "Your box for March 4"
+
+    close_swaps(farm.farmer, farm.week)
+    for report in [short(9, "Kale"), short(6, "Leek"), short(16, "Corn")] {
+      _ = farm.record(report)
+    }
+
+    wait(1m)
+    change = last_as_reply(since.outgoing_calls("MAIL di@example.com"))
+    expect change.header("subject") == "Your box for March 4 has changed"
+    expect change.body.lines().has("Your box is now empty.")
   })
 }

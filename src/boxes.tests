@@ -1,9 +1,11 @@
-// Which week a member is sent, and what the page can work out from it.
+// What a member is first shown, and what the page can work out from their box.
 import test_tabs
 import server/scenarios { wait }
 import ../share/shelves { expected_refusal }
+import ./account { signed_in }
 import ./main { play }
 import ./market { Attempt, market_after }
+import ./people { invited }
 import ./planning { Plan }
 import ./testing/farm { dill_plan, new_farm, post_week }
 import ./testing/vegetables { dill, giving }
@@ -41,5 +43,16 @@ test "when every week has closed, a member is shown the next to be picked up" wi
     _ = post_week(farm.farmer, dill_plan(11))
     wait(1h)
     expect farm.ann.send(Server.boxes.mine(none))?.week.id == farm.week
+  })
+}
+
+test "on a new farm, the first screen sends a farmer and a packer on to their work"
+    with scenarios, test_tabs {
+  play(() => {
+    expect signed_in("farmer").open_tab("/").is_visible("Welcome to your farm")
+    tab = invited("pat", :packer).0.open_tab("/")
+    expect tab.is_visible("You don't have a share yet")
+    tab.click("Go to the packing list")
+    expect tab.is_visible("There's nothing to pack yet")
   })
 }

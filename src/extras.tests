@@ -64,6 +64,22 @@ test "extras can be taken off once they're put back, but a new gift doesn't stan
   })
 }
 
+test "extras that are taken after each of two additions add up, through a restart" with scenarios {
+  play(() => {
+    farm = overstocked_farm()
+    _ = farm.swap(farm.cy, [giving(1, leek), taking(2, corn)])
+    set_extra_corn(farm, 8)
+    _ = farm.swap(farm.di, [giving(1, leek), taking(1, corn)])
+    kill()
+    start([])
+    expect set_extra_corn(farm, 2) fails e
+      and e.message
+        == "Members have already taken 3 of the extra Corn, so leave at least that many."
+    set_extra_corn(farm, 3)
+    expect corn_totals(farm) == (19, 0)
+  })
+}
+
 test "extras that let a member skip count as taken" with scenarios {
   play(() => {
     farm = overstocked_farm()

@@ -5,7 +5,7 @@ import ../share/produce { Offer }
 import ./account { sign_in_by_form, signed_in }
 import ./main { play }
 import ./planning { Plan, too_far }
-import ./testing/farm { dill_plan, march, new_farm, post_week }
+import ./testing/farm { dill_plan, kale_plan, march, new_farm, post_week }
 import ./testing/vegetables { dill, giving, kale }
 
 test "a farmer plans their first week, and corrects a mistake" with scenarios, test_tabs {
@@ -99,6 +99,20 @@ test "a plan that isn't saved yet lasts through a reload, until it's canceled"
     tab.click("Cancel")
     tab.visit(address)
     expect tab.texts(css(".offer b")) == ["Dill", "Onions", "Tomatoes"]
+  })
+}
+
+test "a note can have 600 characters, and no more" with scenarios, test_tabs {
+  play(() => {
+    farmer = signed_in("farmer")
+    draft = farmer.send(Server.planning.create(kale_plan(11)))
+    for size in [600, 601] {
+      tab = farmer.open_tab("/weeks/{draft}/edit")
+      tab.type("Note to members", "a".repeat(size))
+      tab.click("Save")
+      expect tab.is_visible("Keep the note to 600 characters.") == (size > 600)
+      expect farmer.send(Server.planning.get(draft)).plan.note == "a".repeat(600)
+    }
   })
 }
 

@@ -1,7 +1,7 @@
 import server/scenarios { wait }
 import ./account { signed_in }
 import ./main { play }
-import ./testing/farm { close_swaps, dill_plan, march, post_week, set_offers }
+import ./testing/farm { close_swaps, dill_plan, kale_plan, march, post_week, set_offers }
 import ./testing/vegetables { dill, tomatoes }
 
 test "a plan's mistakes are explained" with scenarios {
@@ -79,6 +79,14 @@ test "a draft whose cutoff has passed needs a new one before it's posted" with s
     later = Plan { ..plan, cutoff: plan.cutoff + 1h }
     _ = farmer.send(Server.planning.revise(id, Edit.of(plan, later)))
     farmer.send(Server.planning.post(id, Seen.of(later)))
+  })
+}
+
+test "a draft's swaps can't be closed" with scenarios {
+  play(() => {
+    farmer = signed_in("farmer")
+    draft = farmer.send(Server.planning.create(kale_plan(11)))
+    expect close_swaps(farmer, draft) fails e and e.message == "That week hasn't been posted yet."
   })
 }
 

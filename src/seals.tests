@@ -1,11 +1,12 @@
 // A week that has had a tick or a shortfall stays closed, even if the clock is set back.
 import calls { Edit, Seen }
-import test_tabs
+import test_tabs { css }
 import server/scenarios { kill, move_clock, start }
 import ./boxes
 import ./main { play }
 import ./overview
 import ./planning { Plan }
+import ./swaps
 import ./testing/farm { Farm, close_swaps, march, new_farm, set_share }
 import ./testing/vegetables { giving, kale, short }
 
@@ -63,6 +64,23 @@ test "one tick or one shortfall seals a week, even if it's taken back" with scen
 
     move_clock(-10m)
     expect_closed(farm)
+  })
+}
+
+test "a sealed week's skips and swaps are final, even if the clock goes back"
+    with scenarios, test_tabs {
+  play(() => {
+    farm = new_farm()
+    farm.skip(farm.cy)
+    gift = farm.swap(farm.ann, [giving(1, kale)])
+    close_swaps(farm.farmer, farm.week)
+    farm.set_tick("Bo", true)
+    move_clock(-10m)
+    expect farm.get_box(farm.cy) fails e
+      and e.message == "Swaps have closed, so this week can't be changed."
+    expect farm.ann.send(Server.swaps.undo(farm.week, gift)) fails e
+      and e.message == "Swaps have closed, so your box is final."
+    expect farm.ann.open_tab("/").texts(css(".history .badge")) == ["Final"]
   })
 }
 

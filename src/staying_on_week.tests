@@ -6,6 +6,7 @@ import ./boxes
 import ./main { play }
 import ./planning { Plan }
 import ./testing/farm { close_swaps, dill_plan, in_box, kale_plan, march, new_farm, post_week }
+import ./testing/screens { tiles }
 
 // Each of these makes another week the one that a member is first shown.
 type Event = cutoff | closed_early | sooner_posted | later_moved_up
@@ -109,6 +110,28 @@ test "if a week closes while its member is asked about skipping it, the next isn
     wait(1h)
     expect tab.is_visible("Your box for Thursday, Mar 4") and not tab.is_visible("Skip it")
     expect farm.cy.send(Server.boxes.my_weeks()).map(week => week.is_skipped) == [false, false]
+  })
+}
+
+test "a pick or a press about skipping keeps a member on their week, even if it's called off"
+    with scenarios, test_tabs {
+  set_time_limit(2m)
+  play(() => {
+    farm = new_farm()
+    _ = post_week(farm.farmer, kale_plan(11))
+    farm.skip(farm.cy)
+    [ann, bo, cy, di] = [farm.ann, farm.bo, farm.cy, farm.di].map(it => it.open_tab("/")) else never
+    for pressed in ["Give Kale", "Clear"] { ann.click(pressed) }
+    for pressed in ["Skip this week", "Cancel"] { bo.click(pressed) }
+    cy.click("Get my box after all")
+    close_swaps(farm.farmer, farm.week)
+    wait(5s)
+    for tab in [ann, bo, cy] {
+      expect tab.is_visible("Your box for Thursday, Mar 4") and tab.is_visible("Closed")
+      expect tiles(tab, ".crate") == ["Corn ×4", "Kale ×2", "Leek ×1"]
+    }
+
+    expect di.is_visible("Your box for Thursday, Mar 11")
   })
 }
 
