@@ -8,8 +8,7 @@ import server/store
 import ../share/produce { Move, Offer, cost, opposite }
 import ../share/refusal { Refusal }
 import ./crop { Crop }
-import ./history_rules { has_moved }
-import ./week_rules { keeps_others_swaps }
+import ./swap_rules { has_moved, keeps_others_swaps }
 
 pub type Market {
   pub readonly crops: Map<Text, Crop> = Map(),  // by name

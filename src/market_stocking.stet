@@ -118,10 +118,11 @@ spec fn Market.keeps_gifts(self, name: Str, was: Crop) -> Bool {
 }
 
 spec fn Market.has_same_swaps(self, other: Market) -> Bool {
-  @has_swaps_of(other) and other.has_swaps_of(self)
+  @has_swapped_crops_of(other) and other.has_swapped_crops_of(self)
 }
 
-spec fn Market.has_swaps_of(self, other: Market) -> Bool {
+// Whether each vegetable that's been swapped in `other` is here, with the same swaps and terms.
+spec fn Market.has_swapped_crops_of(self, other: Market) -> Bool {
   every name, crop in other.crops {
     if crop.changes.size > 0 {
       @crops.get(name) is some(same)

@@ -6,9 +6,9 @@ import server/private_rows { Private }
 import server/saved_state
 import server/store
 import ../share/produce { Move, max_swaps }
-import ./history_rules
+import ./swap_rules
 import ./roles { Role }
-import ./seal_rules { are_ticked_weeks_sealed, is_sealed, keeps_ticked_weeks }
+import ./packing_rules { are_ticked_weeks_sealed, is_sealed, keeps_ticked_weeks }
 import ./share_rules {
   are_numbers_distinct, ends_standard_boxes, has_box_for_each_share, has_share_for_each_skip,
   is_everyone_numbered,
@@ -116,14 +116,14 @@ pub State is saved_state.Stored {
 
     only_own_box = weeks.all_changes(
       before.weeks,
-      (_, was, week) => week_rules.keeps_others_boxes(was, week, tx.user_id),
+      (_, was, week) => swap_rules.keeps_others_boxes(was, week, tx.user_id),
     )
     kept_boxes = tx.keeps_rule("nobody makes or undoes someone else's swaps", only_own_box)
     proved require kept_boxes
 
     in_time = weeks.all_changes(before.weeks, (_, earlier, week) => {
       some(was) = earlier else return true
-      not was.is_posted or tx.now < was.cutoff or seal_rules.has_only_been_sealed(was, week)
+      not was.is_posted or tx.now < was.cutoff or packing_rules.has_only_been_sealed(was, week)
     })
 
     kept_cutoff = tx.keeps_rule("a posted week doesn't change after its cutoff", in_time)
@@ -146,7 +146,7 @@ pub State is saved_state.Stored {
     proved require kept_seals
 
     for_cause = weeks.all_changes(before.weeks, (id, _, week) => {
-      week?.is_sealed != true or seal_rules.has_tick_or_shortfall(after, id)
+      week?.is_sealed != true or packing_rules.has_tick_or_shortfall(after, id)
     })
 
     kept_cause = tx.keeps_rule("nothing else seals a week", for_cause)
@@ -173,7 +173,7 @@ pub State is saved_state.Stored {
     proved require kept_undone
 
     as_made = swaps.all_changes(before.swaps, (_, was, swap) => {
-      history_rules.is_made_or_undone(was?.read(reader), swap?.read(reader), tx.now)
+      swap_rules.is_made_or_undone(was?.read(reader), swap?.read(reader), tx.now)
     })
 
     kept_as_made = tx.keeps_rule("a swap is recorded as it's made, and can only be undone", as_made)
@@ -195,7 +195,7 @@ pub State is saved_state.Stored {
 
     carried_out = is_skip or swaps.all_changes(before.swaps, (key, _, swap) => {
       (was, week) = (before.weeks.get(key.1), weeks.get(key.1))
-      history_rules.is_carried_out(was, week, tx.user_id, swap?.read(reader))
+      swap_rules.is_carried_out(was, week, tx.user_id, swap?.read(reader))
     })
 
     kept_moves = tx.keeps_rule("a swap or an undo moves just what the history says", carried_out)
@@ -204,7 +204,7 @@ pub State is saved_state.Stored {
     recorded = weeks.all_changes(before.weeks, (id, was, week) => {
       has_same_history = swaps.all_changes(before.swaps, (key, _, _) => key.1 != id)
       not has_same_history
-        or history_rules.keeps_box(was, week, tx.user_id)
+        or swap_rules.keeps_own_box(was, week, tx.user_id)
         or has_just_skipped(was, week, tx.user_id)
     })
 

@@ -19,18 +19,18 @@ pub fn has_same_terms(before: Week?, after: Week?) -> Bool {
     and week.cutoff == was.cutoff
     and week.note == was.note
     and week.is_posted == was.is_posted
-    and has_boxes_of(was.market, week.market)
-    and has_boxes_of(week.market, was.market)
-    and has_offers_of(was.market, week.market)
-    and has_offers_of(week.market, was.market)
+    and are_members_in(was.market, week.market)
+    and are_members_in(week.market, was.market)
+    and are_offers_in(was.market, week.market)
+    and are_offers_in(week.market, was.market)
 }
 
-// Whether a box is skipped is for its member to decide, as skip_rules.stet checks.
-fn has_boxes_of(one: Market, other: Market) -> Bool {
+// A skipped box counts, since that's for its member to decide, as skip_rules.stet checks.
+fn are_members_in(one: Market, other: Market) -> Bool {
   one.members.all(member => other.members.has(member) or other.skipped.has(member))
 }
 
-fn has_offers_of(one: Market, other: Market) -> Bool {
+fn are_offers_in(one: Market, other: Market) -> Bool {
   every name, crop in one.crops { other.crops.get(name)?.offer == crop.offer }
 }
 
@@ -58,23 +58,5 @@ pub fn keeps_swapped_terms(before: Week?, after: Week?) -> Bool {
         and same.offer.points == crop.offer.points
         and same.offer.unit == crop.offer.unit
         and same.offer.per_box == crop.offer.per_box)
-  }
-}
-
-pub fn keeps_others_boxes(before: Week?, after: Week?, user_id: Str) -> Bool {
-  keeps_others_swaps(before?.market else Market(), after?.market else Market(), user_id)
-}
-
-// Whether everyone but `user_id` has swapped just what they had.
-pub fn keeps_others_swaps(was: Market, market: Market, user_id: Str) -> Bool {
-  has_swaps_of(was, market, user_id) and has_swaps_of(market, was, user_id)
-}
-
-fn has_swaps_of(one: Market, other: Market, user_id: Str) -> Bool {
-  every name, crop in one.crops {
-    every member, change in crop.changes {
-      member == user_id
-        or (other.crops.get(name) is some(same) and same.changes.get(member) == change)
-    }
   }
 }

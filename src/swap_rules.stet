@@ -1,9 +1,28 @@
-// What `State.rules` asks about a member's history, and how it's tied to their box. Like
+// What `State.rules` asks about swaps, and how a member's history is tied to their box. Like
 // week_rules.stet, these read the fields themselves.
 import ../share/produce { Move }
 import ./market { Market }
 import ./state { Swap }
 import ./week { Week }
+
+pub fn keeps_others_boxes(before: Week?, after: Week?, user_id: Str) -> Bool {
+  keeps_others_swaps(before?.market else Market(), after?.market else Market(), user_id)
+}
+
+// Whether everyone but `user_id` has swapped just what they had.
+pub fn keeps_others_swaps(was: Market, market: Market, user_id: Str) -> Bool {
+  are_others_changes_in(was, market, user_id) and are_others_changes_in(market, was, user_id)
+}
+
+// Whether `other` has each change that `one` has for anyone but `user_id`.
+fn are_others_changes_in(one: Market, other: Market, user_id: Str) -> Bool {
+  every name, crop in one.crops {
+    every member, change in crop.changes {
+      member == user_id
+        or (other.crops.get(name) is some(same) and same.changes.get(member) == change)
+    }
+  }
+}
 
 // Whether a swap has just been made, or has just been marked undone and is otherwise as it was.
 pub fn is_made_or_undone(before: Swap?, after: Swap?, now: Moment) -> Bool {
@@ -43,11 +62,12 @@ fn names_each_once(moves: [Move]) -> Bool {
 }
 
 // Whether the member's box differs from the standard one just as it did.
-pub fn keeps_box(before: Week?, after: Week?, member: Str) -> Bool {
-  has_box_of(before, after, member) and has_box_of(after, before, member)
+pub fn keeps_own_box(before: Week?, after: Week?, member: Str) -> Bool {
+  are_own_changes_in(before, after, member) and are_own_changes_in(after, before, member)
 }
 
-fn has_box_of(one: Week?, other: Week?, member: Str) -> Bool {
+// Whether `other` has each change that `one` has for this member.
+fn are_own_changes_in(one: Week?, other: Week?, member: Str) -> Bool {
   some(week) = one else return true
   every name, crop in week.market.crops {
     not crop.changes.has(member)
