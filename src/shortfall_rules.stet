@@ -1,18 +1,41 @@
-// What `State.rules` asks about a week's shortfalls. Like week_rules.stet, these read the fields
-// themselves.
+// The rules about a week's shortfalls. That they spare ticked boxes is in packing_rules.stet.
+import server/saved_state { Tx }
 import ./amounts { is_sound }
 import ./harvest { Harvest }
+import ./roles { Role }
 import ./shortfall { Shortfall }
 import ./state { State }
 import ./week { Week }
 import ./week_rules { is_closed }
+
+pub fn enforce(before: State, after: State, edit tx: Tx) {
+  is_farmer = tx.role >= Role.farmer.rank()
+  in_hours = after.shortfalls.all_changes(before.shortfalls, (id, _, _) => {
+    is_farmer and is_in_hours(before.weeks.get(id), tx.now)
+  })
+
+  kept_hours = tx.keeps_rule("only a farmer changes shortfalls, and only in their hours", in_hours)
+  proved require kept_hours
+
+  only_latest = after.shortfalls.all_changes(before.shortfalls, (_, was, listed) => {
+    differ_by_latest(was else [], listed else [])
+  })
+
+  kept_order = tx.keeps_rule("only a week's latest shortfall comes or goes", only_latest)
+  proved require kept_order
+
+  // This would have to read every row, so it's proved and never run.
+  if not tx.skips_proof {
+    proved require if are_shortfalls_sound(before) { are_shortfalls_sound(after) }
+  }
+}
 
 pub spec fn saved_harvest(db: State, id: Str, week: Week) -> Harvest {
   Harvest { market: week.market, shortfalls: db.shortfalls.row(id) else [] }
 }
 
 // Whether shortfalls are only in sealed weeks, and each took only what was there.
-pub spec fn are_shortfalls_sound(db: State) -> Bool {
+spec fn are_shortfalls_sound(db: State) -> Bool {
   every id: Text {
     if db.shortfalls.row(id) is not none {
       db.weeks.row(id) is some(week) and week.is_sealed and is_sound(saved_harvest(db, id, week))
@@ -27,14 +50,7 @@ pub fn is_in_hours(saved: Week?, now: Moment) -> Bool {
 }
 
 // Whether at most one has been added to the end or taken off it, and the rest are as they were.
-pub fn differ_by_latest(before: [Shortfall], after: [Shortfall]) -> Bool {
+fn differ_by_latest(before: [Shortfall], after: [Shortfall]) -> Bool {
   kept = min(before.size, after.size)
   max(before.size, after.size) <= kept + 1 and every i in 0..kept { before[i] == after[i] }
-}
-
-// Whether the one that was added to the end of a week's, or taken off it, reaches no ticked box.
-pub fn spares_ticked_boxes(before: [Shortfall], after: [Shortfall], db: State, id: Str) -> Bool {
-  longer = if after.size > before.size { after } else { before }
-  latest = longer.last() else return true
-  every member, _ in latest.losses { not db.packed.has((id, member)) }
 }

@@ -1,8 +1,26 @@
-// What `State.rules` asks about who has skipped a week. Like week_rules.stet, these read the fields
-// themselves.
+// The rules about who has skipped a week.
 import server/private_rows { Reader }
+import server/saved_state { Tx }
 import ./state { State }
 import ./week { Week }
+
+// `reader` can read the caller's own swaps.
+pub fn enforce(before: State, after: State, edit tx: Tx, reader: Reader) {
+  only_own_skip = after.weeks.all_changes(before.weeks, (_, was, week) => {
+    adds_only_own_skip(was, week, tx.user_id, after)
+      and ends_only_own_skip(was, week, tx.user_id, after)
+  })
+
+  kept_skips = tx.keeps_rule("only its member skips a box or gets it after all", only_own_skip)
+  proved require kept_skips
+
+  called_off = after.weeks.all_changes(before.weeks, (id, was, week) => {
+    not has_just_skipped(was, week, tx.user_id) or are_all_undone(after, tx.user_id, id, reader)
+  })
+
+  kept_called_off = tx.keeps_rule("a skip calls off all of its member's swaps", called_off)
+  proved require kept_called_off
+}
 
 pub fn is_skipped(db: State, week_id: Str, member: Str) -> Bool {
   db.weeks.read(week_id, week => week.market.skipped.has(member)) == true
@@ -14,7 +32,7 @@ pub fn has_just_skipped(before: Week?, after: Week?, member: Str) -> Bool {
 }
 
 // Whether any new skip is the user's own, and takes the place of a box that their share brings.
-pub fn adds_only_own_skip(before: Week?, after: Week?, user_id: Str, db: State) -> Bool {
+fn adds_only_own_skip(before: Week?, after: Week?, user_id: Str, db: State) -> Bool {
   some(week) = after else return true
   week.market.skipped.all(who => {
     before is some(was)
@@ -28,7 +46,7 @@ pub fn adds_only_own_skip(before: Week?, after: Week?, user_id: Str, db: State) 
 
 // Whether a skip only goes when its own member gets their box back, or along with their share or
 // the whole week.
-pub fn ends_only_own_skip(before: Week?, after: Week?, user_id: Str, db: State) -> Bool {
+fn ends_only_own_skip(before: Week?, after: Week?, user_id: Str, db: State) -> Bool {
   (some(was), some(week)) = (before, after) else return true
   was.market.skipped.all(who => {
     week.market.skipped.has(who)
@@ -41,7 +59,7 @@ pub fn ends_only_own_skip(before: Week?, after: Week?, user_id: Str, db: State) 
 }
 
 // Whether none of the member's swaps in this week still stands.
-pub fn are_all_undone(db: State, member: Str, week_id: Str, reader: Reader) -> Bool {
+fn are_all_undone(db: State, member: Str, week_id: Str, reader: Reader) -> Bool {
   claim result == every key: (Text, Text, Text) {
     key.0 != member or key.1 != week_id or db.swaps.row(key)?.read(reader)?.is_undone != false
   }

@@ -1,8 +1,43 @@
-// What `State.rules` asks about a change to a week, which is none before it's added and after it's
-// removed. These read the fields themselves, so that they share no mistake with the mutations.
+// The rules about a week's terms and its cutoff. In these checks, a week is none before it's added
+// and after it's removed.
 import time
+import server/saved_state { Tx }
 import ./market { Market }
+import ./roles { Role }
+import ./state { State }
 import ./week { Week }
+
+pub fn enforce(before: State, after: State, edit tx: Tx) {
+  is_farmer = tx.role >= Role.farmer.rank()
+  same_terms = after.weeks.all_changes(before.weeks, (_, was, week) => has_same_terms(was, week))
+  kept_terms = tx.keeps_rule("only a farmer sets a week's terms", is_farmer or same_terms)
+  proved require kept_terms
+
+  are_near =
+    after.weeks.all_changes(before.weeks, (_, was, week) => has_near_pickup(was, week, tx.now))
+  kept_near = tx.keeps_rule("a pickup is planned within 31 days of its cutoff", are_near)
+  proved require kept_near
+
+  are_fixed =
+    after.weeks.all_changes(before.weeks, (_, was, week) => keeps_swapped_terms(was, week))
+  kept_fixed = tx.keeps_rule("a vegetable that has been swapped keeps its terms", are_fixed)
+  proved require kept_fixed
+
+  stays_posted = after.weeks.all_changes(
+    before.weeks,
+    (_, was, week) => was?.is_posted != true or week?.is_posted != false,
+  )
+  kept_posted = tx.keeps_rule("a posted week never becomes a draft again", stays_posted)
+  proved require kept_posted
+
+  in_time = after.weeks.all_changes(before.weeks, (_, earlier, week) => {
+    some(was) = earlier else return true
+    not was.is_posted or tx.now < was.cutoff or has_only_been_sealed(was, week)
+  })
+
+  kept_cutoff = tx.keeps_rule("a posted week doesn't change after its cutoff", in_time)
+  proved require kept_cutoff
+}
 
 pub fn is_open(week: Week, now: Moment) -> Bool {
   week.is_posted and not week.is_sealed and now < week.cutoff
@@ -13,7 +48,7 @@ pub fn is_closed(week: Week, now: Moment) -> Bool {
 }
 
 // Whether all that a farmer decides is as it was.
-pub fn has_same_terms(before: Week?, after: Week?) -> Bool {
+fn has_same_terms(before: Week?, after: Week?) -> Bool {
   (some(was), some(week)) = (before, after) else return false
   week.pickup == was.pickup
     and week.cutoff == was.cutoff
@@ -36,7 +71,7 @@ fn are_offers_in(one: Market, other: Market) -> Bool {
 
 // Whether the pickup is at most 31 days after the cutoff's day in UTC. A week that's already saved
 // may keep its days, or close early, but can't be posted like that.
-pub fn has_near_pickup(before: Week?, after: Week?, now: Moment) -> Bool {
+fn has_near_pickup(before: Week?, after: Week?, now: Moment) -> Bool {
   some(week) = after else return true
   is_as_saved = before is some(was)
     and week.pickup == was.pickup
@@ -48,7 +83,7 @@ pub fn has_near_pickup(before: Week?, after: Week?, now: Moment) -> Bool {
 
 // Whether each vegetable that had been swapped is still there, with the same points, unit and
 // standard amount. It has to stay swapped too, or the next change could alter those.
-pub fn keeps_swapped_terms(before: Week?, after: Week?) -> Bool {
+fn keeps_swapped_terms(before: Week?, after: Week?) -> Bool {
   some(was) = before else return true
   every name, crop in was.market.crops {
     crop.changes.size == 0
@@ -59,4 +94,8 @@ pub fn keeps_swapped_terms(before: Week?, after: Week?) -> Bool {
         and same.offer.unit == crop.offer.unit
         and same.offer.per_box == crop.offer.per_box)
   }
+}
+
+fn has_only_been_sealed(was: Week, after: Week?) -> Bool {
+  after == Week { ..was, is_sealed: was.is_posted }
 }
