@@ -2,8 +2,8 @@
 import server/store
 import ../share/produce { Count, Offer }
 
-// How a vegetable stood when extras were last added to it: how many of those on the table were
-// members' gifts, and its `changes`.
+// A snapshot of a vegetable from when extras were last added to it: how many of those on the table
+// were members' gifts, and its `changes`. Lowering the extras doesn't take a new one.
 pub data Restocking { gifts: Int = 0, changes: Map<Text, Int> = Map() } where gifts >= 0
 
 fn Restocking.change_for(self, member: Str) -> Int { @changes.get(member) else 0 }
@@ -19,7 +19,7 @@ pub type Crop {
   pub readonly offer: Offer,
   pub readonly on_table: Int,
   pub readonly changes: Map<Text, Int>,
-  pub readonly restocked: Restocking = Restocking {},
+  pub readonly restocked: Restocking = Restocking {},  // as it was when extras were last added
 }
   // Whatever the boxes have gained came from the table, and whatever they've lost is on it.
   claim @on_table + @changes.values().sum() == @offer.extras
@@ -36,19 +36,31 @@ pub fn Crop.change_for(self, member: Str) -> Int { @changes.get(member) else 0 }
 
 pub fn Crop.in_box(self, member: Str) -> Int { @offer.per_box + @change_for(member) }
 
-// These add up what boxes have less of than the standard, and what they have more of.
-pub fn Crop.given(self) -> Int { @changes.values().sum(change => max(0, -change)) }
-pub fn Crop.taken(self) -> Int { @changes.values().sum(change => max(0, change)) }
+// These add up what boxes have less of than the standard one, and what they have more of, whether
+// that came from an extra or a gift.
+pub fn Crop.under_standard(self) -> Int { @changes.values().sum(change => max(0, -change)) }
+pub fn Crop.over_standard(self) -> Int { @changes.values().sum(change => max(0, change)) }
 
 pub fn Crop.is_swapped(self) -> Bool { @changes.size > 0 }
 
-// Extras count as taken before gifts do, so that a farmer can't remove a gift in place of one. But
-// a gift that had gone before they were added doesn't come back.
+// How many of those on the table count as members' gifts. Extras count as taken before gifts do, so
+// that a farmer can't remove a gift in place of one. So this is as many as could be gifts.
 fn Crop.gifts_on_table(self) -> Int {
-  min(@on_table, min(@given(), @restocked.gifts + @restocked.given_since(@changes)))
+  // A gift that its member has taken back is no longer one.
+  still_given = @under_standard()
+
+  // A gift that had gone before the extras were added doesn't come back with them.
+  recently_given = @restocked.gifts + @restocked.given_since(@changes)
+
+  // Once the extras have run out, all that's left on the table is gifts.
+  min(@on_table, min(still_given, recently_given))
 }
 
-pub fn Crop.extras_taken(self) -> Int { @offer.extras - (@on_table - @gifts_on_table()) }
+// The extras that are no longer on the table. A farmer can lower the extras as far as this.
+pub fn Crop.extras_taken(self) -> Int {
+  extras_on_table = @on_table - @gifts_on_table()
+  @offer.extras - extras_on_table
+}
 
 pub fn Crop.with_extras(self, extras: Count) -> Crop {
   require extras >= @extras_taken()

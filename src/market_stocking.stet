@@ -96,10 +96,21 @@ spec fn Market.allows_offer(self, offer: Offer) -> Bool {
     offer.unit == crop.offer.unit
       and offer.points == crop.offer.points
       and offer.per_box == crop.offer.per_box
-      and (offer.extras >= crop.offer.extras
-        or offer.extras >= crop.changes.values().sum(change => max(0, change))
-        or crop.on_table - (crop.offer.extras - offer.extras) >= recent_gifts(crop))
+      and allows_extras(crop, offer.extras)
   }
+}
+
+// Any one of three reasons shows that no extra which has been taken would come off.
+spec fn allows_extras(crop: Crop, extras: Int) -> Bool {
+  is_not_lowered = extras >= crop.offer.extras
+
+  // They'd cover all that boxes have over the standard one, so every gift could still go back.
+  covers_boxes = extras >= crop.changes.values().sum(change => max(0, change))
+
+  // The table would keep every gift but those that had gone before the extras came.
+  leaves_gifts = crop.on_table - (crop.offer.extras - extras) >= recent_gifts(crop)
+
+  is_not_lowered or covers_boxes or leaves_gifts
 }
 
 // The gifts that were on the table when extras were last added, and what each box has lost since.
@@ -141,13 +152,13 @@ fn Market.stock(edit self, offer: Offer, original: Market) {
   claim if succeeds { @crops.get(offer.name)?.offer == offer }
 
   @crops[offer.name] = match original.crops.get(offer.name) {
-    some(crop) if crop.is_swapped() => restocked(crop, offer)
+    some(crop) if crop.is_swapped() => revised_crop(crop, offer)
     else => Crop(offer)
   }
 }
 
 // People have relied on a swapped vegetable's terms, so only its extras can change.
-fn restocked(crop: Crop, offer: Offer) -> Crop {
+fn revised_crop(crop: Crop, offer: Offer) -> Crop {
   if offer != (Offer { ..crop.offer, extras: offer.extras }) {
     fail OfferRefusal.already_swapped(offer.name)
   }

@@ -50,8 +50,8 @@ fn tally_of(crop: Crop, harvest: Harvest, boxes: Int) -> Tally {
     missing,
     picked,
     harvest: planned - missing + picked,
-    given: crop.given(),
-    taken: crop.taken(),
+    given: crop.under_standard(),
+    taken: crop.over_standard(),
     in_boxes: at_cutoff + shortfalls.sum(shortfall => shortfall.change_in_boxes(offer.name)),
     on_table: harvest.left_over(offer.name),
   }
