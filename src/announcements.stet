@@ -15,21 +15,22 @@ import ./shortfall { Shortfall }
 import ./state { database, State }
 import ./week { Week }
 
-data Announcement { week_id: Text, member: Text }
-Announcement is Json { is_saved = true }
+// Whom to mail, and about which week's box. What the mail says depends on its queue.
+data Recipient { week_id: Text, member: Text }
+Recipient is Json { is_saved = true }
 
-data Announcements {}
+data Postings {}
 
-Announcements is jobs.Queue {
-  name = "announcements"
-  Value = Announcement
+Postings is jobs.Queue {
+  name = "announcements"  // Mail that's waiting is saved under this name.
+  Value = Recipient
 }
 
 data BoxChanges {}
 
 BoxChanges is jobs.Queue {
   name = "box_changes"
-  Value = Announcement
+  Value = Recipient
 }
 
 export query is_wanted(user: User, db: State) -> Bool { not db.unsubscribed.has(user.id) }
@@ -38,35 +39,36 @@ export mutation set_wanted(edit db: State, edit tx: Tx, is_on: Bool) {
   if is_on { db.unsubscribed.remove(tx.user_id) } else { db.unsubscribed.put(tx.user_id, tx.now) }
 }
 
-pub fn announce(edit tx: Tx, week_id: Str, member: Str) {
-  Announcements {}.add(edit tx, week_id, Announcement { week_id, member })
+// Tells a member that their box has been posted.
+pub fn announce_posting(edit tx: Tx, week_id: Str, member: Str) {
+  Postings {}.add(edit tx, week_id, Recipient { week_id, member })
 }
 
 // Tells each member whose box a shortfall has changed, by being recorded or taken back.
 pub fn announce_change(edit tx: Tx, week_id: Str, shortfall: Shortfall) {
   for member, _ in shortfall.losses {
-    BoxChanges {}.add(edit tx, week_id, Announcement { week_id, member })
+    BoxChanges {}.add(edit tx, week_id, Recipient { week_id, member })
   }
 }
 
 // These send their mail until the server stops. It may be tried again much later, so each first
 // sees whether it's still wanted.
-pub fn send_all() {
-  Announcements {}.run_calls(database, :one_peer, job => send_posting(job.value))
+pub fn send_postings() {
+  Postings {}.run_calls(database, :one_peer, job => send_posting(job.value))
 }
 
 pub fn send_changes() {
   BoxChanges {}.run_calls(database, :one_peer, job => send_change(job.value))
 }
 
-fn send_posting(announcement: Announcement) {
-  Announcement { week_id, member } = announcement
+fn send_posting(recipient: Recipient) {
+  Recipient { week_id, member } = recipient
   week = database.state().weeks.get(week_id) else return
   if week.stage(Clock.now()) is not :open or not week.market.members.has(member) { return }
 
   contents = week.market.offers().filter(offer => offer.per_box > 0)
   send(
-    announcement,
+    recipient,
     title(week),
     [
       week.note,
@@ -78,8 +80,8 @@ fn send_posting(announcement: Announcement) {
 }
 
 // Jobs run in any order, so this describes the box as it is now, and not the change.
-fn send_change(announcement: Announcement) {
-  Announcement { week_id, member } = announcement
+fn send_change(recipient: Recipient) {
+  Recipient { week_id, member } = recipient
   db = database.state()
   week = db.weeks.get(week_id) else return
   if database.members().get(member)?.disabled == true { return }
@@ -88,7 +90,7 @@ fn send_change(announcement: Announcement) {
   shortages = shortages_for(harvest, member).map(shortage => shortage.describe())
   contents = contents_for(harvest, member).filter(portion => portion.count > 0)
   send(
-    announcement,
+    recipient,
     "{title(week)} has changed",
     [
       if shortages.is_empty() {
@@ -110,8 +112,8 @@ fn title(week: Week) -> Text {
 fn line(count: Int, item: Item) -> Text { "- {count} x {item.name} ({item.unit})" }
 
 // A server that has no mail settings says so as it starts.
-fn send(announcement: Announcement, subject: Str, opening: List<Text>, link_text: Str) {
-  Announcement { week_id, member } = announcement
+fn send(recipient: Recipient, subject: Str, opening: List<Text>, link_text: Str) {
+  Recipient { week_id, member } = recipient
   (mailer, site_url) = (mail_settings.mailer(), mail_settings.site_url()) catch _ { return }
   account = database.members().get(member) else return
   if database.state().unsubscribed.has(member) { return }

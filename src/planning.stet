@@ -72,7 +72,7 @@ export mutation post(farmer: Staff, edit db: State, edit tx: Tx, id: Text, seen:
   check_pickup_is_near(week.pickup, week.cutoff)  // An earlier release may have saved the draft.
   for member in db.shares.all().keys() {
     week.market.add_box(member)
-    announcements.announce(edit tx, id, member)
+    announcements.announce_posting(edit tx, id, member)
   }
 
   week.is_posted = true

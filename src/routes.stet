@@ -39,7 +39,7 @@ pub fn add(edit router: backend.Router) {
   backend.add_sign_out(edit router, database)
   router.background(() => account_mail.send_codes(database))
   router.background(() => account_mail.send_links(database))
-  router.background(() => announcements.send_all())
+  router.background(() => announcements.send_postings())
   router.background(() => announcements.send_changes())
 }
 
