@@ -6,6 +6,7 @@ import server/private_rows { Private }
 import ../share/produce { max_swaps }
 import ./harvest { Harvest }
 import ./roles { Role }
+import ./shortfall_rules { is_in_hours }
 import ./state { State, Swap }
 import ./week { Heading, Week, end_of_day }
 
@@ -146,15 +147,27 @@ pub fn week_to_change(db: State, farmer: Staff, id: Str, now: Moment) -> Week {
   week
 }
 
+// This is for taking a shortfall back, too.
 pub fn week_to_share_out(db: State, farmer: Staff, id: Str, now: Moment) -> Week {
+  claim if succeeds {
+    identical(db.weeks.row(id), some(result)) and is_in_hours(result, now)
+  }
+
   week = any_week(db, farmer, id)
+  if why_not_share_out(week, now) is some(reason) { fail calls.invalid(reason) }
+  week
+}
+
+pub fn may_share_out(week: Week, now: Moment) -> Bool { why_not_share_out(week, now) is none }
+
+fn why_not_share_out(week: Week, now: Moment) -> Literal? {
   if week.stage(now) is not :closed {
-    fail calls.invalid("Shortfalls are only for a posted week whose swaps have closed.")
+    return "Shortfalls are only for a posted week whose swaps have closed."
   }
 
   if now >= end_of_day(week.pickup) {
-    fail calls.invalid("That week's pickup is over, so its boxes can't be changed.")
+    return "That week's pickup is over, so its boxes can't be changed."
   }
 
-  week
+  none
 }

@@ -1,5 +1,5 @@
 // What a week really has. Its market stays as it was at the cutoff, and its shortfalls are laid
-// over that, so taking one back leaves no trace.
+// over that, so taking one back puts every box and leftover as it was. Only the week's seal stays.
 part harvest_sharing
 
 import unicode

@@ -9,7 +9,7 @@ import ./planning { Plan, plan_of }
 import ./shortfall_rules { saved_harvest }
 import ./state { State }
 import ./tally { ShortfallTally, Tally, are_tallies_of, shortfall_tallies, tallies }
-import ./week { Heading, Stage, Week, end_of_day }
+import ./week { Heading, Stage, Week }
 
 pub data ListedWeek {
   key id: Text,
@@ -70,7 +70,7 @@ export query one(farmer: Staff, db: State, now: Now, id: Text) -> Overview {
     has_swaps: week.market.has_swaps(),
     tallies: tallies(harvest, boxes),
     shortfalls: shortfall_tallies(harvest),
-    may_change_shortfalls: week.stage(now) is :closed and now < end_of_day(week.pickup),
+    may_change_shortfalls: access.may_share_out(week, now),
   }
 }
 

@@ -14,6 +14,7 @@ import ./seals
 import ./shortfall { Shortfall }
 import ./shortfall_rules { is_in_hours, saved_harvest }
 import ./state { State }
+import ./week { Week }
 
 pub data BoxChange { key number: Int, name: Text, lost: Int, received: Int }
 pub BoxChange is fields.Fields
@@ -21,12 +22,16 @@ pub BoxChange is fields.Fields
 // The ids of the week's shortfalls so far, and each box that one more would change, by number.
 pub data Preview { recorded: List<Text>, changes: List<BoxChange> }
 
+// A shortfall only gets an id as it's saved. A preview's is never saved or sent.
+const no_id_yet = ""
+
 export query preview(farmer: Staff, db: State, now: Now, week_id: Text, report: Report) -> Preview {
   claim if succeeds {
     are_ids_of(result.recorded, db.shortfalls.row(week_id) else [])
   }
 
-  shortfall = shared_out(db, farmer, now, week_id, "", report)
+  week = access.week_to_share_out(db, farmer, week_id, now)
+  shortfall = shared_out(db, week_id, week, no_id_yet, report)
   Preview { recorded: recorded_ids(db, week_id), changes: box_changes(db, shortfall) }
 }
 
@@ -73,13 +78,16 @@ export mutation record(
   claim if succeeds { seals.is_after_sealing(db, old db, week_id) }
   claim identical(db, State { ..old db, shortfalls: db.shortfalls, weeks: db.weeks })
 
-  _ = access.week_to_share_out(db, farmer, week_id, tx.now)
+  week = access.week_to_share_out(db, farmer, week_id, tx.now)
+
+  // This comes before the sharing out, so that a farmer hears of another's shortfall even if that
+  // left too few for their own.
   if recorded_ids(db, week_id) != shown.recorded {
     fail calls.invalid("Nothing was saved, since this week's shortfalls have changed.")
   }
 
   id = tx.new_id()
-  shortfall = shared_out(db, farmer, tx.now, week_id, id, report)
+  shortfall = shared_out(db, week_id, week, id, report)
   if without_names(box_changes(db, shortfall)) != without_names(shown.changes) {
     fail calls.invalid("Nothing was saved, since this would now change the boxes differently.")
   }
@@ -108,7 +116,7 @@ export mutation take_back(farmer: Staff, edit db: State, edit tx: Tx, week_id: T
   claim db.shortfalls.differs_only_at((old db).shortfalls, week_id)
   claim identical(db, State { ..old db, shortfalls: db.shortfalls })
 
-  _ = access.week_to_share_out(db, farmer, week_id, tx.now)
+  _ = access.week_to_share_out(db, farmer, week_id, tx.now)  // to refuse it outside its hours
   var recorded = db.shortfalls.get(week_id) else []
   if not recorded.any(shortfall => shortfall.id == id) {
     fail calls.not_found("That shortfall has already been taken back.")
@@ -129,17 +137,10 @@ export mutation take_back(farmer: Staff, edit db: State, edit tx: Tx, week_id: T
   db.shortfalls.put(week_id, recorded)
 }
 
-fn shared_out(
-  db: State,
-  farmer: Staff,
-  now: Moment,
-  week_id: Str,
-  id: Str,
-  report: Report,
-) -> Shortfall {
+fn shared_out(db: State, week_id: Str, take week: Week, id: Str, report: Report) -> Shortfall {
+  proved require identical(db.weeks.row(week_id), some(week))
   claim if succeeds {
     db.weeks.row(week_id) is some(saved)
-      and is_in_hours(saved, now)
       and can_bear(saved_harvest(db, week_id, saved), result)
       and is_shared_fairly(result, db, week_id, saved)
   }
@@ -149,7 +150,6 @@ fn shared_out(
     every member, _ in result.losses { db.packed.row((week_id, member)) is none }
   }
 
-  week = access.week_to_share_out(db, farmer, week_id, now)
   harvest = access.harvest_of(db, week_id, week)
   queue = queue_for(db, week_id, week.pickup, harvest, report.vegetable)
   harvest.share_out(id, report, queue) catch refusal { fail calls.invalid(explain(refusal)) }

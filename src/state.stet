@@ -48,7 +48,8 @@ pub type State {
   // Member numbers, by user id. One outlasts its share and its account, so it's never used again.
   pub numbers: store.Table<Text, Int> = store.Table(),
 
-  // By week, in the order that they were recorded. The week's own row stays as at its cutoff.
+  // By week, in the order that they were recorded. They seal the week's own row, and leave the rest
+  // of it as it was at the cutoff.
   pub shortfalls: store.Table<Text, List<Shortfall>> = store.Table(),
 }
 
