@@ -3,9 +3,10 @@ import router
 import ../../src/account
 import ../../src/boxes
 import ./almanac { Picture }
+import ./final_box { FinalBox }
 import ./layout { Shell }
 import ./skipping { SkipButton, SkippedWeek }
-import ./stall { FinalBox, Stall }
+import ./stall { Stall }
 import ./week_parts { Cutoff, FarmNote, WeekMenu, day_name }
 
 view BoxScreen(edit week: Text? = none) at "/" in Shell {

@@ -3,14 +3,14 @@
 import router
 import widgets/toasts
 import ../../share/ideas { affordable }
-import ../../share/produce { Item, Move, MoveCount }
+import ../../share/produce { Move, MoveCount }
 import ../../share/refusal { no_swaps_left }
 import ../../share/shelves { Shelf }
 import ../../src/boxes { MyBox }
 import ../../src/swaps
-import ./almanac { Picture }
 import ./history { History }
 import ./ideas_section { IdeasSection }
+import ./tiles { Cloth, Crate, TileButton, Tiles }
 import ./tray { Tray }
 import ./week_parts { points }
 
@@ -45,13 +45,10 @@ pub view Stall(box: MyBox, is_unnamed: Bool) {
   }
   if not box.has_swaps_left { <p class="alert warning">{no_swaps_left}</p> }
   <fieldset class="stall" disabled={@is_sending or not box.has_swaps_left}>
-    <section class="crate" aria-label="In your box">
-      <header>
-        <h2>"In your box"</h2>
-        <p class="pill">"{points(box.spare_points)} to spend"</p>
-      </header>
+    <Crate>
+      view corner() { <p class="pill">"{points(box.spare_points)} to spend"</p> }
       if @in_box.is_empty() { <p class="empty">"You've given everything away."</p> }
-      <div class="tiles">
+      <Tiles>
         for shelf in @in_box {
           <TileButton
             verb="Give"
@@ -61,19 +58,18 @@ pub view Stall(box: MyBox, is_unnamed: Bool) {
             on.click={add_move(edit @moves, shelf.move(-1))}
           />
         }
-      </div>
-    </section>
-    <section class="cloth" aria-label="On the swap table">
-      <header>
-        <h2>"On the swap table"</h2>
+      </Tiles>
+    </Crate>
+    <Cloth>
+      view corner() {
         <a class="pill" href="#ideas">"{@ideas.size.with_noun("swap", "swaps")} you can afford"</a>
-      </header>
+      }
       if @on_table.is_empty() {
         <p class="empty">
           "The table is bare. You can give something now, and spend the points later."
         </p>
       }
-      <div class="tiles">
+      <Tiles>
         for shelf in @on_table {
           <TileButton
             verb="Take"
@@ -83,8 +79,8 @@ pub view Stall(box: MyBox, is_unnamed: Bool) {
             on.click={add_move(edit @moves, shelf.move(1))}
           />
         }
-      </div>
-    </section>
+      </Tiles>
+    </Cloth>
   </fieldset>
   if box.has_swaps_left {
     <IdeasSection box={box} ideas={@ideas} is_sending={@is_sending} on.pick={@moves = value}/>
@@ -113,53 +109,4 @@ fn add_move(edit moves: List<Move>, added: Move) {
     some(count) => moves[at] = Move { ..added, count }
     none => _ = moves.remove(at)
   }
-}
-
-view TileButton(verb: Str, shelf: Shelf, count: Int, picked: Int, ...button) {
-  <button
-    class="plain tile"
-    class.picked={picked > 0}
-    aria-label="{verb} {shelf.name}"
-    aria-description="{count} here, at {points(shelf.points)} each"
-    disabled={picked >= count}
-    ...
-  >
-    <TileFace item={shelf.item()} count={count}/>
-    <span class="verb">
-      if picked > 0 { "{verb} {picked} of {count}" } else { {verb} }
-    </span>
-  </button>
-}
-
-view TileFace(item: Item, count: Int) {
-  <span class="count">"×{count}"</span>
-  <Picture name={item.name}/>
-  <b>{item.name}</b>
-  <small>"{item.unit} · {item.points.with_noun("pt", "pts")}"</small>
-}
-
-// The box as it will be packed, once swaps have closed.
-pub view FinalBox(box: MyBox) {
-  if not box.shortages.is_empty() {
-    <div class="alert warning shortages">
-      <div>
-        <b>"The harvest came up short, so your box has changed."</b>
-        for i, shortage in box.shortages key i { <p>{shortage.describe()}</p> }
-      </div>
-    </div>
-  }
-  <section class="crate" aria-label="In your box">
-    <header><h2>"In your box"</h2></header>
-    <div class="tiles">
-      for portion in box.contents key portion.item.name {
-        change = portion.swapped
-        <div class="tile" class.gone={portion.count == 0}>
-          <TileFace item={portion.item} count={portion.count}/>
-          if change > 0 { <span class="badge success">"You took {change}"</span> }
-          if change < 0 { <span class="badge">"You gave {-change}"</span> }
-        </div>
-      }
-    </div>
-  </section>
-  <History box={box}/>
 }
