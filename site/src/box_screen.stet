@@ -9,16 +9,23 @@ import ./skipping { SkipButton, SkippedWeek }
 import ./stall { Stall }
 import ./week_parts { Cutoff, FarmNote, WeekMenu, day_name }
 
+// With no `week` in its address, this shows the next week that's open, which the farm can change at
+// any time. So once a member has begun something, the address is made to name their week:
+// - A skip's button is one press, so it sets `week` once.
+// - A tray lasts while the member presses other things, and "My box" or the logo takes the week out
+//   of the address again. Setting `week` wouldn't put it back, since that has the same value until
+//   the server answers. So while they're picking, NameInAddress does that each time.
 view BoxScreen(edit week: Text? = none) at "/" in Shell {
   live me = await Server.account.me()
   live weeks = await Server.boxes.my_weeks()
   live mine = await Server.boxes.mine(@week)
 
-  // `week` only follows a link once the server has answered, and this week may have closed by then.
-  // So until then, this goes by where the link would lead.
-  live is_unnamed = router.segments().is_empty()
-    and router.query("week") is none
-    and (@week is none or @weeks.first_where(it => it.stage is :open)?.id == @mine?.week.id)
+  // The address changes as soon as a link is pressed, but `week` and `mine` wait for the server.
+  live is_address_bare = router.segments().is_empty() and router.query("week") is none
+
+  // Whether a bare address leads to the week that's shown. If not, the member is leaving this one.
+  live is_shown_first =
+    @week is none or @weeks.first_where(it => it.stage is :open)?.id == @mine?.week.id
 
   <title>"My box"</title>
   if @mine is some(box) {
@@ -37,13 +44,22 @@ view BoxScreen(edit week: Text? = none) at "/" in Shell {
     if box.week.is_skipped {
       <SkippedWeek box={box} on.begin={@week = box.week.id}/>
     } else if box.week.stage is :open {
-      <Stall key={box.week.id} box={box} is_unnamed={@is_unnamed}/>
+      <Stall key={box.week.id} box={box}>
+        view while_picking() {
+          if @is_address_bare and @is_shown_first { <NameInAddress week={box.week.id}/> }
+        }
+      </Stall>
     } else {
       <FinalBox box={box}/>
     }
   } else {
     <NoBox me={@me}/>
   }
+}
+
+// This draws nothing.
+view NameInAddress(week: Text) {
+  task name_week { router.replace("/?week={week}") }
 }
 
 view NoBox(me: account.Profile) {

@@ -1,6 +1,5 @@
 // A member's box beside the swap table. Pressing a vegetable puts one in the tray, and nothing is
 // sent until the member confirms the whole tray.
-import router
 import widgets/toasts
 import ../../share/ideas { affordable }
 import ../../share/produce { Move, MoveCount }
@@ -14,9 +13,8 @@ import ./tiles { Cloth, Crate, TileButton, Tiles }
 import ./tray { Tray }
 import ./week_parts { points }
 
-// `is_unnamed` says that the address leads to this week without naming it, so another could take
-// its place.
-pub view Stall(box: MyBox, is_unnamed: Bool) {
+// `while_picking` is drawn for as long as there's something in the tray.
+pub view Stall(box: MyBox, while_picking: view()) {
   var moves: List<Move> = []
   live in_box = box.shelves.filter(shelf => shelf.in_box > 0)
   live on_table = box.shelves.filter(shelf => shelf.on_table > 0)
@@ -24,12 +22,6 @@ pub view Stall(box: MyBox, is_unnamed: Bool) {
 
   // Meanwhile the tray can't be changed, so that it shows just what was sent.
   live is_sending = not Server.swaps.make.pending.is_empty()
-
-  task stay_on_week {
-    run while not @moves.is_empty() and is_unnamed
-
-    router.replace("/?week={box.week.id}")
-  }
 
   fn swap() {
     _ = await Server.swaps.make(box.week.id, @moves)
@@ -87,6 +79,7 @@ pub view Stall(box: MyBox, is_unnamed: Bool) {
   }
   <History box={box}/>
   if not @moves.is_empty() {
+    while_picking()
     <Tray
       box={box}
       moves={@moves}
