@@ -70,7 +70,12 @@ export mutation post(farmer: Staff, edit db: State, edit tx: Tx, id: Text, seen:
   }
 
   check_pickup_is_near(week.pickup, week.cutoff)  // An earlier release may have saved the draft.
+  spec draft = week.market
   for member in db.shares.all().keys() {
+    invariant every who in week.market.members {
+      draft.members.has(who) or db.shares.row(who) is not none
+    }
+
     week.market.add_box(member)
     announcements.announce_posting(edit tx, id, member)
   }
