@@ -80,6 +80,9 @@ test "four members race for two pints of tomatoes, and the losers keep their dil
 test "a swap is made once, even if the server crashes or its disk fails" with scenarios {
   play(() => {
     farm = new_farm(dill_plan(4))
+
+    // While the posting's mail is going out, there are too many faults to try every one.
+    wait(each(0s, 1m))
     same_call = farm.ann.with_header("idempotency-key", "first-swap")
     call = Server.swaps.make(farm.week, [giving(1, dill)])
     _ = simulate(() => same_call.post_call(call))
