@@ -105,10 +105,10 @@ test "a plan that isn't saved yet lasts through a reload, until it's canceled"
 test "a note can have 600 characters, and no more" with scenarios, test_tabs {
   play(() => {
     farmer = signed_in("farmer")
-    draft = farmer.send(Server.planning.create(kale_plan(11)))
+    draft = farmer.send(Server.planning.create(Plan { ..kale_plan(11), note: "a".repeat(599) }))
     for size in [600, 601] {
       tab = farmer.open_tab("/weeks/{draft}/edit")
-      tab.type("Note to members", "a".repeat(size))
+      tab.press_in("Note to members", "a")
       tab.click("Save")
       expect tab.is_visible("Keep the note to 600 characters.") == (size > 600)
       expect farmer.send(Server.planning.get(draft)).plan.note == "a".repeat(600)
